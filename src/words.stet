@@ -1,0 +1,105 @@
+// A passage is a list of words. Amendments match and replace whole words, so that "2 inches" is
+// never found in "12 inches" or "1/2 inches", and each word remembers who wrote it.
+import unicode
+
+// A stage in the making of the text: 0 is the base rulebook, and n is the nth amendment applied.
+pub type Step = Size
+
+// The white space before a word. One line break starts a line, and two start a paragraph.
+pub data Gap { line_breaks: Size = 0, spaces: Size = 0 }
+
+pub const no_gap = Gap {}
+pub const space = Gap { spaces: 1 }
+pub const new_paragraph = Gap { line_breaks: 2 }
+
+// A word, a number or one mark of punctuation.
+pub data Word { text: Text, gap: Gap = no_gap, written_at: Step = 0 }
+
+// Splits prose into words. Lines run together and a blank line ends a paragraph. A line that's
+// indented keeps its own row and its spacing, as lists and tables need.
+pub fn split(prose: Str) -> List<Word> {
+  var words = List<Word>(), is_after_blank = true, is_after_indented = false
+  for line in prose.lines() {
+    if unicode.trim(line).is_empty() {
+      is_after_blank = true
+      continue
+    }
+
+    is_indented = line.starts_with(" ") or line.starts_with("\t")
+    line_breaks = if is_after_blank { 2 } else if is_indented or is_after_indented { 1 } else { 0 }
+    split_line(edit words, line, line_breaks, is_indented)
+    (is_after_blank, is_after_indented) = (false, is_indented)
+  }
+
+  words
+}
+
+fn split_line(edit words: List<Word>, line: Str, line_breaks: Size, keeps_spacing: Bool) {
+  chars = line.char_list()
+  var at = 0, gap = if line_breaks == 0 { space } else { Gap { line_breaks } }
+  while at < chars.size {
+    if chars[at].is_space() {
+      width = if chars[at] == '\t' { 4 } else { 1 }
+      gap.spaces = if keeps_spacing { gap.spaces + width } else { 1 }
+      at += 1
+      continue
+    }
+
+    end = word_end(chars, at)
+    var text = ""
+    for char in chars[at..end] { text.push_char(char) }
+    words.push(Word { text, gap })
+    (at, gap) = (end, no_gap)
+  }
+}
+
+// Returns where the word that begins at `start` ends. These are each one word: P-trap, 1-1/2,
+// 1,000, 305.4.1 and 210.8(A)(1).
+fn word_end(chars: [Char], start: Size) -> Size {
+  if not is_word_char(chars[start]) { return start + 1 }
+  var end = start + 1, has_digit = chars[start].is_digit()
+  loop {
+    size = match chars[end..] {
+      [next, ..] if is_word_char(next) => 1
+      ['.' | '/' | '-', '0'..='9', ..] if has_digit => 1
+      [',', '0'..='9', '0'..='9', '0'..='9', ..] if ends_thousands(chars, end) => 1
+      ['-', next, ..] if not has_digit and unicode.is_letter(next) => 1
+      ['(', ..] if has_digit => label_size(chars[end..])
+      else => 0
+    }
+
+    if size == 0 { return end }
+    has_digit = has_digit or chars[end].is_digit()
+    end += size
+  }
+}
+
+// Tells the comma of 1,000 from that of 305.4,305.5.
+fn ends_thousands(chars: [Char], comma: Size) -> Bool {
+  chars[comma - 1].is_digit() and chars[comma + 4..] is not (['0'..='9', ..] | ['.', '0'..='9', ..])
+}
+
+// Returns the size of the label, such as (A) or (12), that `chars` begins with, or 0 if none.
+fn label_size(chars: [Char]) -> Size {
+  var end = 1
+  while chars.get(end) is some('0'..='9' | 'a'..='z' | 'A'..='Z') { end += 1 }
+  if end > 1 and chars.get(end) == ')' { end + 1 } else { 0 }
+}
+
+pub fn is_word_char(char: Char) -> Bool {
+  char.is_digit() or unicode.is_letter(char) or char is '¼'..='¾' | '⅐'..='⅞'
+}
+
+// Returns the words as plain text.
+pub fn join(words: [Word]) -> Text {
+  var text = ""
+  for at, word in words {
+    if at > 0 {
+      text.add("\n".repeat(word.gap.line_breaks) + " ".repeat(word.gap.spaces))
+    }
+
+    text.add(word.text)
+  }
+
+  text
+}

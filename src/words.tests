@@ -1,0 +1,27 @@
+fn texts(prose: Str) -> List<Text> { split(prose).map(word => word.text) }
+
+test "punctuation stands apart from words" {
+  expect texts("A trap (or seal), here.") == ["A", "trap", "(", "or", "seal", ")", ",", "here", "."]
+  expect texts("§305.4.") == ["§", "305.4", "."]
+  expect texts("a 3-inch pipe") == ["a", "3", "-", "inch", "pipe"]
+  expect texts("305.4,305.5") == ["305.4", ",", "305.5"]
+}
+
+test "a measurement or a section number is one word" {
+  word = each("P-trap", "1-1/2", "1½", "1,000", "12,500,000", "0.25", "P2603.5", "210.8(A)(1)")
+  expect texts("{word}.") == [word, "."]
+}
+
+test "lines run together, and a blank line ends a paragraph" {
+  expect join(split("\nOne  two\r\nthree.\n \n\nFour.\n")) == "One two three.\n\nFour."
+}
+
+test "an indented line keeps its row and its spacing" {
+  prose = "Sizes:\n  Sink    2\n  Toilet  3\nand so on."
+  expect join(split(prose)) == prose
+}
+
+test "nothing but white space is lost" (prose: Text) {
+  printing = prose.char_list().filter(char => not char.is_space())
+  expect split(prose).flat_map(word => word.text.char_list()) == printing
+}
