@@ -1,0 +1,27 @@
+// The base rulebook, as it's written in its file.
+import time { Date }
+import ./directives { Reader }
+import ./numbers { Number }
+import ./words { Word }
+
+pub data Provision { number: Number, heading: Text, words: Frozen<List<Word>> }
+
+pub data Rulebook { title: Text, effective: Date, provisions: List<Provision> }
+
+pub fn parse(source: Str) -> Rulebook {
+  var reader = Reader(source), provisions = List<Provision>(), lines = Map<Number, Size>()
+  title = reader.demand("code").value()
+  effective = reader.demand("effective").date()
+  while provisions.is_empty() or not reader.is_done() {
+    section = reader.demand("section")
+    (number, heading) = section.number_and_heading()
+    if lines.get(number) is some(line) {
+      fail section.mistake("there's already a section {number}, at line {line}")
+    }
+
+    lines[number] = section.line
+    provisions.push(Provision { number, heading, words: Frozen.of(section.passage()) })
+  }
+
+  Rulebook { title, effective, provisions }
+}

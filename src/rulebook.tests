@@ -1,0 +1,38 @@
+import ./directives { Mistake }
+
+const top = "@code Plumbing Code\n@effective 2018-01-01\n"
+
+fn mistake_in(source: Str) -> Text {
+  _ = parse(source) catch Mistake(mistake) { return "{mistake.line}: {mistake.message}" }
+  "none"
+}
+
+test "a rulebook has a title, a date and sections" {
+  book = parse("\u{feff}{top}\n@section 1 General rules\r\n@section 1.1\n#10 wire\nis used.\n")
+  expect book.title == "Plumbing Code" and "{book.effective}" == "2018-01-01"
+  expect book.provisions.map(each => "{each.number}|{each.heading}|{words.join(each.words.value)}")
+    == ["1|General rules|", "1.1||#10 wire is used."]
+}
+
+test "a note is left out, along with the text below it" {
+  book =
+    parse("@note Typed from\nthe printed copy.\n{top}@section 1 Scope\nText.\n@note Check\nthis.")
+  expect words.join(book.provisions[0].words.value) == "Text."
+}
+
+test "a mistake is reported with its line" {
+  expect mistake_in("") == "1: expected @code, but the file ends"
+  expect mistake_in("\nPlumbing") == "2: this text comes before the first @ line"
+  expect mistake_in("@code") == "1: @code needs something after it"
+  expect mistake_in("@code A\n@effective 2019-02-29")
+    == "2: 2019-02-29 isn't a date such as 2021-03-15"
+  expect mistake_in("{top}Stray text") == "2: @effective takes no text below it"
+  expect mistake_in(top) == "2: expected @section, but the file ends"
+  expect mistake_in("{top}@section Scope") == "3: \"Scope\" isn't a section number"
+  expect mistake_in("{top}@section 1\n @sectoin 2") == "4: expected @section, but found @sectoin"
+  expect mistake_in("{top}@section 1\n@section 1") == "4: there's already a section 1, at line 3"
+}
+
+test "no text makes it panic" (text: Text) {
+  _ = mistake_in(each("", top, "{top}@section ") + text)
+}
