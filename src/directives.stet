@@ -38,14 +38,23 @@ pub fn Reader.new(source: Str) -> Reader {
 
 pub fn Reader.is_done(self) -> Bool { @rest.size == 0 }
 
+pub fn Reader.is_at(self, keyword: Str) -> Bool { @rest.first()?.keyword == keyword }
+
 // Takes the next directive, if it has this keyword.
 pub fn Reader.accept(edit self, keyword: Str) -> Directive? {
-  if @rest.first()?.keyword == keyword { @rest.pop_front() } else { none }
+  if @is_at(keyword) { @rest.pop_front() } else { none }
 }
 
 // Takes the next directive, which has to have this keyword.
 pub fn Reader.demand(edit self, keyword: Str) -> Directive {
   @accept(keyword) else fail @unexpected("@{keyword}")
+}
+
+pub fn Reader.demand_one_of(edit self, keywords: [Str]) -> Directive {
+  keyword = keywords.first_where(each => @is_at(each))
+    else fail @unexpected("one of @{keywords.join(" @")}")
+
+  @demand(keyword)
 }
 
 pub fn Reader.unexpected(self, wanted: Str) -> Mistake {

@@ -1,0 +1,120 @@
+// Local amendments, as they're written in their files.
+import time { Date }
+import ./directives { Directive, Reader }
+import ./numbers { Number }
+import ./words { Word }
+
+pub data Amendment { name: Text, title: Text, effective: Date, file: Text, changes: List<Change> }
+
+pub data Change { line: Size, action: Action }
+
+pub type Action =
+  // An empty heading keeps the old one.
+  | replace(number: Number, heading: Text, words: List<Word>)
+  | amend(number: Number, WordEdit)
+  | append(number: Number, words: List<Word>)
+  | insert(number: Number, heading: Text, words: List<Word>)
+  | renumber(moves: List<Move>)  // The moves are made at once, so numbers can shift or swap.
+  | repeal(number: Number)
+
+// Finds `after` followed by `struck`, and puts `added` in place of `struck`.
+pub data WordEdit { after: List<Word>, struck: List<Word>, added: List<Word> }
+  where after.size + struck.size > 0
+
+pub data Move { from: Number, to: Number }
+
+// Reads a file of one or more amendments. `file` is its name, for reports.
+pub fn parse(source: Str, file: Str) -> List<Amendment> {
+  var reader = Reader(source), found = List<Amendment>()
+  while found.is_empty() or not reader.is_done() {
+    name = reader.demand("amendment").value()
+    title = if reader.accept("title") is some(line) { line.value() } else { "" }
+    effective = reader.demand("effective").date()
+    var changes = List<Change>()
+    while changes.is_empty() or not (reader.is_done() or reader.is_at("amendment")) {
+      changes.push(read_change(edit reader))
+    }
+
+    found.push(Amendment { name, title, effective, file, changes })
+  }
+
+  found
+}
+
+fn read_change(edit reader: Reader) -> Change {
+  first = reader.demand_one_of(["replace", "amend", "append", "insert", "renumber", "repeal"])
+  action: Action = match first.keyword {
+    "replace" => {
+      (number, heading) = first.number_and_heading()
+      :replace(number, heading, first.passage())
+    }
+    "amend" => :amend(first.number(first.value()), read_word_edit(edit reader))
+    "append" => :append(first.number(first.argument), not_empty(first, first.passage()))
+    "insert" => {
+      (number, heading) = first.number_and_heading()
+      :insert(number, heading, first.passage())
+    }
+    "renumber" => :renumber(read_moves(edit reader, first))
+    "repeal" => :repeal(first.number(first.value()))
+    else => panic("the keyword is one of those asked for")
+  }
+
+  Change { line: first.line, action }
+}
+
+fn read_word_edit(edit reader: Reader) -> WordEdit {
+  after = if reader.accept("after") is some(line) { quotation(line) } else { [] }
+  struck = if reader.accept("strike") is some(line) { quotation(line) } else { [] }
+  if after.is_empty() and struck.is_empty() { fail reader.unexpected("@after or @strike") }
+  if struck.is_empty() and not reader.is_at("add") { fail reader.unexpected("@strike or @add") }
+  added = if reader.accept("add") is some(line) { quotation(line) } else { [] }
+  WordEdit { after, struck, added }
+}
+
+// Quoted words begin on the directive's line, and may run on below it.
+fn quotation(directive: Directive) -> List<Word> {
+  not_empty(directive, words.split("{directive.argument}\n{directive.body}"))
+}
+
+fn not_empty(directive: Directive, take passage: List<Word>) -> List<Word> {
+  if passage.is_empty() {
+    fail directive.mistake("@{directive.keyword} needs some words")
+  }
+
+  passage
+}
+
+fn read_moves(edit reader: Reader, first: Directive) -> List<Move> {
+  var moves: List<Move> = [read_move(first)]
+  while reader.accept("renumber") is some(line) {
+    move = read_move(line)
+    if moves.any(other => other.from == move.from) {
+      fail line.mistake("section {move.from} is renumbered twice")
+    }
+
+    moves.push(move)
+  }
+
+  moves
+}
+
+fn read_move(line: Directive) -> Move {
+  value = line.value()
+  [from, "to", to] = value.words().list()
+    else fail line.mistake("expected two numbers, as in @renumber 305.5 to 305.6")
+
+  if from == to { fail line.mistake("the old and new numbers are the same") }
+  Move { from: line.number(from), to: line.number(to) }
+}
+
+// Says what a change asks for, as in "repeal 305.4".
+pub fn Action.summary(self) -> Text {
+  match self {
+    :replace(number, _, _) => "replace {number}"
+    :amend(number, _) => "amend {number}"
+    :append(number, _) => "append to {number}"
+    :insert(number, _, _) => "insert {number}"
+    :renumber(moves) => "renumber " + moves.map(move => "{move.from} to {move.to}").join(", ")
+    :repeal(number) => "repeal {number}"
+  }
+}
