@@ -1,0 +1,110 @@
+// Every section that there has been, with every version of it. A section is known by its id, which
+// stays the same when its number changes. Versions are only ever added.
+import ./numbers { Number }
+import ./words { Step, Word }
+
+pub type SectionId = Size
+
+pub table Cause | label: Str {
+  original      | "Base text"
+  inserted      | "Inserted"
+  replaced      | "Replaced"
+  reworded      | "Words changed"
+  extended      | "Text added"
+  renumbered    | "Renumbered"
+  repealed      | "Repealed"
+}
+
+// A section as one change left it. A repealed version keeps the number and heading, but no words.
+pub data Version {
+  step: Step,
+  cause: Cause,
+  number: Number,
+  heading: Text,
+  words: Frozen<List<Word>>,
+}
+
+// The versions are oldest first.
+pub data Section { versions: List<Version> } where versions.size > 0
+
+// `holders` lists the sections that have ever had each number.
+pub type Register { pub readonly sections: List<Section>, holders: Map<Number, List<SectionId>> }
+  claim every _, ids in @holders {
+    every id in ids { id < @sections.size }
+  }
+  claim every id, section in @sections {
+    every version in section.versions { @holders.get(version.number) is some(ids) and ids.has(id) }
+  }
+
+pub fn Version.is_in_force_as(self, number: Str) -> Bool {
+  @number == number and @cause != :repealed
+}
+
+pub fn Section.current(self) -> read Version { @versions[@versions.size - 1] }
+
+pub fn Section.is_repealed(self) -> Bool { @current().cause == :repealed }
+
+// Returns whether the section was in force with this number once `step` was complete.
+pub fn Section.had(self, number: Str, step: Step) -> Bool {
+  @versions.find_last_where(version => version.step <= step) is some(at)
+    and @versions[at].is_in_force_as(number)
+}
+
+pub fn Register.new() -> Register {
+  claim result.sections.is_empty()
+
+  Register { sections: [], holders: Map() }
+}
+
+pub fn Register.add(edit self, take first: Version) {
+  claim @sections == old @sections + [Section { versions: [old first] }]
+
+  @holders.get_or_insert(first.number, []).push(@sections.size)
+  @sections.push(Section { versions: [first] })
+}
+
+pub fn Register.revise(edit self, id: SectionId, take next: Version) {
+  require id < @sections.size
+  claim @sections.size == old @sections.size
+  claim @sections[id].versions == old @sections[id].versions + [old next]
+  claim every other in 0..@sections.size {
+    other == id or @sections[other] == (old @sections)[other]
+  }
+
+  @holders.get_or_insert(next.number, []).push_unique(id)
+  @sections[id].versions.push(next)
+}
+
+// Returns the section that's in force with this number.
+pub fn Register.find(self, number: Str) -> SectionId? {
+  claim match result {
+    some(id) => id < @sections.size and @sections[id].current().is_in_force_as(number)
+    none => every section in @sections { not section.current().is_in_force_as(number) }
+  }
+
+  ids = try @holders.get(number)
+  ids[try ids.find_where(id => @sections[id].current().is_in_force_as(number))]
+}
+
+// Returns the section that the author of `step` meant by this number: the one that had it then, or
+// failing that the last to have had it, or failing that the first to get it afterward.
+pub fn Register.resolve(self, number: Str, step: Step) -> SectionId? {
+  claim if result is some(id) { id < @sections.size }
+
+  // Nothing that happens later, such as another section taking the number, changes the answer.
+  claim if @sections.any(section => section.had(number, step)) {
+    result is some(id) and @sections[id].had(number, step)
+  }
+
+  ids = try @holders.get(number)
+  if ids.find_where(id => @sections[id].had(number, step)) is some(at) { return ids[at] }
+  ids[try ids.find_min_by(id => @sections[id].distance(number, step))]
+}
+
+// Says how far from `step` the section had this number. Any time before is nearer than any after.
+fn Section.distance(self, number: Str, step: Step) -> (Bool, Int) {
+  distances = @versions
+    .filter(version => version.number == number)
+    .map(version => (version.step > step, (version.step - step).abs()))
+  distances.min() else panic("a holder has had the number")
+}
