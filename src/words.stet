@@ -86,6 +86,11 @@ fn label_size(chars: [Char]) -> Size {
   if end > 1 and chars.get(end) == ')' { end + 1 } else { 0 }
 }
 
+// Returns false for a mark of punctuation.
+pub fn Word.is_wordlike(self) -> Bool {
+  @text.decode_char(0) is some((first, _)) and is_word_char(first)
+}
+
 pub fn is_word_char(char: Char) -> Bool {
   char.is_digit() or unicode.is_letter(char) or char is '¼'..='¾' | '⅐'..='⅞'
 }

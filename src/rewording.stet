@@ -1,0 +1,79 @@
+// Finds the words that an amendment quotes, and puts others in their place.
+import ./words { Gap, Word }
+
+pub type Miss = absent | ambiguous
+
+// Returns the one place where `quote` is. An amendment may quote a reference by the number that it
+// was `written` with or by its `current` one, so both readings of the passage are searched.
+pub fn locate(quote: [Text], written: [Text], current: [Text]) -> Size {
+  require quote.size > 0, written.size == current.size
+  spec places =
+    range_list(0, written.size).filter(at => is_at(quote, written, at) or is_at(quote, current, at))
+  claim if places.size == 0 {
+    fails Miss.absent
+  } else if places.size == 1 {
+    succeeds and result == places[0]
+  } else {
+    fails Miss.ambiguous
+  }
+
+  var found = List<Size>()
+  for at in 0..written.size {
+    if is_at(quote, written, at) or is_at(quote, current, at) { found.push(at) }
+  }
+
+  match found {
+    [] => fail Miss.absent
+    [only] => only
+    else => fail Miss.ambiguous
+  }
+}
+
+fn is_at(quote: [Text], passage: [Text], at: Size) -> Bool {
+  at + quote.size <= passage.size and passage[at..at + quote.size] == quote
+}
+
+// Returns the words in the form that `locate` compares, in which printers' marks are plain ones.
+pub fn spellings(passage: [Word]) -> List<Text> { passage.map(word => plain(word.text)) }
+
+fn plain(text: Str) -> Text {
+  match text {
+    "“" | "”" => "\""
+    "‘" | "’" => "'"
+    "–" | "—" => "-"
+    else => text
+  }
+}
+
+// Returns the passage with `added` in place of the words from `start` up to `end`.
+pub fn splice(passage: [Word], start: Size, end: Size, added: [Word]) -> List<Word> {
+  require start <= end <= passage.size
+
+  var spliced = copy passage[..start]
+  spliced.extend(added)
+  spliced.extend(passage[end..])
+
+  // Whatever now stands first takes the place of the struck words, as at the start of a paragraph.
+  if start < spliced.size {
+    vacated = if start < end { passage[start].gap } else { words.space }
+    if not added.is_empty() or spliced[start].gap.line_breaks < max(vacated.line_breaks, 1) {
+      spliced[start].gap = vacated
+    }
+  }
+
+  for at in [start, start + added.size] {
+    if 0 < at < spliced.size { spliced[at].gap = gap_at_joint(spliced[at - 1], spliced[at]) }
+  }
+
+  spliced
+}
+
+// Keeps punctuation against its word, and words apart from each other.
+fn gap_at_joint(left: Word, right: Word) -> Gap {
+  if right.text is "," | "." | ";" | ":" | ")" | "]" | "”" { return words.no_gap }
+  if right.gap.line_breaks > 0 { return right.gap }
+  if left.text is "(" | "[" | "“" { return words.no_gap }
+  needs_space = (left.is_wordlike() or left.text is "," | "." | ";" | ":" | ")")
+    and (right.is_wordlike() or right.text is "(" | "“" | "§")
+  if needs_space and right.gap == words.no_gap { words.space } else { right.gap }
+}

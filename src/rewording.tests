@@ -1,0 +1,60 @@
+fn place_of(quote: Str, passage: Str) -> Size {
+  spelled = spellings(words.split(passage))
+  locate(spellings(words.split(quote)), spelled, spelled)
+}
+
+fn replaced(passage: Str, quote: Str, added: Str) -> Text {
+  start = place_of(quote, passage)
+  end = start + words.split(quote).size
+  words.join(splice(words.split(passage), start, end, words.split(added)))
+}
+
+test "a quotation is never found in part of a word or a number" {
+  passage = each("12 inches", "1/2 inches", "1.2 inches", "2 inchesworth")
+  expect place_of("2 inches", passage) fails :absent
+}
+
+test "a quotation that's there twice is ambiguous, even if the two overlap" {
+  expect place_of("trap", "a trap or a trap") fails :ambiguous
+  expect place_of("a a", "a a a") fails :ambiguous
+}
+
+test "line breaks and the style of quotation marks don't matter" {
+  expect place_of("the owner's \"agent\"", "By the\n\nowner’s  “agent”.") == 1
+}
+
+test "either reading of a reference can be quoted" {
+  expect locate([each("5", "6")], ["See", "5"], ["See", "6"]) == 1
+  expect locate(["6"], ["5", "and", "6"], ["6", "and", "7"]) fails :ambiguous
+}
+
+test "new words are spaced as a typist would" {
+  expect replaced("At least 12 inches.", "12 inches", "2 feet") == "At least 2 feet."
+  expect replaced("A 3-inch pipe", "3", "4") == "A 4-inch pipe"
+  expect replaced("Sinks, tubs", ",", "and") == "Sinks and tubs"
+  expect replaced("Sinks and tubs", "and", ", showers or") == "Sinks, showers or tubs"
+  expect replaced("One.\n\nTwo more.", "Two", "Three") == "One.\n\nThree more."
+  expect replaced("Sizes:\n  Sink  2", "2", "3") == "Sizes:\n  Sink  3"
+}
+
+test "struck words leave no hole" {
+  expect replaced("A pipe or tube.", "or tube", "") == "A pipe."
+  expect replaced("Pipes (not cast iron) fail", "not", "") == "Pipes (cast iron) fail"
+  expect replaced("Sinks, if any drain", ", if any", "") == "Sinks drain"
+  expect replaced("One.\n\nTwo. Three.", "Two.", "") == "One.\n\nThree."
+  expect replaced("One. Two.\n\nThree.", "Two.", "") == "One.\n\nThree."
+  expect replaced("One.\n\nTwo.\n\nThree.", "Two.", "") == "One.\n\nThree."
+  expect replaced("All.", "All.", "") == ""
+}
+
+test "a splice changes no other word" (
+  before: [Word],
+  struck: [Word],
+  after: [Word],
+  added: [Word],
+) {
+  passage = (copy before) + struck + after
+  spliced = splice(passage, before.size, before.size + struck.size, added)
+  expect spliced.map(word => (word.text, word.written_at))
+    == ((copy before) + added + after).map(word => (word.text, word.written_at))
+}
