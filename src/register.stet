@@ -101,6 +101,12 @@ pub fn Register.resolve(self, number: Str, step: Step) -> SectionId? {
   ids[try ids.find_min_by(id => @sections[id].distance(number, step))]
 }
 
+// Returns whether any section had this number at or before `step`.
+pub fn Register.was_used_by(self, number: Str, step: Step) -> Bool {
+  @resolve(number, step) is some(id)
+    and @sections[id].versions.any(version => version.number == number and version.step <= step)
+}
+
 // Says how far from `step` the section had this number. Any time before is nearer than any after.
 fn Section.distance(self, number: Str, step: Step) -> (Bool, Int) {
   distances = @versions

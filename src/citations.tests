@@ -1,0 +1,40 @@
+fn cited(prose: Str) -> List<Text> {
+  passage = words.split(prose)
+  find(passage, "Millbrook Plumbing Code").map(at => passage[at].text)
+}
+
+test "a number after Section, Article or § is a citation" {
+  expect cited("See Section 305.4, §306 and article 250.") == ["305.4", "306", "250"]
+  expect cited("(section 210.8(A)(1))") == ["210.8(A)(1)"]
+  expect cited("Table 305.4 and this section.\n\n1. Pipes").is_empty()
+  expect cited("this section\n\n1. Pipes").is_empty()
+}
+
+test "each number in a list is a citation" {
+  expect cited("Sections 305.4, 90.2, and 306") == ["305.4", "90.2", "306"]
+  expect cited("§§ 305.4 through 305.7") == ["305.4", "305.7"]
+  expect cited("Section 8 and/or 9") == ["8", "9"]
+}
+
+test "a quantity after a citation isn't one" {
+  rest = each(", 2 traps", " or 1.5 inches", " and 1.5-inch pipe", " to 120 volts", " 306")
+  expect cited("Section 305.4{rest}") == ["305.4"]
+}
+
+test "a section of another code isn't a citation" {
+  expect cited("Sections 1612 and 1613 of the Building Code").is_empty()
+  expect cited("Section 5.2 of NFPA 70").is_empty()
+  expect cited("IBC Section 1612, or NFPA 70 Section 250.52").is_empty()
+}
+
+test "this code can be named" {
+  name = each("this code", "the Code", "the Plumbing Code", "the MPC", "Chapter 3")
+  expect cited("Section 305.4 of {name}") == ["305.4"]
+  expect cited("MPC Section 305.4") == ["305.4"]
+}
+
+test "whatever is found is a number" (choices: List<u8>) {
+  vocabulary = ["Section", "§", "1", "2.5", ",", "and", "of", "the", "NEC", "feet", "\n\n"]
+  prose = choices.map(choice => vocabulary[choice % vocabulary.size]).join(" ")
+  expect cited(prose).all(text => numbers.is_number(text))
+}
