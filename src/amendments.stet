@@ -14,13 +14,14 @@ pub type Action =
   | amend(number: Number, WordEdit)
   | append(number: Number, words: List<Word>)
   | insert(number: Number, heading: Text, words: List<Word>)
-  | renumber(moves: List<Move>)  // The moves are made at once, so numbers can shift or swap.
+  | renumber(Moves)  // The moves are made at once, so numbers can shift or swap.
   | repeal(number: Number)
 
 // Finds `after` followed by `struck`, and puts `added` in place of `struck`.
 pub data WordEdit { after: List<Word>, struck: List<Word>, added: List<Word> }
   where after.size + struck.size > 0
 
+pub type Moves = List<Move> where it.size > 0
 pub data Move { from: Number, to: Number }
 
 // Reads a file of one or more amendments. `file` is its name, for reports.
@@ -84,7 +85,7 @@ fn not_empty(directive: Directive, take passage: List<Word>) -> List<Word> {
   passage
 }
 
-fn read_moves(edit reader: Reader, first: Directive) -> List<Move> {
+fn read_moves(edit reader: Reader, first: Directive) -> Moves {
   var moves: List<Move> = [read_move(first)]
   while reader.accept("renumber") is some(line) {
     move = read_move(line)
@@ -116,5 +117,14 @@ pub fn Action.summary(self) -> Text {
     :insert(number, _, _) => "insert {number}"
     :renumber(moves) => "renumber " + moves.map(move => "{move.from} to {move.to}").join(", ")
     :repeal(number) => "repeal {number}"
+  }
+}
+
+// Returns every section number that a change takes or gives.
+pub fn Action.numbers(self) -> List<Number> {
+  match self {
+    :replace(number, _, _) | :insert(number, _, _) | :repeal(number) => [number]
+    :amend(number, _) | :append(number, _) => [number]
+    :renumber(moves) => moves.map(move => move.from) + moves.map(move => move.to)
   }
 }

@@ -1,0 +1,47 @@
+import ./fixtures { edition_on, ordinance }
+
+const base = "@section 1\nOne.\n@section 2\nTwo."
+
+fn texts(edition: Edition) -> List<Text> {
+  edition.register.sections.map(
+    section => "{section.current().number} {words.join(section.current().words.value)}"
+  )
+}
+
+test "an amendment counts from its effective date" {
+  source = ordinance(19, "@replace 1\nNew.")
+  expect texts(edition_on("2019-06-30", base, source)) == ["1 One.", "2 Two."]
+  expect texts(edition_on(each("2019-07-01", "9999-12-31"), base, source)) == ["1 New.", "2 Two."]
+  expect edition_on("2019-07-01", base, source).source(1) == "Ord. 19, effective 2019-07-01"
+}
+
+test "amendments go by date, and then by name, whatever order they're loaded in" {
+  early = ordinance(19, "@append 1\nA")
+  ninth = "@amendment Ord. 9\n@effective 2020-01-01\n@append 1\nB\n"
+  tenth = "@amendment Ord. 10\n@effective 2020-01-01\n@append 1\nC\n"
+  source = each(early + ninth + tenth, tenth + ninth + early, ninth + tenth + early)
+  expect texts(edition_on("2020-01-01", base, source))[0] == "1 One.\n\nA\n\nB\n\nC"
+}
+
+test "a change that fails is reported, and the amendment's others are made" {
+  source = ordinance(19, "@amend 1\n@strike Won\n@replace 2\nNew.")
+  edition = edition_on("2020-01-01", base, source)
+  expect texts(edition) == ["1 One.", "2 New."]
+  expect edition.problems.map(each => (each.step, each.change.line, each.obstacle, each.sections))
+    == [(1, 3, :words_absent("Won"), [0])]
+  expect edition_on("2019-06-30", base, source).problems.is_empty()
+}
+
+test "a change that counted on a failed renumbering doesn't land on the wrong section" {
+  source = ordinance(19, "@renumber 1 to 2\n@replace 2\nMeant for one.")
+    + ordinance(20, "@append 2\nMeant for two.")
+  edition = edition_on("2021-01-01", base, source)
+  expect texts(edition) == ["1 One.", "2 Two.\n\nMeant for two."]
+  expect edition.problems.map(each => each.obstacle) == [:number_taken("2"), :unsettled("2")]
+}
+
+test "a change to a number that has moved is reported at the section that had it" {
+  source = ordinance(19, "@renumber 2 to 3") + ordinance(20, "@repeal 2")
+  expect edition_on("2021-01-01", base, source).problems.map(each => (each.obstacle, each.sections))
+    == [(:no_section("2"), [1])]
+}
