@@ -1,0 +1,204 @@
+// Compares the real assembly with a plain model that edits one list in place, as a clerk would. The
+// model ties each reference to its section when it's written, and never looks at history.
+import time { Date }
+import ./amendments { Action, Amendment, Change, Move, WordEdit }
+import ./edition
+import ./fixtures { day }
+import ./references
+import ./rulebook
+import ./words
+
+// With so few numbers, words and days, changes often collide.
+table Slot | number: Str {
+  one      | "1"
+  one_one  | "1.1"
+  one_two  | "1.2"
+  two      | "2"
+  two_one  | "2.1"
+  ten      | "10"
+}
+
+type Noun = pipe | trap | vent
+type Day = Int where 1 <= it <= 4
+
+type Order =
+  | replace(Slot, Noun, cites: Slot)
+  | insert(Slot, Noun, cites: Slot)
+  | append(Slot, Noun)
+  | amend(Slot, struck: Noun, added: Noun)
+  | renumber(Slot, Slot)
+  | swap(Slot, Slot)
+  | repeal(Slot)
+
+data Ordinance { day: Day, orders: List<Order> }
+
+data Page {
+  number: Text,
+  nouns: List<Noun>,
+  cited_number: Text,
+  cited_page: Size? = none,
+  is_newly_written: Bool = true,
+  is_repealed: Bool = false,
+  changed_by: List<Text> = [],
+}
+
+data Binder { pages: List<Page>, failures: List<(Text, Size)> = [] }
+
+fn Binder.live(self, number: Str) -> Size? {
+  @pages.find_where(page => page.number == number and not page.is_repealed)
+}
+
+fn is_under(number: Str, parent: Str) -> Bool { "{number}.".starts_with("{parent}.") }
+
+fn Binder.tie_references(edit self) {
+  for at in 0..@pages.size {
+    if @pages[at].is_newly_written { @pages[at].cited_page = @live(@pages[at].cited_number) }
+    @pages[at].is_newly_written = false
+  }
+}
+
+fn moves_of(order: Order) -> List<(Str, Str)> {
+  match order {
+    :renumber(from, to) => [(from.number, to.number)]
+    :swap(first, second) => [(first.number, second.number), (second.number, first.number)]
+    else => []
+  }
+}
+
+fn slots_of(order: Order) -> List<Slot> {
+  match order {
+    :replace(slot, _, _) | :insert(slot, _, _) | :repeal(slot) => [slot]
+    :append(slot, _) | :amend(slot, _, _) => [slot]
+    :renumber(first, second) | :swap(first, second) => [first, second]
+  }
+}
+
+// Returns the pages after an order, or none if it can't be carried out.
+fn Binder.carried_out(self, order: Order, name: Str) -> List<Page>? {
+  var pages = @pages
+  number = slots_of(order)[0].number
+  if order is :insert(_, noun, cites) {
+    pages.push(Page { number, nouns: [noun], cited_number: cites.number, changed_by: [name] })
+  } else if order is :repeal(_) | :renumber(_, _) | :swap(_, _) {
+    _ = try @live(number)
+    for (from, _) in moves_of(order) { _ = try @live(from) }
+    for edit page in pages {
+      if page.is_repealed { continue }
+      moves = moves_of(order).filter(((from, _)) => is_under(page.number, from))
+      if moves.max_by(((from, _)) => from.size) is some((from, to)) {
+        page.number = "{to}{page.number[from.size..]}"
+        page.changed_by.push(name)
+      } else if order is :repeal(_) and is_under(page.number, number) {
+        (page.is_repealed, page.nouns) = (true, [])
+        page.changed_by.push(name)
+      }
+    }
+  } else {
+    edit page = pages[try @live(number)]
+    page.changed_by.push(name)
+    if order is :replace(_, noun, cites) {
+      (page.nouns, page.cited_number, page.is_newly_written) = ([noun], cites.number, true)
+    } else if order is :append(_, noun) {
+      page.nouns.push(noun)
+    } else if order is :amend(_, struck, added) {
+      if page.nouns.count(noun => noun == struck) != 1 { return none }
+      page.nouns = page.nouns.map(noun => if noun == struck { added } else { noun })
+    }
+  }
+
+  in_force = pages.filter(page => not page.is_repealed).map(page => page.number)
+  if Set.of(in_force).size == in_force.size { pages } else { none }
+}
+
+const base_slots: List<Slot> = [:one, :one_one, :two, :ten]
+
+fn model(ordinances: [Ordinance], permit_day: Day) -> Binder {
+  var binder = Binder {
+    pages: base_slots.map(slot => Page {
+      number: slot.number,
+      nouns: [:pipe],
+      cited_number: "1.1",
+    }),
+  }
+
+  binder.tie_references()
+  for today in 1..=permit_day {
+    for index, ordinance in ordinances {
+      if ordinance.day != today { continue }
+      var doubtful = List<Slot>()
+      for line, order in ordinance.orders {
+        is_doubtful =
+          slots_of(order).any(slot => doubtful.any(other => is_under(slot.number, other.number)))
+        if not is_doubtful and binder.carried_out(order, "Ord. {index}") is some(pages) {
+          binder.pages = pages
+        } else {
+          binder.failures.push(("Ord. {index}", line))
+          if order is :insert(_, _, _) | :renumber(_, _) | :swap(_, _) {
+            doubtful.extend(slots_of(order))
+          }
+        }
+      }
+
+      binder.tie_references()
+    }
+  }
+
+  binder
+}
+
+fn action_for(order: Order) -> Action {
+  match order {
+    :replace(slot, noun, cites) =>
+      :replace(slot.number, "", words.split("Section {cites.number} {noun.name}"))
+    :insert(slot, noun, cites) =>
+      :insert(slot.number, "", words.split("Section {cites.number} {noun.name}"))
+    :append(slot, noun) => :append(slot.number, words.split(noun.name))
+    :amend(slot, struck, added) => :amend(slot.number, WordEdit {
+      after: [],
+      struck: words.split(struck.name),
+      added: words.split(added.name),
+    })
+    :renumber(_, _) | :swap(_, _) =>
+      :renumber(moves_of(order).map(((from, to)) => Move { from, to }))
+    :repeal(slot) => :repeal(slot.number)
+  }
+}
+
+fn date_of(number: Day) -> Date { day("2020-01-0{number}") }
+
+test "assembly agrees with the model" (ordinances: List<Ordinance>, permit_day: Day) {
+  sections = base_slots.map(slot => "@section {slot.number}\nSection 1.1 pipe\n").join("")
+  book = rulebook.parse("@code Code\n@effective 2018-01-01\n{sections}")
+  all = List.filled_by(ordinances.size, index => Amendment {
+    name: "Ord. {index}",
+    title: "",
+    effective: date_of(ordinances[index].day),
+    file: "",
+    changes: List.filled_by(ordinances[index].orders.size, line => Change {
+      line,
+      action: action_for(ordinances[index].orders[line]),
+    }),
+  })
+
+  real = edition.assemble(book, all.reversed(), date_of(permit_day))
+  expected = model(ordinances, permit_day)
+  expect real.problems.map(each => (Text(real.name(each.step)), each.change.line))
+    == expected.failures
+  expect real.register.sections.size == expected.pages.size
+  for id, page in expected.pages {
+    section = real.register.sections[id]
+    expect section.current().number == page.number and section.is_repealed() == page.is_repealed
+    expect section.versions[if id < base_slots.size { 1 } else { 0 }..].map(
+      version => Text(real.name(version.step))
+    ) == page.changed_by
+    if page.is_repealed { continue }
+
+    passage = section.current().words.value
+    expect passage[2..].map(word => word.text) == page.nouns.map(noun => Text(noun.name))
+    cited = page.cited_page else continue
+    expect references.find(real.register, passage, "Code")[0].target is some(target)
+      and target.section == cited
+      and target.number == expected.pages[cited].number
+      and (target.repealed_at is not none) == expected.pages[cited].is_repealed
+  }
+}
