@@ -20,22 +20,23 @@ pub data Word { text: Text, gap: Gap = no_gap, written_at: Step = 0 }
 pub fn split(prose: Str) -> List<Word> {
   var words = List<Word>(), is_after_blank = true, is_after_indented = false
   for line in prose.lines() {
-    if unicode.trim(line).is_empty() {
+    // Invisible characters, such as soft hyphens, would keep a quotation from matching.
+    chars = line.char_list().filter(char => not unicode.is_default_ignorable(char))
+    if chars.all(char => char.is_space()) {
       is_after_blank = true
       continue
     }
 
-    is_indented = line.starts_with(" ") or line.starts_with("\t")
+    is_indented = chars[0] is ' ' | '\t'
     line_breaks = if is_after_blank { 2 } else if is_indented or is_after_indented { 1 } else { 0 }
-    split_line(edit words, line, line_breaks, is_indented)
+    split_line(edit words, chars, line_breaks, is_indented)
     (is_after_blank, is_after_indented) = (false, is_indented)
   }
 
   words
 }
 
-fn split_line(edit words: List<Word>, line: Str, line_breaks: Size, keeps_spacing: Bool) {
-  chars = line.char_list()
+fn split_line(edit words: List<Word>, chars: [Char], line_breaks: Size, keeps_spacing: Bool) {
   var at = 0, gap = if line_breaks == 0 { space } else { Gap { line_breaks } }
   while at < chars.size {
     if chars[at].is_space() {

@@ -21,7 +21,12 @@ test "an indented line keeps its row and its spacing" {
   expect join(split(prose)) == prose
 }
 
-test "nothing but white space is lost" (prose: Text) {
-  printing = prose.char_list().filter(char => not char.is_space())
+test "invisible characters are dropped wherever they are" {
+  expect texts("\u{feff}\nfix\u{ad}ture\u{200b}") == ["fixture"]
+}
+
+test "nothing that can be seen is lost" (prose: Text) {
+  printing =
+    prose.char_list().filter(char => not char.is_space() and not unicode.is_default_ignorable(char))
   expect split(prose).flat_map(word => word.text.char_list()) == printing
 }
