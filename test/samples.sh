@@ -1,0 +1,13 @@
+#!/bin/sh
+# Checks the sample rulebooks with the built program. The plumbing one has one change that's meant
+# to fail.
+set -e
+cd "$(dirname "$0")/../samples"
+
+test "$("$PROGRAM" electrical/base.txt electrical --check)" = "4 changes made, 0 not made."
+
+status=0
+report=$("$PROGRAM" plumbing/base.txt plumbing/amendments --check) || status=$?
+test "$status" = 1
+test "$report" = "plumbing/amendments/2023-22.txt:18: Ord. 2023-22 can't amend 708.1: the words “75 feet” aren't there.
+9 changes made, 1 not made."
