@@ -2,6 +2,7 @@
 import time { Date }
 import ./amendments
 import ./edition { Edition }
+import ./flow { Page }
 import ./rulebook
 
 pub fn day(text: Str) -> Date { Date.parse(text) else panic("a test's date is valid") }
@@ -16,4 +17,8 @@ pub fn edition_on(date: Str, sections: Str, source: Str = "") -> Edition {
 // Returns the source of an amendment named "Ord. N", effective on July 1 of the year 2000 + N.
 pub fn ordinance(year: Int, changes: Str) -> Text {
   "@amendment Ord. {year}\n@effective {2000 + year}-07-01\n{changes}\n"
+}
+
+pub fn lines_of(page: Page) -> List<Text> {
+  page.rows.map(row => Text(row.map(run => run.text).join("").trim_end()))
 }

@@ -26,10 +26,13 @@ Options is cli.Cli { rulebook as "RULEBOOK", amendments as "AMENDMENTS" }
 // How long the program has to finish after a signal such as SIGTERM.
 const time_to_stop = 5s
 
+// With the mouse off, the terminal lets her select a passage and copy it into a report.
+const screen_options = ui.Options { uses_mouse: false, uses_alt: false }
+
 // Takes over the terminal, runs the view until it ends, and then puts the terminal back.
 fn run_on_screen(edit app: App) -> ui.Ending {
   (ending, received) = terminal.full_screen(time_to_stop, screen => with ScreenIo = screen.io() {
-    ui.run(edit app, (edit draft, edit provider) => with ui.View = edit provider {
+    ui.run(edit app, screen_options, (edit draft, edit provider) => with ui.View = edit provider {
       view.show(edit draft)
     })
   })
@@ -62,12 +65,11 @@ fn main() -> u8 {
   }
 
   if options.check { return check(loaded.latest()) }
-  var app = App.new()
+  var app = App(loaded)
   ending = run_on_screen(edit app) catch e {
     return io.report(2, "permit-day: can't use the terminal: {e}")
   }
 
-  // Save the user's work however it ended, but act on what they chose only after a quit.
   match ending {
     :quit => 0
     :interrupted => 130  // as a shell reports Ctrl-C

@@ -33,10 +33,10 @@ with Env = FakeEnv { arguments: ["city/base.txt", "city"] },
 test "q quits, and the terminal is put back" {
   // If the q were lost, the program would rightly keep running.
   run_as_written()
-  Stdin.after(1s, "+")
+  Stdin.after(1s, "2020-01-01\r")
   Stdin.after(2s, "q")
   expect main() == 0 and Terminal.mode is :normal
-  expect Stdout.out.contains("Count")
+  expect Stdout.out.contains("Ord. 19")
 }
 
 test "Ctrl-C isn't a success" {

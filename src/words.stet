@@ -109,3 +109,16 @@ pub fn join(words: [Word]) -> Text {
 
   text
 }
+
+// Returns where each paragraph starts and ends.
+pub fn paragraphs(passage: [Word]) -> List<(Size, Size)> {
+  var found = List<(Size, Size)>(), start = 0
+  for end in 1..=passage.size {
+    if end == passage.size or passage[end].gap.line_breaks > 1 {
+      found.push((start, end))
+      start = end
+    }
+  }
+
+  found
+}

@@ -1,0 +1,77 @@
+// The text itself. The current section is at the top, and the book runs on below it.
+import extra/term_ui as ui
+import extra/tui { Frame }
+import ./browser { Browser }
+import ./flow { Page }
+import ./section_page
+import ./styles
+
+// Longer lines are tiring to read.
+const max_text_columns = 100
+const margin = 2
+
+// What the pane shows: `pages[0]` from its row `top`, and then as many more as fit.
+pub data Spread { pages: List<Page>, top: Size, height: Size }
+
+pub fn spread(browser: Browser, columns: Size, height: Size) -> Spread {
+  width = (columns - margin - 1).clamp(1, max_text_columns)
+  first = section_page.lay_out(browser.catalog.value, browser.place.section, width)
+  top = first.top(browser.place.scroll, none, height)
+  var used = first.rows.size - top + 1, pages: List<Page> = [first]
+  for id in browser.catalog.contents[browser.position() + 1..] {
+    if used >= height { break }
+    page = section_page.lay_out(browser.catalog.value, id, width)
+    used += page.rows.size + 1
+    pages.push(page)
+  }
+
+  Spread { pages, top, height }
+}
+
+// Returns how many rows of the current section are out of sight below.
+pub fn Spread.rows_below(self) -> Size { max(@pages[0].rows.size - @top - @height, 0) }
+
+pub fn Spread.draw(self, edit frame: Frame) {
+  var row = -@top
+  for at, page in @pages {
+    for runs in page.rows {
+      if at == 0 { frame.put(0, row, "▌", styles.accent) }
+      frame.put_row(margin, row, runs)
+      row += 1
+    }
+
+    row += 1
+  }
+
+  if @top > 0 { frame.put(0, 0, "↑", styles.accent) }
+  if @rows_below() > 0 { frame.put(0, @height - 1, "↓", styles.accent) }
+}
+
+// A long section scrolls to its end before a key moves on to the next, so no text is skipped.
+pub fn handle_keys(edit browser: Browser, shown: Spread) {
+  page_rows = max(shown.height - 1, 1)
+  if ui.is_pressed(:down) or ui.is_pressed(:char('j')) { go_down(edit browser, shown, 1, 1) }
+  if ui.is_pressed(:up) or ui.is_pressed(:char('k')) { go_up(edit browser, shown, 1, 1) }
+  if ui.is_pressed(:page_down) or ui.is_pressed(:char(' ')) {
+    go_down(edit browser, shown, page_rows, max(shown.pages.size - 1, 1))
+  }
+
+  if ui.is_pressed(:page_up) {
+    go_up(edit browser, shown, page_rows, max(shown.height / 5, 1))
+  }
+
+  if ui.is_pressed(:right) { browser.step(1) }
+  if ui.is_pressed(:left) { browser.step(-1) }
+  if ui.is_pressed(:home) { browser.step(-browser.catalog.contents.size) }
+  if ui.is_pressed(:end) { browser.step(browser.catalog.contents.size) }
+}
+
+fn go_down(edit browser: Browser, shown: Spread, rows: Size, sections: Size) {
+  if shown.rows_below() == 0 { return browser.step(sections) }
+  browser.place.scroll = shown.top + rows
+}
+
+fn go_up(edit browser: Browser, shown: Spread, rows: Size, sections: Size) {
+  if shown.top == 0 { return browser.step(-sections) }
+  browser.place.scroll = max(shown.top - rows, 0)
+}

@@ -1,0 +1,43 @@
+import ./fixtures { edition_on, lines_of, ordinance }
+
+fn shown(sections: Str, source: Str, id: SectionId = 0) -> List<Text> {
+  lines_of(lay_out(Catalog(edition_on("2030-01-01", sections, source)), id, 200))
+}
+
+const base = "@section 1 Depth\nBury it 12 inches deep."
+
+test "a section that was never amended names nothing" {
+  expect shown(base, "") == ["1 Depth", "Bury it 12 inches deep."]
+}
+
+test "each kind of change names its amendment, even if it left no words" {
+  (change, credit) = each(
+    ("@replace 1\nNew.", "Replaced"),
+    ("@amend 1\n@strike deep", "Words changed"),
+    ("@append 1\nMore.", "Text added"),
+    ("@renumber 1 to 2", "Renumbered from 1"),
+    ("@repeal 1", "Repealed"),
+  )
+  expect shown(base, ordinance(19, change))[1] == "◆ {credit} by Ord. 19, effective 2019-07-01"
+  expect shown(base, ordinance(19, "@insert 2"), 1)
+    == ["2", "◆ Inserted by Ord. 19, effective 2019-07-01"]
+}
+
+test "each amendment is named once, and each paragraph names its own" {
+  source = ordinance(19, "@append 1\nOr heat it.")
+    + ordinance(20, "@amend 1\n@strike heat\n@add wrap\n@amend 1\n@strike Or\n@add Else")
+    + ordinance(21, "@amend 1\n@strike deep")
+  expect shown(base, source) == [
+    "1 Depth",
+    "◆ Text added by Ord. 19, effective 2019-07-01",
+    "◆ Words changed by Ord. 20, effective 2020-07-01; by Ord. 21, effective 2021-07-01",
+    "Bury it 12 inches.",
+    "",
+    "Else wrap it. [Ord. 19; Ord. 20]",
+  ]
+}
+
+test "a change that failed is reported at its section" {
+  expect shown(base, ordinance(19, "@amend 1\n@strike 2 inches"))[1]
+    == "! Ord. 19 can't amend 1: the words “2 inches” aren't there."
+}

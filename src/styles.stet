@@ -1,0 +1,9 @@
+// What each color means.
+import extra/tui { Style }
+
+pub const heading = Style { bold: true }
+pub const muted = Style { dim: true }
+pub const accent = Style { color: :cyan }
+pub const local = Style { color: :yellow }                 // an amendment's words
+pub const credit = Style { color: :yellow, italic: true }  // an amendment's name
+pub const warning = Style { color: :red, bold: true }
