@@ -1,0 +1,50 @@
+import ./fixtures { edition_on, ordinance }
+
+const definitions = """
+  @section 2
+  "Trap" means a seal.
+
+  “Trap arm” shall mean the pipe after a trap.
+
+  "Assembly" includes a box.
+
+  "Stop" is painted on each valve.
+  """
+
+// Returns each term in the first section, with the number of the section that defines it.
+fn terms(first: Str, source: Str = "", date: Str = "2030-01-01") -> List<Text> {
+  book = edition_on(date, "{first}\n{definitions}", source).register
+  passage = book.sections[0].current().words.value
+  Glossary(book).uses(book, 0).map(found => {
+    number = book.sections[found.definition.section].current().number
+    "{words.join(passage[found.start..found.end])} {number}"
+  })
+}
+
+test "the longest term wins, in any case and in the plural" {
+  expect terms("@section 1\nTRAPS, trap arms and assemblies. A trap armor.")
+    == ["TRAPS 2", "trap arms 2", "assemblies 2", "trap 2"]
+}
+
+test "part of a word isn't a term, and nor is just any quotation" {
+  expect terms("@section 1\nStop at the strap or trapdoor.").is_empty()
+}
+
+test "a definition links to others, but not to itself" {
+  expect terms("@section 1\n\"Vent\" means a vent for a trap.\n\nAdd a vent.")
+    == ["trap 2", "vent 1"]
+}
+
+test "a term is defined only while its definition is in force" {
+  source = ordinance(19, "@insert 3\n\"Vent\" means air.") + ordinance(20, "@repeal 2")
+  passage = "@section 1\nVent each trap."
+  expect terms(passage, source, "2019-06-30") == ["trap 2"]
+  expect terms(passage, source, "2019-07-01") == ["Vent 3", "trap 2"]
+  expect terms(passage, source, "2020-07-01") == ["Vent 3"]
+}
+
+test "the nearest of two definitions applies" {
+  special = "@section 7.1\n\"Trap\" means a grease trap."
+  expect terms("@section 7.2\nA trap.\n{special}") == ["trap 7.1"]
+  expect terms("@section 8\nA trap.\n{special}") == ["trap 2"]
+}
