@@ -1,11 +1,23 @@
 // Where the inspector is in the rules for one date, and the ways that she can move.
 import ./catalog { Catalog }
+import ./links { Link }
 import ./register { SectionId }
 
-pub data Place { section: SectionId, scroll: Size = 0 }
+pub data Place {
+  section: SectionId,
+  scroll: Size = 0,
+  focus: Size? = none,  // a word to keep in sight
+  selected_link: Size? = none,
+  marked: List<Size> = [],  // words to highlight
+}
 
-// `notice` is a message that lasts until the next key.
-pub data Browser { catalog: Frozen<Catalog>, place: Place, notice: Text = "" }
+// `trail` has the places to go back to, and `notice` is a message that lasts until the next key.
+pub data Browser {
+  catalog: Frozen<Catalog>,
+  place: Place,
+  trail: List<Place> = [],
+  notice: Text = "",
+}
 
 pub fn Browser.new(take catalog: Catalog) -> Browser {
   place = Place { section: catalog.contents[0] }
@@ -31,4 +43,55 @@ pub fn Browser.position(self) -> Size { @catalog.position(@place.section) }
 pub fn Browser.step(edit self, count: Int) {
   section = @catalog.contents[(@position() + count).clamp(0, @catalog.contents.size - 1)]
   if section != @place.section { @place = Place { section } }
+}
+
+// The selected link may scroll out of sight, so it's let go.
+pub fn Browser.scroll_to(edit self, row: Size) {
+  @place = Place { ..@place, scroll: row, focus: none, selected_link: none }
+}
+
+// Goes somewhere else in a way that `go_back` undoes.
+pub fn Browser.jump(edit self, take place: Place) { @trail.push(replace(edit @place, place)) }
+
+pub fn Browser.go_back(edit self) {
+  if @trail.pop() is some(earlier) {
+    @place = earlier
+  } else {
+    @notice = "There's nowhere to go back to."
+  }
+}
+
+pub fn Browser.links(self) -> List<Link> { links.in_section(@catalog.value, @place.section) }
+
+pub fn Browser.selected_link(self) -> Link? { @links()[try @place.selected_link] }
+
+// Selects the next link, or with a `count` of -1 the one before. If none is selected yet, it starts
+// from `first_word`, the first in sight.
+pub fn Browser.select_link(edit self, count: Int, first_word: Size) {
+  all = @links()
+  if all.is_empty() {
+    @notice = "This section has no references or defined terms."
+    return
+  }
+
+  next_in_sight = all.partition_point(link => link.start < first_word)
+  from = @place.selected_link else if count > 0 { next_in_sight - 1 } else { next_in_sight }
+  at = (from + count).floor_mod(all.size)
+  (@place.selected_link, @place.focus) = (at, all[at].start)
+}
+
+pub fn Browser.follow_link(edit self) {
+  link = @selected_link() else {
+    @notice = "Press Tab to choose a reference or a defined term first."
+    return
+  }
+
+  match link.destination {
+    :section(target) => @jump(Place { section: target.section })
+    :definition(found) => {
+      marked: List<Size> = List.filled_by(found.term_end - found.start, at => found.start + at)
+      @jump(Place { section: found.section, focus: found.start, marked })
+    }
+    :nowhere => {}  // The footer already says so.
+  }
 }

@@ -3,7 +3,7 @@ import extra/term_ui as ui
 import extra/tui { Frame }
 import ./browser { Browser }
 import ./flow { Page }
-import ./section_page
+import ./section_page { Emphasis }
 import ./styles
 
 // Longer lines are tiring to read.
@@ -15,8 +15,10 @@ pub data Spread { pages: List<Page>, top: Size, height: Size }
 
 pub fn spread(browser: Browser, columns: Size, height: Size) -> Spread {
   width = (columns - margin - 1).clamp(1, max_text_columns)
-  first = section_page.lay_out(browser.catalog.value, browser.place.section, width)
-  top = first.top(browser.place.scroll, none, height)
+  place = browser.place
+  emphasis = Emphasis { selected_link: place.selected_link, marked: place.marked }
+  first = section_page.lay_out(browser.catalog.value, place.section, width, emphasis)
+  top = first.top(place.scroll, place.focus, height)
   var used = first.rows.size - top + 1, pages: List<Page> = [first]
   for id in browser.catalog.contents[browser.position() + 1..] {
     if used >= height { break }
@@ -60,18 +62,27 @@ pub fn handle_keys(edit browser: Browser, shown: Spread) {
     go_up(edit browser, shown, page_rows, max(shown.height / 5, 1))
   }
 
+  if ui.is_pressed(:tab) { select_link(edit browser, shown, 1) }
+  if ui.is_pressed(:tab, mods: :shift) { select_link(edit browser, shown, -1) }
+  if ui.is_pressed(:enter) { browser.follow_link() }
+  if ui.is_pressed(:backspace) or ui.is_pressed(:char('b')) { browser.go_back() }
   if ui.is_pressed(:right) { browser.step(1) }
   if ui.is_pressed(:left) { browser.step(-1) }
   if ui.is_pressed(:home) { browser.step(-browser.catalog.contents.size) }
   if ui.is_pressed(:end) { browser.step(browser.catalog.contents.size) }
 }
 
+fn select_link(edit browser: Browser, shown: Spread, count: Int) {
+  browser.place.scroll = shown.top
+  browser.select_link(count, shown.pages[0].word_rows.partition_point(row => row < shown.top))
+}
+
 fn go_down(edit browser: Browser, shown: Spread, rows: Size, sections: Size) {
   if shown.rows_below() == 0 { return browser.step(sections) }
-  browser.place.scroll = shown.top + rows
+  browser.scroll_to(shown.top + rows)
 }
 
 fn go_up(edit browser: Browser, shown: Spread, rows: Size, sections: Size) {
   if shown.top == 0 { return browser.step(-sections) }
-  browser.place.scroll = max(shown.top - rows, 0)
+  browser.scroll_to(max(shown.top - rows, 0))
 }

@@ -3,12 +3,23 @@ import extra/tui { Run, Style }
 import ./catalog { Catalog }
 import ./edition { Edition }
 import ./flow { Page, Piece }
+import ./glossary
+import ./links { Link }
 import ./problems
+import ./references { Target }
 import ./register { Section, SectionId }
 import ./styles
 import ./words { Step, Word }
 
-pub fn lay_out(catalog: Catalog, id: SectionId, columns: Size) -> Page {
+// `selected_link` is a position among the section's links, and `marked` has words to highlight.
+pub data Emphasis { selected_link: Size? = none, marked: List<Size> = [] }
+
+pub fn lay_out(
+  catalog: Catalog,
+  id: SectionId,
+  columns: Size,
+  emphasis: Emphasis = Emphasis {},
+) -> Page {
   edition = catalog.edition
   section = catalog.section(id)
   var page = Page {}
@@ -20,8 +31,20 @@ pub fn lay_out(catalog: Catalog, id: SectionId, columns: Size) -> Page {
     }
   }
 
-  passage = section.current().words.value
+  passage = catalog.passage(id)
   var pieces = passage.map(word => plain_piece(word))
+  for definition in glossary.definitions_in(id, passage) {
+    for at in definition.start..definition.term_end { pieces[at].runs[0].style.bold = true }
+  }
+
+  for at, link in links.in_section(catalog, id) {
+    draw_link(edit pieces[link.start..link.end], link, emphasis.selected_link == at, edition)
+  }
+
+  for at in emphasis.marked {
+    pieces[at].runs[0].style = styles.marked(pieces[at].runs[0].style)
+  }
+
   credit_paragraphs(edit pieces, passage, edition)
   page.add_pieces(pieces, columns)
   page
@@ -54,6 +77,33 @@ fn credits(edition: Edition, section: Section) -> List<(Text, Style)> {
 fn plain_piece(word: Word) -> Piece {
   style = if word.written_at > 0 { styles.local } else { Style {} }
   Piece { gap: word.gap, runs: [Run { text: word.text, style }] }
+}
+
+fn draw_link(edit pieces: [Piece], link: Link, is_selected: Bool, edition: Edition) {
+  for edit piece in pieces {
+    piece.runs[0].style.underline = true
+    piece.runs[0].style.reverse = is_selected
+  }
+
+  match link.destination {
+    :section(target) => draw_reference(edit pieces[0], target, edition)
+    :nowhere => draw_reference(edit pieces[0], none, edition)
+    :definition(_) => {}
+  }
+}
+
+// Shows the target's current number, and then what has happened to it.
+fn draw_reference(edit piece: Piece, target: Target?, edition: Edition) {
+  written = copy piece.runs[0].text
+  is_live = target is some(found) and found.repealed_at is none
+  piece.runs[0].text = target?.number else written
+  piece.runs[0].style.color = if is_live { styles.accent.color } else { styles.warning.color }
+  if links.remark(edition, written, target) is some(remark) {
+    piece.runs.push(Run {
+      text: " [{remark}]",
+      style: if is_live { styles.credit } else { styles.warning },
+    })
+  }
 }
 
 // Where paragraphs could have different authors, each ends with the amendments that wrote its

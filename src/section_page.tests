@@ -41,3 +41,12 @@ test "a change that failed is reported at its section" {
   expect shown(base, ordinance(19, "@amend 1\n@strike 2 inches"))[1]
     == "! Ord. 19 can't amend 1: the words “2 inches” aren't there."
 }
+
+test "a reference shows its section's number today, and says what has happened to it" {
+  citing = "@section 1\nSee Sections 2, 3, 4 and 9.\n@section 2\n@section 3\n@section 4"
+  source = ordinance(19, "@renumber 2 to 5\n@renumber 3 to 6\n@insert 2")
+    + ordinance(20, "@renumber 5 to 7\n@repeal 6")
+  expect shown(citing, source)[1]
+    == "See Sections 7 [renumbered from 2 by Ord. 19 and Ord. 20], "
+      + "6 [renumbered from 3 by Ord. 19; repealed by Ord. 20], 4 and 9 [no such section]."
+}

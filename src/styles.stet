@@ -7,3 +7,8 @@ pub const accent = Style { color: :cyan }
 pub const local = Style { color: :yellow }                 // an amendment's words
 pub const credit = Style { color: :yellow, italic: true }  // an amendment's name
 pub const warning = Style { color: :red, bold: true }
+
+// What she searched for, or the term whose definition she went to.
+pub fn marked(style: Style) -> Style {
+  Style { ..style, color: :white, background: :blue, bold: true }
+}

@@ -4,6 +4,7 @@ import extra/tui { Run, Style }
 import ./app { App, DateEntry }
 import ./browser { Browser }
 import ./catalog { Catalog }
+import ./links
 import ./reading_pane
 import ./register { SectionId }
 import ./styles
@@ -90,8 +91,15 @@ fn section_list(name: Str, catalog: Catalog, ids: [SectionId], selected: Size) -
 
 fn footer(browser: Browser) {
   ui.separator()
-  ui.label(" {browser.notice}")
-  key_line([("↑↓", "read"), ("d", "date"), ("q", "quit")])
+  ui.column(height: :fixed(2), padding: (1, 0), () => {
+    if browser.notice.is_empty() and browser.selected_link() is some(link) {
+      ui.text(links.preview(browser.catalog.value, link))
+    } else {
+      ui.text(browser.notice)
+    }
+  })
+
+  key_line([("Tab", "link"), ("Enter", "follow"), ("b", "back"), ("d", "date"), ("q", "quit")])
 }
 
 fn key_line(keys: [(Str, Str)]) {

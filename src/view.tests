@@ -55,3 +55,31 @@ test "reading on shows every line, even of a section that's taller than the scre
   for _ in 0..70 { seen.add(desk.press(key)) }
   for line in 0..60 { expect seen.contains("w{line}.") }
 }
+
+test "a reference is followed to its renumbered section, and b comes back" {
+  var desk = desk_on("2021-03-15")
+  expect desk.read(right.repeat(16))
+    .contains("Section 504.2 [renumbered from 504.1 by Ord. 2021-03]")
+  expect desk.press("\t").contains("504.2 Relief valve: Each storage")
+  expect desk.read("\r").starts_with("504.2 Relief valve")
+  expect desk.read("b").starts_with("504.3 Discharge pipe")
+  expect desk.read("\r").starts_with("504.2 Relief valve")
+  expect desk.press("bb").contains("nowhere to go back")
+}
+
+test "a reference to a repealed section says so, but not before the repeal" {
+  var before = desk_on("2021-03-14"), after = desk_on("2021-03-15")
+  expect before.read(right.repeat(10)).contains("Section 312.3 may be used")
+  expect before.read("\t\r").contains("hold air at 5 psi")
+  expect after.read(right.repeat(10))
+    .contains("Section 312.3 [repealed by Ord. 2021-03] may be used")
+  expect after.read("\t\r") == "312.3 Air test ◆ Repealed by Ord. 2021-03, effective 2021-03-15"
+}
+
+test "a defined term is explained below, and leads to its paragraph on a small screen" {
+  var desk = Desk(sample(), (60, 12))
+  _ = desk.press("2020-01-01\r{right.repeat(6)}")
+  expect desk.press("\t\x1b[Z").contains("\"Finished grade\" means the level")
+  screen = desk.press("\r")
+  expect screen.contains("\"Finished grade\" means the level") and not screen.contains("Air gap")
+}

@@ -1,0 +1,55 @@
+// The references and defined terms in a section, which the reader can follow.
+import ./catalog { Catalog }
+import ./edition { Edition }
+import ./glossary { Definition }
+import ./references { Target }
+import ./register { SectionId }
+import ./words
+
+pub type Destination = section(Target) | definition(Definition) | nowhere
+
+// The link covers the words from `start` up to `end`.
+pub data Link { start: Size, end: Size, destination: Destination }
+
+// Returns a section's links in reading order.
+pub fn in_section(catalog: Catalog, id: SectionId) -> List<Link> {
+  edition = catalog.edition
+  var found = references.find(edition.register, catalog.passage(id), edition.title).map(each => {
+    destination: Destination = if each.target is some(target) { :section(target) } else { :nowhere }
+    Link { start: each.at, end: each.at + 1, destination }
+  })
+
+  for term in catalog.glossary.uses(edition.register, id) {
+    found.push(Link { start: term.start, end: term.end, destination: :definition(term.definition) })
+  }
+
+  found.sort_by(link => link.start)
+  found
+}
+
+// Returns what has to be said beside a reference whose number was `written` this way, if anything.
+pub fn remark(edition: Edition, written: Str, target: Target?) -> Text? {
+  found = target else return "no such section"
+  var parts = List<Text>()
+  if not found.renumbered_at.is_empty() {
+    names = found.renumbered_at.map(step => edition.name(step)).join(" and ")
+    parts.push("renumbered from {written} by {names}")
+  }
+
+  if found.repealed_at is some(step) { parts.push("repealed by {edition.name(step)}") }
+  if parts.is_empty() { none } else { parts.join("; ") }
+}
+
+// Says where a link leads, so that she often needn't follow it.
+pub fn preview(catalog: Catalog, link: Link) -> Text {
+  match link.destination {
+    :section(target) if target.repealed_at is some(step) =>
+      "{catalog.caption(target.section)} was repealed by {catalog.edition.source(step)}."
+    :section(target) =>
+      "{catalog.caption(target.section)}: {one_line(catalog.reading(target.section))}"
+    :definition(found) => one_line(catalog.reading(found.section)[found.start..found.end])
+    :nowhere => "No section had this number on or before the permit date."
+  }
+}
+
+fn one_line(passage: [words.Word]) -> Text { words.join(passage).words().list().join(" ") }
