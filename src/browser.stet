@@ -2,6 +2,7 @@
 import ./catalog { Catalog }
 import ./links { Link }
 import ./register { SectionId }
+import ./search { Query }
 
 pub data Place {
   section: SectionId,
@@ -11,11 +12,18 @@ pub data Place {
   marked: List<Size> = [],  // words to highlight
 }
 
+pub type Screen = text | search
+
+// The latest search. `selected` is a position in `results`.
+pub data Search { typed: Text = "", results: List<SectionId> = [], selected: Size = 0 }
+
 // `trail` has the places to go back to, and `notice` is a message that lasts until the next key.
 pub data Browser {
   catalog: Frozen<Catalog>,
   place: Place,
   trail: List<Place> = [],
+  screen: Screen = :text,
+  search: Search = Search {},
   notice: Text = "",
 }
 
@@ -94,4 +102,34 @@ pub fn Browser.follow_link(edit self) {
     }
     :nowhere => {}  // The footer already says so.
   }
+}
+
+pub fn Browser.start_search(edit self) { (@screen, @search) = (:search, Search {}) }
+
+pub fn Browser.search_for(edit self, typed: Str) {
+  @search = Search { typed, results: @catalog.search(Query(typed)) }
+}
+
+// Returns the selected result, with the words that matched marked and in sight.
+pub fn Browser.search_result(self) -> Place? {
+  section = try @search.results.get(@search.selected)
+  marked = Query(@search.typed).matches(@catalog.reading(section))
+  Place { section, focus: marked.first(), marked }
+}
+
+pub fn Browser.open_result(edit self) {
+  @jump(@search_result() else return)
+  @screen = :text
+}
+
+// Goes to the next result of the latest search, or with a `count` of -1 to the one before.
+pub fn Browser.step_result(edit self, count: Int) {
+  if @search.results.is_empty() {
+    @notice = "Press / to search."
+    return
+  }
+
+  @search.selected = (@search.selected + count).floor_mod(@search.results.size)
+  @open_result()
+  @notice = "Result {@search.selected + 1} of {@search.results.size} for “{@search.typed}”."
 }

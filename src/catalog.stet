@@ -4,11 +4,17 @@ import ./glossary { Glossary }
 import ./numbers
 import ./references
 import ./register { Section, SectionId }
+import ./search { Query }
 import ./words { Word }
 
 // `contents` has every section in the order of the book. A repealed one comes after the one that
 // has its number now.
-pub data Catalog { edition: Edition, contents: List<SectionId>, glossary: Glossary }
+pub data Catalog {
+  edition: Edition,
+  contents: List<SectionId>,
+  glossary: Glossary,
+  entries: List<search.Entry>,
+}
 
 pub fn Catalog.new(take edition: Edition) -> Catalog {
   sections = edition.register.sections
@@ -16,7 +22,9 @@ pub fn Catalog.new(take edition: Edition) -> Catalog {
   var contents: List<SectionId> = List.filled_by(sections.size, id => id)
   contents.sort_with((a, b) => keys[a] < keys[b])
   glossary = Glossary(edition.register)
-  Catalog { edition, contents, glossary }
+  entries =
+    sections.map(each => search.Entry(each, up_to_date(edition, each.current().words.value)))
+  Catalog { edition, contents, glossary, entries }
 }
 
 pub fn Catalog.section(self, id: SectionId) -> read Section { @edition.register.sections[id] }
@@ -25,8 +33,17 @@ pub fn Catalog.section(self, id: SectionId) -> read Section { @edition.register.
 pub fn Catalog.passage(self, id: SectionId) -> [Word] { @section(id).current().words.value }
 
 // Returns a section's words as they read on this date, with its references brought up to date.
-pub fn Catalog.reading(self, id: SectionId) -> List<Word> {
-  references.updated(@passage(id), references.find(@edition.register, @passage(id), @edition.title))
+pub fn Catalog.reading(self, id: SectionId) -> List<Word> { up_to_date(@edition, @passage(id)) }
+
+fn up_to_date(edition: Edition, passage: [Word]) -> List<Word> {
+  references.updated(passage, references.find(edition.register, passage, edition.title))
+}
+
+// Returns the sections that match, best first and then in the order of the book.
+pub fn Catalog.search(self, query: Query) -> List<SectionId> {
+  var hits = @contents.filter_map(id => query.rank(@entries[id]).map(rank => (Int(rank), id)))
+  hits.sort_by(hit => hit.0)
+  hits.map(hit => hit.1)
 }
 
 pub fn Catalog.position(self, id: SectionId) -> Size {

@@ -1,7 +1,8 @@
 // The text itself. The current section is at the top, and the book runs on below it.
 import extra/term_ui as ui
 import extra/tui { Frame }
-import ./browser { Browser }
+import ./browser { Browser, Place }
+import ./catalog { Catalog }
 import ./flow { Page }
 import ./section_page { Emphasis }
 import ./styles
@@ -13,16 +14,15 @@ const margin = 2
 // What the pane shows: `pages[0]` from its row `top`, and then as many more as fit.
 pub data Spread { pages: List<Page>, top: Size, height: Size }
 
-pub fn spread(browser: Browser, columns: Size, height: Size) -> Spread {
+pub fn spread(catalog: Catalog, place: Place, columns: Size, height: Size) -> Spread {
   width = (columns - margin - 1).clamp(1, max_text_columns)
-  place = browser.place
   emphasis = Emphasis { selected_link: place.selected_link, marked: place.marked }
-  first = section_page.lay_out(browser.catalog.value, place.section, width, emphasis)
+  first = section_page.lay_out(catalog, place.section, width, emphasis)
   top = first.top(place.scroll, place.focus, height)
   var used = first.rows.size - top + 1, pages: List<Page> = [first]
-  for id in browser.catalog.contents[browser.position() + 1..] {
+  for id in catalog.contents[catalog.position(place.section) + 1..] {
     if used >= height { break }
-    page = section_page.lay_out(browser.catalog.value, id, width)
+    page = section_page.lay_out(catalog, id, width)
     used += page.rows.size + 1
     pages.push(page)
   }

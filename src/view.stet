@@ -47,22 +47,64 @@ fn title_bar(app: App) {
 
 fn body(edit browser: Browser, columns: Size, rows: Size) {
   sidebar = if columns < min_columns_for_sidebar { 0 } else { min(columns * 2 / 5, 42) }
-  shown = reading_pane.spread(browser, columns - sidebar, rows)
+  ui.row(height: :fill, () => match browser.screen {
+    :text => text_screen(edit browser, sidebar, columns - sidebar, rows)
+    :search => search_screen(edit browser, sidebar, columns - sidebar, rows)
+  })
+}
+
+fn text_screen(edit browser: Browser, sidebar: Size, columns: Size, rows: Size) {
+  shown = reading_pane.spread(browser.catalog.value, browser.place, columns, rows)
   reading_pane.handle_keys(edit browser, shown)
-  ui.row(height: :fill, () => {
-    if sidebar > 0 {
-      ui.column(width: :fixed(sidebar), padding: (1, 0), () => {
-        _ = section_list(
-          "contents",
-          browser.catalog.value,
-          browser.catalog.contents,
-          browser.position(),
-        )
-      })
+  if ui.is_pressed(:char('/')) { browser.start_search() }
+  if ui.is_pressed(:char('n')) { browser.step_result(1) }
+  if ui.is_pressed(:char('N')) { browser.step_result(-1) }
+  contents(browser, sidebar)
+  ui.canvas((edit frame) => shown.draw(edit frame))
+}
+
+// This only shows where she is. The keys that move are taken before the list sees them.
+fn contents(browser: Browser, width: Size) {
+  if width == 0 { return }
+  ui.column(width: :fixed(width), padding: (1, 0), () => {
+    _ = section_list(
+      "contents",
+      browser.catalog.value,
+      browser.catalog.contents,
+      browser.position(),
+    )
+  })
+}
+
+// The results take the place of the contents, or on a narrow screen of the text.
+fn search_screen(edit browser: Browser, sidebar: Size, columns: Size, rows: Size) {
+  ui.column(width: if sidebar > 0 { :fixed(sidebar) } else { :fill }, padding: (1, 0), () => {
+    var typed = copy browser.search.typed
+    ui.row(() => {
+      ui.label("/ ", style: styles.accent)
+      if ui.text_input("query", edit typed, placeholder: "words or a section number") {
+        browser.open_result()
+      }
+    })
+
+    if typed != browser.search.typed { browser.search_for(typed) }
+    results = browser.search.results
+    count = if typed.is_blank() {
+      ""
+    } else {
+      results.size.with_noun("section", "sections") + " found"
     }
 
-    ui.canvas((edit frame) => shown.draw(edit frame))
+    ui.label("  {count}", style: styles.muted)
+    browser.search.selected =
+      section_list("results", browser.catalog.value, results, browser.search.selected)
   })
+
+  if ui.is_pressed(:escape) { browser.screen = :text }
+  if sidebar > 0 and browser.search_result() is some(place) {
+    shown = reading_pane.spread(browser.catalog.value, place, columns, rows)
+    ui.canvas((edit frame) => shown.draw(edit frame))
+  }
 }
 
 fn section_list(name: Str, catalog: Catalog, ids: [SectionId], selected: Size) -> Size {
@@ -92,14 +134,26 @@ fn section_list(name: Str, catalog: Catalog, ids: [SectionId], selected: Size) -
 fn footer(browser: Browser) {
   ui.separator()
   ui.column(height: :fixed(2), padding: (1, 0), () => {
-    if browser.notice.is_empty() and browser.selected_link() is some(link) {
+    if browser.screen == :text
+        and browser.notice.is_empty()
+        and browser.selected_link() is some(link) {
       ui.text(links.preview(browser.catalog.value, link))
     } else {
       ui.text(browser.notice)
     }
   })
 
-  key_line([("Tab", "link"), ("Enter", "follow"), ("b", "back"), ("d", "date"), ("q", "quit")])
+  match browser.screen {
+    :text => key_line([
+      ("/", "search"),
+      ("Tab", "link"),
+      ("Enter", "follow"),
+      ("b", "back"),
+      ("d", "date"),
+      ("q", "quit"),
+    ])
+    :search => key_line([("↑↓", "choose"), ("Enter", "read"), ("Esc", "cancel")])
+  }
 }
 
 fn key_line(keys: [(Str, Str)]) {

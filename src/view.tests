@@ -83,3 +83,24 @@ test "a defined term is explained below, and leads to its paragraph on a small s
   screen = desk.press("\r")
   expect screen.contains("\"Finished grade\" means the level") and not screen.contains("Air gap")
 }
+
+test "a search shows its results as it's typed, and n goes through them" {
+  var desk = desk_on("2024-01-01")
+  expect desk.press("/buried").contains("2 sections found")
+  expect desk.read(down).starts_with("305.4.1 Sewer depth")
+  expect desk.read("\r").starts_with("305.4.1 Sewer depth")
+  expect desk.read("n").starts_with("305.4 Freezing") and desk.press("").contains("Result 1 of 2")
+  expect desk.read("bb") == "101 Administration"
+}
+
+test "letters in a search aren't commands, and Esc leaves her where she was" {
+  var desk = desk_on("2024-01-01")
+  expect desk.press("/qdb\r").contains("0 sections found") and not desk.session.has_quit()
+  expect desk.read(escape) == "101 Administration"
+}
+
+test "a narrow screen can be searched too" {
+  var desk = Desk(sample(), (40, 12))
+  expect desk.press("2024-01-01\r/604.1").contains("Maximum flow rates")
+  expect desk.read("\r").starts_with("604.1 Maximum flow rates")
+}

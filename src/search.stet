@@ -1,0 +1,74 @@
+// Finds sections by their number or by their words, as they read on the permit date.
+import text_search
+import ./register { Section }
+import ./words { Word }
+
+// Why a section was found, best first.
+pub type Rank = number | former_number | subsection | heading | phrase | all_words
+
+// `number` is what was typed, without a leading "Section" or "§". `terms` are its words.
+pub type Query { number: Text, terms: List<Text> }
+
+pub fn Query.new(typed: Str) -> Query {
+  folded = text_search.fold(typed)
+  bare = folded.trim().trim_prefix("section ").trim_prefix("§").trim()
+  terms = words.split(bare).filter(word => word.is_wordlike()).map(word => word.text)
+  Query { number: bare, terms }
+}
+
+// A section, folded for searching. Each word has a space before it.
+pub type Entry { number: Text?, former_numbers: List<Text>, heading: Text, body: Text }
+
+// `reading` is the section's text with its references up to date.
+pub fn Entry.new(section: Section, reading: [Word]) -> Entry {
+  var former_numbers = section.versions.map(version => version.number.lower_ascii())
+  former_numbers.dedup()
+  Entry {
+    number: if section.is_repealed() { none } else { section.current().number.lower_ascii() },
+    former_numbers,
+    heading: searchable(words.split(section.current().heading)),
+    body: searchable(reading),
+  }
+}
+
+fn searchable(passage: [Word]) -> Text {
+  var text = ""
+  for word in passage {
+    if word.is_wordlike() { text.add(" {word.text}") }
+  }
+
+  text_search.fold(text)
+}
+
+pub fn Query.rank(self, entry: Entry) -> Rank? {
+  if @terms.is_empty() { return none }
+  if entry.number == @number { return :number }
+  if entry.former_numbers.has(@number) { return :former_number }
+  if entry.number is some(number)
+      and (number.starts_with(@number) or @number.starts_with("{number}(")) {
+    return :subsection
+  }
+
+  if @terms.all(term => has_term(entry.heading, term)) { return :heading }
+  if not @terms.all(term => has_term(entry.heading, term) or has_term(entry.body, term)) {
+    return none
+  }
+
+  if entry.body.contains(" " + @terms.join(" ")) { :phrase } else { :all_words }
+}
+
+// Returns the positions of the words that the query matches.
+pub fn Query.matches(self, passage: [Word]) -> List<Size> {
+  var found = List<Size>()
+  for at, word in passage {
+    text = " " + text_search.fold(word.text)
+    if @terms.any(term => has_term(text, term)) { found.push(at) }
+  }
+
+  found
+}
+
+// A term matches the start of a word, so "2" doesn't find 12 or 1-1/2. But "trap" finds P-trap.
+fn has_term(text: Str, term: Str) -> Bool {
+  text.contains(" {term}") or not term[0].is_digit() and text.contains("-{term}")
+}

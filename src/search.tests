@@ -1,0 +1,51 @@
+import ./catalog { Catalog }
+import ./fixtures { edition_on, ordinance }
+
+const base = """
+  @section 5 Drains
+  Set the P-trap 12 inches deep.
+  @section 5.1 Depth
+  In a café, 2 feet deep or 9 inches. See Section 5.2.
+  @section 5.2 Traps
+  A trap is 2 inches deep.
+  @section 6(A) Straps
+  Use straps.
+  """
+
+fn found(typed: Str, source: Str = "", date: Str = "2030-01-01") -> List<Text> {
+  book = Catalog(edition_on(date, base, source))
+  book.search(Query(typed)).map(id => book.caption(id))
+}
+
+test "a number finds its section, and then subsections and citations" {
+  expect found(each("5.2", " Section 5.2", "§5.2")) == ["5.2 Traps", "5.1 Depth"]
+  expect found("5") == ["5 Drains", "5.1 Depth", "5.2 Traps"]
+  expect found(each("6(a)", "6(A)(2)")) == ["6(A) Straps"]
+}
+
+test "an old number finds the section that had it, after the one that has it now" {
+  source = ordinance(19, "@renumber 5.2 to 4\n@insert 5.2 Vents")
+  expect found("5.2", source) == ["5.2 Vents", "4 Traps"]
+  expect found("4", source) == ["4 Traps", "5.1 Depth"]
+  expect found("5.2", ordinance(19, "@repeal 5.2\n@insert 5.2 Vents"))[..2]
+    == ["5.2 Vents", "5.2 Traps"]
+}
+
+test "every word has to be there, and headings and phrases come first" {
+  expect found("TRAP") == ["5.2 Traps", "5 Drains"]
+  expect found("2 inch") == ["5.2 Traps", "5.1 Depth"]
+  expect found("cafe depth") == ["5.1 Depth"]
+  expect found(each("", " ,", "trap zinc")).is_empty()
+}
+
+test "only the words in force are searched" {
+  source = ordinance(19, "@amend 6(A)\n@strike Use\n@add Avoid")
+  expect found("avoid", source, "2019-06-30").is_empty() and found("use", source).is_empty()
+  expect found("avoid", source) == ["6(A) Straps"]
+}
+
+test "the matching words are picked out" {
+  expect Query("trap 2").matches(words.split("A P-trap, 12 straps, 2 Traps")) == [1, 6, 7]
+}
+
+test "anything can be typed" (typed: Text) { expect found(typed).size <= 4 }
