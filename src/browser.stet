@@ -1,5 +1,6 @@
 // Where the inspector is in the rules for one date, and the ways that she can move.
 import ./catalog { Catalog }
+import ./history_page { Block }
 import ./links { Link }
 import ./register { SectionId }
 import ./search { Query }
@@ -12,10 +13,13 @@ pub data Place {
   marked: List<Size> = [],  // words to highlight
 }
 
-pub type Screen = text | search
+pub type Screen = text | search | history
 
 // The latest search. `selected` is a position in `results`.
 pub data Search { typed: Text = "", results: List<SectionId> = [], selected: Size = 0 }
+
+// The history that was opened last.
+pub data History { blocks: Frozen<List<Block>> = Frozen.of([]), scroll: Size = 0 }
 
 // `trail` has the places to go back to, and `notice` is a message that lasts until the next key.
 pub data Browser {
@@ -24,6 +28,7 @@ pub data Browser {
   trail: List<Place> = [],
   screen: Screen = :text,
   search: Search = Search {},
+  history: History = History {},
   notice: Text = "",
 }
 
@@ -132,4 +137,9 @@ pub fn Browser.step_result(edit self, count: Int) {
   @search.selected = (@search.selected + count).floor_mod(@search.results.size)
   @open_result()
   @notice = "Result {@search.selected + 1} of {@search.results.size} for “{@search.typed}”."
+}
+
+pub fn Browser.open_history(edit self) {
+  blocks = history_page.blocks(@catalog.edition, @catalog.section(@place.section))
+  (@screen, @history) = (:history, History { blocks: Frozen.of(blocks) })
 }

@@ -34,7 +34,7 @@ pub fn Glossary.new(register: Register) -> Glossary {
 }
 
 pub fn definitions_in(section: SectionId, passage: [Word]) -> List<Definition> {
-  words.paragraphs(passage).filter_map(((start, end)) => {
+  words.paragraphs(passage.map(word => word.gap)).filter_map(((start, end)) => {
     if passage[start].text is not ("\"" | "“") { return none }
     size = try passage[start + 1..end].find_where(word => word.text is "\"" | "”")
     term_end = start + size + 2

@@ -14,8 +14,10 @@ const margin = 2
 // What the pane shows: `pages[0]` from its row `top`, and then as many more as fit.
 pub data Spread { pages: List<Page>, top: Size, height: Size }
 
+pub fn text_width(columns: Size) -> Size { (columns - margin - 1).clamp(1, max_text_columns) }
+
 pub fn spread(catalog: Catalog, place: Place, columns: Size, height: Size) -> Spread {
-  width = (columns - margin - 1).clamp(1, max_text_columns)
+  width = text_width(columns)
   emphasis = Emphasis { selected_link: place.selected_link, marked: place.marked }
   first = section_page.lay_out(catalog, place.section, width, emphasis)
   top = first.top(place.scroll, place.focus, height)
@@ -70,6 +72,20 @@ pub fn handle_keys(edit browser: Browser, shown: Spread) {
   if ui.is_pressed(:left) { browser.step(-1) }
   if ui.is_pressed(:home) { browser.step(-browser.catalog.contents.size) }
   if ui.is_pressed(:end) { browser.step(browser.catalog.contents.size) }
+}
+
+// Shows a page by itself, and scrolls it.
+pub fn scrolled(take page: Page, edit scroll: Size, height: Size) {
+  top = page.top(scroll, none, height)
+  page_rows = max(height - 1, 1)
+  if ui.is_pressed(:down) or ui.is_pressed(:char('j')) { scroll = top + 1 }
+  if ui.is_pressed(:up) or ui.is_pressed(:char('k')) { scroll = max(top - 1, 0) }
+  if ui.is_pressed(:page_down) or ui.is_pressed(:char(' ')) { scroll = top + page_rows }
+  if ui.is_pressed(:page_up) { scroll = max(top - page_rows, 0) }
+  if ui.is_pressed(:home) { scroll = 0 }
+  if ui.is_pressed(:end) { scroll = page.rows.size }
+  shown = Spread { pages: [page], top, height }
+  ui.canvas((edit frame) => shown.draw(edit frame))
 }
 
 fn select_link(edit browser: Browser, shown: Spread, count: Int) {

@@ -52,3 +52,8 @@ pub fn Desk.press(edit self, keys: Str) -> Text {
 pub fn Desk.read(edit self, keys: Str) -> Text {
   @press(keys).lines().filter_map(line => line.cut_text("▌").1).map(row => row.trim()).join(" ")
 }
+
+// Returns the pieces of text on the screen that have this style.
+pub fn Desk.styled(edit self, style: tui.Style) -> List<Text> {
+  @frame().runs().flat_map(row => row.filter(run => run.style == style).map(run => run.text))
+}

@@ -109,7 +109,7 @@ fn draw_reference(edit piece: Piece, target: Target?, edition: Edition) {
 // Where paragraphs could have different authors, each ends with the amendments that wrote its
 // words.
 fn credit_paragraphs(edit pieces: List<Piece>, passage: [Word], edition: Edition) {
-  paragraphs = words.paragraphs(passage)
+  paragraphs = words.paragraphs(passage.map(word => word.gap))
   if paragraphs.size < 2 or passage.all(word => word.written_at == passage[0].written_at) { return }
   for (start, end) in paragraphs {
     var steps: List<Step> =

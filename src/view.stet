@@ -2,8 +2,9 @@
 import extra/term_ui as ui
 import extra/tui { Run, Style }
 import ./app { App, DateEntry }
-import ./browser { Browser }
+import ./browser { Browser, Screen }
 import ./catalog { Catalog }
+import ./history_page
 import ./links
 import ./reading_pane
 import ./register { SectionId }
@@ -49,6 +50,7 @@ fn body(edit browser: Browser, columns: Size, rows: Size) {
   sidebar = if columns < min_columns_for_sidebar { 0 } else { min(columns * 2 / 5, 42) }
   ui.row(height: :fill, () => match browser.screen {
     :text => text_screen(edit browser, sidebar, columns - sidebar, rows)
+    :history => history_screen(edit browser, sidebar, columns - sidebar, rows)
     :search => search_screen(edit browser, sidebar, columns - sidebar, rows)
   })
 }
@@ -56,23 +58,36 @@ fn body(edit browser: Browser, columns: Size, rows: Size) {
 fn text_screen(edit browser: Browser, sidebar: Size, columns: Size, rows: Size) {
   shown = reading_pane.spread(browser.catalog.value, browser.place, columns, rows)
   reading_pane.handle_keys(edit browser, shown)
+  if ui.is_pressed(:char('h')) { browser.open_history() }
   if ui.is_pressed(:char('/')) { browser.start_search() }
   if ui.is_pressed(:char('n')) { browser.step_result(1) }
   if ui.is_pressed(:char('N')) { browser.step_result(-1) }
-  contents(browser, sidebar)
+  contents(browser, sidebar, rows)
   ui.canvas((edit frame) => shown.draw(edit frame))
 }
 
-// This only shows where she is. The keys that move are taken before the list sees them.
-fn contents(browser: Browser, width: Size) {
+fn history_screen(edit browser: Browser, sidebar: Size, columns: Size, rows: Size) {
+  page = history_page.lay_out(browser.history.blocks.value, reading_pane.text_width(columns))
+  contents(browser, sidebar, rows)
+  reading_pane.scrolled(page, edit browser.history.scroll, rows)
+  if is_leaving('h') { browser.screen = :text }
+}
+
+// A screen closes with the key that opened it, or with any of those for going back.
+fn is_leaving(opening_key: Char) -> Bool {
+  [:char(opening_key), :escape, :backspace, tui.Key.char('b')].any(key => ui.is_pressed(key))
+}
+
+// This only shows where she is. It has no keys of its own, so it keeps her section near the middle.
+fn contents(browser: Browser, width: Size, rows: Size) {
   if width == 0 { return }
+  ids = browser.catalog.contents
+  first = (browser.position() - rows / 2).clamp(0, max(ids.size - rows, 0))
   ui.column(width: :fixed(width), padding: (1, 0), () => {
-    _ = section_list(
-      "contents",
-      browser.catalog.value,
-      browser.catalog.contents,
-      browser.position(),
-    )
+    for id in ids[first..].first_items(rows) {
+      style = Style { reverse: id == browser.place.section }
+      ui.row(style: style, () => section_label(browser.catalog.value, id))
+    }
   })
 }
 
@@ -96,8 +111,13 @@ fn search_screen(edit browser: Browser, sidebar: Size, columns: Size, rows: Size
     }
 
     ui.label("  {count}", style: styles.muted)
-    browser.search.selected =
-      section_list("results", browser.catalog.value, results, browser.search.selected)
+    browser.search.selected = ui.list(
+      "results",
+      results.size,
+      browser.search.selected,
+      takes_focus: false,
+      at => section_label(browser.catalog.value, results[at]),
+    )
   })
 
   if ui.is_pressed(:escape) { browser.screen = :text }
@@ -107,52 +127,65 @@ fn search_screen(edit browser: Browser, sidebar: Size, columns: Size, rows: Size
   }
 }
 
-fn section_list(name: Str, catalog: Catalog, ids: [SectionId], selected: Size) -> Size {
-  ui.list(name, ids.size, selected, takes_focus: false, at => {
-    id = ids[at]
-    section = catalog.section(id)
-    mark = if catalog.has_problem(id) {
-      Run { text: "! ", style: styles.warning }
-    } else {
-      Run { text: if catalog.is_amended(id) { "◆ " } else { "  " }, style: styles.local }
-    }
+fn section_label(catalog: Catalog, id: SectionId) {
+  section = catalog.section(id)
+  number = section.current().number
+  mark = if catalog.has_problem(id) {
+    Run { text: "! ", style: styles.warning }
+  } else {
+    Run { text: if catalog.is_amended(id) { "◆ " } else { "  " }, style: styles.local }
+  }
 
-    is_subsection = section.current().number.find_in(ascii_set(".-(")) is not none
-    caption = if section.is_repealed() {
-      Run { text: "{section.current().number} (repealed)", style: styles.muted }
-    } else {
-      Run { text: catalog.caption(id), style: Style { bold: not is_subsection } }
-    }
+  is_subsection = number.find_in(ascii_set(".-(")) is not none
+  indent = Run { text: if is_subsection { " " } else { "" } }
+  caption = if section.is_repealed() {
+    Run { text: "{number} (repealed)", style: styles.muted }
+  } else {
+    Run { text: catalog.caption(id), style: Style { bold: not is_subsection } }
+  }
 
-    ui.styled_text(
-      [mark, Run { text: if is_subsection { " " } else { "" } }, caption],
-      wraps: false,
-    )
-  })
+  ui.styled_text([mark, indent, caption], wraps: false, width: :fill)
 }
 
 fn footer(browser: Browser) {
   ui.separator()
-  ui.column(height: :fixed(2), padding: (1, 0), () => {
-    if browser.screen == :text
-        and browser.notice.is_empty()
-        and browser.selected_link() is some(link) {
-      ui.text(links.preview(browser.catalog.value, link))
-    } else {
-      ui.text(browser.notice)
-    }
-  })
+  ui.column(height: :fixed(2), padding: (1, 0), () => ui.styled_text(status(browser)))
+  key_line(keys_for(browser.screen))
+}
 
-  match browser.screen {
-    :text => key_line([
+fn status(browser: Browser) -> List<Run> {
+  if browser.screen == :history {
+    return [
+      Run { text: "History up to the permit date, newest first, with " },
+      Run { text: "added", style: styles.added },
+      Run { text: " and " },
+      Run { text: "removed", style: styles.removed },
+      Run { text: " words." },
+    ]
+  }
+
+  if browser.screen == :text
+      and browser.notice.is_empty()
+      and browser.selected_link() is some(link) {
+    return [Run { text: links.preview(browser.catalog.value, link) }]
+  }
+
+  [Run { text: browser.notice }]
+}
+
+fn keys_for(screen: Screen) -> List<(Str, Str)> {
+  match screen {
+    :text => [
       ("/", "search"),
       ("Tab", "link"),
       ("Enter", "follow"),
       ("b", "back"),
+      ("h", "history"),
       ("d", "date"),
       ("q", "quit"),
-    ])
-    :search => key_line([("↑↓", "choose"), ("Enter", "read"), ("Esc", "cancel")])
+    ]
+    :history => [("↑↓", "scroll"), ("Esc", "back to the text"), ("d", "date"), ("q", "quit")]
+    :search => [("↑↓", "choose"), ("Enter", "read"), ("Esc", "cancel")]
   }
 }
 

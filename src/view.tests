@@ -104,3 +104,21 @@ test "a narrow screen can be searched too" {
   expect desk.press("2024-01-01\r/604.1").contains("Maximum flow rates")
   expect desk.read("\r").starts_with("604.1 Maximum flow rates")
 }
+
+test "h opens a section's history, with added and removed words in color" {
+  var desk = desk_on("2024-01-01")
+  text = desk.read("/305.4\rh")
+  expect text.starts_with(
+    "◆ Words changed by Ord. 2023-22, effective 2023-10-01: Water conservation"
+  ) and text.contains("◆ Base text of the Millbrook Plumbing Code, effective 2018-01-01")
+  expect desk.styled(styles.removed) == ["36", "12", "removed"]
+  expect desk.styled(styles.added) == ["42", "36", "finished", "added"]
+  expect desk.read(escape).starts_with("305.4 Freezing")
+}
+
+test "a history folds the paragraphs that didn't change, and scrolls" {
+  var desk = Desk(sample(), (80, 14))
+  expect desk.read("2024-01-01\r/202\rh")
+    .contains("202 Definitions (unchanged text)  \"Finished grade\"")
+  expect desk.read(end).ends_with("from the water main to the building.")
+}

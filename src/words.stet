@@ -110,11 +110,11 @@ pub fn join(words: [Word]) -> Text {
   text
 }
 
-// Returns where each paragraph starts and ends.
-pub fn paragraphs(passage: [Word]) -> List<(Size, Size)> {
+// Returns where each paragraph starts and ends, given the gap before each word.
+pub fn paragraphs(gaps: [Gap]) -> List<(Size, Size)> {
   var found = List<(Size, Size)>(), start = 0
-  for end in 1..=passage.size {
-    if end == passage.size or passage[end].gap.line_breaks > 1 {
+  for end in 1..=gaps.size {
+    if end == gaps.size or gaps[end].line_breaks > 1 {
       found.push((start, end))
       start = end
     }

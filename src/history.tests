@@ -1,0 +1,70 @@
+import ./fixtures { edition_on, ordinance }
+
+fn marked_up(tokens: [Token]) -> Text {
+  words.join(tokens.map(token => Word {
+    text: match token.fate {
+      :kept => token.text
+      :removed => "-{token.text}"
+      :added => "+{token.text}"
+    },
+    gap: token.gap,
+  }))
+}
+
+fn history_of(
+  sections: Str,
+  source: Str,
+  id: SectionId = 0,
+  date: Str = "2030-01-01",
+) -> List<Text> {
+  assembled = edition_on(date, sections, source)
+  entries(assembled, assembled.register.sections[id])
+    .map(entry => "{entry.step} | {marked_up(entry.caption)} | {marked_up(entry.body)}")
+}
+
+test "each version shows what changed, up to the permit date" {
+  base = "@section 1 Depth\nBury 1-1/2 feet"
+  source = ordinance(19, "@amend 1\n@strike 1-1/2\n@add 2-1/2")
+    + ordinance(20, "@renumber 1 to 2")
+    + ordinance(21, "@repeal 2")
+  expected: List<Text> = [
+    "3 | -2 -Depth | -Bury -2-1/2 -feet",
+    "2 | -1 +2 Depth | Bury 2-1/2 feet",
+    "1 | 1 Depth | Bury -1-1/2 +2-1/2 feet",
+    "0 | 1 Depth | Bury 1-1/2 feet",
+  ]
+  expect history_of(base, source) == expected
+  expect history_of(base, source, date: "2020-06-30") == expected[2..]
+}
+
+test "an inserted section is all added" {
+  expect history_of("@section 1", ordinance(19, "@insert 2 Pans\nUse one"), 1)
+    == ["1 | +2 +Pans | +Use +one"]
+}
+
+test "a change at the start of a paragraph doesn't split it" {
+  base = "@section 1\nOne\n\nTwo more"
+  expect history_of(base, ordinance(19, "@amend 1\n@strike Two\n@add Six"))[0]
+    == "1 | 1 | One\n\n-Two +Six more"
+  expect history_of(base, ordinance(19, "@amend 1\n@strike Two"))[0] == "1 | 1 | One\n\n-Two more"
+}
+
+test "a reference has changed only if it leads somewhere else" {
+  base = "@section 1\nSee Section 2\n@section 2"
+  expect history_of(base, ordinance(19, "@renumber 2 to 3\n@replace 1\nSee Section 3"))[0]
+    == "1 | 1 | See Section 3"
+  expect history_of(base, ordinance(19, "@repeal 2\n@insert 2\n@replace 1\nSee Section 2"))[0]
+    == "1 | 1 | See Section -2 +2"
+}
+
+type Noun = pipe | trap | vent
+
+test "both versions can be read back from the comparison" (before: List<Noun>, after: List<Noun>) {
+  (was, now) = (before.map(noun => Text(noun.name)), after.map(noun => Text(noun.name)))
+  merged = compare(
+    was.map(text => plain_token(Word { text })),
+    now.map(text => plain_token(Word { text })),
+  )
+  expect merged.filter(token => token.fate != :added).map(token => token.text) == was
+  expect merged.filter(token => token.fate != :removed).map(token => token.text) == now
+}
