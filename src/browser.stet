@@ -13,13 +13,10 @@ pub data Place {
   marked: List<Size> = [],  // words to highlight
 }
 
-pub type Screen = text | search | history
+pub type Screen = text | search | history(Frozen<List<Block>>) | summary | help
 
 // The latest search. `selected` is a position in `results`.
 pub data Search { typed: Text = "", results: List<SectionId> = [], selected: Size = 0 }
-
-// The history that was opened last.
-pub data History { blocks: Frozen<List<Block>> = Frozen.of([]), scroll: Size = 0 }
 
 // `trail` has the places to go back to, and `notice` is a message that lasts until the next key.
 pub data Browser {
@@ -28,7 +25,7 @@ pub data Browser {
   trail: List<Place> = [],
   screen: Screen = :text,
   search: Search = Search {},
-  history: History = History {},
+  screen_scroll: Size = 0,  // for the history, the summary and the help
   notice: Text = "",
 }
 
@@ -141,5 +138,7 @@ pub fn Browser.step_result(edit self, count: Int) {
 
 pub fn Browser.open_history(edit self) {
   blocks = history_page.blocks(@catalog.edition, @catalog.section(@place.section))
-  (@screen, @history) = (:history, History { blocks: Frozen.of(blocks) })
+  @open(:history(Frozen.of(blocks)))
 }
+
+pub fn Browser.open(edit self, take screen: Screen) { (@screen, @screen_scroll) = (screen, 0) }

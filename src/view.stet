@@ -4,11 +4,15 @@ import extra/tui { Run, Style }
 import ./app { App, DateEntry }
 import ./browser { Browser, Screen }
 import ./catalog { Catalog }
+import ./edition { Edition }
+import ./flow { Page }
+import ./help_page
 import ./history_page
 import ./links
 import ./reading_pane
 import ./register { SectionId }
 import ./styles
+import ./summary_page
 
 // A narrower screen has no room for the contents beside the text.
 const min_columns_for_sidebar = 70
@@ -40,18 +44,39 @@ fn title_bar(app: App) {
     }
 
     ui.label(app.library.rulebook.title, width: :fill)
-    if app.browser is some(browser) {
-      ui.label(browser.catalog.edition.amendments.size.with_noun("amendment", "amendments"))
-    }
+    if app.browser is some(browser) { tally(browser.catalog.edition) }
   })
+}
+
+fn tally(edition: Edition) {
+  if edition.problems.is_empty() {
+    return ui.label("{edition.amendments.size.with_noun("amendment", "amendments")} (a)")
+  }
+
+  ui.label(
+    " {edition.problems.size.with_noun("change", "changes")} not made (a) ",
+    style: styles.warning,
+  )
 }
 
 fn body(edit browser: Browser, columns: Size, rows: Size) {
   sidebar = if columns < min_columns_for_sidebar { 0 } else { min(columns * 2 / 5, 42) }
+  full_width = reading_pane.text_width(columns)
   ui.row(height: :fill, () => match browser.screen {
     :text => text_screen(edit browser, sidebar, columns - sidebar, rows)
-    :history => history_screen(edit browser, sidebar, columns - sidebar, rows)
     :search => search_screen(edit browser, sidebar, columns - sidebar, rows)
+    :history(blocks) => {
+      contents(browser, sidebar, rows)
+      page = history_page.lay_out(blocks.value, reading_pane.text_width(columns - sidebar))
+      page_screen(edit browser, page, 'h', rows)
+    }
+    :summary => page_screen(
+      edit browser,
+      summary_page.lay_out(browser.catalog.edition, full_width),
+      'a',
+      rows,
+    )
+    :help => page_screen(edit browser, help_page.lay_out(full_width), '?', rows)
   })
 }
 
@@ -59,6 +84,8 @@ fn text_screen(edit browser: Browser, sidebar: Size, columns: Size, rows: Size) 
   shown = reading_pane.spread(browser.catalog.value, browser.place, columns, rows)
   reading_pane.handle_keys(edit browser, shown)
   if ui.is_pressed(:char('h')) { browser.open_history() }
+  if ui.is_pressed(:char('a')) { browser.open(:summary) }
+  if ui.is_pressed(:char('?')) { browser.open(:help) }
   if ui.is_pressed(:char('/')) { browser.start_search() }
   if ui.is_pressed(:char('n')) { browser.step_result(1) }
   if ui.is_pressed(:char('N')) { browser.step_result(-1) }
@@ -66,16 +93,11 @@ fn text_screen(edit browser: Browser, sidebar: Size, columns: Size, rows: Size) 
   ui.canvas((edit frame) => shown.draw(edit frame))
 }
 
-fn history_screen(edit browser: Browser, sidebar: Size, columns: Size, rows: Size) {
-  page = history_page.lay_out(browser.history.blocks.value, reading_pane.text_width(columns))
-  contents(browser, sidebar, rows)
-  reading_pane.scrolled(page, edit browser.history.scroll, rows)
-  if is_leaving('h') { browser.screen = :text }
-}
-
-// A screen closes with the key that opened it, or with any of those for going back.
-fn is_leaving(opening_key: Char) -> Bool {
-  [:char(opening_key), :escape, :backspace, tui.Key.char('b')].any(key => ui.is_pressed(key))
+// It closes with the key that opened it, or with any of those for going back.
+fn page_screen(edit browser: Browser, take page: Page, opening_key: Char, rows: Size) {
+  reading_pane.scrolled(page, edit browser.screen_scroll, rows)
+  closing_keys: List<tui.Key> = [:char(opening_key), :escape, :backspace, :char('b')]
+  if closing_keys.any(key => ui.is_pressed(key)) { browser.screen = :text }
 }
 
 // This only shows where she is. It has no keys of its own, so it keeps her section near the middle.
@@ -154,7 +176,7 @@ fn footer(browser: Browser) {
 }
 
 fn status(browser: Browser) -> List<Run> {
-  if browser.screen == :history {
+  if browser.screen is :history(_) {
     return [
       Run { text: "History up to the permit date, newest first, with " },
       Run { text: "added", style: styles.added },
@@ -164,7 +186,7 @@ fn status(browser: Browser) -> List<Run> {
     ]
   }
 
-  if browser.screen == :text
+  if browser.screen is :text
       and browser.notice.is_empty()
       and browser.selected_link() is some(link) {
     return [Run { text: links.preview(browser.catalog.value, link) }]
@@ -182,9 +204,15 @@ fn keys_for(screen: Screen) -> List<(Str, Str)> {
       ("b", "back"),
       ("h", "history"),
       ("d", "date"),
+      ("?", "help"),
       ("q", "quit"),
     ]
-    :history => [("↑↓", "scroll"), ("Esc", "back to the text"), ("d", "date"), ("q", "quit")]
+    :history(_) | :summary | :help => [
+      ("↑↓", "scroll"),
+      ("Esc", "back to the text"),
+      ("d", "date"),
+      ("q", "quit"),
+    ]
     :search => [("↑↓", "choose"), ("Enter", "read"), ("Esc", "cancel")]
   }
 }

@@ -122,3 +122,78 @@ test "a history folds the paragraphs that didn't change, and scrolls" {
     .contains("202 Definitions (unchanged text)  \"Finished grade\"")
   expect desk.read(end).ends_with("from the water main to the building.")
 }
+
+test "a change that can't be made is reported from its effective date" {
+  report = "Ord. 2023-22 can't amend 708.1: the words “75 feet” aren't there."
+  var desk = desk_on("2023-10-01")
+  expect desk.press("").contains("1 change not made")
+  expect desk.read("a").contains("{report} 2023-22.txt:18")
+  expect desk.read("a/708.1\r").contains(report)
+  expect desk.press("d2023-09-30\r").contains("2 amendments")
+    and not desk.press("").contains("75 feet")
+}
+
+test "a lists the amendments in force, and ? the keys" {
+  var desk = desk_on("2019-07-01")
+  expect desk.read("a")
+    == "Amendments in force on 2019-07-01 "
+      + "◆ Ord. 2019-14, effective 2019-07-01: Frost depth amend 305.4; amend 305.4.1; append to 202"
+  expect desk.read("b?").contains("Enter another permit date")
+  expect desk.read("?") == "101 Administration"
+}
+
+const commands: List<Text> = [
+  up,
+  down,
+  right,
+  end,
+  escape,
+  " ",
+  "\x1b[5~",
+  "\t",
+  "\x1b[Z",
+  "\r",
+  "b",
+  "h",
+  "a",
+  "?",
+  "n",
+  "N",
+  "/",
+  "/504",
+  "/grade\r",
+  "/312\r",
+  "/strap",
+  "/604.1\r",
+  "/708.1\r",
+  "/trap\r",
+]
+
+// Each amendment's date and name, and some words that only it has.
+const telltales: List<(Text, Text, Text)> = [
+  ("2019-07-01", "2019-14", "inished grade"),
+  ("2021-03-15", "Ord. 2021", "Seismic"),
+  ("2023-10-01", "2023-22", "Maximum"),
+]
+
+type Action = command(u8) | set_date(u8) | resize(u8, u8)
+
+test "whatever she presses, nothing of a later amendment is shown" (actions: List<Action>) {
+  dates = ["2019-06-30", "2019-07-01", "2021-03-14", "2021-03-15", "2023-09-30", "2023-10-01"]
+  var desk = desk_on("2023-10-01"), date = "2023-10-01"[..]
+  for action in actions.first_items(30) {
+    match action {
+      :command(choice) => _ = desk.press(commands[choice % commands.size])
+      :set_date(choice) => {
+        date = dates[choice % dates.size]
+        _ = desk.press("{escape}d{date}\r")
+      }
+      :resize(columns, rows) => desk.session.resize((columns, rows / 4))
+    }
+
+    screen = desk.press("")
+    for (effective, name, phrase) in telltales {
+      expect effective <= date or not (screen.contains(name) or screen.contains(phrase))
+    }
+  }
+}

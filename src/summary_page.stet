@@ -1,0 +1,41 @@
+// Lists the changes that couldn't be made, and then the amendments in force. A change whose section
+// doesn't exist has no other place to be reported.
+import extra/tui { Style }
+import ./edition { Edition }
+import ./flow { Page }
+import ./problems
+import ./styles
+
+pub fn lay_out(edition: Edition, columns: Size) -> Page {
+  var page = Page {}
+  if not edition.problems.is_empty() {
+    page.add_text(
+      "",
+      "Changes that are in force but missing from the text",
+      styles.heading,
+      columns,
+    )
+    for problem in edition.problems {
+      page.add_text("! ", problems.describe(edition, problem), styles.warning, columns)
+      page.add_text("  ", problems.origin(edition, problem), styles.muted, columns)
+    }
+
+    page.add_blank()
+  }
+
+  page.add_text("", "Amendments in force on {edition.date}", styles.heading, columns)
+  if edition.amendments.is_empty() { page.add_text("", "None.", Style {}, columns) }
+  for amendment in reverse edition.amendments {
+    title = if amendment.title.is_empty() { "" } else { ": {amendment.title}" }
+    page.add_text(
+      "◆ ",
+      "{amendment.name}, effective {amendment.effective}{title}",
+      styles.credit,
+      columns,
+    )
+    summaries = amendment.changes.map(change => change.action.summary())
+    page.add_text("  ", summaries.join("; "), Style {}, columns)
+  }
+
+  page
+}
