@@ -1,5 +1,5 @@
 // The syntax that rulebooks and amendments share. A line that begins with @ is a directive, and
-// the lines from there to the next one are its body.
+// the lines from there to the next one are its body. A @note is a comment of one line.
 import time { Date }
 import unicode
 import ./numbers { Number }
@@ -14,26 +14,22 @@ pub data Mistake { line: Size, message: Text }
 pub type Reader { rest: Deque<Directive>, last_line: Size }
 
 pub fn Reader.new(source: Str) -> Reader {
-  var found = List<Directive>()
+  var found = Deque<Directive>()
   lines = source.trim_prefix("\u{feff}").lines()
   for index, line in lines {
     trimmed = unicode.trim(line)
     if trimmed.strip_prefix("@") is some(rest) {
       (keyword, argument) = unicode.split_prefix_where(rest, char => not char.is_space())
-      found.push(Directive { line: index + 1, keyword, argument: unicode.trim(argument) })
-    } else if not found.is_empty() {
+      if keyword == "note" { continue }
+      found.push_back(Directive { line: index + 1, keyword, argument: unicode.trim(argument) })
+    } else if found.size > 0 {
       found[found.size - 1].body.add("{line}\n")
     } else if not trimmed.is_empty() {
       fail Mistake { line: index + 1, message: "this text comes before the first @ line" }
     }
   }
 
-  var rest = Deque<Directive>()
-  for directive in take found {
-    if directive.keyword != "note" { rest.push_back(directive) }
-  }
-
-  Reader { rest, last_line: max(lines.size, 1) }
+  Reader { rest: found, last_line: max(lines.size, 1) }
 }
 
 pub fn Reader.is_done(self) -> Bool { @rest.size == 0 }

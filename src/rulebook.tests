@@ -14,10 +14,9 @@ test "a rulebook has a title, a date and sections" {
     == ["1|General rules|", "1.1||#10 wire is used."]
 }
 
-test "a note is left out, along with the text below it" {
-  book =
-    parse("@note Typed from\nthe printed copy.\n{top}@section 1 Scope\nText.\n@note Check\nthis.")
-  expect words.join(book.provisions[0].words.value) == "Text."
+test "a note is left out, and takes none of the rule with it" {
+  book = parse("@note Typed from print.\n{top}@section 1 Scope\nBury it\n@note Check this.\ndeep.")
+  expect words.join(book.provisions[0].words.value) == "Bury it deep."
 }
 
 test "a mistake is reported with its line" {
