@@ -6,6 +6,7 @@ pub type Number = Text
 // A number has to be a single word, or no reference in the text could name it.
 pub fn is_number(text: Str) -> Bool {
   text.bytes.any(byte => byte.is_digit())
+    and not text.starts_with(".")
     and text.bytes.all(byte => byte.is_digit() or byte.is_letter() or ".-()".has(byte))
     and words.split(text) is [only]
     and only.text == text

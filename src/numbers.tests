@@ -3,7 +3,7 @@ test "the numbers of the common codes are accepted" {
 }
 
 test "other text isn't a number" {
-  expect not is_number(each("", "Scope", "305.", "305..4", "1/2", "1,000", "305 4", "(1)"))
+  expect not is_number(each("", "Scope", "305.", ".5", "305..4", "1/2", "1,000", "305 4", "(1)"))
 }
 
 test "a subsection is within its section, and a longer number isn't" {

@@ -14,6 +14,11 @@ test "a quotation is never found in part of a word or a number" {
   expect place_of("2 inches", passage) fails :absent
 }
 
+test "a quotation is never found in part of a mixed number or a decimal" {
+  expect place_of("1/2 inch", each("a 1 1/2 inch pipe", "a 1\n1/2 inch pipe")) fails :absent
+  expect place_of("5 inch", "a .5 inch gap") fails :absent
+}
+
 test "a quotation that's there twice is ambiguous, even if the two overlap" {
   expect place_of("trap", "a trap or a trap") fails :ambiguous
   expect place_of("a a", "a a a") fails :ambiguous

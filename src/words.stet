@@ -49,15 +49,32 @@ fn split_line(edit words: List<Word>, chars: [Char], line_breaks: Size, keeps_sp
     end = word_end(chars, at)
     var text = ""
     for char in chars[at..end] { text.push_char(char) }
-    words.push(Word { text, gap })
+    if gap == space and is_fraction(text) and words.last() is some(last) and is_whole(last.text) {
+      words[words.size - 1].text.add(" {text}")
+    } else {
+      words.push(Word { text, gap })
+    }
+
     (at, gap) = (end, no_gap)
   }
 }
 
+// A mixed number such as 1 1/2 is one word, or "1/2 inch" would be found in it.
+fn is_whole(text: Str) -> Bool { text.size <= 2 and text.parse_digits(10) is not none }
+
+fn is_fraction(text: Str) -> Bool {
+  text.cut('/') is (top, some(bottom)) and is_whole(top) and is_whole(bottom)
+    or text.decode_char(0) is some((first, _)) and is_fraction_char(first)
+}
+
+fn is_fraction_char(char: Char) -> Bool { char is '¼'..='¾' | '⅐'..='⅞' }
+
 // Returns where the word that begins at `start` ends. These are each one word: P-trap, 1-1/2,
-// 1,000, 305.4.1 and 210.8(A)(1).
+// 1,000, .5, 305.4.1 and 210.8(A)(1).
 fn word_end(chars: [Char], start: Size) -> Size {
-  if not is_word_char(chars[start]) { return start + 1 }
+  is_decimal =
+    chars[start..] is ['.', '0'..='9', ..] and (start == 0 or chars[start - 1].is_space())
+  if not is_word_char(chars[start]) and not is_decimal { return start + 1 }
   var end = start + 1, has_digit = chars[start].is_digit()
   loop {
     size = match chars[end..] {
@@ -92,8 +109,8 @@ pub fn Word.is_wordlike(self) -> Bool {
   @text.decode_char(0) is some((first, _)) and is_word_char(first)
 }
 
-pub fn is_word_char(char: Char) -> Bool {
-  char.is_digit() or unicode.is_letter(char) or char is '¼'..='¾' | '⅐'..='⅞'
+fn is_word_char(char: Char) -> Bool {
+  char.is_digit() or unicode.is_letter(char) or is_fraction_char(char)
 }
 
 // Returns the words as plain text.

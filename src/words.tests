@@ -8,7 +8,19 @@ test "punctuation stands apart from words" {
 }
 
 test "a measurement or a section number is one word" {
-  word = each("P-trap", "1-1/2", "1½", "1,000", "12,500,000", "0.25", "P2603.5", "210.8(A)(1)")
+  word = each(
+    "P-trap",
+    "1-1/2",
+    "1 1/2",
+    "1½",
+    "1 ½",
+    ".5",
+    "1,000",
+    "12,500,000",
+    "0.25",
+    "P2603.5",
+    "210.8(A)(1)",
+  )
   expect texts("{word}.") == [word, "."]
 }
 
@@ -28,5 +40,5 @@ test "invisible characters are dropped wherever they are" {
 test "nothing that can be seen is lost" (prose: Text) {
   printing =
     prose.char_list().filter(char => not char.is_space() and not unicode.is_default_ignorable(char))
-  expect split(prose).flat_map(word => word.text.char_list()) == printing
+  expect split(prose).flat_map(word => word.text.replace(" ", "").char_list()) == printing
 }
