@@ -6,7 +6,7 @@ import ./words { Word }
 // After one of these, a number is a measurement.
 const units: Set<Text> = Set.of(
   """
-    - % " ' ° inch inches foot feet ft mm cm m meters percent degrees psi kpa gallons gpm gpf
+    % " ' ° inch inches foot feet ft mm cm m meters percent degrees psi kpa gallons gpm gpf
     volts amperes amps watts va kva kw awg kcmil times minutes hours days
     """.words()
     .map(unit => Text(unit))
@@ -17,9 +17,12 @@ pub fn find(passage: [Word], title: Str) -> List<Size> {
   var found = List<Size>()
   for at, word in passage {
     if not is_keyword(word.text) { continue }
+
+    // As in "a pipe section 10 feet long".
+    if word.text[0] is 'a'..='z' and is_measurement(passage, at + 1) { continue }
     cited = numbers_from(passage, at + 1)
     last = cited.last() else continue
-    if not follows_other_code(passage[..at], title)
+    if not follows_other_code(passage[..at], word, title)
         and not names_other_code(passage[last + 1..], title) {
       found.append(cited)
     }
@@ -40,19 +43,29 @@ fn is_connective(text: Str) -> Bool { text is "," | "and" | "or" | "/" | "throug
 // Returns the positions of the numbers in the list that begins at `start`.
 fn numbers_from(passage: [Word], start: Size) -> List<Size> {
   first = passage.get(start) else return []
-  if first.gap.line_breaks > 0 or not numbers.is_number(first.text) { return [] }
+  if begins_anew(passage, start) or not numbers.is_number(first.text) { return [] }
   var found: List<Size> = [start]
   for at in start + 1..passage.size {
-    word = passage[at]
-    if word.gap.line_breaks > 0 { break }
-    if is_connective(word.text) { continue }
-    is_measurement = passage.get(at + 1) is some(next) and units.has(next.text.lower_ascii())
-    if not is_connective(passage[at - 1].text) or is_measurement { break }
-    if not could_join(word.text, first.text) { break }
+    if begins_anew(passage, at) { break }
+    if is_connective(passage[at].text) { continue }
+    if not is_connective(passage[at - 1].text) or is_measurement(passage, at) { break }
+    if not could_join(passage[at].text, first.text) { break }
     found.push(at)
   }
 
   found
+}
+
+// A citation can run on to the next line, but not into a paragraph or an item such as "2. Vents".
+fn begins_anew(passage: [Word], at: Size) -> Bool {
+  word = passage[at]
+  is_label = word.text.size <= 2 and passage.get(at + 1)?.text is some("." | ")")
+  word.gap.line_breaks > 1 or word.gap.line_breaks == 1 and is_label
+}
+
+fn is_measurement(passage: [Word], at: Size) -> Bool {
+  unit = passage.get(if passage.get(at + 1)?.text == "-" { at + 2 } else { at + 1 })
+  unit is some(word) and units.has(word.text.lower_ascii())
 }
 
 // Tells the 306 of "Sections 305.4 and 306" from the 2 of "Section 305.4, 2 traps are needed".
@@ -61,8 +74,9 @@ fn could_join(text: Str, first: Str) -> Bool {
     and (text.has('.') and first.has('.') or text.cut('.').0.size >= first.cut('.').0.size)
 }
 
-// As in "IBC Section 1612" and "NFPA 70 Section 250.52".
-fn follows_other_code(before: [Word], title: Str) -> Bool {
+// As in "IBC Section 1612" and "NFPA 70 Section 250.52", but not "SEE SECTION 305.4".
+fn follows_other_code(before: [Word], keyword: Word, title: Str) -> Bool {
+  if keyword.gap.line_breaks > 1 or keyword.text.starts_with("SEC") { return false }
   name = match before {
     [.., acronym, number] if numbers.is_number(number.text) => acronym.text
     [.., acronym] => acronym.text
@@ -85,8 +99,10 @@ const parentheses = ascii_set("()")
 fn names_other_code(after: [Word], title: Str) -> Bool {
   if after.first()?.text != "of" { return false }
   var name = List<Text>()
-  for word in after[if after.get(1)?.text == "the" { 2 } else { 1 }..] {
-    if word.gap.line_breaks > 0 or word.text[0] is not ('A'..='Z' | '0'..='9') { break }
+  name_start = if after.get(1)?.text == "the" { 2 } else { 1 }
+  for at in name_start..after.size {
+    word = after[at]
+    if begins_anew(after, at) or word.text[0] is not ('A'..='Z' | '0'..='9') { break }
     name.push(word.text)
   }
 

@@ -38,3 +38,14 @@ test "whatever is found is a number" (choices: List<u8>) {
   prose = choices.map(choice => vocabulary[choice % vocabulary.size]).join(" ")
   expect cited(prose).all(text => numbers.is_number(text))
 }
+
+test "a citation can run on to the next line of a list, but not into its next item" {
+  expect cited("  1. See Section\n     305.4 and\n     305.5.") == ["305.4", "305.5"]
+  expect cited("  1. See Section 5 and\n  2. Test it by this section\n  3. Stop.") == ["5"]
+  expect cited("  1. See Section 5 of the\n     Building Code").is_empty()
+}
+
+test "a length of pipe isn't a citation, and capitals don't hide one" {
+  expect cited("a pipe section 10 feet long, or a section 4-inch wide").is_empty()
+  expect cited("Under Section 604.3 meters are sealed. SEE SECTION 5") == ["604.3", "5"]
+}

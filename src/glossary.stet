@@ -69,7 +69,7 @@ pub fn Glossary.uses(self, register: Register, id: SectionId) -> List<Use> {
 fn Glossary.longest_term(self, passage: [Word]) -> (Size, Text)? {
   var longest: (Size, Text)? = none, key = ""
   for at, word in passage {
-    if at > 0 and word.gap.line_breaks > 0 { break }
+    if at > 0 and word.gap.line_breaks > 1 { break }
     key.add(" {unicode.lower(word.text)}")
     if @defined_form(key) is some(defined) { longest = (at + 1, defined) }
     if not @beginnings.has(key) { break }
