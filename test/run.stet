@@ -1,48 +1,14 @@
-// Types into the built program, PROGRAM, on a terminal of its own, and checks what it draws.
-//
-// Keep this to starting, a key or two and quitting. Test whole screens with a ui.Session.
-import exec
-import io
-import net
-import settings
-import tasks
-import extra/tui
-
-// Plays the program's output on `screen`, which is a terminal emulator, until that shows `text`.
-fn wait_for(terminal: net.Conn, edit screen: tui.Pane, text: Str) {
-  while not screen.frame(0).text().contains(text) {
-    output = tasks.limit_waits(10s, () => terminal.next()) catch _ { none }
-    _ = screen.push(output else panic("it didn't show {text}, but {screen.frame(0).text()}"))
-  }
-}
+// Types into the built program, and checks what it draws.
+import ./driver
 
 fn main() {
-  program = settings.program("PROGRAM") else panic("PROGRAM isn't set")
-  options = exec.Start {
-    input: :terminal,
-    output: :terminal,
-    rows: 24,
-    columns: 80,
-    input_permit: exec.any_input(),
-  }
-
-  io.save(
-    "base.txt",
-    "@code Code\n@effective 2018-01-01\n@section 1 Depth\nBury it 12 inches deep.",
-  )
-  io.save("local.txt", "@amendment Ord. 1\n@effective 2019-07-01\n@amend 1\n@strike 12\n@add 18")
-  :started(child) =
-    exec.start("{program} base.txt local.txt", options) else panic("it didn't start")
-  terminal = Exec.stream(child, :input) else panic("it has no terminal")
-  var screen = tui.Pane.new(80, 24, 0)
-  wait_for(terminal, edit screen, "On what date")
-  terminal.add("2019-06-30\r".bytes)
-  wait_for(terminal, edit screen, "12 inches")
-  terminal.add("d2019-07-01\r".bytes)
-  wait_for(terminal, edit screen, "18 inches")
-  terminal.add("q".bytes)
-
-  // Read to the end, since it can't end while the terminal's buffer is full.
-  while tasks.limit_waits(10s, () => terminal.next()) is not none {}
-  if not exec.wait_for_end(child) is :exited(0) { panic("it didn't end cleanly") }
+  // If the escape in the heading reached the terminal, it would clear the screen.
+  base = "@code Code\n@effective 2018-01-01\n@section 1 Depth\x1b[2J\nBury it 12 inches deep."
+  amendment = "@amendment Ord. 1\n@effective 2019-07-01\n@amend 1\n@strike 12\n@add 18"
+  driver.play(base, amendment, [
+    ("2019-06-30\r", "Bury it 12 inches"),
+    ("", "[2J"),
+    ("d2019-07-01\r", "Bury it 18 inches"),
+    ("h", "Bury it 12 18 inches"),
+  ])
 }

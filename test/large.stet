@@ -1,0 +1,50 @@
+// Reads a code that's larger than any real one: 12,000 sections of about 60 words, 1,000
+// definitions in one section, and 1,000 amendments of five changes each.
+import ./driver
+
+const filler = "Each pipe shall be supported at intervals that keep it in line, and be protected "
+  + "from freezing, corrosion and damage by a method that the official accepts. "
+
+fn base() -> Text {
+  var text = "@code Large Code\n@effective 2000-01-01\n@section 1 Definitions\n"
+  for term in 0..1000 { text.add("\"Fitting f{term}\" means a part. {filler}\n\n") }
+  for part in 100..1100 {
+    for item in 1..=12 {
+      text.add("@section {part}.{item} Supports\nUse fitting f{part - 100} 12 inches apart, ")
+      text.add("as in Sections {part}.2 and {part}.3. {filler}{filler}\n")
+    }
+  }
+
+  text
+}
+
+fn amendments() -> Text {
+  var text = ""
+  for part in 100..1100 {
+    text.add("@amendment Ord. {part}\n@effective {2001 + part / 50}-01-01\n")
+    text.add("@amend {part}.1\n@strike 12 inches\n@add 18 inches\n")
+    text.add("@renumber {part}.2 to {part}.20\n@repeal {part}.3\n@insert {part}.2 New\n{filler}\n")
+    if part % 10 == 0 {
+      text.add("@amend 1\n@after f{part - 100}\" means a\n@add listed\n")
+    } else {
+      text.add("@amend {part}.4\n@strike absent words\n")
+    }
+  }
+
+  text
+}
+
+fn main() {
+  driver.play(base(), amendments(), [
+    ("2030-01-01\r", "900 changes not made"),
+    ("\x1b[B", "↑"),
+    ("h", "Words changed by Ord. 1090, effective"),
+    ("\x1b[F", "Fitting f999"),
+    ("b/supported official", "12,001 sections found"),
+    ("\x15999.1\r", "18 inches"),
+    ("\t\r", "\"Fitting f899\" means a part"),
+    ("b\t\r", "Renumbered from 999.2"),
+    ("a", "Ord. 101 can't amend 101.4"),
+    ("d2000-06-01\r", "0 amendments"),
+  ])
+}
