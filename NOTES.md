@@ -12,3 +12,19 @@
 4. A change whose target can't be found is reported. It's never dropped, half made or made somewhere else.
 5. No two sections in force have the same number.
 6. A passage's history shows just the words that were added and removed.
+
+## Other rules
+- A passage is a section. Words that an amendment wrote are yellow, and where a section's paragraphs have different authors, each amended one ends with the amendments that wrote its words.
+- A permit date before the rulebook's effective date is refused. So is an amendment that takes effect before it, and a second one with the same name. An ordinance whose parts take effect on different dates is written as several amendments.
+- A history and the list of failed changes stop at the permit date, since a later amendment mustn't appear.
+- An amendment's changes are made in the order written, each by the numbers that the earlier ones left. References in its new text go by the numbers once all of it is made.
+- After an insertion or a renumbering fails, that amendment's later changes to those numbers are reported and not made.
+- Quoted words match whole words, with the same case and punctuation. Spacing, invisible characters and the style of quotation marks and dashes don't matter. A reference can be quoted by its written or its present number. Headings aren't searched for them.
+- A number that was vacant when it was cited means the last section to have had it, or else the first to get it. Until there is one, the reference says "no such section".
+- A repealed section stays in the contents, without its text. A new section with its number is a different one, and older references still say that theirs was repealed.
+- In "Sections 305.4 through 305.7", each end follows its own section. A bare number, a table or a chapter isn't a reference, and is left as written.
+- A citation of another code, such as "Section 1612 of the Building Code" or "IBC Section 1612", is left as written. A code counts as this one if its name is made of words from the `@code` title, or is the initials of that title's last words.
+- A definition can use "means", "shall mean" or "includes". Terms match in any case and in regular plurals. Of two definitions, the one with the nearer section number applies.
+- Sections are shown in the order of their numbers, whatever their order in the file.
+- A search needs every word, each at the start of a word in the heading or the text in force. A former or repealed number finds its section too.
+- A folder of amendments is read to any depth. Only hidden files and the rulebook are passed over.
