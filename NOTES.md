@@ -18,7 +18,7 @@
 - A permit date before the rulebook's effective date is refused. So is an amendment that takes effect before it, and a second one with the same name. An ordinance whose parts take effect on different dates is written as several amendments.
 - A history and the list of failed changes stop at the permit date, since a later amendment mustn't appear.
 - An amendment's changes are made in the order written, each by the numbers that the earlier ones left. References in its new text go by the numbers once all of it is made.
-- After an insertion or a renumbering fails, that amendment's later changes to those numbers are reported and not made.
+- After an insertion or a renumbering fails, that amendment's later changes to those numbers are reported and not made. References to those numbers lead to the sections that still have them, which carry the report.
 - Quoted words match whole words, with the same case and punctuation. Spacing, invisible characters and the style of quotation marks and dashes don't matter. A reference can be quoted by its written or its present number. Headings aren't searched for them.
 - A number that was vacant when it was cited means the last section to have had it, or else the first to get it. Until there is one, the reference says "no such section".
 - A repealed section stays in the contents, without its text. A new section with its number is a different one, and older references still say that theirs was repealed.

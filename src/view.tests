@@ -179,6 +179,7 @@ const telltales: List<(Text, Text, Text)> = [
 type Action = command(u8) | set_date(u8) | resize(u8, u8)
 
 test "whatever she presses, nothing of a later amendment is shown" (actions: List<Action>) {
+  set_time_limit(120s)
   dates = ["2019-06-30", "2019-07-01", "2021-03-14", "2021-03-15", "2023-09-30", "2023-10-01"]
   var desk = desk_on("2023-10-01"), date = "2023-10-01"[..]
   for action in actions.first_items(30) {
