@@ -49,3 +49,17 @@ test "a length of pipe isn't a citation, and capitals don't hide one" {
   expect cited("a pipe section 10 feet long, or a section 4-inch wide").is_empty()
   expect cited("Under Section 604.3 meters are sealed. SEE SECTION 5") == ["604.3", "5"]
 }
+
+test "a measurement isn't a citation, however its unit is written" {
+  unit = each(" in.", " ohms", " A", "-ampere", "-inch-thick", " sq ft", "”")
+  expect cited("Section 305.4 or 12.5{unit}") == ["305.4"]
+}
+
+test "a quotation mark or the next paragraph isn't a unit" {
+  rest = each(" \"Sleeves\"", "'s rule", "\n\nMeters are sealed.")
+  expect cited("Sections 305.4 and 305.5{rest}") == ["305.4", "305.5"]
+}
+
+test "a double section sign doesn't hide another code's initials" {
+  expect cited("IBC §§ 1612 and 1613").is_empty()
+}
