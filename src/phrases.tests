@@ -1,0 +1,134 @@
+// Builds prose from phrases whose numbers are known to be references or not. All of the numbers
+// belong to sections that get renumbered, so the reading shows which were taken for references.
+import ./catalog { Catalog }
+import ./fixtures { edition_on, ordinance }
+import ./links
+import ./words
+
+table Cited | written: Str  | current: Str {
+  plain     | "304.7"       | "404.7"
+  short     | "12.5"        | "13.5"
+  item      | "304.7(A)(2)" | "404.7(A)(2)"
+  lettered  | "P2603.5"     | "P2703.5"
+}
+
+// A list such as "304.7, 12.5 and P2603.5".
+data Series { first: Cited, rest: List<(u8, Cited)> }
+
+// Each u8 chooses a wording.
+type Phrase =
+  | own(u8, Series, u8)
+  | measurement(u8, u8)
+  | after_other_code(u8, Series)
+  | before_other_code(u8, Series, u8)
+
+const keywords: List<Text> = ["Section ", "sections ", "§", "§§ "]
+const connectives: List<Text> = [", ", " and ", ", or ", " through ", " and/or ", " and\n  "]
+const other_codes: List<Text> = ["IBC ", "NFPA 70 "]
+const other_names: List<Text> = [" of the Building Code", " of NFPA 70"]
+const separators: List<Text> = [". Then ", ";\n  (1) ", ".\n\n", "\n\nA pipe needs "]
+
+// Words that can follow a reference, though many begin like a unit.
+const sequels: List<Text> = [
+  "",
+  " of this code",
+  " of the Test Code",
+  " in dwellings",
+  " a pipe",
+  " \"Vents\"",
+  " “Vents”",
+  "'s rule",
+  " (vents)",
+]
+
+const units: List<Text> = [
+  " mm",
+  " mm²",
+  " mm2",
+  " in.",
+  " in (318 mm)",
+  "-in pipe",
+  "-inch-thick",
+  "\n  ft.",
+  " sq. ft",
+  " cubic inches",
+  "\"",
+  "”",
+  "'",
+  "′",
+  "%",
+  "°C",
+  " A",
+  " V",
+  " kV",
+  "-ampere",
+  " volt-amperes",
+  " Ohms",
+  " Ω",
+  " Hz",
+  " hp",
+  " lb",
+  " kg",
+  " L/min",
+  " gallon tank",
+  " Btu/h",
+  " seconds",
+]
+
+fn pick(wordings: [Text], choice: u8) -> Text { wordings[choice % wordings.size] }
+
+fn Series.spelled(self, is_updated: Bool) -> Text {
+  var text: Text = if is_updated { @first.current } else { @first.written }
+  for (choice, cited) in @rest {
+    text.add(pick(connectives, choice) + if is_updated { cited.current } else { cited.written })
+  }
+
+  text
+}
+
+// Only references differ once the phrase `is_updated`.
+fn Phrase.spelled(self, is_updated: Bool) -> Text {
+  match self {
+    :own(keyword, series, sequel) =>
+      pick(keywords, keyword) + series.spelled(is_updated) + pick(sequels, sequel)
+    :measurement(keyword, unit) => {
+      own = Series { first: :plain, rest: [] }.spelled(is_updated)
+      "{pick(keywords, keyword)}{own} or 12.5{pick(units, unit)}"
+    }
+    :after_other_code(choice, series) =>
+      pick(other_codes, choice / 16) + pick(keywords, choice) + series.spelled(false)
+    :before_other_code(keyword, series, name) =>
+      pick(keywords, keyword) + series.spelled(false) + pick(other_names, name)
+  }
+}
+
+fn Phrase.reference_count(self) -> Size {
+  match self {
+    :own(_, series, _) => 1 + series.rest.size
+    :measurement(_, _) => 1
+    else => 0
+  }
+}
+
+fn prose(phrases: [(u8, Phrase)], is_updated: Bool) -> Text {
+  "Begin"
+    + phrases
+      .map(((choice, phrase)) => pick(separators, choice) + phrase.spelled(is_updated))
+      .join("")
+}
+
+fn expect_only_references_to_move(phrases: [(u8, Phrase)]) {
+  base = "@section 1\n{prose(phrases, false)}\n@section 304.7\n@section 12.5\n@section P2603.5"
+  moves = "@renumber 304.7 to 404.7\n@renumber 12.5 to 13.5\n@renumber P2603.5 to P2703.5"
+  book = Catalog(edition_on("2030-01-01", base, ordinance(19, moves)))
+  expect words.join(book.reading(0)) == words.join(words.split(prose(phrases, true)))
+  expect links.in_section(book, 0).size == phrases.sum(((_, phrase)) => phrase.reference_count())
+}
+
+test "every reference follows its section, and no other number does" (phrases: [(u8, Phrase)]) {
+  expect_only_references_to_move(phrases)
+}
+
+test "no unit lets its number move" {
+  expect_only_references_to_move([(0, :measurement(0, u8(each(0..units.size))))])
+}
