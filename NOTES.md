@@ -23,6 +23,7 @@
 - A number that was vacant when it was cited means the last section to have had it, or else the first to get it. Until there is one, the reference says "no such section".
 - A repealed section stays in the contents, without its text. A new section with its number is a different one, and older references still say that theirs was repealed.
 - In "Sections 305.4 through 305.7", each end follows its own section. A bare number, a table or a chapter isn't a reference, and is left as written.
+- In "Section 305.4 or 12.5 ohms", the number with a unit isn't a reference. A quotation mark counts as inches or feet unless it opens or closes a quotation.
 - A citation of another code, such as "Section 1612 of the Building Code" or "IBC Section 1612", is left as written. A code counts as this one if its name is made of words from the `@code` title, or is the initials of that title's last words.
 - A definition can use "means", "shall mean" or "includes". Terms match in any case and in regular plurals. Of two definitions, the one with the nearer section number applies.
 - Sections are shown in the order of their numbers, whatever their order in the file.

@@ -1,16 +1,8 @@
 // Recognizes the section numbers that a passage cites, as in "Sections 305.4 and 305.6". The text
 // needs no markup.
 import ./numbers
+import ./units { is_measurement }
 import ./words { Word }
-
-// After one of these, a number is a measurement.
-const units: Set<Text> = Set.of(
-  """
-    % " ' ° inch inches foot feet ft mm cm m meters percent degrees psi kpa gallons gpm gpf
-    volts amperes amps watts va kva kw awg kcmil times minutes hours days
-    """.words()
-    .map(unit => Text(unit))
-)
 
 // Returns the positions of the words that cite a section of the code that has this `title`.
 pub fn find(passage: [Word], title: Str) -> List<Size> {
@@ -22,7 +14,8 @@ pub fn find(passage: [Word], title: Str) -> List<Size> {
     if word.text[0] is 'a'..='z' and is_measurement(passage, at + 1) { continue }
     cited = numbers_from(passage, at + 1)
     last = cited.last() else continue
-    if not follows_other_code(passage[..at], word, title)
+    first_sign = if passage[..at].last()?.text == "§" { at - 1 } else { at }
+    if not follows_other_code(passage[..first_sign], passage[first_sign], title)
         and not names_other_code(passage[last + 1..], title) {
       found.append(cited)
     }
@@ -61,11 +54,6 @@ fn begins_anew(passage: [Word], at: Size) -> Bool {
   word = passage[at]
   is_label = word.text.size <= 2 and passage.get(at + 1)?.text is some("." | ")")
   word.gap.line_breaks > 1 or word.gap.line_breaks == 1 and is_label
-}
-
-fn is_measurement(passage: [Word], at: Size) -> Bool {
-  unit = passage.get(if passage.get(at + 1)?.text == "-" { at + 2 } else { at + 1 })
-  unit is some(word) and units.has(word.text.lower_ascii())
 }
 
 // Tells the 306 of "Sections 305.4 and 306" from the 2 of "Section 305.4, 2 traps are needed".

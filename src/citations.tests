@@ -60,6 +60,11 @@ test "a quotation mark or the next paragraph isn't a unit" {
   expect cited("Sections 305.4 and 305.5{rest}") == ["305.4", "305.5"]
 }
 
+test "inches are told from the end of a quotation" {
+  expect cited("Mark it “See Sections 305.4 and 305.5”.") == ["305.4", "305.5"]
+  expect cited("Mark it \"See Section 305.4 or 12.5\" pipe\".") == ["305.4"]
+}
+
 test "a double section sign doesn't hide another code's initials" {
   expect cited("IBC §§ 1612 and 1613").is_empty()
 }

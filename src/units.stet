@@ -1,0 +1,67 @@
+// Tells whether a number has a unit of measure, and so can't be a section's.
+import ./words { Word }
+
+// These match in any case, and with a final s.
+const names: Set<Text> = Set.of(
+  """
+    % ° º ′ \u{2033} percent pct degree deg times dollar cent
+    inch inches foot feet ft yard yd mile mil meter metre millimeter millimetre centimeter
+    centimetre kilometer kilometre micron mm cm km m square sq cubic cu linear lineal acre
+    in2 in3 ft2 ft3 mm2 mm3 cm2 cm3 m2 m3
+    gallon gal quart pint liter litre milliliter ml gpm gpf gph gpd lpm lpf cfm cfh fps mph ppm
+    dfu wsfu pound lb lbf ounce oz ton gram kilogram kg mg newton kn
+    psi psig psia psf pa kpa mpa pascal kilopascal bar mbar btu btuh joule kj mj cal
+    volt kilovolt kv mv vac vdc ampere amp milliampere milliamp ma ka ah
+    watt kilowatt megawatt kw mw wh kwh va kva mva kvar kilovar horsepower hp
+    ohm megohm Ω Ω kΩ hertz hz khz mhz awg kcmil mcm cmil lumen lux footcandle db dba rpm
+    second sec millisecond ms minute min hour hr day week month year
+    """.lower_ascii()
+    .words()
+    .map(name => Text(name))
+)
+
+// These only match in this case, or "a" would be amperes.
+const symbols: List<Text> = ["A", "V", "W", "C", "F", "K", "L", "N", "J", "g", "h", "s"]
+
+// Returns whether the word at `at` is followed by a unit, as in "12 feet" and "12-inch-thick", or
+// comes after a dollar sign.
+pub fn is_measurement(passage: [Word], at: Size) -> Bool {
+  if passage[..at].last()?.text == "$" { return true }
+  is_hyphenated = passage.get(at + 1)?.text == "-"
+  unit_at = if is_hyphenated { at + 2 } else { at + 1 }
+  unit = passage.get(unit_at) else return false
+  if unit.gap.line_breaks > 1 { return false }
+  match unit.text.cut('-').0 {
+    "\"" | "”" => is_prime(passage, unit_at, ["\"", "“", "”"])
+    "'" | "’" => is_prime(passage, unit_at, ["'", "‘", "’"])
+    "in" => is_hyphenated or unit.text == "in-lb" or ends_clause(passage[unit_at + 1..])
+    "A" if unit.gap.line_breaks > 0 => false  // It begins the next row's sentence.
+    name => {
+      lower = name.lower_ascii()
+      symbols.has(name) or names.has(lower) or names.has(lower.trim_suffix("s"))
+    }
+  }
+}
+
+// Tells "12 in. deep" and "12 in (305 mm)" from "210.8 in dwellings".
+fn ends_clause(after: [Word]) -> Bool {
+  next = after.first() else return true
+  next.gap.line_breaks > 1 or next.text is "." | "," | ";" | ")" | "(" | "/" | "²" | "³"
+}
+
+// Returns whether the mark at `at` stands for inches or feet, and isn't an apostrophe or one end of
+// a quotation. `marks` are the quotation marks of its kind.
+fn is_prime(passage: [Word], at: Size, marks: [Str]) -> Bool {
+  if passage.get(at + 1)?.text == "s" or opens_quotation(passage, at) { return false }
+  previous = passage[..at].find_last_where(word => marks.has(word.text)) else return true
+  if not opens_quotation(passage, previous) { return true }
+
+  // It's inside a quotation, which it closes unless the next mark does.
+  passage[at + 1..].find_where(word => marks.has(word.text)) is some(distance)
+    and not opens_quotation(passage, at + 1 + distance)
+}
+
+fn opens_quotation(passage: [Word], at: Size) -> Bool {
+  is_apart = at == 0 or passage[at].gap != words.no_gap or passage[at - 1].text is "(" | "["
+  is_apart and passage.get(at + 1) is some(next) and next.gap == words.no_gap and next.is_wordlike()
+}
