@@ -1,0 +1,105 @@
+// References that cite a section by its number alone, as electrical codes do.
+import ./amendments
+import ./catalog { Catalog }
+import ./fixtures { edition_on, lines_of, ordinance }
+import ./history
+import ./library { Library }
+import ./links
+import ./rulebook
+import ./screens { Desk }
+import ./search { Query }
+import ./section_page
+
+const electrical: Str = embed "../samples/electrical/base.txt"
+const electrical_amendments: Str = embed "../samples/electrical/amendments.txt"
+
+// Returns the electrical sample with no "Section" before its numbers, opened on this permit date.
+fn electrical_on(date: Str) -> Desk {
+  var desk = Desk(Library {
+    rulebook: rulebook.parse(electrical.replace("Section ", "")),
+    amendments: amendments.parse(electrical_amendments.replace("Section ", ""), "local.txt"),
+  })
+
+  _ = desk.press("{date}\r")
+  desk
+}
+
+fn catalog_of(sections: Str, source: Str, date: Str = "2030-01-01") -> Catalog {
+  Catalog(edition_on(date, sections, source))
+}
+
+fn last_line(book: Catalog, id: Size) -> Text {
+  lines_of(section_page.lay_out(book, id, 200)).last() else panic("a section has a caption")
+}
+
+fn destinations(book: Catalog, id: Size) -> List<Text> {
+  links.in_section(book, id).map(link => if link.destination is :section(target) {
+    book.caption(target.section)
+  } else {
+    "?"
+  })
+}
+
+test "a bare number says that its section was repealed or renumbered, and can be followed" {
+  var desk = electrical_on("2025-01-01")
+  expect desk.read("/210.9(A)\r").contains("except as 210.8(B) [repealed by Ord. 2022-05] allows")
+  expect desk.read("/210.52\r")
+    .contains("protected as 210.9(A)(2) [renumbered from 210.8(A)(2) by Ord. 2024-11] requires")
+  expect desk.read("\x1b[Z\r").starts_with("210.9(A) Dwellings")
+}
+
+test "until then it reads as written, and can be followed" {
+  var desk = electrical_on("2022-05-31")
+  expect desk.read("/210.52\r").contains("protected as 210.8(A)(2) requires")
+  text = desk.read("\x1b[Z\r")
+  expect text.starts_with("210.8(A) Dwellings") and text.contains("except as 210.8(B) allows")
+  expect desk.read("\x1b[Z\r").starts_with("210.8(B) Snow-melting equipment")
+}
+
+const appliances = "@section 210.8\nSee 422.5(A).\n@section 422.5 Appliances"
+
+fn local_rule() -> Text {
+  ordinance(19, "@renumber 422.5 to 422.6\n@insert 422.5 Local rule\nIn addition to 422.6.")
+}
+
+test "a bare number means the section that had it when it was written" {
+  book = catalog_of(appliances, local_rule())
+  expect last_line(book, 0) == "See 422.6(A) [renumbered from 422.5(A) by Ord. 19]."
+  expect last_line(book, 2) == "In addition to 422.6."
+  expect destinations(book, each(0, 2)) == ["422.6 Appliances"]
+}
+
+test "a bare number can be quoted as it was written or as it reads" {
+  change = "@amend 210.8\n@strike {each("422.5(A)", "422.6(A)")}\n@add above"
+  expect last_line(catalog_of(appliances, local_rule() + ordinance(20, change)), 0) == "See above."
+}
+
+test "a search and a history have a bare number as it reads" {
+  book = catalog_of(appliances, local_rule())
+  expect book.search(Query("see 422.6")) == [0] and book.search(Query("see 422.5")).is_empty()
+  token = history.entries(book.edition, book.section(0))[0].body[1]
+  expect token.text == "422.6(A)" and token.remark == "renumbered from 422.5(A) by Ord. 19"
+}
+
+test "measurements, tables and other codes' numbers stay as written" {
+  prose = "Use 304.8 mm, a factor of 1.25, Tables 304.7 and 304.8, ASHRAE 90.1, "
+    + "304.7 of the Building Code, IBC Section 304.7 and grade 77.7."
+  base = "@section 5\n{prose}\n@section 1.25\n@section 90.1\n@section 304.7\n@section 304.8"
+  moves = "@renumber 1.25 to 1.26\n@renumber 90.1 to 90.2\n"
+    + "@renumber 304.7 to 305.7\n@renumber 304.8 to 305.8"
+  book = catalog_of(base, ordinance(19, moves), each("2019-06-30", "2019-07-01"))
+  expect last_line(book, 0) == prose and destinations(book, 0).is_empty()
+}
+
+test "a bare number that only later became a section's isn't a reference" {
+  source = ordinance(19, "@insert 77.7\n@append 5\nSee 77.7.") + ordinance(20, "@repeal 77.7")
+  book = catalog_of("@section 5\nUse grade 77.7.", source)
+  expect lines_of(section_page.lay_out(book, 0, 200))[2..]
+    == ["Use grade 77.7.", "", "See 77.7 [repealed by Ord. 20]. [Ord. 19]"]
+}
+
+test "a bare number that had been vacated means the last section to have had it" {
+  source = ordinance(19, "@repeal 77.7") + ordinance(20, "@replace 5\nSee 77.7.")
+  expect last_line(catalog_of("@section 5\n@section 77.7", source), 0)
+    == "See 77.7 [repealed by Ord. 19]."
+}
