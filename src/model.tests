@@ -9,21 +9,24 @@ import ./rulebook
 import ./words
 
 // With so few numbers, words and days, changes often collide.
-table Slot | number: Str {
-  one      | "1"
-  one_one  | "1.1"
-  one_two  | "1.2"
-  two      | "2"
-  two_one  | "2.1"
-  ten      | "10"
+table Slot | number: Str | can_be_bare: Bool {
+  one      | "11"        | false
+  one_one  | "11.1"      | true
+  one_two  | "11.2"      | true
+  two      | "2"         | false
+  two_one  | "2.1"       | false
+  ten      | "110"       | false
 }
+
+// A bare citation has no "Section" before its number.
+data Citation { slot: Slot, is_bare: Bool }
 
 type Noun = pipe | trap | vent
 type Day = Int where 1 <= it <= 4
 
 type Order =
-  | replace(Slot, Noun, cites: Slot)
-  | insert(Slot, Noun, cites: Slot)
+  | replace(Slot, Noun, cites: Citation)
+  | insert(Slot, Noun, cites: Citation)
   | append(Slot, Noun)
   | amend(Slot, struck: Noun, added: Noun)
   | renumber(Slot, Slot)
@@ -35,14 +38,16 @@ data Ordinance { day: Day, orders: List<Order> }
 data Page {
   number: Text,
   nouns: List<Noun>,
-  cited_number: Text,
+  cites: Citation,
+  is_reference: Bool = false,
   cited_page: Size? = none,
   is_newly_written: Bool = true,
   is_repealed: Bool = false,
   changed_by: List<Text> = [],
 }
 
-data Binder { pages: List<Page>, failures: List<(Text, Size)> = [] }
+// `used` has every number that a page has had.
+data Binder { pages: List<Page>, used: Set<Text>, failures: List<(Text, Size)> = [] }
 
 fn Binder.live(self, number: Str) -> Size? {
   @pages.find_where(page => page.number == number and not page.is_repealed)
@@ -52,7 +57,10 @@ fn is_under(number: Str, parent: Str) -> Bool { "{number}.".starts_with("{parent
 
 fn Binder.tie_references(edit self) {
   for at in 0..@pages.size {
-    if @pages[at].is_newly_written { @pages[at].cited_page = @live(@pages[at].cited_number) }
+    if not @pages[at].is_newly_written { continue }
+    Citation { slot, is_bare } = @pages[at].cites
+    @pages[at].is_reference = not is_bare or slot.can_be_bare and @used.has(slot.number)
+    @pages[at].cited_page = @live(slot.number)
     @pages[at].is_newly_written = false
   }
 }
@@ -78,7 +86,7 @@ fn Binder.carried_out(self, order: Order, name: Str) -> List<Page>? {
   var pages = @pages
   number = slots_of(order)[0].number
   if order is :insert(_, noun, cites) {
-    pages.push(Page { number, nouns: [noun], cited_number: cites.number, changed_by: [name] })
+    pages.push(Page { number, nouns: [noun], cites, changed_by: [name] })
   } else if order is :repeal(_) | :renumber(_, _) | :swap(_, _) {
     _ = try @live(number)
     for (from, _) in moves_of(order) { _ = try @live(from) }
@@ -97,7 +105,7 @@ fn Binder.carried_out(self, order: Order, name: Str) -> List<Page>? {
     edit page = pages[try @live(number)]
     page.changed_by.push(name)
     if order is :replace(_, noun, cites) {
-      (page.nouns, page.cited_number, page.is_newly_written) = ([noun], cites.number, true)
+      (page.nouns, page.cites, page.is_newly_written) = ([noun], cites, true)
     } else if order is :append(_, noun) {
       page.nouns.push(noun)
     } else if order is :amend(_, struck, added) {
@@ -112,13 +120,10 @@ fn Binder.carried_out(self, order: Order, name: Str) -> List<Page>? {
 
 const base_slots: List<Slot> = [:one, :one_one, :two, :ten]
 
-fn model(ordinances: [Ordinance], permit_day: Day) -> Binder {
+fn model(base_cites: Citation, ordinances: [Ordinance], permit_day: Day) -> Binder {
   var binder = Binder {
-    pages: base_slots.map(slot => Page {
-      number: slot.number,
-      nouns: [:pipe],
-      cited_number: "1.1",
-    }),
+    pages: base_slots.map(slot => Page { number: slot.number, nouns: [:pipe], cites: base_cites }),
+    used: Set.of(base_slots.map(slot => Text(slot.number))),
   }
 
   binder.tie_references()
@@ -130,6 +135,7 @@ fn model(ordinances: [Ordinance], permit_day: Day) -> Binder {
         is_doubtful =
           slots_of(order).any(slot => doubtful.any(other => is_under(slot.number, other.number)))
         if not is_doubtful and binder.carried_out(order, "Ord. {index}") is some(pages) {
+          binder.used.extend(pages.map(page => page.number))
           binder.pages = pages
         } else {
           binder.failures.push(("Ord. {index}", line))
@@ -146,12 +152,14 @@ fn model(ordinances: [Ordinance], permit_day: Day) -> Binder {
   binder
 }
 
+fn prose(cites: Citation, noun: Noun) -> Text {
+  "{if cites.is_bare { "See" } else { "Section" }} {cites.slot.number} {noun.name}"
+}
+
 fn action_for(order: Order) -> Action {
   match order {
-    :replace(slot, noun, cites) =>
-      :replace(slot.number, "", words.split("Section {cites.number} {noun.name}"))
-    :insert(slot, noun, cites) =>
-      :insert(slot.number, "", words.split("Section {cites.number} {noun.name}"))
+    :replace(slot, noun, cites) => :replace(slot.number, "", words.split(prose(cites, noun)))
+    :insert(slot, noun, cites) => :insert(slot.number, "", words.split(prose(cites, noun)))
     :append(slot, noun) => :append(slot.number, words.split(noun.name))
     :amend(slot, struck, added) => :amend(slot.number, WordEdit {
       after: [],
@@ -167,7 +175,8 @@ fn action_for(order: Order) -> Action {
 fn date_of(number: Day) -> Date { day("2020-01-0{number}") }
 
 test "assembly agrees with the model" (ordinances: List<Ordinance>, permit_day: Day) {
-  sections = base_slots.map(slot => "@section {slot.number}\nSection 1.1 pipe\n").join("")
+  cites = Citation { slot: :one_one, is_bare: each(false, true) }
+  sections = base_slots.map(slot => "@section {slot.number}\n{prose(cites, :pipe)}\n").join("")
   book = rulebook.parse("@code Code\n@effective 2018-01-01\n{sections}")
   all = List.filled_by(ordinances.size, index => Amendment {
     name: "Ord. {index}",
@@ -181,7 +190,7 @@ test "assembly agrees with the model" (ordinances: List<Ordinance>, permit_day: 
   })
 
   real = edition.assemble(book, all.reversed(), date_of(permit_day))
-  expected = model(ordinances, permit_day)
+  expected = model(cites, ordinances, permit_day)
   expect real.problems.map(each => (Text(real.name(each.step)), each.change.line))
     == expected.failures
   expect real.register.sections.size == expected.pages.size
@@ -195,8 +204,12 @@ test "assembly agrees with the model" (ordinances: List<Ordinance>, permit_day: 
 
     passage = section.current().words.value
     expect passage[2..].map(word => word.text) == page.nouns.map(noun => Text(noun.name))
+    found = references.find(real.register, passage, "Code")
+    expect found.size == if page.is_reference { 1 } else { 0 }
+    if not page.is_reference { continue }
+    expect found[0].target is not none or not page.cites.is_bare
     cited = page.cited_page else continue
-    expect references.find(real.register, passage, "Code")[0].target is some(target)
+    expect found[0].target is some(target)
       and target.section == cited
       and target.number == expected.pages[cited].number
       and (target.repealed_at is not none) == expected.pages[cited].is_repealed

@@ -1,5 +1,5 @@
-// Builds prose from phrases whose numbers are known to be references or not. All of the numbers
-// belong to sections that get renumbered, so the reading shows which were taken for references.
+// Builds prose from phrases whose numbers are known to be references or not. Every section that
+// they could mean gets renumbered, so the reading shows which were taken for references.
 import ./catalog { Catalog }
 import ./fixtures { edition_on, ordinance }
 import ./links
@@ -21,11 +21,27 @@ type Phrase =
   | measurement(u8, u8)
   | after_other_code(u8, Series)
   | before_other_code(u8, Series, u8)
+  | tables(u8, Series)
+  | quantity(u8)
 
-const keywords: List<Text> = ["Section ", "sections ", "§", "§§ "]
+const keywords: List<Text> = ["", "Section ", "sections ", "§", "§§ "]
 const connectives: List<Text> = [", ", " and ", ", or ", " through ", " and/or ", " and\n  "]
 const other_codes: List<Text> = ["IBC ", "NFPA 70 "]
 const other_names: List<Text> = [" of the Building Code", " of NFPA 70"]
+const quantities: List<Text> = ["$12.5", "12.5 mm", "77.7", "12.50", "304.7mm", "1.25", "304"]
+
+// The starts of lists of tables and figures.
+const table_leads: List<Text> = [
+  "Table ",
+  "TABLES ",
+  "figure ",
+  "Figures ",
+  "Fig. ",
+  "Tables 304.8, 5 and ",
+  "Tables 12.5(A), (B) and ",
+  "Tables 12.5 (copper) and ",
+]
+
 const separators: List<Text> = [". Then ", ";\n  (1) ", ".\n\n", "\n\nA pipe needs "]
 
 // Words that can follow a reference, though many begin like a unit.
@@ -99,6 +115,8 @@ fn Phrase.spelled(self, is_updated: Bool) -> Text {
       pick(other_codes, choice / 16) + pick(keywords, choice) + series.spelled(false)
     :before_other_code(keyword, series, name) =>
       pick(keywords, keyword) + series.spelled(false) + pick(other_names, name)
+    :tables(lead, series) => pick(table_leads, lead) + series.spelled(false)
+    :quantity(choice) => pick(quantities, choice)
   }
 }
 
@@ -118,8 +136,10 @@ fn prose(phrases: [(u8, Phrase)], is_updated: Bool) -> Text {
 }
 
 fn expect_only_references_to_move(phrases: [(u8, Phrase)]) {
-  base = "@section 1\n{prose(phrases, false)}\n@section 304.7\n@section 12.5\n@section P2603.5"
-  moves = "@renumber 304.7 to 404.7\n@renumber 12.5 to 13.5\n@renumber P2603.5 to P2703.5"
+  base = "@section 9\n{prose(phrases, false)}\n"
+    + "@section 304\n@section 304.7\n@section 12.5\n@section P2603.5\n@section 1.25"
+  moves = "@renumber 304 to 404\n@renumber 12.5 to 13.5\n"
+    + "@renumber P2603.5 to P2703.5\n@renumber 1.25 to 1.26"
   book = Catalog(edition_on("2030-01-01", base, ordinance(19, moves)))
   expect words.join(book.reading(0)) == words.join(words.split(prose(phrases, true)))
   expect links.in_section(book, 0).size == phrases.sum(((_, phrase)) => phrase.reference_count())
@@ -130,5 +150,5 @@ test "every reference follows its section, and no other number does" (phrases: [
 }
 
 test "no unit lets its number move" {
-  expect_only_references_to_move([(0, :measurement(0, u8(each(0..units.size))))])
+  expect_only_references_to_move([(0, :measurement(each(0, 1), u8(each(0..units.size))))])
 }
