@@ -40,7 +40,7 @@ They're plain UTF-8 text. A blank line ends a paragraph, an indented line keeps 
     @section 312 Tests
     Pipes shall hold 50 psi for 15 minutes.
 
-References and terms need no markup. A number after Section, Subsection, Article or § is a reference, and a paragraph that begins like `"Water service" means` defines a term.
+References and terms need no markup. A number after Section, Subsection, Article or § is a reference, and so is a bare one that meets the rule below. A paragraph that begins like `"Water service" means` defines a term.
 
 A file of amendments holds one or more like this, whose `@title` is optional:
 
@@ -67,6 +67,18 @@ A file of amendments holds one or more like this, whose `@title` is optional:
 | `@insert 305.6 Heading` | Adds a section with the text below |
 | `@renumber 305.5 to 305.6` | Moves a section with its subsections. Several in a row happen at once, so numbers can shift or swap |
 | `@repeal 305.5` | Repeals a section with its subsections |
+
+### Bare numbers
+A number with no "Section" before it, as in "except as 210.8(B) allows", is a reference when all of these are true:
+- It has a dot, with at least two digits before the first one.
+- A section had that number when the words were written, or earlier. For an item such as 210.8(A)(2), the section that holds it counts.
+- No unit of measure follows it, and no dollar sign comes before it.
+- It doesn't come after Table, Figure or Fig., alone or in a list.
+- It isn't another code's. That code's initials come before it or its list, as in "ASHRAE 90.1", or "of" and its name come after, as in "304.7 of the Building Code".
+
+Any other bare number stays as written, with no link and no remark, so it never says "no such section". No rule can tell every number from a citation, and these are this one's limits:
+- **It misses some references, which then go stale.** Examples are "8.2", "210", a number that a section only got later, and the last number of "Table 310.16 and 210.8". Any word of three or more capitals is taken for a code's initials, as in "SEE 210.8", and any word that can be a unit is taken for one, as in "230.66 meter sockets". Write "Section" before such a number.
+- **It takes some other numbers for references, if a section has had the same number.** Examples are "a factor of 12.5", a table's cell whose unit is in the heading, the first number of "10.5 to 12.5 mm", "12.5 in deep" with no period, and a unit that isn't listed in src/units.stet. So is another code's number that's named in another way, as in "UL 94.1", "ASHRAE Standard 90.1" or "NFPA 70, 250.52". If that section is renumbered, the remark beside the number shows what was written.
 
 ## What's proved
 - The rules for a date are assembled from just the amendments in force on that date, in date order.

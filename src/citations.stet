@@ -1,27 +1,87 @@
-// Recognizes the section numbers that a passage cites, as in "Sections 305.4 and 305.6". The text
-// needs no markup.
+// Recognizes the section numbers that a passage cites, as in "Sections 305.4 and 305.6" or just
+// "210.8(B)". The text needs no markup.
 import ./numbers
 import ./units { is_measurement }
 import ./words { Word }
 
-// Returns the positions of the words that cite a section of the code that has this `title`.
-pub fn find(passage: [Word], title: Str) -> List<Size> {
-  var found = List<Size>()
-  for at, word in passage {
-    if not is_keyword(word.text) { continue }
+// `at` is the number's position. A bare one has no keyword such as "Section", so it only counts if
+// a section has had that number.
+pub data Citation { at: Size, is_bare: Bool }
 
-    // As in "a pipe section 10 feet long".
-    if word.text[0] is 'a'..='z' and is_measurement(passage, at + 1) { continue }
-    cited = numbers_from(passage, at + 1)
+// Returns the numbers that could cite a section of the code that has this `title`.
+pub fn find(passage: [Word], title: Str) -> List<Citation> {
+  var found = List<Citation>(), settled = 0
+  for at, word in passage {
+    if at < settled { continue }
+    if table_list_start(passage, at) is some(start) {
+      settled = list_end(passage, start)
+      continue
+    }
+
+    is_bare = is_dotted(word.text)
+    if not is_bare and not is_keyword(word.text) { continue }
+    start = if is_bare { at } else { at + 1 }
+    if start == passage.size or not is_bare and begins_anew(passage, start) { continue }
+
+    // As in "304.8 mm" and "a pipe section 10 feet long".
+    if (is_bare or word.text[0] is 'a'..='z') and is_measurement(passage, start) { continue }
+    cited = numbers_from(passage, start)
     last = cited.last() else continue
-    first_sign = if passage[..at].last()?.text == "§" { at - 1 } else { at }
-    if not follows_other_code(passage[..first_sign], passage[first_sign], title)
-        and not names_other_code(passage[last + 1..], title) {
-      found.append(cited)
+    settled = last + 1
+    lead = if passage[..at].last()?.text == "§" { at - 1 } else { at }  // the first sign of §§
+    if follows_other_code(passage[..lead], passage[lead], title) {
+      settled = max(settled, list_end(passage, start))
+    } else if not names_other_code(passage[last + 1..], title) {
+      for each in cited {
+        if not is_bare or has_bare_form(passage[each].text) {
+          found.push(Citation { at: each, is_bare })
+        }
+      }
     }
   }
 
   found
+}
+
+fn is_dotted(text: Str) -> Bool { text.has('.') and numbers.is_number(text) }
+
+// Tells 210.8 from 1.25 and 210.
+fn has_bare_form(text: Str) -> Bool {
+  text.cut('.') is (whole, some(_)) and whole.bytes.count(byte => byte.is_digit()) >= 2
+}
+
+// If the word at `at` introduces tables or figures, returns where their numbers begin.
+fn table_list_start(passage: [Word], at: Size) -> Size? {
+  name = passage[at].text.trim_suffix("s").trim_suffix("S")
+  if name.equals_no_case_ascii("table") or name.equals_no_case_ascii("figure") { return at + 1 }
+  if name.equals_no_case_ascii("fig") and passage.get(at + 1)?.text == "." { at + 2 } else { none }
+}
+
+// Returns where a list of something else's numbers ends. Since none of them may be rewritten, it
+// takes in more than `numbers_from` does, as in "310.15(A), (B), 5 (copper) and 310.16".
+fn list_end(passage: [Word], start: Size) -> Size {
+  var at = start
+  while at < passage.size and not begins_anew(passage, at) {
+    is_due = at == start or is_connective(passage[at - 1].text)
+    size = match passage[at..] {
+      [word, ..] if is_due and numbers.is_number(word.text) => 1
+      _ if at == start => 0
+      [word, ..] if is_connective(word.text) => 1
+      [open, label, close, ..] if open.text == "(" and close.text == ")" => if is_dotted(
+        label.text
+      ) {
+        0
+      } else {
+        3
+      }
+      else => 0
+    }
+
+    if size == 0 { break }
+    at += size
+  }
+
+  at
 }
 
 fn is_keyword(text: Str) -> Bool {
@@ -35,8 +95,8 @@ fn is_connective(text: Str) -> Bool { text is "," | "and" | "or" | "/" | "throug
 
 // Returns the positions of the numbers in the list that begins at `start`.
 fn numbers_from(passage: [Word], start: Size) -> List<Size> {
-  first = passage.get(start) else return []
-  if begins_anew(passage, start) or not numbers.is_number(first.text) { return [] }
+  first = passage[start]
+  if not numbers.is_number(first.text) { return [] }
   var found: List<Size> = [start]
   for at in start + 1..passage.size {
     if begins_anew(passage, at) { break }
@@ -62,9 +122,10 @@ fn could_join(text: Str, first: Str) -> Bool {
     and (text.has('.') and first.has('.') or text.cut('.').0.size >= first.cut('.').0.size)
 }
 
-// As in "IBC Section 1612" and "NFPA 70 Section 250.52", but not "SEE SECTION 305.4".
-fn follows_other_code(before: [Word], keyword: Word, title: Str) -> Bool {
-  if keyword.gap.line_breaks > 1 or keyword.text.starts_with("SEC") { return false }
+// As in "IBC Section 1612", "NFPA 70 Section 250.52" and "ASHRAE 90.1", but not "SEE SECTION
+// 305.4". `lead` is the citation's first word.
+fn follows_other_code(before: [Word], lead: Word, title: Str) -> Bool {
+  if lead.gap.line_breaks > 1 or lead.text.starts_with("SEC") { return false }
   name = match before {
     [.., acronym, number] if numbers.is_number(number.text) => acronym.text
     [.., acronym] => acronym.text

@@ -1,6 +1,6 @@
 fn cited(prose: Str) -> List<Text> {
   passage = words.split(prose)
-  find(passage, "Millbrook Plumbing Code").map(at => passage[at].text)
+  find(passage, "Millbrook Plumbing Code").map(citation => passage[citation.at].text)
 }
 
 test "a number after Section, Article or § is a citation" {
@@ -67,4 +67,22 @@ test "inches are told from the end of a quotation" {
 
 test "a double section sign doesn't hide another code's initials" {
   expect cited("IBC §§ 1612 and 1613").is_empty()
+}
+
+test "a bare number needs a dot, with two digits before it" {
+  expect cited("210.8(A), 1.25, 210, 15-2.1 and P2603.5") == ["210.8(A)", "15-2.1", "P2603.5"]
+}
+
+test "a bare number can begin a paragraph, and can name this code" {
+  expect cited("See the table\n\n305.4 and MPC 305.5 of the Plumbing Code") == ["305.4", "305.5"]
+}
+
+test "a list of tables ends at other words, and at the next item" {
+  rest = each(" and Section ", " as in ", ", or\n  (2) ", ", or\n  2. ", ". ", " (see ")
+  expect cited("Table 310.16{rest}210.8") == ["210.8"]
+}
+
+test "another code's list is left whole, but its name alone starts none" {
+  expect cited("IBC Sections 304.7(A), (B), 5 and 304.8").is_empty()
+  expect cited("NFPA 70 and 210.8") == ["210.8"]
 }

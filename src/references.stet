@@ -16,19 +16,31 @@ pub data Target {
 }
 
 pub fn find(register: Register, passage: [Word], title: Str) -> List<Reference> {
-  citations.find(passage, title).map(at => Reference { at, target: follow(register, passage[at]) })
+  citations.find(passage, title)
+    .filter(each => not each.is_bare or was_in_use(register, passage[each.at]))
+    .map(each => Reference { at: each.at, target: follow(register, passage[each.at]) })
 }
 
 // A citation of 210.8(A) leads to 210.8 if (A) was only an item in that section's text.
-fn follow(register: Register, citation: Word) -> Target? {
-  var readings: List<Str> = [citation.text], rest = citation.text[..]
+fn readings(cited: Str) -> List<Str> {
+  var found: List<Str> = [cited], rest = cited
   while rest.find_last('(') is some(end) {
     rest = rest[..end]
-    readings.push(rest)
+    found.push(rest)
   }
 
-  number = try (readings.first_where(each => register.was_used_by(each, citation.written_at))
-    else readings.first_where(each => register.resolve(each, citation.written_at) is not none))
+  found
+}
+
+// Returns whether a section had the cited number when it was written, or earlier.
+fn was_in_use(register: Register, citation: Word) -> Bool {
+  readings(citation.text).any(each => register.was_used_by(each, citation.written_at))
+}
+
+fn follow(register: Register, citation: Word) -> Target? {
+  choices = readings(citation.text)
+  number = try (choices.first_where(each => register.was_used_by(each, citation.written_at))
+    else choices.first_where(each => register.resolve(each, citation.written_at) is not none))
   target = try follow_number(register, number, citation.written_at)
   Target { ..target, number: target.number + citation.text[number.size..] }
 }
