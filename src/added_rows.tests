@@ -1,0 +1,102 @@
+// The rows and paragraphs of the text that an amendment adds inside a section.
+import extra/tui { Style }
+import ./amendments
+import ./catalog { Catalog }
+import ./fixtures { day, lines_of, ordinance }
+import ./flow { Page }
+import ./history_page
+import ./links
+import ./register { SectionId }
+import ./screens { sample }
+import ./section_page
+import ./styles
+
+// Returns the plumbing sample's base text with just these changes, by Ord. 19.
+fn plumbing_with(changes: Str) -> Catalog {
+  var library = sample()
+  library.amendments = amendments.parse(ordinance(19, changes), "local.txt")
+  Catalog(library.as_of(day("2030-01-01")) else panic("the sample is in force"))
+}
+
+fn id_of(book: Catalog, number: Str) -> SectionId {
+  book.edition.register.find(number) else panic("the sample has this section")
+}
+
+// Returns the rows of an amended section, below its caption and its credit.
+fn rows_of(book: Catalog, number: Str) -> List<Text> {
+  copy lines_of(section_page.lay_out(book, id_of(book, number), 200))[2..]
+}
+
+fn latest_change(book: Catalog, number: Str) -> Page {
+  blocks = history_page.blocks(book.edition, book.section(id_of(book, number)))
+  history_page.lay_out(blocks[..1], 200)
+}
+
+// Returns each row's text in this style, if it has any.
+fn styled(page: Page, style: Style) -> List<Text> {
+  page.rows
+    .map(row => row.filter(run => run.style == style).map(run => run.text).join(""))
+    .filter(text => not text.is_empty())
+}
+
+test "an indented line starts its own row, in the text and in the history" {
+  urinal = "Urinal         0.5 gallons per flush"
+  book = plumbing_with("@amend 604.1\n@after 2.5 gallons per minute\n@add\n  {urinal}")
+  expect rows_of(book, "604.1") == [
+    "Fixtures shall use no more water than this:",
+    "  Lavatory       2.2 gallons per minute",
+    "  Shower head    2.5 gallons per minute",
+    "  Urinal         0.5 gallons per flush",
+    "  Water closet   1.6 gallons per flush",
+  ]
+
+  change = latest_change(book, "604.1")
+  expect lines_of(change)[2..] == rows_of(book, "604.1")
+  expect styled(change, styles.added) == [urinal] and styled(change, styles.removed).is_empty()
+}
+
+const frost_line = "\"Frost line\" means 36 inches below grade."
+
+fn with_frost_line() -> Catalog {
+  plumbing_with(
+    "@amend 202\n@after can be cleared.\n@add\n\n{frost_line}\n\n"
+      + "@amend 305.4\n@strike grade\n@add the frost line"
+  )
+}
+
+test "text after a blank line starts a paragraph, which can define a term" {
+  book = with_frost_line()
+  expect rows_of(book, "202")[6..11] == [
+    "\"Cleanout\" means an opening in a drain through which a stoppage can be cleared.",
+    "",
+    "{frost_line} [Ord. 19]",
+    "",
+    "\"Flood level rim\" means the edge of a fixture from which water overflows.",
+  ]
+
+  previews = links.in_section(book, id_of(book, "305.4")).map(link => links.preview(book, link))
+  expect previews.has(frost_line)
+}
+
+test "rows that replace a row have one break before them" {
+  book = plumbing_with(
+    "@amend 504.2\n@strike 2. Have no valve or trap.\n@add\n  2. Have no valve.\n  2a. Have no trap."
+  )
+  expect rows_of(book, "504.2")[1..4]
+    == ["  1. Be no smaller than the valve's outlet.", "  2. Have no valve.", "  2a. Have no trap."]
+  expect rows_of(book, "504.2")[4].starts_with("  3. End through")
+}
+
+test "where the struck and the added words both have a break, the larger is kept" {
+  paragraph = plumbing_with("@amend 604.1\n@strike Lavatory\n@add\n\nA basin")
+  expect rows_of(paragraph, "604.1")[1..3] == ["", "A basin       2.2 gallons per minute"]
+  row = plumbing_with("@amend 202\n@strike \"Approved\"\n@add\n    \"Listed\"")
+  expect rows_of(row, "202")[1..3]
+    == ["", "    \"Listed\" means acceptable to the code official. [Ord. 19]"]
+}
+
+test "text on the @add line, or unindented right below it, runs on" {
+  added = each("\n(305 mm)", " (305 mm)", "   (305\nmm)", " \u{200b}\n(305 mm)")
+  book = plumbing_with("@amend 305.4\n@after 12 inches\n@add{added}")
+  expect rows_of(book, "305.4")[0].contains("12 inches (305 mm) below grade")
+}
