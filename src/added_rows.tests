@@ -2,7 +2,7 @@
 import extra/tui { Style }
 import ./amendments
 import ./catalog { Catalog }
-import ./fixtures { day, lines_of, ordinance }
+import ./fixtures { day, edition_on, lines_of, ordinance }
 import ./flow { Page }
 import ./history_page
 import ./links
@@ -99,4 +99,55 @@ test "text on the @add line, or unindented right below it, runs on" {
   added = each("\n(305 mm)", " (305 mm)", "   (305\nmm)", " \u{200b}\n(305 mm)")
   book = plumbing_with("@amend 305.4\n@after 12 inches\n@add{added}")
   expect rows_of(book, "305.4")[0].contains("12 inches (305 mm) below grade")
+}
+
+// What a typist puts before a word.
+table Lead           | line_breaks: Size | indent: Size {
+  space              | 0                 | 1
+  row                | 1                 | 2
+  deep_row           | 1                 | 5
+  paragraph          | 2                 | 0
+  indented_paragraph | 2                 | 3
+}
+
+data Typed { line_breaks: Size, indent: Size, word: Text }
+
+// Each word is different, so that any of them can be quoted.
+fn typed(leads: [Lead], prefix: Str) -> List<Typed> {
+  List.filled_by(leads.size, at => Typed {
+    line_breaks: leads[at].line_breaks,
+    indent: leads[at].indent,
+    word: "{prefix}{at}",
+  })
+}
+
+fn source_of(text: [Typed]) -> Text {
+  text.map(each => "\n".repeat(each.line_breaks) + " ".repeat(each.indent) + each.word).join("")
+}
+
+test "added text has the rows that it was typed with, and the rest keeps its own" (
+  before_leads: [Lead],
+  struck_leads: [Lead],
+  after_leads: [Lead],
+  first_lead: Lead,
+  more_leads: [Lead],
+  starts_below: Bool,
+) {
+  before = [Typed { line_breaks: 0, indent: 0, word: "Top" }] + typed(before_leads, "b")
+  (struck, after) = (typed(struck_leads, "s"), typed(after_leads, "f"))
+  var added = typed([first_lead] + more_leads, "a")
+  below = if first_lead == :space and starts_below { "\n" } else { "" }
+  change = "@amend 1\n@after {before[before.size - 1].word}\n"
+    + (if struck.is_empty() { "" } else { "@strike{source_of(struck)}\n" })
+    + "@add{below}{source_of(added)[below.size..]}"
+  base = "@section 1\n{source_of(before + struck + after)}"
+  book = Catalog(edition_on("2030-01-01", base, ordinance(19, change)))
+
+  if struck.first() is some(replaced) {
+    added[0].line_breaks = max(added[0].line_breaks, replaced.line_breaks)
+    if first_lead == :space { added[0].indent = replaced.indent }
+  }
+
+  shown = lines_of(section_page.lay_out(book, 0, 10_000))[2..].join("\n").replace(" [Ord. 19]", "")
+  expect shown == source_of(before + added + after)
 }

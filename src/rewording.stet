@@ -48,6 +48,23 @@ fn plain(text: Str) -> Text {
 // Returns the passage with `added` in place of the words from `start` up to `end`.
 pub fn splice(passage: [Word], start: Size, end: Size, added: [Word]) -> List<Word> {
   require start <= end <= passage.size
+  claim result.size == passage.size - (end - start) + added.size
+
+  // The added words keep their rows and paragraphs. If they and the struck words both begin with a
+  // break, there's one, the larger.
+  claim every at in 1..added.size { result[start + at].gap == added[at].gap }
+  claim if added.size > 0 and added[0].gap.line_breaks > 0 {
+    struck_breaks = if start < end { passage[start].gap.line_breaks } else { 0 }
+    result[start].gap.line_breaks == max(added[0].gap.line_breaks, struck_breaks)
+      and result[start].gap.spaces == added[0].gap.spaces
+  }
+
+  // The text around them keeps its own.
+  claim every at in 0..start { result[at] == passage[at] }
+  claim every at in end..passage.size {
+    added.size == 0
+      or result[at - end + start + added.size].gap.line_breaks == passage[at].gap.line_breaks
+  }
 
   var spliced = copy passage[..start]
   spliced.extend(added)
