@@ -14,6 +14,7 @@
 5. No two sections in force have the same number.
 6. A passage's history shows just the words that were added and removed.
 7. A number with a unit, a table's number and another code's number are never rewritten.
+8. Added text keeps the rows and paragraphs that it was written with.
 
 ## Other rules
 - A passage is a section. Words that an amendment wrote are yellow, and where a section's paragraphs have different authors, each amended one ends with the amendments that wrote its words.

@@ -68,6 +68,22 @@ A file of amendments holds one or more like this, whose `@title` is optional:
 | `@renumber 305.5 to 305.6` | Moves a section with its subsections. Several in a row happen at once, so numbers can shift or swap |
 | `@repeal 305.5` | Repeals a section with its subsections |
 
+### Adding a row or a paragraph
+Put `@add` alone on its line. An indented line below it starts its own row, with its spacing, and text after a blank line starts a paragraph, which may define a term:
+
+    @amend 604.1
+    @after 2.5 gallons per minute
+    @add
+      Urinal         0.5 gallons per flush
+
+    @amend 202
+    @after can be cleared.
+    @add
+
+    "Frost line" means 36 inches below grade.
+
+If it replaces words that began a row or a paragraph, there's one break there, the larger of the two. The text that follows keeps the break that it had, so words that were in the middle of a line run on from the added ones. Text that begins on the `@add` line, or unindented right below it, runs on from the words before it.
+
 ### Bare numbers
 A number with no "Section" before it, as in "except as 210.8(B) allows", is a reference when all of these are true:
 - It has a dot, with at least two digits before the first one.

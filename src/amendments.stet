@@ -17,7 +17,8 @@ pub type Action =
   | renumber(Moves)  // The moves are made at once, so numbers can shift or swap.
   | repeal(number: Number)
 
-// Finds `after` followed by `struck`, and puts `added` in place of `struck`.
+// Finds `after` followed by `struck`, and puts `added` in place of `struck`. The gap before the
+// first added word says whether it starts a row or a paragraph.
 pub data WordEdit { after: List<Word>, struck: List<Word>, added: List<Word> }
   where after.size + struck.size > 0
 
@@ -72,9 +73,12 @@ fn read_word_edit(edit reader: Reader) -> WordEdit {
   WordEdit { after, struck, added }
 }
 
-// Quoted words begin on the directive's line, and may run on below it.
+// Quoted words begin on the directive's line or below it. Only those below can start a row or a
+// paragraph.
 fn quotation(directive: Directive) -> List<Word> {
-  not_empty(directive, words.split("{directive.argument}\n{directive.body}"))
+  is_alone = words.split(directive.argument).is_empty()
+  prose = if is_alone { directive.body } else { "{directive.argument}\n{directive.body}" }
+  not_empty(directive, words.split_sequel(prose))
 }
 
 fn not_empty(directive: Directive, take passage: List<Word>) -> List<Word> {

@@ -164,7 +164,7 @@ fn action_for(order: Order) -> Action {
     :amend(slot, struck, added) => :amend(slot.number, WordEdit {
       after: [],
       struck: words.split(struck.name),
-      added: words.split(added.name),
+      added: words.split_sequel(added.name),
     })
     :renumber(_, _) | :swap(_, _) =>
       :renumber(moves_of(order).map(((from, to)) => Move { from, to }))

@@ -70,16 +70,20 @@ pub fn splice(passage: [Word], start: Size, end: Size, added: [Word]) -> List<Wo
   spliced.extend(added)
   spliced.extend(passage[end..])
 
-  // Whatever now stands first takes the place of the struck words, as at the start of a paragraph.
-  if start < spliced.size {
-    vacated = if start < end { passage[start].gap } else { words.space }
-    if not added.is_empty() or spliced[start].gap.line_breaks < max(vacated.line_breaks, 1) {
-      spliced[start].gap = vacated
+  vacated = if start < end { passage[start].gap } else { words.space }
+  if added.first() is some(first) and first.gap.line_breaks > 0 {
+    spliced[start].gap.line_breaks = max(first.gap.line_breaks, vacated.line_breaks)
+  } else if start < spliced.size {
+    // Whatever now stands first takes the struck words' place, as at the start of a paragraph.
+    if spliced[start].gap.line_breaks < max(vacated.line_breaks, 1) { spliced[start].gap = vacated }
+    if start > 0 {
+      spliced[start].gap = gap_at_joint(spliced[start - 1], spliced[start])
     }
   }
 
-  for at in [start, start + added.size] {
-    if 0 < at < spliced.size { spliced[at].gap = gap_at_joint(spliced[at - 1], spliced[at]) }
+  next = start + added.size
+  if start < next < spliced.size and spliced[next].gap.line_breaks == 0 {
+    spliced[next].gap = gap_at_joint(spliced[next - 1], spliced[next])
   }
 
   spliced

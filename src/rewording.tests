@@ -6,7 +6,7 @@ fn place_of(quote: Str, passage: Str) -> Size {
 fn replaced(passage: Str, quote: Str, added: Str) -> Text {
   start = place_of(quote, passage)
   end = start + words.split(quote).size
-  words.join(splice(words.split(passage), start, end, words.split(added)))
+  words.join(splice(words.split(passage), start, end, words.split_sequel(added)))
 }
 
 test "a quotation is never found in part of a word or a number" {
@@ -40,6 +40,10 @@ test "new words are spaced as a typist would" {
   expect replaced("Sinks and tubs", "and", ", showers or") == "Sinks, showers or tubs"
   expect replaced("One.\n\nTwo more.", "Two", "Three") == "One.\n\nThree more."
   expect replaced("Sizes:\n  Sink  2", "2", "3") == "Sizes:\n  Sink  3"
+}
+
+test "a row keeps its break even if it begins with punctuation" {
+  expect replaced("One two\n  ... four", "two", "\n... three") == "One\n\n... three\n  ... four"
 }
 
 test "struck words leave no hole" {

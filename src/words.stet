@@ -17,8 +17,14 @@ pub data Word { text: Text, gap: Gap = no_gap, written_at: Step = 0 }
 
 // Splits prose into words. Lines run together and a blank line ends a paragraph. A line that's
 // indented keeps its own row and its spacing, as lists and tables need.
-pub fn split(prose: Str) -> List<Word> {
-  var words = List<Word>(), is_after_blank = true, is_after_indented = false
+pub fn split(prose: Str) -> List<Word> { split_lines(prose, starts_paragraph: true) }
+
+// Splits prose that comes right below other text. It runs on from that, unless it begins with an
+// indented line or a blank one.
+pub fn split_sequel(prose: Str) -> List<Word> { split_lines(prose, starts_paragraph: false) }
+
+fn split_lines(prose: Str, starts_paragraph: Bool) -> List<Word> {
+  var words = List<Word>(), is_after_blank = starts_paragraph, is_after_indented = false
   for line in prose.lines() {
     // Invisible characters, such as soft hyphens, would keep a quotation from matching.
     chars = line.char_list().filter(char => not unicode.is_default_ignorable(char))
