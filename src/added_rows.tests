@@ -151,3 +151,24 @@ test "added text has the rows that it was typed with, and the rest keeps its own
   shown = lines_of(section_page.lay_out(book, 0, 10_000))[2..].join("\n").replace(" [Ord. 19]", "")
   expect shown == source_of(before + added + after)
 }
+
+test "the history of a new definition has just its paragraph, all added" {
+  change = latest_change(with_frost_line(), "202")
+  expect lines_of(change)[2..] == ["(unchanged text)", "", frost_line, "", "(unchanged text)"]
+  expect styled(change, styles.added) == [frost_line]
+}
+
+test "the history has a new row's break, even before a word that was restated" {
+  book = plumbing_with("@amend 305.4.1\n@strike be buried\n@add\n  buried")
+  expect lines_of(latest_change(book, "305.4.1"))[2..]
+    == ["A building sewer shall be", "  buried not less than 12 inches below grade."]
+}
+
+test "the history of an item that's split in two has each on its row" {
+  book = plumbing_with(
+    "@amend 504.2\n@strike 2. Have no valve or trap.\n@add\n  2. Have no valve.\n  2a. Have no trap."
+  )
+  change = latest_change(book, "504.2")
+  expect lines_of(change)[4..6] == ["  2. Have no valve or .", "  2a. Have no trap."]
+  expect styled(change, styles.removed) == ["or"]
+}
