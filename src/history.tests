@@ -68,3 +68,45 @@ test "both versions can be read back from the comparison" (before: List<Noun>, a
   expect merged.filter(token => token.fate != :added).map(token => token.text) == was
   expect merged.filter(token => token.fate != :removed).map(token => token.text) == now
 }
+
+data Row { starts_paragraph: Bool, first: Noun, rest: List<Noun> }
+
+fn tokens_of(rows: [Row]) -> List<Token> {
+  rows.flat_map(row => {
+    gap = Gap { line_breaks: if row.starts_paragraph { 2 } else { 1 }, spaces: 2 }
+    passage: List<Word> = [Word { text: row.first.name, gap }]
+    (passage + row.rest.map(noun => Word { text: noun.name, gap: words.space })).map(
+      word => plain_token(word)
+    )
+  })
+}
+
+test "rows that are added or removed are marked whole, and no other is" (
+  above: [Row],
+  rows: [Row],
+  below: [Row],
+) {
+  (shorter, longer) = (tokens_of((copy above) + below), tokens_of((copy above) + rows + below))
+  (merged, fate) =
+    each((compare(shorter, longer), Fate.added), (compare(longer, shorter), Fate.removed))
+  expect merged.map(token => Token { ..token, fate: :kept }) == longer
+  expect merged.count(token => token.fate == fate) == longer.size - shorter.size
+  for at in 1..merged.size {
+    expect merged[at].gap.line_breaks > 0 or merged[at].fate == merged[at - 1].fate
+  }
+}
+
+test "every row and paragraph of the new version is one in the comparison" (
+  before: [Row],
+  after: [Row],
+) {
+  now = tokens_of(after)
+  var at = 0, line_breaks = 0
+  for token in compare(tokens_of(before), now) {
+    // Removed words may stand between a break and the word that it belongs to.
+    line_breaks = max(line_breaks, token.gap.line_breaks)
+    if token.fate == :removed { continue }
+    expect line_breaks >= now[at].gap.line_breaks
+    (at, line_breaks) = (at + 1, 0)
+  }
+}
