@@ -19,6 +19,7 @@
 ## Other rules
 - A passage is a section. Words that an amendment wrote are yellow, and where a section's paragraphs have different authors, each amended one ends with the amendments that wrote its words.
 - A permit date before the rulebook's effective date is refused. So is an amendment that takes effect before it, and a second one with the same name. An ordinance whose parts take effect on different dates is written as several amendments.
+- In a history, new words stay on the row of those that they replace.
 - A history and the list of failed changes stop at the permit date, since a later amendment mustn't appear.
 - An amendment's changes are made in the order written, each by the numbers that the earlier ones left. References in its new text go by the numbers once all of it is made.
 - After an insertion or a renumbering fails, that amendment's later changes to those numbers are reported and not made. References to those numbers lead to the sections that still have them, which carry the report.

@@ -56,9 +56,45 @@ fn body_tokens(edition: Edition, passage: [Word]) -> List<Token> {
   tokens
 }
 
-// Merges two versions into one run of text. A reference that now leads to another section counts
-// as changed, even if its number is the same.
+// Merges two versions into one run of text. The unchanged rows at each end are set aside first, or
+// a new row that begins like the next one would be matched with that one's words.
 fn compare(before: [Token], after: [Token]) -> List<Token> {
+  head = shared_head(before, after)
+  tail = shared_tail(before[head..], after[head..])
+  var merged = copy after[..head]
+  merged.append(compare_words(before[head..before.size - tail], after[head..after.size - tail]))
+  merged.extend(after[after.size - tail..])
+  merged
+}
+
+// Returns the number of words in the whole rows that both begin with.
+fn shared_head(before: [Token], after: [Token]) -> Size {
+  var head = 0
+  for size in 1..=min(before.size, after.size) {
+    if before[size - 1] != after[size - 1] { break }
+    if is_between_rows(before, size) and is_between_rows(after, size) { head = size }
+  }
+
+  head
+}
+
+// Returns the number of words in the whole rows that both end with.
+fn shared_tail(before: [Token], after: [Token]) -> Size {
+  var tail = 0
+  for size in 1..=min(before.size, after.size) {
+    if before[before.size - size] != after[after.size - size] { break }
+    if is_between_rows(after, after.size - size) { tail = size }
+  }
+
+  tail
+}
+
+fn is_between_rows(tokens: [Token], at: Size) -> Bool {
+  at == tokens.size or tokens[at].gap.line_breaks > 0
+}
+
+// A reference that now leads to another section counts as changed, even if its number is the same.
+fn compare_words(before: [Token], after: [Token]) -> List<Token> {
   var merged = List<Token>(), removal_gap: Gap? = none
   for change in diff.items(
     before.map(each => (each.text, each.target)),
@@ -79,8 +115,10 @@ fn compare(before: [Token], after: [Token]) -> List<Token> {
         })
       }
       :same(was, at) => {
-        gap = if removal_gap.take() is none { after[at].gap } else { before[was].gap }
-        merged.push(Token { ..after[at], gap })
+        // After removed words it stays where it was, unless it has a break that isn't shown yet.
+        stays = removal_gap.take() is some(gap)
+          and max(gap.line_breaks, before[was].gap.line_breaks) >= after[at].gap.line_breaks
+        merged.push(Token { ..after[at], gap: if stays { before[was].gap } else { after[at].gap } })
       }
     }
   }
