@@ -62,26 +62,25 @@ fn table_list_start(passage: [Word], at: Size) -> Size? {
 fn list_end(passage: [Word], start: Size) -> Size {
   var at = start
   while at < passage.size and not begins_anew(passage, at) {
+    text = passage[at].text
+    if at == start and not numbers.is_number(text) { break }
     is_due = at == start or is_connective(passage[at - 1].text)
-    size = match passage[at..] {
-      [word, ..] if is_due and numbers.is_number(word.text) => 1
-      _ if at == start => 0
-      [word, ..] if is_connective(word.text) => 1
-      [open, label, close, ..] if open.text == "(" and close.text == ")" => if is_dotted(
-        label.text
-      ) {
-        0
-      } else {
-        3
-      }
-      else => 0
+    if is_connective(text) or is_due and numbers.is_number(text) {
+      at += 1
+    } else if starts_with_label(passage[at..]) {
+      at += 3
+    } else {
+      break
     }
-
-    if size == 0 { break }
-    at += size
   }
 
   at
+}
+
+// As in "(B)" and "(copper)", but not "(210.8)".
+fn starts_with_label(passage: [Word]) -> Bool {
+  [open, label, close, ..] = passage else return false
+  open.text == "(" and close.text == ")" and not is_dotted(label.text)
 }
 
 fn is_keyword(text: Str) -> Bool {
