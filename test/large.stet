@@ -1,5 +1,5 @@
-// Reads a code that's larger than any real one: 12,000 sections of about 60 words, 1,000
-// definitions in one section, and 1,000 amendments of five changes each.
+// Reads a code that's larger than any real one: 12,000 sections of about 70 words, 1,000
+// definitions in one section, and 1,000 amendments of five or six changes each.
 import ./driver
 
 const filler = "Each pipe shall be supported at intervals that keep it in line, and be protected "
@@ -12,6 +12,7 @@ fn base() -> Text {
     for item in 1..=12 {
       text.add("@section {part}.{item} Supports\nUse fitting f{part - 100} 12 inches apart, ")
       text.add("as in Sections {part}.2 and {part}.3. {filler}{filler}\n")
+      text.add("Table {part}.2 applies, except as {part}.3(A) allows.\n")
     }
   }
 
@@ -26,6 +27,7 @@ fn amendments() -> Text {
     text.add("@renumber {part}.2 to {part}.20\n@repeal {part}.3\n@insert {part}.2 New\n{filler}\n")
     if part % 10 == 0 {
       text.add("@amend 1\n@after f{part - 100}\" means a\n@add listed\n")
+      text.add("@amend {part}.5\n@after allows.\n@add\n  1. See {part}.20.\n")
     } else {
       text.add("@amend {part}.4\n@strike absent words\n")
     }
@@ -42,6 +44,7 @@ fn main() {
     ("\x1b[F", "Fitting f999"),
     ("b/supported official", "12,001 sections found"),
     ("\x15999.1\r", "18 inches"),
+    ("", "[repealed by Ord. 999] allows."),
     ("\t\r", "\"Fitting f899\" means a part"),
     ("b\t\r", "Renumbered from 999.2"),
     ("a", "Ord. 101 can't amend 101.4"),
