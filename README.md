@@ -100,9 +100,11 @@ Any other bare number stays as written, with no link and no remark, so it never 
 - The rules for a date are assembled from just the amendments in force on that date, in date order.
 - A change either adds new versions of sections, each marked with its amendment, or else leaves the text alone and is put on the list of problems. Earlier versions are never altered.
 - The search for an amendment's quoted words succeeds just when they're in exactly one place, and gives that place.
+- Putting added words in place keeps their rows and paragraphs, and the text around them keeps its own. If they begin with a break, and so did the struck words, the larger is kept. Reading those breaks from the file and drawing them are only tested.
 - Looking up a cited number gives a section that had that number when the citation was written, if one did. It gives that section's present number, and says that it's repealed just when it is.
 
 ## What's only tested
 - That each change has the right effect, that only the right ones fail, and that no two sections in force share a number. These are compared with a plain model, on generated amendments.
-- Reading the files, splitting text into words, recognizing references and terms, references to items such as 210.8(A)(2), searching, comparing versions, and everything on the screen.
-- Size. A 5 MB code of 12,000 sections with 1,000 amendments opens in about two seconds, and takes about 400 MB of memory.
+- Which numbers are references, with or without "Section", and that measurements, tables and other codes' numbers are left alone. These are tried on generated prose, and in the model.
+- Reading the files, splitting text into words, recognizing terms, references to items such as 210.8(A)(2), searching, comparing versions, and everything on the screen.
+- Size. A 5 MB code of 12,000 sections with 1,000 amendments opens in about two seconds, and takes about 400 MB of memory. The history of its longest section, with 1,000 definitions and 100 amendments, takes that to about 1 GB.
