@@ -93,7 +93,7 @@ A number with no "Section" before it, as in "except as 210.8(B) allows", is a re
 - It isn't another code's. That code's initials come before it or its list, as in "ASHRAE 90.1", or "of" and its name come after, as in "304.7 of the Building Code".
 
 Any other bare number stays as written, with no link and no remark, so it never says "no such section". No rule can tell every number from a citation, and these are this one's limits:
-- **It misses some references, which then go stale.** Examples are "8.2", "210", a number that a section only got later, and the last number of "Table 310.16 and 210.8". Any word of three or more capitals is taken for a code's initials, as in "SEE 210.8", and any word that can be a unit is taken for one, as in "230.66 meter sockets". Write "Section" before such a number.
+- **It misses some references, which then go stale.** Examples are "8.2", "210", a number that a section only got later, and the last number of "Table 310.16 and 210.8". Any word of three or more capitals is taken for a code's initials, as in "SEE 210.8", and any word that can be a unit is taken for one, as in "230.66 meter sockets". Write "Section" before such a number, or "SECTION" after a word in capitals.
 - **It takes some other numbers for references, if a section has had the same number.** Examples are "a factor of 12.5", a table's cell whose unit is in the heading, the first number of "10.5 to 12.5 mm", "12.5 in deep" with no period, and a unit that isn't listed in src/units.stet. So is another code's number that's named in another way, as in "UL 94.1", "ASHRAE Standard 90.1" or "NFPA 70, 250.52". If that section is renumbered, the remark beside the number shows what was written.
 
 ## What's proved
