@@ -26,7 +26,7 @@
 - Quoted words match whole words, with the same case and punctuation. Spacing, invisible characters and the style of quotation marks and dashes don't matter. A reference can be quoted by its written or its present number. Headings aren't searched for them.
 - A number that was vacant when it was cited means the last section to have had it, or else the first to get it. Until there is one, the reference says "no such section". A bare number that no section had yet isn't a reference at all.
 - A repealed section stays in the contents, without its text. A new section with its number is a different one, and older references still say that theirs was repealed.
-- In "Sections 305.4 through 305.7", each end follows its own section. So it does in "305.4 through 305.7". A table or a chapter isn't a reference, and is left as written.
+- In "Sections 305.4 through 305.7", each end follows its own section. So it does in "305.4 through 305.7". "Chapter 3" isn't a reference, but the number in "Chapter 15.04" goes by the rule for bare numbers.
 - In "Section 305.4 or 12.5 ohms", the number with a unit isn't a reference. A quotation mark counts as inches or feet unless it opens or closes a quotation.
 - A citation of another code, such as "Section 1612 of the Building Code" or "IBC Section 1612", is left as written, with the rest of its list. A code counts as this one if its name is made of words from the `@code` title, or is the initials of that title's last words.
 - A definition can use "means", "shall mean" or "includes". Terms match in any case and in regular plurals. Of two definitions, the one with the nearer section number applies.
