@@ -27,8 +27,9 @@ pub spec fn only_adds(before: [Section], after: [Section], step: Step) -> Bool {
   }
 }
 
-// `title` is the code's, which tells its references from those to other codes.
-pub fn make(edit register: Register, action: Action, step: Step, title: Str) {
+// `position` says which of its amendment's changes this is. `title` is the code's, which tells its
+// references from those to other codes.
+pub fn make(edit register: Register, action: Action, step: Step, position: Size, title: Str) {
   // Whatever changes is recorded as this step's work, and a change that fails leaves no trace.
   claim only_adds(old register.sections, register.sections, step)
   claim fails == (register.sections == old register.sections)
@@ -37,7 +38,7 @@ pub fn make(edit register: Register, action: Action, step: Step, title: Str) {
     :insert(number, heading, passage) => {
       if register.find(number) is not none { fail Obstacle.number_taken(number) }
       words = Frozen.of(signed(passage, step))
-      return register.add(Version { step, cause: :inserted, number, heading, words })
+      return register.add(Version { step, position, cause: :inserted, number, heading, words })
     }
     :replace(number, heading, passage) => {
       var revision = rewritten(register, find(register, number), :replaced, signed(passage, step))
@@ -57,16 +58,16 @@ pub fn make(edit register: Register, action: Action, step: Step, title: Str) {
     :repeal(number) => family(register, number).map(id => rewritten(register, id, :repealed, []))
   }
 
-  record(edit register, revisions, step)
+  record(edit register, revisions, step, position)
 }
 
-fn record(edit register: Register, revisions: [Revision], step: Step) {
+fn record(edit register: Register, revisions: [Revision], step: Step, position: Size) {
   require revisions.size > 0
   claim only_adds(old register.sections, register.sections, step)
   claim register.sections != old register.sections
 
   for revision in revisions {
-    register.revise(revision.section, Version { ..revision.version, step })
+    register.revise(revision.section, Version { ..revision.version, step, position })
   }
 }
 

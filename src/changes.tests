@@ -20,7 +20,7 @@ fn after(changes: Str) -> List<Text> {
   }
 
   amendment = amendments.parse("@amendment A\n@effective 2019-01-01\n{changes}", "a.txt")[0]
-  for index, change in amendment.changes { make(edit book, change.action, index + 1, "Code") }
+  for index, change in amendment.changes { make(edit book, change.action, index + 1, 0, "Code") }
   book.sections.map(section => {
     now = section.current()
     "{now.number}|{now.heading}|{now.cause.name} {now.step}|{words.join(now.words.value)}"

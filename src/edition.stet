@@ -86,12 +86,12 @@ fn Edition.enact(edit self, amendment: Amendment) {
 
   @amendments.push(amendment)
   var unsettled = List<Number>()
-  for change in amendment.changes { @attempt(change, edit unsettled) }
+  for position, change in amendment.changes { @attempt(change, position, edit unsettled) }
 }
 
 // Once an insertion or a renumbering has failed, its numbers are `unsettled`. The rest of the
 // amendment was written as if it had worked, and could change the wrong section by using them.
-fn Edition.attempt(edit self, change: Change, edit unsettled: List<Number>) {
+fn Edition.attempt(edit self, change: Change, position: Size, edit unsettled: List<Number>) {
   claim @amendments == old @amendments and @date == old @date
   claim changes.only_adds(old @register.sections, @register.sections, @amendments.size)
 
@@ -113,7 +113,7 @@ fn Edition.attempt(edit self, change: Change, edit unsettled: List<Number>) {
       fail Obstacle.unsettled(number)
     }
 
-    changes.make(edit @register, change.action, step, @title)
+    changes.make(edit @register, change.action, step, position, @title)
   } catch obstacle {
     if change.action is :insert(_, _, _) | :renumber(_) { unsettled.extend(named) }
     concerned = named.filter_map(number => @register.resolve(number, step))

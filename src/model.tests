@@ -1,18 +1,19 @@
 // Compares the real assembly with a plain model that edits one list in place, as a clerk would. The
-// model ties each reference to its section when it's written, and never looks at history.
+// model notes who has each number as it goes, and never looks at a section's history.
 import time { Date }
 import ./amendments { Action, Amendment, Change, Move, WordEdit }
-import ./edition
+import ./edition { Edition }
 import ./fixtures { day }
 import ./references
 import ./rulebook
-import ./words
+import ./words { Word }
 
 // With so few numbers, words and days, changes often collide.
 table Slot | number: Str | can_be_bare: Bool {
   one      | "11"        | false
   one_one  | "11.1"      | true
   one_two  | "11.2"      | true
+  item     | "11.1(A)"   | true
   two      | "2"         | false
   two_one  | "2.1"       | false
   ten      | "110"       | false
@@ -39,30 +40,55 @@ data Page {
   number: Text,
   nouns: List<Noun>,
   cites: Citation,
-  is_reference: Bool = false,
-  cited_page: Size? = none,
-  is_newly_written: Bool = true,
+  cited_at: Size = 0,
   is_repealed: Bool = false,
   changed_by: List<Text> = [],
 }
 
-// `used` has every number that a page has had.
-data Binder { pages: List<Page>, used: Set<Text>, failures: List<(Text, Size)> = [] }
+// `holders` has the last page to have had each number, and `indexes` a copy of that from the base
+// and from after each ordinance.
+data Binder {
+  pages: List<Page>,
+  holders: Map<Text, Size> = Map(),
+  first_holders: Map<Text, Size> = Map(),
+  indexes: List<Map<Text, Size>> = [],
+  failures: List<(Text, Size)> = [],
+}
 
 fn Binder.live(self, number: Str) -> Size? {
   @pages.find_where(page => page.number == number and not page.is_repealed)
 }
 
-fn is_under(number: Str, parent: Str) -> Bool { "{number}.".starts_with("{parent}.") }
+fn is_under(number: Str, parent: Str) -> Bool {
+  "{number}.".starts_with("{parent}.") or number.starts_with("{parent}(")
+}
 
-fn Binder.tie_references(edit self) {
-  for at in 0..@pages.size {
-    if not @pages[at].is_newly_written { continue }
-    Citation { slot, is_bare } = @pages[at].cites
-    @pages[at].is_reference = not is_bare or slot.can_be_bare and @used.has(slot.number)
-    @pages[at].cited_page = @live(slot.number)
-    @pages[at].is_newly_written = false
+fn Binder.note_holders(edit self) {
+  for at, page in @pages {
+    if page.is_repealed { continue }
+    @holders[page.number] = at
+    if not @first_holders.has(page.number) { @first_holders[page.number] = at }
   }
+}
+
+// Where a reference leads, the number that it shows, and whether it says "repealed".
+type Meaning = not_a_reference | no_such_section | page(Size, Text, Bool)
+
+fn Binder.meaning(self, cites: Citation, step: Size) -> Meaning {
+  if cites.is_bare and not cites.slot.can_be_bare { return :not_a_reference }
+  if @look_up(cites.slot, @indexes[step]) is some(found) { return found }
+  if cites.is_bare { return :not_a_reference }
+  @look_up(cites.slot, @first_holders) else :no_such_section
+}
+
+fn Binder.look_up(self, slot: Slot, index: Map<Text, Size>) -> Meaning? {
+  if index.get(slot.number) is some(at) {
+    return :page(at, @pages[at].number, @pages[at].is_repealed)
+  }
+
+  if slot != :item { return none }
+  at = try index.get("11.1")
+  :page(at, "{@pages[at].number}(A)", @pages[at].is_repealed)
 }
 
 fn moves_of(order: Order) -> List<(Str, Str)> {
@@ -86,7 +112,7 @@ fn Binder.carried_out(self, order: Order, name: Str) -> List<Page>? {
   var pages = @pages
   number = slots_of(order)[0].number
   if order is :insert(_, noun, cites) {
-    pages.push(Page { number, nouns: [noun], cites, changed_by: [name] })
+    pages.push(Page { number, nouns: [noun], cites, cited_at: @indexes.size, changed_by: [name] })
   } else if order is :repeal(_) | :renumber(_, _) | :swap(_, _) {
     _ = try @live(number)
     for (from, _) in moves_of(order) { _ = try @live(from) }
@@ -105,7 +131,7 @@ fn Binder.carried_out(self, order: Order, name: Str) -> List<Page>? {
     edit page = pages[try @live(number)]
     page.changed_by.push(name)
     if order is :replace(_, noun, cites) {
-      (page.nouns, page.cites, page.is_newly_written) = ([noun], cites, true)
+      (page.nouns, page.cites, page.cited_at) = ([noun], cites, @indexes.size)
     } else if order is :append(_, noun) {
       page.nouns.push(noun)
     } else if order is :amend(_, struck, added) {
@@ -123,10 +149,10 @@ const base_slots: List<Slot> = [:one, :one_one, :two, :ten]
 fn model(base_cites: Citation, ordinances: [Ordinance], permit_day: Day) -> Binder {
   var binder = Binder {
     pages: base_slots.map(slot => Page { number: slot.number, nouns: [:pipe], cites: base_cites }),
-    used: Set.of(base_slots.map(slot => Text(slot.number))),
   }
 
-  binder.tie_references()
+  binder.note_holders()
+  binder.indexes.push(binder.holders)
   for today in 1..=permit_day {
     for index, ordinance in ordinances {
       if ordinance.day != today { continue }
@@ -135,8 +161,8 @@ fn model(base_cites: Citation, ordinances: [Ordinance], permit_day: Day) -> Bind
         is_doubtful =
           slots_of(order).any(slot => doubtful.any(other => is_under(slot.number, other.number)))
         if not is_doubtful and binder.carried_out(order, "Ord. {index}") is some(pages) {
-          binder.used.extend(pages.map(page => page.number))
           binder.pages = pages
+          binder.note_holders()
         } else {
           binder.failures.push(("Ord. {index}", line))
           if order is :insert(_, _, _) | :renumber(_, _) | :swap(_, _) {
@@ -145,7 +171,7 @@ fn model(base_cites: Citation, ordinances: [Ordinance], permit_day: Day) -> Bind
         }
       }
 
-      binder.tie_references()
+      binder.indexes.push(binder.holders)
     }
   }
 
@@ -174,8 +200,7 @@ fn action_for(order: Order) -> Action {
 
 fn date_of(number: Day) -> Date { day("2020-01-0{number}") }
 
-test "assembly agrees with the model" (ordinances: List<Ordinance>, permit_day: Day) {
-  cites = Citation { slot: :one_one, is_bare: each(false, true) }
+fn assembled(cites: Citation, ordinances: [Ordinance], permit_day: Day) -> Edition {
   sections = base_slots.map(slot => "@section {slot.number}\n{prose(cites, :pipe)}\n").join("")
   book = rulebook.parse("@code Code\n@effective 2018-01-01\n{sections}")
   all = List.filled_by(ordinances.size, index => Amendment {
@@ -189,7 +214,22 @@ test "assembly agrees with the model" (ordinances: List<Ordinance>, permit_day: 
     }),
   })
 
-  real = edition.assemble(book, all.reversed(), date_of(permit_day))
+  edition.assemble(book, all.reversed(), date_of(permit_day))
+}
+
+fn meaning_in(real: Edition, passage: [Word]) -> Meaning {
+  match references.find(real.register, passage, "Code") {
+    [] => :not_a_reference
+    [only] => match only.target {
+      some(target) => :page(target.section, target.number, target.repealed_at is not none)
+      none => :no_such_section
+    }
+    else => panic("a page cites one number")
+  }
+}
+
+fn expect_agreement(cites: Citation, ordinances: [Ordinance], permit_day: Day) {
+  real = assembled(cites, ordinances, permit_day)
   expected = model(cites, ordinances, permit_day)
   expect real.problems.map(each => (Text(real.name(each.step)), each.change.line))
     == expected.failures
@@ -204,14 +244,45 @@ test "assembly agrees with the model" (ordinances: List<Ordinance>, permit_day: 
 
     passage = section.current().words.value
     expect passage[2..].map(word => word.text) == page.nouns.map(noun => Text(noun.name))
-    found = references.find(real.register, passage, "Code")
-    expect found.size == if page.is_reference { 1 } else { 0 }
-    if not page.is_reference { continue }
-    expect found[0].target is not none or not page.cites.is_bare
-    cited = page.cited_page else continue
-    expect found[0].target is some(target)
-      and target.section == cited
-      and target.number == expected.pages[cited].number
-      and (target.repealed_at is not none) == expected.pages[cited].is_repealed
+    expect meaning_in(real, passage) == expected.meaning(page.cites, page.cited_at)
   }
+
+  // Few pages cite a vacant number, so try every citation that each author could have written.
+  for slot in Slot.all {
+    for is_bare in [false, true] {
+      probe = Citation { slot, is_bare }
+      written = words.split(prose(probe, :pipe))
+      for step in 0..expected.indexes.size {
+        expect meaning_in(real, written.map(word => Word { ..word, written_at: step }))
+          == expected.meaning(probe, step)
+      }
+    }
+  }
+}
+
+test "assembly agrees with the model" (ordinances: List<Ordinance>, permit_day: Day) {
+  expect_agreement(Citation { slot: :one_one, is_bare: each(false, true) }, ordinances, permit_day)
+}
+
+test "a number that changes hands three times agrees with the model, however they're grouped" {
+  cites = Citation { slot: :one_one, is_bare: false }
+  handovers: List<Order> = [
+    :repeal(:one_one),
+    :insert(:one_one, :trap, cites),
+    :renumber(:one_one, :one_two),
+    :renumber(:one_two, :one_one),
+    :swap(:one_one, :ten),
+    :append(:one_one, :vent),
+  ]
+  orders: List<Order> = [
+    handovers[each(0..handovers.size)],
+    handovers[each(0..handovers.size)],
+    handovers[each(0..handovers.size)],
+  ]
+  cut = each(0..3)
+  ordinances: List<Ordinance> = [
+    Ordinance { day: 1, orders: orders[..cut] },
+    Ordinance { day: 2, orders: orders[cut..] },
+  ]
+  expect_agreement(cites, ordinances, 2)
 }

@@ -18,6 +18,7 @@ pub table Cause | label: Str {
 // A section as one change left it. A repealed version keeps the number and heading, but no words.
 pub data Version {
   step: Step,
+  position: Size = 0,  // which of that amendment's changes it was
   cause: Cause,
   number: Number,
   heading: Text,
@@ -108,9 +109,13 @@ pub fn Register.was_used_by(self, number: Str, step: Step) -> Bool {
 }
 
 // Says how far from `step` the section had this number. Any time before is nearer than any after.
-fn Section.distance(self, number: Str, step: Step) -> (Bool, Int) {
-  distances = @versions
-    .filter(version => version.number == number)
-    .map(version => (version.step > step, (version.step - step).abs()))
+fn Section.distance(self, number: Str, step: Step) -> (Bool, Int, Int) {
+  distances =
+    @versions.filter(version => version.number == number).map(version => version.distance(step))
   distances.min() else panic("a holder has had the number")
+}
+
+// One amendment can take a number from a section and give it to another, so steps alone could tie.
+fn Version.distance(self, step: Step) -> (Bool, Int, Int) {
+  if @step <= step { (false, -@step, -@position) } else { (true, @step, @position) }
 }

@@ -50,3 +50,11 @@ test "a reference shows its section's number today, and says what has happened t
     == "See Sections 7 [renumbered from 2 by Ord. 19 and Ord. 20], "
       + "6 [renumbered from 3 by Ord. 19; repealed by Ord. 20], 4 and 9 [no such section]."
 }
+
+test "a vacant number means its last section, even if that replaced another in one amendment" {
+  source = ordinance(19, "@repeal 2\n@insert 2")
+    + ordinance(20, "@renumber 2 to 3")
+    + ordinance(21, "@replace 1\nSee Section 2.")
+  expect shown("@section 1\n@section 2", source)[2]
+    == "See Section 3 [renumbered from 2 by Ord. 20]."
+}
