@@ -33,6 +33,9 @@ pub type Register { pub readonly sections: List<Section>, holders: Map<Number, L
   claim every _, ids in @holders {
     every id in ids { id < @sections.size }
   }
+  claim every number, ids in @holders {
+    every id in ids { @sections[id].ever_had(number) }
+  }
   claim every id, section in @sections {
     every version in section.versions { @holders.get(version.number) is some(ids) and ids.has(id) }
   }
@@ -47,8 +50,53 @@ pub fn Section.is_repealed(self) -> Bool { @current().cause == :repealed }
 
 // Returns whether the section was in force with this number once `step` was complete.
 pub fn Section.had(self, number: Str, step: Step) -> Bool {
+  claim result == any at, version in @versions {
+    version.step <= step
+      and version.number == number
+      and version.cause != :repealed
+      and every later in at + 1..@versions.size { @versions[later].step > step }
+  }
+
   @versions.find_last_where(version => version.step <= step) is some(at)
     and @versions[at].is_in_force_as(number)
+}
+
+pub spec fn Section.ever_had(self, number: Str) -> Bool {
+  any version in @versions { version.number == number }
+}
+
+pub spec fn is_known(sections: [Section], number: Str) -> Bool {
+  any section in sections { section.ever_had(number) }
+}
+
+pub spec fn was_known(sections: [Section], number: Str, step: Step) -> Bool {
+  any section in sections {
+    any version in section.versions { version.number == number and version.step <= step }
+  }
+}
+
+// Says that section `id` is the one that the author of `step` meant by this number: the one that
+// had it then, or failing that the last to have had it, or failing that the first to get it.
+pub spec fn is_meant(sections: [Section], id: SectionId, number: Str, step: Step) -> Bool {
+  if id >= sections.size { return false }
+  if any section in sections { section.had(number, step) } { return sections[id].had(number, step) }
+  any own in sections[id].versions {
+    own.number == number and every section in sections {
+      every other in section.versions { other.number != number or is_as_near(own, other, step) }
+    }
+  }
+}
+
+spec fn is_as_near(own: Version, other: Version, step: Step) -> Bool {
+  if other.step <= step {
+    own.step <= step and is_no_later(other, own)
+  } else {
+    own.step <= step or is_no_later(own, other)
+  }
+}
+
+pub spec fn is_no_later(first: Version, second: Version) -> Bool {
+  first.step < second.step or first.step == second.step and first.position <= second.position
 }
 
 pub fn Register.new() -> Register {
@@ -87,10 +135,10 @@ pub fn Register.find(self, number: Str) -> SectionId? {
   ids[try ids.find_where(id => @sections[id].current().is_in_force_as(number))]
 }
 
-// Returns the section that the author of `step` meant by this number: the one that had it then, or
-// failing that the last to have had it, or failing that the first to get it afterward.
+// Returns the section that the author of `step` meant by this number.
 pub fn Register.resolve(self, number: Str, step: Step) -> SectionId? {
-  claim if result is some(id) { id < @sections.size }
+  claim (result is not none) == is_known(@sections, number)
+  claim if result is some(id) { is_meant(@sections, id, number, step) }
 
   // Nothing that happens later, such as another section taking the number, changes the answer.
   claim if @sections.any(section => section.had(number, step)) {
@@ -99,17 +147,34 @@ pub fn Register.resolve(self, number: Str, step: Step) -> SectionId? {
 
   ids = try @holders.get(number)
   if ids.find_where(id => @sections[id].had(number, step)) is some(at) { return ids[at] }
-  ids[try ids.find_min_by(id => @sections[id].distance(number, step))]
+  at = try ids.find_min_by(id => @sections[id].distance(number, step))
+  prove every id, section in @sections {
+    every version in section.versions {
+      if version.number == number {
+        ids.has(id) and @sections[ids[at]].distance(number, step) <= version.distance(step)
+      }
+    }
+  }
+
+  ids[at]
 }
 
 // Returns whether any section had this number at or before `step`.
 pub fn Register.was_used_by(self, number: Str, step: Step) -> Bool {
+  claim result == was_known(@sections, number, step)
+
   @resolve(number, step) is some(id)
     and @sections[id].versions.any(version => version.number == number and version.step <= step)
 }
 
 // Says how far from `step` the section had this number. Any time before is nearer than any after.
 fn Section.distance(self, number: Str, step: Step) -> (Bool, Int, Int) {
+  claim any version in @versions {
+    version.number == number and version.distance(step) == result
+  }
+
+  claim every version in @versions { version.number != number or result <= version.distance(step) }
+
   distances =
     @versions.filter(version => version.number == number).map(version => version.distance(step))
   distances.min() else panic("a holder has had the number")
