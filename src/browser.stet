@@ -91,6 +91,10 @@ pub fn Browser.select_link(edit self, count: Int, first_word: Size) {
 }
 
 pub fn Browser.follow_link(edit self) {
+  claim if (old self).selected_link() is some(link) and link.destination is :section(target) {
+    @place.section == target.section
+  }
+
   link = @selected_link() else {
     @notice = "Press Tab to choose a reference or a defined term first."
     return

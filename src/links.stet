@@ -2,7 +2,7 @@
 import ./catalog { Catalog }
 import ./edition { Edition }
 import ./glossary { Definition }
-import ./references { Target }
+import ./references { Reference, Target }
 import ./register { SectionId }
 import ./words
 
@@ -11,8 +11,25 @@ pub type Destination = section(Target) | definition(Definition) | nowhere
 // The link covers the words from `start` up to `end`.
 pub data Link { start: Size, end: Size, destination: Destination }
 
+spec fn is_link_for(link: Link, reference: Reference) -> Bool {
+  link.start == reference.at and link.end == reference.at + 1 and match link.destination {
+    :section(target) => reference.target == target
+    :nowhere => reference.target is none
+    :definition(_) => false
+  }
+}
+
 // Returns a section's links in reading order.
 pub fn in_section(catalog: Catalog, id: SectionId) -> List<Link> {
+  spec cited = references.find(catalog.edition.register, catalog.passage(id), catalog.edition.title)
+  claim every reference in cited {
+    any link in result { is_link_for(link, reference) }
+  }
+
+  claim every link in result {
+    link.destination is :definition(_) or any reference in cited { is_link_for(link, reference) }
+  }
+
   edition = catalog.edition
   var found = references.find(edition.register, catalog.passage(id), edition.title).map(each => {
     destination: Destination = if each.target is some(target) { :section(target) } else { :nowhere }

@@ -1,7 +1,7 @@
 // Follows a cited number to the section that it means today.
 import ./citations
 import ./numbers { Number }
-import ./register { Register, Section, SectionId }
+import ./register { Register, Section, SectionId, is_known, is_meant, was_known }
 import ./words { Step, Word }
 
 // `at` is the position of the cited number in its passage. `target` is none if no section has ever
@@ -15,7 +15,69 @@ pub data Target {
   repealed_at: Step?,
 }
 
+// Says that `cited` is this section number, or an item of it such as 210.8(A) of 210.8.
+pub spec fn is_reading(cited: Str, number: Str) -> Bool {
+  number.size <= cited.size
+    and cited.bytes[..number.size] == number.bytes
+    and (number.size == cited.size or cited[number.size] == '(')
+}
+
+// Says that a section had the cited number, or one that holds it, when it was written or earlier.
+pub spec fn was_citable(sections: [Section], citation: Word) -> Bool {
+  any number: Text {
+    is_reading(citation.text, number) and was_known(sections, number, citation.written_at)
+  }
+}
+
+// Says that `number` is the fullest reading that a section had got when the citation was written.
+// If there was none, it's the fullest that one has got since.
+pub spec fn is_best_reading(sections: [Section], citation: Word, number: Str) -> Bool {
+  is_reading(citation.text, number)
+    and if was_citable(sections, citation) {
+      was_known(sections, number, citation.written_at) and every other: Text {
+        if is_reading(citation.text, other) and other.size > number.size {
+          not was_known(sections, other, citation.written_at)
+        }
+      }
+    } else {
+      every other: Text {
+        if is_reading(citation.text, other) and other.size > number.size {
+          not is_known(sections, other)
+        }
+      }
+    }
+}
+
+// Says that `target` is the section that the citation's author meant, as it is today.
+pub spec fn is_right(sections: [Section], citation: Word, target: Target?) -> Bool {
+  found = target else return every number: Text {
+    if is_reading(citation.text, number) { not is_known(sections, number) }
+  }
+
+  if found.section >= sections.size { return false }
+  today = sections[found.section].current()
+  found.repealed_at == (if today.cause == :repealed { some(today.step) } else { none })
+    and any number: Text {
+      is_best_reading(sections, citation, number)
+        and is_meant(sections, found.section, number, citation.written_at)
+        and found.number.bytes == today.number.bytes + citation.text.bytes[number.size..]
+    }
+}
+
 pub fn find(register: Register, passage: [Word], title: Str) -> List<Reference> {
+  claim every reference in result {
+    reference.at < passage.size
+      and is_right(register.sections, passage[reference.at], reference.target)
+  }
+
+  // A citation is only dropped if it's bare and no section had got its number yet.
+  claim every at in 0..passage.size {
+    (any reference in result { reference.at == at })
+      == any citation in citations.find(passage, title) {
+        citation.at == at and (not citation.is_bare or was_citable(register.sections, passage[at]))
+      }
+  }
+
   citations.find(passage, title)
     .filter(each => not each.is_bare or was_in_use(register, passage[each.at]))
     .map(each => Reference { at: each.at, target: follow(register, passage[each.at]) })
@@ -23,8 +85,23 @@ pub fn find(register: Register, passage: [Word], title: Str) -> List<Reference> 
 
 // A citation of 210.8(A) leads to 210.8 if (A) was only an item in that section's text.
 fn readings(cited: Str) -> List<Str> {
+  claim every number in result { is_reading(cited, number) }
+  claim every number: Text {
+    if is_reading(cited, number) { result.has(number) }
+  }
+
+  claim every at in 0..result.size {
+    every later in at + 1..result.size { result[later].size < result[at].size }
+  }
+
   var found: List<Str> = [cited], rest = cited
   while rest.find_last('(') is some(end) {
+    invariant is_reading(cited, rest)
+    invariant every number in found { is_reading(cited, number) and number.size >= rest.size }
+    invariant every number: Text {
+      if is_reading(cited, number) and number.size >= rest.size { found.has(number) }
+    }
+
     rest = rest[..end]
     found.push(rest)
   }
@@ -34,13 +111,21 @@ fn readings(cited: Str) -> List<Str> {
 
 // Returns whether a section had the cited number when it was written, or earlier.
 fn was_in_use(register: Register, citation: Word) -> Bool {
+  claim result == was_citable(register.sections, citation)
+
   readings(citation.text).any(each => register.was_used_by(each, citation.written_at))
 }
 
 fn follow(register: Register, citation: Word) -> Target? {
+  claim is_right(register.sections, citation, result)
+
   choices = readings(citation.text)
   number = try (choices.first_where(each => register.was_used_by(each, citation.written_at))
     else choices.first_where(each => register.resolve(each, citation.written_at) is not none))
+  prove is_reading(citation.text, number)
+  prove was_citable(register.sections, citation)
+    == choices.any(each => was_known(register.sections, each, citation.written_at))
+  prove is_best_reading(register.sections, citation, number)
   target = try follow_number(register, number, citation.written_at)
   Target { ..target, number: target.number + citation.text[number.size..] }
 }
@@ -53,9 +138,16 @@ fn follow_number(register: Register, number: Str, written_at: Step) -> Target? {
       and target.number == register.sections[target.section].current().number
   }
 
+  claim (result is not none) == is_known(register.sections, number)
+  claim if result is some(target) {
+    is_meant(register.sections, target.section, number, written_at)
+      and target.number == register.sections[target.section].current().number
+  }
+
   // It says that the section is repealed just when it is.
   claim if result is some(target) {
-    (target.repealed_at is not none) == register.sections[target.section].is_repealed()
+    today = register.sections[target.section].current()
+    target.repealed_at == if today.cause == :repealed { some(today.step) } else { none }
   }
 
   id = try register.resolve(number, written_at)
@@ -78,6 +170,21 @@ fn renumberings_since(section: Section, number: Str) -> List<Step> {
 
 // Returns the passage with each reference showing its section's current number.
 pub fn updated(passage: [Word], references: [Reference]) -> List<Word> {
+  claim result.size == passage.size
+
+  // Only a reference's text can change, and then to the number of its target.
+  claim every at, word in passage {
+    result[at].gap == word.gap
+      and result[at].written_at == word.written_at
+      and if any reference in references { reference.at == at and reference.target is not none } {
+        any reference in references {
+          reference.at == at and reference.target?.number == result[at].text
+        }
+      } else {
+        result[at].text == word.text
+      }
+  }
+
   var shown = copy passage
   for reference in references {
     if reference.target is some(target) { shown[reference.at].text = target.number }
