@@ -30,6 +30,10 @@ pub fn locate(quote: [Text], written: [Text], current: [Text]) -> Size {
 }
 
 fn is_at(quote: [Text], passage: [Text], at: Size) -> Bool {
+  claim result
+    == (at + quote.size <= passage.size
+      and every offset, text in quote { passage[at + offset] == text })
+
   at + quote.size <= passage.size and passage[at..at + quote.size] == quote
 }
 
@@ -50,6 +54,10 @@ pub fn splice(passage: [Word], start: Size, end: Size, added: [Word]) -> List<Wo
   require start <= end <= passage.size
   claim result.size == passage.size - (end - start) + added.size
 
+  // The added words and those after them are the same words, by the same authors.
+  claim every at, word in added { result[start + at].is_same(word) }
+  claim every at in end..passage.size { result[at - end + start + added.size].is_same(passage[at]) }
+
   // The added words keep their rows and paragraphs. If they and the struck words both begin with a
   // break, there's one, the larger.
   claim every at in 1..added.size { result[start + at].gap == added[at].gap }
@@ -65,6 +73,8 @@ pub fn splice(passage: [Word], start: Size, end: Size, added: [Word]) -> List<Wo
     added.size == 0
       or result[at - end + start + added.size].gap.line_breaks == passage[at].gap.line_breaks
   }
+
+  claim every at in end + 1..passage.size { result[at - end + start + added.size] == passage[at] }
 
   var spliced = copy passage[..start]
   spliced.extend(added)

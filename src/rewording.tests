@@ -28,6 +28,10 @@ test "line breaks and the style of quotation marks don't matter" {
   expect place_of("the owner's \"agent\"", "By the\n\nowner’s  “agent”.") == 1
 }
 
+test "the style of a dash doesn't matter" {
+  expect place_of("hot - or cold", "Water, hot {each("-", "–", "—")} or cold") == 2
+}
+
 test "either reading of a reference can be quoted" {
   expect locate([each("5", "6")], ["See", "5"], ["See", "6"]) == 1
   expect locate(["6"], ["5", "and", "6"], ["6", "and", "7"]) fails :ambiguous

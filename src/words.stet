@@ -15,6 +15,11 @@ pub const new_paragraph = Gap { line_breaks: 2 }
 // A word, a number or one mark of punctuation.
 pub data Word { text: Text, gap: Gap = no_gap, written_at: Step = 0 }
 
+// Says that two words differ at most in the white space before them.
+pub spec fn Word.is_same(self, other: Word) -> Bool {
+  @text == other.text and @written_at == other.written_at
+}
+
 // Splits prose into words. Lines run together and a blank line ends a paragraph. A line that's
 // indented keeps its own row and its spacing, as lists and tables need.
 pub fn split(prose: Str) -> List<Word> { split_lines(prose, starts_paragraph: true) }
