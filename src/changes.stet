@@ -3,7 +3,7 @@
 import ./amendments { Action, Move, WordEdit }
 import ./numbers { Number }
 import ./references
-import ./register { Cause, Register, Section, SectionId, Version }
+import ./register { Cause, Register, Section, SectionId, Version, has_distinct_numbers }
 import ./rewording
 import ./words { Step, Word }
 
@@ -16,6 +16,31 @@ pub type Obstacle =
   | unsettled(Number)  // An earlier change that would have given out this number failed.
 
 data Revision { section: SectionId, version: Version }
+
+spec fn revises(revisions: [Revision], id: Int) -> Bool {
+  any revision in revisions { revision.section == id }
+}
+
+// Says that each revision is of a different section.
+spec fn is_plan(revisions: [Revision], sections: [Section]) -> Bool {
+  every at, revision in revisions {
+    revision.section < sections.size
+      and every earlier in 0..at { revisions[earlier].section != revision.section }
+  }
+}
+
+// Says that no revision leaves its section in force with another's number.
+spec fn avoids_clashes(revisions: [Revision], sections: [Section]) -> Bool {
+  every revision in revisions {
+    revision.version.cause == :repealed
+      or (every other in revisions {
+        other.section == revision.section or other.version.number != revision.version.number
+      }
+        and every id, section in sections {
+          revises(revisions, id) or not section.current().is_in_force_as(revision.version.number)
+        })
+  }
+}
 
 // Says that `after` has every version that `before` has, and that all the others are from `step`.
 pub spec fn only_adds(before: [Section], after: [Section], step: Step) -> Bool {
@@ -30,6 +55,9 @@ pub spec fn only_adds(before: [Section], after: [Section], step: Step) -> Bool {
 // `position` says which of its amendment's changes this is. `title` is the code's, which tells its
 // references from those to other codes.
 pub fn make(edit register: Register, action: Action, step: Step, position: Size, title: Str) {
+  proved require has_distinct_numbers(register.sections)
+  claim has_distinct_numbers(register.sections)
+
   // Whatever changes is recorded as this step's work, and a change that fails leaves no trace.
   claim only_adds(old register.sections, register.sections, step)
   claim fails == (register.sections == old register.sections)
@@ -58,15 +86,39 @@ pub fn make(edit register: Register, action: Action, step: Step, position: Size,
     :repeal(number) => family(register, number).map(id => rewritten(register, id, :repealed, []))
   }
 
+  prove avoids_clashes(revisions, register.sections)
   record(edit register, revisions, step, position)
 }
 
 fn record(edit register: Register, revisions: [Revision], step: Step, position: Size) {
   require revisions.size > 0
+  proved require is_plan(revisions, register.sections)
+  claim register.sections.size == old register.sections.size
+  claim every revision in revisions {
+    register.sections[revision.section].versions
+      == (old register.sections)[revision.section].versions
+        + [Version { ..revision.version, step, position }]
+  }
+
+  claim every id in 0..register.sections.size {
+    revises(revisions, id) or register.sections[id] == (old register.sections)[id]
+  }
+
   claim only_adds(old register.sections, register.sections, step)
   claim register.sections != old register.sections
 
-  for revision in revisions {
+  for at, revision in revisions {
+    invariant register.sections.size == old register.sections.size
+    invariant every done in revisions[..at] {
+      register.sections[done.section].versions
+        == (old register.sections)[done.section].versions
+          + [Version { ..done.version, step, position }]
+    }
+
+    invariant every id in 0..register.sections.size {
+      revises(revisions[..at], id) or register.sections[id] == (old register.sections)[id]
+    }
+
     register.revise(revision.section, Version { ..revision.version, step, position })
   }
 }
@@ -77,6 +129,12 @@ fn find(register: Register, number: Str) -> SectionId {
 
 // Returns the section that has this number, and its subsections that are in force.
 fn family(register: Register, number: Str) -> List<SectionId> {
+  claim if succeeds {
+    every at, id in result {
+      id < register.sections.size and every earlier in 0..at { result[earlier] < id }
+    }
+  }
+
   _ = find(register, number)
   var members = List<SectionId>()
   for id, section in register.sections {
@@ -136,6 +194,11 @@ fn quotation(word_edit: WordEdit) -> Text {
 
 // Subsections move with their section, unless one has a move of its own.
 fn renumbered(register: Register, moves: [Move]) -> List<Revision> {
+  proved require has_distinct_numbers(register.sections)
+  claim if succeeds {
+    is_plan(result, register.sections) and avoids_clashes(result, register.sections)
+  }
+
   var new_numbers = Map<SectionId, Number>()
   for move in moves.sorted_by(each => each.from.size) {
     for id in family(register, move.from) {
@@ -145,6 +208,19 @@ fn renumbered(register: Register, moves: [Move]) -> List<Revision> {
 
   var revisions = List<Revision>(), given = Set<Number>()
   for id, number in new_numbers {
+    invariant is_plan(revisions, register.sections)
+    invariant every each, _ in new_numbers { revises(revisions, each) == not _rest.has(each) }
+    invariant every revision in revisions {
+      new_numbers.has(revision.section)
+        and given.has(revision.version.number)
+        and every other in revisions {
+          other.section == revision.section or other.version.number != revision.version.number
+        }
+        and every each, section in register.sections {
+          new_numbers.has(each) or not section.current().is_in_force_as(revision.version.number)
+        }
+    }
+
     is_occupied = register.find(number) is some(holder) and not new_numbers.has(holder)
     if is_occupied or given.has(number) { fail Obstacle.number_taken(number) }
     given.add(number)

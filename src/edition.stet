@@ -4,7 +4,7 @@ import time { Date }
 import ./amendments { Amendment, Change }
 import ./changes { Obstacle }
 import ./numbers { Number }
-import ./register { Register, SectionId, Version }
+import ./register { Register, SectionId, Version, has_distinct_numbers }
 import ./rulebook { Rulebook }
 import ./words { Step }
 
@@ -21,6 +21,7 @@ pub type Edition {
   pub readonly problems: List<Problem>,
 }
   claim every amendment in @amendments { amendment.effective <= @date }
+  claim has_distinct_numbers(@register.sections)
 
   // Every version is the base rulebook's, or names one of those amendments.
   claim every section in @register.sections {
@@ -57,7 +58,12 @@ fn unamended(book: Rulebook, date: Date) -> Edition {
   claim result.date == date and result.amendments.is_empty()
 
   var base = Register.new()
-  for provision in book.provisions {
+  for at, provision in book.provisions {
+    invariant base.sections.size == at
+    invariant every id, section in base.sections {
+      section.current().number == book.provisions[id].number
+    }
+
     base.add(Version {
       step: 0,
       cause: :original,

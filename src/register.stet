@@ -99,6 +99,18 @@ pub spec fn is_no_later(first: Version, second: Version) -> Bool {
   first.step < second.step or first.step == second.step and first.position <= second.position
 }
 
+// Says that no two sections in force have the same number.
+pub spec fn has_distinct_numbers(sections: [Section]) -> Bool {
+  every id, section in sections {
+    every other_id, other in sections {
+      id == other_id
+        or section.current().cause == :repealed
+        or other.current().cause == :repealed
+        or section.current().number != other.current().number
+    }
+  }
+}
+
 pub fn Register.new() -> Register {
   claim result.sections.is_empty()
 

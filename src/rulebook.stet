@@ -6,13 +6,22 @@ import ./words { Word }
 
 pub data Provision { number: Number, heading: Text, words: Frozen<List<Word>> }
 
-pub data Rulebook { title: Text, effective: Date, provisions: List<Provision> }
+pub type Rulebook {
+  pub readonly title: Text,
+  pub readonly effective: Date,
+  pub readonly provisions: List<Provision>,
+}
+  claim every at, provision in @provisions {
+    every earlier in 0..at { @provisions[earlier].number != provision.number }
+  }
 
 pub fn parse(source: Str) -> Rulebook {
   var reader = Reader(source), provisions = List<Provision>(), lines = Map<Number, Size>()
   title = reader.demand("code").value()
   effective = reader.demand("effective").date()
   while provisions.is_empty() or not reader.is_done() {
+    invariant every provision in provisions { lines.has(provision.number) }
+
     section = reader.demand("section")
     (number, heading) = section.number_and_heading()
     if lines.get(number) is some(line) {
