@@ -1,7 +1,8 @@
 // Makes one change of an amendment. The change is planned in full before anything is recorded, so
 // it's never half made.
-import ./amendments { Action, Move, WordEdit }
-import ./numbers { Number }
+import ./amendments { Action, Move, Moves, WordEdit }
+import ./effects { affects, is_carried_out, is_moved, is_outcome, is_reworded, is_signed }
+import ./numbers { Number, is_under }
 import ./references
 import ./register { Cause, Register, Section, SectionId, Version, has_distinct_numbers }
 import ./rewording
@@ -62,6 +63,11 @@ pub fn make(edit register: Register, action: Action, step: Step, position: Size,
   claim only_adds(old register.sections, register.sections, step)
   claim fails == (register.sections == old register.sections)
 
+  // It's made in full, with just the words that it gives, in just the sections that it names.
+  claim if succeeds {
+    is_carried_out(old register.sections, register.sections, action, step, position)
+  }
+
   revisions: List<Revision> = match action {
     :insert(number, heading, passage) => {
       if register.find(number) is not none { fail Obstacle.number_taken(number) }
@@ -87,6 +93,14 @@ pub fn make(edit register: Register, action: Action, step: Step, position: Size,
   }
 
   prove avoids_clashes(revisions, register.sections)
+  prove every id, section in register.sections {
+    revises(revisions, id) == affects(action, section.current())
+  }
+
+  prove every revision in revisions {
+    is_outcome(action, step, register.sections[revision.section].current(), revision.version)
+  }
+
   record(edit register, revisions, step, position)
 }
 
@@ -135,6 +149,13 @@ fn family(register: Register, number: Str) -> List<SectionId> {
     }
   }
 
+  claim if succeeds {
+    every id, section in register.sections {
+      result.has(id)
+        == (section.current().cause != :repealed and is_under(section.current().number, number))
+    }
+  }
+
   _ = find(register, number)
   var members = List<SectionId>()
   for id, section in register.sections {
@@ -147,6 +168,8 @@ fn family(register: Register, number: Str) -> List<SectionId> {
 }
 
 fn signed(passage: [Word], step: Step) -> List<Word> {
+  claim is_signed(result, passage, step)
+
   passage.map(word => Word { ..word, written_at: step })
 }
 
@@ -167,6 +190,11 @@ fn reworded(
   step: Step,
   title: Str,
 ) -> List<Word> {
+  claim if succeeds {
+    before = register.sections[id].current().words.value
+    any start in 0..=before.size { is_reworded(before, result, word_edit, start, step) }
+  }
+
   written = register.sections[id].current().words.value
   current = references.updated(written, references.find(register, written, title))
   quote = word_edit.after + word_edit.struck
@@ -182,7 +210,9 @@ fn reworded(
   }
 
   start = at + word_edit.after.size
-  rewording.splice(written, start, at + quote.size, signed(word_edit.added, step))
+  spliced = rewording.splice(written, start, at + quote.size, signed(word_edit.added, step))
+  prove is_reworded(written, spliced, word_edit, start, step)
+  spliced
 }
 
 fn quotation(word_edit: WordEdit) -> Text {
@@ -192,23 +222,88 @@ fn quotation(word_edit: WordEdit) -> Text {
     .join(" ")
 }
 
-// Subsections move with their section, unless one has a move of its own.
-fn renumbered(register: Register, moves: [Move]) -> List<Revision> {
-  proved require has_distinct_numbers(register.sections)
-  claim if succeeds {
-    is_plan(result, register.sections) and avoids_clashes(result, register.sections)
+// Says that `new_numbers` has just the sections that `moves` affect, each with its new number.
+spec fn is_numbering(
+  new_numbers: Map<SectionId, Number>,
+  sections: [Section],
+  moves: [Move],
+) -> Bool {
+  every id, number in new_numbers {
+    id < sections.size and is_moved(sections[id].current().number, number, moves)
   }
+    and every id, section in sections {
+      new_numbers.has(id)
+        == (section.current().cause != :repealed
+          and any move in moves { is_under(section.current().number, move.from) })
+    }
+}
+
+// Subsections move with their section, unless one has a move of its own.
+fn numbering(register: Register, moves: [Move]) -> Map<SectionId, Number> {
+  claim if succeeds { is_numbering(result, register.sections, moves) }
 
   var new_numbers = Map<SectionId, Number>()
-  for move in moves.sorted_by(each => each.from.size) {
-    for id in family(register, move.from) {
+  outermost_first = moves.sorted_by(each => each.from.size)
+  for done, move in outermost_first {
+    invariant is_numbering(new_numbers, register.sections, outermost_first[..done])
+
+    members = family(register, move.from)
+    spec earlier = new_numbers
+    for at, id in members {
+      invariant every each: SectionId {
+        if members[..at].has(each) {
+          new_numbers.get(each) is some(number)
+            and number.bytes
+              == move.to.bytes + register.sections[each].current().number.bytes[move.from.size..]
+        } else {
+          new_numbers.get(each) == earlier.get(each)
+        }
+      }
+
       new_numbers[id] = move.to + register.sections[id].current().number[move.from.size..]
     }
   }
 
+  new_numbers
+}
+
+fn renumbered(register: Register, moves: Moves) -> List<Revision> {
+  proved require has_distinct_numbers(register.sections)
+  claim if succeeds {
+    every id, section in register.sections {
+      revises(result, id) == affects(:renumber(moves), section.current())
+    }
+  }
+
+  claim if succeeds {
+    every revision in result {
+      revision.section < register.sections.size
+        and is_outcome(
+          :renumber(moves),
+          0,
+          register.sections[revision.section].current(),
+          revision.version,
+        )
+    }
+  }
+
+  claim if succeeds {
+    is_plan(result, register.sections) and avoids_clashes(result, register.sections)
+  }
+
+  new_numbers = numbering(register, moves)
   var revisions = List<Revision>(), given = Set<Number>()
   for id, number in new_numbers {
     invariant is_plan(revisions, register.sections)
+    invariant every revision in revisions {
+      new_numbers.get(revision.section) == revision.version.number
+        and revision.version == Version {
+          ..register.sections[revision.section].current(),
+          cause: :renumbered,
+          number: revision.version.number,
+        }
+    }
+
     invariant every each, _ in new_numbers { revises(revisions, each) == not _rest.has(each) }
     invariant every revision in revisions {
       new_numbers.has(revision.section)

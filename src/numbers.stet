@@ -12,8 +12,16 @@ pub fn is_number(text: Str) -> Bool {
     and only.text == text
 }
 
-// Returns whether `number` is the section `parent` or one of its subsections.
+// Says that `number` is the section `parent` or one of its subsections.
+pub spec fn is_under(number: Str, parent: Str) -> Bool {
+  parent.size <= number.size
+    and number.bytes[..parent.size] == parent.bytes
+    and (number.size == parent.size or number[parent.size] is '.' | '-' | '(')
+}
+
 pub fn is_within(number: Str, parent: Str) -> Bool {
+  claim result == is_under(number, parent)
+
   number.strip_prefix(parent) is some(rest) and rest.bytes is ([] | ['.' | '-' | '(', ..])
 }
 

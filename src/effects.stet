@@ -1,0 +1,119 @@
+// What each kind of change means, as README.md puts it. Only claims use this, and src/changes.stet
+// is proved to do it.
+import ./amendments { Action, Move, WordEdit }
+import ./numbers { is_under }
+import ./register { Section, Version }
+import ./words { Step, Word }
+
+// Says that `action` changes the section whose latest version is `was`.
+pub spec fn affects(action: Action, was: Version) -> Bool {
+  was.cause != :repealed and match action {
+    :replace(number, _, _) | :amend(number, _) | :append(number, _) => was.number == number
+    :insert(_, _, _) => false
+    :renumber(moves) => any move in moves { is_under(was.number, move.from) }
+    :repeal(number) => is_under(was.number, number)
+  }
+}
+
+// Says that `now` is what `action`, as part of `step`, makes of `was`.
+pub spec fn is_outcome(action: Action, step: Step, was: Version, now: Version) -> Bool {
+  (before, after) = (was.words.value, now.words.value)
+  keeps_caption = now.number == was.number and now.heading == was.heading
+  match action {
+    :replace(_, heading, passage) => now.cause == :replaced
+      and now.number == was.number
+      and now.heading == (if heading.is_empty() { was.heading } else { heading })
+      and is_signed(after, passage, step)
+    :amend(_, word_edit) => now.cause == :reworded
+      and keeps_caption
+      and any start in 0..=before.size { is_reworded(before, after, word_edit, start, step) }
+    :append(_, passage) => now.cause == :extended
+      and keeps_caption
+      and before.size <= after.size
+      and after[..before.size] == before
+      and is_signed(after[before.size..], passage, step)
+    :insert(_, _, _) => false
+    :renumber(moves) => now.cause == :renumbered
+      and is_moved(was.number, now.number, moves)
+      and now.heading == was.heading
+      and after == before
+    :repeal(_) => now.cause == :repealed and keeps_caption and after.size == 0
+  }
+}
+
+// Says that `first` is the section that `action` inserts.
+pub spec fn is_insertion(action: Action, step: Step, first: Version) -> Bool {
+  action is :insert(number, heading, passage)
+    and first.cause == :inserted
+    and first.number == number
+    and first.heading == heading
+    and is_signed(first.words.value, passage, step)
+}
+
+// Says that `signed` is `passage`, with `step` as the author of every word.
+pub spec fn is_signed(signed: [Word], passage: [Word], step: Step) -> Bool {
+  signed.size == passage.size and every at, word in signed {
+    word.text == passage[at].text and word.gap == passage[at].gap and word.written_at == step
+  }
+}
+
+// Says that the added words, by `step`, have taken the place of as many as are struck at `start`.
+// Every other word keeps its author.
+pub spec fn is_reworded(
+  before: [Word],
+  after: [Word],
+  word_edit: WordEdit,
+  start: Int,
+  step: Step,
+) -> Bool {
+  (struck, added) = (word_edit.struck, word_edit.added)
+  0 <= start <= before.size - struck.size
+    and after.size == before.size - struck.size + added.size
+    and every at, word in after {
+      if at < start {
+        word == before[at]
+      } else if at < start + added.size {
+        word.text == added[at - start].text and word.written_at == step
+      } else {
+        word.is_same(before[at - added.size + struck.size])
+      }
+    }
+}
+
+// Says that `moves` turn the number `was` into `now`, by the move that's nearest to it.
+pub spec fn is_moved(was: Str, now: Str, moves: [Move]) -> Bool {
+  any move in moves {
+    is_under(was, move.from)
+      and now.bytes == move.to.bytes + was.bytes[move.from.size..]
+      and every other in moves {
+        not is_under(was, other.from) or other.from.size <= move.from.size
+      }
+  }
+}
+
+// Says that `after` is `before` with `action` carried out in full, and nothing else done.
+pub spec fn is_carried_out(
+  before: [Section],
+  after: [Section],
+  action: Action,
+  step: Step,
+  position: Size,
+) -> Bool {
+  after.size == before.size + (if action is :insert(_, _, _) { 1 } else { 0 })
+    and every id, section in after {
+      now = section.current()
+      if id == before.size {
+        section.versions.size == 1
+          and now.step == step
+          and now.position == position
+          and is_insertion(action, step, now)
+      } else if affects(action, before[id].current()) {
+        section.versions == before[id].versions + [now]
+          and now.step == step
+          and now.position == position
+          and is_outcome(action, step, before[id].current(), now)
+      } else {
+        section == before[id]
+      }
+    }
+}
