@@ -36,7 +36,7 @@ pub fn Catalog.passage(self, id: SectionId) -> [Word] { @section(id).current().w
 pub fn Catalog.reading(self, id: SectionId) -> List<Word> { up_to_date(@edition, @passage(id)) }
 
 fn up_to_date(edition: Edition, passage: [Word]) -> List<Word> {
-  references.updated(passage, references.find(edition.register, passage, edition.title))
+  references.reading(edition.register, passage, edition.title)
 }
 
 // Returns the sections that match, best first and then in the order of the book.

@@ -1,7 +1,10 @@
 // Makes one change of an amendment. The change is planned in full before anything is recorded, so
 // it's never half made.
 import ./amendments { Action, Move, Moves, WordEdit }
-import ./effects { affects, is_carried_out, is_moved, is_outcome, is_reworded, is_signed }
+import ./effects {
+  affects, is_carried_out, is_in_force, is_moved, is_only_place, is_outcome, is_quoted_at,
+  lacks_target, would_clash, is_reworded, is_signed,
+}
 import ./numbers { Number, is_under }
 import ./references
 import ./register { Cause, Register, Section, SectionId, Version, has_distinct_numbers }
@@ -66,6 +69,32 @@ pub fn make(edit register: Register, action: Action, step: Step, position: Size,
   // It's made in full, with just the words that it gives, in just the sections that it names.
   claim if succeeds {
     is_carried_out(old register.sections, register.sections, action, step, position)
+  }
+
+  // It's refused if its target isn't there, and otherwise only for a clash or for its quotation.
+  claim if lacks_target(old register.sections, action) { fails }
+  claim if fails {
+    lacks_target(old register.sections, action)
+      or would_clash(old register.sections, action)
+      or action is :amend(_, _)
+  }
+
+  // Words are changed just when their quotation is in one place, and they're changed there.
+  claim if action is :amend(number, word_edit) and (old register).find(number) is some(id) {
+    written = (old register.sections)[id].current().words.value
+    shown = references.reading(old register, written, title)
+    succeeds == (any at in 0..written.size { is_only_place(word_edit, written, shown, at) })
+      and every at in 0..written.size {
+        if is_only_place(word_edit, written, shown, at) {
+          is_reworded(
+            written,
+            register.sections[id].current().words.value,
+            word_edit,
+            at + word_edit.after.size,
+            step,
+          )
+        }
+      }
   }
 
   revisions: List<Revision> = match action {
@@ -143,6 +172,7 @@ fn find(register: Register, number: Str) -> SectionId {
 
 // Returns the section that has this number, and its subsections that are in force.
 fn family(register: Register, number: Str) -> List<SectionId> {
+  claim succeeds == is_in_force(register.sections, number)
   claim if succeeds {
     every at, id in result {
       id < register.sections.size and every earlier in 0..at { result[earlier] < id }
@@ -190,25 +220,38 @@ fn reworded(
   step: Step,
   title: Str,
 ) -> List<Word> {
+  spec before = register.sections[id].current().words.value
+  spec shown = references.reading(register, before, title)
   claim if succeeds {
-    before = register.sections[id].current().words.value
-    any start in 0..=before.size { is_reworded(before, result, word_edit, start, step) }
+    any at in 0..before.size {
+      is_only_place(word_edit, before, shown, at)
+        and is_reworded(before, result, word_edit, at + word_edit.after.size, step)
+    }
+  } else {
+    every at in 0..before.size { not is_only_place(word_edit, before, shown, at) }
   }
 
   written = register.sections[id].current().words.value
-  current = references.updated(written, references.find(register, written, title))
+  current = references.reading(register, written, title)
   quote = word_edit.after + word_edit.struck
-  at = rewording.locate(
-    rewording.spellings(quote),
-    rewording.spellings(written),
-    rewording.spellings(current),
-  ) catch miss {
+  (sought, as_written, as_shown) =
+    (rewording.spellings(quote), rewording.spellings(written), rewording.spellings(current))
+  prove every place in 0..written.size {
+    rewording.is_at(sought, as_written, place) == is_quoted_at(word_edit, written, place)
+  }
+
+  prove every place in 0..written.size {
+    rewording.is_at(sought, as_shown, place) == is_quoted_at(word_edit, current, place)
+  }
+
+  at = rewording.locate(sought, as_written, as_shown) catch miss {
     fail match miss {
       :absent => Obstacle.words_absent(quotation(word_edit))
       :ambiguous => Obstacle.words_ambiguous(quotation(word_edit))
     }
   }
 
+  prove is_only_place(word_edit, written, current, at)
   start = at + word_edit.after.size
   spliced = rewording.splice(written, start, at + quote.size, signed(word_edit.added, step))
   prove is_reworded(written, spliced, word_edit, start, step)
@@ -240,11 +283,13 @@ spec fn is_numbering(
 
 // Subsections move with their section, unless one has a move of its own.
 fn numbering(register: Register, moves: [Move]) -> Map<SectionId, Number> {
+  claim succeeds == every move in moves { is_in_force(register.sections, move.from) }
   claim if succeeds { is_numbering(result, register.sections, moves) }
 
   var new_numbers = Map<SectionId, Number>()
   outermost_first = moves.sorted_by(each => each.from.size)
   for done, move in outermost_first {
+    invariant every made in outermost_first[..done] { is_in_force(register.sections, made.from) }
     invariant is_numbering(new_numbers, register.sections, outermost_first[..done])
 
     members = family(register, move.from)
@@ -269,6 +314,12 @@ fn numbering(register: Register, moves: [Move]) -> Map<SectionId, Number> {
 
 fn renumbered(register: Register, moves: Moves) -> List<Revision> {
   proved require has_distinct_numbers(register.sections)
+  claim if lacks_target(register.sections, :renumber(moves)) { fails }
+  claim if fails {
+    lacks_target(register.sections, :renumber(moves))
+      or would_clash(register.sections, :renumber(moves))
+  }
+
   claim if succeeds {
     every id, section in register.sections {
       revises(result, id) == affects(:renumber(moves), section.current())
@@ -295,6 +346,10 @@ fn renumbered(register: Register, moves: Moves) -> List<Revision> {
   var revisions = List<Revision>(), given = Set<Number>()
   for id, number in new_numbers {
     invariant is_plan(revisions, register.sections)
+    invariant every each in given {
+      any revision in revisions { revision.version.number == each }
+    }
+
     invariant every revision in revisions {
       new_numbers.get(revision.section) == revision.version.number
         and revision.version == Version {

@@ -3,6 +3,7 @@
 import ./amendments { Action, Move, WordEdit }
 import ./numbers { is_under }
 import ./register { Section, Version }
+import ./rewording
 import ./words { Step, Word }
 
 // Says that `action` changes the section whose latest version is `was`.
@@ -116,4 +117,55 @@ pub spec fn is_carried_out(
         section == before[id]
       }
     }
+}
+
+// Says that the words that `word_edit` quotes begin at `at`, however their marks are printed.
+pub spec fn is_quoted_at(word_edit: WordEdit, passage: [Word], at: Int) -> Bool {
+  quote = word_edit.after + word_edit.struck
+  0 <= at <= passage.size - quote.size and every offset, word in quote {
+    rewording.plain(passage[at + offset].text) == rewording.plain(word.text)
+  }
+}
+
+// Says that the quoted words are at `at` and nowhere else, in the passage as it was `written` or
+// as it's `shown`, with its references up to date.
+pub spec fn is_only_place(word_edit: WordEdit, written: [Word], shown: [Word], at: Int) -> Bool {
+  0 <= at < written.size and every place in 0..written.size {
+    (place == at)
+      == (is_quoted_at(word_edit, written, place) or is_quoted_at(word_edit, shown, place))
+  }
+}
+
+pub spec fn is_in_force(sections: [Section], number: Str) -> Bool {
+  any section in sections {
+    section.current().cause != :repealed and section.current().number == number
+  }
+}
+
+// Says that a section that `action` names isn't there.
+pub spec fn lacks_target(sections: [Section], action: Action) -> Bool {
+  match action {
+    :replace(number, _, _) | :repeal(number) => not is_in_force(sections, number)
+    :amend(number, _) | :append(number, _) => not is_in_force(sections, number)
+    :insert(_, _, _) => false
+    :renumber(moves) => any move in moves { not is_in_force(sections, move.from) }
+  }
+}
+
+// Says that `action` would leave two sections in force with one number.
+pub spec fn would_clash(sections: [Section], action: Action) -> Bool {
+  if action is :insert(number, _, _) { return is_in_force(sections, number) }
+  :renumber(moves) = action else return false
+  any id, moved in sections {
+    affects(action, moved.current()) and any number: Text {
+      is_moved(moved.current().number, number, moves) and any other_id, other in sections {
+        other_id != id
+          and if affects(action, other.current()) {
+            is_moved(other.current().number, number, moves)
+          } else {
+            other.current().cause != :repealed and other.current().number == number
+          }
+      }
+    }
+  }
 }

@@ -168,8 +168,15 @@ fn renumberings_since(section: Section, number: Str) -> List<Step> {
     .map(version => version.step)
 }
 
+// Returns the passage as it reads today.
+pub fn reading(register: Register, passage: [Word], title: Str) -> List<Word> {
+  claim result.size == passage.size
+
+  updated(passage, find(register, passage, title))
+}
+
 // Returns the passage with each reference showing its section's current number.
-pub fn updated(passage: [Word], references: [Reference]) -> List<Word> {
+fn updated(passage: [Word], references: [Reference]) -> List<Word> {
   claim result.size == passage.size
 
   // Only a reference's text can change, and then to the number of its target.

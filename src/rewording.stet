@@ -17,19 +17,37 @@ pub fn locate(quote: [Text], written: [Text], current: [Text]) -> Size {
     fails Miss.ambiguous
   }
 
+  claim if fails Miss.ambiguous {
+    any first in 0..written.size {
+      (is_at(quote, written, first) or is_at(quote, current, first))
+        and any second in first + 1..written.size {
+          is_at(quote, written, second) or is_at(quote, current, second)
+        }
+    }
+  }
+
   var found = List<Size>()
   for at in 0..written.size {
+    invariant every index, place in found {
+      place < at
+        and (is_at(quote, written, place) or is_at(quote, current, place))
+        and (index == 0 or found[0] < place)
+    }
+
     if is_at(quote, written, at) or is_at(quote, current, at) { found.push(at) }
   }
 
   match found {
     [] => fail Miss.absent
     [only] => only
-    else => fail Miss.ambiguous
+    else => {
+      prove found[0] < found[1]
+      fail Miss.ambiguous
+    }
   }
 }
 
-fn is_at(quote: [Text], passage: [Text], at: Size) -> Bool {
+pub fn is_at(quote: [Text], passage: [Text], at: Size) -> Bool {
   claim result
     == (at + quote.size <= passage.size
       and every offset, text in quote { passage[at + offset] == text })
@@ -38,9 +56,13 @@ fn is_at(quote: [Text], passage: [Text], at: Size) -> Bool {
 }
 
 // Returns the words in the form that `locate` compares, in which printers' marks are plain ones.
-pub fn spellings(passage: [Word]) -> List<Text> { passage.map(word => plain(word.text)) }
+pub fn spellings(passage: [Word]) -> List<Text> {
+  claim result.size == passage.size and every at, word in passage { result[at] == plain(word.text) }
 
-fn plain(text: Str) -> Text {
+  passage.map(word => plain(word.text))
+}
+
+pub fn plain(text: Str) -> Text {
   match text {
     "“" | "”" => "\""
     "‘" | "’" => "'"
