@@ -22,7 +22,7 @@
 - In a history, new words stay on the row of those that they replace.
 - A history and the list of failed changes stop at the permit date, since a later amendment mustn't appear.
 - An amendment's changes are made in the order written, each by the numbers that the earlier ones left. References in its new text go by the numbers once all of it is made.
-- After an insertion or a renumbering fails, that amendment's later changes to those numbers are reported and not made. References to those numbers lead to the sections that still have them, which carry the report.
+- After an insertion or a renumbering fails, that amendment's later changes to those numbers are reported and not made. So is a repeal or a move that would take along a subsection with one of them. References to those numbers lead to the sections that still have them, which carry the report.
 - Quoted words match whole words, with the same case and punctuation. Spacing, invisible characters and the style of quotation marks and dashes don't matter. A reference can be quoted by its written or its present number. Headings aren't searched for them.
 - A number that was vacant when it was cited means the last section to have had it, or else the first to get it. Until there is one, the reference says "no such section". A bare number that no section had yet isn't a reference at all.
 - A repealed section stays in the contents, without its text. A new section with its number is a different one, and older references still say that theirs was repealed.

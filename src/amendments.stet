@@ -132,3 +132,13 @@ pub fn Action.numbers(self) -> List<Number> {
     :renumber(moves) => moves.map(move => move.from) + moves.map(move => move.to)
   }
 }
+
+// Returns whether a change would repeal or move a section with this number, as it does the
+// subsections of those that it names.
+pub fn Action.takes_along(self, number: Str) -> Bool {
+  match self {
+    :repeal(parent) => numbers.is_within(number, parent)
+    :renumber(moves) => moves.any(move => numbers.is_within(number, move.from))
+    :replace(_, _, _) | :amend(_, _) | :append(_, _) | :insert(_, _, _) => false
+  }
+}

@@ -1,10 +1,11 @@
 // The rules as they stood on one date. Everything on the screen is drawn from an Edition, which
 // holds nothing of a later amendment.
 import time { Date }
-import ./amendments { Amendment, Change }
+import ./amendments { Action, Amendment, Change }
 import ./changes { Obstacle }
-import ./numbers { Number }
-import ./register { Register, SectionId, Version, has_distinct_numbers }
+import ./effects { affects }
+import ./numbers { Number, is_under }
+import ./register { Register, Section, SectionId, Version, has_distinct_numbers }
 import ./rulebook { Rulebook }
 import ./words { Step }
 
@@ -111,11 +112,15 @@ fn Edition.attempt(edit self, change: Change, position: Size, edit unsettled: Li
     @problems == old @problems
   }
 
+  // A section whose number is in doubt stays as it is, even if its parent is repealed or moved.
+  claim every id, section in old @register.sections {
+    if is_unsettled(section.current().number, old unsettled) { @register.sections[id] == section }
+  }
+
   step = @amendments.size
   named = change.action.numbers()
   {
-    if named.first_where(number => unsettled.any(parent => numbers.is_within(number, parent)))
-        is some(number) {
+    if doubtful_number(@register, change.action, unsettled) is some(number) {
       fail Obstacle.unsettled(number)
     }
 
@@ -125,6 +130,37 @@ fn Edition.attempt(edit self, change: Change, position: Size, edit unsettled: Li
     concerned = named.filter_map(number => @register.resolve(number, step))
     @problems.push(Problem { step, change, obstacle, sections: concerned })
   }
+}
+
+spec fn is_unsettled(number: Str, unsettled: [Number]) -> Bool {
+  any parent in unsettled { is_under(number, parent) }
+}
+
+// Says that `action` names an unsettled number, or would change a section that has one.
+spec fn is_in_doubt(sections: [Section], action: Action, unsettled: [Number]) -> Bool {
+  any number in action.numbers() { is_unsettled(number, unsettled) } or any section in sections {
+    affects(action, section.current()) and is_unsettled(section.current().number, unsettled)
+  }
+}
+
+fn doubtful_number(register: Register, action: Action, unsettled: [Number]) -> Number? {
+  claim (result is not none) == is_in_doubt(register.sections, action, unsettled)
+
+  if unsettled.is_empty() { return none }
+  if action.numbers().first_where(number => is_within_any(number, unsettled)) is some(number) {
+    return number
+  }
+
+  taken = try register.sections.first_where(section => {
+    number = section.current().number
+    not section.is_repealed() and action.takes_along(number) and is_within_any(number, unsettled)
+  })
+
+  taken.current().number
+}
+
+fn is_within_any(number: Str, parents: [Number]) -> Bool {
+  parents.any(parent => numbers.is_within(number, parent))
 }
 
 // Returns the name and date of whatever did this step, as in "Ord. 19-4, effective 2019-07-01".

@@ -40,6 +40,20 @@ test "a change that counted on a failed renumbering doesn't land on the wrong se
   expect edition.problems.map(each => each.obstacle) == [:number_taken("2"), :unsettled("2")]
 }
 
+test "a subsection that failed to move out doesn't go with its parent" {
+  source =
+    ordinance(19, "@renumber 1.1 to 2\n@append 1\nMore.\n{each("@repeal 1", "@renumber 1 to 3")}")
+  edition = edition_on("2021-01-01", "{base}\n@section 1.1\nKeep.", source)
+  expect texts(edition) == ["1 One.\n\nMore.", "2 Two.", "1.1 Keep."]
+  expect edition.problems.map(each => each.obstacle) == [:number_taken("2"), :unsettled("1.1")]
+}
+
+test "a failed move of a subsection that isn't there doesn't hold up its parent" {
+  edition = edition_on("2021-01-01", base, ordinance(19, "@renumber 1.1 to 3\n@repeal 1"))
+  expect texts(edition) == ["1 ", "2 Two."]
+  expect edition.problems.map(each => each.obstacle) == [:no_section("1.1")]
+}
+
 test "a change to a number that has moved is reported at the section that had it" {
   source = ordinance(19, "@renumber 2 to 3") + ordinance(20, "@repeal 2")
   expect edition_on("2021-01-01", base, source).problems.map(each => (each.obstacle, each.sections))

@@ -144,6 +144,13 @@ fn Binder.carried_out(self, order: Order, name: Str) -> List<Page>? {
   if Set.of(in_force).size == in_force.size { pages } else { none }
 }
 
+// Returns whether `pages` leave alone every page whose number is in doubt.
+fn Binder.spares(self, doubtful: [Slot], pages: [Page]) -> Bool {
+  every at, page in @pages {
+    page == pages[at] or not doubtful.any(slot => is_under(page.number, slot.number))
+  }
+}
+
 const base_slots: List<Slot> = [:one, :one_one, :two, :ten]
 
 fn model(base_cites: Citation, ordinances: [Ordinance], permit_day: Day) -> Binder {
@@ -160,7 +167,9 @@ fn model(base_cites: Citation, ordinances: [Ordinance], permit_day: Day) -> Bind
       for line, order in ordinance.orders {
         is_doubtful =
           slots_of(order).any(slot => doubtful.any(other => is_under(slot.number, other.number)))
-        if not is_doubtful and binder.carried_out(order, "Ord. {index}") is some(pages) {
+        if not is_doubtful
+            and binder.carried_out(order, "Ord. {index}") is some(pages)
+            and binder.spares(doubtful, pages) {
           binder.pages = pages
           binder.note_holders()
         } else {
