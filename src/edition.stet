@@ -3,14 +3,21 @@
 import time { Date }
 import ./amendments { Action, Amendment, Change }
 import ./changes { Obstacle }
-import ./effects { affects }
+import ./effects { affects, is_carried_out, lacks_target, would_clash }
 import ./numbers { Number, is_under }
+import ./provenance { is_explained, is_original, starts_from }
 import ./register { Register, Section, SectionId, Version, has_distinct_numbers }
 import ./rulebook { Rulebook }
 import ./words { Step }
 
 // A change that couldn't be made. `sections` are those that it names, or that once had its numbers.
-pub data Problem { step: Step, change: Change, obstacle: Obstacle, sections: List<SectionId> }
+pub data Problem {
+  step: Step,
+  position: Size,
+  change: Change,
+  obstacle: Obstacle,
+  sections: List<SectionId>,
+}
 
 // Step n is the work of `amendments[n - 1]`.
 pub type Edition {
@@ -24,10 +31,56 @@ pub type Edition {
   claim every amendment in @amendments { amendment.effective <= @date }
   claim has_distinct_numbers(@register.sections)
 
+  // Every problem is about the change that it says.
+  claim every problem in @problems {
+    1 <= problem.step <= @amendments.size
+      and @amendments[problem.step - 1].changes.get(problem.position) == problem.change
+  }
+
   // Every version is the base rulebook's, or names one of those amendments.
   claim every section in @register.sections {
     every version in section.versions { version.step <= @amendments.size }
   }
+
+  // Every version is what the change that it names made of the version before.
+  claim every section in @register.sections { is_explained(section, @amendments) }
+
+  // The changes were made in the order of the amendments, and then in the order written.
+  claim every section in @register.sections {
+    every at in 1..section.versions.size {
+      not register.is_no_later(section.versions[at], section.versions[at - 1])
+    }
+  }
+
+spec fn Edition.is_made(self, step: Int, position: Int) -> Bool {
+  any section in @register.sections {
+    any version in section.versions { version.step == step and version.position == position }
+  }
+}
+
+spec fn Edition.is_reported(self, step: Int, position: Int) -> Bool {
+  any problem in @problems { problem.step == step and problem.position == position }
+}
+
+// Says that each change of every amendment is either made or reported, and not both.
+pub spec fn Edition.drops_nothing(self) -> Bool {
+  every at, amendment in @amendments {
+    every position in 0..amendment.changes.size {
+      @is_made(at + 1, position) != @is_reported(at + 1, position)
+    }
+  }
+}
+
+// No word is credited to an amendment that didn't write it, or to the rulebook if one did.
+pub proof fn every_word_has_its_author(edition: Edition) {
+  claim every section in edition.register.sections {
+    every word in section.current().words.value {
+      provenance.has_true_author(word, section, edition.amendments)
+    }
+  } by {
+    provenance.authors_are_true(section, edition.amendments, section.versions.size - 1)
+  }
+}
 
 pub fn assemble(book: Rulebook, all: [Amendment], date: Date) -> Edition {
   // An amendment counts from its effective date, and not a day sooner or later.
@@ -37,10 +90,13 @@ pub fn assemble(book: Rulebook, all: [Amendment], date: Date) -> Edition {
     result.amendments[at - 1].effective <= result.amendments[at].effective
   }
 
+  claim result.drops_nothing() and starts_from(result.register.sections, book)
+
   var edition = unamended(book, date)
   in_force = in_order(all.filter(amendment => amendment.effective <= date))
   for at, amendment in in_force {
     invariant edition.amendments == in_force[..at] and edition.date == date
+    invariant edition.drops_nothing() and starts_from(edition.register.sections, book)
 
     edition.enact(amendment)
   }
@@ -57,12 +113,19 @@ fn in_order(unsorted: [Amendment]) -> List<Amendment> {
 
 fn unamended(book: Rulebook, date: Date) -> Edition {
   claim result.date == date and result.amendments.is_empty()
+  claim starts_from(result.register.sections, book)
 
   var base = Register.new()
   for at, provision in book.provisions {
     invariant base.sections.size == at
+    invariant every section in base.sections {
+      section.versions.size == 1
+        and section.versions[0].step == 0
+        and section.versions[0].cause == :original
+    }
+
     invariant every id, section in base.sections {
-      section.current().number == book.provisions[id].number
+      is_original(section.versions[0], book.provisions[id])
     }
 
     base.add(Version {
@@ -91,14 +154,49 @@ fn Edition.enact(edit self, amendment: Amendment) {
   // No text changes without a version that names this amendment.
   claim changes.only_adds(old @register.sections, @register.sections, @amendments.size)
 
+  // Every one of its changes is attempted.
+  claim if (old self).drops_nothing() { @drops_nothing() }
+
   @amendments.push(amendment)
   var unsettled = List<Number>()
-  for position, change in amendment.changes { @attempt(change, position, edit unsettled) }
+  for position, change in amendment.changes {
+    invariant @amendments == old @amendments + [amendment]
+    invariant every section in @register.sections {
+      every version in section.versions {
+        version.step < @amendments.size or version.position < position
+      }
+    }
+
+    invariant every step in 1..@amendments.size {
+      every each: Size {
+        @is_made(step, each) == (old self).is_made(step, each)
+          and @is_reported(step, each) == (old self).is_reported(step, each)
+      }
+    }
+
+    invariant every each in 0..position {
+      @is_made(@amendments.size, each) != @is_reported(@amendments.size, each)
+    }
+
+    invariant every each in position..amendment.changes.size {
+      not @is_made(@amendments.size, each) and not @is_reported(@amendments.size, each)
+    }
+
+    @attempt(change, position, edit unsettled)
+  }
 }
 
 // Once an insertion or a renumbering has failed, its numbers are `unsettled`. The rest of the
 // amendment was written as if it had worked, and could change the wrong section by using them.
 fn Edition.attempt(edit self, change: Change, position: Size, edit unsettled: List<Number>) {
+  proved require @amendments.size > 0
+    and @amendments[@amendments.size - 1].changes.get(position) == change
+  proved require every section in @register.sections {
+    every version in section.versions {
+      version.step < @amendments.size or version.position < position
+    }
+  }
+
   claim @amendments == old @amendments and @date == old @date
   claim changes.only_adds(old @register.sections, @register.sections, @amendments.size)
 
@@ -108,8 +206,42 @@ fn Edition.attempt(edit self, change: Change, position: Size, edit unsettled: Li
       and @problems[..old @problems.size] == old @problems
       and @problems[old @problems.size].change == change
       and @problems[old @problems.size].step == @amendments.size
+      and @problems[old @problems.size].position == position
   } else {
     @problems == old @problems
+      and is_carried_out(
+        old @register.sections,
+        @register.sections,
+        change.action,
+        @amendments.size,
+        position,
+      )
+  }
+
+  // It's only left unmade for one of these reasons.
+  claim if @register.sections == old @register.sections {
+    is_in_doubt(old @register.sections, change.action, old unsettled)
+      or lacks_target(old @register.sections, change.action)
+      or would_clash(old @register.sections, change.action)
+      or change.action is :amend(_, _) and changes.make failed _
+  }
+
+  claim unsettled
+    == if @problems != old @problems and change.action is :insert(_, _, _) | :renumber(_) {
+      old unsettled + change.action.numbers()
+    } else {
+      old unsettled
+    }
+
+  // No other change's fate is touched.
+  claim every any_step: Step {
+    every each: Size {
+      is_this = any_step == @amendments.size and each == position
+      @is_made(any_step, each)
+          == ((old self).is_made(any_step, each) or is_this and @problems == old @problems)
+        and @is_reported(any_step, each)
+          == ((old self).is_reported(any_step, each) or is_this and @problems != old @problems)
+    }
   }
 
   // A section whose number is in doubt stays as it is, even if its parent is repealed or moved.
@@ -128,7 +260,7 @@ fn Edition.attempt(edit self, change: Change, position: Size, edit unsettled: Li
   } catch obstacle {
     if change.action is :insert(_, _, _) | :renumber(_) { unsettled.extend(named) }
     concerned = named.filter_map(number => @register.resolve(number, step))
-    @problems.push(Problem { step, change, obstacle, sections: concerned })
+    @problems.push(Problem { step, position, change, obstacle, sections: concerned })
   }
 }
 

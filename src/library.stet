@@ -69,11 +69,20 @@ fn Library.add(edit self, take amendment: Amendment) {
 
 // Returns none if the rulebook wasn't in force yet.
 pub fn Library.as_of(self, date: Date) -> Edition? {
+  claim (result is none) == (date < @rulebook.effective)
+  claim if result is some(found) {
+    found.date == date
+      and found.drops_nothing()
+      and is_permutation(found.amendments, @amendments.filter(each => each.effective <= date))
+  }
+
   if date < @rulebook.effective { none } else { edition.assemble(@rulebook, @amendments, date) }
 }
 
 // Returns the rules once every amendment has taken effect.
 pub fn Library.latest(self) -> Edition {
+  claim is_permutation(result.amendments, @amendments) and result.drops_nothing()
+
   date = @amendments.map(amendment => amendment.effective).max() else @rulebook.effective
   edition.assemble(@rulebook, @amendments, date)
 }

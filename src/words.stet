@@ -20,15 +20,25 @@ pub spec fn Word.is_same(self, other: Word) -> Bool {
   @text == other.text and @written_at == other.written_at
 }
 
+pub spec fn is_base_text(passage: [Word]) -> Bool {
+  every word in passage { word.written_at == 0 }
+}
+
 // Splits prose into words. Lines run together and a blank line ends a paragraph. A line that's
 // indented keeps its own row and its spacing, as lists and tables need.
-pub fn split(prose: Str) -> List<Word> { split_lines(prose, starts_paragraph: true) }
+pub fn split(prose: Str) -> List<Word> {
+  claim is_base_text(result)
+
+  split_lines(prose, starts_paragraph: true)
+}
 
 // Splits prose that comes right below other text. It runs on from that, unless it begins with an
 // indented line or a blank one.
 pub fn split_sequel(prose: Str) -> List<Word> { split_lines(prose, starts_paragraph: false) }
 
 fn split_lines(prose: Str, starts_paragraph: Bool) -> List<Word> {
+  claim is_base_text(result)
+
   var words = List<Word>(), is_after_blank = starts_paragraph, is_after_indented = false
   for line in prose.lines() {
     // Invisible characters, such as soft hyphens, would keep a quotation from matching.
@@ -48,6 +58,8 @@ fn split_lines(prose: Str, starts_paragraph: Bool) -> List<Word> {
 }
 
 fn split_line(edit words: List<Word>, chars: [Char], line_breaks: Size, keeps_spacing: Bool) {
+  claim if is_base_text(old words) { is_base_text(words) }
+
   var at = 0, gap = if line_breaks == 0 { space } else { Gap { line_breaks } }
   while at < chars.size {
     if chars[at].is_space() {
