@@ -4,6 +4,7 @@ import time { Date }
 import ./amendments { Action, Amendment, Change }
 import ./changes { Obstacle }
 import ./effects { affects, is_carried_out, lacks_target, would_clash }
+import ./mentions
 import ./numbers { Number, is_under }
 import ./provenance { is_explained, is_original, starts_from }
 import ./register { Register, Section, SectionId, Version, has_distinct_numbers }
@@ -297,9 +298,32 @@ fn is_within_any(number: Str, parents: [Number]) -> Bool {
 
 // Returns the name and date of whatever did this step, as in "Ord. 19-4, effective 2019-07-01".
 pub fn Edition.source(self, step: Step) -> Text {
+  claim step == 0 or @is_named_in(result, step) by {
+    prove step == 0 or appears_at(result, @amendments[step - 1].name, 0)
+  }
+
   "{@name(step)}, effective {if step == 0 { @base_date } else { @amendments[step - 1].effective }}"
 }
 
 pub fn Edition.name(self, step: Step) -> Str {
   if step == 0 { @title } else { @amendments[step - 1].name }
+}
+
+// Says that `text` names the amendment that did `step`.
+pub spec fn Edition.is_named_in(self, text: Str, step: Step) -> Bool {
+  @amendments.get(step - 1) is some(amendment) and text.contains(amendment.name)
+}
+
+pub fn Edition.names(self, steps: [Step], separator: Str) -> Text {
+  claim every step in steps { step == 0 or @is_named_in(result, step) }
+
+  listed = steps.map(step => Text(@name(step)))
+  prove every at, step in steps {
+    if step > 0 { listed.join(separator).contains(@amendments[step - 1].name) }
+  } by {
+    prove appears_at(listed[at], @amendments[step - 1].name, 0)
+    mentions.survives_joining(listed, separator, at, @amendments[step - 1].name)
+  }
+
+  listed.join(separator)
 }

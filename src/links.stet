@@ -2,6 +2,7 @@
 import ./catalog { Catalog }
 import ./edition { Edition }
 import ./glossary { Definition }
+import ./mentions
 import ./references { Reference, Target }
 import ./register { SectionId }
 import ./words
@@ -46,15 +47,33 @@ pub fn in_section(catalog: Catalog, id: SectionId) -> List<Link> {
 
 // Returns what has to be said beside a reference whose number was `written` this way, if anything.
 pub fn remark(edition: Edition, written: Str, target: Target?) -> Text? {
-  found = target else return "no such section"
-  var parts = List<Text>()
-  if not found.renumbered_at.is_empty() {
-    names = found.renumbered_at.map(step => edition.name(step)).join(" and ")
-    parts.push("renumbered from {written} by {names}")
+  claim (result is none)
+    == (target is some(found) and found.renumbered_at.is_empty() and found.repealed_at is none)
+  claim if target is some(found) and found.repealed_at is some(step) and step > 0 {
+    result is some(text) and text.ends_with("repealed by " + edition.amendments[step - 1].name)
   }
 
-  if found.repealed_at is some(step) { parts.push("repealed by {edition.name(step)}") }
-  if parts.is_empty() { none } else { parts.join("; ") }
+  claim if target is some(found) {
+    every step in found.renumbered_at {
+      step == 0 or result is some(text) and edition.is_named_in(text, step)
+    }
+  }
+
+  found = target else return "no such section"
+  repeal = found.repealed_at.map(step => "repealed by {edition.name(step)}")
+  if found.renumbered_at.is_empty() { return repeal }
+  lead = "renumbered from {written} by "
+  names = edition.names(found.renumbered_at, " and ")
+  sequel = if repeal is some(text) { "; {text}" } else { "" }
+  prove every step in found.renumbered_at {
+    if step > 0 {
+      (lead + names + sequel).contains(edition.amendments[step - 1].name)
+    }
+  } by {
+    mentions.survives_wrapping(lead, names, sequel, edition.amendments[step - 1].name)
+  }
+
+  lead + names + sequel
 }
 
 // Says where a link leads, so that she often needn't follow it.

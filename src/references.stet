@@ -60,8 +60,20 @@ pub spec fn is_right(sections: [Section], citation: Word, target: Target?) -> Bo
     and any number: Text {
       is_best_reading(sections, citation, number)
         and is_meant(sections, found.section, number, citation.written_at)
+        and are_renumberings(found.renumbered_at, sections[found.section], number)
         and found.number.bytes == today.number.bytes + citation.text.bytes[number.size..]
     }
+}
+
+// Says that `steps` are the renumberings that the section has had since it last had this number.
+pub spec fn are_renumberings(steps: [Step], section: Section, number: Str) -> Bool {
+  every step: Step {
+    steps.has(step) == any at, version in section.versions {
+      version.step == step
+        and version.cause == :renumbered
+        and every later in at..section.versions.size { section.versions[later].number != number }
+    }
+  }
 }
 
 pub fn find(register: Register, passage: [Word], title: Str) -> List<Reference> {
@@ -141,6 +153,7 @@ fn follow_number(register: Register, number: Str, written_at: Step) -> Target? {
   claim (result is not none) == is_known(register.sections, number)
   claim if result is some(target) {
     is_meant(register.sections, target.section, number, written_at)
+      and are_renumberings(target.renumbered_at, register.sections[target.section], number)
       and target.number == register.sections[target.section].current().number
   }
 
@@ -161,6 +174,8 @@ fn follow_number(register: Register, number: Str, written_at: Step) -> Target? {
 }
 
 fn renumberings_since(section: Section, number: Str) -> List<Step> {
+  claim are_renumberings(result, section, number)
+
   last_held = section.versions.find_last_where(version => version.number == number)
     else panic("a number resolves to a section that has had it")
   section.versions[last_held + 1..]

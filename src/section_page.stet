@@ -5,9 +5,10 @@ import ./edition { Edition }
 import ./flow { Page, Piece }
 import ./glossary
 import ./links { Link }
+import ./mentions
 import ./problems
 import ./references { Target }
-import ./register { Section, SectionId }
+import ./register { Cause, Section, SectionId }
 import ./styles
 import ./words { Step, Word }
 
@@ -20,6 +21,10 @@ pub fn lay_out(
   columns: Size,
   emphasis: Emphasis = Emphasis {},
 ) -> Page {
+  claim every line in credits(catalog.edition, catalog.section(id)) {
+    Page.add_text(text: line.0) called
+  }
+
   edition = catalog.edition
   section = catalog.section(id)
   var page = Page {}
@@ -52,29 +57,73 @@ pub fn lay_out(
 
 // Returns a line for each kind of change that the section has been through.
 fn credits(edition: Edition, section: Section) -> List<(Text, Style)> {
-  var by_cause = Map<register.Cause, List<Text>>()
-  for at, version in section.versions {
-    if version.step == 0 { continue }
-    former = if version.cause == :renumbered {
-      " from {section.versions[at - 1].number}"
-    } else {
-      ""
-    }
-
-    by_cause.get_or_insert(version.cause, []).push("{former} by {edition.source(version.step)}")
+  claim every version in section.versions {
+    version.step == 0 or any line in result { edition.is_named_in(line.0, version.step) }
   }
 
-  by_cause.map((cause, sources) => {
-    var distinct = copy sources
-    distinct.dedup()
-    (
-      cause.label + distinct.join(";"),
+  var by_cause = Map<Cause, List<Text>>()
+  for at, version in section.versions {
+    invariant every done in section.versions[..at] {
+      done.step == 0
+        or by_cause.get(done.cause) is some(sources)
+          and any source in sources { edition.is_named_in(source, done.step) }
+    }
+
+    if version.step == 0 { continue }
+    by_cause.get_or_insert(version.cause, []).push(attribution(edition, section, at))
+  }
+
+  by_cause.map(
+    (cause, sources) => (
+      credit_line(cause, sources),
       if cause == :repealed { styles.warning } else { styles.credit },
     )
-  })
+  )
+}
+
+// As in " from 305.5 by Ord. 19-4, effective 2019-07-01".
+fn attribution(edition: Edition, section: Section, at: Size) -> Text {
+  claim section.versions[at].step == 0 or edition.is_named_in(result, section.versions[at].step)
+
+  version = section.versions[at]
+  former = if version.cause == :renumbered { " from {section.versions[at - 1].number}" } else { "" }
+  source = edition.source(version.step)
+  proof if version.step > 0 {
+    mentions.survives_wrapping(
+      former + " by ",
+      source,
+      [],
+      edition.amendments[version.step - 1].name,
+    )
+  }
+
+  "{former} by {source}"
+}
+
+fn credit_line(cause: Cause, sources: [Text]) -> Text {
+  claim every name: Text {
+    if any source in sources { source.contains(name) } { result.contains(name) }
+  }
+
+  var distinct = copy sources
+  distinct.dedup()
+  joined = distinct.join(";")
+  prove every name: Text {
+    every at, source in distinct {
+      if source.contains(name) { (cause.label + joined).contains(name) }
+    }
+  } by {
+    mentions.survives_joining(distinct, ";", at, name)
+    mentions.survives_wrapping(cause.label, joined, [], name)
+  }
+
+  cause.label + joined
 }
 
 fn plain_piece(word: Word) -> Piece {
+  claim result.runs[0].text == word.text
+    and (result.runs[0].style == styles.local) == (word.written_at > 0)
+
   style = if word.written_at > 0 { styles.local } else { Style {} }
   Piece { gap: word.gap, runs: [Run { text: word.text, style }] }
 }
@@ -94,6 +143,11 @@ fn draw_link(edit pieces: [Piece], link: Link, is_selected: Bool, edition: Editi
 
 // Shows the target's current number, and then what has happened to it.
 fn draw_reference(edit piece: Piece, target: Target?, edition: Edition) {
+  claim piece.runs[0].text == (target?.number else old piece.runs[0].text)
+  claim if links.remark(edition, old piece.runs[0].text, target) is some(remark) {
+    piece.runs[piece.runs.size - 1].text == " [" + remark + "]"
+  }
+
   written = copy piece.runs[0].text
   is_live = target is some(found) and found.repealed_at is none
   piece.runs[0].text = target?.number else written
@@ -112,12 +166,21 @@ fn credit_paragraphs(edit pieces: List<Piece>, passage: [Word], edition: Edition
   paragraphs = words.paragraphs(passage.map(word => word.gap))
   if paragraphs.size < 2 or passage.all(word => word.written_at == passage[0].written_at) { return }
   for (start, end) in paragraphs {
-    var steps: List<Step> =
-      passage[start..end].map(word => word.written_at).filter(step => step > 0)
-    steps.sort()
-    steps.dedup()
-    if steps.is_empty() { continue }
-    names = steps.map(step => edition.name(step)).join("; ")
-    pieces[end - 1].runs.push(Run { text: " [{names}]", style: styles.credit })
+    listed = authors(edition, passage[start..end]) else continue
+    pieces[end - 1].runs.push(Run { text: " [{listed}]", style: styles.credit })
   }
+}
+
+// Lists the amendments that wrote some words of this paragraph, if any did.
+fn authors(edition: Edition, paragraph: [Word]) -> Text? {
+  claim (result is none) == words.is_base_text(paragraph)
+  claim every word in paragraph {
+    word.written_at == 0 or result is some(listed) and edition.is_named_in(listed, word.written_at)
+  }
+
+  var steps: List<Step> = paragraph.map(word => word.written_at).filter(step => step > 0)
+  steps.sort()
+  steps.dedup()
+  if steps.is_empty() { return none }
+  edition.names(steps, "; ")
 }
