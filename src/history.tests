@@ -69,6 +69,35 @@ test "both versions can be read back from the comparison" (before: List<Noun>, a
   expect merged.filter(token => token.fate != :removed).map(token => token.text) == now
 }
 
+// Returns the most words that two lists could keep in common, in order.
+fn most_kept(before: [Noun], after: [Noun]) -> Size {
+  var best = List.filled(after.size + 1, 0)
+  for noun in before {
+    above = copy best
+    for at, other in after {
+      best[at + 1] = if noun == other { above[at] + 1 } else { max(above[at + 1], best[at]) }
+    }
+  }
+
+  best[after.size]
+}
+
+test "no more words are marked than have to be" (before: [(Noun, Bool)], after: [(Noun, Bool)]) {
+  merged = compare(
+    before.map(each => token_of(each.0, each.1)),
+    after.map(each => token_of(each.0, each.1)),
+  )
+  expect merged.count(token => token.fate == :kept)
+    == most_kept(before.map(each => each.0), after.map(each => each.0))
+}
+
+fn token_of(noun: Noun, starts_row: Bool) -> Token {
+  plain_token(Word {
+    text: noun.name,
+    gap: if starts_row { Gap { line_breaks: 1 } } else { words.space },
+  })
+}
+
 data Row { starts_paragraph: Bool, first: Noun, rest: List<Noun> }
 
 fn tokens_of(rows: [Row]) -> List<Token> {
