@@ -9,23 +9,23 @@ import ./rulebook
 import ./words { Word }
 
 // With so few numbers, words and days, changes often collide.
-table Slot | number: Str | can_be_bare: Bool {
-  one      | "11"        | false
-  one_one  | "11.1"      | true
-  one_two  | "11.2"      | true
-  item     | "11.1(A)"   | true
-  two      | "2"         | false
-  two_one  | "2.1"       | false
-  ten      | "110"       | false
+pub table Slot | number: Str | can_be_bare: Bool {
+  one          | "11"        | false
+  one_one      | "11.1"      | true
+  one_two      | "11.2"      | true
+  item         | "11.1(A)"   | true
+  two          | "2"         | false
+  two_one      | "2.1"       | false
+  ten          | "110"       | false
 }
 
 // A bare citation has no "Section" before its number.
-data Citation { slot: Slot, is_bare: Bool }
+pub data Citation { slot: Slot, is_bare: Bool }
 
-type Noun = pipe | trap | vent
-type Day = Int where 1 <= it <= 4
+pub type Noun = pipe | trap | vent
+pub type Day = Int where 1 <= it <= 4
 
-type Order =
+pub type Order =
   | replace(Slot, Noun, cites: Citation)
   | insert(Slot, Noun, cites: Citation)
   | append(Slot, Noun)
@@ -34,25 +34,39 @@ type Order =
   | swap(Slot, Slot)
   | repeal(Slot)
 
-data Ordinance { day: Day, orders: List<Order> }
+pub data Ordinance { day: Day, orders: List<Order> }
 
-data Page {
+pub data Draft { number: Text?, nouns: List<Noun> }
+
+pub data Page {
   number: Text,
   nouns: List<Noun>,
+  authors: List<Size>,  // the step that wrote each noun
   cites: Citation,
   cited_at: Size = 0,
   is_repealed: Bool = false,
   changed_by: List<Text> = [],
+  drafts: List<Draft> = [],  // how it stood before each of those changes
 }
 
 // `holders` has the last page to have had each number, and `indexes` a copy of that from the base
 // and from after each ordinance.
-data Binder {
+pub data Binder {
   pages: List<Page>,
   holders: Map<Text, Size> = Map(),
   first_holders: Map<Text, Size> = Map(),
   indexes: List<Map<Text, Size>> = [],
   failures: List<(Text, Size)> = [],
+  names: List<Text> = [],  // of the ordinances, in the order that they were carried out
+}
+
+pub fn Page.draft(self) -> Draft {
+  Draft { number: if @is_repealed { none } else { @number }, nouns: @nouns }
+}
+
+fn Page.note_change(edit self, name: Str) {
+  @changed_by.push(name)
+  @drafts.push(@draft())
 }
 
 fn Binder.live(self, number: Str) -> Size? {
@@ -72,9 +86,9 @@ fn Binder.note_holders(edit self) {
 }
 
 // Where a reference leads, the number that it shows, and whether it says "repealed".
-type Meaning = not_a_reference | no_such_section | page(Size, Text, Bool)
+pub type Meaning = not_a_reference | no_such_section | page(Size, Text, Bool)
 
-fn Binder.meaning(self, cites: Citation, step: Size) -> Meaning {
+pub fn Binder.meaning(self, cites: Citation, step: Size) -> Meaning {
   if cites.is_bare and not cites.slot.can_be_bare { return :not_a_reference }
   if @look_up(cites.slot, @indexes[step]) is some(found) { return found }
   if cites.is_bare { return :not_a_reference }
@@ -110,9 +124,18 @@ fn slots_of(order: Order) -> List<Slot> {
 // Returns the pages after an order, or none if it can't be carried out.
 fn Binder.carried_out(self, order: Order, name: Str) -> List<Page>? {
   var pages = @pages
+  step = @indexes.size
   number = slots_of(order)[0].number
   if order is :insert(_, noun, cites) {
-    pages.push(Page { number, nouns: [noun], cites, cited_at: @indexes.size, changed_by: [name] })
+    pages.push(Page {
+      number,
+      nouns: [noun],
+      cites,
+      authors: [step],
+      cited_at: step,
+      changed_by: [name],
+      drafts: [Draft { number: none, nouns: [] }],
+    })
   } else if order is :repeal(_) | :renumber(_, _) | :swap(_, _) {
     _ = try @live(number)
     for (from, _) in moves_of(order) { _ = try @live(from) }
@@ -120,23 +143,25 @@ fn Binder.carried_out(self, order: Order, name: Str) -> List<Page>? {
       if page.is_repealed { continue }
       moves = moves_of(order).filter(((from, _)) => is_under(page.number, from))
       if moves.max_by(((from, _)) => from.size) is some((from, to)) {
+        page.note_change(name)
         page.number = "{to}{page.number[from.size..]}"
-        page.changed_by.push(name)
       } else if order is :repeal(_) and is_under(page.number, number) {
-        (page.is_repealed, page.nouns) = (true, [])
-        page.changed_by.push(name)
+        page.note_change(name)
+        (page.is_repealed, page.nouns, page.authors) = (true, [], [])
       }
     }
   } else {
     edit page = pages[try @live(number)]
-    page.changed_by.push(name)
+    page.note_change(name)
     if order is :replace(_, noun, cites) {
-      (page.nouns, page.cites, page.cited_at) = ([noun], cites, @indexes.size)
+      (page.nouns, page.authors, page.cites, page.cited_at) = ([noun], [step], cites, step)
     } else if order is :append(_, noun) {
       page.nouns.push(noun)
+      page.authors.push(step)
     } else if order is :amend(_, struck, added) {
       if page.nouns.count(noun => noun == struck) != 1 { return none }
-      page.nouns = page.nouns.map(noun => if noun == struck { added } else { noun })
+      at = try page.nouns.find(struck)
+      (page.nouns[at], page.authors[at]) = (added, step)
     }
   }
 
@@ -153,9 +178,14 @@ fn Binder.spares(self, doubtful: [Slot], pages: [Page]) -> Bool {
 
 const base_slots: List<Slot> = [:one, :one_one, :two, :ten]
 
-fn model(base_cites: Citation, ordinances: [Ordinance], permit_day: Day) -> Binder {
+pub fn model(base_cites: Citation, ordinances: [Ordinance], permit_day: Day) -> Binder {
   var binder = Binder {
-    pages: base_slots.map(slot => Page { number: slot.number, nouns: [:pipe], cites: base_cites }),
+    pages: base_slots.map(slot => Page {
+      number: slot.number,
+      nouns: [:pipe],
+      authors: [0],
+      cites: base_cites,
+    }),
   }
 
   binder.note_holders()
@@ -181,6 +211,7 @@ fn model(base_cites: Citation, ordinances: [Ordinance], permit_day: Day) -> Bind
       }
 
       binder.indexes.push(binder.holders)
+      binder.names.push("Ord. {index}")
     }
   }
 
@@ -209,7 +240,7 @@ fn action_for(order: Order) -> Action {
 
 fn date_of(number: Day) -> Date { day("2020-01-0{number}") }
 
-fn assembled(cites: Citation, ordinances: [Ordinance], permit_day: Day) -> Edition {
+pub fn assembled(cites: Citation, ordinances: [Ordinance], permit_day: Day) -> Edition {
   sections = base_slots.map(slot => "@section {slot.number}\n{prose(cites, :pipe)}\n").join("")
   book = rulebook.parse("@code Code\n@effective 2018-01-01\n{sections}")
   all = List.filled_by(ordinances.size, index => Amendment {
@@ -253,6 +284,7 @@ fn expect_agreement(cites: Citation, ordinances: [Ordinance], permit_day: Day) {
 
     passage = section.current().words.value
     expect passage[2..].map(word => word.text) == page.nouns.map(noun => Text(noun.name))
+    expect passage[2..].map(word => word.written_at) == page.authors
     expect meaning_in(real, passage) == expected.meaning(page.cites, page.cited_at)
   }
 
