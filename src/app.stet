@@ -17,6 +17,16 @@ pub fn App.new(take library: Library) -> App { App { library: Frozen.of(library)
 
 // Shows the rules for the date that was typed, or else says what's wrong with it.
 pub fn App.enter_date(edit self, typed: Str) {
+  // The rules on the screen are those for the date that she typed, with all that was in force then.
+  claim if Date.parse(typed.trim()) is some(day) and day >= @library.rulebook.effective {
+    @browser is some(browser)
+      and browser.catalog.edition.date == day
+      and is_permutation(
+        browser.catalog.edition.amendments,
+        @library.amendments.filter(each => each.effective <= day),
+      )
+  }
+
   date =
     Date.parse(typed.trim()) else return @refuse(typed, "That isn't a date such as 2021-03-15.")
   edition = @library.as_of(date)

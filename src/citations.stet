@@ -8,8 +8,23 @@ import ./words { Word }
 // a section has had that number.
 pub data Citation { at: Size, is_bare: Bool }
 
+// Says that a citation is a section number. It has no unit, unless it comes right after a keyword
+// that isn't in lower case, as in "Section 230.66 meter sockets".
+spec fn is_plausible(passage: [Word], citation: Citation) -> Bool {
+  word = passage.get(citation.at) else return false
+  is_insisted_on = not citation.is_bare
+    and passage.get(citation.at - 1) is some(lead)
+    and is_keyword(lead.text)
+    and lead.text.get(0) is not some('a'..='z')
+  numbers.is_number(word.text)
+    and (not citation.is_bare or has_bare_form(word.text))
+    and (is_insisted_on or not is_measurement(passage, citation.at))
+}
+
 // Returns the numbers that could cite a section of the code that has this `title`.
 pub fn find(passage: [Word], title: Str) -> List<Citation> {
+  claim every citation in result { is_plausible(passage, citation) }
+
   var found = List<Citation>(), settled = 0
   for at, word in passage {
     if at < settled { continue }
@@ -94,6 +109,12 @@ fn is_connective(text: Str) -> Bool { text is "," | "and" | "or" | "/" | "throug
 
 // Returns the positions of the numbers in the list that begins at `start`.
 fn numbers_from(passage: [Word], start: Size) -> List<Size> {
+  claim every at in result {
+    at < passage.size
+      and numbers.is_number(passage[at].text)
+      and (at == start or not is_measurement(passage, at))
+  }
+
   first = passage[start]
   if not numbers.is_number(first.text) { return [] }
   var found: List<Size> = [start]

@@ -3,6 +3,7 @@ import extra/tui { Run, Style }
 import ./edition { Edition }
 import ./flow { Page, Piece }
 import ./history { Entry, Token }
+import ./mentions
 import ./register { Section }
 import ./styles
 import ./words
@@ -19,10 +20,14 @@ pub fn blocks(edition: Edition, section: Section) -> List<Block> {
 }
 
 fn title(edition: Edition, entry: Entry) -> Text {
+  claim entry.step == 0 or edition.is_named_in(result, entry.step)
+
   if entry.step == 0 { return "{entry.cause.label} of the {edition.source(0)}" }
   subject = edition.amendments[entry.step - 1].title
-  "{entry.cause.label} by {edition.source(entry.step)}"
-    + if subject.is_empty() { "" } else { ": {subject}" }
+  (lead, source) = ("{entry.cause.label} by ", edition.source(entry.step))
+  sequel = if subject.is_empty() { "" } else { ": {subject}" }
+  proof mentions.survives_wrapping(lead, source, sequel, edition.amendments[entry.step - 1].name)
+  lead + source + sequel
 }
 
 // Paragraphs that an amendment left alone are folded, so that a small change isn't lost among them.

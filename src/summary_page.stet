@@ -7,6 +7,10 @@ import ./problems
 import ./styles
 
 pub fn lay_out(edition: Edition, columns: Size) -> Page {
+  claim every problem in edition.problems {
+    Page.add_text(text: problems.describe(edition, problem)) called
+  }
+
   var page = Page {}
   if not edition.problems.is_empty() {
     page.add_text(
