@@ -86,3 +86,13 @@ test "another code's list is left whole, but its name alone starts none" {
   expect cited("IBC Sections 304.7(A), (B), 5 and 304.8").is_empty()
   expect cited("NFPA 70 and 210.8") == ["210.8"]
 }
+
+test "a row that begins with A isn't amperes, but a last word \"in\" is inches" {
+  expect cited("  See 305.4\n  A trap is needed") == ["305.4"]
+  expect cited("Section 305.4 or 12.5 in") == ["305.4"]
+}
+
+test "a word for tables with no number after it hides nothing" {
+  expect cited("the table and 210.8") == ["210.8"]
+  expect cited("305.4 applies") == ["305.4"]
+}

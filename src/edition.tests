@@ -59,3 +59,18 @@ test "a change to a number that has moved is reported at the section that had it
   expect edition_on("2021-01-01", base, source).problems.map(each => (each.obstacle, each.sections))
     == [(:no_section("2"), [1])]
 }
+
+test "only a reference to this code can be quoted by its new number" {
+  code = each("Test", "Fire")
+  source = ordinance(19, "@renumber 2 to 3\n@amend 1\n@strike Section 3 of\n@add all of")
+  edition =
+    edition_on("2021-01-01", "@section 1\nSee Section 2 of the {code} Code\n@section 2", source)
+  expect texts(edition)[0]
+    == if code == "Test" {
+      "1 See all of the Test Code"
+    } else {
+      "1 See Section 2 of the Fire Code"
+    }
+
+  expect edition.problems.size == if code == "Test" { 0 } else { 1 }
+}

@@ -139,3 +139,10 @@ test "every row and paragraph of the new version is one in the comparison" (
     (at, line_breaks) = (at + 1, 0)
   }
 }
+
+test "a history rewrites this code's numbers, by any name, and no others" {
+  text = "Section 12.5 of the Test Code, Section 12.5 of the Fire Code, Table 12.5; 12.5 mm"
+  source = ordinance(19, "@renumber 12.5 to 13.5\n@append 1\nMore")
+  expect history_of("@section 1\n{text}\n@section 12.5", source)[0]
+    == "1 | 1 | Section 13.5{text["Section 12.5".size..]}\n\n+More"
+}

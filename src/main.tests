@@ -88,6 +88,11 @@ test "a file that can't be understood stops the program" {
   expect run_check() == (2, "permit-day: {message}")
 }
 
+test "a rulebook that gives two sections one number is refused" {
+  save("city/base.txt", "{base}\n@section 1 Again")
+  expect run_check() == (2, "permit-day: city/base.txt:5: there's already a section 1, at line 3")
+}
+
 test "a file that's missing stops the program" {
   Env.arguments.push("lost.txt")
   expect run_check() == (2, "permit-day: lost.txt: no such file or folder")

@@ -186,6 +186,7 @@ fn renumberings_since(section: Section, number: Str) -> List<Step> {
 // Returns the passage as it reads today.
 pub fn reading(register: Register, passage: [Word], title: Str) -> List<Word> {
   claim result.size == passage.size
+  claim result == updated(passage, find(register, passage, title))
 
   updated(passage, find(register, passage, title))
 }

@@ -44,7 +44,11 @@ pub fn Version.is_in_force_as(self, number: Str) -> Bool {
   @number == number and @cause != :repealed
 }
 
-pub fn Section.current(self) -> read Version { @versions[@versions.size - 1] }
+pub fn Section.current(self) -> read Version {
+  claim @versions.last() == result
+
+  @versions[@versions.size - 1]
+}
 
 pub fn Section.is_repealed(self) -> Bool { @current().cause == :repealed }
 

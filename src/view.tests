@@ -76,6 +76,14 @@ test "a reference to a repealed section says so, but not before the repeal" {
   expect after.read("\t\r") == "312.3 Air test ◆ Repealed by Ord. 2021-03, effective 2021-03-15"
 }
 
+test "a reference to no section says so, and leads nowhere" {
+  book = rulebook.parse("@code Code\n@effective 2018-01-01\n@section 1\n@section 2\nSee Section 9.")
+  var desk = Desk(Library { rulebook: book, amendments: [] })
+  expect desk.press("2018-01-01\r{right}\t").contains("No section had this number")
+  expect desk.read("\r") == "2 See Section 9 [no such section]."
+  expect desk.read("h").ends_with("See Section 9 [no such section].")
+}
+
 test "a defined term is explained below, and leads to its paragraph on a small screen" {
   var desk = Desk(sample(), (60, 12))
   _ = desk.press("2020-01-01\r{right.repeat(6)}")
