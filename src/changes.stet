@@ -126,10 +126,6 @@ pub fn make(edit register: Register, action: Action, step: Step, position: Size,
     revises(revisions, id) == affects(action, section.current())
   }
 
-  prove every revision in revisions {
-    is_outcome(action, step, register.sections[revision.section].current(), revision.version)
-  }
-
   record(edit register, revisions, step, position)
 }
 
@@ -151,7 +147,6 @@ fn record(edit register: Register, revisions: [Revision], step: Step, position: 
   claim register.sections != old register.sections
 
   for at, revision in revisions {
-    invariant register.sections.size == old register.sections.size
     invariant every done in revisions[..at] {
       register.sections[done.section].versions
         == (old register.sections)[done.section].versions

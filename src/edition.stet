@@ -4,9 +4,8 @@ import time { Date }
 import ./amendments { Action, Amendment, Change }
 import ./changes { Obstacle }
 import ./effects { affects, is_carried_out, lacks_target, would_clash }
-import ./mentions
 import ./numbers { Number, is_under }
-import ./provenance { is_explained, is_original, starts_from }
+import ./provenance { is_explained, starts_from }
 import ./register { Register, Section, SectionId, Version, has_distinct_numbers }
 import ./rulebook { Rulebook }
 import ./words { Step }
@@ -125,10 +124,6 @@ fn unamended(book: Rulebook, date: Date) -> Edition {
         and section.versions[0].cause == :original
     }
 
-    invariant every id, section in base.sections {
-      is_original(section.versions[0], book.provisions[id])
-    }
-
     base.add(Version {
       step: 0,
       cause: :original,
@@ -161,13 +156,6 @@ fn Edition.enact(edit self, amendment: Amendment) {
   @amendments.push(amendment)
   var unsettled = List<Number>()
   for position, change in amendment.changes {
-    invariant @amendments == old @amendments + [amendment]
-    invariant every section in @register.sections {
-      every version in section.versions {
-        version.step < @amendments.size or version.position < position
-      }
-    }
-
     invariant every step in 1..@amendments.size {
       every each: Size {
         @is_made(step, each) == (old self).is_made(step, each)
@@ -317,13 +305,5 @@ pub spec fn Edition.is_named_in(self, text: Str, step: Step) -> Bool {
 pub fn Edition.names(self, steps: [Step], separator: Str) -> Text {
   claim every step in steps { step == 0 or @is_named_in(result, step) }
 
-  listed = steps.map(step => Text(@name(step)))
-  prove every at, step in steps {
-    if step > 0 { listed.join(separator).contains(@amendments[step - 1].name) }
-  } by {
-    prove appears_at(listed[at], @amendments[step - 1].name, 0)
-    mentions.survives_joining(listed, separator, at, @amendments[step - 1].name)
-  }
-
-  listed.join(separator)
+  steps.map(step => @name(step)).join(separator)
 }

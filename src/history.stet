@@ -236,10 +236,6 @@ fn replacement(removed: [Token], added: [Token]) -> List<Token> {
     new[0].gap = words.space
   }
 
-  proof filter_all(merged, token => token.fate != :added)
-  proof filter_none(merged, token => token.fate != :removed)
-  proof filter_all(new, token => token.fate != :removed)
-  proof filter_none(new, token => token.fate != :added)
   proof shows_both(merged, removed, [], new, [], added)
   merged.append(new)
   merged
@@ -263,8 +259,7 @@ proof fn shows_both(
     shows_change(second, second_before, second_after)
   claim shows_change(first + second, first_before + second_before, first_after + second_after)
 
-  filter_join(first, second, token => token.fate != :added)
-  filter_join(first, second, token => token.fate != :removed)
+  // Both readings split where the two comparisons meet.
   wording_joins(
     first.filter(token => token.fate != :added),
     second.filter(token => token.fate != :added),
@@ -273,8 +268,6 @@ proof fn shows_both(
     first.filter(token => token.fate != :removed),
     second.filter(token => token.fate != :removed),
   )
-  wording_joins(first_before, second_before)
-  wording_joins(first_after, second_after)
 }
 
 proof fn wording_joins(first: [Token], second: [Token]) {

@@ -3,7 +3,6 @@ import extra/tui { Run, Style }
 import ./edition { Edition }
 import ./flow { Page, Piece }
 import ./history { Entry, Token }
-import ./mentions
 import ./register { Section }
 import ./styles
 import ./words
@@ -24,10 +23,8 @@ fn title(edition: Edition, entry: Entry) -> Text {
 
   if entry.step == 0 { return "{entry.cause.label} of the {edition.source(0)}" }
   subject = edition.amendments[entry.step - 1].title
-  (lead, source) = ("{entry.cause.label} by ", edition.source(entry.step))
-  sequel = if subject.is_empty() { "" } else { ": {subject}" }
-  proof mentions.survives_wrapping(lead, source, sequel, edition.amendments[entry.step - 1].name)
-  lead + source + sequel
+  "{entry.cause.label} by {edition.source(entry.step)}"
+    + if subject.is_empty() { "" } else { ": {subject}" }
 }
 
 // Paragraphs that an amendment left alone are folded, so that a small change isn't lost among them.

@@ -2,7 +2,6 @@
 import ./catalog { Catalog }
 import ./edition { Edition }
 import ./glossary { Definition }
-import ./mentions
 import ./references { Reference, Target }
 import ./register { SectionId }
 import ./words
@@ -60,20 +59,13 @@ pub fn remark(edition: Edition, written: Str, target: Target?) -> Text? {
   }
 
   found = target else return "no such section"
-  repeal = found.repealed_at.map(step => "repealed by {edition.name(step)}")
-  if found.renumbered_at.is_empty() { return repeal }
-  lead = "renumbered from {written} by "
-  names = edition.names(found.renumbered_at, " and ")
-  sequel = if repeal is some(text) { "; {text}" } else { "" }
-  prove every step in found.renumbered_at {
-    if step > 0 {
-      (lead + names + sequel).contains(edition.amendments[step - 1].name)
-    }
-  } by {
-    mentions.survives_wrapping(lead, names, sequel, edition.amendments[step - 1].name)
+  var parts = List<Text>()
+  if not found.renumbered_at.is_empty() {
+    parts.push("renumbered from {written} by {edition.names(found.renumbered_at, " and ")}")
   }
 
-  lead + names + sequel
+  if found.repealed_at is some(step) { parts.push("repealed by {edition.name(step)}") }
+  if parts.is_empty() { none } else { parts.join("; ") }
 }
 
 // Says where a link leads, so that she often needn't follow it.

@@ -13,7 +13,7 @@ pub spec fn starts_from(sections: [Section], book: Rulebook) -> Bool {
   }
 }
 
-pub spec fn is_original(version: Version, provision: Provision) -> Bool {
+spec fn is_original(version: Version, provision: Provision) -> Bool {
   version.step == 0
     and version.number == provision.number
     and version.heading == provision.heading

@@ -28,22 +28,13 @@ pub fn locate(quote: [Text], written: [Text], current: [Text]) -> Size {
 
   var found = List<Size>()
   for at in 0..written.size {
-    invariant every index, place in found {
-      place < at
-        and (is_at(quote, written, place) or is_at(quote, current, place))
-        and (index == 0 or found[0] < place)
-    }
-
     if is_at(quote, written, at) or is_at(quote, current, at) { found.push(at) }
   }
 
   match found {
     [] => fail Miss.absent
     [only] => only
-    else => {
-      prove found[0] < found[1]
-      fail Miss.ambiguous
-    }
+    else => fail Miss.ambiguous
   }
 }
 

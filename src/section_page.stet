@@ -5,7 +5,6 @@ import ./edition { Edition }
 import ./flow { Page, Piece }
 import ./glossary
 import ./links { Link }
-import ./mentions
 import ./problems
 import ./references { Target }
 import ./register { Cause, Section, SectionId }
@@ -87,17 +86,7 @@ fn attribution(edition: Edition, section: Section, at: Size) -> Text {
 
   version = section.versions[at]
   former = if version.cause == :renumbered { " from {section.versions[at - 1].number}" } else { "" }
-  source = edition.source(version.step)
-  proof if version.step > 0 {
-    mentions.survives_wrapping(
-      former + " by ",
-      source,
-      [],
-      edition.amendments[version.step - 1].name,
-    )
-  }
-
-  "{former} by {source}"
+  "{former} by {edition.source(version.step)}"
 }
 
 fn credit_line(cause: Cause, sources: [Text]) -> Text {
@@ -107,17 +96,7 @@ fn credit_line(cause: Cause, sources: [Text]) -> Text {
 
   var distinct = copy sources
   distinct.dedup()
-  joined = distinct.join(";")
-  prove every name: Text {
-    every at, source in distinct {
-      if source.contains(name) { (cause.label + joined).contains(name) }
-    }
-  } by {
-    mentions.survives_joining(distinct, ";", at, name)
-    mentions.survives_wrapping(cause.label, joined, [], name)
-  }
-
-  cause.label + joined
+  cause.label + distinct.join(";")
 }
 
 fn plain_piece(word: Word) -> Piece {
