@@ -47,6 +47,7 @@ pub data Page {
   is_repealed: Bool = false,
   changed_by: List<Text> = [],
   drafts: List<Draft> = [],  // how it stood before each of those changes
+  reports: List<Text> = [],  // the ordinances whose failed orders named it
 }
 
 // `holders` has the last page to have had each number, and `indexes` a copy of that from the base
@@ -204,6 +205,10 @@ pub fn model(base_cites: Citation, ordinances: [Ordinance], permit_day: Day) -> 
           binder.note_holders()
         } else {
           binder.failures.push(("Ord. {index}", line))
+          for at in Set.of(slots_of(order).filter_map(slot => binder.holders.get(slot.number))) {
+            binder.pages[at].reports.push("Ord. {index}")
+          }
+
           if order is :insert(_, _, _) | :renumber(_, _) | :swap(_, _) {
             doubtful.extend(slots_of(order))
           }

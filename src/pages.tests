@@ -136,3 +136,16 @@ test "the summary reports each change that failed, and where it's written" (
   expect lines.filter(line => line.starts_with("◆")).flat_map(line => names_in(line))
     == binder.names.reversed()
 }
+
+test "a failed change is reported at each section that it names, and no other" (
+  ordinances: List<Ordinance>,
+  permit_day: Day,
+) {
+  catalog = Catalog(assembled(cites, ordinances, permit_day))
+  for id, page in model.model(cites, ordinances, permit_day).pages {
+    reports =
+      lines_of(section_page.lay_out(catalog, id, columns)).filter(line => line.starts_with("!"))
+    expect reports.map(line => names_in(line)[0]) == page.reports
+    expect catalog.has_problem(id) == not page.reports.is_empty()
+  }
+}
