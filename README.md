@@ -97,14 +97,22 @@ Any other bare number stays as written, with no link and no remark, so it never 
 - **It takes some other numbers for references, if a section has had the same number.** Examples are "a factor of 12.5", a table's cell whose unit is in the heading, the first number of "10.5 to 12.5 mm", "12.5 in deep" with no period, and a unit that isn't listed in src/units.stet. So is another code's number that's named in another way, as in "UL 94.1", "ASHRAE Standard 90.1" or "NFPA 70, 250.52". If that section is renumbered, the remark beside the number shows what was written.
 
 ## What's proved
-- The rules for a date are assembled from just the amendments in force on that date, in date order.
-- A change either adds new versions of sections, each marked with its amendment, or else leaves the text alone and is put on the list of problems. Earlier versions are never altered.
-- The search for an amendment's quoted words succeeds just when they're in exactly one place, and gives that place.
-- Putting added words in place keeps their rows and paragraphs, and the text around them keeps its own. If they begin with a break, and so did the struck words, the larger is kept. Reading those breaks from the file and drawing them are only tested.
-- Looking up a cited number gives a section that had that number when the citation was written, if one did. It gives that section's present number, and says that it's repealed just when it is.
+The proofs begin with the rulebook and amendments as they've been read, and end before text is wrapped and drawn. They cover the calls that finish, so they don't rule out a crash.
+
+- **Dates.** Entering a date gives the rules of just the amendments in force on it, in date order.
+- **Changes.** Each change of those amendments is either made in full or listed as not made, and never both. One that's made does what the table above says, with its own words, in just the sections that it names and the subsections that go with them. One that isn't leaves the text alone. Earlier versions are never altered.
+- **Refusals.** A change is refused only if its section isn't there, two sections would share a number, its quoted words aren't in exactly one place, or it depends on a number that its amendment failed to give out. Quoted words are changed in the place where they were found. Which marks count as the same in a quotation is only tested.
+- **Numbers.** No two sections in force share a number.
+- **Authors.** Every version is the rulebook's or the work of the change that it names. New words are credited to their amendment, and the others keep their author.
+- **Names.** The lines under a section's heading name every amendment that has changed it. The list of a paragraph's authors leaves none out, a history's entry names its amendment, and the remark for a reference names each one that has since moved or repealed its section. That no others are named, and where those lists and remarks are put, is only tested.
+- **References.** Once a number has been found to be a citation, it leads to the section that had it when it was written, or else the last to have had it, or else the first to get it. An item such as 210.8(A) goes by the fullest part of its number that a section had. The link has that section's present number, and says that it's repealed just when it is. A bare number is dropped just when no section had yet had it or held it as an item. Bringing references up to date changes no other word. Finding the citations is only tested.
+- **Units.** A number that's been found to have a unit is never a citation, unless it comes right after a word such as "Section" with a capital, or §. Recognizing units is only tested.
+- **Histories.** There's an entry for each version. Without its added words it reads as the version before, and without its removed words as its own. That it marks no more words than it has to is only tested, and it may mark more if one change alters over 500.
+- **Rows.** Putting added words in place keeps their rows and paragraphs, and the text around them keeps its own. If they begin with a break, and so did the struck words, the larger is kept. Reading those breaks from the file and drawing them are only tested, and so are the breaks around words that are struck with nothing added.
 
 ## What's only tested
-- That each change has the right effect, that only the right ones fail, and that no two sections in force share a number. These are compared with a plain model, on generated amendments.
-- Which numbers are references, with or without "Section", and that measurements, tables and other codes' numbers are left alone. These are tried on generated prose, and in the model.
-- Reading the files, splitting text into words, recognizing terms, references to items such as 210.8(A)(2), searching, comparing versions, and everything on the screen.
+- What's drawn: names, colors, remarks, histories, and the reports of failed changes, with the sections that carry them. These are compared with a plain model on generated amendments, and so are the changes and references themselves.
+- Which numbers are citations, with or without "Section", and that measurements, tables and other codes' numbers are left alone. These are tried on generated prose, and in the model.
+- The order of amendments that have the same date.
+- Reading the files, splitting text into words, recognizing terms, searching, wrapping and the keys.
 - Size. A 5 MB code of 12,000 sections with 1,000 amendments opens in about two seconds, and takes about 400 MB of memory. The history of its longest section, with 1,000 definitions and 100 amendments, takes that to about 1 GB.
