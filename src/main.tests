@@ -105,3 +105,9 @@ test "a failing disk never leaves an amendment out unnoticed" {
     expect loaded.amendments.size == 2
   })
 }
+
+test "an invisible character before an @ doesn't turn its line into text" {
+  save("city/base.txt", "{base}\n\u{feff}@section 2 Vents")
+  save("city/b.txt", ordinance(20, "@append 2\nMore.\n\u{200b}@repeal 1"))
+  expect run_check() == (0, "3 changes made, 0 not made.\n")
+}
