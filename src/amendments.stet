@@ -76,7 +76,7 @@ fn read_word_edit(edit reader: Reader) -> WordEdit {
 // Quoted words begin on the directive's line or below it. Only those below can start a row or a
 // paragraph.
 fn quotation(directive: Directive) -> List<Word> {
-  is_alone = words.split(directive.argument).is_empty()
+  is_alone = directive.argument.is_empty()
   prose = if is_alone { directive.body } else { "{directive.argument}\n{directive.body}" }
   not_empty(directive, words.split_sequel(prose))
 }

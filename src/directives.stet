@@ -15,7 +15,7 @@ pub type Reader { rest: Deque<Directive>, last_line: Size }
 
 pub fn Reader.new(source: Str) -> Reader {
   var found = Deque<Directive>()
-  lines = source.trim_prefix("\u{feff}").lines()
+  lines = words.normalized(source).lines()
   for index, line in lines {
     trimmed = unicode.trim(line)
     if trimmed.strip_prefix("@") is some(rest) {

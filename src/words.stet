@@ -36,13 +36,24 @@ pub fn split(prose: Str) -> List<Word> {
 // indented line or a blank one.
 pub fn split_sequel(prose: Str) -> List<Word> { split_lines(prose, starts_paragraph: false) }
 
+// Drops invisible characters, such as soft hyphens and byte-order marks. They'd keep a quotation
+// from matching, or hide the @ that begins a line.
+pub fn normalized(source: Str) -> Text {
+  if source.is_ascii() { return source }
+  var text = ""
+  for char in source.chars {
+    if not unicode.is_default_ignorable(char) { text.push_char(char) }
+  }
+
+  text
+}
+
 fn split_lines(prose: Str, starts_paragraph: Bool) -> List<Word> {
   claim is_base_text(result)
 
   var words = List<Word>(), is_after_blank = starts_paragraph, is_after_indented = false
-  for line in prose.lines() {
-    // Invisible characters, such as soft hyphens, would keep a quotation from matching.
-    chars = line.char_list().filter(char => not unicode.is_default_ignorable(char))
+  for line in normalized(prose).lines() {
+    chars = line.char_list()
     if chars.all(char => char.is_space()) {
       is_after_blank = true
       continue
