@@ -48,3 +48,8 @@ test "only cited numbers are brought up to date" {
   expect words.join(updated(passage, find(busy_register(), passage, "Code")))
     == "Allow 5 feet, as in Section 7 and Section 9."
 }
+
+test "a number with a non-breaking hyphen is followed whole" {
+  passage = words.split("See Section 5\u{2011}2.")
+  expect words.join(reading(busy_register(), passage, "Code")) == "See Section 5-2."
+}

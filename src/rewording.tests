@@ -71,3 +71,14 @@ test "a splice changes no other word" (
   expect spliced.map(word => (word.text, word.written_at))
     == ((copy before) + added + after).map(word => (word.text, word.written_at))
 }
+
+test "a quotation is never found in part of a number that a printer has set" {
+  (quote, passage) = each(
+    ("1/2 inch", "a 1–1/2 inch pipe"),
+    ("1/2 inch", "a 1\u{2011}1/2 inch pipe"),
+    ("½ inch", "a 1-½ inch pipe"),
+    ("2 inch", "a 1\u{2044}2 inch pipe"),
+    ("5 inch", "a gap (.5 inch)"),
+  )
+  expect place_of(quote, passage) fails :absent
+}

@@ -49,3 +49,8 @@ test "the matching words are picked out" {
 }
 
 test "anything can be typed" (typed: Text) { expect found(typed).size <= 4 }
+
+test "a decimal is searched for, even with no digit before its point" {
+  source = ordinance(19, "@append 5\nLeave a gap (.5 inches).")
+  expect found(each(".5", ".5 inches"), source) == ["5 Drains"]
+}
