@@ -42,3 +42,19 @@ test "nothing that can be seen is lost" (prose: Text) {
     prose.char_list().filter(char => not char.is_space() and not unicode.is_default_ignorable(char))
   expect split(prose).flat_map(word => word.text.replace(" ", "").char_list()) == printing
 }
+
+type Small = Int where 0 <= it <= 99
+
+test "a number is one word, however it's printed and whatever stands around it" (
+  whole: Small,
+  top: Small,
+) {
+  fraction = each("{top}/16", "{top}\u{2044}16", "{top}\u{2215}16", Text("½"))
+  joint = each(" ", "\u{a0}", "-", "\u{2010}", "\u{2011}", "\u{2012}", "–", "—", "\u{2212}")
+  for number in [fraction, "{whole}{joint}{fraction}", ".{top}", "{whole}.{top}"] {
+    for (opening, closing) in [("", ""), ("(", ")"), ("“", "”"), ("\"", "\""), ("±", "%")] {
+      found = split("Allow {opening}{number}{closing} more").filter(word => word.is_wordlike())
+      expect found.size == 3 and found[1].text.char_count() == number.char_count()
+    }
+  }
+}
