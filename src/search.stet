@@ -10,7 +10,7 @@ pub type Rank = number | former_number | subsection | heading | phrase | all_wor
 pub type Query { number: Text, terms: List<Text> }
 
 pub fn Query.new(typed: Str) -> Query {
-  folded = text_search.fold(typed)
+  folded = text_search.fold(words.normalized(typed))
   bare = folded.trim().trim_prefix("section ").trim_prefix("§").trim()
   terms = words.split(bare).filter(word => word.is_wordlike()).map(word => word.text)
   Query { number: bare, terms }

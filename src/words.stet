@@ -36,13 +36,17 @@ pub fn split(prose: Str) -> List<Word> {
 // indented line or a blank one.
 pub fn split_sequel(prose: Str) -> List<Word> { split_lines(prose, starts_paragraph: false) }
 
-// Drops invisible characters, such as soft hyphens and byte-order marks. They'd keep a quotation
-// from matching, or hide the @ that begins a line.
+// Drops invisible characters, and puts a keyboard's hyphen and slash for those that look the same.
+// They'd split a number, keep a quotation from matching, or hide the @ that begins a line.
 pub fn normalized(source: Str) -> Text {
   if source.is_ascii() { return source }
   var text = ""
   for char in source.chars {
-    if not unicode.is_default_ignorable(char) { text.push_char(char) }
+    match char {
+      '\u{2010}' | '\u{2011}' => text.push('-')
+      '\u{2044}' | '\u{2215}' => text.push('/')
+      else => if not unicode.is_default_ignorable(char) { text.push_char(char) }
+    }
   }
 
   text
@@ -81,8 +85,7 @@ fn split_line(edit words: List<Word>, chars: [Char], line_breaks: Size, keeps_sp
     }
 
     end = word_end(chars, at)
-    var text = ""
-    for char in chars[at..end] { text.push_char(char) }
+    text = text_of(chars[at..end])
     if gap == space and is_fraction(text) and words.last() is some(last) and is_whole(last.text) {
       words[words.size - 1].text.add(" {text}")
     } else {
@@ -107,13 +110,14 @@ fn is_fraction_char(char: Char) -> Bool { char is '¼'..='¾' | '⅐'..='⅞' }
 // 1,000, .5, 305.4.1 and 210.8(A)(1).
 fn word_end(chars: [Char], start: Size) -> Size {
   is_decimal =
-    chars[start..] is ['.', '0'..='9', ..] and (start == 0 or chars[start - 1].is_space())
+    chars[start..] is ['.', '0'..='9', ..] and (start == 0 or not ends_phrase(chars[start - 1]))
   if not is_word_char(chars[start]) and not is_decimal { return start + 1 }
   var end = start + 1, has_digit = chars[start].is_digit()
   loop {
     size = match chars[end..] {
       [next, ..] if is_word_char(next) => 1
       ['.' | '/' | '-', '0'..='9', ..] if has_digit => 1
+      [dash, ..] if is_dash(dash) and is_mixed_number(chars[start..end], chars[end + 1..]) => 1
       [',', '0'..='9', '0'..='9', '0'..='9', ..] if ends_thousands(chars, end) => 1
       ['-', next, ..] if not has_digit and unicode.is_letter(next) => 1
       ['(', ..] if has_digit => label_size(chars[end..])
@@ -124,6 +128,26 @@ fn word_end(chars: [Char], start: Size) -> Size {
     has_digit = has_digit or chars[end].is_digit()
     end += size
   }
+}
+
+// Tells the period of "No.5" and "(A).5" from the point of "(.5 inch)".
+fn ends_phrase(char: Char) -> Bool { is_word_char(char) or char is '.' | ')' | ']' | '”' }
+
+pub fn is_dash(char: Char) -> Bool { char is '-' | '\u{2012}' | '–' | '—' | '\u{2212}' }
+
+// Tells the dash of 1–1/2 from that of 10–12, given what's on each side of it.
+fn is_mixed_number(before: [Char], after: [Char]) -> Bool {
+  is_whole(text_of(before)) and match after {
+    ['0'..='9', '/', '0'..='9', ..] | ['0'..='9', '0'..='9', '/', '0'..='9', ..] => true
+    [first, ..] => is_fraction_char(first)
+    [] => false
+  }
+}
+
+fn text_of(chars: [Char]) -> Text {
+  var text = ""
+  for char in chars { text.push_char(char) }
+  text
 }
 
 // Tells the comma of 1,000 from that of 305.4,305.5.
@@ -140,7 +164,7 @@ fn label_size(chars: [Char]) -> Size {
 
 // Returns false for a mark of punctuation.
 pub fn Word.is_wordlike(self) -> Bool {
-  @text.decode_char(0) is some((first, _)) and is_word_char(first)
+  @text.trim_prefix(".").decode_char(0) is some((first, _)) and is_word_char(first)
 }
 
 fn is_word_char(char: Char) -> Bool {

@@ -40,7 +40,12 @@ test "invisible characters are dropped wherever they are" {
 test "nothing that can be seen is lost" (prose: Text) {
   printing =
     prose.char_list().filter(char => not char.is_space() and not unicode.is_default_ignorable(char))
-  expect split(prose).flat_map(word => word.text.replace(" ", "").char_list()) == printing
+  expect split(prose).flat_map(word => word.text.replace(" ", "").char_list())
+    == printing.map(char => match char {
+      '\u{2010}' | '\u{2011}' => '-'
+      '\u{2044}' | '\u{2215}' => '/'
+      else => char
+    })
 }
 
 type Small = Int where 0 <= it <= 99
