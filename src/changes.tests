@@ -85,3 +85,15 @@ test "a change needs a section that's in force" {
     each("@replace 10", "@amend 10\n@strike a", "@append 10\nA", "@renumber 10 to 9", "@repeal 10")
   expect after("@repeal 10\n{change}") fails :no_section("10")
 }
+
+test "a quotation is found, though its spacing or its dash splits it into other words" {
+  (passage, quote) = each(
+    ("  Sink  2   3/4 inch", "Sink  2   3/4 inch"),
+    ("Allow 10–12 inches", "Allow 10-12 inches"),
+    ("A 1-1/2 inch pipe", "A 1–1/2 inch pipe"),
+    ("A P–trap", "A P-trap"),
+    ("A 12\u{2033} pipe", "A 12\" pipe"),
+  )
+  expect after("@replace 10\n{passage} or so.\n@amend 10\n@strike {quote}\n@add One")[3]
+    == "10|Vents|reworded 2|One or so."
+}
