@@ -97,3 +97,30 @@ test "a quotation is found, though its spacing or its dash splits it into other 
   expect after("@replace 10\n{passage} or so.\n@amend 10\n@strike {quote}\n@add One")[3]
     == "10|Vents|reworded 2|One or so."
 }
+
+// What stands between two parts of a passage. A typist can choose among the ways to write it.
+type Joint = space | dash
+
+fn written(parts: [(u8, Joint, u8, u8)], is_quotation: Bool) -> Text {
+  vocabulary = ["2", "12", "3/4", "½", "305.4", "P", "trap", "inch"]
+  var text = "From"
+  for (part, joint, in_passage, in_quotation) in parts {
+    ways: List<Str> = match joint {
+      :space => [" ", "   ", "\t", "\n", "\n  ", "\n\n"]
+      :dash => ["-", "–", "—", "\u{2011}", "\u{2212}", " - ", " – ", "-\n"]
+    }
+
+    text.add(ways[(if is_quotation { in_quotation } else { in_passage }) % ways.size])
+    text.add(vocabulary[part % vocabulary.size])
+  }
+
+  text
+}
+
+test "however a passage is retyped as a quotation, just that passage is struck" (
+  parts: [(u8, Joint, u8, u8)],
+) {
+  passage = "Before, {written(parts, false)}; after."
+  expect after("@replace 10\n{passage}\n@amend 10\n@strike {written(parts, true)}\n@add now")[3]
+    == "10|Vents|reworded 2|Before, now; after."
+}
