@@ -2,13 +2,13 @@
 // it's never half made.
 import ./amendments { Action, Move, Moves, WordEdit }
 import ./effects {
-  affects, is_carried_out, is_in_force, is_moved, is_only_place, is_outcome, is_quoted_at,
-  lacks_target, would_clash, is_reworded, is_signed,
+  affects, is_carried_out, is_in_force, is_moved, is_only_place, is_outcome, lacks_target,
+  would_clash, is_reworded, is_signed,
 }
 import ./numbers { Number, is_under }
 import ./references
 import ./register { Cause, Register, Section, SectionId, Version, has_distinct_numbers }
-import ./rewording
+import ./rewording { Quotation, Span, spellings }
 import ./words { Step, Word }
 
 // Why a change can't be made.
@@ -82,15 +82,17 @@ pub fn make(edit register: Register, action: Action, step: Step, position: Size,
   // Words are changed just when their quotation is in one place, and they're changed there.
   claim if action is :amend(number, word_edit) and (old register).find(number) is some(id) {
     written = (old register.sections)[id].current().words.value
-    shown = references.reading(old register, written, title)
-    succeeds == (any at in 0..written.size { is_only_place(word_edit, written, shown, at) })
-      and every at in 0..written.size {
-        if is_only_place(word_edit, written, shown, at) {
+    quote = Quotation(word_edit)
+    as_written = spellings(written)
+    as_shown = spellings(references.reading(old register, written, title))
+    succeeds == (any span: Span { is_only_place(quote, as_written, as_shown, span) })
+      and every span: Span {
+        if is_only_place(quote, as_written, as_shown, span) {
           is_reworded(
             written,
             register.sections[id].current().words.value,
-            word_edit,
-            at + word_edit.after.size,
+            word_edit.added,
+            span,
             step,
           )
         }
@@ -216,40 +218,29 @@ fn reworded(
   title: Str,
 ) -> List<Word> {
   spec before = register.sections[id].current().words.value
-  spec shown = references.reading(register, before, title)
+  spec quote = Quotation(word_edit)
+  spec as_written = spellings(before)
+  spec as_shown = spellings(references.reading(register, before, title))
   claim if succeeds {
-    any at in 0..before.size {
-      is_only_place(word_edit, before, shown, at)
-        and is_reworded(before, result, word_edit, at + word_edit.after.size, step)
+    any span: Span {
+      is_only_place(quote, as_written, as_shown, span)
+        and is_reworded(before, result, word_edit.added, span, step)
     }
   } else {
-    every at in 0..before.size { not is_only_place(word_edit, before, shown, at) }
+    every span: Span { not is_only_place(quote, as_written, as_shown, span) }
   }
 
   written = register.sections[id].current().words.value
   current = references.reading(register, written, title)
-  quote = word_edit.after + word_edit.struck
-  (sought, as_written, as_shown) =
-    (rewording.spellings(quote), rewording.spellings(written), rewording.spellings(current))
-  prove every place in 0..written.size {
-    rewording.is_at(sought, as_written, place) == is_quoted_at(word_edit, written, place)
-  }
-
-  prove every place in 0..written.size {
-    rewording.is_at(sought, as_shown, place) == is_quoted_at(word_edit, current, place)
-  }
-
-  at = rewording.locate(sought, as_written, as_shown) catch miss {
+  span = rewording.locate(Quotation(word_edit), spellings(written), spellings(current)) catch miss {
     fail match miss {
       :absent => Obstacle.words_absent(quotation(word_edit))
       :ambiguous => Obstacle.words_ambiguous(quotation(word_edit))
     }
   }
 
-  prove is_only_place(word_edit, written, current, at)
-  start = at + word_edit.after.size
-  spliced = rewording.splice(written, start, at + quote.size, signed(word_edit.added, step))
-  prove is_reworded(written, spliced, word_edit, start, step)
+  spliced = rewording.splice(written, span.start, span.end, signed(word_edit.added, step))
+  prove is_reworded(written, spliced, word_edit.added, span, step)
   spliced
 }
 

@@ -1,9 +1,9 @@
 // What each kind of change means, as README.md puts it. Only claims use this, and src/changes.stet
 // is proved to do it.
-import ./amendments { Action, Move, WordEdit }
+import ./amendments { Action, Move }
 import ./numbers { is_under }
 import ./register { Section, Version }
-import ./rewording
+import ./rewording { Quotation, Span }
 import ./words { Step, Word }
 
 // Says that `action` changes the section whose latest version is `was`.
@@ -27,7 +27,7 @@ pub spec fn is_outcome(action: Action, step: Step, was: Version, now: Version) -
       and is_signed(after, passage, step)
     :amend(_, word_edit) => now.cause == :reworded
       and keeps_caption
-      and any start in 0..=before.size { is_reworded(before, after, word_edit, start, step) }
+      and any span: Span { is_reworded(before, after, word_edit.added, span, step) }
     :append(_, passage) => now.cause == :extended
       and keeps_caption
       and before.size <= after.size
@@ -58,25 +58,25 @@ pub spec fn is_signed(signed: [Word], passage: [Word], step: Step) -> Bool {
   }
 }
 
-// Says that the added words, by `step`, have taken the place of as many as are struck at `start`.
-// Every other word keeps its author.
+// Says that the `added` words, by `step`, have taken the place of those that `span` strikes. Every
+// other word keeps its author.
 pub spec fn is_reworded(
   before: [Word],
   after: [Word],
-  word_edit: WordEdit,
-  start: Int,
+  added: [Word],
+  span: Span,
   step: Step,
 ) -> Bool {
-  (struck, added) = (word_edit.struck, word_edit.added)
-  0 <= start <= before.size - struck.size
-    and after.size == before.size - struck.size + added.size
+  (start, end) = (span.start, span.end)
+  start <= end <= before.size
+    and after.size == before.size - (end - start) + added.size
     and every at, word in after {
       if at < start {
         word == before[at]
       } else if at < start + added.size {
         word.text == added[at - start].text and word.written_at == step
       } else {
-        word.is_same(before[at - added.size + struck.size])
+        word.is_same(before[at - added.size + end - start])
       }
     }
 }
@@ -119,20 +119,19 @@ pub spec fn is_carried_out(
     }
 }
 
-// Says that the words that `word_edit` quotes begin at `at`, however their marks are printed.
-pub spec fn is_quoted_at(word_edit: WordEdit, passage: [Word], at: Int) -> Bool {
-  quote = word_edit.after + word_edit.struck
-  0 <= at <= passage.size - quote.size and every offset, word in quote {
-    rewording.plain(passage[at + offset].text) == rewording.plain(word.text)
-  }
+// Says that the quoted words are at `span`, however they're split into words.
+pub spec fn is_quoted_at(quote: Quotation, passage: [Text], span: Span) -> Bool {
+  span.at < passage.size
+    and span.at <= span.start <= span.end <= passage.size
+    and passage[span.at..span.start].join("") == quote.after.join("")
+    and passage[span.start..span.end].join("") == quote.struck.join("")
 }
 
-// Says that the quoted words are at `at` and nowhere else, in the passage as it was `written` or
+// Says that the quoted words are at `span` and nowhere else, in the passage as it was `written` or
 // as it's `shown`, with its references up to date.
-pub spec fn is_only_place(word_edit: WordEdit, written: [Word], shown: [Word], at: Int) -> Bool {
-  0 <= at < written.size and every place in 0..written.size {
-    (place == at)
-      == (is_quoted_at(word_edit, written, place) or is_quoted_at(word_edit, shown, place))
+pub spec fn is_only_place(quote: Quotation, written: [Text], shown: [Text], span: Span) -> Bool {
+  every place: Span {
+    (place == span) == (is_quoted_at(quote, written, place) or is_quoted_at(quote, shown, place))
   }
 }
 

@@ -1,65 +1,122 @@
 // Finds the words that an amendment quotes, and puts others in their place.
+import ./amendments { WordEdit }
+import ./effects { is_only_place, is_quoted_at }
 import ./words { Gap, Word }
 
 pub type Miss = absent | ambiguous
 
+// The spellings of the words that an amendment quotes.
+pub data Quotation { after: List<Text>, struck: List<Text> }
+
+// A quotation begins at the word `at`, and the words that it strikes run from `start` up to `end`.
+pub data Span { at: Size, start: Size, end: Size }
+
+pub fn Quotation.new(word_edit: WordEdit) -> Quotation {
+  claim result.after == spellings(word_edit.after) and result.struck == spellings(word_edit.struck)
+
+  Quotation { after: spellings(word_edit.after), struck: spellings(word_edit.struck) }
+}
+
 // Returns the one place where `quote` is. An amendment may quote a reference by the number that it
 // was `written` with or by its `current` one, so both readings of the passage are searched.
-pub fn locate(quote: [Text], written: [Text], current: [Text]) -> Size {
-  require quote.size > 0, written.size == current.size
-  spec places =
-    range_list(0, written.size).filter(at => is_at(quote, written, at) or is_at(quote, current, at))
-  claim if places.size == 0 {
-    fails Miss.absent
-  } else if places.size == 1 {
-    succeeds and result == places[0]
+pub fn locate(quote: Quotation, written: [Text], current: [Text]) -> Span {
+  proved require are_spellings(written), are_spellings(current)
+  claim if succeeds {
+    is_only_place(quote, written, current, result)
   } else {
-    fails Miss.ambiguous
+    every span: Span { not is_only_place(quote, written, current, span) }
   }
 
-  claim if fails Miss.ambiguous {
-    any first in 0..written.size {
-      (is_at(quote, written, first) or is_at(quote, current, first))
-        and any second in first + 1..written.size {
-          is_at(quote, written, second) or is_at(quote, current, second)
-        }
+  claim (fails Miss.absent) == every span: Span {
+    not is_quoted_at(quote, written, span) and not is_quoted_at(quote, current, span)
+  }
+
+  found = spans(quote, written) + spans(quote, current)
+  first = found.first() else fail Miss.absent
+  if found.any(other => other != first) { fail Miss.ambiguous }
+  first
+}
+
+fn spans(quote: Quotation, passage: [Text]) -> List<Span> {
+  proved require are_spellings(passage)
+  claim every span: Span { result.has(span) == is_quoted_at(quote, passage, span) }
+
+  (after, struck) = (quote.after.join(""), quote.struck.join(""))
+  var found = List<Span>()
+  for at in 0..passage.size {
+    invariant every span: Span {
+      found.has(span) == (span.at < at and is_quoted_at(quote, passage, span))
     }
+
+    start = end_of(after, passage, at) else continue
+    end = end_of(struck, passage, start) else continue
+    found.push(Span { at, start, end })
   }
 
-  var found = List<Size>()
-  for at in 0..written.size {
-    if is_at(quote, written, at) or is_at(quote, current, at) { found.push(at) }
+  found
+}
+
+// If whole words from `start` on spell `quote`, returns where they end.
+fn end_of(quote: Str, passage: [Text], start: Size) -> Size? {
+  proved require are_spellings(passage), start <= passage.size
+  claim if result is some(end) { start <= end <= passage.size }
+  claim every end in start..=passage.size {
+    (result == end) == (passage[start..end].join("") == quote)
   }
 
-  match found {
-    [] => fail Miss.absent
-    [only] => only
-    else => fail Miss.ambiguous
+  var rest = quote, end = start
+  while not rest.is_empty() {
+    invariant start <= end <= passage.size and passage[start..end].join("") + rest == quote
+    invariant every earlier in start..end { passage[start..earlier].join("").size < quote.size }
+
+    proof spells_on(passage, start, end)
+    rest = try rest.strip_prefix(try passage.get(end))
+    end += 1
+  }
+
+  proof spells_on(passage, start, end)
+  end
+}
+
+// Any run of words that goes past `at` spells those before it, that one and then the others.
+proof fn spells_on(passage: [Text], start: Size, at: Size) {
+  require start <= at
+  claim every end in at + 1..=passage.size {
+    passage[start..end].join("")
+      == passage[start..at].join("") + passage[at] + passage[at + 1..end].join("")
+  } by {
+    prove passage[start..end] == passage[start..at] + [passage[at]] + passage[at + 1..end]
   }
 }
 
-pub fn is_at(quote: [Text], passage: [Text], at: Size) -> Bool {
-  claim result
-    == (at + quote.size <= passage.size
-      and every offset, text in quote { passage[at + offset] == text })
-
-  at + quote.size <= passage.size and passage[at..at + quote.size] == quote
+spec fn are_spellings(passage: [Text]) -> Bool {
+  every word in passage { word.size > 0 }
 }
 
-// Returns the words in the form that `locate` compares, in which printers' marks are plain ones.
+// Returns the words in the form that `locate` compares. End to end, they're the same however they
+// were spaced, and so however they were split: "2 3/4" may be one word or a table's two cells.
 pub fn spellings(passage: [Word]) -> List<Text> {
   claim result.size == passage.size and every at, word in passage { result[at] == plain(word.text) }
+  claim are_spellings(result)
 
   passage.map(word => plain(word.text))
 }
 
-pub fn plain(text: Str) -> Text {
-  match text {
-    "“" | "”" => "\""
-    "‘" | "’" => "'"
-    "–" | "—" => "-"
-    else => text
+// Makes a printer's marks plain ones, and puts one space after the word and around its dashes.
+fn plain(word: Str) -> Text {
+  claim result.size > 0
+
+  var spelled = ""
+  for char in word.chars {
+    match char {
+      '“' | '”' | '\u{2033}' => spelled.push('"')
+      '‘' | '’' | '′' => spelled.push('\'')
+      _ if words.is_dash(char) => spelled.add(if spelled.is_empty() { "-" } else { " - " })
+      else => spelled.push_char(char)
+    }
   }
+
+  spelled + " "
 }
 
 // Returns the passage with `added` in place of the words from `start` up to `end`.

@@ -1,12 +1,13 @@
-fn place_of(quote: Str, passage: Str) -> Size {
-  spelled = spellings(words.split(passage))
-  locate(spellings(words.split(quote)), spelled, spelled)
+fn span_of(quote: Str, written: Str, current: Str) -> Span {
+  sought = Quotation { after: [], struck: spellings(words.split(quote)) }
+  locate(sought, spellings(words.split(written)), spellings(words.split(current)))
 }
 
+fn place_of(quote: Str, passage: Str) -> Size { span_of(quote, passage, passage).start }
+
 fn replaced(passage: Str, quote: Str, added: Str) -> Text {
-  start = place_of(quote, passage)
-  end = start + words.split(quote).size
-  words.join(splice(words.split(passage), start, end, words.split_sequel(added)))
+  span = span_of(quote, passage, passage)
+  words.join(splice(words.split(passage), span.start, span.end, words.split_sequel(added)))
 }
 
 test "a quotation is never found in part of a word or a number" {
@@ -33,8 +34,8 @@ test "the style of a dash doesn't matter" {
 }
 
 test "either reading of a reference can be quoted" {
-  expect locate([each("5", "6")], ["See", "5"], ["See", "6"]) == 1
-  expect locate(["6"], ["5", "and", "6"], ["6", "and", "7"]) fails :ambiguous
+  expect span_of(each("5", "6"), "See 5", "See 6").start == 1
+  expect span_of("6", "5 and 6", "6 and 7") fails :ambiguous
 }
 
 test "new words are spaced as a typist would" {
