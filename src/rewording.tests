@@ -83,3 +83,15 @@ test "a quotation is never found in part of a number that a printer has set" {
   )
   expect place_of(quote, passage) fails :absent
 }
+
+test "striking words leaves the rows after them as they were" {
+  expect replaced("One two\n  ... four", "two", "") == "One\n  ... four"
+  expect replaced("One.\n\nSizes:\n  Sink\n  Tub", "Sizes:", "") == "One.\n\n  Sink\n  Tub"
+  expect replaced("One.\n\nIndoors, vent it.", "Indoors", "") == "One.\n\n, vent it."
+}
+
+test "striking a mark doesn't run its neighbors together" {
+  expect replaced("Sinks, if any \"traps\"", ", if any", "") == "Sinks \"traps\""
+  expect replaced("At 50%, 2 are", ",", "") == "At 50% 2 are"
+  expect replaced("Use 1/2\", 3/4\"", ",", "or") == "Use 1/2\" or 3/4\""
+}
