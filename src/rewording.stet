@@ -146,6 +146,19 @@ pub fn splice(passage: [Word], start: Size, end: Size, added: [Word]) -> List<Wo
 
   claim every at in end + 1..passage.size { result[at - end + start + added.size] == passage[at] }
 
+  // With nothing added, the next row keeps its indent and the larger break. So does what's left of
+  // the struck words' own row, unless that's just one mark.
+  claim if added.size == 0 and start < end < passage.size {
+    (struck, next, now) = (passage[start].gap, passage[end].gap, result[start].gap)
+    if next.line_breaks > 0 {
+      now.spaces == next.spaces and now.line_breaks == max(next.line_breaks, struck.line_breaks)
+    } else if struck.line_breaks > 0 and passage.get(end + 1)?.gap.line_breaks == 0 {
+      now == struck
+    } else {
+      true
+    }
+  }
+
   var spliced = copy passage[..start]
   spliced.extend(added)
   spliced.extend(passage[end..])

@@ -95,3 +95,27 @@ test "striking a mark doesn't run its neighbors together" {
   expect replaced("At 50%, 2 are", ",", "") == "At 50% 2 are"
   expect replaced("Use 1/2\", 3/4\"", ",", "or") == "Use 1/2\" or 3/4\""
 }
+
+table Value | text: Str {
+  word      | "pipe"
+  quoted    | "\"trap\""
+  bracketed | "(cast)"
+  percent   | "50%"
+  price     | "$75"
+  gauge     | "#12"
+  decimal   | ".5"
+  inches    | "3/4\""
+}
+
+test "a list reads as it would be typed, once a part of it is struck or replaced" (
+  first: Value,
+  last: Value,
+) {
+  (middle, struck) =
+    each((", if any ", ", if any"), (" if any ", "if any"), (", ", ","), ("; ", ";"))
+  passage = "Use {first.text}{middle}{last.text} here"
+  expect replaced(passage, struck, "") == "Use {first.text} {last.text} here"
+  for added in Value.all {
+    expect replaced(passage, struck, added.text) == "Use {first.text} {added.text} {last.text} here"
+  }
+}
