@@ -163,12 +163,19 @@ pub fn splice(passage: [Word], start: Size, end: Size, added: [Word]) -> List<Wo
   spliced.extend(added)
   spliced.extend(passage[end..])
 
+  // Whatever now stands first takes the struck words' place, as at the start of a paragraph.
   vacated = if start < end { passage[start].gap } else { words.space }
-  if added.first() is some(first) and first.gap.line_breaks > 0 {
-    spliced[start].gap.line_breaks = max(first.gap.line_breaks, vacated.line_breaks)
-  } else if start < spliced.size {
-    // Whatever now stands first takes the struck words' place, as at the start of a paragraph.
-    if spliced[start].gap.line_breaks < max(vacated.line_breaks, 1) { spliced[start].gap = vacated }
+  if start == spliced.size { return spliced }
+  if spliced[start].gap.line_breaks > 0 {
+    spliced[start].gap.line_breaks = max(spliced[start].gap.line_breaks, vacated.line_breaks)
+  } else if added.is_empty()
+      and vacated.line_breaks > 0
+      and passage.get(end + 1)?.gap.line_breaks == 0 {
+    spliced[start].gap = vacated  // The row goes on, so it isn't joined to the one before.
+  } else {
+    // A comma clings to the word before it, but a phrase in its place doesn't.
+    stays_apart = vacated == words.no_gap and is_stop(passage[start]) and can_lead(spliced[start])
+    if not stays_apart { spliced[start].gap = vacated }
     if start > 0 {
       spliced[start].gap = gap_at_joint(spliced[start - 1], spliced[start])
     }
@@ -184,10 +191,16 @@ pub fn splice(passage: [Word], start: Size, end: Size, added: [Word]) -> List<Wo
 
 // Keeps punctuation against its word, and words apart from each other.
 fn gap_at_joint(left: Word, right: Word) -> Gap {
-  if right.text is "," | "." | ";" | ":" | ")" | "]" | "”" { return words.no_gap }
+  if is_stop(right) or right.text is ")" | "]" | "”" { return words.no_gap }
   if right.gap.line_breaks > 0 { return right.gap }
   if left.text is "(" | "[" | "“" { return words.no_gap }
-  needs_space = (left.is_wordlike() or left.text is "," | "." | ";" | ":" | ")")
+  needs_space = (left.is_wordlike() or is_stop(left) or left.text == ")")
     and (right.is_wordlike() or right.text is "(" | "“" | "§")
   if needs_space and right.gap == words.no_gap { words.space } else { right.gap }
+}
+
+fn is_stop(word: Word) -> Bool { word.text is "," | "." | ";" | ":" }
+
+fn can_lead(word: Word) -> Bool {
+  word.is_wordlike() or word.text is "(" | "[" | "“" | "\"" | "§" | "$" | "#"
 }
