@@ -96,3 +96,22 @@ test "a word for tables with no number after it hides nothing" {
   expect cited("the table and 210.8") == ["210.8"]
   expect cited("305.4 applies") == ["305.4"]
 }
+
+test "another code can be named first, in lower case, or after a part of the section" {
+  expect cited(
+    each(
+      "Building Code Section 305.4",
+      "Section 305.4 of the building code",
+      "Section 305.4 in the Fire Code",
+      "Section 305.4 of the Code of Federal Regulations",
+      "Section 305.4(A) and (B) of the Fire Code",
+      "Section 305.4, Item 2, of the Fire Code",
+      "Section 305.4 of Chapter 3 of the Fire Code",
+    )
+  ).is_empty()
+}
+
+test "a city's other codes aren't this one" {
+  passage = words.split("Section 305.4 of the City of Millbrook Building Code")
+  expect find(passage, "City of Millbrook Plumbing Code").is_empty()
+}
