@@ -20,14 +20,37 @@ type Phrase =
   | own(u8, Series, u8)
   | measurement(u8, u8)
   | after_other_code(u8, Series)
-  | before_other_code(u8, Series, u8)
+  | before_other_code(u8, Series, u8, u8)
   | tables(u8, Series)
   | quantity(u8)
 
 const keywords: List<Text> = ["", "Section ", "sections ", "§", "§§ "]
 const connectives: List<Text> = [", ", " and ", ", or ", " through ", " and/or ", " and\n  "]
-const other_codes: List<Text> = ["IBC ", "NFPA 70 "]
-const other_names: List<Text> = [" of the Building Code", " of NFPA 70"]
+const other_codes: List<Text> = ["IBC ", "NFPA 70 ", "Building Code ", "the fuel gas code "]
+
+// What can come between a list of numbers and the name of their code.
+const details: List<Text> = [
+  "",
+  " and (B)",
+  " or 5",
+  " (Vents)",
+  " (Sizing of vents)",
+  ", Item 2",
+  ", Exception 1,",
+  " of Chapter 3",
+]
+
+const other_names: List<Text> = [
+  " of the Building Code",
+  " of NFPA 70",
+  " of the building code",
+  " of the fuel gas code",
+  " in the Fire Code",
+  " of the “Fire Code”",
+  " of the Code of Federal Regulations",
+  " of the Test and Balance Code",
+]
+
 const quantities: List<Text> = ["$12.5", "12.5 mm", "77.7", "12.50", "304.7mm", "1.25", "304"]
 
 // The starts of lists of tables and figures.
@@ -49,6 +72,11 @@ const sequels: List<Text> = [
   "",
   " of this code",
   " of the Test Code",
+  " of the test code",
+  " of the Test Code and the Fire Code",
+  " and of the Fire Code",
+  " in the Class A buildings",
+  " of Chapter 3",
   " in dwellings",
   " a pipe",
   " \"Vents\"",
@@ -113,8 +141,10 @@ fn Phrase.spelled(self, is_updated: Bool) -> Text {
     }
     :after_other_code(choice, series) =>
       pick(other_codes, choice / 16) + pick(keywords, choice) + series.spelled(false)
-    :before_other_code(keyword, series, name) =>
-      pick(keywords, keyword) + series.spelled(false) + pick(other_names, name)
+    :before_other_code(keyword, series, detail, name) => pick(keywords, keyword)
+      + series.spelled(false)
+      + pick(details, detail)
+      + pick(other_names, name)
     :tables(lead, series) => pick(table_leads, lead) + series.spelled(false)
     :quantity(choice) => pick(quantities, choice)
   }
@@ -151,4 +181,10 @@ test "every reference follows its section, and no other number does" (phrases: [
 
 test "no unit lets its number move" {
   expect_only_references_to_move([(0, :measurement(each(0, 1), u8(each(0..units.size))))])
+}
+
+test "no way of naming another code lets its number move" {
+  series = Series { first: :plain, rest: [] }
+  (detail, name) = (u8(each(0..details.size)), u8(each(0..other_names.size)))
+  expect_only_references_to_move([(0, :before_other_code(each(0, 1), series, detail, name))])
 }
