@@ -1,6 +1,7 @@
 // Recognizes the section numbers that a passage cites, as in "Sections 305.4 and 305.6" or just
 // "210.8(B)". The text needs no markup.
 import ./numbers
+import ./other_codes
 import ./units { is_measurement }
 import ./words { Word }
 
@@ -29,14 +30,14 @@ pub fn find(passage: [Word], title: Str) -> List<Citation> {
   for at, word in passage {
     if at < settled { continue }
     if table_list_start(passage, at) is some(start) {
-      settled = list_end(passage, start)
+      if begins_list(passage, start) { settled = list_end(passage, start) }
       continue
     }
 
     is_bare = is_dotted(word.text)
     if not is_bare and not is_keyword(word.text) { continue }
     start = if is_bare { at } else { at + 1 }
-    if start == passage.size or not is_bare and begins_anew(passage, start) { continue }
+    if not is_bare and not begins_list(passage, start) { continue }
 
     // As in "304.8 mm" and "a pipe section 10 feet long".
     if (is_bare or word.text[0] is 'a'..='z') and is_measurement(passage, start) { continue }
@@ -44,9 +45,11 @@ pub fn find(passage: [Word], title: Str) -> List<Citation> {
     last = cited.last() else continue
     settled = last + 1
     lead = if passage[..at].last()?.text == "§" { at - 1 } else { at }  // the first sign of §§
-    if follows_other_code(passage[..lead], passage[lead], title) {
-      settled = max(settled, list_end(passage, start))
-    } else if not names_other_code(passage[last + 1..], title) {
+    end = max(settled, list_end(passage, start))
+    if other_codes.is_named_before(passage[..lead], passage[lead], title)
+        or other_codes.is_named_after(passage[end..], end == settled, title) {
+      settled = end
+    } else {
       for each in cited {
         if not is_bare or has_bare_form(passage[each].text) {
           found.push(Citation { at: each, is_bare })
@@ -72,33 +75,40 @@ fn table_list_start(passage: [Word], at: Size) -> Size? {
   if name.equals_no_case_ascii("fig") and passage.get(at + 1)?.text == "." { at + 2 } else { none }
 }
 
+// Returns whether there's a number at `at` that belongs to the word before it.
+fn begins_list(passage: [Word], at: Size) -> Bool {
+  at < passage.size and numbers.is_number(passage[at].text) and not begins_anew(passage, at)
+}
+
 // Returns where a list of something else's numbers ends. Since none of them may be rewritten, it
 // takes in more than `numbers_from` does, as in "310.15(A), (B), 5 (copper) and 310.16".
 fn list_end(passage: [Word], start: Size) -> Size {
-  var at = start
+  var at = start + 1, end = start + 1
   while at < passage.size and not begins_anew(passage, at) {
     text = passage[at].text
-    if at == start and not numbers.is_number(text) { break }
-    is_due = at == start or is_connective(passage[at - 1].text)
-    if is_connective(text) or is_due and numbers.is_number(text) {
+    if is_connective(text) {
       at += 1
-    } else if starts_with_label(passage[at..]) {
-      at += 3
-    } else {
-      break
+      continue
     }
+
+    is_due = is_connective(passage[at - 1].text)
+    at += if is_due and numbers.is_number(text) { 1 } else { label_size(passage[at..]) else break }
+    end = at
   }
 
-  at
+  end
 }
 
-// As in "(B)" and "(copper)", but not "(210.8)".
-fn starts_with_label(passage: [Word]) -> Bool {
-  [open, label, close, ..] = passage else return false
-  open.text == "(" and close.text == ")" and not is_dotted(label.text)
+// Counts the words of a label such as "(B)", "(2)" or "(copper wire)", but not "(see 210.8)".
+fn label_size(passage: [Word]) -> Size? {
+  if passage.first()?.text != "(" { return none }
+  size = try passage[1..].find_where(word => not word.is_wordlike() or is_dotted(word.text))
+  inside = passage[1..size + 1]
+  is_label = size == 1 or size > 1 and not inside.any(word => numbers.is_number(word.text))
+  if is_label and passage[size + 1].text == ")" { size + 2 } else { none }
 }
 
-fn is_keyword(text: Str) -> Bool {
+pub fn is_keyword(text: Str) -> Bool {
   text == "§"
     or ["section", "sections", "subsection", "subsections", "article", "articles"].any(
       keyword => text.equals_no_case_ascii(keyword)
@@ -130,7 +140,7 @@ fn numbers_from(passage: [Word], start: Size) -> List<Size> {
 }
 
 // A citation can run on to the next line, but not into a paragraph or an item such as "2. Vents".
-fn begins_anew(passage: [Word], at: Size) -> Bool {
+pub fn begins_anew(passage: [Word], at: Size) -> Bool {
   word = passage[at]
   is_label = word.text.size <= 2 and passage.get(at + 1)?.text is some("." | ")")
   word.gap.line_breaks > 1 or word.gap.line_breaks == 1 and is_label
@@ -140,42 +150,4 @@ fn begins_anew(passage: [Word], at: Size) -> Bool {
 fn could_join(text: Str, first: Str) -> Bool {
   numbers.is_number(text)
     and (text.has('.') and first.has('.') or text.cut('.').0.size >= first.cut('.').0.size)
-}
-
-// As in "IBC Section 1612", "NFPA 70 Section 250.52" and "ASHRAE 90.1", but not "SEE SECTION
-// 305.4". `lead` is the citation's first word.
-fn follows_other_code(before: [Word], lead: Word, title: Str) -> Bool {
-  if lead.gap.line_breaks > 1 or lead.text.starts_with("SEC") { return false }
-  name = match before {
-    [.., acronym, number] if numbers.is_number(number.text) => acronym.text
-    [.., acronym] => acronym.text
-    else => return false
-  }
-
-  name.size >= 3 and name.bytes.all(byte => byte is 'A'..='Z') and not is_own_name(name, title)
-}
-
-// An acronym is this code's own if it's in the title or is the initials of the title's last words.
-fn is_own_name(acronym: Str, title: Str) -> Bool {
-  title_words = title.words().list()
-  initials = title_words.map(word => word.first_bytes(1)).join("")
-  initials.ends_with(acronym) or title_words.any(word => word.trim_chars(parentheses) == acronym)
-}
-
-const parentheses = ascii_set("()")
-
-// As in "Section 1612 of the Building Code", but not "of this code" or "of Chapter 3".
-fn names_other_code(after: [Word], title: Str) -> Bool {
-  if after.first()?.text != "of" { return false }
-  var name = List<Text>()
-  name_start = if after.get(1)?.text == "the" { 2 } else { 1 }
-  for at in name_start..after.size {
-    word = after[at]
-    if begins_anew(after, at) or word.text[0] is not ('A'..='Z' | '0'..='9') { break }
-    name.push(word.text)
-  }
-
-  first = name.first() else return false
-  if is_keyword(first) or first is "Chapter" | "Part" { return false }
-  not name.all(word => word == "Code" or is_own_name(word, title))
 }
