@@ -115,3 +115,23 @@ test "a city's other codes aren't this one" {
   passage = words.split("Section 305.4 of the City of Millbrook Building Code")
   expect find(passage, "City of Millbrook Plumbing Code").is_empty()
 }
+
+test "a list goes on past a shorter number, a title or an item" {
+  expect cited("Sections 1002 and 305") == ["1002", "305"]
+  expect cited("Sections 8.1 (Pipe sizing) & 8.2") == ["8.1", "8.2"]
+  expect cited("Sections 210.8(A), (B) and 215") == ["210.8(A)", "215"]
+  expect cited("Sections 305 and 306, 2 traps") == ["305", "306"]
+}
+
+test "a range can be written with a hyphen" {
+  expect cited("Sections 305.4-305.7, 15-2.1 and 15.2-2286.1")
+    == ["305.4", "305.7", "15-2.1", "15.2-2286.1"]
+  expect cited("a gap of 10.5{each("-", "–")}10.75 mm").is_empty()
+}
+
+test "this code isn't taken for another" {
+  expect cited("Section 305.4 of {each("This Code", "12 inches", "the Plumbing Code\n  Vents")}")
+    == ["305.4"]
+  passage = words.split("Section 305.4 of the Plumbing Code")
+  expect find(passage, each("MILLBROOK PLUMBING CODE", "Plumbing, Gas and Heating Code")).size == 1
+}
