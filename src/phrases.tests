@@ -51,7 +51,9 @@ const other_names: List<Text> = [
   " of the Test and Balance Code",
 ]
 
-const quantities: List<Text> = ["$12.5", "12.5 mm", "77.7", "12.50", "304.7mm", "1.25", "304"]
+const quantities: List<Text> = [
+  "$12.5", "12.5 mm", "77.7", "12.50", "304.7mm", "1.25", "304", "12.5-12.75 mm", "12.5–304.7 mm",
+]
 
 // The starts of lists of tables and figures.
 const table_leads: List<Text> = [
@@ -73,6 +75,10 @@ const sequels: List<Text> = [
   " of this code",
   " of the Test Code",
   " of the test code",
+  " of the TEST CODE",
+  " of This Code",
+  " of 4 inches",
+  " of the Test Code\n  Vents",
   " of the Test Code and the Fire Code",
   " and of the Fire Code",
   " in the Class A buildings",
@@ -187,4 +193,36 @@ test "no way of naming another code lets its number move" {
   series = Series { first: :plain, rest: [] }
   (detail, name) = (u8(each(0..details.size)), u8(each(0..other_names.size)))
   expect_only_references_to_move([(0, :before_other_code(each(0, 1), series, detail, name))])
+}
+
+// Only their list shows that these are references, since none could be a bare one.
+table Listed | written: Str | current: Str {
+  chapter    | "1002"       | "1003"
+  whole      | "304"        | "404"
+  digit      | "7"          | "8"
+  dotted     | "1.25"       | "1.26"
+  item       | "7(A)"       | "8(A)"
+  range      | "1.25-1.3"   | "1.26-1.4"
+}
+
+test "every number in a list of sections follows its section" (
+  items: [(Listed, u8)],
+  first: (Listed, u8),
+  last: Listed,
+) {
+  labels = ["", " (Vents)", " (Sizing of vents)", ", (B)"]
+  (keyword, closing) =
+    (each("Sections", "articles", "§§"), each(" and ", ", or ", " & ", " through ", " thru "))
+  var written = List<Text>(), current = List<Text>()
+  for (listed, label) in [first] + items {
+    written.push(listed.written + labels[label % labels.size])
+    current.push(listed.current + labels[label % labels.size])
+  }
+
+  base = "@section 9\n{keyword} {written.join(", ")}{closing}{last.written} apply.\n"
+    + "@section 1002\n@section 304\n@section 7\n@section 1.25\n@section 1.3"
+  moves = "@renumber 1002 to 1003\n@renumber 304 to 404\n@renumber 7 to 8\n"
+    + "@renumber 1.25 to 1.26\n@renumber 1.3 to 1.4"
+  expect words.join(Catalog(edition_on("2030-01-01", base, ordinance(19, moves))).reading(0))
+    == "{keyword} {current.join(", ")}{closing}{last.current} apply."
 }
