@@ -41,10 +41,10 @@ pub fn find(passage: [Word], title: Str) -> List<Citation> {
 
     // As in "304.8 mm" and "a pipe section 10 feet long".
     if (is_bare or word.text[0] is 'a'..='z') and is_measurement(passage, start) { continue }
-    cited = numbers_from(passage, start)
-    last = cited.last() else continue
-    settled = last + 1
     lead = if passage[..at].last()?.text == "§" { at - 1 } else { at }  // the first sign of §§
+    is_plural = not is_bare and (lead < at or word.text.lower_ascii().ends_with("s"))
+    cited = numbers_from(passage, start, is_plural)
+    settled = cited[cited.size - 1] + 1
     end = max(settled, list_end(passage, start))
     if other_codes.is_named_before(passage[..lead], passage[lead], title)
         or other_codes.is_named_after(passage[end..], end == settled, title) {
@@ -86,12 +86,12 @@ fn list_end(passage: [Word], start: Size) -> Size {
   var at = start + 1, end = start + 1
   while at < passage.size and not begins_anew(passage, at) {
     text = passage[at].text
-    if is_connective(text) {
+    if is_connective(passage[at]) {
       at += 1
       continue
     }
 
-    is_due = is_connective(passage[at - 1].text)
+    is_due = is_connective(passage[at - 1])
     at += if is_due and numbers.is_number(text) { 1 } else { label_size(passage[at..]) else break }
     end = at
   }
@@ -115,28 +115,56 @@ pub fn is_keyword(text: Str) -> Bool {
     )
 }
 
-fn is_connective(text: Str) -> Bool { text is "," | "and" | "or" | "/" | "through" | "to" | "–" }
+fn is_connective(word: Word) -> Bool {
+  is_conjunction(word)
+    or word.text is "," | "/" | "through" | "thru" | "to" | "–"
+    or word.text == "-" and word.gap == words.no_gap
+}
 
-// Returns the positions of the numbers in the list that begins at `start`.
-fn numbers_from(passage: [Word], start: Size) -> List<Size> {
+fn is_conjunction(word: Word) -> Bool { word.text is "and" | "or" | "&" }
+
+// Returns the positions of the numbers in the list that begins at `start`. After a plural such as
+// "Sections", even short numbers belong to it, up to the one after "and" or "or".
+fn numbers_from(passage: [Word], start: Size, is_plural: Bool) -> List<Size> {
+  proved require start < passage.size and numbers.is_number(passage[start].text)
   claim every at in result {
     at < passage.size
       and numbers.is_number(passage[at].text)
       and (at == start or not is_measurement(passage, at))
   }
 
-  first = passage[start]
-  if not numbers.is_number(first.text) { return [] }
-  var found: List<Size> = [start]
-  for at in start + 1..passage.size {
-    if begins_anew(passage, at) { break }
-    if is_connective(passage[at].text) { continue }
-    if not is_connective(passage[at - 1].text) or is_measurement(passage, at) { break }
-    if not could_join(passage[at].text, first.text) { break }
-    found.push(at)
+  var found: List<Size> = [start], at = start + 1, is_open = is_plural
+  while at < passage.size and not begins_anew(passage, at) {
+    if label_size(passage[at..]) is some(size) {
+      at += size
+      continue
+    }
+
+    if not is_connective(passage[at]) {
+      (joint, text) = (passage[at - 1], passage[at].text)
+      if not is_connective(joint) or not numbers.is_number(text) { break }
+      if is_measurement(passage, at) { break }
+
+      // The end of a range is like its start, and any other number is like the list's first.
+      peer = if joint.text == "," or is_conjunction(joint) { start } else { found[found.size - 1] }
+      belongs = is_alike(text, passage[peer].text) or is_open and not is_count(passage, at)
+      if not belongs { break }
+      found.push(at)
+      is_open = is_open and not is_conjunction(joint)
+    }
+
+    at += 1
   }
 
   found
+}
+
+// As the 2 is in "Sections 305 through 307, 2 traps are needed".
+fn is_count(passage: [Word], at: Size) -> Bool {
+  passage[at - 1].text == ","
+    and passage.get(at + 1) is some(next)
+    and next.is_wordlike()
+    and not is_connective(next)
 }
 
 // A citation can run on to the next line, but not into a paragraph or an item such as "2. Vents".
@@ -146,8 +174,7 @@ pub fn begins_anew(passage: [Word], at: Size) -> Bool {
   word.gap.line_breaks > 1 or word.gap.line_breaks == 1 and is_label
 }
 
-// Tells the 306 of "Sections 305.4 and 306" from the 2 of "Section 305.4, 2 traps are needed".
-fn could_join(text: Str, first: Str) -> Bool {
-  numbers.is_number(text)
-    and (text.has('.') and first.has('.') or text.cut('.').0.size >= first.cut('.').0.size)
+// Tells the 306 of "Section 305.4 or 306" from the 2 of "Section 305.4, 2 traps are needed".
+fn is_alike(text: Str, peer: Str) -> Bool {
+  text.has('.') and peer.has('.') or text.cut('.').0.size >= peer.cut('.').0.size
 }

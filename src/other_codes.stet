@@ -40,12 +40,10 @@ pub fn is_named_after(after: [Word], is_adjacent: Bool, title: Str) -> Bool {
 
   name = proper_name(phrase)
   first = name.first() else return false
-  if is_division(first) or name.all(word => word == "Code" or is_own_name(word, title)) {
-    return false
-  }
+  if is_division(first) or name.all(word => word[0].is_digit()) { return false }
+  if name.all(word => is_filler(word) or is_own_name(word, title)) { return false }
 
-  is_adjacent and skipped == 0 and preposition == "of"
-    or name.any(word => word == "Code" or is_acronym(word))
+  is_adjacent and skipped == 0 and preposition == "of" or name.any(word => marks_code(word))
 }
 
 // Counts the words of phrases such as ", Item 2," and "of Chapter 3".
@@ -64,13 +62,16 @@ fn subdivisions_size(after: [Word]) -> Size {
   size
 }
 
+// These could be part of any code's name.
+fn is_filler(text: Str) -> Bool { text.lower_ascii() is "code" | "the" | "this" }
+
 fn is_division(text: Str) -> Bool { is_keyword(text) or text is "Chapter" | "Part" }
 
 // Returns the words with capitals in the name that `phrase` begins with, and its numbers.
 fn proper_name(phrase: [Word]) -> List<Text> {
   var name = List<Text>()
   for at, word in phrase {
-    if begins_anew(phrase, at) { break }
+    if begins_anew(phrase, at) or word.gap.line_breaks > 0 and is_complete(name) { break }
     if word.text[0] is 'A'..='Z' | '0'..='9' {
       name.push(word.text)
     } else if not is_inside_name(name, word.text) {
@@ -86,9 +87,13 @@ fn is_inside_name(so_far: [Text], text: Str) -> Bool {
   match so_far {
     [] => text is "“" | "\""
     ["Code"] => text == "of"
-    [.., last] => text is "of" | "and" | "&" and last != "Code" and not is_acronym(last)
+    else => text is "of" | "and" | "&" and not is_complete(so_far)
   }
 }
+
+fn is_complete(name: [Text]) -> Bool { name.last() is some(last) and marks_code(last) }
+
+fn marks_code(text: Str) -> Bool { text == "Code" or is_acronym(text) }
 
 // As in "building code" and "fuel gas code".
 fn begins_with_other_subject(phrase: [Word], title: Str) -> Bool {
@@ -100,7 +105,7 @@ fn is_other_subject(pair: [Word], title: Str) -> Bool {
   [subject, code] = pair else return false
   code.text.equals_no_case_ascii("code")
     and subjects.has(subject.text.lower_ascii())
-    and not title.lower_ascii().contains(subject.text.lower_ascii())
+    and not is_own_name(subject.text, title)
 }
 
 fn is_acronym(text: Str) -> Bool { text.size >= 3 and text.bytes.all(byte => byte is 'A'..='Z') }
@@ -109,7 +114,8 @@ fn is_acronym(text: Str) -> Bool { text.size >= 3 and text.bytes.all(byte => byt
 fn is_own_name(name: Str, title: Str) -> Bool {
   title_words = title.words().list()
   initials = title_words.map(word => word.first_bytes(1)).join("")
-  initials.ends_with(name) or title_words.any(word => word.trim_chars(parentheses) == name)
+  initials.ends_with(name)
+    or title_words.any(word => word.trim_chars(punctuation).equals_no_case_ascii(name))
 }
 
-const parentheses = ascii_set("()")
+const punctuation = ascii_set("(),.:;")

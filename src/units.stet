@@ -23,12 +23,13 @@ const names: Set<Text> = Set.of(
 // These only match in this case, or "a" would be amperes.
 const symbols: List<Text> = ["A", "V", "W", "C", "F", "K", "L", "N", "J", "g", "h", "s"]
 
-// Returns whether the word at `at` is followed by a unit, as in "12 feet" and "12-inch-thick", or
-// comes after a dollar sign.
+// Returns whether the word at `at` is followed by a unit, as in "12 feet", "12-inch-thick" and
+// "12–18 feet", or comes after a dollar sign.
 pub fn is_measurement(passage: [Word], at: Size) -> Bool {
   if passage[..at].last()?.text == "$" { return true }
-  is_hyphenated = passage.get(at + 1)?.text == "-"
-  unit_at = if is_hyphenated { at + 2 } else { at + 1 }
+  end = if begins_range(passage[at..]) { at + 3 } else { at + 1 }
+  is_hyphenated = passage.get(end)?.text == "-"
+  unit_at = if is_hyphenated { end + 1 } else { end }
   unit = passage.get(unit_at) else return false
   if unit.gap.line_breaks > 1 { return false }
   match unit.text.cut('-').0 {
@@ -41,6 +42,11 @@ pub fn is_measurement(passage: [Word], at: Size) -> Bool {
       symbols.has(name) or names.has(lower) or names.has(lower.trim_suffix("s"))
     }
   }
+}
+
+fn begins_range(passage: [Word]) -> Bool {
+  [_, dash, last, ..] = passage else return false
+  dash.text is "-" | "–" and last.gap == words.no_gap and last.text.get(0) is some('0'..='9')
 }
 
 // Tells "12 in. deep" and "12 in (305 mm)" from "210.8 in dwellings".

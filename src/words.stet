@@ -116,6 +116,7 @@ fn word_end(chars: [Char], start: Size) -> Size {
   loop {
     size = match chars[end..] {
       [next, ..] if is_word_char(next) => 1
+      ['-', ..] if is_range(chars[start..end], chars[end + 1..]) => 0
       ['.' | '/' | '-', '0'..='9', ..] if has_digit => 1
       [dash, ..] if is_dash(dash) and is_mixed_number(chars[start..end], chars[end + 1..]) => 1
       [',', '0'..='9', '0'..='9', '0'..='9', ..] if ends_thousands(chars, end) => 1
@@ -142,6 +143,11 @@ fn is_mixed_number(before: [Char], after: [Char]) -> Bool {
     [first, ..] => is_fraction_char(first)
     [] => false
   }
+}
+
+// Tells the hyphen of 305.4-305.7 from that of 15-2.1, since both ends begin with "305.".
+fn is_range(before: [Char], after: [Char]) -> Bool {
+  before.find('.') is some(dot) and dot > 0 and after.first_items(dot + 1) == before[..=dot]
 }
 
 fn text_of(chars: [Char]) -> Text {
