@@ -58,3 +58,13 @@ test "a vacant number means its last section, even if that replaced another in o
   expect shown("@section 1\n@section 2", source)[2]
     == "See Section 3 [renumbered from 2 by Ord. 20]."
 }
+
+test "a reference in a heading or a preview follows its section too" {
+  sections = "@section 1 Exceptions to Section 2\nSee Section 4.\n@section 2\n@section 3\n"
+    + "@section 4\nTest it by Section 3."
+  source = ordinance(19, "@renumber 2 to 5\n@insert 2\n@repeal 3")
+  book = Catalog(edition_on("2030-01-01", sections, source))
+  expect links.preview(book, links.in_section(book, 0)[0])
+    == "4: Test it by Section 3 [repealed by Ord. 19]."
+  expect shown(sections, source)[0] == "1 Exceptions to Section 5 [renumbered from 2 by Ord. 19]"
+}
