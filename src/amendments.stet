@@ -10,10 +10,10 @@ pub data Change { line: Size, action: Action }
 
 pub type Action =
   // An empty heading keeps the old one.
-  | replace(number: Number, heading: Text, words: List<Word>)
+  | replace(number: Number, heading: List<Word>, words: List<Word>)
   | amend(number: Number, WordEdit)
   | append(number: Number, words: List<Word>)
-  | insert(number: Number, heading: Text, words: List<Word>)
+  | insert(number: Number, heading: List<Word>, words: List<Word>)
   | renumber(Moves)  // The moves are made at once, so numbers can shift or swap.
   | repeal(number: Number)
 

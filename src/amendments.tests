@@ -23,9 +23,9 @@ test "a file can hold several amendments" {
 }
 
 test "each kind of change is read" {
-  text = words.split("New text.")
-  expect actions("@replace 1 Scope\nNew text.") == [:replace("1", "Scope", text)]
-  expect actions("@insert 1.1 Scope\nNew text.") == [:insert("1.1", "Scope", text)]
+  (heading, text) = (words.split_sequel("Scope"), words.split("New text."))
+  expect actions("@replace 1 Scope\nNew text.") == [:replace("1", heading, text)]
+  expect actions("@insert 1.1 Scope\nNew text.") == [:insert("1.1", heading, text)]
   expect actions("@append 1\nNew text.") == [:append("1", text)]
   expect actions("@repeal 1") == [:repeal("1")]
 }

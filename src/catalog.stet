@@ -1,6 +1,7 @@
 // An edition, along with what's worked out once to browse it.
 import ./edition { Edition }
 import ./glossary { Glossary }
+import ./links
 import ./numbers
 import ./references
 import ./register { Section, SectionId }
@@ -22,8 +23,13 @@ pub fn Catalog.new(take edition: Edition) -> Catalog {
   var contents: List<SectionId> = List.filled_by(sections.size, id => id)
   contents.sort_with((a, b) => keys[a] < keys[b])
   glossary = Glossary(edition.register)
-  entries =
-    sections.map(each => search.Entry(each, up_to_date(edition, each.current().words.value)))
+  entries = sections.map(
+    each => search.Entry(
+      each,
+      up_to_date(edition, each.current().heading),
+      up_to_date(edition, each.current().words.value),
+    )
+  )
   Catalog { edition, contents, glossary, entries }
 }
 
@@ -53,7 +59,7 @@ pub fn Catalog.position(self, id: SectionId) -> Size {
 // As in "305.4 Freezing".
 pub fn Catalog.caption(self, id: SectionId) -> Text {
   version = @section(id).current()
-  "{version.number} {version.heading}".trim_end()
+  "{version.number} {words.join(links.annotated(@edition, version.heading))}".trim_end()
 }
 
 pub fn Catalog.is_amended(self, id: SectionId) -> Bool { @section(id).current().step > 0 }

@@ -102,12 +102,18 @@ pub fn make(edit register: Register, action: Action, step: Step, position: Size,
   revisions: List<Revision> = match action {
     :insert(number, heading, passage) => {
       if register.find(number) is not none { fail Obstacle.number_taken(number) }
-      words = Frozen.of(signed(passage, step))
-      return register.add(Version { step, position, cause: :inserted, number, heading, words })
+      return register.add(Version {
+        step,
+        position,
+        cause: :inserted,
+        number,
+        heading: signed(heading, step),
+        words: Frozen.of(signed(passage, step)),
+      })
     }
     :replace(number, heading, passage) => {
       var revision = rewritten(register, find(register, number), :replaced, signed(passage, step))
-      if not heading.is_empty() { revision.version.heading = heading }
+      if not heading.is_empty() { revision.version.heading = signed(heading, step) }
       [revision]
     }
     :amend(number, word_edit) => {

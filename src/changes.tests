@@ -23,7 +23,7 @@ fn after(changes: Str) -> List<Text> {
   for index, change in amendment.changes { make(edit book, change.action, index + 1, 0, "Code") }
   book.sections.map(section => {
     now = section.current()
-    "{now.number}|{now.heading}|{now.cause.name} {now.step}|{words.join(now.words.value)}"
+    "{now.number}|{words.join(now.heading)}|{now.cause.name} {now.step}|{words.join(now.words.value)}"
   })
 }
 

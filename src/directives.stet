@@ -79,9 +79,9 @@ pub fn Directive.number(self, text: Str) -> Number {
 }
 
 // Reads an argument such as "305.4 Freezing". The heading may be empty.
-pub fn Directive.number_and_heading(self) -> (Number, Text) {
+pub fn Directive.number_and_heading(self) -> (Number, List<Word>) {
   (first, rest) = unicode.split_prefix_where(@argument, char => not char.is_space())
-  (@number(first), unicode.trim(rest))
+  (@number(first), words.split_sequel(unicode.trim(rest)))
 }
 
 pub fn Directive.passage(self) -> List<Word> { words.split(@body) }

@@ -23,7 +23,11 @@ pub spec fn is_outcome(action: Action, step: Step, was: Version, now: Version) -
   match action {
     :replace(_, heading, passage) => now.cause == :replaced
       and now.number == was.number
-      and now.heading == (if heading.is_empty() { was.heading } else { heading })
+      and (if heading.size == 0 {
+        now.heading == was.heading
+      } else {
+        is_signed(now.heading, heading, step)
+      })
       and is_signed(after, passage, step)
     :amend(_, word_edit) => now.cause == :reworded
       and keeps_caption
@@ -47,7 +51,7 @@ pub spec fn is_insertion(action: Action, step: Step, first: Version) -> Bool {
   action is :insert(number, heading, passage)
     and first.cause == :inserted
     and first.number == number
-    and first.heading == heading
+    and is_signed(first.heading, heading, step)
     and is_signed(first.words.value, passage, step)
 }
 

@@ -32,13 +32,13 @@ spec fn shows_change(merged: [Token], before: [Token], after: [Token]) -> Bool {
 
 spec fn is_entry_for(entry: Entry, edition: Edition, versions: [Version], at: Int) -> Bool {
   version = versions.get(at) else return false
-  (caption, body) = (caption_tokens(version), body_tokens(edition, version.words.value))
+  (caption, body) = (caption_tokens(edition, version), passage_tokens(edition, version.words.value))
   if entry.step != version.step or entry.cause != version.cause { return false }
   if version.cause == :original { return entry.caption == caption and entry.body == body }
   was = versions.get(at - 1)
     else return shows_change(entry.caption, [], caption) and shows_change(entry.body, [], body)
-  shows_change(entry.caption, caption_tokens(was), caption)
-    and shows_change(entry.body, body_tokens(edition, was.words.value), body)
+  shows_change(entry.caption, caption_tokens(edition, was), caption)
+    and shows_change(entry.body, passage_tokens(edition, was.words.value), body)
 }
 
 // Returns an entry for each version, newest first.
@@ -54,13 +54,14 @@ pub fn entries(edition: Edition, section: Section) -> List<Entry> {
     invariant if at == 0 {
       caption.is_empty() and body.is_empty()
     } else {
-      caption == caption_tokens(section.versions[at - 1])
-        and body == body_tokens(edition, section.versions[at - 1].words.value)
+      caption == caption_tokens(edition, section.versions[at - 1])
+        and body == passage_tokens(edition, section.versions[at - 1].words.value)
     }
 
     invariant every done, entry in found { is_entry_for(entry, edition, section.versions, done) }
 
-    (next_caption, next_body) = (caption_tokens(version), body_tokens(edition, version.words.value))
+    (next_caption, next_body) =
+      (caption_tokens(edition, version), passage_tokens(edition, version.words.value))
     if version.cause == :original { (caption, body) = (next_caption, next_body) }
     found.push(Entry {
       step: version.step,
@@ -75,11 +76,19 @@ pub fn entries(edition: Edition, section: Section) -> List<Entry> {
   found.reversed()
 }
 
-fn caption_tokens(version: Version) -> List<Token> {
+fn caption_tokens(edition: Edition, version: Version) -> List<Token> {
   claim is_unmarked(result)
+  claim if version.cause == :repealed {
+    result.is_empty()
+  } else {
+    result.size == 1 + version.heading.size
+      and result[0].text == version.number
+      and result[1..] == passage_tokens(edition, version.heading)
+  }
 
   if version.cause == :repealed { return [] }
-  words.split("{version.number} {version.heading}").map(word => plain_token(word))
+  number = plain_token(Word { text: version.number, gap: words.new_paragraph })
+  [number] + passage_tokens(edition, version.heading)
 }
 
 fn plain_token(word: Word) -> Token {
@@ -87,7 +96,7 @@ fn plain_token(word: Word) -> Token {
 }
 
 // References read as they do on the permit date, so that a number means the same in every version.
-fn body_tokens(edition: Edition, passage: [Word]) -> List<Token> {
+fn passage_tokens(edition: Edition, passage: [Word]) -> List<Token> {
   claim is_unmarked(result) and result.size == passage.size
   claim every at, token in result {
     token.target is none and token.text == passage[at].text

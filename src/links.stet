@@ -4,7 +4,7 @@ import ./edition { Edition }
 import ./glossary { Definition }
 import ./references { Reference, Target }
 import ./register { SectionId }
-import ./words
+import ./words { Word }
 
 pub type Destination = section(Target) | definition(Definition) | nowhere
 
@@ -68,16 +68,34 @@ pub fn remark(edition: Edition, written: Str, target: Target?) -> Text? {
   if parts.is_empty() { none } else { parts.join("; ") }
 }
 
+// Returns a passage for showing where there are no links, as in a heading. Each reference has its
+// present number and its remark.
+pub fn annotated(edition: Edition, passage: [Word]) -> List<Word> {
+  var shown = copy passage
+  for reference in references.find(edition.register, passage, edition.title) {
+    written = passage[reference.at].text
+    edit word = shown[reference.at]
+    word.text = reference.target?.number else written
+    if remark(edition, written, reference.target) is some(text) { word.text.add(" [{text}]") }
+  }
+
+  shown
+}
+
 // Says where a link leads, so that she often needn't follow it.
 pub fn preview(catalog: Catalog, link: Link) -> Text {
+  edition = catalog.edition
   match link.destination {
     :section(target) if target.repealed_at is some(step) =>
-      "{catalog.caption(target.section)} was repealed by {catalog.edition.source(step)}."
-    :section(target) =>
-      "{catalog.caption(target.section)}: {one_line(catalog.reading(target.section))}"
-    :definition(found) => one_line(catalog.reading(found.section)[found.start..found.end])
+      "{catalog.caption(target.section)} was repealed by {edition.source(step)}."
+    :section(target) => {
+      text = one_line(annotated(edition, catalog.passage(target.section)))
+      "{catalog.caption(target.section)}: {text}"
+    }
+    :definition(found) =>
+      one_line(annotated(edition, catalog.passage(found.section))[found.start..found.end])
     :nowhere => "No section had this number on or before the permit date."
   }
 }
 
-fn one_line(passage: [words.Word]) -> Text { words.join(passage).words().list().join(" ") }
+fn one_line(passage: [Word]) -> Text { words.join(passage).words().list().join(" ") }

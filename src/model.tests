@@ -229,8 +229,8 @@ fn prose(cites: Citation, noun: Noun) -> Text {
 
 fn action_for(order: Order) -> Action {
   match order {
-    :replace(slot, noun, cites) => :replace(slot.number, "", words.split(prose(cites, noun)))
-    :insert(slot, noun, cites) => :insert(slot.number, "", words.split(prose(cites, noun)))
+    :replace(slot, noun, cites) => :replace(slot.number, [], words.split(prose(cites, noun)))
+    :insert(slot, noun, cites) => :insert(slot.number, [], words.split(prose(cites, noun)))
     :append(slot, noun) => :append(slot.number, words.split(noun.name))
     :amend(slot, struck, added) => :amend(slot.number, WordEdit {
       after: [],

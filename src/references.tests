@@ -1,7 +1,7 @@
 import ./register { Cause, Version }
 
 fn version(step: Step, cause: Cause, number: Str) -> Version {
-  Version { step, cause, number, heading: "", words: Frozen.of([]) }
+  Version { step, cause, number, heading: [], words: Frozen.of([]) }
 }
 
 // Section 0 moves from 5 to 6 to 7. Section 1 takes 5 and is repealed.

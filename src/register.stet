@@ -21,7 +21,7 @@ pub data Version {
   position: Size = 0,  // which of that amendment's changes it was
   cause: Cause,
   number: Number,
-  heading: Text,
+  heading: List<Word>,
   words: Frozen<List<Word>>,
 }
 

@@ -1,5 +1,5 @@
 fn version(step: Step, cause: Cause, number: Str) -> Version {
-  Version { step, cause, number, heading: "", words: Frozen.of([]) }
+  Version { step, cause, number, heading: [], words: Frozen.of([]) }
 }
 
 // Section 0 moves from 5 to 6. Section 1 takes 5 and is repealed, and later section 2 takes it.

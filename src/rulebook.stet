@@ -4,7 +4,7 @@ import ./directives { Reader }
 import ./numbers { Number }
 import ./words { Word }
 
-pub data Provision { number: Number, heading: Text, words: Frozen<List<Word>> }
+pub data Provision { number: Number, heading: List<Word>, words: Frozen<List<Word>> }
 
 pub type Rulebook {
   pub readonly title: Text,

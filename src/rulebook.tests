@@ -10,8 +10,9 @@ fn mistake_in(source: Str) -> Text {
 test "a rulebook has a title, a date and sections" {
   book = parse("\u{feff}{top}\n@section 1 General rules\r\n@section 1.1\n#10 wire\nis used.\n")
   expect book.title == "Plumbing Code" and "{book.effective}" == "2018-01-01"
-  expect book.provisions.map(each => "{each.number}|{each.heading}|{words.join(each.words.value)}")
-    == ["1|General rules|", "1.1||#10 wire is used."]
+  expect book.provisions.map(
+    each => "{each.number}|{words.join(each.heading)}|{words.join(each.words.value)}"
+  ) == ["1|General rules|", "1.1||#10 wire is used."]
 }
 
 test "a note is left out, and takes none of the rule with it" {

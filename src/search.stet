@@ -19,15 +19,15 @@ pub fn Query.new(typed: Str) -> Query {
 // A section, folded for searching. Each word has a space before it.
 pub type Entry { number: Text?, former_numbers: List<Text>, heading: Text, body: Text }
 
-// `reading` is the section's text with its references up to date.
-pub fn Entry.new(section: Section, reading: [Word]) -> Entry {
+// `heading` and `text` are the section's, with their references up to date.
+pub fn Entry.new(section: Section, heading: [Word], text: [Word]) -> Entry {
   var former_numbers = section.versions.map(version => version.number.lower_ascii())
   former_numbers.dedup()
   Entry {
     number: if section.is_repealed() { none } else { section.current().number.lower_ascii() },
     former_numbers,
-    heading: searchable(words.split(section.current().heading)),
-    body: searchable(reading),
+    heading: searchable(heading),
+    body: searchable(text),
   }
 }
 
