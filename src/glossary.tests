@@ -48,3 +48,9 @@ test "the nearest of two definitions applies" {
   expect terms("@section 7.2\nA trap.\n{special}") == ["trap 7.1"]
   expect terms("@section 8\nA trap.\n{special}") == ["trap 2"]
 }
+
+test "a tube isn't a tub, and an apostrophe's style doesn't hide a term" {
+  defined = "@section 3\n\"Tub\" means a bath.\n\n\"Owner's agent\" means a builder."
+  expect terms("@section 1\nTubes, tubs and the owner’s agent.\n{defined}")
+    == ["tubs 3", "owner’s agent 3"]
+}
