@@ -54,3 +54,33 @@ test "a tube isn't a tub, and an apostrophe's style doesn't hide a term" {
   expect terms("@section 1\nTubes, tubs and the owner’s agent.\n{defined}")
     == ["tubs 3", "owner’s agent 3"]
 }
+
+// `other` is another word, which only looks like the term's plural.
+table Noun | singular: Str | plural: Str | other: Str {
+  tub      | "tub"         | "tubs"      | "tubes"
+  tap      | "tap"         | "taps"      | "tapes"
+  pan      | "pan"         | "pans"      | "panes"
+  box      | "box"         | "boxes"     | "boxers"
+  gas      | "gas"         | "gases"     | "gashes"
+  switch   | "switch"      | "switches"  | "switched"
+  flush    | "flush"       | "flushes"   | "flusher"
+  gazebo   | "gazebo"      | "gazeboes"  | "gaze"
+  hose     | "hose"        | "hoses"     | "hosts"
+  supply   | "supply"      | "supplies"  | "supplied"
+}
+
+test "a term is found in each form that it can take, and in no other word" (
+  noun: Noun,
+  is_capitals: Bool,
+) {
+  owners = ["", "owner's ", "owner’s ", "P-", "P\u{2011}"]
+  (as_defined, as_used) = each((0, 0), (1, 2), (2, 1), (3, 4), (4, 3))
+  forms = [noun.singular, noun.other, noun.plural].map(form => {
+    phrase = "{owners[as_used]}{form}"
+    if is_capitals { phrase.upper_ascii() } else { phrase }
+  })
+
+  defined = "@section 3\n\"{owners[as_defined]}{noun.singular}\" means a part."
+  expect terms("@section 1\n{forms.join(", ")}\n{defined}")
+    == [forms[0], forms[2]].map(form => "{words.normalized(form)} 3")
+}
