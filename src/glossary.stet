@@ -23,7 +23,7 @@ pub fn Glossary.new(register: Register) -> Glossary {
       var key = ""
       for word in passage[definition.start + 1..definition.term_end - 1] {
         if not key.is_empty() { glossary.beginnings.add(key) }
-        key.add(" {unicode.lower(word.text)}")
+        key.add(key_part(word))
       }
 
       glossary.definitions.get_or_insert(key, []).push(definition)
@@ -31,6 +31,10 @@ pub fn Glossary.new(register: Register) -> Glossary {
   }
 
   glossary
+}
+
+fn key_part(word: Word) -> Text {
+  if word.text == "’" { " '" } else { " {unicode.lower(word.text)}" }
 }
 
 pub fn definitions_in(section: SectionId, passage: [Word]) -> List<Definition> {
@@ -70,7 +74,7 @@ fn Glossary.longest_term(self, passage: [Word]) -> (Size, Text)? {
   var longest: (Size, Text)? = none, key = ""
   for at, word in passage {
     if at > 0 and word.gap.line_breaks > 1 { break }
-    key.add(" {unicode.lower(word.text)}")
+    key.add(key_part(word))
     if @defined_form(key) is some(defined) { longest = (at + 1, defined) }
     if not @beginnings.has(key) { break }
   }
@@ -78,10 +82,22 @@ fn Glossary.longest_term(self, passage: [Word]) -> (Size, Text)? {
   longest
 }
 
+// A plural's ending, and its singular's. Only some take "es", or a tube would be a tub.
+const endings: List<(Text, Text)> = [
+  ("s", ""),
+  ("ies", "y"),
+  ("ses", "s"),
+  ("xes", "x"),
+  ("zes", "z"),
+  ("ches", "ch"),
+  ("shes", "sh"),
+  ("oes", "o"),
+]
+
 // A term can be used in its regular plural.
 fn Glossary.defined_form(self, key: Str) -> Text? {
   if @definitions.has(key) { return key }
-  for (plural, singular) in [("s", ""), ("es", ""), ("ies", "y")] {
+  for (plural, singular) in endings {
     stem = key.strip_suffix(plural) else continue
     if @definitions.has(stem + singular) { return stem + singular }
   }
