@@ -54,3 +54,8 @@ test "a decimal is searched for, even with no digit before its point" {
   source = ordinance(19, "@append 5\nLeave a gap (.5 inches).")
   expect found(each(".5", ".5 inches"), source) == ["5 Drains"]
 }
+
+test "an item's old number finds the section that holds it" {
+  expect found("5.2(A)", ordinance(19, "@renumber 5.2 to 4\n@insert 5.2 Vents"))
+    == ["5.2 Vents", "4 Traps"]
+}
