@@ -59,3 +59,30 @@ test "an item's old number finds the section that holds it" {
   expect found("5.2(A)", ordinance(19, "@renumber 5.2 to 4\n@insert 5.2 Vents"))
     == ["5.2 Vents", "4 Traps"]
 }
+
+const shuffles: List<Text> = [
+  "@renumber 5 to 7",
+  "@renumber 7 to 5",
+  "@renumber 5.2 to 4",
+  "@renumber 5.1 to 5.2\n@renumber 5.2 to 5.1",
+  "@renumber 6(A) to 6(B)",
+  "@insert 5.2",
+  "@repeal 5",
+  "@repeal 4",
+]
+
+test "any number that a section has had still finds it, with or without an item" (choices: [u8]) {
+  var source = ""
+  for at, choice in choices.first_items(10) {
+    source.add(ordinance(19 + at, shuffles[choice % shuffles.size]))
+  }
+
+  book = Catalog(edition_on("2030-01-01", base, source))
+  for id, section in book.edition.register.sections {
+    for version in section.versions {
+      for item in ["", "(C)", "(C)(2)"] {
+        expect book.search(Query("{version.number}{item}")).has(id)
+      }
+    }
+  }
+}
