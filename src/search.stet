@@ -4,7 +4,7 @@ import ./register { Section }
 import ./words { Word }
 
 // Why a section was found, best first.
-pub type Rank = number | former_number | subsection | heading | phrase | all_words
+pub type Rank = number | former_number | subsection | former_item | heading | phrase | all_words
 
 // `number` is what was typed, without a leading "Section" or "§". `terms` are its words.
 pub type Query { number: Text, terms: List<Text> }
@@ -49,6 +49,7 @@ pub fn Query.rank(self, entry: Entry) -> Rank? {
     return :subsection
   }
 
+  if entry.former_numbers.any(number => @number.starts_with("{number}(")) { return :former_item }
   if @terms.all(term => has_term(entry.heading, term)) { return :heading }
   if not @terms.all(term => has_term(entry.heading, term) or has_term(entry.body, term)) {
     return none
