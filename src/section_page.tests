@@ -68,3 +68,9 @@ test "a reference in a heading or a preview follows its section too" {
     == "4: Test it by Section 3 [repealed by Ord. 19]."
   expect shown(sections, source)[0] == "1 Exceptions to Section 5 [renumbered from 2 by Ord. 19]"
 }
+
+test "a remark names an amendment once, though it moved the section twice" {
+  source = ordinance(19, "@renumber 2 to 3\n@insert 2\n@renumber 3 to 4")
+  expect shown("@section 1\nSee Section 2.\n@section 2", source)[1]
+    == "See Section 4 [renumbered from 2 by Ord. 19]."
+}
