@@ -178,9 +178,11 @@ fn renumberings_since(section: Section, number: Str) -> List<Step> {
 
   last_held = section.versions.find_last_where(version => version.number == number)
     else panic("a number resolves to a section that has had it")
-  section.versions[last_held + 1..]
+  var steps = section.versions[last_held + 1..]
     .filter(version => version.cause == :renumbered)
     .map(version => version.step)
+  steps.dedup()
+  steps
 }
 
 // Returns the passage as it reads today.
