@@ -135,3 +135,8 @@ test "this code isn't taken for another" {
   passage = words.split("Section 305.4 of the Plumbing Code")
   expect find(passage, each("MILLBROOK PLUMBING CODE", "Plumbing, Gas and Heating Code")).size == 1
 }
+
+test "initials that only describe something aren't a code's, unless they come right after \"of\"" {
+  expect cited("Section 305.4 {each("in the GFCI circuit", "and 2 of the PVC traps")}") == ["305.4"]
+  expect cited("Section 305.4 in the {each("IBC.", "FIRE CODE")}").is_empty()
+}

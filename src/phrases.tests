@@ -82,6 +82,8 @@ const sequels: List<Text> = [
   " of the Test Code and the Fire Code",
   " and of the Fire Code",
   " in the Class A buildings",
+  " in the GFCI circuit",
+  " (vents) of ABS pipe",
   " of Chapter 3",
   " in dwellings",
   " a pipe",
