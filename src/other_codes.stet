@@ -43,7 +43,15 @@ pub fn is_named_after(after: [Word], is_adjacent: Bool, title: Str) -> Bool {
   if is_division(first) or name.all(word => word[0].is_digit()) { return false }
   if name.all(word => is_filler(word) or is_own_name(word, title)) { return false }
 
-  is_adjacent and skipped == 0 and preposition == "of" or name.any(word => marks_code(word))
+  is_adjacent and skipped == 0 and preposition == "of"
+    or name.has("Code")
+    or begins_with_initials(phrase)
+}
+
+// As in "IBC." and "NFPA 70", but not "GFCI circuit".
+fn begins_with_initials(phrase: [Word]) -> Bool {
+  is_describing = phrase.get(1) is some(next) and next.text[0] is 'a'..='z'
+  is_acronym(phrase[0].text) and not is_describing
 }
 
 // Counts the words of phrases such as ", Item 2," and "of Chapter 3".
@@ -91,9 +99,9 @@ fn is_inside_name(so_far: [Text], text: Str) -> Bool {
   }
 }
 
-fn is_complete(name: [Text]) -> Bool { name.last() is some(last) and marks_code(last) }
-
-fn marks_code(text: Str) -> Bool { text == "Code" or is_acronym(text) }
+fn is_complete(name: [Text]) -> Bool {
+  name.last() is some(last) and (last == "Code" or is_acronym(last))
+}
 
 // As in "building code" and "fuel gas code".
 fn begins_with_other_subject(phrase: [Word], title: Str) -> Bool {
