@@ -228,3 +228,13 @@ test "every number in a list of sections follows its section" (
   expect words.join(Catalog(edition_on("2030-01-01", base, ordinance(19, moves))).reading(0))
     == "{keyword} {current.join(", ")}{closing}{last.current} apply."
 }
+
+test "no jumble of a citation's words makes it panic, or loses a word" (choices: [u8]) {
+  vocabulary = (
+    "Section Sections § 304.7 12.5-12.75 7 ( ) (B) , - – . and of the in Code code Fire IBC Table"
+      + " Chapter Item “ mm \n \n\n"
+  ).split(' ').list()
+  jumble = choices.map(choice => vocabulary[choice % vocabulary.size]).join(" ")
+  book = Catalog(edition_on("2030-01-01", "@section 9\n{jumble}\n@section 304.7\n@section 7"))
+  expect book.reading(0) == words.split(jumble)
+}
