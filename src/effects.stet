@@ -63,7 +63,7 @@ pub spec fn is_signed(signed: [Word], passage: [Word], step: Step) -> Bool {
 }
 
 // Says that the `added` words, by `step`, have taken the place of those that `span` strikes. Every
-// other word keeps its author.
+// other word keeps its author, and rows and spaces can only change at the two joints.
 pub spec fn is_reworded(
   before: [Word],
   after: [Word],
@@ -78,9 +78,13 @@ pub spec fn is_reworded(
       if at < start {
         word == before[at]
       } else if at < start + added.size {
-        word.text == added[at - start].text and word.written_at == step
+        source = added[at - start]
+        word.text == source.text
+          and word.written_at == step
+          and (at == start or word.gap == source.gap)
       } else {
-        word.is_same(before[at - added.size + end - start])
+        source = before[at - added.size + end - start]
+        word.is_same(source) and (at == start + added.size or word.gap == source.gap)
       }
     }
 }
