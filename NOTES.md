@@ -6,6 +6,14 @@
 - **Is an amendment void if one of its changes can't be made?** It's taken to be law all the same. Its other changes are made, and the one that failed is reported.
 - **If a subsection fails to move out, is its parent still repealed or moved?** That would take along text that the amendment meant to put elsewhere, so it's reported and not made.
 - **Does the unit of "10.5 to 12.5 mm" count for 10.5 too?** The rule for bare numbers says that no unit follows, and speaks of lists only for tables. So 10.5 is a reference if a section had that number, as it has to be in "reduce the spacing of 210.52 to 1.8 m".
+- **Should the "(B)" of "Sections 210.8(A) and (B)" be a reference?** It isn't, so its repeal isn't mentioned there. It could be read as an item of the number before it, though "(B)" may also begin the sentence's next item.
+- **Whose section is "NFPA 70, Section 250.52", and whose is "PVC Section 605.21"?** The first is taken for this code's and the second for another's, and both can be wrong. A list of other codes' names in the rulebook would settle it.
+- **Should a failed change also be reported at subsections and parents?** It's only at the sections with just the numbers that it names, and in the list of amendments. So if "@renumber 3 to 2" fails, new text that cites 2.1 leads to the old 2.1, which has no warning. Nor has 210.8 if "@repeal 210.8(B)" fails because (B) is only an item in its text.
+- **Should a failed renumbering hold up later amendments too?** It doesn't, so one that counted on it changes the section that still has the number. That section carries the first report.
+- **Should a paragraph name an amendment that only struck words from it?** It names just those that wrote its words, so one that struck "not" is named only under the heading and in the history. A link's preview names none.
+- **Should a table's columns be kept in line?** Only the spaces between cells are kept, so striking a cell with nothing added moves the next value under its heading. Replacing the whole row avoids that.
+- **Which of two definitions in one section applies?** The first does, even if an amendment appended the second. The later one could win instead.
+- **If an amendment turns "Table 604.3" into "Section 604.3" by changing one word, whose number is it?** It's read as its first author would have meant it, and not by the amendment's numbering.
 
 ## Rules that must always hold
 1. I never see an amendment before its effective date, and from that day on I always do.
@@ -25,13 +33,17 @@
 - An amendment's changes are made in the order written, each by the numbers that the earlier ones left. References in its new text go by the numbers once all of it is made.
 - After an insertion or a renumbering fails, that amendment's later changes to those numbers are reported and not made. So is a repeal or a move that would take along a subsection with one of them. References to those numbers lead to the sections that still have them, which carry the report.
 - Quoted words match whole words, with the same case and punctuation. Spacing, invisible characters and the style of quotation marks and dashes don't matter. A reference can be quoted by its written or its present number. Headings aren't searched for them.
+- A mixed number such as 1 1/2 or 1–1/2 is one word. It's two if its whole part is over 99, or if an indented line has it on two rows or with more than one space.
+- A non-breaking hyphen and a fraction's slash are read and shown as a keyboard's.
+- A reference in a heading or in a link's preview has its present number and its remark, but Tab doesn't stop at it.
+- In a list, a number shorter than the first only counts after a plural such as "Sections", and up to the one after "and" or "or".
 - A number that was vacant when it was cited means the last section to have had it, or else the first to get it. Until there is one, the reference says "no such section". A bare number that no section had yet isn't a reference at all.
 - A citation such as 210.8(A) leads to a section with that whole number if there had been one when it was written, and otherwise to 210.8. If neither had been used yet, it leads to the fuller of those that have been by the permit date.
 - A repealed section stays in the contents, without its text. A new section with its number is a different one, and older references still say that theirs was repealed.
 - In "Sections 305.4 through 305.7", each end follows its own section. So it does in "305.4 through 305.7". "Chapter 3" isn't a reference, but the number in "Chapter 15.04" goes by the rule for bare numbers.
-- In "Section 305.4 or 12.5 ohms", the number with a unit isn't a reference. A quotation mark counts as inches or feet unless it opens or closes a quotation.
-- A citation of another code, such as "Section 1612 of the Building Code" or "IBC Section 1612", is left as written, with the rest of its list. A code counts as this one if its name is made of words from the `@code` title, or is the initials of that title's last words.
-- A definition can use "means", "shall mean" or "includes". Terms match in any case and in regular plurals. Of two definitions, the one with the nearer section number applies.
+- In "Section 305.4 or 12.5 ohms", the number with a unit isn't a reference, and nor is either end of "10.5–12.5 mm". A quotation mark counts as inches or feet unless it opens or closes a quotation.
+- A citation of another code, such as "Section 1612 of the Building Code" or "IBC Section 1612", is left as written, with the rest of its list. A name that comes first or is in lower case needs a subject that's listed in src/other_codes.stet, as "the fire code" has. A code counts as this one if its name is made of words from the `@code` title, in any case, or is the initials of that title's last words.
+- A definition can use "means", "shall mean" or "includes". Terms match in any case and in regular plurals. Of two definitions, the one whose section number begins most like that of the term's section applies, or else the first in the book.
 - Sections are shown in the order of their numbers, whatever their order in the file.
 - A search needs every word, each at the start of a word in the heading or the text in force. A former or repealed number finds its section too.
 - A folder of amendments is read to any depth. Only hidden files and the rulebook are passed over.

@@ -90,25 +90,32 @@ A number with no "Section" before it, as in "except as 210.8(B) allows", is a re
 - A section had that number when the words were written, or earlier. For an item such as 210.8(A)(2), the section that holds it counts.
 - No unit of measure follows it, and no dollar sign comes before it.
 - It doesn't come after Table, Figure or Fig., alone or in a list.
-- It isn't another code's. That code's initials come before it or its list, as in "ASHRAE 90.1", or "of" and its name come after, as in "304.7 of the Building Code".
+- It isn't another code's. That code is named before it or its list, as in "ASHRAE 90.1" and "Building Code 304.7", or after, as in "304.7 of the Building Code".
 
 Any other bare number stays as written, with no link and no remark, so it never says "no such section". No rule can tell every number from a citation, and these are this one's limits:
 - **It misses some references, which then go stale.** Examples are "8.2", "210", a number that a section only got later, and the last number of "Table 310.16 and 210.8". Any word of three or more capitals is taken for a code's initials, as in "SEE 210.8", and any word that can be a unit is taken for one, as in "230.66 meter sockets". Write "Section" before such a number, or "SECTION" after a word in capitals.
 - **It takes some other numbers for references, if a section has had the same number.** Examples are "a factor of 12.5", a table's cell whose unit is in the heading, the first number of "10.5 to 12.5 mm", "12.5 in deep" with no period, and a unit that isn't listed in src/units.stet. So is another code's number that's named in another way, as in "UL 94.1", "ASHRAE Standard 90.1" or "NFPA 70, 250.52". If that section is renumbered, the remark beside the number shows what was written.
+
+### What can still be misread
+These limits apply even with "Section". Writing each reference out in full avoids them.
+- **An item alone isn't a reference.** In "Sections 210.8(A) and (B)", nothing says so if 210.8(B) is repealed. Write "210.8(A) and 210.8(B)".
+- **A hyphen makes a range only if both ends begin alike,** as in "305.4-305.7". "Sections 305-307" is read as one number, and says "no such section". Write "through".
+- **Another code's number is taken for this one's** in "NFPA 70, Section 250.52" and "40 C.F.R. § 141.2", and where one name covers two citations, as in "Section 304 and Section 305 of the Fire Code". Write "Sections 304 and 305 of the Fire Code".
+- **This code's number is taken for another's, and goes stale,** after a word in capitals, as in "PVC Section 605.21", and before "of" and a name that isn't in the `@code` title, as in "Section A101 of Appendix A".
 
 ## What's proved
 The proofs begin with the rulebook and amendments as they've been read, and end before text is wrapped and drawn. They cover the calls that finish, so they don't rule out a crash.
 
 - **Dates.** Entering a date gives the rules of just the amendments in force on it, in date order.
 - **Changes.** Each change of those amendments is either made in full or listed as not made, and never both. One that's made does what the table above says, with its own words, in just the sections that it names and the subsections that go with them. One that isn't leaves the text alone. Earlier versions are never altered.
-- **Refusals.** A change is refused only if its section isn't there, two sections would share a number, its quoted words aren't in exactly one place, or it depends on a number that its amendment failed to give out. Quoted words are changed in the place where they were found. Which marks count as the same in a quotation is only tested.
+- **Refusals.** A change is refused only if its section isn't there, two sections would share a number, its quoted words aren't in exactly one place, or it depends on a number that its amendment failed to give out. Quoted words are changed in the place where they were found. Which spacing and marks count as the same in a quotation is only tested, and so is carrying the numbers in doubt from one change to the next.
 - **Numbers.** No two sections in force share a number.
 - **Authors.** Every version is the rulebook's or the work of the change that it names. New words are credited to their amendment, and the others keep their author.
 - **Names.** The lines under a section's heading name every amendment that has changed it. The list of a paragraph's authors leaves none out, a history's entry names its amendment, and the remark for a reference names each one that has since moved or repealed its section. That no others are named, and where those lists and remarks are put, is only tested.
-- **References.** Once a number has been found to be a citation, it leads to the section that had it when it was written, or else the last to have had it, or else the first to get it. An item such as 210.8(A) goes by the fullest part of its number that a section had. The link has that section's present number, and says that it's repealed just when it is. A bare number is dropped just when no section had yet had it or held it as an item. Bringing references up to date changes no other word. Finding the citations is only tested.
+- **References.** Once a number has been found to be a citation, it leads to the section that had it when it was written, or else the last to have had it, or else the first to get it. An item such as 210.8(A) goes by the fullest part of its number that a section had. The link has that section's present number, and says that it's repealed just when it is. A bare number is dropped just when no section had yet had it or held it as an item. Bringing references up to date changes no other word. Finding the citations is only tested, and so is showing them in headings and previews.
 - **Units.** A number that's been found to have a unit is never a citation, unless it comes right after a word such as "Section" with a capital, or §. Recognizing units is only tested.
 - **Histories.** There's an entry for each version. Without its added words it reads as the version before, and without its removed words as its own. That it marks no more words than it has to is only tested, and it may mark more if one change alters over 500.
-- **Rows.** Putting added words in place keeps their rows and paragraphs, and the text around them keeps its own. If they begin with a break, and so did the struck words, the larger is kept. Reading those breaks from the file and drawing them are only tested, and so are the breaks around words that are struck with nothing added.
+- **Rows.** Putting added words in place keeps their rows and paragraphs, and the text around them keeps its own. If they begin with a break, and so did the struck words, the larger is kept. Where words are struck with nothing added, the next row keeps its break and its indent. Reading breaks from the file, drawing them, and the spaces beside changed words are only tested.
 
 ## What's only tested
 - What's drawn: names, colors, remarks, histories, and the reports of failed changes, with the sections that carry them. These are compared with a plain model on generated amendments, and so are the changes and references themselves.
