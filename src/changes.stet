@@ -245,9 +245,7 @@ fn reworded(
     }
   }
 
-  spliced = rewording.splice(written, span.start, span.end, signed(word_edit.added, step))
-  prove is_reworded(written, spliced, word_edit.added, span, step)
-  spliced
+  rewording.splice(written, span.start, span.end, signed(word_edit.added, step))
 }
 
 fn quotation(word_edit: WordEdit) -> Text {

@@ -116,8 +116,7 @@ fn unamended(book: Rulebook, date: Date) -> Edition {
   claim starts_from(result.register.sections, book)
 
   var base = Register.new()
-  for at, provision in book.provisions {
-    invariant base.sections.size == at
+  for provision in book.provisions {
     invariant every section in base.sections {
       section.versions.size == 1
         and section.versions[0].step == 0

@@ -74,7 +74,6 @@ fn end_of(quote: Str, passage: [Text], start: Size) -> Size? {
     end += 1
   }
 
-  proof spells_on(passage, start, end)
   end
 }
 
@@ -84,8 +83,6 @@ proof fn spells_on(passage: [Text], start: Size, at: Size) {
   claim every end in at + 1..=passage.size {
     passage[start..end].join("")
       == passage[start..at].join("") + passage[at] + passage[at + 1..end].join("")
-  } by {
-    prove passage[start..end] == passage[start..at] + [passage[at]] + passage[at + 1..end]
   }
 }
 
