@@ -19,6 +19,11 @@ pub fn ordinance(year: Int, changes: Str) -> Text {
   "@amendment Ord. {year}\n@effective {2000 + year}-07-01\n{changes}\n"
 }
 
+// Returns the source of "Ord. 1", effective on 2019-01-01, or of one that's some years later.
+pub fn nth_ordinance(number: Int, changes: Str) -> Text {
+  "@amendment Ord. {number}\n@effective {2018 + number}-01-01\n{changes}\n"
+}
+
 pub fn lines_of(page: Page) -> List<Text> {
   page.rows.map(row => Text(row.map(run => run.text).join("").trim_end()))
 }

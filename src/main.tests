@@ -72,6 +72,18 @@ test "--check lists each change that can't be made, whatever its date" {
     )
 }
 
+test "--check lists a change once, however many sections report it" {
+  save("city/base.txt", "{base}\n@section 1.1\n@section 2\n@section 2.1")
+  save("city/b.txt", ordinance(20, "@repeal 1(B)\n@renumber 1 to 2"))
+  (code, printed) = run_check()
+  expect code == 1
+    and printed.lines() == [
+      "city/b.txt:3: Ord. 20 can't repeal 1(B): there's no section 1(B).",
+      "city/b.txt:4: Ord. 20 can't renumber 1 to 2: there would be two sections 2.",
+      "1 change made, 2 not made.",
+    ]
+}
+
 test "a file that can't be understood stops the program" {
   (source, message) = each(
     (Text("A memo"), "city/b.txt:1: this text comes before the first @ line"),

@@ -38,6 +38,15 @@ pub fn desk_on(date: Str) -> Desk {
   desk
 }
 
+// Returns a base of these `sections` with the amendments in `source`, opened on this permit date.
+pub fn desk_with(date: Str, sections: Str, source: Str, size: (Int, Int) = (120, 30)) -> Desk {
+  book = rulebook.parse("@code Test Code\n@effective 2018-01-01\n{sections}")
+  var desk =
+    Desk(Library { rulebook: book, amendments: amendments.parse(source, "local.txt") }, size)
+  _ = desk.press("{date}\r")
+  desk
+}
+
 pub fn Desk.frame(edit self) -> Frame {
   @session.render((edit provider) => with ui.View = edit provider { view.show(edit @app) })
 }
