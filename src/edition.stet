@@ -3,7 +3,7 @@
 import time { Date }
 import ./amendments { Action, Amendment, Change }
 import ./changes { Obstacle }
-import ./effects { affects, is_carried_out, lacks_target, would_clash }
+import ./effects { affects, is_carried_out, lacks_target, must_report, would_clash }
 import ./numbers { Number, is_under }
 import ./provenance { is_explained, starts_from }
 import ./register { Register, Section, SectionId, Version, has_distinct_numbers }
@@ -204,6 +204,15 @@ fn Edition.attempt(edit self, change: Change, position: Size, edit unsettled: Li
         @amendments.size,
         position,
       )
+  }
+
+  // The report is at every section where she'd read the text that it was meant for.
+  claim if @problems.get(old @problems.size) is some(problem) {
+    every id, section in @register.sections {
+      if must_report(@register.sections, change.action, section.current()) {
+        problem.sections.has(id)
+      }
+    }
   }
 
   // It's only left unmade for one of these reasons.

@@ -2,6 +2,7 @@
 // is proved to do it.
 import ./amendments { Action, Move }
 import ./numbers { is_under }
+import ./references { is_reading }
 import ./register { Section, Version }
 import ./rewording { Quotation, Span }
 import ./words { Step, Word }
@@ -174,5 +175,27 @@ pub spec fn would_clash(sections: [Section], action: Action) -> Bool {
           }
       }
     }
+  }
+}
+
+// Says that the section whose latest version is `was` has to report `action` if that fails. It's in
+// force, and it would have been changed, has or holds a number that's named, or is a subsection of
+// one that a repeal or a renumbering names.
+pub spec fn must_report(sections: [Section], action: Action, was: Version) -> Bool {
+  affects(action, was)
+    or was.cause != :repealed and any number in action.numbers() {
+      is_holder(sections, was.number, number)
+        or action is :repeal(_) | :renumber(_) and is_under(was.number, number)
+    }
+}
+
+// Says that `holder` is `number` or has it as an item, and that no section in force is nearer to
+// it.
+pub spec fn is_holder(sections: [Section], holder: Str, number: Str) -> Bool {
+  is_reading(number, holder) and every section in sections {
+    other = section.current()
+    other.cause == :repealed
+      or not is_reading(number, other.number)
+      or other.number.size <= holder.size
   }
 }

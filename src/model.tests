@@ -47,7 +47,7 @@ pub data Page {
   is_repealed: Bool = false,
   changed_by: List<Text> = [],
   drafts: List<Draft> = [],  // how it stood before each of those changes
-  reports: List<Text> = [],  // the ordinances whose failed orders named it
+  reports: List<Text> = [],  // the ordinances whose failed orders it reports
 }
 
 // `holders` has the last page to have had each number, and `indexes` a copy of that from the base
@@ -177,6 +177,21 @@ fn Binder.spares(self, doubtful: [Slot], pages: [Page]) -> Bool {
   }
 }
 
+// Returns the pages that report an order that failed.
+fn Binder.warned_of(self, order: Order) -> Set<Size> {
+  var warned = Set<Size>()
+  for slot in slots_of(order) {
+    if @look_up(slot, @holders) is some(:page(at, _, _)) { warned.add(at) }
+    if slot == :item and @live(slot.number) is none and @live("11.1") is some(at) { warned.add(at) }
+    if order is not (:repeal(_) | :renumber(_, _) | :swap(_, _)) { continue }
+    for at, page in @pages {
+      if not page.is_repealed and is_under(page.number, slot.number) { warned.add(at) }
+    }
+  }
+
+  warned
+}
+
 const base_slots: List<Slot> = [:one, :one_one, :two, :ten]
 
 pub fn model(base_cites: Citation, ordinances: [Ordinance], permit_day: Day) -> Binder {
@@ -205,10 +220,7 @@ pub fn model(base_cites: Citation, ordinances: [Ordinance], permit_day: Day) -> 
           binder.note_holders()
         } else {
           binder.failures.push(("Ord. {index}", line))
-          for at in Set.of(slots_of(order).filter_map(slot => binder.holders.get(slot.number))) {
-            binder.pages[at].reports.push("Ord. {index}")
-          }
-
+          for at in binder.warned_of(order) { binder.pages[at].reports.push("Ord. {index}") }
           if order is :insert(_, _, _) | :renumber(_, _) | :swap(_, _) {
             doubtful.extend(slots_of(order))
           }

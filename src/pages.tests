@@ -137,7 +137,7 @@ test "the summary reports each change that failed, and where it's written" (
     == binder.names.reversed()
 }
 
-test "a failed change is reported at each section that it names, and no other" (
+test "a failed change is reported at each section that it concerns, and no other" (
   ordinances: List<Ordinance>,
   permit_day: Day,
 ) {
