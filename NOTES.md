@@ -8,7 +8,6 @@
 - **Does the unit of "10.5 to 12.5 mm" count for 10.5 too?** The rule for bare numbers says that no unit follows, and speaks of lists only for tables. So 10.5 is a reference if a section had that number, as it has to be in "reduce the spacing of 210.52 to 1.8 m".
 - **Should the "(B)" of "Sections 210.8(A) and (B)" be a reference?** It isn't, so its repeal isn't mentioned there. It could be read as an item of the number before it, though "(B)" may also begin the sentence's next item.
 - **Whose section is "NFPA 70, Section 250.52", and whose is "PVC Section 605.21"?** The first is taken for this code's and the second for another's, and both can be wrong. A list of other codes' names in the rulebook would settle it.
-- **Should a failed change also be reported at subsections and parents?** It's only at the sections with just the numbers that it names, and in the list of amendments. So if "@renumber 3 to 2" fails, new text that cites 2.1 leads to the old 2.1, which has no warning. Nor has 210.8 if "@repeal 210.8(B)" fails because (B) is only an item in its text.
 - **Should a failed renumbering hold up later amendments too?** It doesn't, so one that counted on it changes the section that still has the number. That section carries the first report.
 - **Should a paragraph name an amendment that only struck words from it?** It names just those that wrote its words, so one that struck "not" is named only under the heading and in the history. A link's preview names none.
 - **Should a table's columns be kept in line?** Only the spaces between cells are kept, so striking a cell with nothing added moves the next value under its heading. Replacing the whole row avoids that.
@@ -24,6 +23,7 @@
 6. A passage's history shows just the words that were added and removed.
 7. A number with a unit, a table's number and another code's number are never rewritten.
 8. Added text keeps the rows and paragraphs that it was written with.
+9. A change that wasn't made is reported at the section that holds its item, and at each subsection that it would have repealed or moved.
 
 ## Other rules
 - A passage is a section. Words that an amendment wrote are yellow, and where a section's paragraphs have different authors, each amended one ends with the amendments that wrote its words.
@@ -31,6 +31,7 @@
 - In a history, new words stay on the row of those that they replace. A reference counts as changed if it leads to another section, even with the same number.
 - A history and the list of failed changes stop at the permit date, since a later amendment mustn't appear.
 - An amendment's changes are made in the order written, each by the numbers that the earlier ones left. References in its new text go by the numbers once all of it is made.
+- A failed change is reported at each section that has a number that it names, or else last had it. An item that isn't a section in force is reported at the nearest section that holds it, even if that has moved. A failed repeal or renumbering is also reported at every subsection then in force under its numbers, old or new. A report stays with its section through later renumberings.
 - After an insertion or a renumbering fails, that amendment's later changes to those numbers are reported and not made. So is a repeal or a move that would take along a subsection with one of them. References to those numbers lead to the sections that still have them, which carry the report.
 - Quoted words match whole words, with the same case and punctuation. Spacing, invisible characters and the style of quotation marks and dashes don't matter. A reference can be quoted by its written or its present number. Headings aren't searched for them.
 - A mixed number such as 1 1/2 or 1–1/2 is one word. It's two if its whole part is over 99, or if an indented line has it on two rows or with more than one space.

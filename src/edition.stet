@@ -8,9 +8,10 @@ import ./numbers { Number, is_under }
 import ./provenance { is_explained, starts_from }
 import ./register { Register, Section, SectionId, Version, has_distinct_numbers }
 import ./rulebook { Rulebook }
+import ./warnings
 import ./words { Step }
 
-// A change that couldn't be made. `sections` are those that it names, or that once had its numbers.
+// A change that couldn't be made. `sections` are those that report it.
 pub data Problem {
   step: Step,
   position: Size,
@@ -247,7 +248,6 @@ fn Edition.attempt(edit self, change: Change, position: Size, edit unsettled: Li
   }
 
   step = @amendments.size
-  named = change.action.numbers()
   {
     if doubtful_number(@register, change.action, unsettled) is some(number) {
       fail Obstacle.unsettled(number)
@@ -255,9 +255,12 @@ fn Edition.attempt(edit self, change: Change, position: Size, edit unsettled: Li
 
     changes.make(edit @register, change.action, step, position, @title)
   } catch obstacle {
-    if change.action is :insert(_, _, _) | :renumber(_) { unsettled.extend(named) }
-    concerned = named.filter_map(number => @register.resolve(number, step))
-    @problems.push(Problem { step, position, change, obstacle, sections: concerned })
+    if change.action is :insert(_, _, _) | :renumber(_) {
+      unsettled.extend(change.action.numbers())
+    }
+
+    sections = warnings.sections_for(@register, change.action, step)
+    @problems.push(Problem { step, position, change, obstacle, sections })
   }
 }
 

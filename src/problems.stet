@@ -17,7 +17,9 @@ pub fn describe(edition: Edition, problem: Problem) -> Text {
 // Says what had become of the section with this number, if there ever was one.
 fn whereabouts(edition: Edition, problem: Problem, number: Str) -> Text? {
   for id in problem.sections {
-    versions = edition.register.sections[id].versions.filter(each => each.step <= problem.step)
+    versions = edition.register.sections[id].versions.filter(
+      each => (each.step, each.position) < (problem.step, problem.position)
+    )
     at = versions.find_last_where(version => version.number == number) else continue
     if versions[at].cause == :repealed {
       return "{number} was repealed by {edition.name(versions[at].step)}"

@@ -26,3 +26,8 @@ test "a clash of numbers is reported, and so is what depended on it" {
     "Ord. 20 can't repeal 1: an earlier change of its own left the number 1 in doubt.",
   ]
 }
+
+test "what happens to a number later in the amendment isn't given as the reason" {
+  expect reports("@insert 9.1\n@repeal 9\n@renumber 9.1 to 9\n@repeal 9")
+    == ["Ord. 20 can't repeal 9: there's no section 9."]
+}

@@ -95,8 +95,9 @@ pub fn find(register: Register, passage: [Word], title: Str) -> List<Reference> 
     .map(each => Reference { at: each.at, target: follow(register, passage[each.at]) })
 }
 
-// A citation of 210.8(A) leads to 210.8 if (A) was only an item in that section's text.
-fn readings(cited: Str) -> List<Str> {
+// Returns the numbers of the sections that could be meant, fullest first. A citation of 210.8(A)
+// leads to 210.8 if (A) was only an item in that section's text.
+pub fn readings(cited: Str) -> List<Str> {
   claim every number in result { is_reading(cited, number) }
   claim every number: Text {
     if is_reading(cited, number) { result.has(number) }

@@ -1,4 +1,3 @@
-// The sections at which a failed change is reported.
 import ./catalog { Catalog }
 import ./fixtures { edition_on, lines_of, nth_ordinance }
 import ./screens { desk_with, right }
@@ -43,4 +42,20 @@ test "a failed repeal or renumbering is reported at the subsections that were in
     "{moved} {first}",
     "308.1 ! Ord. 1 can't repeal 308: there's no section 308.",
   ]
+}
+
+// Returns the sections that report something, once Ord. 1 and then Ord. 2 have been tried.
+fn warned(first: Str, second: Str) -> List<Text> {
+  source = nth_ordinance(1, first) + nth_ordinance(2, second)
+  warnings("2020-01-01", with_items, source).map(line => Text(line.cut(' ').0))
+}
+
+test "only the nearest section holds an item" {
+  change = each("@repeal 210.8(C)(2)", "@append 210.8(C)(2)\nA", "@amend 210.8(C)\n@strike A")
+  expect warned("@insert 210.8(C)", change) == ["210.8(C)"]
+}
+
+test "an item is reported at its section, though that has moved or the item was once a section" {
+  expect warned("@renumber 210.8 to 211", "@repeal 210.8(B)") == ["211"]
+  expect warned("@insert 210.8(B)\n@repeal 210.8(B)", "@repeal 210.8(B)") == ["210.8", "210.8(B)"]
 }
