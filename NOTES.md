@@ -10,7 +10,6 @@
 - **Whose section is "NFPA 70, Section 250.52", and whose is "PVC Section 605.21"?** The first is taken for this code's and the second for another's, and both can be wrong. A list of other codes' names in the rulebook would settle it.
 - **Should a failed renumbering hold up later amendments too?** It doesn't, so one that counted on it changes the section that still has the number. That section carries the first report.
 - **Should a paragraph name an amendment that only struck words from it?** It names just those that wrote its words, so one that struck "not" is named only under the heading and in the history. A link's preview names none.
-- **Should a table's columns be kept in line?** Only the spaces between cells are kept, so striking a cell with nothing added moves the next value under its heading. Replacing the whole row avoids that.
 - **Which of two definitions in one section applies?** The first does, even if an amendment appended the second. The later one could win instead.
 - **If an amendment turns "Table 604.3" into "Section 604.3" by changing one word, whose number is it?** It's read as its first author would have meant it, and not by the amendment's numbering.
 
@@ -24,6 +23,7 @@
 7. A number with a unit, a table's number and another code's number are never rewritten.
 8. Added text keeps the rows and paragraphs that it was written with.
 9. A change that wasn't made is reported at the section that holds its item, and at each subsection that it would have repealed or moved.
+10. Changing one cell of a table never moves a later cell to the left.
 
 ## Other rules
 - A passage is a section. Words that an amendment wrote are yellow, and where a section's paragraphs have different authors, each amended one ends with the amendments that wrote its words.

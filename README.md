@@ -84,6 +84,13 @@ Put `@add` alone on its line. An indented line below it starts its own row, with
 
 If it replaces words that began a row or a paragraph, there's one break there, the larger of the two. The text that follows keeps the break that it had, so words that were in the middle of a line run on from the added ones. Text that begins on the `@add` line, or unindented right below it, runs on from the words before it.
 
+### Changing a table
+In an indented row, two or more spaces part the cells. When an `@amend` changes words within one row, its later cells keep their columns, or move right just enough to leave two spaces. These are the rule's limits:
+- **Only that row is lined up.** A cell that's pushed right isn't followed by its heading, and doesn't come back. A reference's remark pushes the rest of its row along, histories aren't lined up, and a row that's wider than the screen wraps.
+- **Words on the `@add` line are one cell,** however they're spaced. So change one cell at a time, or replace the whole row with an indented one. That's also the way to fill an empty cell, since words added after a cell become part of it.
+- **A quotation that runs over two rows keeps no columns** in what's left of the second.
+- **Any two spaces count,** even after a sentence in an indented list, where striking words then leaves a hole. A tab counts as four spaces wherever it is.
+
 ### Bare numbers
 A number with no "Section" before it, as in "except as 210.8(B) allows", is a reference when all of these are true:
 - It has a dot, with at least two digits before the first one.

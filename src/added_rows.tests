@@ -89,7 +89,7 @@ test "rows that replace a row have one break before them" {
 
 test "where the struck and the added words both have a break, the larger is kept" {
   paragraph = plumbing_with("@amend 604.1\n@strike Lavatory\n@add\n\nA basin")
-  expect rows_of(paragraph, "604.1")[1..3] == ["", "A basin       2.2 gallons per minute"]
+  expect rows_of(paragraph, "604.1")[1..3] == ["", "A basin          2.2 gallons per minute"]
   row = plumbing_with("@amend 202\n@strike \"Approved\"\n@add\n    \"Listed\"")
   expect rows_of(row, "202")[1..3]
     == ["", "    \"Listed\" means acceptable to the code official. [Ord. 19]"]

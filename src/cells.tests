@@ -36,6 +36,18 @@ test "a row whose first cell is struck keeps its columns, even on a narrow scree
     == [flows[0], "                 1.5    2.2"]
 }
 
+test "a mark is a cell like any other" {
+  expect drawn(flows, "@amend 604.1\n@strike 1.5\n@add ...")[1] == "  Sink           ...    2.2"
+  expect drawn(flows, "@amend 604.1\n@strike Sink\n@add ...")[1] == "  ...            1.5    2.2"
+  expect drawn([flows[0], "  Sink           ."], "@amend 604.1\n@strike Sink")[1]
+    == "                 ."
+}
+
+test "what's left of a later cell stays under its heading" {
+  expect drawn([flows[0], "  Sink           1.5    at 2.2"], "@amend 604.1\n@strike 1.5 at")[1]
+    == "  Sink                  2.2"
+}
+
 type Few = Int where 0 <= it <= 5
 
 // A row as it looks on paper. A cell that has been emptied isn't in it.

@@ -1,5 +1,6 @@
 // What each kind of change means, as README.md puts it. Only claims use this, and src/changes.stet
 // is proved to do it.
+import extra/tui
 import ./amendments { Action, Move }
 import ./numbers { is_under }
 import ./references { is_reading }
@@ -64,7 +65,8 @@ pub spec fn is_signed(signed: [Word], passage: [Word], step: Step) -> Bool {
 }
 
 // Says that the `added` words, by `step`, have taken the place of those that `span` strikes. Every
-// other word keeps its author, and rows and spaces can only change at the two joints.
+// other word keeps its author. Rows and spaces can only change at the two joints, and before the
+// later cells of a change within one row, which keep their columns.
 pub spec fn is_reworded(
   before: [Word],
   after: [Word],
@@ -84,10 +86,42 @@ pub spec fn is_reworded(
           and word.written_at == step
           and (at == start or word.gap == source.gap)
       } else {
-        source = before[at - added.size + end - start]
-        word.is_same(source) and (at == start + added.size or word.gap == source.gap)
+        source = at - added.size + end - start
+        word.is_same(before[source])
+          and if is_one_row(before, start, end) and is_later_cell(before, end, source) {
+            keeps_column(before, source, after, at)
+              and (at == start + added.size or word.gap.line_breaks == 0)
+          } else {
+            at == start + added.size or word.gap == before[source].gap
+          }
       }
     }
+}
+
+pub spec fn is_one_row(passage: [Word], start: Int, end: Int) -> Bool {
+  every at, word in passage { at <= start or at >= end or word.gap.line_breaks == 0 }
+}
+
+// Says that the word at `at` begins a cell in the rest of the row that goes on at `end`.
+pub spec fn is_later_cell(passage: [Word], end: Int, at: Int) -> Bool {
+  0 <= end <= at < passage.size
+    and passage[at].gap.spaces >= 2
+    and every between in end..=at { passage[between].gap.line_breaks == 0 }
+}
+
+// Says that the word at `source` is as far along its row now that it's at `at`, or is further only
+// because it needs two spaces before it.
+pub spec fn keeps_column(before: [Word], source: Int, after: [Word], at: Int) -> Bool {
+  if not (0 <= source < before.size and 0 <= at < after.size) { return false }
+  (was, now) = (row_width(before[..source + 1]), row_width(after[..at + 1]))
+  after[at].gap.spaces >= 2 and (now == was or now > was and after[at].gap.spaces == 2)
+}
+
+// Returns the columns that the last row of a passage takes, as it's written.
+pub spec fn row_width(passage: [Word]) -> Int {
+  last = passage.last() else return 0
+  earlier = if last.gap.line_breaks > 0 { 0 } else { row_width(passage[..passage.size - 1]) }
+  earlier + last.gap.spaces + tui.display_width(last.text)
 }
 
 // Says that `moves` turn the number `was` into `now`, by the move that's nearest to it.

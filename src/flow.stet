@@ -29,9 +29,16 @@ pub fn Page.add_pieces(edit self, pieces: [Piece], columns: Size) {
   }
 }
 
-// The rows of an indented line all keep its indent.
+// The rows of an indented line all keep its indent, up to half of the width. The first has all of
+// it if there's room, since it may stand for a table's empty cells.
 fn Page.add_line(edit self, pieces: [Piece], columns: Size) {
   var runs = List<Run>(), offsets = List<Size>(), size = 0
+  (lead, indent) = (pieces[0].gap.spaces, min(pieces[0].gap.spaces, columns / 2))
+  if indent < lead and lead + tui.display_width(pieces[0].runs[0].text) <= columns {
+    size = lead - indent
+    runs.push(Run { text: " ".repeat(size) })
+  }
+
   for at, piece in pieces {
     if at > 0 and piece.gap.spaces > 0 {
       // A phrase is underlined or struck out in one stroke.
@@ -45,7 +52,6 @@ fn Page.add_line(edit self, pieces: [Piece], columns: Size) {
     size += piece.runs.sum(run => run.text.size)
   }
 
-  indent = min(pieces[0].gap.spaces, columns / 2)
   var placed = 0, row_end = 0
   for row in take tui.wrap(runs, max(columns - indent, 1)) {
     row_end += row.sum(run => run.text.size)

@@ -1,6 +1,7 @@
 // Finds the words that an amendment quotes, and puts others in their place.
 import ./amendments { WordEdit }
-import ./effects { is_only_place, is_quoted_at }
+import ./cells { begins_cell }
+import ./effects { is_later_cell, is_one_row, is_only_place, is_quoted_at, keeps_column }
 import ./words { Gap, Word }
 
 pub type Miss = absent | ambiguous
@@ -141,33 +142,61 @@ pub fn splice(passage: [Word], start: Size, end: Size, added: [Word]) -> List<Wo
       or result[at - end + start + added.size].gap.line_breaks == passage[at].gap.line_breaks
   }
 
-  claim every at in end + 1..passage.size { result[at - end + start + added.size] == passage[at] }
+  // If the struck words are in one row, its later cells keep their columns. No other gap changes.
+  claim every at in end..passage.size {
+    now = at - end + start + added.size
+    if is_one_row(passage, start, end) and is_later_cell(passage, end, at) {
+      keeps_column(passage, at, result, now) and (at == end or result[now].gap.line_breaks == 0)
+    } else {
+      at == end or result[now] == passage[at]
+    }
+  }
 
   // With nothing added, the next row keeps its indent and the larger break. So does what's left of
-  // the struck words' own row, unless that's just one mark.
+  // the struck words' own row, unless that's just one mark. A later cell isn't moved to its start.
   claim if added.size == 0 and start < end < passage.size {
     (struck, next, now) = (passage[start].gap, passage[end].gap, result[start].gap)
     if next.line_breaks > 0 {
       now.spaces == next.spaces and now.line_breaks == max(next.line_breaks, struck.line_breaks)
-    } else if struck.line_breaks > 0 and passage.get(end + 1)?.gap.line_breaks == 0 {
-      now == struck
+    } else if struck.line_breaks > 0
+        and (passage.get(end + 1)?.gap.line_breaks == 0 or next.spaces >= 2) {
+      is_later = is_one_row(passage, start, end)
+        and any at in start + 1..=end { passage[at].gap.spaces >= 2 }
+      now.line_breaks == struck.line_breaks and (is_later or now.spaces == struck.spaces)
     } else {
       true
     }
   }
 
+  spliced = joined(passage, start, end, added)
+  if cells.is_unbroken(passage[start..end]) {
+    cells.realigned(passage, end, spliced)
+  } else {
+    spliced
+  }
+}
+
+// Puts the words in place, and spaces the two joints.
+fn joined(passage: [Word], start: Size, end: Size, added: [Word]) -> List<Word> {
   var spliced = copy passage[..start]
   spliced.extend(added)
   spliced.extend(passage[end..])
 
   // Whatever now stands first takes the struck words' place, as at the start of a paragraph.
-  vacated = if start < end { passage[start].gap } else { words.space }
+  vacated = if start == end {
+    words.space
+  } else if added.is_empty() {
+    cells.gap_left_by(passage[start..end])
+  } else {
+    passage[start].gap
+  }
+
   if start == spliced.size { return spliced }
   if spliced[start].gap.line_breaks > 0 {
     spliced[start].gap.line_breaks = max(spliced[start].gap.line_breaks, vacated.line_breaks)
-  } else if added.is_empty()
-      and vacated.line_breaks > 0
-      and passage.get(end + 1)?.gap.line_breaks == 0 {
+  } else if vacated.line_breaks > 0
+      and (added.is_empty() and passage.get(end + 1)?.gap.line_breaks == 0
+        or end < passage.size and begins_cell(passage[end])) {
     spliced[start].gap = vacated  // The row goes on, so it isn't joined to the one before.
   } else {
     // A comma clings to the word before it, but a phrase in its place doesn't.
@@ -186,8 +215,9 @@ pub fn splice(passage: [Word], start: Size, end: Size, added: [Word]) -> List<Wo
   spliced
 }
 
-// Keeps punctuation against its word, and words apart from each other.
+// Keeps punctuation against its word, and words and cells apart from each other.
 fn gap_at_joint(left: Word, right: Word) -> Gap {
+  if begins_cell(right) { return right.gap }
   if is_stop(right) or right.text is ")" | "]" | "”" { return words.no_gap }
   if right.gap.line_breaks > 0 { return right.gap }
   if left.text is "(" | "[" | "“" { return words.no_gap }

@@ -67,10 +67,15 @@ test "a splice changes no other word" (
   after: [Word],
   added: [Word],
 ) {
-  passage = (copy before) + struck + after
-  spliced = splice(passage, before.size, before.size + struck.size, added)
-  expect spliced.map(word => (word.text, word.written_at))
+  (passage, start, end) = ((copy before) + struck + after, before.size, before.size + struck.size)
+  expect splice(readable(passage), start, end, readable(added))
+      .map(word => (word.text, word.written_at))
     == ((copy before) + added + after).map(word => (word.text, word.written_at))
+}
+
+// A row's columns are added up, so its gaps have to be ones that a file could hold.
+fn readable(passage: [Word]) -> List<Word> {
+  passage.map(word => Word { ..word, gap: Gap { ..word.gap, spaces: word.gap.spaces % (1 << 40) } })
 }
 
 test "a quotation is never found in part of a number that a printer has set" {
