@@ -6,7 +6,6 @@
 - **Is an amendment void if one of its changes can't be made?** It's taken to be law all the same. Its other changes are made, and the one that failed is reported.
 - **If a subsection fails to move out, is its parent still repealed or moved?** That would take along text that the amendment meant to put elsewhere, so it's reported and not made.
 - **Does the unit of "10.5 to 12.5 mm" count for 10.5 too?** The rule for bare numbers says that no unit follows, and speaks of lists only for tables. So 10.5 is a reference if a section had that number, as it has to be in "reduce the spacing of 210.52 to 1.8 m".
-- **Should the "(B)" of "Sections 210.8(A) and (B)" be a reference?** It isn't, so its repeal isn't mentioned there. It could be read as an item of the number before it, though "(B)" may also begin the sentence's next item.
 - **Whose section is "NFPA 70, Section 250.52", and whose is "PVC Section 605.21"?** The first is taken for this code's and the second for another's, and both can be wrong. A list of other codes' names in the rulebook would settle it.
 - **Should a failed renumbering hold up later amendments too?** It doesn't, so one that counted on it changes the section that still has the number. That section carries the first report.
 - **Should a paragraph name an amendment that only struck words from it?** It names just those that wrote its words, so one that struck "not" is named only under the heading and in the history. A link's preview names none.
@@ -24,6 +23,7 @@
 8. Added text keeps the rows and paragraphs that it was written with.
 9. A change that wasn't made is reported at the section that holds its item, and at each subsection that it would have repealed or moved.
 10. Changing one cell of a table never moves a later cell to the left.
+11. A reference, even one shortened to its label, takes me to the section that its author meant, and tells me if it has been repealed.
 
 ## Other rules
 - A passage is a section. Words that an amendment wrote are yellow, and where a section's paragraphs have different authors, each amended one ends with the amendments that wrote its words.
@@ -37,6 +37,7 @@
 - A mixed number such as 1 1/2 or 1–1/2 is one word. It's two if its whole part is over 99, or if an indented line has it on two rows or with more than one space.
 - A non-breaking hyphen and a fraction's slash are read and shown as a keyboard's.
 - A reference in a heading or in a link's preview has its present number and its remark, but Tab doesn't stop at it.
+- A label that an amendment adds to a reference is completed from the number that the reference then had. One that named a section keeps it when an amendment restates the number before it. "and/or" joins labels too, and one that leads nowhere says "no such section".
 - In a list, a number shorter than the first only counts after a plural such as "Sections", and up to the one after "and" or "or".
 - A number that was vacant when it was cited means the last section to have had it, or else the first to get it. Until there is one, the reference says "no such section". A bare number that no section had yet isn't a reference at all.
 - A citation such as 210.8(A) leads to a section with that whole number if there had been one when it was written, and otherwise to 210.8. If neither had been used yet, it leads to the fuller of those that have been by the permit date.

@@ -103,9 +103,15 @@ Any other bare number stays as written, with no link and no remark, so it never 
 - **It misses some references, which then go stale.** Examples are "8.2", "210", a number that a section only got later, and the last number of "Table 310.16 and 210.8". Any word of three or more capitals is taken for a code's initials, as in "SEE 210.8", and any word that can be a unit is taken for one, as in "230.66 meter sockets". Write "Section" before such a number, or "SECTION" after a word in capitals.
 - **It takes some other numbers for references, if a section has had the same number.** Examples are "a factor of 12.5", a table's cell whose unit is in the heading, the first number of "10.5 to 12.5 mm", "12.5 in deep" with no period, and a unit that isn't listed in src/units.stet. So is another code's number that's named in another way, as in "UL 94.1", "ASHRAE Standard 90.1" or "NFPA 70, 250.52". If that section is renumbered, the remark beside the number shows what was written.
 
+### Labels
+The "(B)" of "Sections 210.8(A) and (B)" is a reference too. So are any labels that follow a reference, joined to it by a comma, "and", "or" or "through", unless they begin a row or a paragraph. They replace its labels from the last one of the same kind as their first: capitals, small letters or digits. So "250.52(A)(1) through (A)(3) or (B)" ends with 250.52(B). If it has none of that kind, they're plain text. They read as written until their section is renumbered or repealed, and then as if written in full. These are the rule's limits, which writing the number in full avoids:
+- **It misses labels that are joined in another way,** as by "to", a dash, a semicolon or "AND", or after a title, as in "210.8(A) (Dwellings) and (B)". It misses one that a line break puts first in a row, and one of three or more letters, unless that's a Roman numeral.
+- **It takes a sentence's next item for a reference** if that's of the same kind, as in "(1) meet 210.8(A)(3), and (2) be listed".
+- **Roman numerals are just letters,** so the "(b)" of "210.8(a)(i) and (b)" is taken for 210.8(a)(b).
+- **A label has no number of its own to keep.** If an amendment puts another section's number before it, it becomes that section's, by the numbers of the label's own day where it can. Restate the label too.
+
 ### What can still be misread
 These limits apply even with "Section". Writing each reference out in full avoids them.
-- **An item alone isn't a reference.** In "Sections 210.8(A) and (B)", nothing says so if 210.8(B) is repealed. Write "210.8(A) and 210.8(B)".
 - **A hyphen makes a range only if both ends begin alike,** as in "305.4-305.7". "Sections 305-307" is read as one number, and says "no such section". Write "through".
 - **Another code's number is taken for this one's** in "NFPA 70, Section 250.52" and "40 C.F.R. § 141.2", and where one name covers two citations, as in "Section 304 and Section 305 of the Fire Code". Write "Sections 304 and 305 of the Fire Code".
 - **This code's number is taken for another's, and goes stale,** after a word in capitals, as in "PVC Section 605.21", and before "of" and a name that isn't in the `@code` title, as in "Section A101 of Appendix A".

@@ -33,11 +33,12 @@ fn last_line(book: Catalog, id: Size) -> Text {
 }
 
 fn destinations(book: Catalog, id: Size) -> List<Text> {
-  links.in_section(book, id).map(link => if link.destination is :section(target) {
-    book.caption(target.section)
-  } else {
-    "?"
-  })
+  links.in_section(book, id)
+    .map(link => if link.destination is :reference(each) and each.target is some(target) {
+      book.caption(target.section)
+    } else {
+      "?"
+    })
 }
 
 test "a bare number says that its section was repealed or renumbered, and can be followed" {

@@ -91,7 +91,9 @@ pub fn Browser.select_link(edit self, count: Int, first_word: Size) {
 }
 
 pub fn Browser.follow_link(edit self) {
-  claim if (old self).selected_link() is some(link) and link.destination is :section(target) {
+  claim if (old self).selected_link() is some(link)
+      and link.destination is :reference(reference)
+      and reference.target is some(target) {
     @place.section == target.section
   }
 
@@ -101,12 +103,15 @@ pub fn Browser.follow_link(edit self) {
   }
 
   match link.destination {
-    :section(target) => @jump(Place { section: target.section })
+    :reference(reference) => {
+      // The footer already says that there's no such section.
+      target = reference.target else return
+      @jump(Place { section: target.section })
+    }
     :definition(found) => {
       marked: List<Size> = List.filled_by(found.term_end - found.start, at => found.start + at)
       @jump(Place { section: found.section, focus: found.start, marked })
     }
-    :nowhere => {}  // The footer already says so.
   }
 }
 

@@ -84,7 +84,7 @@ pub fn make(edit register: Register, action: Action, step: Step, position: Size,
     written = (old register.sections)[id].current().words.value
     quote = Quotation(word_edit)
     as_written = spellings(written)
-    as_shown = spellings(references.reading(old register, written, title))
+    as_shown = spellings(references.reading_with_labels(old register, written, title))
     succeeds == (any span: Span { is_only_place(quote, as_written, as_shown, span) })
       and every span: Span {
         if is_only_place(quote, as_written, as_shown, span) {
@@ -226,7 +226,7 @@ fn reworded(
   spec before = register.sections[id].current().words.value
   spec quote = Quotation(word_edit)
   spec as_written = spellings(before)
-  spec as_shown = spellings(references.reading(register, before, title))
+  spec as_shown = spellings(references.reading_with_labels(register, before, title))
   claim if succeeds {
     any span: Span {
       is_only_place(quote, as_written, as_shown, span)
@@ -237,7 +237,7 @@ fn reworded(
   }
 
   written = register.sections[id].current().words.value
-  current = references.reading(register, written, title)
+  current = references.reading_with_labels(register, written, title)
   span = rewording.locate(Quotation(word_edit), spellings(written), spellings(current)) catch miss {
     fail match miss {
       :absent => Obstacle.words_absent(quotation(word_edit))

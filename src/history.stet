@@ -98,23 +98,19 @@ fn plain_token(word: Word) -> Token {
 // References read as they do on the permit date, so that a number means the same in every version.
 fn passage_tokens(edition: Edition, passage: [Word]) -> List<Token> {
   claim is_unmarked(result) and result.size == passage.size
+  spec cited = references.find(edition.register, passage, edition.title)
   claim every at, token in result {
-    token.target is none and token.text == passage[at].text
-      or any reference in references.find(edition.register, passage, edition.title) {
-        reference.at == at
-          and reference.target is some(target)
-          and token.target == target.section
-          and token.text == target.number
-      }
+    token.text == references.updated(passage, cited)[at].text
+      and (token.target is none or any reference in cited {
+        reference.at <= at < reference.end and reference.target?.section == token.target
+      })
   }
 
-  var tokens = passage.map(word => plain_token(word))
-  for reference in references.find(edition.register, passage, edition.title) {
-    edit token = tokens[reference.at]
-    token.remark = links.remark(edition, token.text, reference.target)
-    if reference.target is some(target) {
-      (token.text, token.target) = (target.number, target.section)
-    }
+  found = references.find(edition.register, passage, edition.title)
+  var tokens = references.updated(passage, found).map(word => plain_token(word))
+  for reference in found {
+    for at in reference.at..reference.end { tokens[at].target = reference.target?.section }
+    tokens[reference.end - 1].remark = links.remark(edition, reference.cited.text, reference.target)
   }
 
   tokens

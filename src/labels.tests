@@ -1,9 +1,12 @@
 // References that are shortened to their labels, as in "Sections 210.8(A) and (B)".
 import ./catalog { Catalog }
 import ./fixtures { edition_on, lines_of, nth_ordinance }
-import ./links { Destination }
+import ./history_page
+import ./links
+import ./references { Target }
 import ./screens { desk_with }
 import ./section_page
+import ./words
 
 const parts = "@section 210.8\n@section 210.8(A)\n@section 210.8(B)\n@section 210.8(C)"
 const shift = "@repeal 210.8(B)\n@renumber 210.8(C) to 210.8(B)"
@@ -74,8 +77,11 @@ fn shuffled(choices: [u8]) -> List<Text> {
   choices.first_items(6).map(choice => shuffles[choice % shuffles.size])
 }
 
-fn destinations(book: Catalog) -> List<Destination> {
-  links.in_section(book, 0).map(link => link.destination)
+fn destinations(book: Catalog) -> List<Target?> {
+  links.in_section(book, 0).map(link => {
+    :reference(reference) = link.destination else panic("no term is defined")
+    reference.target
+  })
 }
 
 type Third = Int where 0 <= it <= 2
@@ -116,12 +122,14 @@ test "a label leads where its full number would, and reads like it once that has
   book = book_of(short, sections, changes)
   expect destinations(book) == destinations(book_of(full, sections, changes))
   expect shown(book) == expected
+  expect words.join(links.annotated(book.edition, book.passage(0))) == expected
+  history = history_page.lay_out(history_page.blocks(book.edition, book.section(0)), 100_000)
+  expect lines_of(history)[2..].join("\n") == expected
 }
 
 // Returns the number that the first reference shows.
 fn first_number(book: Catalog) -> Text {
-  :section(target) = destinations(book)[0] else panic("it cites a section")
-  target.number
+  destinations(book)[0]?.number else panic("it cites a section")
 }
 
 test "a label that's added later goes by the number that its author saw" (
@@ -142,13 +150,45 @@ test "a label keeps its section when the number before it is brought up to date"
   before: [u8],
   after: [u8],
 ) {
-  (text, sections) = ("See 210.8(A) and (B).", each(parts, "@section 210.8"))
-  earlier = shuffled(before).filter(change => not change.contains("215.1"))
+  (text, sections) = ("See 210.8(A) and (B).", parts)
+
+  // These would give (A) another parent, so that its new number is no mere update.
+  earlier =
+    shuffled(before).filter(change => not change.contains("215.1") and change != "@repeal 210.9")
   change = "@amend 100\n@after See\n@strike 210.8(A)\n@add {first_number(book_of(text, sections, earlier))}"
   led_to = [Text("@append 100\nMore."), change].flat_map(middle => {
     destinations(book_of(text, sections, earlier + [middle] + shuffled(after)))
   })
 
-  [_, :section(untouched), _, :section(amended)] = led_to else panic("each has two references")
+  [_, some(untouched), _, some(amended)] = led_to else panic("each has two references")
   expect (amended.section, amended.number) == (untouched.section, untouched.number)
+}
+
+test "a label that named no section of its own goes by the number that's put before it" {
+  changes: List<Text> = [
+    "@insert 250.52(B)\n@amend 100\n@strike 210.8(A)\n@add 250.52(A)",
+    "@repeal 250.52(B)",
+  ]
+  expect shown(book_of("See 210.8(A) and (B).", "{parts}\n@section 250.52", changes))
+    == "See 250.52(A) and 250.52(B) [repealed by Ord. 2]."
+}
+
+test "a label that was only an item follows its section, though another takes the old number" {
+  change = "@renumber 210.8 to 210.9\n@renumber 210.9 to 210.8\n@amend 100\n@strike 210.8(A)\n@add 210.9(A)"
+  book = book_of("See 210.8(A) and (B).", "@section 210.8\n@section 210.9", [change])
+  expect shown(book) == "See 210.9(A) and (B)."
+  expect destinations(book).map(target => target?.section) == [1, 1]
+}
+
+test "a label that leads nowhere says so" {
+  expect shown(book_of("See Sections 9(A) and (B)", "", []))
+    == "See Sections 9(A) [no such section] and (B) [no such section]"
+}
+
+test "a history marks a label that has changed" {
+  book = book_of("See 210.8(A) or (B) here.", parts, ["@amend 100\n@strike B\n@add C", shift])
+  change = history_page.lay_out(history_page.blocks(book.edition, book.section(0))[..1], 200)
+  expect lines_of(change)[2]
+    == "See 210.8(A) or 210.8(B) [repealed by Ord. 2] "
+      + "210.8(B) [renumbered from 210.8(C) by Ord. 2] here."
 }

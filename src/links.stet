@@ -6,17 +6,15 @@ import ./references { Reference, Target }
 import ./register { SectionId }
 import ./words { Word }
 
-pub type Destination = section(Target) | definition(Definition) | nowhere
+pub type Destination = reference(Reference) | definition(Definition)
 
 // The link covers the words from `start` up to `end`.
 pub data Link { start: Size, end: Size, destination: Destination }
 
 spec fn is_link_for(link: Link, reference: Reference) -> Bool {
-  link.start == reference.at and link.end == reference.at + 1 and match link.destination {
-    :section(target) => reference.target == target
-    :nowhere => reference.target is none
-    :definition(_) => false
-  }
+  link.start == reference.at
+    and link.end == reference.end
+    and link.destination == :reference(reference)
 }
 
 // Returns a section's links in reading order.
@@ -31,10 +29,8 @@ pub fn in_section(catalog: Catalog, id: SectionId) -> List<Link> {
   }
 
   edition = catalog.edition
-  var found = references.find(edition.register, catalog.passage(id), edition.title).map(each => {
-    destination: Destination = if each.target is some(target) { :section(target) } else { :nowhere }
-    Link { start: each.at, end: each.at + 1, destination }
-  })
+  var found = references.find(edition.register, catalog.passage(id), edition.title)
+    .map(each => Link { start: each.at, end: each.end, destination: :reference(each) })
 
   for term in catalog.glossary.uses(edition.register, id) {
     found.push(Link { start: term.start, end: term.end, destination: :definition(term.definition) })
@@ -71,12 +67,11 @@ pub fn remark(edition: Edition, written: Str, target: Target?) -> Text? {
 // Returns a passage for showing where there are no links, as in a heading. Each reference has its
 // present number and its remark.
 pub fn annotated(edition: Edition, passage: [Word]) -> List<Word> {
-  var shown = copy passage
-  for reference in references.find(edition.register, passage, edition.title) {
-    written = passage[reference.at].text
-    edit word = shown[reference.at]
-    word.text = reference.target?.number else written
-    if remark(edition, written, reference.target) is some(text) { word.text.add(" [{text}]") }
+  found = references.find(edition.register, passage, edition.title)
+  var shown = references.updated(passage, found)
+  for reference in found {
+    text = remark(edition, reference.cited.text, reference.target) else continue
+    shown[reference.end - 1].text.add(" [{text}]")
   }
 
   shown
@@ -86,15 +81,18 @@ pub fn annotated(edition: Edition, passage: [Word]) -> List<Word> {
 pub fn preview(catalog: Catalog, link: Link) -> Text {
   edition = catalog.edition
   match link.destination {
-    :section(target) if target.repealed_at is some(step) =>
-      "{catalog.caption(target.section)} was repealed by {edition.source(step)}."
-    :section(target) => {
+    :reference(reference) => {
+      target =
+        reference.target else return "No section had this number on or before the permit date."
+      if target.repealed_at is some(step) {
+        return "{catalog.caption(target.section)} was repealed by {edition.source(step)}."
+      }
+
       text = one_line(annotated(edition, catalog.passage(target.section)))
       "{catalog.caption(target.section)}: {text}"
     }
     :definition(found) =>
       one_line(annotated(edition, catalog.passage(found.section))[found.start..found.end])
-    :nowhere => "No section had this number on or before the permit date."
   }
 }
 

@@ -217,8 +217,11 @@ test "every number in a list of sections follows its section" (
     (each("Sections", "articles", "§§"), each(" and ", ", or ", " & ", " through ", " thru "))
   var written = List<Text>(), current = List<Text>()
   for (listed, label) in [first] + items {
-    written.push(listed.written + labels[label % labels.size])
-    current.push(listed.current + labels[label % labels.size])
+    sequel = labels[label % labels.size]
+    written.push(listed.written + sequel)
+    current.push(
+      listed.current + if listed == :item { sequel.replace("(B)", "8(B)") } else { sequel }
+    )
   }
 
   base = "@section 9\n{keyword} {written.join(", ")}{closing}{last.written} apply.\n"

@@ -1,18 +1,29 @@
 // Follows a cited number to the section that it means today.
 import ./citations
+import ./labels { Labels }
 import ./numbers { Number }
 import ./register { Register, Section, SectionId, is_known, is_meant, was_known }
 import ./words { Step, Word }
 
-// `at` is the position of the cited number in its passage. `target` is none if no section has ever
-// had that number.
-pub data Reference { at: Size, target: Target? }
+// It's the words from `at` up to `end`: one number, or else some labels. `cited` is its number in
+// full, and `target` is none if no section has ever had that.
+pub data Reference { at: Size, end: Size, cited: Word, target: Target? } where at < end
 
 pub data Target {
   section: SectionId,
   number: Number,             // the number to show
   renumbered_at: List<Step>,  // the steps that made it differ from the one that was written
   repealed_at: Step?,
+}
+
+pub fn Reference.is_shortened(self) -> Bool { @end > @at + 1 }
+
+// Returns the number that's shown in place of its words, or none if they stay as written. Labels do
+// until their section is renumbered or repealed.
+pub fn Reference.shown_number(self) -> Number? {
+  target = try @target
+  is_untouched = target.renumbered_at.is_empty() and target.repealed_at is none
+  if @is_shortened() and is_untouched { none } else { target.number }
 }
 
 // Says that `cited` is this section number, or an item of it such as 210.8(A) of 210.8.
@@ -78,8 +89,29 @@ pub spec fn are_renumberings(steps: [Step], section: Section, number: Str) -> Bo
 
 pub fn find(register: Register, passage: [Word], title: Str) -> List<Reference> {
   claim every reference in result {
-    reference.at < passage.size
-      and is_right(register.sections, passage[reference.at], reference.target)
+    reference.end <= passage.size and is_right(register.sections, reference.cited, reference.target)
+  }
+
+  claim result.filter(each => not each.is_shortened()) == find_full(register, passage, title)
+
+  var found = List<Reference>()
+  full = find_full(register, passage, title)
+  for at, reference in full {
+    invariant found.filter(each => not each.is_shortened()) == full[..at]
+
+    found.push(reference)
+    found.extend(shortened_after(register, passage, reference))
+  }
+
+  found
+}
+
+// Returns the references that are written in full.
+fn find_full(register: Register, passage: [Word], title: Str) -> List<Reference> {
+  claim every reference in result {
+    reference.at + 1 == reference.end <= passage.size
+      and reference.cited == passage[reference.at]
+      and is_right(register.sections, reference.cited, reference.target)
   }
 
   // A citation is only dropped if it's bare and no section had got its number yet.
@@ -92,7 +124,60 @@ pub fn find(register: Register, passage: [Word], title: Str) -> List<Reference> 
 
   citations.find(passage, title)
     .filter(each => not each.is_bare or was_in_use(register, passage[each.at]))
-    .map(each => Reference { at: each.at, target: follow(register, passage[each.at]) })
+    .map(each => {
+      cited = passage[each.at]
+      Reference { at: each.at, end: each.at + 1, cited, target: follow(register, cited) }
+    })
+}
+
+// Returns the (B) and the (C) of "210.8(A), (B) and (C)". Each is completed from the one before it.
+fn shortened_after(register: Register, passage: [Word], first: Reference) -> List<Reference> {
+  require first.end <= passage.size
+  claim every reference in result {
+    reference.is_shortened()
+      and reference.end <= passage.size
+      and is_right(register.sections, reference.cited, reference.target)
+  }
+
+  var found = List<Reference>(), end = first.end, cited = copy first.cited
+  while labels.after(passage, end) is some(next) {
+    cited = completed(register, cited, next) else break
+    end = next.end
+    found.push(Reference { at: next.at, end, cited, target: follow(register, cited) })
+  }
+
+  found
+}
+
+// Returns the number that `short` stands for after the reference to `before`, with the step whose
+// numbering it's in. The two may have different authors, and a renumbering between them.
+fn completed(register: Register, before: Word, short: Labels) -> Word? {
+  step = short.written_at
+  if step > before.written_at {
+    seen = number_at(register, before, step) else before.text
+    stem = try (short.stem_of(seen) else short.stem_of(before.text))
+    return Word { text: stem + short.text, written_at: step }
+  }
+
+  // Labels that already named a section keep it, though the number before them is rewritten.
+  stem = try short.stem_of(before.text)
+  if step < before.written_at
+      and number_at(register, Word { ..before, text: stem }, step) is some(former)
+      and register.was_used_by(former + short.first(), step) {
+    return Word { text: former + short.text, written_at: step }
+  }
+
+  Word { text: stem + short.text, written_at: before.written_at }
+}
+
+// Returns how a citation read once `step` was complete, or none if its section wasn't there yet.
+fn number_at(register: Register, citation: Word, step: Step) -> Number? {
+  by_then = Word { ..citation, written_at: max(citation.written_at, step) }
+  if not was_in_use(register, by_then) { return citation.text }
+  target = try follow(register, citation)
+  section = register.sections[target.section]
+  then = try section.versions.last_where(version => version.step <= step)
+  then.number + target.number[section.current().number.size..]
 }
 
 // Returns the numbers of the sections that could be meant, fullest first. A citation of 210.8(A)
@@ -194,17 +279,35 @@ pub fn reading(register: Register, passage: [Word], title: Str) -> List<Word> {
   updated(passage, find(register, passage, title))
 }
 
-// Returns the passage with each reference showing its section's current number.
-fn updated(passage: [Word], references: [Reference]) -> List<Word> {
+// Returns the same with every shortened reference left as written.
+pub fn reading_with_labels(register: Register, passage: [Word], title: Str) -> List<Word> {
+  claim result.size == passage.size
+
+  updated(passage, find_full(register, passage, title))
+}
+
+// Says that `reference` has a number to show in place of the word at `at`.
+spec fn rewrites(reference: Reference, at: Int) -> Bool {
+  reference.at <= at < reference.end and reference.shown_number() is not none
+}
+
+// Returns the passage with each reference showing its section's current number. That's in the last
+// of its words, and any others are left empty, so that every word keeps its position.
+pub fn updated(passage: [Word], references: [Reference]) -> List<Word> {
   claim result.size == passage.size
 
   // Only a reference's text can change, and then to the number of its target.
   claim every at, word in passage {
     result[at].gap == word.gap
       and result[at].written_at == word.written_at
-      and if any reference in references { reference.at == at and reference.target is not none } {
+      and if any reference in references { rewrites(reference, at) } {
         any reference in references {
-          reference.at == at and reference.target?.number == result[at].text
+          rewrites(reference, at)
+            and if at + 1 < reference.end {
+              result[at].text == ""
+            } else {
+              reference.target?.number == result[at].text
+            }
         }
       } else {
         result[at].text == word.text
@@ -213,7 +316,9 @@ fn updated(passage: [Word], references: [Reference]) -> List<Word> {
 
   var shown = copy passage
   for reference in references {
-    if reference.target is some(target) { shown[reference.at].text = target.number }
+    number = reference.shown_number() else continue
+    for at in reference.at..reference.end - 1 { shown[at].text = "" }
+    shown[reference.end - 1].text = number
   }
 
   shown

@@ -6,7 +6,7 @@ import ./flow { Page, Piece }
 import ./glossary
 import ./links { Link }
 import ./problems
-import ./references { Target }
+import ./references { Reference }
 import ./register { Cause, Section, SectionId }
 import ./styles
 import ./words { Step, Word }
@@ -113,26 +113,41 @@ fn draw_link(edit pieces: [Piece], link: Link, is_selected: Bool, edition: Editi
     piece.runs[0].style.reverse = is_selected
   }
 
-  match link.destination {
-    :section(target) => draw_reference(edit pieces[0], target, edition)
-    :nowhere => draw_reference(edit pieces[0], none, edition)
-    :definition(_) => {}
-  }
+  if link.destination is :reference(reference) { draw_reference(edit pieces, reference, edition) }
 }
 
-// Shows the target's current number, and then what has happened to it.
-fn draw_reference(edit piece: Piece, target: Target?, edition: Edition) {
-  claim piece.runs[0].text == (target?.number else old piece.runs[0].text)
-  claim if links.remark(edition, old piece.runs[0].text, target) is some(remark) {
-    piece.runs[piece.runs.size - 1].text == " [" + remark + "]"
+// Shows the target's current number, and then what has happened to it. `pieces` are its words.
+fn draw_reference(edit pieces: [Piece], reference: Reference, edition: Edition) {
+  require pieces.size > 0
+  claim every at, piece in pieces {
+    piece.runs[0].text == match reference.shown_number() {
+      some(number) => if at + 1 == pieces.size { number } else { "" }
+      none => (old pieces)[at].runs[0].text
+    }
   }
 
-  written = copy piece.runs[0].text
-  is_live = target is some(found) and found.repealed_at is none
-  piece.runs[0].text = target?.number else written
-  piece.runs[0].style.color = if is_live { styles.accent.color } else { styles.warning.color }
-  if links.remark(edition, written, target) is some(remark) {
-    piece.runs.push(Run {
+  claim if links.remark(edition, reference.cited.text, reference.target) is some(remark) {
+    runs = pieces[pieces.size - 1].runs
+    runs[runs.size - 1].text == " [" + remark + "]"
+  }
+
+  is_live = reference.target is some(found) and found.repealed_at is none
+  number = reference.shown_number()
+  for at in 0..pieces.size {
+    invariant every each, piece in pieces {
+      piece.runs[0].text
+        == if each < at and number is not none { "" } else { (old pieces)[each].runs[0].text }
+    }
+
+    edit run = pieces[at].runs[0]
+    run.style.color = if is_live { styles.accent.color } else { styles.warning.color }
+    if number is not none { run.text = "" }
+  }
+
+  edit last = pieces[pieces.size - 1]
+  if number is some(text) { last.runs[0].text = text }
+  if links.remark(edition, reference.cited.text, reference.target) is some(remark) {
+    last.runs.push(Run {
       text: " [{remark}]",
       style: if is_live { styles.credit } else { styles.warning },
     })
