@@ -8,7 +8,7 @@ import ./effects {
 import ./numbers { Number, is_under }
 import ./references
 import ./register { Cause, Register, Section, SectionId, Version, has_distinct_numbers }
-import ./rewording { Quotation, Span, spellings }
+import ./rewording { Quotation, Span, all_spellings }
 import ./words { Step, Word }
 
 // Why a change can't be made.
@@ -83,20 +83,18 @@ pub fn make(edit register: Register, action: Action, step: Step, position: Size,
   claim if action is :amend(number, word_edit) and (old register).find(number) is some(id) {
     written = (old register.sections)[id].current().words.value
     quote = Quotation(word_edit)
-    as_written = spellings(written)
-    as_shown = spellings(references.reading_with_labels(old register, written, title))
-    succeeds == (any span: Span { is_only_place(quote, as_written, as_shown, span) })
-      and every span: Span {
-        if is_only_place(quote, as_written, as_shown, span) {
-          is_reworded(
-            written,
-            register.sections[id].current().words.value,
-            word_edit.added,
-            span,
-            step,
-          )
-        }
+    wordings = all_spellings(references.wordings(old register, written, title))
+    succeeds == (any span: Span { is_only_place(quote, wordings, span) }) and every span: Span {
+      if is_only_place(quote, wordings, span) {
+        is_reworded(
+          written,
+          register.sections[id].current().words.value,
+          word_edit.added,
+          span,
+          step,
+        )
       }
+    }
   }
 
   revisions: List<Revision> = match action {
@@ -225,20 +223,19 @@ fn reworded(
 ) -> List<Word> {
   spec before = register.sections[id].current().words.value
   spec quote = Quotation(word_edit)
-  spec as_written = spellings(before)
-  spec as_shown = spellings(references.reading_with_labels(register, before, title))
+  spec wordings = all_spellings(references.wordings(register, before, title))
   claim if succeeds {
     any span: Span {
-      is_only_place(quote, as_written, as_shown, span)
+      is_only_place(quote, wordings, span)
         and is_reworded(before, result, word_edit.added, span, step)
     }
   } else {
-    every span: Span { not is_only_place(quote, as_written, as_shown, span) }
+    every span: Span { not is_only_place(quote, wordings, span) }
   }
 
   written = register.sections[id].current().words.value
-  current = references.reading_with_labels(register, written, title)
-  span = rewording.locate(Quotation(word_edit), spellings(written), spellings(current)) catch miss {
+  searched = all_spellings(references.wordings(register, written, title))
+  span = rewording.locate(Quotation(word_edit), searched) catch miss {
     fail match miss {
       :absent => Obstacle.words_absent(quotation(word_edit))
       :ambiguous => Obstacle.words_ambiguous(quotation(word_edit))

@@ -166,15 +166,22 @@ pub spec fn is_carried_out(
 pub spec fn is_quoted_at(quote: Quotation, passage: [Text], span: Span) -> Bool {
   span.at < passage.size
     and span.at <= span.start <= span.end <= passage.size
+    and is_boundary(passage, span.at)
+    and is_boundary(passage, span.start)
+    and is_boundary(passage, span.end)
     and passage[span.at..span.start].join("") == quote.after.join("")
     and passage[span.start..span.end].join("") == quote.struck.join("")
 }
 
-// Says that the quoted words are at `span` and nowhere else, in the passage as it was `written` or
-// as it's `shown`, with its references up to date.
-pub spec fn is_only_place(quote: Quotation, written: [Text], shown: [Text], span: Span) -> Bool {
+// An empty word is part of the next, which is a number that's shown in place of some labels.
+pub spec fn is_boundary(passage: [Text], at: Int) -> Bool {
+  at == 0 or 0 < at <= passage.size and passage[at - 1].size > 0
+}
+
+// Says that the quoted words are at `span` and nowhere else, in any of a passage's `wordings`.
+pub spec fn is_only_place(quote: Quotation, wordings: [List<Text>], span: Span) -> Bool {
   every place: Span {
-    (place == span) == (is_quoted_at(quote, written, place) or is_quoted_at(quote, shown, place))
+    (place == span) == any passage in wordings { is_quoted_at(quote, passage, place) }
   }
 }
 

@@ -5,6 +5,7 @@ import ./history_page
 import ./links
 import ./references { Target }
 import ./screens { desk_with }
+import ./search { Query }
 import ./section_page
 import ./words
 
@@ -191,4 +192,23 @@ test "a history marks a label that has changed" {
   expect lines_of(change)[2]
     == "See 210.8(A) or 210.8(B) [repealed by Ord. 2] "
       + "210.8(B) [renumbered from 210.8(C) by Ord. 2] here."
+}
+
+test "a label can be quoted as it was written or as it's shown, but a shown number not in part" {
+  (text, moved) = ("See 210.8(A) or (B)(1) here.", "@renumber 210.8 to 210.9")
+  quote = each("210.8(A) or (B)(1)", "210.9(A) or (B)(1)", "210.9(A) or 210.9(B)(1)")
+  expect shown(book_of(text, parts, [moved, "@amend 100\n@strike {quote}\n@add it"]))
+    == "See it here."
+  (change, result) = each(
+    ("@after or\n@strike 210.9(B)(1)\n@add so", "or so here."),
+    ("@strike 210.9(B)(1)", "or here."),
+    ("@after 210.9(B)(1)\n@add above", "by Ord. 1] above here."),
+  )
+  expect shown(book_of(text, parts, [moved, "@amend 100\n{change}"])).ends_with(result)
+  expect book_of(text, parts, [moved, "@amend 100\n@strike 210.9(B)"]).edition.problems.size == 1
+}
+
+test "a search finds a label by the number that it shows" {
+  book = book_of("See 210.8(A) or (C).", parts, [shift])
+  expect book.search(Query("see 210.8(B)")) == [0]
 }

@@ -279,11 +279,19 @@ pub fn reading(register: Register, passage: [Word], title: Str) -> List<Word> {
   updated(passage, find(register, passage, title))
 }
 
-// Returns the same with every shortened reference left as written.
-pub fn reading_with_labels(register: Register, passage: [Word], title: Str) -> List<Word> {
-  claim result.size == passage.size
+// Returns the ways in which an amendment may quote the passage: as it was written, as it reads
+// today, and as it would with its labels left short.
+pub fn wordings(register: Register, passage: [Word], title: Str) -> List<List<Word>> {
+  claim 2 <= result.size <= 3
+    and result[0] == passage
+    and result[1] == reading(register, passage, title)
+  claim result[result.size - 1] == updated(passage, find_full(register, passage, title))
 
-  updated(passage, find_full(register, passage, title))
+  found = find(register, passage, title)
+  full = found.filter(each => not each.is_shortened())
+  var all: List<List<Word>> = [copy passage, updated(passage, found)]
+  if full != found { all.push(updated(passage, full)) }
+  all
 }
 
 // Says that `reference` has a number to show in place of the word at `at`.

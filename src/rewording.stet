@@ -1,7 +1,9 @@
 // Finds the words that an amendment quotes, and puts others in their place.
 import ./amendments { WordEdit }
 import ./cells { begins_cell }
-import ./effects { is_later_cell, is_one_row, is_only_place, is_quoted_at, keeps_column }
+import ./effects {
+  is_boundary, is_later_cell, is_one_row, is_only_place, is_quoted_at, keeps_column,
+}
 import ./words { Gap, Word }
 
 pub type Miss = absent | ambiguous
@@ -19,27 +21,25 @@ pub fn Quotation.new(word_edit: WordEdit) -> Quotation {
 }
 
 // Returns the one place where `quote` is. An amendment may quote a reference by the number that it
-// was `written` with or by its `current` one, so both readings of the passage are searched.
-pub fn locate(quote: Quotation, written: [Text], current: [Text]) -> Span {
-  proved require are_spellings(written), are_spellings(current)
+// was written with or by its current one, so all of the passage's `wordings` are searched.
+pub fn locate(quote: Quotation, wordings: [List<Text>]) -> Span {
   claim if succeeds {
-    is_only_place(quote, written, current, result)
+    is_only_place(quote, wordings, result)
   } else {
-    every span: Span { not is_only_place(quote, written, current, span) }
+    every span: Span { not is_only_place(quote, wordings, span) }
   }
 
   claim (fails Miss.absent) == every span: Span {
-    not is_quoted_at(quote, written, span) and not is_quoted_at(quote, current, span)
+    every passage in wordings { not is_quoted_at(quote, passage, span) }
   }
 
-  found = spans(quote, written) + spans(quote, current)
+  found = wordings.flat_map(passage => spans(quote, passage))
   first = found.first() else fail Miss.absent
   if found.any(other => other != first) { fail Miss.ambiguous }
   first
 }
 
 fn spans(quote: Quotation, passage: [Text]) -> List<Span> {
-  proved require are_spellings(passage)
   claim every span: Span { result.has(span) == is_quoted_at(quote, passage, span) }
 
   (after, struck) = (quote.after.join(""), quote.struck.join(""))
@@ -49,6 +49,7 @@ fn spans(quote: Quotation, passage: [Text]) -> List<Span> {
       found.has(span) == (span.at < at and is_quoted_at(quote, passage, span))
     }
 
+    if at > 0 and passage[at - 1].is_empty() { continue }
     start = end_of(after, passage, at) else continue
     end = end_of(struck, passage, start) else continue
     found.push(Span { at, start, end })
@@ -59,15 +60,16 @@ fn spans(quote: Quotation, passage: [Text]) -> List<Span> {
 
 // If whole words from `start` on spell `quote`, returns where they end.
 fn end_of(quote: Str, passage: [Text], start: Size) -> Size? {
-  proved require are_spellings(passage), start <= passage.size
+  proved require start <= passage.size, is_boundary(passage, start)
   claim if result is some(end) { start <= end <= passage.size }
   claim every end in start..=passage.size {
-    (result == end) == (passage[start..end].join("") == quote)
+    (result == end) == (passage[start..end].join("") == quote and is_boundary(passage, end))
   }
 
   var rest = quote, end = start
   while not rest.is_empty() {
     invariant start <= end <= passage.size and passage[start..end].join("") + rest == quote
+    invariant not rest.is_empty() or is_boundary(passage, end)
     invariant every earlier in start..end { passage[start..earlier].join("").size < quote.size }
 
     proof spells_on(passage, start, end)
@@ -87,23 +89,26 @@ proof fn spells_on(passage: [Text], start: Size, at: Size) {
   }
 }
 
-spec fn are_spellings(passage: [Text]) -> Bool {
-  every word in passage { word.size > 0 }
+pub fn all_spellings(wordings: [List<Word>]) -> List<List<Text>> {
+  claim result.size == wordings.size
+    and every at, each in wordings { result[at] == spellings(each) }
+
+  wordings.map(each => spellings(each))
 }
 
 // Returns the words in the form that `locate` compares. End to end, they're the same however they
 // were spaced, and so however they were split: "2 3/4" may be one word or a table's two cells.
 pub fn spellings(passage: [Word]) -> List<Text> {
   claim result.size == passage.size and every at, word in passage { result[at] == plain(word.text) }
-  claim are_spellings(result)
 
   passage.map(word => plain(word.text))
 }
 
 // Makes a printer's marks plain ones, and puts one space after the word and around its dashes.
 fn plain(word: Str) -> Text {
-  claim result.size > 0
+  claim result.is_empty() == word.is_empty()
 
+  if word.is_empty() { return "" }
   var spelled = ""
   for char in word.chars {
     match char {

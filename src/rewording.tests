@@ -1,6 +1,6 @@
 fn span_of(quote: Str, written: Str, current: Str) -> Span {
   sought = Quotation { after: [], struck: spellings(words.split(quote)) }
-  locate(sought, spellings(words.split(written)), spellings(words.split(current)))
+  locate(sought, [spellings(words.split(written)), spellings(words.split(current))])
 }
 
 fn place_of(quote: Str, passage: Str) -> Size { span_of(quote, passage, passage).start }
