@@ -1,5 +1,6 @@
 import ./catalog { Catalog }
-import ./fixtures { edition_on, ordinance }
+import ./fixtures { edition_on, lines_of, ordinance }
+import ./section_page
 
 const base = """
   @section 5 Drains
@@ -84,5 +85,38 @@ test "any number that a section has had still finds it, with or without an item"
         expect book.search(Query("{version.number}{item}")).has(id)
       }
     }
+  }
+}
+
+const pipes = """
+  @section 305.4
+  A 1½ inch pipe.
+  @section 305.5
+  A 1 1/2 inch pipe.
+  @section 305.6
+  A 1-1/2 inch pipe.
+  @section 305.7
+  A ½ inch pipe.
+  @section 305.8
+  A 1/2 inch pipe. This article applies.
+  """
+
+fn found_in(sections: Str, typed: Str) -> List<Text> {
+  book = Catalog(edition_on("2019-01-01", sections))
+  book.search(Query(typed)).map(id => book.caption(id))
+}
+
+test "a number can come after any word for a section, which is otherwise just a word" {
+  typed = each("Sec. 305.4", "article 305.4", "ART. 305.4", "Subsection 305.4", "sec.305.4")
+  expect found_in(pipes, typed) == ["305.4"]
+  expect found_in(pipes, "article pipe") == ["305.8"]
+}
+
+test "a size is found however it's printed, and is shown as it was" {
+  expect found_in(pipes, each("1 1/2", "1-1/2", "1½")) == ["305.4", "305.5", "305.6"]
+  expect found_in(pipes, each("1/2", "½")) == ["305.7", "305.8"]
+  book = Catalog(edition_on("2019-01-01", pipes))
+  for id in book.contents {
+    expect lines_of(section_page.lay_out(book, id, 80))[1] == pipes.lines()[2 * id + 1]
   }
 }
