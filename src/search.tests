@@ -120,3 +120,92 @@ test "a size is found however it's printed, and is shown as it was" {
     expect lines_of(section_page.lay_out(book, id, 80))[1] == pipes.lines()[2 * id + 1]
   }
 }
+
+test "every word for a section finds what Section does" (choices: [u8]) {
+  endings = [" 5", " 5.2", " 6(A)(2)", " 4", "  5.1", " § 5.2", " 5.2 deep", " 9."]
+  source = ordinance(19, "@renumber 5.2 to 4")
+  for word in ["Sec.", "Subsection", "Article", "Art."] {
+    var typed = ""
+    for at, char in word.char_list() {
+      is_capital = choices.get(at) is some(choice) and choice % 2 == 0
+      typed.add(if is_capital { "{char}".upper_ascii() } else { "{char}".lower_ascii() })
+    }
+
+    for ending in endings {
+      expect found(typed + ending, source) == found("Section{ending}", source)
+    }
+  }
+}
+
+// No fraction here begins like another, as 1/1 does 1/16.
+table Fraction | top: Int | bottom: Int | sign: Str | raised: Str {
+  half         | 1        | 2           | "½"       | "¹\u{2044}₂"
+  third        | 1        | 3           | "⅓"       | "¹/₃"
+  quarters     | 3        | 4           | "¾"       | "³/₄"
+  eighths      | 5        | 8           | "⅝"       | "⁵\u{2044}₈"
+  sixteenths   | 11       | 16          | "¹¹/₁₆"   | "¹¹\u{2044}₁₆"
+}
+
+table Whole | digits: Str {
+  zero      | ""
+  one       | "1"
+  eleven    | "11"
+  hundred   | "100"
+  thousand  | "1,000"
+}
+
+data Amount { whole: Whole, fraction: Fraction }
+
+fn Amount.printed(self, style: u8) -> Text {
+  (top, bottom) = (@fraction.top, @fraction.bottom)
+  fractions: List<Text> = [
+    "{top}/{bottom}",
+    "{top}\u{2044}{bottom}",
+    @fraction.sign,
+    @fraction.raised,
+  ]
+  joints = [" ", "\u{a0}", "-", "\u{2011}", "–", "—", if style % 4 < 2 { "\n" } else { "" }]
+  joint = if @whole == :zero { "" } else { joints[style / 4 % joints.size] }
+  "{@whole.digits}{joint}{fractions[style % 4]}"
+}
+
+test "an amount finds and marks itself in any print, and finds no other" (
+  texts: [(Amount, u8, u8)],
+  sought: Amount,
+  styles: (u8, u8),
+) {
+  settings = [
+    ("A ", " inch"),
+    ("A ", "-inch"),
+    ("A (", "\")"),
+    ("A ", "in"),
+    ("A 7/8-", " inch"),
+    ("A ", "-7 inch"),
+  ]
+  all = [(sought, styles.0, u8(each(0..settings.size)))] + texts.first_items(8)
+  var sections = "", expected = List<Text>()
+  for at, (amount, style, setting) in all {
+    (opening, closing) = settings[setting % settings.size]
+    sections.add("@section P{at}\n{opening}{amount.printed(style)}{closing}\n")
+    if amount == sought { expected.push("P{at}") }
+  }
+
+  typed = sought.printed(styles.1)
+  expect found_in(sections, typed) == expected
+  passage = words.split("A {sought.printed(styles.0)} pipe")
+  expect Query(typed).matches(passage) == List.filled_by(passage.size - 2, at => at + 1)
+}
+
+test "numbers that only stand side by side aren't a mixed number" {
+  (text, typed) = each(
+    ("  Sink  2   3/4", "3/4"),
+    ("  Sink  2\n  3/4  Tub", "¾"),
+    ("As in 305.4 1/2 inch", "1/2"),
+    ("Use 3/8 1/2 or 3/4", "1/2"),
+    ("Type 2 — 1/2 inch", "1/2"),
+    ("Run 2 12/2 cables", "12/2"),
+    ("Run 2 120/240-volt circuits", "120/240"),
+    ("By Ord. 12 1/2/2020", "1/2/2020"),
+  )
+  expect found_in("@section 9\n{text}", typed) == ["9"]
+}
