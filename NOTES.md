@@ -48,4 +48,6 @@
 - A definition can use "means", "shall mean" or "includes". Terms match in any case and in regular plurals. Of two definitions, the one whose section number begins most like that of the term's section applies, or else the first in the book.
 - Sections are shown in the order of their numbers, whatever their order in the file.
 - A search needs every word, each at the start of a word in the heading or the text in force. A former or repealed number finds its section too.
+- Before a number, a search treats Sec., Subsection, Article and Art., in any case, as it does Section. Anywhere else they're words to find.
+- In a search, a fraction or mixed number finds itself however it's printed, and a fraction never finds a mixed number. Any whole number with one space or a dash before a proper fraction makes a mixed number, even that of "Schedule 40 1/2 inch".
 - A folder of amendments is read to any depth. Only hidden files and the rulebook are passed over.

@@ -1,19 +1,33 @@
 // Finds sections by their number or by their words, as they read on the permit date.
 import text_search
+import ./numbers
 import ./register { Section }
+import ./search_terms
 import ./words { Word }
 
 // Why a section was found, best first.
 pub type Rank = number | former_number | subsection | former_item | heading | phrase | all_words
 
-// `number` is what was typed, without a leading "Section" or "§". `terms` are its words.
+// `number` is what was typed, without a leading "Section" or the like. `terms` are its words.
 pub type Query { number: Text, terms: List<Text> }
 
 pub fn Query.new(typed: Str) -> Query {
   folded = text_search.fold(words.normalized(typed))
-  bare = folded.trim().trim_prefix("section ").trim_prefix("§").trim()
-  terms = words.split(bare).filter(word => word.is_wordlike()).map(word => word.text)
-  Query { number: bare, terms }
+  bare = without_keyword(folded.trim())
+  Query { number: bare, terms: search_terms.split(words.split(bare)).map(term => term.text) }
+}
+
+// Anywhere but before a number, these are words to search for.
+const other_keywords: List<Text> = ["sec.", "subsection ", "article ", "art."]
+
+fn without_keyword(typed: Str) -> Str {
+  for keyword in other_keywords {
+    after = typed.strip_prefix(keyword) else continue
+    rest = after.trim().trim_prefix("§").trim()
+    if words.split(rest).first() is some(first) and numbers.is_number(first.text) { return rest }
+  }
+
+  typed.trim_prefix("section ").trim_prefix("§").trim()
 }
 
 // A section, folded for searching. Each word has a space before it.
@@ -33,10 +47,7 @@ pub fn Entry.new(section: Section, heading: [Word], text: [Word]) -> Entry {
 
 fn searchable(passage: [Word]) -> Text {
   var text = ""
-  for word in passage {
-    if word.is_wordlike() { text.add(" {word.text}") }
-  }
-
+  for term in search_terms.split(passage) { text.add(" {term.text}") }
   text_search.fold(text)
 }
 
@@ -61,11 +72,13 @@ pub fn Query.rank(self, entry: Entry) -> Rank? {
 // Returns the positions of the words that the query matches.
 pub fn Query.matches(self, passage: [Word]) -> List<Size> {
   var found = List<Size>()
-  for at, word in passage {
+  for word in search_terms.split(passage) {
     text = " " + text_search.fold(word.text)
-    if @terms.any(term => has_term(text, term)) { found.push(at) }
+    if not @terms.any(term => has_term(text, term)) { continue }
+    for at in word.start..word.end { found.push(at) }
   }
 
+  found.dedup()
   found
 }
 

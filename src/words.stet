@@ -104,7 +104,7 @@ fn is_fraction(text: Str) -> Bool {
     or text.decode_char(0) is some((first, _)) and is_fraction_char(first)
 }
 
-fn is_fraction_char(char: Char) -> Bool { char is '¼'..='¾' | '⅐'..='⅞' }
+pub fn is_fraction_char(char: Char) -> Bool { char is '¼'..='¾' | '⅐'..='⅞' }
 
 // Returns where the word that begins at `start` ends. These are each one word: P-trap, 1-1/2,
 // 1,000, .5, 305.4.1 and 210.8(A)(1).
