@@ -1,4 +1,4 @@
-import ./fixtures { edition_on, lines_of, ordinance }
+import ./fixtures { edition_on, lines_of, nth_ordinance, ordinance }
 
 fn shown(sections: Str, source: Str, id: SectionId = 0) -> List<Text> {
   lines_of(lay_out(Catalog(edition_on("2030-01-01", sections, source)), id, 200))
@@ -73,4 +73,14 @@ test "a remark names an amendment once, though it moved the section twice" {
   source = ordinance(19, "@renumber 2 to 3\n@insert 2\n@renumber 3 to 4")
   expect shown("@section 1\nSee Section 2.\n@section 2", source)[1]
     == "See Section 4 [renumbered from 2 by Ord. 19]."
+}
+
+test "an added 's joins the word before it, and the section names its amendment" {
+  mark = each("'", "’")
+  source = nth_ordinance(1, "@amend 105\n@after owner\n@add {mark}s")
+  expect shown("@section 105\nGet the owner consent in writing.", source) == [
+    "105",
+    "◆ Words changed by Ord. 1, effective 2019-01-01",
+    "Get the owner{mark}s consent in writing.",
+  ]
 }
