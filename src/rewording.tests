@@ -124,3 +124,28 @@ test "a list reads as it would be typed, once a part of it is struck or replaced
     expect replaced(passage, struck, added.text) == "Use {first.text} {added.text} {last.text} here"
   }
 }
+
+test "an 's is against its word, whichever change brought them together" (
+  owner: Value,
+  next: Value,
+) {
+  (ending, gap) = (each("'s", "’s"), each(" ", "\n  "))
+  (passage, struck, added) = each(
+    ("{owner.text}{gap}or agent {next.text}", Text("or agent"), Text(ending)),
+    ("{owner.text}{gap}or agent", Text("or agent"), "{ending} {next.text}"),
+    ("{owner.text} or agent{ending} {next.text}", Text("or agent"), Text("")),
+    ("{owner.text}, {next.text}", Text(","), Text(ending)),
+    ("agent{ending} {next.text}", Text("agent"), Text(owner.text)),
+  )
+  expect replaced("Use {passage} here", struck, added)
+    == "Use {owner.text}{ending} {next.text} here"
+}
+
+test "a quotation mark before an s isn't an apostrophe" {
+  added = each("'s'", "'sealed'", "'s-trap'", "‘s’")
+  expect replaced("Mark it so today", "so", added) == "Mark it {added} today"
+}
+
+test "an 's that's given a row of its own keeps it" {
+  expect replaced("The owner or agent", "or agent", "  's") == "The owner\n  's"
+}
