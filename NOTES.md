@@ -34,6 +34,7 @@
 - A failed change is reported at each section that has a number that it names, or else last had it. An item that isn't a section in force is reported at the nearest section that holds it, even if that has moved. A failed repeal or renumbering is also reported at every subsection then in force under its numbers, old or new. A report stays with its section through later renumberings.
 - After an insertion or a renumbering fails, that amendment's later changes to those numbers are reported and not made. So is a repeal or a move that would take along a subsection with one of them. References to those numbers lead to the sections that still have them, which carry the report.
 - Quoted words match whole words, with the same case and punctuation. Spacing, invisible characters and the style of quotation marks and dashes don't matter. A reference can be quoted by its written or its present number, and a label as it's written or as it's shown. Headings aren't searched for them.
+- An added 's, with either apostrophe, joins the word before it, unless it's written on a row of its own.
 - A mixed number such as 1 1/2 or 1–1/2 is one word. It's two if its whole part is over 99, or if an indented line has it on two rows or with more than one space.
 - A non-breaking hyphen and a fraction's slash are read and shown as a keyboard's.
 - A reference in a heading or in a link's preview has its present number and its remark, but Tab doesn't stop at it.

@@ -203,6 +203,8 @@ fn joined(passage: [Word], start: Size, end: Size, added: [Word]) -> List<Word> 
       and (added.is_empty() and passage.get(end + 1)?.gap.line_breaks == 0
         or end < passage.size and begins_cell(passage[end])) {
     spliced[start].gap = vacated  // The row goes on, so it isn't joined to the one before.
+  } else if start > 0 and is_possessive(if added.is_empty() { passage[end..] } else { added }) {
+    spliced[start].gap = words.no_gap
   } else {
     // A comma clings to the word before it, but a phrase in its place doesn't.
     stays_apart = vacated == words.no_gap and is_stop(passage[start]) and can_lead(spliced[start])
@@ -230,6 +232,15 @@ fn gap_at_joint(left: Word, right: Word) -> Gap {
     and (right.is_wordlike() or right.text is "(" | "“" | "§")
   if needs_space and right.gap == words.no_gap { words.space } else { right.gap }
 }
+
+// Returns whether a phrase begins with 's, and not with a quoted letter as in "an 's' trap".
+fn is_possessive(phrase: [Word]) -> Bool {
+  [mark, letter, ..] = phrase else return false
+  is_closed = phrase.get(2) is some(next) and is_apostrophe(next) and next.gap == words.no_gap
+  is_apostrophe(mark) and letter.text == "s" and letter.gap == words.no_gap and not is_closed
+}
+
+fn is_apostrophe(word: Word) -> Bool { word.text is "'" | "’" }
 
 fn is_stop(word: Word) -> Bool { word.text is "," | "." | ";" | ":" }
 
