@@ -227,6 +227,7 @@ fn reworded(
   claim if succeeds {
     any span: Span {
       is_only_place(quote, wordings, span)
+        and effects.is_quoted_in(before, word_edit, span)
         and is_reworded(before, result, word_edit.added, span, step)
     }
   } else {
@@ -242,6 +243,7 @@ fn reworded(
     }
   }
 
+  proof effects.quoted_under_some(register, title, written, word_edit, span)
   rewording.splice(written, span.start, span.end, signed(word_edit.added, step))
 }
 

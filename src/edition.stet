@@ -6,7 +6,9 @@ import ./changes { Obstacle }
 import ./effects { affects, is_carried_out, lacks_target, must_report, would_clash }
 import ./numbers { Number, is_under }
 import ./provenance { is_explained, starts_from }
+import ./references
 import ./register { Register, Section, SectionId, Version, has_distinct_numbers }
+import ./rewording { Quotation, Span, all_spellings }
 import ./rulebook { Rulebook }
 import ./warnings
 import ./words { Step }
@@ -43,7 +45,8 @@ pub type Edition {
     every version in section.versions { version.step <= @amendments.size }
   }
 
-  // Every version is what the change that it names made of the version before.
+  // Every version is what the change that it names made of the version before. So an @amend has
+  // struck just the words that it quotes.
   claim every section in @register.sections { is_explained(section, @amendments) }
 
   // The changes were made in the order of the amendments, and then in the order written.
@@ -205,6 +208,19 @@ fn Edition.attempt(edit self, change: Change, position: Size, edit unsettled: Li
         @amendments.size,
         position,
       )
+  }
+
+  // It strikes only the words that it quotes, by the numbers of that moment.
+  claim if @problems == old @problems
+      and change.action is :amend(number, word_edit)
+      and (old @register).find(number) is some(id) {
+    before = (old @register.sections)[id].current().words.value
+    after = @register.sections[id].current().words.value
+    wordings = all_spellings(references.wordings(old @register, before, @title))
+    any span: Span {
+      effects.is_only_place(Quotation(word_edit), wordings, span)
+        and effects.is_reworded(before, after, word_edit.added, span, @amendments.size)
+    }
   }
 
   // The report is at every section where she'd read the text that it was meant for.

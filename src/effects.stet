@@ -1,11 +1,11 @@
 // What each kind of change means, as README.md puts it. Only claims use this, and src/changes.stet
 // is proved to do it.
 import extra/tui
-import ./amendments { Action, Move }
+import ./amendments { Action, Move, WordEdit }
 import ./numbers { is_under }
 import ./references { is_reading }
-import ./register { Section, Version }
-import ./rewording { Quotation, Span }
+import ./register { Register, Section, Version }
+import ./rewording { Quotation, Span, all_spellings }
 import ./words { Step, Word }
 
 // Says that `action` changes the section whose latest version is `was`.
@@ -31,9 +31,10 @@ pub spec fn is_outcome(action: Action, step: Step, was: Version, now: Version) -
         is_signed(now.heading, heading, step)
       })
       and is_signed(after, passage, step)
-    :amend(_, word_edit) => now.cause == :reworded
-      and keeps_caption
-      and any span: Span { is_reworded(before, after, word_edit.added, span, step) }
+    :amend(_, word_edit) => now.cause == :reworded and keeps_caption and any span: Span {
+      is_quoted_in(before, word_edit, span)
+        and is_reworded(before, after, word_edit.added, span, step)
+    }
     :append(_, passage) => now.cause == :extended
       and keeps_caption
       and before.size <= after.size
@@ -171,6 +172,54 @@ pub spec fn is_quoted_at(quote: Quotation, passage: [Text], span: Span) -> Bool 
     and is_boundary(passage, span.end)
     and passage[span.at..span.start].join("") == quote.after.join("")
     and passage[span.start..span.end].join("") == quote.struck.join("")
+}
+
+// Says that `span` strikes just the words that `word_edit` quotes to be struck, right after those
+// that it quotes to come before. A version doesn't record what numbers its references showed, so
+// this allows any. The claim on `Edition.attempt` says which.
+pub spec fn is_quoted_in(passage: [Word], word_edit: WordEdit, span: Span) -> Bool {
+  opaque
+
+  any register: Register {
+    any title: Text { is_quoted_under(register, title, passage, word_edit, span) }
+  }
+}
+
+spec fn is_quoted_under(
+  register: Register,
+  title: Text,
+  passage: [Word],
+  word_edit: WordEdit,
+  span: Span,
+) -> Bool {
+  any wording in all_spellings(references.wordings(register, passage, title)) {
+    is_quoted_at(Quotation(word_edit), wording, span)
+  }
+}
+
+// Gives the prover the numbering for `is_quoted_in`.
+pub proof fn quoted_under_some(
+  register: Register,
+  title: Text,
+  passage: [Word],
+  word_edit: WordEdit,
+  span: Span,
+) {
+  claim if is_only_place(
+    Quotation(word_edit),
+    all_spellings(references.wordings(register, passage, title)),
+    span,
+  ) {
+    is_quoted_in(passage, word_edit, span)
+  } by {
+    prove any wording in all_spellings(references.wordings(register, passage, title)) {
+      is_quoted_at(Quotation(word_edit), wording, span)
+    }
+
+    prove is_quoted_under(register, title, passage, word_edit, span)
+    prove any other: Text { is_quoted_under(register, other, passage, word_edit, span) }
+    prove any other: Register { is_quoted_under(other, title, passage, word_edit, span) }
+  }
 }
 
 // An empty word is part of the next, which is a number that's shown in place of some labels.
