@@ -71,8 +71,7 @@ fn spelled_out(fraction: Str) -> Text { words.normalized(unicode.nfkc(fraction))
 
 // Counts the marks of a fraction such as ¹¹/₁₆, if the passage begins with one.
 fn raised_fraction_size(passage: [Word]) -> Size? {
-  slash =
-    try passage.find_where(word => word.text.size == 1 or not "⁰¹²³⁴⁵⁶⁷⁸⁹".contains(word.text))
+  slash = try passage.first_items(3).find_where(word => not "⁰¹²³⁴⁵⁶⁷⁸⁹".contains(word.text))
   if slash == 0 or passage[slash].text != "/" { return none }
   rest = passage[slash + 1..]
   size = rest.find_where(word => not "₀₁₂₃₄₅₆₇₈₉".contains(word.text)) else rest.size
