@@ -1,5 +1,5 @@
 // Reads a code that's larger than any real one: 12,000 sections of about 70 words, 1,000
-// definitions in one section, and 1,000 amendments of five or six changes each.
+// definitions in one section, and 1,000 amendments of five to nine changes each.
 import ./driver
 
 const filler = "Each pipe shall be supported at intervals that keep it in line, and be protected "
@@ -13,6 +13,9 @@ fn base() -> Text {
       text.add("@section {part}.{item} Supports\nUse fitting f{part - 100} 12 inches apart, ")
       text.add("as in Sections {part}.2 and {part}.3. {filler}{filler}\n")
       text.add("Table {part}.2 applies, except as {part}.3(A) allows.\n")
+      if item == 7 {
+        text.add("  Sink   1½   3/4\n  Tub    2    1 1/2\n\nSee {part}.9(A) or (B).\n")
+      }
     }
   }
 
@@ -28,6 +31,7 @@ fn amendments() -> Text {
     if part % 10 == 0 {
       text.add("@amend 1\n@after f{part - 100}\" means a\n@add listed\n")
       text.add("@amend {part}.5\n@after allows.\n@add\n  1. See {part}.20.\n")
+      text.add("@amend {part}.7\n@strike 1½\n@repeal {part}\n@repeal {part}.6(B)\n")
     } else {
       text.add("@amend {part}.4\n@strike absent words\n")
     }
@@ -38,7 +42,7 @@ fn amendments() -> Text {
 
 fn main() {
   driver.play(base(), amendments(), [
-    ("2030-01-01\r", "900 changes not made"),
+    ("2030-01-01\r", "1,100 changes not made"),
     ("\x1b[B", "↑"),
     ("h", "Words changed by Ord. 1090, effective"),
     ("\x1b[F", "Fitting f999"),
@@ -47,6 +51,10 @@ fn main() {
     ("", "[repealed by Ord. 999] allows."),
     ("\t\r", "\"Fitting f899\" means a part"),
     ("b\t\r", "Renumbered from 999.2"),
+    ("/1-1/2", "1,000 sections found"),
+    ("\x15Sec. 990.7\r", "  Sink        3/4"),
+    ("", "Ord. 990 can't repeal 990:"),
+    ("\x1b[Z\r", "▌ 990.9 Supports"),
     ("a", "Ord. 101 can't amend 101.4"),
     ("d2000-06-01\r", "0 amendments"),
   ])
