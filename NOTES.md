@@ -1,21 +1,14 @@
 # Notes
 
 ## Open questions
-- **Which of two amendments with the same effective date comes first?** The spec doesn't say. They go in the order of their names, with Ord. 9 before Ord. 10, so the order of the files never matters.
-- **Whose numbering does an amendment use?** One that was adopted early and takes effect late may have been drafted before a renumbering. Its changes go by the numbers in force when it takes effect.
-- **Is an amendment void if one of its changes can't be made?** It's taken to be law all the same. Its other changes are made, and the one that failed is reported.
-- **If a subsection fails to move out, is its parent still repealed or moved?** That would take along text that the amendment meant to put elsewhere, so it's reported and not made.
-- **Does the unit of "10.5 to 12.5 mm" count for 10.5 too?** The rule for bare numbers says that no unit follows, and speaks of lists only for tables. So 10.5 is a reference if a section had that number, as it has to be in "reduce the spacing of 210.52 to 1.8 m".
-- **Whose section is "NFPA 70, Section 250.52", and whose is "PVC Section 605.21"?** The first is taken for this code's and the second for another's, and both can be wrong. A list of other codes' names in the rulebook would settle it.
-- **Should a failed renumbering hold up later amendments too?** It doesn't, so one that counted on it changes the section that still has the number. That section carries the first report.
-- **Should a paragraph name an amendment that only struck words from it?** It names just those that wrote its words, so one that struck "not" is named only under the heading and in the history. A link's preview names none.
-- **Which of two definitions in one section applies?** The first does, even if an amendment appended the second. The later one could win instead.
-- **If an amendment turns "Table 604.3" into "Section 604.3" by changing one word, whose number is it?** It's read as its first author would have meant it, and not by the amendment's numbering.
+- **Whose is the "(B)" once an amendment turns "210.8(A) and (B)" into "250.52(A) and (B)"?** It's 250.52's, by the rule for labels. If 250.52(B) was a section when the "(B)" was written, it's that one, and otherwise it goes by the amendment's numbering. Its first author meant 210.8(B), but the text no longer shows that.
+- **Should two spaces on an `@add` line part cells?** They don't, so changing "Sink  1.5" to "Basin  1.6" in one `@amend` puts 1.6 in the first cell. Changing one cell at a time, or the whole row, avoids that.
+- **Should a search for "1/2" find "Schedule 40 1/2 inch"?** It doesn't, since that can't be told from a mixed number. Nor can "Section 305 1/2 inch".
 
 ## Rules that must always hold
 1. I never see an amendment before its effective date, and from that day on I always do.
 2. Every passage that was changed names the amendment that changed it.
-3. A reference, with or without "Section", takes me to the section that its author meant, whatever number that has now, and tells me if it has been repealed.
+3. A reference, with or without "Section", and even one shortened to its label, takes me to the section that its author meant, whatever number that has now, and tells me if it has been repealed.
 4. A change whose target can't be found is reported. It's never dropped, half made or made somewhere else.
 5. No two sections in force have the same number.
 6. A passage's history shows just the words that were added and removed.
@@ -23,19 +16,23 @@
 8. Added text keeps the rows and paragraphs that it was written with.
 9. A change that wasn't made is reported at the section that holds its item, and at each subsection that it would have repealed or moved.
 10. Changing one cell of a table never moves a later cell to the left.
-11. A reference, even one shortened to its label, takes me to the section that its author meant, and tells me if it has been repealed.
 
 ## Other rules
-- A passage is a section. Words that an amendment wrote are yellow, and where a section's paragraphs have different authors, each amended one ends with the amendments that wrote its words.
+- A passage is a section. Words that an amendment wrote are yellow, and where a section's paragraphs have different authors, each amended one ends with the amendments that wrote its words. One that only struck words is named just under the heading and in the history, and a link's preview names none.
 - A permit date before the rulebook's effective date is refused. So is an amendment that takes effect before it, and a second one with the same name. An ordinance whose parts take effect on different dates is written as several amendments.
+- Amendments with the same effective date go in the order of their names, with Ord. 9 before Ord. 10, so the order of the files never matters.
+- An amendment's changes go by the numbers in force when it takes effect, even if it was drafted before a renumbering.
+- An amendment is law even if one of its changes can't be made. The others are made, and that one is reported.
 - In a history, new words stay on the row of those that they replace. A reference counts as changed if it leads to another section, even with the same number.
 - A history and the list of failed changes stop at the permit date, since a later amendment mustn't appear.
 - An amendment's changes are made in the order written, each by the numbers that the earlier ones left. References in its new text go by the numbers once all of it is made.
+- A number goes by the numbering of whoever wrote it, even if an amendment later turns "Table 604.3" into "Section 604.3" by changing one word.
 - A failed change is reported at each section that has a number that it names, or else last had it. An item that isn't a section in force is reported at the nearest section that holds it, even if that has moved. A failed repeal or renumbering is also reported at every subsection then in force under its numbers, old or new. A report stays with its section through later renumberings.
-- After an insertion or a renumbering fails, that amendment's later changes to those numbers are reported and not made. So is a repeal or a move that would take along a subsection with one of them. References to those numbers lead to the sections that still have them, which carry the report.
+- After an insertion or a renumbering fails, that amendment's later changes to those numbers are reported and not made. So is a repeal or a move that would take along a subsection with one of them, such as one that failed to move out. References to those numbers lead to the sections that still have them, which carry the report.
+- A failed renumbering doesn't hold up later amendments. One that counted on it changes the section that still has the number, which carries the first report.
 - Quoted words match whole words, with the same case and punctuation. Spacing, invisible characters and the style of quotation marks and dashes don't matter. A reference can be quoted by its written or its present number, and a label as it's written or as it's shown. Headings aren't searched for them.
 - An added 's, with either apostrophe, joins the word before it, unless it's written on a row of its own.
-- A mixed number such as 1 1/2 or 1–1/2 is one word. It's two if its whole part is over 99, or if an indented line has it on two rows or with more than one space.
+- In a quotation, a mixed number such as 1 1/2 or 1–1/2 is one word. It's two if its whole part is over 99, or if an indented line has it on two rows or with more than one space.
 - A non-breaking hyphen and a fraction's slash are read and shown as a keyboard's.
 - A reference in a heading or in a link's preview has its present number and its remark, but Tab doesn't stop at it.
 - A label that an amendment adds to a reference is completed from the number that the reference then had. One that named a section keeps it when an amendment restates the number before it. "and/or" joins labels too, and one that leads nowhere says "no such section".
@@ -45,10 +42,12 @@
 - A repealed section stays in the contents, without its text. A new section with its number is a different one, and older references still say that theirs was repealed.
 - In "Sections 305.4 through 305.7", each end follows its own section. So it does in "305.4 through 305.7". "Chapter 3" isn't a reference, but the number in "Chapter 15.04" goes by the rule for bare numbers.
 - In "Section 305.4 or 12.5 ohms", the number with a unit isn't a reference, and nor is either end of "10.5–12.5 mm". A quotation mark counts as inches or feet unless it opens or closes a quotation.
+- The unit of "10.5 to 12.5 mm" counts only for 12.5. So 10.5 is a reference if a section had that number, as in "reduce the spacing of 210.52 to 1.8 m".
+- "NFPA 70, Section 250.52" is taken for this code's section, and "PVC Section 605.21" for another code's.
 - A citation of another code, such as "Section 1612 of the Building Code" or "IBC Section 1612", is left as written, with the rest of its list. A name that comes first or is in lower case needs a subject that's listed in src/other_codes.stet, as "the fire code" has. A code counts as this one if its name is made of words from the `@code` title, in any case, or is the initials of that title's last words.
-- A definition can use "means", "shall mean" or "includes". Terms match in any case and in regular plurals. Of two definitions, the one whose section number begins most like that of the term's section applies, or else the first in the book.
+- A definition can use "means", "shall mean" or "includes". Terms match in any case and in regular plurals. Of two definitions, the one whose section number begins most like that of the term's section applies, or else the first in the book. Of two in one section the first applies, even if an amendment appended the second.
 - Sections are shown in the order of their numbers, whatever their order in the file.
 - A search needs every word, each at the start of a word in the heading or the text in force. A former or repealed number finds its section too.
 - Before a number, a search treats Sec., Subsection, Article and Art., in any case, as it does Section. Anywhere else they're words to find.
-- In a search, a fraction or mixed number finds itself however it's printed, and a fraction never finds a mixed number. Any whole number with one space or a dash before a proper fraction makes a mixed number, even that of "Schedule 40 1/2 inch".
+- In a search, a fraction or mixed number finds itself however it's printed, and a fraction never finds a mixed number. There, any whole number with one space or a dash before a proper fraction makes a mixed number, so "2 12/2 cables" has none.
 - A folder of amendments is read to any depth. Only hidden files and the rulebook are passed over.

@@ -68,6 +68,8 @@ A file of amendments holds one or more like this, whose `@title` is optional:
 | `@renumber 305.5 to 305.6` | Moves a section with its subsections. Several in a row happen at once, so numbers can shift or swap |
 | `@repeal 305.5` | Repeals a section with its subsections |
 
+A quotation matches whole words, so "1/2 inch" isn't found in "1 1/2 inch". But it can be quoted from "100 1/2 inch", whose whole part is over 99. Quote the 100 too.
+
 ### Adding a row or a paragraph
 Put `@add` alone on its line. An indented line below it starts its own row, with its spacing, and text after a blank line starts a paragraph, which may define a term:
 
@@ -120,19 +122,21 @@ These limits apply even with "Section". Writing each reference out in full avoid
 The proofs begin with the rulebook and amendments as they've been read, and end before text is wrapped and drawn. They cover the calls that finish, so they don't rule out a crash.
 
 - **Dates.** Entering a date gives the rules of just the amendments in force on it, in date order.
-- **Changes.** Each change of those amendments is either made in full or listed as not made, and never both. One that's made does what the table above says, with its own words, in just the sections that it names and the subsections that go with them. One that isn't leaves the text alone. Earlier versions are never altered.
+- **Changes.** Each change of those amendments is either made in full or listed as not made, and never both. One that's made does what the table above says, with its own words, in just the sections that it names and the subsections that go with them. An `@amend` strikes just the words that it quotes. One that isn't made leaves the text alone. Earlier versions are never altered.
 - **Refusals.** A change is refused only if its section isn't there, two sections would share a number, its quoted words aren't in exactly one place, or it depends on a number that its amendment failed to give out. Quoted words are changed in the place where they were found. Which spacing and marks count as the same in a quotation is only tested, and so is carrying the numbers in doubt from one change to the next.
+- **Warnings.** A change that isn't made is recorded against every section then in force that it would have changed, that has a number that it names, or that's nearest to hold an item that it names. A repeal or a renumbering is also recorded against every subsection under its numbers. Listing the numbers that a change names is only tested, and so is drawing the warnings, at those sections, at any that once had the numbers, and nowhere else.
 - **Numbers.** No two sections in force share a number.
 - **Authors.** Every version is the rulebook's or the work of the change that it names. New words are credited to their amendment, and the others keep their author.
 - **Names.** The lines under a section's heading name every amendment that has changed it. The list of a paragraph's authors leaves none out, a history's entry names its amendment, and the remark for a reference names each one that has since moved or repealed its section. That no others are named, and where those lists and remarks are put, is only tested.
-- **References.** Once a number has been found to be a citation, it leads to the section that had it when it was written, or else the last to have had it, or else the first to get it. An item such as 210.8(A) goes by the fullest part of its number that a section had. The link has that section's present number, and says that it's repealed just when it is. A bare number is dropped just when no section had yet had it or held it as an item. Bringing references up to date changes no other word. Finding the citations is only tested, and so is showing them in headings and previews.
+- **References.** Once a number has been found to be a citation, it leads to the section that had it when it was written, or else the last to have had it, or else the first to get it. An item such as 210.8(A) goes by the fullest part of its number that a section had. So does a label, once its number has been completed. The link has that section's present number, and says that it's repealed just when it is. A bare number is dropped just when no section had yet had it or held it as an item. Bringing references up to date changes no other word. Finding the citations and labels is only tested, and so is completing a label's number, and showing references in headings and previews.
 - **Units.** A number that's been found to have a unit is never a citation, unless it comes right after a word such as "Section" with a capital, or §. Recognizing units is only tested.
 - **Histories.** There's an entry for each version. Without its added words it reads as the version before, and without its removed words as its own. That it marks no more words than it has to is only tested, and it may mark more if one change alters over 500.
 - **Rows.** Putting added words in place keeps their rows and paragraphs, and the text around them keeps its own. If they begin with a break, and so did the struck words, the larger is kept. Where words are struck with nothing added, the next row keeps its break and its indent. Reading breaks from the file, drawing them, and the spaces beside changed words are only tested.
+- **Cells.** When the struck words are within one row, each later cell of that row stays in its column, or is further right with just two spaces before it. That's for the text as it's written. Drawing it is only tested.
 
 ## What's only tested
 - What's drawn: names, colors, remarks, histories, and the reports of failed changes, with the sections that carry them. These are compared with a plain model on generated amendments, and so are the changes and references themselves.
-- Which numbers are citations, with or without "Section", and that measurements, tables and other codes' numbers are left alone. These are tried on generated prose, and in the model.
+- Which numbers are citations, with or without "Section", and that measurements, tables and other codes' numbers are left alone. These are tried on generated prose, and in the model. Labels are compared with the same references written in full.
 - The order of amendments that have the same date.
 - Reading the files, splitting text into words, recognizing terms, searching, wrapping and the keys.
 - Size. A 5 MB code of 12,000 sections with 1,000 amendments opens in about two seconds, and takes about 400 MB of memory. The history of its longest section, with 1,000 definitions and 100 amendments, takes that to about 1 GB.
