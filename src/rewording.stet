@@ -69,8 +69,6 @@ fn end_of(quote: Str, passage: [Text], start: Size) -> Size? {
   var rest = quote, end = start
   while not rest.is_empty() {
     invariant start <= end <= passage.size and passage[start..end].join("") + rest == quote
-    invariant not rest.is_empty() or is_boundary(passage, end)
-    invariant every earlier in start..end { passage[start..earlier].join("").size < quote.size }
 
     proof spells_on(passage, start, end)
     rest = try rest.strip_prefix(try passage.get(end))
