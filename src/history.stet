@@ -101,16 +101,21 @@ fn passage_tokens(edition: Edition, passage: [Word]) -> List<Token> {
   spec cited = references.find(edition.register, passage, edition.title)
   claim every at, token in result {
     token.text == references.updated(passage, cited)[at].text
-      and (token.target is none or any reference in cited {
+      and (token.target is none and token.text == passage[at].text or any reference in cited {
         reference.at <= at < reference.end and reference.target?.section == token.target
       })
   }
 
   found = references.find(edition.register, passage, edition.title)
   var tokens = references.updated(passage, found).map(word => plain_token(word))
-  for reference in found {
-    for at in reference.at..reference.end { tokens[at].target = reference.target?.section }
+  for done, reference in found {
+    invariant every each in found[..done] {
+      each.target is none or every at in each.at..each.end { tokens[at].target is not none }
+    }
+
     tokens[reference.end - 1].remark = links.remark(edition, reference.cited.text, reference.target)
+    target = reference.target else continue
+    for at in reference.at..reference.end { tokens[at].target = target.section }
   }
 
   tokens

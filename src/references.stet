@@ -21,6 +21,11 @@ pub fn Reference.is_shortened(self) -> Bool { @end > @at + 1 }
 // Returns the number that's shown in place of its words, or none if they stay as written. Labels do
 // until their section is renumbered or repealed.
 pub fn Reference.shown_number(self) -> Number? {
+  claim result is none or result == @target?.number
+  claim (result is not none)
+    == (@target is some(found)
+      and (@end == @at + 1 or found.renumbered_at.size > 0 or found.repealed_at is not none))
+
   target = try @target
   is_untouched = target.renumbered_at.is_empty() and target.repealed_at is none
   if @is_shortened() and is_untouched { none } else { target.number }
