@@ -87,9 +87,15 @@ Put `@add` alone on its line. An indented line below it starts its own row, with
 If it replaces words that began a row or a paragraph, there's one break there, the larger of the two. The text that follows keeps the break that it had, so words that were in the middle of a line run on from the added ones. Text that begins on the `@add` line, or unindented right below it, runs on from the words before it.
 
 ### Changing a table
-In an indented row, two or more spaces part the cells. When an `@amend` changes words within one row, its later cells keep their columns, or move right just enough to leave two spaces. These are the rule's limits:
+In an indented row, two or more spaces part the cells. When an `@amend` changes words within one row, its later cells keep their columns, or move right just enough to leave two spaces. Two or more spaces on its `@add` line then part cells too:
+
+    @amend 604.1
+    @strike Sink 1.5
+    @add Basin  1.6
+
+Each added cell after the first takes the column of the matching struck cell, counting from the left. Without one, or without room, it follows two spaces. These are the rules' limits:
 - **Only that row is lined up.** A cell that's pushed right isn't followed by its heading, and doesn't come back. A reference's remark pushes the rest of its row along, histories aren't lined up, and a row that's wider than the screen wraps.
-- **Words on the `@add` line are one cell,** however they're spaced. So change one cell at a time, or replace the whole row with an indented one. That's also the way to fill an empty cell, since words added after a cell become part of it.
+- **An empty cell isn't counted,** since it has no words to strike. To fill one, replace the whole row with an indented one.
 - **A quotation that runs over two rows keeps no columns** in what's left of the second.
 - **Any two spaces count,** even after a sentence in an indented list, where striking words then leaves a hole. A tab counts as four spaces wherever it is.
 
@@ -132,7 +138,7 @@ The proofs begin with the rulebook and amendments as they've been read, and end 
 - **Units.** A number that's been found to have a unit is never a citation, unless it comes right after a word such as "Section" with a capital, or §. Recognizing units is only tested.
 - **Histories.** There's an entry for each version. Without its added words it reads as the version before, and without its removed words as its own. That it marks no more words than it has to is only tested, and it may mark more if one change alters over 500.
 - **Rows.** Putting added words in place keeps their rows and paragraphs, and the text around them keeps its own. If they begin with a break, and so did the struck words, the larger is kept. Where words are struck with nothing added, the next row keeps its break and its indent. Reading breaks from the file, drawing them, and the spaces beside changed words are only tested.
-- **Cells.** When the struck words are within one row, each later cell of that row stays in its column, or is further right with just two spaces before it. That's for the text as it's written. Drawing it is only tested.
+- **Cells.** When the struck words are within one row, each later cell of that row stays in its column, or is further right with just two spaces before it. In an indented row, each added cell after the first is likewise in the column of the matching struck cell, or follows just two spaces if there's none or no room. That's for the text as it's written. Reading the `@add` line's spaces, and drawing the row, are only tested.
 
 ## What's only tested
 - What's drawn: names, colors, remarks, histories, and the reports of failed changes, with the sections that carry them. These are compared with a plain model on generated amendments, and so are the changes and references themselves.

@@ -18,8 +18,10 @@ pub type Action =
   | repeal(number: Number)
 
 // Finds `after` followed by `struck`, and puts `added` in place of `struck`. The gap before the
-// first added word says whether it starts a row or a paragraph.
-pub data WordEdit { after: List<Word>, struck: List<Word>, added: List<Word> }
+// first added word says whether it starts a row or a paragraph. Within an indented row, `cells` are
+// added instead. They're the same text with the spacing of the @add line, which can part it into
+// other words: "1  1/2" is two cells, but in prose it's one number.
+pub data WordEdit { after: List<Word>, struck: List<Word>, added: List<Word>, cells: List<Word> }
   where after.size + struck.size > 0
 
 pub type Moves = List<Move> where it.size > 0
@@ -69,8 +71,15 @@ fn read_word_edit(edit reader: Reader) -> WordEdit {
   struck = if reader.accept("strike") is some(line) { quotation(line) } else { [] }
   if after.is_empty() and struck.is_empty() { fail reader.unexpected("@after or @strike") }
   if struck.is_empty() and not reader.is_at("add") { fail reader.unexpected("@strike or @add") }
-  added = if reader.accept("add") is some(line) { quotation(line) } else { [] }
-  WordEdit { after, struck, added }
+  line = reader.accept("add") else return WordEdit { after, struck, added: [], cells: [] }
+  added = quotation(line)
+  cells = if line.argument.is_empty() {
+    added
+  } else {
+    words.split_in_row("{line.argument}\n{line.body}")
+  }
+
+  WordEdit { after, struck, added, cells }
 }
 
 // Quoted words begin on the directive's line or below it. Only those below can start a row or a

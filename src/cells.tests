@@ -48,6 +48,51 @@ test "what's left of a later cell stays under its heading" {
     == "  Sink                  2.2"
 }
 
+test "two spaces on an @add line part cells, which take the struck cells' columns" {
+  changes = "@amend 604.1\n@strike Sink 1.5\n@add Basin  1.6\n"
+    + "@amend 604.1\n@strike 2.0 2.5\n@add 1.8  2.1  max"
+  expect drawn(flows[..3], changes) == [
+    "  Fixture        Hot    Cold",
+    "  Basin          1.6    2.2",
+    "  Shower head    1.8    2.1  max",
+  ]
+}
+
+test "an added cell with no struck one, or no room, follows two spaces" {
+  (change, row) = each(
+    ("@strike Sink 1.5\n@add Kitchen basins     1.6", "  Kitchen basins  1.6   2.2"),
+    ("@strike Sink\n@add Bar\tsink", "  Bar  sink      1.5    2.2"),
+    ("@after 2.2\n@add gpm     max", "  Sink           1.5    2.2 gpm  max"),
+  )
+  expect drawn(flows, "@amend 604.1\n{change}")[1] == row
+}
+
+test "a whole number and a fraction are two cells in a row, and one number in prose" {
+  expect drawn(flows, "@amend 604.1\n@strike 1.5 2.2\n@add 1  1/2")[1]
+    == "  Sink           1      1/2"
+  changes = "@amend 1\n@strike 2\n@add 1  1/2\n@amend 1\n@strike 1/2 inch"
+  prose = edition_on("2019-01-01", "@section 1\nUse 2 inch pipe.", nth_ordinance(1, changes))
+  expect prose.problems.map(each => each.obstacle) == [:words_absent("1/2 inch")]
+}
+
+test "spaces part no cells outside one indented row, or below the @add line" {
+  rows: List<Text> = ["Use these:", flows[1], flows[2], "Or less."]
+  (change, at, row) = each(
+    ("@strike these\n@add the  rates", 0, "Use the rates:"),
+    ("@after these:\n@add in  gpm", 0, "Use these: in gpm"),
+    ("@strike Or\n@add Or  else", 3, "Or else less."),
+    ("@strike 2.2 Shower head 2.0 2.5\n@add 2.1  max", 1, "  Sink           1.5    2.1 max"),
+    ("@strike 1.5 2.2\n@add 1.6  2.1\nor  less", 1, "  Sink           1.6    2.1 or less"),
+    ("@strike 2.2\n@add\n2.1  max", 1, "  Sink           1.5    2.1 max"),
+  )
+  expect drawn(rows, "@amend 604.1\n{change}")[at] == row
+}
+
+test "a row below the @add line keeps its own spacing" {
+  expect drawn(flows, "@amend 604.1\n@strike Sink 1.5 2.2\n@add Basin  1.6\n  Bar   1   2")[1..3]
+    == ["  Basin          1.6", "  Bar   1   2"]
+}
+
 type Few = Int where 0 <= it <= 5
 
 // A row as it looks on paper. A cell that has been emptied isn't in it.
@@ -70,6 +115,23 @@ fn fresh_words(edit serial: Size, lengths: [Few]) -> List<Text> {
   })
 }
 
+// Each of the `others` has some padding before it, and then the lengths of its words.
+fn fresh_row(edit serial: Size, first: Few, others: [(Few, Few, List<Few>)]) -> List<Cell> {
+  var cells: List<Cell> = [Cell { column: 2, words: fresh_words(edit serial, [first]) }]
+  for (padding, length, more) in others.first_items(6) {
+    column = tui.display_width(printed(cells)) + 2 + padding
+    cells.push(Cell { column, words: fresh_words(edit serial, [length] + more) })
+  }
+
+  cells
+}
+
+fn make_room(edit cells: List<Cell>) {
+  for later in 1..cells.size {
+    cells[later].column = max(cells[later].column, tui.display_width(printed(cells[..later])) + 2)
+  }
+}
+
 // Strikes `count` words of a cell, after its first `skipped`, and adds words of these lengths.
 data Rewrite { cell: u8, skipped: u8, count: u8, added: List<Few>, restates_row: Bool }
 
@@ -79,12 +141,7 @@ test "whatever is done to one cell, the others stay under their headings or make
   rewrites: [Rewrite],
 ) {
   var serial: Size = 0
-  var cells: List<Cell> = [Cell { column: 2, words: fresh_words(edit serial, [first]) }]
-  for (padding, length, more) in others.first_items(6) {
-    column = tui.display_width(printed(cells)) + 2 + padding
-    cells.push(Cell { column, words: fresh_words(edit serial, [length] + more) })
-  }
-
+  var cells = fresh_row(edit serial, first, others)
   rows: List<Text> = [flows[0], printed(cells), flows[1]]
   var changes = "@insert 605"
   for rewrite in rewrites.first_items(10) {
@@ -105,10 +162,34 @@ test "whatever is done to one cell, the others stay under their headings or make
 
     cells[at].words = left
     cells.retain(cell => not cell.words.is_empty())
-    for later in 1..cells.size {
-      cells[later].column = max(cells[later].column, tui.display_width(printed(cells[..later])) + 2)
-    }
+    make_room(edit cells)
   }
 
   expect drawn(rows, changes) == [flows[0], printed(cells), flows[1]]
+}
+
+test "whatever cells take the place of others, each is under its heading or makes room" (
+  first: Few,
+  others: [(Few, Few, List<Few>)],
+  skipped: u8,
+  count: u8,
+  added: [(Few, Few, List<Few>)],
+) {
+  var serial: Size = 0
+  var cells = fresh_row(edit serial, first, others)
+  rows: List<Text> = [flows[0], printed(cells), flows[1]]
+  start = skipped % cells.size
+  later = cells.split_off(start + 1 + count % (cells.size - start))
+  struck = cells.split_off(start)
+  var change = "@amend 604.1\n@strike {struck.flat_map(cell => cell.words).join(" ")}\n@add new"
+  cells.push(Cell { column: struck[0].column, words: ["new"] })
+  for at, (padding, length, more) in added.first_items(6) {
+    fresh = fresh_words(edit serial, [length] + more)
+    change.add(" ".repeat(2 + padding) + fresh.join(" "))
+    cells.push(Cell { column: struck.get(at + 1)?.column else 0, words: fresh })
+  }
+
+  cells.append(later)
+  make_room(edit cells)
+  expect drawn(rows, change) == [flows[0], printed(cells), flows[1]]
 }

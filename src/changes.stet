@@ -1,8 +1,9 @@
 // Makes one change of an amendment. The change is planned in full before anything is recorded, so
 // it's never half made.
 import ./amendments { Action, Move, Moves, WordEdit }
+import ./cells
 import ./effects {
-  affects, is_carried_out, is_in_force, is_moved, is_only_place, is_outcome, lacks_target,
+  added_at, affects, is_carried_out, is_in_force, is_moved, is_only_place, is_outcome, lacks_target,
   would_clash, is_reworded, is_signed,
 }
 import ./numbers { Number, is_under }
@@ -89,7 +90,7 @@ pub fn make(edit register: Register, action: Action, step: Step, position: Size,
         is_reworded(
           written,
           register.sections[id].current().words.value,
-          word_edit.added,
+          added_at(written, word_edit, span),
           span,
           step,
         )
@@ -228,7 +229,7 @@ fn reworded(
     any span: Span {
       is_only_place(quote, wordings, span)
         and effects.is_quoted_in(before, word_edit, span)
-        and is_reworded(before, result, word_edit.added, span, step)
+        and is_reworded(before, result, added_at(before, word_edit, span), span, step)
     }
   } else {
     every span: Span { not is_only_place(quote, wordings, span) }
@@ -244,7 +245,13 @@ fn reworded(
   }
 
   proof effects.quoted_under_some(register, title, written, word_edit, span)
-  rewording.splice(written, span.start, span.end, signed(word_edit.added, step))
+  added = if cells.is_in_table(written, span.start, span.end) {
+    word_edit.cells
+  } else {
+    word_edit.added
+  }
+
+  rewording.splice(written, span.start, span.end, signed(added, step))
 }
 
 fn quotation(word_edit: WordEdit) -> Text {

@@ -219,7 +219,13 @@ fn Edition.attempt(edit self, change: Change, position: Size, edit unsettled: Li
     wordings = all_spellings(references.wordings(old @register, before, @title))
     any span: Span {
       effects.is_only_place(Quotation(word_edit), wordings, span)
-        and effects.is_reworded(before, after, word_edit.added, span, @amendments.size)
+        and effects.is_reworded(
+          before,
+          after,
+          effects.added_at(before, word_edit, span),
+          span,
+          @amendments.size,
+        )
     }
   }
 

@@ -33,7 +33,7 @@ pub spec fn is_outcome(action: Action, step: Step, was: Version, now: Version) -
       and is_signed(after, passage, step)
     :amend(_, word_edit) => now.cause == :reworded and keeps_caption and any span: Span {
       is_quoted_in(before, word_edit, span)
-        and is_reworded(before, after, word_edit.added, span, step)
+        and is_reworded(before, after, added_at(before, word_edit, span), span, step)
     }
     :append(_, passage) => now.cause == :extended
       and keeps_caption
@@ -65,9 +65,26 @@ pub spec fn is_signed(signed: [Word], passage: [Word], step: Step) -> Bool {
   }
 }
 
+// Returns the words that `word_edit` adds at `span`. Only in an indented row do spaces part cells.
+pub spec fn added_at(passage: [Word], word_edit: WordEdit, span: Span) -> [Word] {
+  if is_in_indented_row(passage, span.start, span.end) { word_edit.cells } else { word_edit.added }
+}
+
+// Says that an indented row begins at or before `start`, and runs on at least to `end`.
+pub spec fn is_in_indented_row(passage: [Word], start: Int, end: Int) -> Bool {
+  any first, word in passage {
+    first <= start
+      and first < end
+      and word.gap.line_breaks > 0
+      and word.gap.spaces > 0
+      and is_one_row(passage, first, end)
+  }
+}
+
 // Says that the `added` words, by `step`, have taken the place of those that `span` strikes. Every
 // other word keeps its author. Rows and spaces can only change at the two joints, and before the
-// later cells of a change within one row, which keep their columns.
+// cells of a change within one row. Added ones take the struck ones' columns, and later ones keep
+// their own.
 pub spec fn is_reworded(
   before: [Word],
   after: [Word],
@@ -85,7 +102,11 @@ pub spec fn is_reworded(
         source = added[at - start]
         word.text == source.text
           and word.written_at == step
-          and (at == start or word.gap == source.gap)
+          and if is_one_row(before, start, end) and is_added_cell(added, at - start) {
+            takes_column(cell_columns(before, start, end), start, after[..=at])
+          } else {
+            at == start or word.gap == source.gap
+          }
       } else {
         source = at - added.size + end - start
         word.is_same(before[source])
@@ -116,6 +137,31 @@ pub spec fn keeps_column(before: [Word], source: Int, after: [Word], at: Int) ->
   if not (0 <= source < before.size and 0 <= at < after.size) { return false }
   (was, now) = (row_width(before[..source + 1]), row_width(after[..at + 1]))
   after[at].gap.spaces >= 2 and (now == was or now > was and after[at].gap.spaces == 2)
+}
+
+// Says that the word at `at` begins a cell on the @add line, other than the first.
+pub spec fn is_added_cell(added: [Word], at: Int) -> Bool { at > 0 and is_later_cell(added, 0, at) }
+
+// Returns the column of each cell that begins after the word at `start`, and before `end`.
+pub spec fn cell_columns(passage: [Word], start: Int, end: Int) -> [Int] {
+  if not (0 <= start < end - 1 < passage.size) { return [] }
+  (earlier, gap) = (cell_columns(passage, start, end - 1), passage[end - 1].gap)
+  if gap.line_breaks > 0 or gap.spaces < 2 { return earlier }
+  earlier + [row_width(passage[..end - 1]) + gap.spaces]
+}
+
+// Says that the last word of `passage` is in the first of `columns` that the cells after the word
+// at `start` haven't taken. If there's none, or no room, it follows just two spaces.
+pub spec fn takes_column(columns: [Int], start: Int, passage: [Word]) -> Bool {
+  if not 0 <= start < passage.size - 1 { return false }
+  (earlier, word) = (passage[..passage.size - 1], passage[passage.size - 1])
+  now = row_width(earlier) + word.gap.spaces
+  taken = earlier[start + 1..].count(each => each.gap.spaces >= 2)
+  word.gap.line_breaks == 0 and match columns.get(taken) {
+    some(column) =>
+      word.gap.spaces >= 2 and (now == column or now > column and word.gap.spaces == 2)
+    none => word.gap.spaces == 2
+  }
 }
 
 // Returns the columns that the last row of a passage takes, as it's written.

@@ -248,6 +248,7 @@ fn action_for(order: Order) -> Action {
       after: [],
       struck: words.split(struck.name),
       added: words.split_sequel(added.name),
+      cells: words.split_sequel(added.name),
     })
     :renumber(_, _) | :swap(_, _) =>
       :renumber(moves_of(order).map(((from, to)) => Move { from, to }))

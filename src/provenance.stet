@@ -56,7 +56,7 @@ spec fn words_brought(version: Version, amendments: [Amendment]) -> [Word] {
   change = amendment.changes.get(version.position) else return []
   match change.action {
     :replace(_, _, passage) | :insert(_, _, passage) | :append(_, passage) => passage
-    :amend(_, word_edit) => word_edit.added
+    :amend(_, word_edit) => word_edit.added + word_edit.cells
     :renumber(_) | :repeal(_) => []
   }
 }

@@ -2,7 +2,8 @@
 import ./amendments { WordEdit }
 import ./cells { begins_cell }
 import ./effects {
-  is_boundary, is_later_cell, is_one_row, is_only_place, is_quoted_at, keeps_column,
+  cell_columns, is_added_cell, is_boundary, is_later_cell, is_one_row, is_only_place, is_quoted_at,
+  keeps_column, takes_column,
 }
 import ./words { Gap, Word }
 
@@ -130,8 +131,16 @@ pub fn splice(passage: [Word], start: Size, end: Size, added: [Word]) -> List<Wo
   claim every at in end..passage.size { result[at - end + start + added.size].is_same(passage[at]) }
 
   // The added words keep their rows and paragraphs. If they and the struck words both begin with a
-  // break, there's one, the larger.
-  claim every at in 1..added.size { result[start + at].gap == added[at].gap }
+  // break, there's one, the larger. Cells that are added within a row take the struck ones'
+  // columns.
+  claim every at in 1..added.size {
+    if is_one_row(passage, start, end) and is_added_cell(added, at) {
+      takes_column(cell_columns(passage, start, end), start, result[..=start + at])
+    } else {
+      result[start + at].gap == added[at].gap
+    }
+  }
+
   claim if added.size > 0 and added[0].gap.line_breaks > 0 {
     struck_breaks = if start < end { passage[start].gap.line_breaks } else { 0 }
     result[start].gap.line_breaks == max(added[0].gap.line_breaks, struck_breaks)
@@ -173,7 +182,7 @@ pub fn splice(passage: [Word], start: Size, end: Size, added: [Word]) -> List<Wo
 
   spliced = joined(passage, start, end, added)
   if cells.is_unbroken(passage[start..end]) {
-    cells.realigned(passage, end, spliced)
+    cells.realigned(passage, end, cells.lined_up(passage, start, end, added, spliced))
   } else {
     spliced
   }

@@ -36,6 +36,12 @@ pub fn split(prose: Str) -> List<Word> {
 // indented line or a blank one.
 pub fn split_sequel(prose: Str) -> List<Word> { split_lines(prose, starts_paragraph: false) }
 
+// Splits prose that goes on from the middle of an indented row, so its first line keeps its
+// spacing.
+pub fn split_in_row(prose: Str) -> List<Word> {
+  split_lines(prose, starts_paragraph: false, starts_in_row: true)
+}
+
 // Drops invisible characters, and puts a keyboard's hyphen and slash for those that look the same.
 // They'd split a number, keep a quotation from matching, or hide the @ that begins a line.
 pub fn normalized(source: Str) -> Text {
@@ -52,11 +58,11 @@ pub fn normalized(source: Str) -> Text {
   text
 }
 
-fn split_lines(prose: Str, starts_paragraph: Bool) -> List<Word> {
+fn split_lines(prose: Str, starts_paragraph: Bool, starts_in_row: Bool = false) -> List<Word> {
   claim is_base_text(result)
 
   var words = List<Word>(), is_after_blank = starts_paragraph, is_after_indented = false
-  for line in normalized(prose).lines() {
+  for at, line in normalized(prose).lines() {
     chars = line.char_list()
     if chars.all(char => char.is_space()) {
       is_after_blank = true
@@ -65,7 +71,7 @@ fn split_lines(prose: Str, starts_paragraph: Bool) -> List<Word> {
 
     is_indented = chars[0] is ' ' | '\t'
     line_breaks = if is_after_blank { 2 } else if is_indented or is_after_indented { 1 } else { 0 }
-    split_line(edit words, chars, line_breaks, is_indented)
+    split_line(edit words, chars, line_breaks, is_indented or starts_in_row and at == 0)
     (is_after_blank, is_after_indented) = (false, is_indented)
   }
 
