@@ -2,7 +2,7 @@
 import extra/tui { Style }
 import ./amendments
 import ./catalog { Catalog }
-import ./fixtures { day, edition_on, lines_of, ordinance }
+import ./fixtures { day, rules_on, lines_of, ordinance }
 import ./flow { Page }
 import ./history_page
 import ./links
@@ -19,7 +19,7 @@ fn plumbing_with(changes: Str) -> Catalog {
 }
 
 fn id_of(book: Catalog, number: Str) -> SectionId {
-  book.edition.register.find(number) else panic("the sample has this section")
+  book.rules.register.find(number) else panic("the sample has this section")
 }
 
 // Returns the rows of an amended section, below its caption and its credit.
@@ -28,7 +28,7 @@ fn rows_of(book: Catalog, number: Str) -> List<Text> {
 }
 
 fn latest_change(book: Catalog, number: Str) -> Page {
-  blocks = history_page.blocks(book.edition, book.section(id_of(book, number)))
+  blocks = history_page.blocks(book.rules, book.section(id_of(book, number)))
   history_page.lay_out(blocks[..1], 200)
 }
 
@@ -141,7 +141,7 @@ test "added text has the rows that it was typed with, and the rest keeps its own
     + (if struck.is_empty() { "" } else { "@strike{source_of(struck)}\n" })
     + "@add{below}{source_of(added)[below.size..]}"
   base = "@section 1\n{source_of(before + struck + after)}"
-  book = Catalog(edition_on("2030-01-01", base, ordinance(19, change)))
+  book = Catalog(rules_on("2030-01-01", base, ordinance(19, change)))
 
   if struck.first() is some(replaced) {
     added[0].line_breaks = max(added[0].line_breaks, replaced.line_breaks)

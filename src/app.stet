@@ -20,19 +20,19 @@ pub fn App.enter_date(edit self, typed: Str) {
   // The rules on the screen are those for the date that she typed, with all that was in force then.
   claim if Date.parse(typed.trim()) is some(day) and day >= @library.rulebook.effective {
     @browser is some(browser)
-      and browser.catalog.edition.date == day
+      and browser.catalog.rules.date == day
       and is_permutation(
-        browser.catalog.edition.amendments,
+        browser.catalog.rules.amendments,
         @library.amendments.filter(each => each.effective <= day),
       )
   }
 
   date =
     Date.parse(typed.trim()) else return @refuse(typed, "That isn't a date such as 2021-03-15.")
-  edition = @library.as_of(date)
+  rules = @library.as_of(date)
     else return @refuse(typed, "This rulebook only took effect on {@library.rulebook.effective}.")
 
-  catalog = Catalog(edition)
+  catalog = Catalog(rules)
   @browser = if @browser is some(earlier) {
     earlier.carried_over(catalog)
   } else {

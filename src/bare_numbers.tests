@@ -1,7 +1,7 @@
 // References that cite a section by its number alone, as electrical codes do.
 import ./amendments
 import ./catalog { Catalog }
-import ./fixtures { edition_on, lines_of, ordinance }
+import ./fixtures { rules_on, lines_of, ordinance }
 import ./history
 import ./library { Library }
 import ./links
@@ -25,7 +25,7 @@ fn electrical_on(date: Str) -> Desk {
 }
 
 fn catalog_of(sections: Str, source: Str, date: Str = "2030-01-01") -> Catalog {
-  Catalog(edition_on(date, sections, source))
+  Catalog(rules_on(date, sections, source))
 }
 
 fn last_line(book: Catalog, id: Size) -> Text {
@@ -78,7 +78,7 @@ test "a bare number can be quoted as it was written or as it reads" {
 test "a search and a history have a bare number as it reads" {
   book = catalog_of(appliances, local_rule())
   expect book.search(Query("see 422.6")) == [0] and book.search(Query("see 422.5")).is_empty()
-  token = history.entries(book.edition, book.section(0))[0].body[1]
+  token = history.entries(book.rules, book.section(0))[0].body[1]
   expect token.text == "422.6(A)" and token.remark == "renumbered from 422.5(A) by Ord. 19"
 }
 

@@ -146,7 +146,7 @@ pub fn Browser.step_result(edit self, count: Int) {
 }
 
 pub fn Browser.open_history(edit self) {
-  blocks = history_page.blocks(@catalog.edition, @catalog.section(@place.section))
+  blocks = history_page.blocks(@catalog.rules, @catalog.section(@place.section))
   @open(:history(Frozen.of(blocks)))
 }
 

@@ -1,48 +1,48 @@
-// An edition, along with what's worked out once to browse it.
-import ./edition { Edition }
+// The rules for one date, along with what's worked out once to browse them.
 import ./glossary { Glossary }
 import ./links
 import ./numbers
 import ./references
 import ./register { Section, SectionId }
+import ./rules { Rules }
 import ./search { Query }
 import ./words { Word }
 
 // `contents` has every section in the order of the book. A repealed one comes after the one that
 // has its number now.
 pub data Catalog {
-  edition: Edition,
+  rules: Rules,
   contents: List<SectionId>,
   glossary: Glossary,
   entries: List<search.Entry>,
 }
 
-pub fn Catalog.new(take edition: Edition) -> Catalog {
-  sections = edition.register.sections
+pub fn Catalog.new(take rules: Rules) -> Catalog {
+  sections = rules.register.sections
   keys = sections.map(each => (numbers.sort_key(each.current().number), each.is_repealed()))
   var contents: List<SectionId> = List.filled_by(sections.size, id => id)
   contents.sort_with((a, b) => keys[a] < keys[b])
-  glossary = Glossary(edition.register)
+  glossary = Glossary(rules.register)
   entries = sections.map(
     each => search.Entry(
       each,
-      up_to_date(edition, each.current().heading),
-      up_to_date(edition, each.current().words.value),
+      up_to_date(rules, each.current().heading),
+      up_to_date(rules, each.current().words.value),
     )
   )
-  Catalog { edition, contents, glossary, entries }
+  Catalog { rules, contents, glossary, entries }
 }
 
-pub fn Catalog.section(self, id: SectionId) -> read Section { @edition.register.sections[id] }
+pub fn Catalog.section(self, id: SectionId) -> read Section { @rules.register.sections[id] }
 
 // Returns a section's words as they were written.
 pub fn Catalog.passage(self, id: SectionId) -> [Word] { @section(id).current().words.value }
 
 // Returns a section's words as they read on this date, with its references brought up to date.
-pub fn Catalog.reading(self, id: SectionId) -> List<Word> { up_to_date(@edition, @passage(id)) }
+pub fn Catalog.reading(self, id: SectionId) -> List<Word> { up_to_date(@rules, @passage(id)) }
 
-fn up_to_date(edition: Edition, passage: [Word]) -> List<Word> {
-  references.reading(edition.register, passage, edition.title)
+fn up_to_date(rules: Rules, passage: [Word]) -> List<Word> {
+  references.reading(rules.register, passage, rules.title)
 }
 
 // Returns the sections that match, best first and then in the order of the book.
@@ -59,11 +59,11 @@ pub fn Catalog.position(self, id: SectionId) -> Size {
 // As in "305.4 Freezing".
 pub fn Catalog.caption(self, id: SectionId) -> Text {
   version = @section(id).current()
-  "{version.number} {words.join(links.annotated(@edition, version.heading))}".trim_end()
+  "{version.number} {words.join(links.annotated(@rules, version.heading))}".trim_end()
 }
 
 pub fn Catalog.is_amended(self, id: SectionId) -> Bool { @section(id).current().step > 0 }
 
 pub fn Catalog.has_problem(self, id: SectionId) -> Bool {
-  @edition.problems.any(problem => problem.sections.has(id))
+  @rules.problems.any(problem => problem.sections.has(id))
 }

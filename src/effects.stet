@@ -222,7 +222,7 @@ pub spec fn is_quoted_at(quote: Quotation, passage: [Text], span: Span) -> Bool 
 
 // Says that `span` strikes just the words that `word_edit` quotes to be struck, right after those
 // that it quotes to come before. A version doesn't record what numbers its references showed, so
-// this allows any. The claim on `Edition.attempt` says which.
+// this allows any. The claim on `Rules.attempt` says which.
 pub spec fn is_quoted_in(passage: [Word], word_edit: WordEdit, span: Span) -> Bool {
   opaque
 

@@ -1,17 +1,17 @@
 // Helpers for the tests of several modules.
 import time { Date }
 import ./amendments
-import ./edition { Edition }
 import ./flow { Page }
 import ./rulebook
+import ./rules { Rules }
 
 pub fn day(text: Str) -> Date { Date.parse(text) else panic("a test's date is valid") }
 
 // Assembles a base of these `sections`, effective in 2018, with the amendments in `source`.
-pub fn edition_on(date: Str, sections: Str, source: Str = "") -> Edition {
+pub fn rules_on(date: Str, sections: Str, source: Str = "") -> Rules {
   book = rulebook.parse("@code Test Code\n@effective 2018-01-01\n{sections}")
   all = if source.is_empty() { [] } else { amendments.parse(source, "local.txt") }
-  edition.assemble(book, all, day(date))
+  rules.assemble(book, all, day(date))
 }
 
 // Returns the source of an amendment named "Ord. N", effective on July 1 of the year 2000 + N.

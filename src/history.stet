@@ -1,9 +1,9 @@
 // A section's history: what each change added and removed.
 import diff
-import ./edition { Edition }
 import ./links
 import ./references
 import ./register { Cause, Section, SectionId, Version }
+import ./rules { Rules }
 import ./words { Gap, Step, Word }
 
 pub type Fate = kept | removed | added
@@ -30,22 +30,22 @@ spec fn shows_change(merged: [Token], before: [Token], after: [Token]) -> Bool {
     and wording(merged.filter(token => token.fate != :removed)) == wording(after)
 }
 
-spec fn is_entry_for(entry: Entry, edition: Edition, versions: [Version], at: Int) -> Bool {
+spec fn is_entry_for(entry: Entry, rules: Rules, versions: [Version], at: Int) -> Bool {
   version = versions.get(at) else return false
-  (caption, body) = (caption_tokens(edition, version), passage_tokens(edition, version.words.value))
+  (caption, body) = (caption_tokens(rules, version), passage_tokens(rules, version.words.value))
   if entry.step != version.step or entry.cause != version.cause { return false }
   if version.cause == :original { return entry.caption == caption and entry.body == body }
   was = versions.get(at - 1)
     else return shows_change(entry.caption, [], caption) and shows_change(entry.body, [], body)
-  shows_change(entry.caption, caption_tokens(edition, was), caption)
-    and shows_change(entry.body, passage_tokens(edition, was.words.value), body)
+  shows_change(entry.caption, caption_tokens(rules, was), caption)
+    and shows_change(entry.body, passage_tokens(rules, was.words.value), body)
 }
 
 // Returns an entry for each version, newest first.
-pub fn entries(edition: Edition, section: Section) -> List<Entry> {
+pub fn entries(rules: Rules, section: Section) -> List<Entry> {
   claim result.size == section.versions.size
   claim every at, entry in result {
-    is_entry_for(entry, edition, section.versions, result.size - 1 - at)
+    is_entry_for(entry, rules, section.versions, result.size - 1 - at)
   }
 
   var found = List<Entry>(), caption = List<Token>(), body = List<Token>()
@@ -54,14 +54,14 @@ pub fn entries(edition: Edition, section: Section) -> List<Entry> {
     invariant if at == 0 {
       caption.is_empty() and body.is_empty()
     } else {
-      caption == caption_tokens(edition, section.versions[at - 1])
-        and body == passage_tokens(edition, section.versions[at - 1].words.value)
+      caption == caption_tokens(rules, section.versions[at - 1])
+        and body == passage_tokens(rules, section.versions[at - 1].words.value)
     }
 
-    invariant every done, entry in found { is_entry_for(entry, edition, section.versions, done) }
+    invariant every done, entry in found { is_entry_for(entry, rules, section.versions, done) }
 
     (next_caption, next_body) =
-      (caption_tokens(edition, version), passage_tokens(edition, version.words.value))
+      (caption_tokens(rules, version), passage_tokens(rules, version.words.value))
     if version.cause == :original { (caption, body) = (next_caption, next_body) }
     found.push(Entry {
       step: version.step,
@@ -76,19 +76,19 @@ pub fn entries(edition: Edition, section: Section) -> List<Entry> {
   found.reversed()
 }
 
-fn caption_tokens(edition: Edition, version: Version) -> List<Token> {
+fn caption_tokens(rules: Rules, version: Version) -> List<Token> {
   claim is_unmarked(result)
   claim if version.cause == :repealed {
     result.is_empty()
   } else {
     result.size == 1 + version.heading.size
       and result[0].text == version.number
-      and result[1..] == passage_tokens(edition, version.heading)
+      and result[1..] == passage_tokens(rules, version.heading)
   }
 
   if version.cause == :repealed { return [] }
   number = plain_token(Word { text: version.number, gap: words.new_paragraph })
-  [number] + passage_tokens(edition, version.heading)
+  [number] + passage_tokens(rules, version.heading)
 }
 
 fn plain_token(word: Word) -> Token {
@@ -96,9 +96,9 @@ fn plain_token(word: Word) -> Token {
 }
 
 // References read as they do on the permit date, so that a number means the same in every version.
-fn passage_tokens(edition: Edition, passage: [Word]) -> List<Token> {
+fn passage_tokens(rules: Rules, passage: [Word]) -> List<Token> {
   claim is_unmarked(result) and result.size == passage.size
-  spec cited = references.find(edition.register, passage, edition.title)
+  spec cited = references.find(rules.register, passage, rules.title)
   claim every at, token in result {
     token.text == references.updated(passage, cited)[at].text
       and (token.target is none and token.text == passage[at].text or any reference in cited {
@@ -106,14 +106,14 @@ fn passage_tokens(edition: Edition, passage: [Word]) -> List<Token> {
       })
   }
 
-  found = references.find(edition.register, passage, edition.title)
+  found = references.find(rules.register, passage, rules.title)
   var tokens = references.updated(passage, found).map(word => plain_token(word))
   for done, reference in found {
     invariant every each in found[..done] {
       each.target is none or every at in each.at..each.end { tokens[at].target is not none }
     }
 
-    tokens[reference.end - 1].remark = links.remark(edition, reference.cited.text, reference.target)
+    tokens[reference.end - 1].remark = links.remark(rules, reference.cited.text, reference.target)
     target = reference.target else continue
     for at in reference.at..reference.end { tokens[at].target = target.section }
   }

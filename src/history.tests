@@ -1,4 +1,4 @@
-import ./fixtures { edition_on, ordinance }
+import ./fixtures { rules_on, ordinance }
 
 fn marked_up(tokens: [Token]) -> Text {
   words.join(tokens.map(token => Word {
@@ -17,7 +17,7 @@ fn history_of(
   id: SectionId = 0,
   date: Str = "2030-01-01",
 ) -> List<Text> {
-  assembled = edition_on(date, sections, source)
+  assembled = rules_on(date, sections, source)
   entries(assembled, assembled.register.sections[id])
     .map(entry => "{entry.step} | {marked_up(entry.caption)} | {marked_up(entry.body)}")
 }

@@ -1,29 +1,29 @@
 // Lays out a section's history, with added and removed words in color.
 import extra/tui { Run, Style }
-import ./edition { Edition }
 import ./flow { Page, Piece }
 import ./history { Entry, Token }
 import ./register { Section }
+import ./rules { Rules }
 import ./styles
 import ./words
 
 // One version, ready to be wrapped. Comparing long sections is too slow to do for each frame.
 pub data Block { title: Text, pieces: List<Piece> }
 
-pub fn blocks(edition: Edition, section: Section) -> List<Block> {
-  history.entries(edition, section).map(entry => {
+pub fn blocks(rules: Rules, section: Section) -> List<Block> {
+  history.entries(rules, section).map(entry => {
     var pieces = entry.caption.map(token => piece(token, styles.heading))
     pieces.append(body(entry))
-    Block { title: title(edition, entry), pieces }
+    Block { title: title(rules, entry), pieces }
   })
 }
 
-fn title(edition: Edition, entry: Entry) -> Text {
-  claim entry.step == 0 or edition.is_named_in(result, entry.step)
+fn title(rules: Rules, entry: Entry) -> Text {
+  claim entry.step == 0 or rules.is_named_in(result, entry.step)
 
-  if entry.step == 0 { return "{entry.cause.label} of the {edition.source(0)}" }
-  subject = edition.amendments[entry.step - 1].title
-  "{entry.cause.label} by {edition.source(entry.step)}"
+  if entry.step == 0 { return "{entry.cause.label} of the {rules.source(0)}" }
+  subject = rules.amendments[entry.step - 1].title
+  "{entry.cause.label} by {rules.source(entry.step)}"
     + if subject.is_empty() { "" } else { ": {subject}" }
 }
 

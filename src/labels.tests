@@ -1,6 +1,6 @@
 // References that are shortened to their labels, as in "Sections 210.8(A) and (B)".
 import ./catalog { Catalog }
-import ./fixtures { edition_on, lines_of, nth_ordinance }
+import ./fixtures { rules_on, lines_of, nth_ordinance }
 import ./history_page
 import ./links
 import ./references { Target }
@@ -15,7 +15,7 @@ const shift = "@repeal 210.8(B)\n@renumber 210.8(C) to 210.8(B)"
 // Section 100 has the `text`, and Ord. 1, Ord. 2 and so on make the `changes`.
 fn book_of(text: Str, sections: Str, changes: [Text]) -> Catalog {
   source = List.filled_by(changes.size, at => nth_ordinance(at + 1, changes[at])).join("")
-  Catalog(edition_on("2100-01-01", "@section 100\n{text}\n{sections}", source))
+  Catalog(rules_on("2100-01-01", "@section 100\n{text}\n{sections}", source))
 }
 
 fn shown(book: Catalog) -> Text {
@@ -123,8 +123,8 @@ test "a label leads where its full number would, and reads like it once that has
   book = book_of(short, sections, changes)
   expect destinations(book) == destinations(book_of(full, sections, changes))
   expect shown(book) == expected
-  expect words.join(links.annotated(book.edition, book.passage(0))) == expected
-  history = history_page.lay_out(history_page.blocks(book.edition, book.section(0)), 100_000)
+  expect words.join(links.annotated(book.rules, book.passage(0))) == expected
+  history = history_page.lay_out(history_page.blocks(book.rules, book.section(0)), 100_000)
   expect lines_of(history)[2..].join("\n") == expected
 }
 
@@ -188,7 +188,7 @@ test "a label that leads nowhere says so" {
 
 test "a history marks a label that has changed" {
   book = book_of("See 210.8(A) or (B) here.", parts, ["@amend 100\n@strike B\n@add C", shift])
-  change = history_page.lay_out(history_page.blocks(book.edition, book.section(0))[..1], 200)
+  change = history_page.lay_out(history_page.blocks(book.rules, book.section(0))[..1], 200)
   expect lines_of(change)[2]
     == "See 210.8(A) or 210.8(B) [repealed by Ord. 2] "
       + "210.8(B) [renumbered from 210.8(C) by Ord. 2] here."
@@ -205,7 +205,7 @@ test "a label can be quoted as it was written or as it's shown, but a shown numb
     ("@after 210.9(B)(1)\n@add above", "by Ord. 1] above here."),
   )
   expect shown(book_of(text, parts, [moved, "@amend 100\n{change}"])).ends_with(result)
-  expect book_of(text, parts, [moved, "@amend 100\n@strike 210.9(B)"]).edition.problems.size == 1
+  expect book_of(text, parts, [moved, "@amend 100\n@strike 210.9(B)"]).rules.problems.size == 1
 }
 
 test "a search finds a label by the number that it shows" {

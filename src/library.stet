@@ -4,8 +4,8 @@ import io
 import time { Date }
 import ./amendments { Amendment }
 import ./directives { Mistake }
-import ./edition { Edition }
 import ./rulebook { Rulebook }
+import ./rules { Rules }
 
 pub data Library { rulebook: Rulebook, amendments: List<Amendment> }
 
@@ -68,7 +68,7 @@ fn Library.add(edit self, take amendment: Amendment) {
 }
 
 // Returns none if the rulebook wasn't in force yet.
-pub fn Library.as_of(self, date: Date) -> Edition? {
+pub fn Library.as_of(self, date: Date) -> Rules? {
   claim (result is none) == (date < @rulebook.effective)
   claim if result is some(found) {
     found.date == date
@@ -76,13 +76,13 @@ pub fn Library.as_of(self, date: Date) -> Edition? {
       and is_permutation(found.amendments, @amendments.filter(each => each.effective <= date))
   }
 
-  if date < @rulebook.effective { none } else { edition.assemble(@rulebook, @amendments, date) }
+  if date < @rulebook.effective { none } else { rules.assemble(@rulebook, @amendments, date) }
 }
 
 // Returns the rules once every amendment has taken effect.
-pub fn Library.latest(self) -> Edition {
+pub fn Library.latest(self) -> Rules {
   claim is_permutation(result.amendments, @amendments) and result.drops_nothing()
 
   date = @amendments.map(amendment => amendment.effective).max() else @rulebook.effective
-  edition.assemble(@rulebook, @amendments, date)
+  rules.assemble(@rulebook, @amendments, date)
 }

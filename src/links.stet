@@ -1,9 +1,9 @@
 // The references and defined terms in a section, which the reader can follow.
 import ./catalog { Catalog }
-import ./edition { Edition }
 import ./glossary { Definition }
 import ./references { Reference, Target }
 import ./register { SectionId }
+import ./rules { Rules }
 import ./words { Word }
 
 pub type Destination = reference(Reference) | definition(Definition)
@@ -19,7 +19,7 @@ spec fn is_link_for(link: Link, reference: Reference) -> Bool {
 
 // Returns a section's links in reading order.
 pub fn in_section(catalog: Catalog, id: SectionId) -> List<Link> {
-  spec cited = references.find(catalog.edition.register, catalog.passage(id), catalog.edition.title)
+  spec cited = references.find(catalog.rules.register, catalog.passage(id), catalog.rules.title)
   claim every reference in cited {
     any link in result { is_link_for(link, reference) }
   }
@@ -28,11 +28,11 @@ pub fn in_section(catalog: Catalog, id: SectionId) -> List<Link> {
     link.destination is :definition(_) or any reference in cited { is_link_for(link, reference) }
   }
 
-  edition = catalog.edition
-  var found = references.find(edition.register, catalog.passage(id), edition.title)
+  rules = catalog.rules
+  var found = references.find(rules.register, catalog.passage(id), rules.title)
     .map(each => Link { start: each.at, end: each.end, destination: :reference(each) })
 
-  for term in catalog.glossary.uses(edition.register, id) {
+  for term in catalog.glossary.uses(rules.register, id) {
     found.push(Link { start: term.start, end: term.end, destination: :definition(term.definition) })
   }
 
@@ -41,36 +41,36 @@ pub fn in_section(catalog: Catalog, id: SectionId) -> List<Link> {
 }
 
 // Returns what has to be said beside a reference whose number was `written` this way, if anything.
-pub fn remark(edition: Edition, written: Str, target: Target?) -> Text? {
+pub fn remark(rules: Rules, written: Str, target: Target?) -> Text? {
   claim (result is none)
     == (target is some(found) and found.renumbered_at.is_empty() and found.repealed_at is none)
   claim if target is some(found) and found.repealed_at is some(step) and step > 0 {
-    result is some(text) and text.ends_with("repealed by " + edition.amendments[step - 1].name)
+    result is some(text) and text.ends_with("repealed by " + rules.amendments[step - 1].name)
   }
 
   claim if target is some(found) {
     every step in found.renumbered_at {
-      step == 0 or result is some(text) and edition.is_named_in(text, step)
+      step == 0 or result is some(text) and rules.is_named_in(text, step)
     }
   }
 
   found = target else return "no such section"
   var parts = List<Text>()
   if not found.renumbered_at.is_empty() {
-    parts.push("renumbered from {written} by {edition.names(found.renumbered_at, " and ")}")
+    parts.push("renumbered from {written} by {rules.names(found.renumbered_at, " and ")}")
   }
 
-  if found.repealed_at is some(step) { parts.push("repealed by {edition.name(step)}") }
+  if found.repealed_at is some(step) { parts.push("repealed by {rules.name(step)}") }
   if parts.is_empty() { none } else { parts.join("; ") }
 }
 
 // Returns a passage for showing where there are no links, as in a heading. Each reference has its
 // present number and its remark.
-pub fn annotated(edition: Edition, passage: [Word]) -> List<Word> {
-  found = references.find(edition.register, passage, edition.title)
+pub fn annotated(rules: Rules, passage: [Word]) -> List<Word> {
+  found = references.find(rules.register, passage, rules.title)
   var shown = references.updated(passage, found)
   for reference in found {
-    text = remark(edition, reference.cited.text, reference.target) else continue
+    text = remark(rules, reference.cited.text, reference.target) else continue
     shown[reference.end - 1].text.add(" [{text}]")
   }
 
@@ -79,20 +79,20 @@ pub fn annotated(edition: Edition, passage: [Word]) -> List<Word> {
 
 // Says where a link leads, so that she often needn't follow it.
 pub fn preview(catalog: Catalog, link: Link) -> Text {
-  edition = catalog.edition
+  rules = catalog.rules
   match link.destination {
     :reference(reference) => {
       target =
         reference.target else return "No section had this number on or before the permit date."
       if target.repealed_at is some(step) {
-        return "{catalog.caption(target.section)} was repealed by {edition.source(step)}."
+        return "{catalog.caption(target.section)} was repealed by {rules.source(step)}."
       }
 
-      text = one_line(annotated(edition, catalog.passage(target.section)))
+      text = one_line(annotated(rules, catalog.passage(target.section)))
       "{catalog.caption(target.section)}: {text}"
     }
     :definition(found) =>
-      one_line(annotated(edition, catalog.passage(found.section))[found.start..found.end])
+      one_line(annotated(rules, catalog.passage(found.section))[found.start..found.end])
   }
 }
 

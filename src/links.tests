@@ -1,4 +1,4 @@
-import ./fixtures { edition_on, lines_of, ordinance }
+import ./fixtures { rules_on, lines_of, ordinance }
 import ./history_page
 import ./search { Query }
 import ./section_page
@@ -26,14 +26,14 @@ test "a reference reads as it does in the text, wherever else it's shown" (choic
   }
 
   base = "@section 1\nSection 2 covers work.\n@section {cites_in_heading}\n@section 7"
-  book = Catalog(edition_on("2050-01-01", base, source))
+  book = Catalog(rules_on("2050-01-01", base, source))
   page = lines_of(section_page.lay_out(book, 1, 10_000))
   in_text = citation_in(page[page.size - 1])
   (caption, text) = ("2 Work under {in_text}", "\"Work\" means work under {in_text}")
   expect page[0] == caption and book.caption(1) == caption
   expect in_section(book, 0).map(link => preview(book, link)) == ["{caption}: {text}", text]
 
-  blocks = history_page.blocks(book.edition, book.section(1))
+  blocks = history_page.blocks(book.rules, book.section(1))
   oldest = lines_of(history_page.lay_out(blocks[blocks.size - 1..], 10_000))
   expect citation_in(oldest[1]) == citation_in(oldest[2])
 

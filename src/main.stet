@@ -9,9 +9,9 @@ import system
 import terminal
 import extra/term_ui as ui
 import ./app { App }
-import ./edition { Edition }
 import ./library
 import ./problems
+import ./rules { Rules }
 import ./view
 
 // Shows a rulebook as it stood on a permit's date, with local amendments worked into the text.
@@ -43,14 +43,14 @@ fn run_on_screen(edit app: App) -> ui.Ending {
 }
 
 // Prints each change that can't be made, and returns the exit code.
-fn check(edition: Edition) -> u8 {
-  for problem in edition.problems {
-    line = "{problems.origin(edition, problem)}: {problems.describe(edition, problem)}"
+fn check(rules: Rules) -> u8 {
+  for problem in rules.problems {
+    line = "{problems.origin(rules, problem)}: {problems.describe(rules, problem)}"
     Console.print(printf.replace_control_chars(line))
   }
 
-  failed = edition.problems.size
-  made = edition.amendments.sum(amendment => amendment.changes.size) - failed
+  failed = rules.problems.size
+  made = rules.amendments.sum(amendment => amendment.changes.size) - failed
   Console.print("{made.with_noun("change", "changes")} made, {failed} not made.")
   if failed == 0 { 0 } else { 1 }
 }

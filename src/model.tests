@@ -2,10 +2,10 @@
 // model notes who has each number as it goes, and never looks at a section's history.
 import time { Date }
 import ./amendments { Action, Amendment, Change, Move, WordEdit }
-import ./edition { Edition }
 import ./fixtures { day }
 import ./references
 import ./rulebook
+import ./rules { Rules }
 import ./words { Word }
 
 // With so few numbers, words and days, changes often collide.
@@ -258,7 +258,7 @@ fn action_for(order: Order) -> Action {
 
 fn date_of(number: Day) -> Date { day("2020-01-0{number}") }
 
-pub fn assembled(cites: Citation, ordinances: [Ordinance], permit_day: Day) -> Edition {
+pub fn assembled(cites: Citation, ordinances: [Ordinance], permit_day: Day) -> Rules {
   sections = base_slots.map(slot => "@section {slot.number}\n{prose(cites, :pipe)}\n").join("")
   book = rulebook.parse("@code Code\n@effective 2018-01-01\n{sections}")
   all = List.filled_by(ordinances.size, index => Amendment {
@@ -272,10 +272,10 @@ pub fn assembled(cites: Citation, ordinances: [Ordinance], permit_day: Day) -> E
     }),
   })
 
-  edition.assemble(book, all.reversed(), date_of(permit_day))
+  rules.assemble(book, all.reversed(), date_of(permit_day))
 }
 
-fn meaning_in(real: Edition, passage: [Word]) -> Meaning {
+fn meaning_in(real: Rules, passage: [Word]) -> Meaning {
   match references.find(real.register, passage, "Code") {
     [] => :not_a_reference
     [only] => match only.target {

@@ -1,7 +1,7 @@
 // Builds prose from phrases whose numbers are known to be references or not. Every section that
 // they could mean gets renumbered, so the reading shows which were taken for references.
 import ./catalog { Catalog }
-import ./fixtures { edition_on, ordinance }
+import ./fixtures { rules_on, ordinance }
 import ./links
 import ./words
 
@@ -178,7 +178,7 @@ fn expect_only_references_to_move(phrases: [(u8, Phrase)]) {
     + "@section 304\n@section 304.7\n@section 12.5\n@section P2603.5\n@section 1.25"
   moves = "@renumber 304 to 404\n@renumber 12.5 to 13.5\n"
     + "@renumber P2603.5 to P2703.5\n@renumber 1.25 to 1.26"
-  book = Catalog(edition_on("2030-01-01", base, ordinance(19, moves)))
+  book = Catalog(rules_on("2030-01-01", base, ordinance(19, moves)))
   expect words.join(book.reading(0)) == words.join(words.split(prose(phrases, true)))
   expect links.in_section(book, 0).size == phrases.sum(((_, phrase)) => phrase.reference_count())
 }
@@ -228,7 +228,7 @@ test "every number in a list of sections follows its section" (
     + "@section 1002\n@section 304\n@section 7\n@section 1.25\n@section 1.3"
   moves = "@renumber 1002 to 1003\n@renumber 304 to 404\n@renumber 7 to 8\n"
     + "@renumber 1.25 to 1.26\n@renumber 1.3 to 1.4"
-  expect words.join(Catalog(edition_on("2030-01-01", base, ordinance(19, moves))).reading(0))
+  expect words.join(Catalog(rules_on("2030-01-01", base, ordinance(19, moves))).reading(0))
     == "{keyword} {current.join(", ")}{closing}{last.current} apply."
 }
 
@@ -238,6 +238,6 @@ test "no jumble of a citation's words makes it panic, or loses a word" (choices:
       + " Chapter Item “ mm \n \n\n"
   ).split(' ').list()
   jumble = choices.map(choice => vocabulary[choice % vocabulary.size]).join(" ")
-  book = Catalog(edition_on("2030-01-01", "@section 9\n{jumble}\n@section 304.7\n@section 7"))
+  book = Catalog(rules_on("2030-01-01", "@section 9\n{jumble}\n@section 304.7\n@section 7"))
   expect book.reading(0) == words.split(jumble)
 }

@@ -1,32 +1,32 @@
 // Puts a change that couldn't be made into words.
-import ./edition { Edition, Problem }
+import ./rules { Rules, Problem }
 
 // As in: Ord. 19-4 can't amend 305.4: the words "12 inches" aren't there.
-pub fn describe(edition: Edition, problem: Problem) -> Text {
+pub fn describe(rules: Rules, problem: Problem) -> Text {
   reason = match problem.obstacle {
-    :no_section(number) => whereabouts(edition, problem, number) else "there's no section {number}"
+    :no_section(number) => whereabouts(rules, problem, number) else "there's no section {number}"
     :number_taken(number) => "there would be two sections {number}"
     :words_absent(quote) => "the words “{quote}” aren't there"
     :words_ambiguous(quote) => "the words “{quote}” are there more than once"
     :unsettled(number) => "an earlier change of its own left the number {number} in doubt"
   }
 
-  "{edition.name(problem.step)} can't {problem.change.action.summary()}: {reason.replace("\n", " ")}."
+  "{rules.name(problem.step)} can't {problem.change.action.summary()}: {reason.replace("\n", " ")}."
 }
 
 // Says what had become of the section with this number, if there ever was one.
-fn whereabouts(edition: Edition, problem: Problem, number: Str) -> Text? {
+fn whereabouts(rules: Rules, problem: Problem, number: Str) -> Text? {
   for id in problem.sections {
-    versions = edition.register.sections[id].versions.filter(
+    versions = rules.register.sections[id].versions.filter(
       each => (each.step, each.position) < (problem.step, problem.position)
     )
     at = versions.find_last_where(version => version.number == number) else continue
     if versions[at].cause == :repealed {
-      return "{number} was repealed by {edition.name(versions[at].step)}"
+      return "{number} was repealed by {rules.name(versions[at].step)}"
     }
 
     if versions.get(at + 1) is some(next) {
-      return "{number} was renumbered {next.number} by {edition.name(next.step)}"
+      return "{number} was renumbered {next.number} by {rules.name(next.step)}"
     }
   }
 
@@ -34,6 +34,6 @@ fn whereabouts(edition: Edition, problem: Problem, number: Str) -> Text? {
 }
 
 // Returns the file and line where the change is written.
-pub fn origin(edition: Edition, problem: Problem) -> Text {
-  "{edition.amendments[problem.step - 1].file}:{problem.change.line}"
+pub fn origin(rules: Rules, problem: Problem) -> Text {
+  "{rules.amendments[problem.step - 1].file}:{problem.change.line}"
 }

@@ -1,9 +1,9 @@
-import ./fixtures { edition_on, ordinance }
+import ./fixtures { rules_on, ordinance }
 
 fn reports(changes: Str) -> List<Text> {
   base = "@section 1\nA pipe or a pipe.\n@section 2\n@section 3"
   source = ordinance(19, "@repeal 2\n@renumber 3 to 4") + ordinance(20, changes)
-  assembled = edition_on("2021-01-01", base, source)
+  assembled = rules_on("2021-01-01", base, source)
   assembled.problems.map(problem => describe(assembled, problem))
 }
 

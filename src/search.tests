@@ -1,5 +1,5 @@
 import ./catalog { Catalog }
-import ./fixtures { edition_on, lines_of, ordinance }
+import ./fixtures { rules_on, lines_of, ordinance }
 import ./section_page
 
 const base = """
@@ -14,7 +14,7 @@ const base = """
   """
 
 fn found(typed: Str, source: Str = "", date: Str = "2030-01-01") -> List<Text> {
-  book = Catalog(edition_on(date, base, source))
+  book = Catalog(rules_on(date, base, source))
   book.search(Query(typed)).map(id => book.caption(id))
 }
 
@@ -78,8 +78,8 @@ test "any number that a section has had still finds it, with or without an item"
     source.add(ordinance(19 + at, shuffles[choice % shuffles.size]))
   }
 
-  book = Catalog(edition_on("2030-01-01", base, source))
-  for id, section in book.edition.register.sections {
+  book = Catalog(rules_on("2030-01-01", base, source))
+  for id, section in book.rules.register.sections {
     for version in section.versions {
       for item in ["", "(C)", "(C)(2)"] {
         expect book.search(Query("{version.number}{item}")).has(id)
@@ -102,7 +102,7 @@ const pipes = """
   """
 
 fn found_in(sections: Str, typed: Str) -> List<Text> {
-  book = Catalog(edition_on("2019-01-01", sections))
+  book = Catalog(rules_on("2019-01-01", sections))
   book.search(Query(typed)).map(id => book.caption(id))
 }
 
@@ -115,7 +115,7 @@ test "a number can come after any word for a section, which is otherwise just a 
 test "a size is found however it's printed, and is shown as it was" {
   expect found_in(pipes, each("1 1/2", "1-1/2", "1½")) == ["305.4", "305.5", "305.6"]
   expect found_in(pipes, each("1/2", "½")) == ["305.7", "305.8"]
-  book = Catalog(edition_on("2019-01-01", pipes))
+  book = Catalog(rules_on("2019-01-01", pipes))
   for id in book.contents {
     expect lines_of(section_page.lay_out(book, id, 80))[1] == pipes.lines()[2 * id + 1]
   }

@@ -1,13 +1,13 @@
 // Lays out a section for reading, with the name of every amendment that has changed it.
 import extra/tui { Run, Style }
 import ./catalog { Catalog }
-import ./edition { Edition }
 import ./flow { Page, Piece }
 import ./glossary
 import ./links { Link }
 import ./problems
 import ./references { Reference }
 import ./register { Cause, Section, SectionId }
+import ./rules { Rules }
 import ./styles
 import ./words { Step, Word }
 
@@ -20,18 +20,18 @@ pub fn lay_out(
   columns: Size,
   emphasis: Emphasis = Emphasis {},
 ) -> Page {
-  claim every line in credits(catalog.edition, catalog.section(id)) {
+  claim every line in credits(catalog.rules, catalog.section(id)) {
     Page.add_text(text: line.0) called
   }
 
-  edition = catalog.edition
+  rules = catalog.rules
   section = catalog.section(id)
   var page = Page {}
   page.add_text("", catalog.caption(id), styles.heading, columns)
-  for (text, style) in credits(edition, section) { page.add_text("◆ ", text, style, columns) }
-  for problem in edition.problems {
+  for (text, style) in credits(rules, section) { page.add_text("◆ ", text, style, columns) }
+  for problem in rules.problems {
     if problem.sections.has(id) {
-      page.add_text("! ", problems.describe(edition, problem), styles.warning, columns)
+      page.add_text("! ", problems.describe(rules, problem), styles.warning, columns)
     }
   }
 
@@ -42,22 +42,22 @@ pub fn lay_out(
   }
 
   for at, link in links.in_section(catalog, id) {
-    draw_link(edit pieces[link.start..link.end], link, emphasis.selected_link == at, edition)
+    draw_link(edit pieces[link.start..link.end], link, emphasis.selected_link == at, rules)
   }
 
   for at in emphasis.marked {
     pieces[at].runs[0].style = styles.marked(pieces[at].runs[0].style)
   }
 
-  credit_paragraphs(edit pieces, passage, edition)
+  credit_paragraphs(edit pieces, passage, rules)
   page.add_pieces(pieces, columns)
   page
 }
 
 // Returns a line for each kind of change that the section has been through.
-fn credits(edition: Edition, section: Section) -> List<(Text, Style)> {
+fn credits(rules: Rules, section: Section) -> List<(Text, Style)> {
   claim every version in section.versions {
-    version.step == 0 or any line in result { edition.is_named_in(line.0, version.step) }
+    version.step == 0 or any line in result { rules.is_named_in(line.0, version.step) }
   }
 
   var by_cause = Map<Cause, List<Text>>()
@@ -65,11 +65,11 @@ fn credits(edition: Edition, section: Section) -> List<(Text, Style)> {
     invariant every done in section.versions[..at] {
       done.step == 0
         or by_cause.get(done.cause) is some(sources)
-          and any source in sources { edition.is_named_in(source, done.step) }
+          and any source in sources { rules.is_named_in(source, done.step) }
     }
 
     if version.step == 0 { continue }
-    by_cause.get_or_insert(version.cause, []).push(attribution(edition, section, at))
+    by_cause.get_or_insert(version.cause, []).push(attribution(rules, section, at))
   }
 
   by_cause.map(
@@ -81,12 +81,12 @@ fn credits(edition: Edition, section: Section) -> List<(Text, Style)> {
 }
 
 // As in " from 305.5 by Ord. 19-4, effective 2019-07-01".
-fn attribution(edition: Edition, section: Section, at: Size) -> Text {
-  claim section.versions[at].step == 0 or edition.is_named_in(result, section.versions[at].step)
+fn attribution(rules: Rules, section: Section, at: Size) -> Text {
+  claim section.versions[at].step == 0 or rules.is_named_in(result, section.versions[at].step)
 
   version = section.versions[at]
   former = if version.cause == :renumbered { " from {section.versions[at - 1].number}" } else { "" }
-  "{former} by {edition.source(version.step)}"
+  "{former} by {rules.source(version.step)}"
 }
 
 fn credit_line(cause: Cause, sources: [Text]) -> Text {
@@ -107,17 +107,17 @@ fn plain_piece(word: Word) -> Piece {
   Piece { gap: word.gap, runs: [Run { text: word.text, style }] }
 }
 
-fn draw_link(edit pieces: [Piece], link: Link, is_selected: Bool, edition: Edition) {
+fn draw_link(edit pieces: [Piece], link: Link, is_selected: Bool, rules: Rules) {
   for edit piece in pieces {
     piece.runs[0].style.underline = true
     piece.runs[0].style.reverse = is_selected
   }
 
-  if link.destination is :reference(reference) { draw_reference(edit pieces, reference, edition) }
+  if link.destination is :reference(reference) { draw_reference(edit pieces, reference, rules) }
 }
 
 // Shows the target's current number, and then what has happened to it. `pieces` are its words.
-fn draw_reference(edit pieces: [Piece], reference: Reference, edition: Edition) {
+fn draw_reference(edit pieces: [Piece], reference: Reference, rules: Rules) {
   require pieces.size > 0
   claim every at, piece in pieces {
     piece.runs[0].text == match reference.shown_number() {
@@ -126,7 +126,7 @@ fn draw_reference(edit pieces: [Piece], reference: Reference, edition: Edition) 
     }
   }
 
-  claim if links.remark(edition, reference.cited.text, reference.target) is some(remark) {
+  claim if links.remark(rules, reference.cited.text, reference.target) is some(remark) {
     runs = pieces[pieces.size - 1].runs
     runs[runs.size - 1].text == " [" + remark + "]"
   }
@@ -146,7 +146,7 @@ fn draw_reference(edit pieces: [Piece], reference: Reference, edition: Edition) 
 
   edit last = pieces[pieces.size - 1]
   if number is some(text) { last.runs[0].text = text }
-  if links.remark(edition, reference.cited.text, reference.target) is some(remark) {
+  if links.remark(rules, reference.cited.text, reference.target) is some(remark) {
     last.runs.push(Run {
       text: " [{remark}]",
       style: if is_live { styles.credit } else { styles.warning },
@@ -156,25 +156,25 @@ fn draw_reference(edit pieces: [Piece], reference: Reference, edition: Edition) 
 
 // Where paragraphs could have different authors, each ends with the amendments that wrote its
 // words.
-fn credit_paragraphs(edit pieces: List<Piece>, passage: [Word], edition: Edition) {
+fn credit_paragraphs(edit pieces: List<Piece>, passage: [Word], rules: Rules) {
   paragraphs = words.paragraphs(passage.map(word => word.gap))
   if paragraphs.size < 2 or passage.all(word => word.written_at == passage[0].written_at) { return }
   for (start, end) in paragraphs {
-    listed = authors(edition, passage[start..end]) else continue
+    listed = authors(rules, passage[start..end]) else continue
     pieces[end - 1].runs.push(Run { text: " [{listed}]", style: styles.credit })
   }
 }
 
 // Lists the amendments that wrote some words of this paragraph, if any did.
-fn authors(edition: Edition, paragraph: [Word]) -> Text? {
+fn authors(rules: Rules, paragraph: [Word]) -> Text? {
   claim (result is none) == words.is_base_text(paragraph)
   claim every word in paragraph {
-    word.written_at == 0 or result is some(listed) and edition.is_named_in(listed, word.written_at)
+    word.written_at == 0 or result is some(listed) and rules.is_named_in(listed, word.written_at)
   }
 
   var steps: List<Step> = paragraph.map(word => word.written_at).filter(step => step > 0)
   steps.sort()
   steps.dedup()
   if steps.is_empty() { return none }
-  edition.names(steps, "; ")
+  rules.names(steps, "; ")
 }

@@ -1,35 +1,35 @@
 // Lists the changes that couldn't be made, and then the amendments in force. A change whose section
 // doesn't exist has no other place to be reported.
 import extra/tui { Style }
-import ./edition { Edition }
 import ./flow { Page }
 import ./problems
+import ./rules { Rules }
 import ./styles
 
-pub fn lay_out(edition: Edition, columns: Size) -> Page {
-  claim every problem in edition.problems {
-    Page.add_text(text: problems.describe(edition, problem)) called
+pub fn lay_out(rules: Rules, columns: Size) -> Page {
+  claim every problem in rules.problems {
+    Page.add_text(text: problems.describe(rules, problem)) called
   }
 
   var page = Page {}
-  if not edition.problems.is_empty() {
+  if not rules.problems.is_empty() {
     page.add_text(
       "",
       "Changes that are in force but missing from the text",
       styles.heading,
       columns,
     )
-    for problem in edition.problems {
-      page.add_text("! ", problems.describe(edition, problem), styles.warning, columns)
-      page.add_text("  ", problems.origin(edition, problem), styles.muted, columns)
+    for problem in rules.problems {
+      page.add_text("! ", problems.describe(rules, problem), styles.warning, columns)
+      page.add_text("  ", problems.origin(rules, problem), styles.muted, columns)
     }
 
     page.add_blank()
   }
 
-  page.add_text("", "Amendments in force on {edition.date}", styles.heading, columns)
-  if edition.amendments.is_empty() { page.add_text("", "None.", Style {}, columns) }
-  for amendment in reverse edition.amendments {
+  page.add_text("", "Amendments in force on {rules.date}", styles.heading, columns)
+  if rules.amendments.is_empty() { page.add_text("", "None.", Style {}, columns) }
+  for amendment in reverse rules.amendments {
     title = if amendment.title.is_empty() { "" } else { ": {amendment.title}" }
     page.add_text(
       "◆ ",

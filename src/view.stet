@@ -4,13 +4,13 @@ import extra/tui { Run, Style }
 import ./app { App, DateEntry }
 import ./browser { Browser, Screen }
 import ./catalog { Catalog }
-import ./edition { Edition }
 import ./flow { Page }
 import ./help_page
 import ./history_page
 import ./links
 import ./reading_pane
 import ./register { SectionId }
+import ./rules { Rules }
 import ./styles
 import ./summary_page
 
@@ -39,22 +39,22 @@ pub fn show(edit app: App) {
 fn title_bar(app: App) {
   ui.row(gap: 2, padding: (1, 0), style: Style { reverse: true }, () => {
     if app.browser is some(browser) {
-      date = "Permit date {browser.catalog.edition.date}"
+      date = "Permit date {browser.catalog.rules.date}"
       ui.label(date, style: styles.heading, width: :fixed(date.size))
     }
 
     ui.label(app.library.rulebook.title, width: :fill)
-    if app.browser is some(browser) { tally(browser.catalog.edition) }
+    if app.browser is some(browser) { tally(browser.catalog.rules) }
   })
 }
 
-fn tally(edition: Edition) {
-  if edition.problems.is_empty() {
-    return ui.label("{edition.amendments.size.with_noun("amendment", "amendments")} (a)")
+fn tally(rules: Rules) {
+  if rules.problems.is_empty() {
+    return ui.label("{rules.amendments.size.with_noun("amendment", "amendments")} (a)")
   }
 
   ui.label(
-    " {edition.problems.size.with_noun("change", "changes")} not made (a) ",
+    " {rules.problems.size.with_noun("change", "changes")} not made (a) ",
     style: styles.warning,
   )
 }
@@ -70,12 +70,8 @@ fn body(edit browser: Browser, columns: Size, rows: Size) {
       page = history_page.lay_out(blocks.value, reading_pane.text_width(columns - sidebar))
       page_screen(edit browser, page, 'h', rows)
     }
-    :summary => page_screen(
-      edit browser,
-      summary_page.lay_out(browser.catalog.edition, full_width),
-      'a',
-      rows,
-    )
+    :summary =>
+      page_screen(edit browser, summary_page.lay_out(browser.catalog.rules, full_width), 'a', rows)
     :help => page_screen(edit browser, help_page.lay_out(full_width), '?', rows)
   })
 }

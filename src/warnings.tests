@@ -1,11 +1,11 @@
 import ./catalog { Catalog }
-import ./fixtures { edition_on, lines_of, nth_ordinance }
+import ./fixtures { rules_on, lines_of, nth_ordinance }
 import ./screens { desk_with, right }
 import ./section_page
 
 // Returns each warning that's drawn, after the number of its section.
 fn warnings(date: Str, sections: Str, source: Str) -> List<Text> {
-  book = Catalog(edition_on(date, sections, source))
+  book = Catalog(rules_on(date, sections, source))
   book.contents.flat_map(id => {
     lines = lines_of(section_page.lay_out(book, id, 200))
     lines.filter(line => line.starts_with("!")).map(line => "{book.caption(id)} {line}")

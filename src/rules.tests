@@ -1,18 +1,18 @@
-import ./fixtures { edition_on, ordinance }
+import ./fixtures { rules_on, ordinance }
 
 const base = "@section 1\nOne.\n@section 2\nTwo."
 
-fn texts(edition: Edition) -> List<Text> {
-  edition.register.sections.map(
+fn texts(rules: Rules) -> List<Text> {
+  rules.register.sections.map(
     section => "{section.current().number} {words.join(section.current().words.value)}"
   )
 }
 
 test "an amendment counts from its effective date" {
   source = ordinance(19, "@replace 1\nNew.")
-  expect texts(edition_on("2019-06-30", base, source)) == ["1 One.", "2 Two."]
-  expect texts(edition_on(each("2019-07-01", "9999-12-31"), base, source)) == ["1 New.", "2 Two."]
-  expect edition_on("2019-07-01", base, source).source(1) == "Ord. 19, effective 2019-07-01"
+  expect texts(rules_on("2019-06-30", base, source)) == ["1 One.", "2 Two."]
+  expect texts(rules_on(each("2019-07-01", "9999-12-31"), base, source)) == ["1 New.", "2 Two."]
+  expect rules_on("2019-07-01", base, source).source(1) == "Ord. 19, effective 2019-07-01"
 }
 
 test "amendments go by date, and then by name, whatever order they're loaded in" {
@@ -20,57 +20,56 @@ test "amendments go by date, and then by name, whatever order they're loaded in"
   ninth = "@amendment Ord. 9\n@effective 2020-01-01\n@append 1\nB\n"
   tenth = "@amendment Ord. 10\n@effective 2020-01-01\n@append 1\nC\n"
   source = each(early + ninth + tenth, tenth + ninth + early, ninth + tenth + early)
-  expect texts(edition_on("2020-01-01", base, source))[0] == "1 One.\n\nA\n\nB\n\nC"
+  expect texts(rules_on("2020-01-01", base, source))[0] == "1 One.\n\nA\n\nB\n\nC"
 }
 
 test "a change that fails is reported, and the amendment's others are made" {
   source = ordinance(19, "@amend 1\n@strike Won\n@replace 2\nNew.")
-  edition = edition_on("2020-01-01", base, source)
-  expect texts(edition) == ["1 One.", "2 New."]
-  expect edition.problems.map(each => (each.step, each.change.line, each.obstacle, each.sections))
+  rules = rules_on("2020-01-01", base, source)
+  expect texts(rules) == ["1 One.", "2 New."]
+  expect rules.problems.map(each => (each.step, each.change.line, each.obstacle, each.sections))
     == [(1, 3, :words_absent("Won"), [0])]
-  expect edition_on("2019-06-30", base, source).problems.is_empty()
+  expect rules_on("2019-06-30", base, source).problems.is_empty()
 }
 
 test "a change that counted on a failed renumbering doesn't land on the wrong section" {
   source = ordinance(19, "@renumber 1 to 2\n@replace 2\nMeant for one.")
     + ordinance(20, "@append 2\nMeant for two.")
-  edition = edition_on("2021-01-01", base, source)
-  expect texts(edition) == ["1 One.", "2 Two.\n\nMeant for two."]
-  expect edition.problems.map(each => each.obstacle) == [:number_taken("2"), :unsettled("2")]
+  rules = rules_on("2021-01-01", base, source)
+  expect texts(rules) == ["1 One.", "2 Two.\n\nMeant for two."]
+  expect rules.problems.map(each => each.obstacle) == [:number_taken("2"), :unsettled("2")]
 }
 
 test "a subsection that failed to move out doesn't go with its parent" {
   source =
     ordinance(19, "@renumber 1.1 to 2\n@append 1\nMore.\n{each("@repeal 1", "@renumber 1 to 3")}")
-  edition = edition_on("2021-01-01", "{base}\n@section 1.1\nKeep.", source)
-  expect texts(edition) == ["1 One.\n\nMore.", "2 Two.", "1.1 Keep."]
-  expect edition.problems.map(each => each.obstacle) == [:number_taken("2"), :unsettled("1.1")]
+  rules = rules_on("2021-01-01", "{base}\n@section 1.1\nKeep.", source)
+  expect texts(rules) == ["1 One.\n\nMore.", "2 Two.", "1.1 Keep."]
+  expect rules.problems.map(each => each.obstacle) == [:number_taken("2"), :unsettled("1.1")]
 }
 
 test "a failed move of a subsection that isn't there doesn't hold up its parent" {
-  edition = edition_on("2021-01-01", base, ordinance(19, "@renumber 1.1 to 3\n@repeal 1"))
-  expect texts(edition) == ["1 ", "2 Two."]
-  expect edition.problems.map(each => each.obstacle) == [:no_section("1.1")]
+  rules = rules_on("2021-01-01", base, ordinance(19, "@renumber 1.1 to 3\n@repeal 1"))
+  expect texts(rules) == ["1 ", "2 Two."]
+  expect rules.problems.map(each => each.obstacle) == [:no_section("1.1")]
 }
 
 test "a change to a number that has moved is reported at the section that had it" {
   source = ordinance(19, "@renumber 2 to 3") + ordinance(20, "@repeal 2")
-  expect edition_on("2021-01-01", base, source).problems.map(each => (each.obstacle, each.sections))
+  expect rules_on("2021-01-01", base, source).problems.map(each => (each.obstacle, each.sections))
     == [(:no_section("2"), [1])]
 }
 
 test "only a reference to this code can be quoted by its new number" {
   code = each("Test", "Fire")
   source = ordinance(19, "@renumber 2 to 3\n@amend 1\n@strike Section 3 of\n@add all of")
-  edition =
-    edition_on("2021-01-01", "@section 1\nSee Section 2 of the {code} Code\n@section 2", source)
-  expect texts(edition)[0]
+  rules = rules_on("2021-01-01", "@section 1\nSee Section 2 of the {code} Code\n@section 2", source)
+  expect texts(rules)[0]
     == if code == "Test" {
       "1 See all of the Test Code"
     } else {
       "1 See Section 2 of the Fire Code"
     }
 
-  expect edition.problems.size == if code == "Test" { 0 } else { 1 }
+  expect rules.problems.size == if code == "Test" { 0 } else { 1 }
 }

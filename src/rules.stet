@@ -1,5 +1,5 @@
-// The rules as they stood on one date. Everything on the screen is drawn from an Edition, which
-// holds nothing of a later amendment.
+// The rules as they stood on one date. Everything on the screen is drawn from these, and they
+// hold nothing of a later amendment.
 import time { Date }
 import ./amendments { Action, Amendment, Change }
 import ./changes { Obstacle }
@@ -23,7 +23,7 @@ pub data Problem {
 }
 
 // Step n is the work of `amendments[n - 1]`.
-pub type Edition {
+pub type Rules {
   pub readonly title: Text,
   pub readonly base_date: Date,
   pub readonly date: Date,
@@ -56,18 +56,18 @@ pub type Edition {
     }
   }
 
-spec fn Edition.is_made(self, step: Int, position: Int) -> Bool {
+spec fn Rules.is_made(self, step: Int, position: Int) -> Bool {
   any section in @register.sections {
     any version in section.versions { version.step == step and version.position == position }
   }
 }
 
-spec fn Edition.is_reported(self, step: Int, position: Int) -> Bool {
+spec fn Rules.is_reported(self, step: Int, position: Int) -> Bool {
   any problem in @problems { problem.step == step and problem.position == position }
 }
 
 // Says that each change of every amendment is either made or reported, and not both.
-pub spec fn Edition.drops_nothing(self) -> Bool {
+pub spec fn Rules.drops_nothing(self) -> Bool {
   every at, amendment in @amendments {
     every position in 0..amendment.changes.size {
       @is_made(at + 1, position) != @is_reported(at + 1, position)
@@ -76,17 +76,17 @@ pub spec fn Edition.drops_nothing(self) -> Bool {
 }
 
 // No word is credited to an amendment that didn't write it, or to the rulebook if one did.
-pub proof fn every_word_has_its_author(edition: Edition) {
-  claim every section in edition.register.sections {
+pub proof fn every_word_has_its_author(rules: Rules) {
+  claim every section in rules.register.sections {
     every word in section.current().words.value {
-      provenance.has_true_author(word, section, edition.amendments)
+      provenance.has_true_author(word, section, rules.amendments)
     }
   } by {
-    provenance.authors_are_true(section, edition.amendments, section.versions.size - 1)
+    provenance.authors_are_true(section, rules.amendments, section.versions.size - 1)
   }
 }
 
-pub fn assemble(book: Rulebook, all: [Amendment], date: Date) -> Edition {
+pub fn assemble(book: Rulebook, all: [Amendment], date: Date) -> Rules {
   // An amendment counts from its effective date, and not a day sooner or later.
   claim result.date == date
   claim is_permutation(result.amendments, all.filter(amendment => amendment.effective <= date))
@@ -96,16 +96,16 @@ pub fn assemble(book: Rulebook, all: [Amendment], date: Date) -> Edition {
 
   claim result.drops_nothing() and starts_from(result.register.sections, book)
 
-  var edition = unamended(book, date)
+  var rules = unamended(book, date)
   in_force = in_order(all.filter(amendment => amendment.effective <= date))
   for at, amendment in in_force {
-    invariant edition.amendments == in_force[..at] and edition.date == date
-    invariant edition.drops_nothing() and starts_from(edition.register.sections, book)
+    invariant rules.amendments == in_force[..at] and rules.date == date
+    invariant rules.drops_nothing() and starts_from(rules.register.sections, book)
 
-    edition.enact(amendment)
+    rules.enact(amendment)
   }
 
-  edition
+  rules
 }
 
 fn in_order(unsorted: [Amendment]) -> List<Amendment> {
@@ -115,7 +115,7 @@ fn in_order(unsorted: [Amendment]) -> List<Amendment> {
   unsorted.sorted_by(each => (each.effective, numbers.sort_key(each.name), each.name))
 }
 
-fn unamended(book: Rulebook, date: Date) -> Edition {
+fn unamended(book: Rulebook, date: Date) -> Rules {
   claim result.date == date and result.amendments.is_empty()
   claim starts_from(result.register.sections, book)
 
@@ -136,7 +136,7 @@ fn unamended(book: Rulebook, date: Date) -> Edition {
     })
   }
 
-  Edition {
+  Rules {
     title: book.title,
     base_date: book.effective,
     date,
@@ -146,7 +146,7 @@ fn unamended(book: Rulebook, date: Date) -> Edition {
   }
 }
 
-fn Edition.enact(edit self, amendment: Amendment) {
+fn Rules.enact(edit self, amendment: Amendment) {
   proved require amendment.effective <= @date
   claim @amendments == old @amendments + [amendment] and @date == old @date
 
@@ -180,7 +180,7 @@ fn Edition.enact(edit self, amendment: Amendment) {
 
 // Once an insertion or a renumbering has failed, its numbers are `unsettled`. The rest of the
 // amendment was written as if it had worked, and could change the wrong section by using them.
-fn Edition.attempt(edit self, change: Change, position: Size, edit unsettled: List<Number>) {
+fn Rules.attempt(edit self, change: Change, position: Size, edit unsettled: List<Number>) {
   proved require @amendments.size > 0
     and @amendments[@amendments.size - 1].changes.get(position) == change
   proved require every section in @register.sections {
@@ -318,7 +318,7 @@ fn is_within_any(number: Str, parents: [Number]) -> Bool {
 }
 
 // Returns the name and date of whatever did this step, as in "Ord. 19-4, effective 2019-07-01".
-pub fn Edition.source(self, step: Step) -> Text {
+pub fn Rules.source(self, step: Step) -> Text {
   claim step == 0 or @is_named_in(result, step) by {
     prove step == 0 or appears_at(result, @amendments[step - 1].name, 0)
   }
@@ -326,16 +326,16 @@ pub fn Edition.source(self, step: Step) -> Text {
   "{@name(step)}, effective {if step == 0 { @base_date } else { @amendments[step - 1].effective }}"
 }
 
-pub fn Edition.name(self, step: Step) -> Str {
+pub fn Rules.name(self, step: Step) -> Str {
   if step == 0 { @title } else { @amendments[step - 1].name }
 }
 
 // Says that `text` names the amendment that did `step`.
-pub spec fn Edition.is_named_in(self, text: Str, step: Step) -> Bool {
+pub spec fn Rules.is_named_in(self, text: Str, step: Step) -> Bool {
   @amendments.get(step - 1) is some(amendment) and text.contains(amendment.name)
 }
 
-pub fn Edition.names(self, steps: [Step], separator: Str) -> Text {
+pub fn Rules.names(self, steps: [Step], separator: Str) -> Text {
   claim every step in steps { step == 0 or @is_named_in(result, step) }
 
   steps.map(step => @name(step)).join(separator)
