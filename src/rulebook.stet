@@ -1,4 +1,4 @@
-// The base rulebook, as it's written in its file.
+// One edition of the code, as it's written in its file.
 import time { Date }
 import ./directives { Reader }
 import ./numbers { Number }
@@ -6,8 +6,11 @@ import ./words { Word }
 
 pub data Provision { number: Number, heading: List<Word>, words: Frozen<List<Word>> }
 
+// `name` is what a sentence calls it: "the 2021 edition", or with no @edition "the Plumbing Code".
 pub type Rulebook {
   pub readonly title: Text,
+  pub readonly edition: Text?,
+  pub readonly name: Text,
   pub readonly effective: Date,
   pub readonly provisions: List<Provision>,
 }
@@ -19,6 +22,8 @@ pub type Rulebook {
 pub fn parse(source: Str) -> Rulebook {
   var reader = Reader(source), provisions = List<Provision>(), lines = Map<Number, Size>()
   title = reader.demand("code").value()
+  edition = if reader.accept("edition") is some(line) { some(line.value()) } else { none }
+  name = if edition is some(given) { "the {given} edition" } else { "the {title}" }
   effective = reader.demand("effective").date()
   while provisions.is_empty() or not reader.is_done() {
     invariant every provision in provisions { lines.has(provision.number) }
@@ -33,5 +38,5 @@ pub fn parse(source: Str) -> Rulebook {
     provisions.push(Provision { number, heading, words: Frozen.of(section.passage()) })
   }
 
-  Rulebook { title, effective, provisions }
+  Rulebook { title, edition, name, effective, provisions }
 }

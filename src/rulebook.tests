@@ -15,6 +15,15 @@ test "a rulebook has a title, a date and sections" {
   ) == ["1|General rules|", "1.1||#10 wire is used."]
 }
 
+test "a line right after @code may name the edition" {
+  named = parse("@code Code\n@edition 2021\n@effective 2022-01-01\n@section 1")
+  expect named.edition == "2021" and named.name == "the 2021 edition"
+  unnamed = parse("{top}@section 1")
+  expect unnamed.edition is none and unnamed.name == "the Plumbing Code"
+  expect mistake_in("@code Code\n@edition") == "2: @edition needs something after it"
+  expect mistake_in("{top}@edition 2021") == "3: expected @section, but found @edition"
+}
+
 test "a note is left out, and takes none of the rule with it" {
   book = parse("@note Typed from print.\n{top}@section 1 Scope\nBury it\n@note Check this.\ndeep.")
   expect words.join(book.provisions[0].words.value) == "Bury it deep."

@@ -35,17 +35,21 @@ pub fn show(edit app: App) {
   date_dialog(edit app)
 }
 
-// The date is never cut short, since everything below depends on it.
+// The date and the edition are cut short last, since everything below depends on them.
 fn title_bar(app: App) {
   ui.row(gap: 2, padding: (1, 0), style: Style { reverse: true }, () => {
     if app.browser is some(browser) {
-      date = "Permit date {browser.catalog.rules.date}"
-      ui.label(date, style: styles.heading, width: :fixed(date.size))
+      whole_label("Permit date {browser.catalog.rules.date}")
+      if app.library.rulebook.edition is some(edition) { whole_label("{edition} edition") }
     }
 
     ui.label(app.library.rulebook.title, width: :fill)
     if app.browser is some(browser) { tally(browser.catalog.rules) }
   })
+}
+
+fn whole_label(text: Str) {
+  ui.label(text, style: styles.heading, width: :fixed(tui.display_width(text)))
 }
 
 fn tally(rules: Rules) {

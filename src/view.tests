@@ -11,6 +11,19 @@ test "no rules are shown until there's a date that the rulebook covers" {
   expect screen.contains("Permit date 2018-01-01") and screen.contains("This code applies")
 }
 
+test "the top line names the edition after the date, and cuts the title short first" {
+  (named, columns, line) = each(
+    ("", 70, "Permit date 2022-01-01 Plumbing Code 0 amendments (a)"),
+    ("@edition 2021", 80, "Permit date 2022-01-01 2021 edition Plumbing Code 0 amendments (a)"),
+    ("@edition 2021", 64, "Permit date 2022-01-01 2021 edition Plumb… 0 amendments (a)"),
+    ("@edition 2021", 59, "Permit date 2022-01-01 2021 edition … 0 amendments (a)"),
+    ("@edition 2021", 40, "Permit date 2022-01-01 2021 edition …"),
+  )
+  book = rulebook.parse("@code Plumbing Code\n{named}\n@effective 2022-01-01\n@section 1")
+  var desk = Desk(Library { rulebook: book, amendments: [] }, (columns, 12))
+  expect desk.press("2022-01-01\r").lines()[0].words().list().join(" ") == line
+}
+
 test "Esc quits at the first date, and later keeps the date as it was" {
   var first = Desk(sample()), later = desk_on("2020-01-01")
   _ = first.press(escape)
