@@ -25,7 +25,7 @@ pub data WordEdit { after: List<Word>, struck: List<Word>, added: List<Word>, ce
   where after.size + struck.size > 0
 
 pub type Moves = List<Move> where it.size > 0
-pub data Move { from: Number, to: Number }
+pub data Move { line: Size, from: Number, to: Number }
 
 // Reads a file of one or more amendments. `file` is its name, for reports.
 pub fn parse(source: Str, file: Str) -> List<Amendment> {
@@ -45,7 +45,7 @@ pub fn parse(source: Str, file: Str) -> List<Amendment> {
   found
 }
 
-fn read_change(edit reader: Reader) -> Change {
+pub fn read_change(edit reader: Reader) -> Change {
   first = reader.demand_one_of(["replace", "amend", "append", "insert", "renumber", "repeal"])
   action: Action = match first.keyword {
     "replace" => {
@@ -118,7 +118,7 @@ fn read_move(line: Directive) -> Move {
     else fail line.mistake("expected two numbers, as in @renumber 305.5 to 305.6")
 
   if from == to { fail line.mistake("the old and new numbers are the same") }
-  Move { from: line.number(from), to: line.number(to) }
+  Move { line: line.line, from: line.number(from), to: line.number(to) }
 }
 
 // Says what a change asks for, as in "repeal 305.4".

@@ -20,6 +20,16 @@ pub type Obstacle =
   | words_ambiguous(quote: Text)
   | unsettled(Number)  // An earlier change that would have given out this number failed.
 
+pub fn Obstacle.reason(self) -> Text {
+  match self {
+    :no_section(number) => "there's no section {number}"
+    :number_taken(number) => "there would be two sections {number}"
+    :words_absent(quote) => "the words “{quote}” aren't there"
+    :words_ambiguous(quote) => "the words “{quote}” are there more than once"
+    :unsettled(number) => "an earlier change of its own left the number {number} in doubt"
+  }
+}
+
 data Revision { section: SectionId, version: Version }
 
 spec fn revises(revisions: [Revision], id: Int) -> Bool {

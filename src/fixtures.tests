@@ -14,6 +14,11 @@ pub fn rules_on(date: Str, sections: Str, source: Str = "") -> Rules {
   rules.assemble(book, all, day(date))
 }
 
+// Returns the source of an edition, whose `body` begins at line 4.
+pub fn edition(name: Str, effective: Str, body: Str) -> Text {
+  "@code Test Code\n@edition {name}\n@effective {effective}\n{body}\n"
+}
+
 // Returns the source of an amendment named "Ord. N", effective on July 1 of the year 2000 + N.
 pub fn ordinance(year: Int, changes: Str) -> Text {
   "@amendment Ord. {year}\n@effective {2000 + year}-07-01\n{changes}\n"

@@ -251,7 +251,7 @@ fn action_for(order: Order) -> Action {
       cells: words.split_sequel(added.name),
     })
     :renumber(_, _) | :swap(_, _) =>
-      :renumber(moves_of(order).map(((from, to)) => Move { from, to }))
+      :renumber(moves_of(order).map(((from, to)) => Move { line: 0, from, to }))
     :repeal(slot) => :repeal(slot.number)
   }
 }

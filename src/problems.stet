@@ -3,14 +3,13 @@ import ./rules { Rules, Problem }
 
 // As in: Ord. 19-4 can't amend 305.4: the words "12 inches" aren't there.
 pub fn describe(rules: Rules, problem: Problem) -> Text {
-  reason = match problem.obstacle {
-    :no_section(number) => whereabouts(rules, problem, number) else "there's no section {number}"
-    :number_taken(number) => "there would be two sections {number}"
-    :words_absent(quote) => "the words “{quote}” aren't there"
-    :words_ambiguous(quote) => "the words “{quote}” are there more than once"
-    :unsettled(number) => "an earlier change of its own left the number {number} in doubt"
+  fate = if problem.obstacle is :no_section(number) {
+    whereabouts(rules, problem, number)
+  } else {
+    none
   }
 
+  reason = fate else problem.obstacle.reason()
   "{rules.name(problem.step)} can't {problem.change.action.summary()}: {reason.replace("\n", " ")}."
 }
 

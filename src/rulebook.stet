@@ -1,5 +1,6 @@
 // One edition of the code, as it's written in its file.
 import time { Date }
+import ./amendments { Change }
 import ./directives { Reader }
 import ./numbers { Number }
 import ./words { Word }
@@ -7,11 +8,14 @@ import ./words { Word }
 pub data Provision { number: Number, heading: List<Word>, words: Frozen<List<Word>> }
 
 // `name` is what a sentence calls it: "the 2021 edition", or with no @edition "the Plumbing Code".
+// `changes` are the repeals and renumberings that lead from the previous edition's numbers to its
+// own.
 pub type Rulebook {
   pub readonly title: Text,
   pub readonly edition: Text?,
   pub readonly name: Text,
   pub readonly effective: Date,
+  pub readonly changes: List<Change>,
   pub readonly provisions: List<Provision>,
 }
   claim every at, provision in @provisions {
@@ -25,6 +29,11 @@ pub fn parse(source: Str) -> Rulebook {
   edition = if reader.accept("edition") is some(line) { some(line.value()) } else { none }
   name = if edition is some(given) { "the {given} edition" } else { "the {title}" }
   effective = reader.demand("effective").date()
+  var changes = List<Change>()
+  while reader.is_at("repeal") or reader.is_at("renumber") {
+    changes.push(amendments.read_change(edit reader))
+  }
+
   while provisions.is_empty() or not reader.is_done() {
     invariant every provision in provisions { lines.has(provision.number) }
 
@@ -38,5 +47,5 @@ pub fn parse(source: Str) -> Rulebook {
     provisions.push(Provision { number, heading, words: Frozen.of(section.passage()) })
   }
 
-  Rulebook { title, edition, name, effective, provisions }
+  Rulebook { title, edition, name, effective, changes, provisions }
 }

@@ -24,6 +24,14 @@ test "a line right after @code may name the edition" {
   expect mistake_in("{top}@edition 2021") == "3: expected @section, but found @edition"
 }
 
+test "repeals and renumberings may come before the first section, and no other change" {
+  book = parse("{top}@repeal 1\n@renumber 2 to 3\n@renumber 3 to 4\n@section 3")
+  expect book.changes.map(change => change.action.summary())
+    == ["repeal 1", "renumber 2 to 3, 3 to 4"]
+  expect mistake_in("{top}@insert 1\n@section 2") == "3: expected @section, but found @insert"
+  expect mistake_in("{top}@section 2\n@repeal 1") == "4: expected @section, but found @repeal"
+}
+
 test "a note is left out, and takes none of the rule with it" {
   book = parse("@note Typed from print.\n{top}@section 1 Scope\nBury it\n@note Check this.\ndeep.")
   expect words.join(book.provisions[0].words.value) == "Bury it deep."

@@ -10,6 +10,7 @@ import ./references
 import ./register { Register, Section, SectionId, Version, has_distinct_numbers }
 import ./rewording { Quotation, Span, all_spellings }
 import ./rulebook { Rulebook }
+import ./succession
 import ./warnings
 import ./words { Step }
 
@@ -119,29 +120,12 @@ fn unamended(book: Rulebook, date: Date) -> Rules {
   claim result.date == date and result.amendments.is_empty()
   claim starts_from(result.register.sections, book)
 
-  var base = Register.new()
-  for provision in book.provisions {
-    invariant every section in base.sections {
-      section.versions.size == 1
-        and section.versions[0].step == 0
-        and section.versions[0].cause == :original
-    }
-
-    base.add(Version {
-      step: 0,
-      cause: :original,
-      number: provision.number,
-      heading: provision.heading,
-      words: provision.words,
-    })
-  }
-
   Rules {
     title: book.title,
     base_date: book.effective,
     date,
     amendments: [],
-    register: base,
+    register: succession.as_printed(book),
     problems: [],
   }
 }

@@ -1,0 +1,65 @@
+// How one edition takes over from another.
+import ./amendments { Change, Move }
+import ./changes { Obstacle }
+import ./directives { Mistake }
+import ./numbers { Number }
+import ./provenance { starts_from }
+import ./register { Register, Version, has_distinct_numbers }
+import ./rulebook { Rulebook }
+
+// Returns an edition as it's printed, with no past and no amendments.
+pub fn as_printed(book: Rulebook) -> Register {
+  claim result.sections.size == book.provisions.size and starts_from(result.sections, book)
+  claim has_distinct_numbers(result.sections)
+  claim every section in result.sections {
+    section.versions.size == 1 and section.versions[0].cause == :original
+  }
+
+  var printed = Register.new()
+  for provision in book.provisions {
+    printed.add(Version {
+      step: 0,
+      cause: :original,
+      number: provision.number,
+      heading: provision.heading,
+      words: provision.words,
+    })
+  }
+
+  printed
+}
+
+// Returns the number that `previous` printed for each of `book`'s sections, or none for a new one.
+// It fails if one of `book`'s @repeal or @renumber lines can't be made.
+pub fn former_numbers(previous: Rulebook, book: Rulebook) -> List<Number?> {
+  var sections = as_printed(previous)
+  for position, change in book.changes {
+    changes.make(edit sections, change.action, 1, position, book.title) catch obstacle {
+      culprit = line_at_fault(sections, change, obstacle)
+      fail Mistake {
+        line: culprit.line,
+        message: "{book.name} can't {culprit.action.summary()} in {previous.name} as printed: {obstacle.reason()}",
+      }
+    }
+  }
+
+  book.provisions.map(each => sections.find(each.number).map(id => previous.provisions[id].number))
+}
+
+// An edition may have hundreds of @renumber lines in a row, which are all one change.
+fn line_at_fault(register: Register, change: Change, obstacle: Obstacle) -> Change {
+  :renumber(moves) = change.action else return change
+  move = moves.last_where(each => runs_into(register, each, moves, obstacle))
+    else panic("a renumbering fails by one of its moves")
+
+  Change { line: move.line, action: :renumber([move]) }
+}
+
+fn runs_into(register: Register, move: Move, moves: [Move], obstacle: Obstacle) -> Bool {
+  :number_taken(number) = obstacle else return obstacle == :no_section(move.from)
+  if not numbers.is_within(number, move.to) { return false }
+  source = move.from + number[move.to.size..]
+  has_nearer_move =
+    moves.any(other => other.from.size > move.from.size and numbers.is_within(source, other.from))
+  register.find(source) is not none and not has_nearer_move
+}
