@@ -14,7 +14,7 @@ import ./styles
 // Returns the plumbing sample's base text with just these changes, by Ord. 19.
 fn plumbing_with(changes: Str) -> Catalog {
   var library = sample()
-  library.amendments = amendments.parse(ordinance(19, changes), "local.txt")
+  library.later = [:amendment(amendments.parse(ordinance(19, changes), "local.txt")[0])]
   Catalog(library.as_of(day("2030-01-01")) else panic("the sample is in force"))
 }
 

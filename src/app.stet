@@ -18,19 +18,19 @@ pub fn App.new(take library: Library) -> App { App { library: Frozen.of(library)
 // Shows the rules for the date that was typed, or else says what's wrong with it.
 pub fn App.enter_date(edit self, typed: Str) {
   // The rules on the screen are those for the date that she typed, with all that was in force then.
-  claim if Date.parse(typed.trim()) is some(day) and day >= @library.rulebook.effective {
+  claim if Date.parse(typed.trim()) is some(day) and day >= @library.earliest.effective {
     @browser is some(browser)
       and browser.catalog.rules.date == day
       and is_permutation(
-        browser.catalog.rules.amendments,
-        @library.amendments.filter(each => each.effective <= day),
+        browser.catalog.rules.laws[1..],
+        @library.later.filter(law => law.effective() <= day),
       )
   }
 
   date =
     Date.parse(typed.trim()) else return @refuse(typed, "That isn't a date such as 2021-03-15.")
   rules = @library.as_of(date)
-    else return @refuse(typed, "This rulebook only took effect on {@library.rulebook.effective}.")
+    else return @refuse(typed, "This rulebook only took effect on {@library.earliest.effective}.")
 
   catalog = Catalog(rules)
   @browser = if @browser is some(earlier) {

@@ -1,11 +1,8 @@
 // References that cite a section by its number alone, as electrical codes do.
-import ./amendments
 import ./catalog { Catalog }
-import ./fixtures { rules_on, lines_of, ordinance }
+import ./fixtures { library_of, rules_on, lines_of, ordinance }
 import ./history
-import ./library { Library }
 import ./links
-import ./rulebook
 import ./screens { Desk }
 import ./search { Query }
 import ./section_page
@@ -15,11 +12,9 @@ const electrical_amendments: Str = embed "../samples/electrical/amendments.txt"
 
 // Returns the electrical sample with no "Section" before its numbers, opened on this permit date.
 fn electrical_on(date: Str) -> Desk {
-  var desk = Desk(Library {
-    rulebook: rulebook.parse(electrical.replace("Section ", "")),
-    amendments: amendments.parse(electrical_amendments.replace("Section ", ""), "local.txt"),
-  })
-
+  var desk = Desk(
+    library_of([electrical.replace("Section ", "")], electrical_amendments.replace("Section ", ""))
+  )
   _ = desk.press("{date}\r")
   desk
 }

@@ -34,8 +34,8 @@ pub fn Browser.new(take catalog: Catalog) -> Browser {
   Browser { catalog: Frozen.of(catalog), place }
 }
 
-// Returns a browser for another date, at the same section if it existed then. Amendments are
-// applied in date order, so a section has the same id on every date.
+// Returns a browser for another date, at the same section if it existed then. Amendments and
+// editions are applied in date order, so a section has the same id on every date.
 pub fn Browser.carried_over(self, take catalog: Catalog) -> Browser {
   var next = Browser(catalog)
   if @place.section < next.catalog.contents.size {

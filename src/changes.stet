@@ -209,7 +209,7 @@ fn family(register: Register, number: Str) -> List<SectionId> {
   members
 }
 
-fn signed(passage: [Word], step: Step) -> List<Word> {
+pub fn signed(passage: [Word], step: Step) -> List<Word> {
   claim is_signed(result, passage, step)
 
   passage.map(word => Word { ..word, written_at: step })

@@ -16,7 +16,7 @@ const base = """
 fn after(changes: Str) -> List<Text> {
   var book = Register.new()
   for Provision { number, heading, words } in rulebook.parse(base).provisions {
-    book.add(Version { step: 0, cause: :original, number, heading, words })
+    book.add(Version { step: 0, cause: :printed, number, heading, words })
   }
 
   amendment = amendments.parse("@amendment A\n@effective 2019-01-01\n{changes}", "a.txt")[0]
@@ -61,7 +61,7 @@ test "a repeal takes the subsections too, and frees the number" {
     "1|Pipes|repealed 1|",
     "1.1|Depth|repealed 1|",
     "1.2|Tests|repealed 1|",
-    "10|Vents|original 0|",
+    "10|Vents|printed 0|",
     "1|New|inserted 2|Text.",
   ]
 }

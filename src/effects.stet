@@ -1,11 +1,12 @@
-// What each kind of change means, as README.md puts it. Only claims use this, and src/changes.stet
-// is proved to do it.
+// What each kind of change means, and a new edition, as README.md puts it. Only claims use this,
+// and src/changes.stet and src/succession.stet are proved to do it.
 import extra/tui
 import ./amendments { Action, Move, WordEdit }
 import ./numbers { is_under }
 import ./references { is_reading }
 import ./register { Register, Section, Version }
 import ./rewording { Quotation, Span, all_spellings }
+import ./rulebook { Rulebook }
 import ./words { Step, Word }
 
 // Says that `action` changes the section whose latest version is `was`.
@@ -203,6 +204,62 @@ pub spec fn is_carried_out(
           and now.step == step
           and now.position == position
           and is_outcome(action, step, before[id].current(), now)
+      } else {
+        section == before[id]
+      }
+    }
+}
+
+// Says that `now` is one of `book`'s sections, word for word. Its position counts them from 1.
+pub spec fn is_printing(book: Rulebook, now: Version) -> Bool {
+  book.provisions.get(now.position - 1) is some(provision)
+    and now.cause == :printed
+    and now.number == provision.number
+    and is_signed(now.heading, provision.heading, now.step)
+    and is_signed(now.words.value, provision.words.value, now.step)
+}
+
+// Says that `now` is an edition's repeal of `was`.
+pub spec fn is_dropped(was: Version, now: Version) -> Bool {
+  was.cause != :repealed
+    and now.cause == :repealed
+    and now.number == was.number
+    and now.heading == was.heading
+    and now.words.value.size == 0
+}
+
+// Says that the sections in force in `after` are just `book`'s, each going on from the one that's
+// given in `continued`, or else new. Any other that was in force has been repealed.
+pub spec fn is_adopted(
+  before: [Section],
+  after: [Section],
+  book: Rulebook,
+  continued: [Size?],
+  step: Step,
+) -> Bool {
+  before.size <= after.size
+    and continued.size == book.provisions.size
+    and every at in 0..continued.size {
+      any section in after {
+        section.current().cause == :printed and section.current().position == at + 1
+      }
+    }
+    and every id, section in after {
+      now = section.current()
+      if id >= before.size {
+        section.versions.size == 1
+          and now.step == step
+          and is_printing(book, now)
+          and continued[now.position - 1] is none
+      } else if continued.has(id) {
+        section.versions == before[id].versions + [now]
+          and now.step == step
+          and is_printing(book, now)
+          and continued[now.position - 1] == id
+      } else if before[id].current().cause != :repealed {
+        section.versions == before[id].versions + [now]
+          and now.step == step
+          and is_dropped(before[id].current(), now)
       } else {
         section == before[id]
       }

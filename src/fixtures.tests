@@ -2,16 +2,29 @@
 import time { Date }
 import ./amendments
 import ./flow { Page }
+import ./laws { Law }
+import ./library { Library }
 import ./rulebook
 import ./rules { Rules }
 
 pub fn day(text: Str) -> Date { Date.parse(text) else panic("a test's date is valid") }
 
+// Returns the editions in `books`, of which the first is the earliest, with the amendments in
+// `source`.
+pub fn library_of(books: [Str], source: Str = "") -> Library {
+  editions = books.map(book => Frozen.of(rulebook.parse(book)))
+  found = if source.is_empty() { [] } else { amendments.parse(source, "local.txt") }
+  later = editions[1..].map(book => Law.edition(book)) + found.map(each => Law.amendment(each))
+  Library { earliest: editions[0], later }
+}
+
+pub fn rules_of(date: Str, books: [Str], source: Str = "") -> Rules {
+  library_of(books, source).as_of(day(date)) else panic("a test's date has an edition")
+}
+
 // Assembles a base of these `sections`, effective in 2018, with the amendments in `source`.
 pub fn rules_on(date: Str, sections: Str, source: Str = "") -> Rules {
-  book = rulebook.parse("@code Test Code\n@effective 2018-01-01\n{sections}")
-  all = if source.is_empty() { [] } else { amendments.parse(source, "local.txt") }
-  rules.assemble(book, all, day(date))
+  rules_of(date, ["@code Test Code\n@effective 2018-01-01\n{sections}"], source)
 }
 
 // Returns the source of an edition, whose `body` begins at line 4.

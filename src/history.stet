@@ -34,7 +34,7 @@ spec fn is_entry_for(entry: Entry, rules: Rules, versions: [Version], at: Int) -
   version = versions.get(at) else return false
   (caption, body) = (caption_tokens(rules, version), passage_tokens(rules, version.words.value))
   if entry.step != version.step or entry.cause != version.cause { return false }
-  if version.cause == :original { return entry.caption == caption and entry.body == body }
+  if version.step == 0 { return entry.caption == caption and entry.body == body }
   was = versions.get(at - 1)
     else return shows_change(entry.caption, [], caption) and shows_change(entry.body, [], body)
   shows_change(entry.caption, caption_tokens(rules, was), caption)
@@ -62,7 +62,7 @@ pub fn entries(rules: Rules, section: Section) -> List<Entry> {
 
     (next_caption, next_body) =
       (caption_tokens(rules, version), passage_tokens(rules, version.words.value))
-    if version.cause == :original { (caption, body) = (next_caption, next_body) }
+    if version.step == 0 { (caption, body) = (next_caption, next_body) }
     found.push(Entry {
       step: version.step,
       cause: version.cause,

@@ -19,15 +19,15 @@ pub fn blocks(rules: Rules, section: Section) -> List<Block> {
 }
 
 fn title(rules: Rules, entry: Entry) -> Text {
-  claim entry.step == 0 or rules.is_named_in(result, entry.step)
+  claim rules.is_named_in(result, entry.step)
 
-  if entry.step == 0 { return "{entry.cause.label} of the {rules.source(0)}" }
-  subject = rules.amendments[entry.step - 1].title
+  if entry.cause == :printed { return "{entry.cause.label} of {rules.source(entry.step)}" }
+  subject = if rules.laws[entry.step] is :amendment(amendment) { amendment.title } else { "" }
   "{entry.cause.label} by {rules.source(entry.step)}"
     + if subject.is_empty() { "" } else { ": {subject}" }
 }
 
-// Paragraphs that an amendment left alone are folded, so that a small change isn't lost among them.
+// Paragraphs that were left alone are folded, so that a small change isn't lost among them.
 fn body(entry: Entry) -> List<Piece> {
   var pieces = List<Piece>(), is_folding = false
   for (start, end) in words.paragraphs(entry.body.map(token => token.gap)) {

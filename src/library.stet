@@ -4,17 +4,19 @@ import io
 import time { Date }
 import ./amendments { Amendment }
 import ./directives { Mistake }
+import ./laws { Law }
 import ./rulebook { Rulebook }
 import ./rules { Rules }
 
-pub data Library { rulebook: Rulebook, amendments: List<Amendment> }
+// `later` has the other editions and all of the amendments.
+pub data Library { earliest: Frozen<Rulebook>, later: List<Law> }
 
 pub data LoadError { message: Text }
 
 // Each of `sources` is a file of amendments, or a folder of such files.
 pub fn load(base: Path, sources: [Path]) -> Library {
   book = rulebook.parse(read(base)) catch Mistake(mistake) { fail located(base, mistake) }
-  var library = Library { rulebook: book, amendments: [] }
+  var library = Library { earliest: Frozen.of(book), later: [] }
   for source in sources {
     files = amendment_files(source, base) catch e { fail LoadError { message: "{e.unquoted()}" } }
     for file in files {
@@ -54,35 +56,35 @@ fn is_hidden(path: Str) -> Bool { path.split('/').any(name => name.starts_with("
 
 fn Library.add(edit self, take amendment: Amendment) {
   named = "{amendment.file}: {amendment.name}"
-  if @amendments.first_where(other => other.name == amendment.name) is some(other) {
+  if @later.first_where(law => law.name() == amendment.name) is some(:amendment(other)) {
     fail LoadError { message: "{named} has already been loaded from {other.file}" }
   }
 
-  if amendment.effective < @rulebook.effective {
+  if amendment.effective < @earliest.effective {
     fail LoadError {
-      message: "{named} takes effect before the rulebook does, on {@rulebook.effective}",
+      message: "{named} takes effect before the rulebook does, on {@earliest.effective}",
     }
   }
 
-  @amendments.push(amendment)
+  @later.push(:amendment(amendment))
 }
 
-// Returns none if the rulebook wasn't in force yet.
+// Returns none if no edition was in force yet.
 pub fn Library.as_of(self, date: Date) -> Rules? {
-  claim (result is none) == (date < @rulebook.effective)
+  claim (result is none) == (date < @earliest.effective)
   claim if result is some(found) {
     found.date == date
       and found.drops_nothing()
-      and is_permutation(found.amendments, @amendments.filter(each => each.effective <= date))
+      and is_permutation(found.laws[1..], @later.filter(law => law.effective() <= date))
   }
 
-  if date < @rulebook.effective { none } else { rules.assemble(@rulebook, @amendments, date) }
+  if date < @earliest.effective { none } else { rules.assemble(@earliest, @later, date) }
 }
 
-// Returns the rules once every amendment has taken effect.
+// Returns the rules once every edition and amendment has taken effect.
 pub fn Library.latest(self) -> Rules {
-  claim is_permutation(result.amendments, @amendments) and result.drops_nothing()
+  claim is_permutation(result.laws[1..], @later) and result.drops_nothing()
 
-  date = @amendments.map(amendment => amendment.effective).max() else @rulebook.effective
-  rules.assemble(@rulebook, @amendments, date)
+  date = @later.map(law => law.effective()).max() else @earliest.effective
+  rules.assemble(@earliest, @later, date)
 }

@@ -44,14 +44,12 @@ pub fn in_section(catalog: Catalog, id: SectionId) -> List<Link> {
 pub fn remark(rules: Rules, written: Str, target: Target?) -> Text? {
   claim (result is none)
     == (target is some(found) and found.renumbered_at.is_empty() and found.repealed_at is none)
-  claim if target is some(found) and found.repealed_at is some(step) and step > 0 {
-    result is some(text) and text.ends_with("repealed by " + rules.amendments[step - 1].name)
+  claim if target is some(found) and found.repealed_at is some(step) {
+    result is some(text) and text.ends_with("repealed by " + rules.laws[step].name())
   }
 
   claim if target is some(found) {
-    every step in found.renumbered_at {
-      step == 0 or result is some(text) and rules.is_named_in(text, step)
-    }
+    every step in found.renumbered_at { result is some(text) and rules.is_named_in(text, step) }
   }
 
   found = target else return "no such section"

@@ -42,15 +42,21 @@ fn run_on_screen(edit app: App) -> ui.Ending {
   ending
 }
 
-// Prints each change that can't be made, and returns the exit code.
+// Prints each change that can't be made, in any edition, and returns the exit code.
 fn check(rules: Rules) -> u8 {
-  for problem in rules.problems {
+  unmade = rules.lapsed_problems + rules.problems
+  for problem in unmade {
     line = "{problems.origin(rules, problem)}: {problems.describe(rules, problem)}"
     Console.print(printf.replace_control_chars(line))
   }
 
-  failed = rules.problems.size
-  made = rules.amendments.sum(amendment => amendment.changes.size) - failed
+  failed = unmade.size
+  made = rules.laws.sum(law => if law is :amendment(amendment) {
+    amendment.changes.size
+  } else {
+    0
+  }) - failed
+
   Console.print("{made.with_noun("change", "changes")} made, {failed} not made.")
   if failed == 0 { 0 } else { 1 }
 }

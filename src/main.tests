@@ -114,7 +114,7 @@ test "a failing disk never leaves an amendment out unnoticed" {
   save("city/b.txt", ordinance(20, "@append 1\nMore."))
   simulate(() => {
     loaded = library.load("city/base.txt", ["city"]) catch _ { return }
-    expect loaded.amendments.size == 2
+    expect loaded.later.size == 2
   })
 }
 

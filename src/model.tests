@@ -3,6 +3,7 @@
 import time { Date }
 import ./amendments { Action, Amendment, Change, Move, WordEdit }
 import ./fixtures { day }
+import ./laws { Law }
 import ./references
 import ./rulebook
 import ./rules { Rules }
@@ -272,7 +273,11 @@ pub fn assembled(cites: Citation, ordinances: [Ordinance], permit_day: Day) -> R
     }),
   })
 
-  rules.assemble(book, all.reversed(), date_of(permit_day))
+  rules.assemble(
+    Frozen.of(book),
+    all.reversed().map(each => Law.amendment(each)),
+    date_of(permit_day),
+  )
 }
 
 fn meaning_in(real: Rules, passage: [Word]) -> Meaning {

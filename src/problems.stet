@@ -34,5 +34,5 @@ fn whereabouts(rules: Rules, problem: Problem, number: Str) -> Text? {
 
 // Returns the file and line where the change is written.
 pub fn origin(rules: Rules, problem: Problem) -> Text {
-  "{rules.amendments[problem.step - 1].file}:{problem.change.line}"
+  "{rules.amendment(problem.step).file}:{problem.change.line}"
 }

@@ -1,11 +1,12 @@
 // Says where every version and every word comes from. Only claims use this.
-import ./amendments { Action, Amendment }
-import ./effects { affects, is_insertion, is_outcome }
+import ./amendments { Action }
+import ./effects { affects, is_dropped, is_insertion, is_outcome, is_printing }
+import ./laws { Law }
 import ./register { Section, Version }
 import ./rulebook { Provision, Rulebook }
 import ./words { Word }
 
-// Says that the first sections are the rulebook's, and that no other claims to be.
+// Says that the first sections are the earliest edition's, and that no other claims to be.
 pub spec fn starts_from(sections: [Section], book: Rulebook) -> Bool {
   book.provisions.size <= sections.size and every id, section in sections {
     first = section.versions[0]
@@ -20,15 +21,14 @@ spec fn is_original(version: Version, provision: Provision) -> Bool {
     and version.words == provision.words
 }
 
-// Says that each version is the rulebook's, or the work of the change that it names.
-pub spec fn is_explained(section: Section, amendments: [Amendment]) -> Bool {
+// Says that each version is the work of the edition, or of the amendment's change, that it names.
+pub spec fn is_explained(section: Section, laws: [Law]) -> Bool {
   every at, version in section.versions {
-    if version.step == 0 {
-      at == 0 and version.cause == :original and words.is_base_text(version.words.value)
-    } else {
-      version.step <= amendments.size
-        and version.position < amendments[version.step - 1].changes.size
-        and is_work_of(amendments[version.step - 1].changes[version.position].action, section, at)
+    version.step < laws.size and match laws[version.step] {
+      :edition(book) =>
+        is_printing(book.value, version) or at > 0 and is_dropped(section.versions[at - 1], version)
+      :amendment(amendment) => version.position < amendment.changes.size
+        and is_work_of(amendment.changes[version.position].action, section, at)
     }
   }
 }
@@ -41,18 +41,27 @@ spec fn is_work_of(action: Action, section: Section, at: Int) -> Bool {
   affects(action, was) and is_outcome(action, version.step, was, version)
 }
 
-// Says that the word's author did write it: it's in the section's base text, or among the words
-// that one of that amendment's changes brought to this section.
-pub spec fn has_true_author(word: Word, section: Section, amendments: [Amendment]) -> Bool {
+// Says that a section has no text in force, or else that it and each of its words date from `step`
+// or later.
+pub spec fn is_written_since(now: Version, step: Int) -> Bool {
+  if now.cause == :repealed { return now.words.value.size == 0 }
+  now.step >= step
+    and every word in now.heading { word.written_at >= step }
+    and every word in now.words.value { word.written_at >= step }
+}
+
+// Says that the word's author did write it: it's in that edition's text of the section, or among
+// the words that one of that amendment's changes brought to this section.
+pub spec fn has_true_author(word: Word, section: Section, laws: [Law]) -> Bool {
   any version in section.versions {
     version.step == word.written_at
-      and any source in words_brought(version, amendments) { source.text == word.text }
+      and any source in words_brought(version, laws) { source.text == word.text }
   }
 }
 
-spec fn words_brought(version: Version, amendments: [Amendment]) -> [Word] {
-  if version.step == 0 { return version.words.value }
-  amendment = amendments.get(version.step - 1) else return []
+spec fn words_brought(version: Version, laws: [Law]) -> [Word] {
+  law = laws.get(version.step) else return []
+  :amendment(amendment) = law else return version.words.value
   change = amendment.changes.get(version.position) else return []
   match change.action {
     :replace(_, _, passage) | :insert(_, _, passage) | :append(_, passage) => passage
@@ -61,11 +70,9 @@ spec fn words_brought(version: Version, amendments: [Amendment]) -> [Word] {
   }
 }
 
-pub proof fn authors_are_true(section: Section, amendments: [Amendment], at: Size) {
-  require is_explained(section, amendments), at < section.versions.size
-  claim every word in section.versions[at].words.value {
-    has_true_author(word, section, amendments)
-  }
+pub proof fn authors_are_true(section: Section, laws: [Law], at: Size) {
+  require is_explained(section, laws), at < section.versions.size
+  claim every word in section.versions[at].words.value { has_true_author(word, section, laws) }
 
-  if at > 0 { authors_are_true(section, amendments, at - 1) }
+  if at > 0 { authors_are_true(section, laws, at - 1) }
 }

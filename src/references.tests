@@ -7,7 +7,7 @@ fn version(step: Step, cause: Cause, number: Str) -> Version {
 // Section 0 moves from 5 to 6 to 7. Section 1 takes 5 and is repealed.
 fn busy_register() -> Register {
   var book = Register.new()
-  book.add(version(0, :original, "5"))
+  book.add(version(0, :printed, "5"))
   book.revise(0, version(1, :renumbered, "6"))
   book.add(version(1, :inserted, "5"))
   book.revise(0, version(2, :renumbered, "7"))

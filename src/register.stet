@@ -6,7 +6,7 @@ import ./words { Step, Word }
 pub type SectionId = Size
 
 pub table Cause | label: Str {
-  original      | "Base text"
+  printed       | "Base text"
   inserted      | "Inserted"
   replaced      | "Replaced"
   reworded      | "Words changed"
@@ -15,10 +15,11 @@ pub table Cause | label: Str {
   repealed      | "Repealed"
 }
 
-// A section as one change left it. A repealed version keeps the number and heading, but no words.
+// A section as one change or edition left it. A repealed version keeps the number and heading, but
+// no words.
 pub data Version {
   step: Step,
-  position: Size = 0,  // which of that amendment's changes it was
+  position: Size = 0,  // which of an amendment's changes it was, or of an edition's sections
   cause: Cause,
   number: Number,
   heading: List<Word>,

@@ -5,7 +5,7 @@ fn version(step: Step, cause: Cause, number: Str) -> Version {
 // Section 0 moves from 5 to 6. Section 1 takes 5 and is repealed, and later section 2 takes it.
 fn busy_register() -> Register {
   var register = Register.new()
-  register.add(version(0, :original, "5"))
+  register.add(version(0, :printed, "5"))
   register.revise(0, version(1, :renumbered, "6"))
   register.add(version(3, :inserted, "5"))
   register.revise(1, version(4, :repealed, "5"))

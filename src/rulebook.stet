@@ -21,7 +21,9 @@ pub type Rulebook {
   claim every at, provision in @provisions {
     every earlier in 0..at { @provisions[earlier].number != provision.number }
   }
-  claim every provision in @provisions { words.is_base_text(provision.words.value) }
+  claim every provision in @provisions {
+    words.is_base_text(provision.heading) and words.is_base_text(provision.words.value)
+  }
 
 pub fn parse(source: Str) -> Rulebook {
   var reader = Reader(source), provisions = List<Provision>(), lines = Map<Number, Size>()

@@ -1,11 +1,12 @@
 // The rules as they stood on one date. Everything on the screen is drawn from these, and they
-// hold nothing of a later amendment.
+// hold nothing of a later amendment or edition.
 import time { Date }
 import ./amendments { Action, Amendment, Change }
 import ./changes { Obstacle }
 import ./effects { affects, is_carried_out, lacks_target, must_report, would_clash }
+import ./laws { Law }
 import ./numbers { Number, is_under }
-import ./provenance { is_explained, starts_from }
+import ./provenance { is_explained, is_written_since, starts_from }
 import ./references
 import ./register { Register, Section, SectionId, Version, has_distinct_numbers }
 import ./rewording { Quotation, Span, all_spellings }
@@ -23,39 +24,54 @@ pub data Problem {
   sections: List<SectionId>,
 }
 
-// Step n is the work of `amendments[n - 1]`.
+// Step n is the work of `laws[n]`. The `governing` edition is step `adopted_at`. `problems` are
+// those of its amendments, and `lapsed_problems` those of earlier editions'.
 pub type Rules {
   pub readonly title: Text,
-  pub readonly base_date: Date,
   pub readonly date: Date,
-  pub readonly amendments: List<Amendment>,
+  pub readonly laws: List<Law>,
+  pub readonly governing: Frozen<Rulebook>,
+  pub readonly adopted_at: Step,
   pub readonly register: Register,
   pub readonly problems: List<Problem>,
+  pub readonly lapsed_problems: List<Problem>,
 }
-  claim every amendment in @amendments { amendment.effective <= @date }
+  claim every law in @laws { law.effective() <= @date }
   claim has_distinct_numbers(@register.sections)
 
-  // Every problem is about the change that it says.
-  claim every problem in @problems {
-    1 <= problem.step <= @amendments.size
-      and @amendments[problem.step - 1].changes.get(problem.position) == problem.change
+  // The last edition governs.
+  claim @laws.get(@adopted_at) == :edition(@governing)
+  claim every step, law in @laws { step <= @adopted_at or law is :amendment(_) }
+
+  // Nothing of an earlier edition or a lapsed amendment is left in the text in force.
+  claim every section in @register.sections { is_written_since(section.current(), @adopted_at) }
+
+  // Every problem is about the change that it says, and lapses with its amendment.
+  claim every problem in @problems { problem.step > @adopted_at and is_about(problem, @laws) }
+  claim every problem in @lapsed_problems {
+    problem.step < @adopted_at and is_about(problem, @laws)
   }
 
-  // Every version is the base rulebook's, or names one of those amendments.
+  // Every version names one of those laws.
   claim every section in @register.sections {
-    every version in section.versions { version.step <= @amendments.size }
+    every version in section.versions { version.step < @laws.size }
   }
 
-  // Every version is what the change that it names made of the version before. So an @amend has
-  // struck just the words that it quotes.
-  claim every section in @register.sections { is_explained(section, @amendments) }
+  // Every version is what the edition or the change that it names made of the version before. So an
+  // @amend has struck just the words that it quotes.
+  claim every section in @register.sections { is_explained(section, @laws) }
 
-  // The changes were made in the order of the amendments, and then in the order written.
+  // The changes were made in the order of the laws, and then in the order written.
   claim every section in @register.sections {
     every at in 1..section.versions.size {
       not register.is_no_later(section.versions[at], section.versions[at - 1])
     }
   }
+
+spec fn is_about(problem: Problem, all: [Law]) -> Bool {
+  all.get(problem.step) is some(:amendment(amendment))
+    and amendment.changes.get(problem.position) == problem.change
+}
 
 spec fn Rules.is_made(self, step: Int, position: Int) -> Bool {
   any section in @register.sections {
@@ -65,85 +81,115 @@ spec fn Rules.is_made(self, step: Int, position: Int) -> Bool {
 
 spec fn Rules.is_reported(self, step: Int, position: Int) -> Bool {
   any problem in @problems { problem.step == step and problem.position == position }
+    or any problem in @lapsed_problems { problem.step == step and problem.position == position }
 }
 
 // Says that each change of every amendment is either made or reported, and not both.
 pub spec fn Rules.drops_nothing(self) -> Bool {
-  every at, amendment in @amendments {
-    every position in 0..amendment.changes.size {
-      @is_made(at + 1, position) != @is_reported(at + 1, position)
+  every step, law in @laws {
+    if law is :amendment(amendment) {
+      every position in 0..amendment.changes.size {
+        @is_made(step, position) != @is_reported(step, position)
+      }
     }
   }
 }
 
-// No word is credited to an amendment that didn't write it, or to the rulebook if one did.
+// No word is credited to an amendment or an edition that didn't write it.
 pub proof fn every_word_has_its_author(rules: Rules) {
   claim every section in rules.register.sections {
     every word in section.current().words.value {
-      provenance.has_true_author(word, section, rules.amendments)
+      provenance.has_true_author(word, section, rules.laws)
     }
   } by {
-    provenance.authors_are_true(section, rules.amendments, section.versions.size - 1)
+    provenance.authors_are_true(section, rules.laws, section.versions.size - 1)
   }
 }
 
-pub fn assemble(book: Rulebook, all: [Amendment], date: Date) -> Rules {
-  // An amendment counts from its effective date, and not a day sooner or later.
-  claim result.date == date
-  claim is_permutation(result.amendments, all.filter(amendment => amendment.effective <= date))
-  claim every at in 1..result.amendments.size {
-    result.amendments[at - 1].effective <= result.amendments[at].effective
+// `later` has the other editions and all of the amendments, in any order.
+pub fn assemble(earliest: Frozen<Rulebook>, later: [Law], date: Date) -> Rules {
+  require earliest.effective <= date, every law in later { earliest.effective <= law.effective() }
+
+  // A law counts from its effective date, and not a day sooner or later.
+  claim result.date == date and result.laws[0] == :edition(earliest)
+  claim is_permutation(result.laws[1..], later.filter(law => law.effective() <= date))
+  claim laws.is_in_order(result.laws[1..])
+
+  // The latest of those editions governs, and just the amendments from its first day on are in
+  // force.
+  claim every step, law in result.laws {
+    match law {
+      :edition(book) => book.effective <= result.governing.effective
+      :amendment(amendment) =>
+        (step > result.adopted_at) == (amendment.effective >= result.governing.effective)
+    }
   }
 
-  claim result.drops_nothing() and starts_from(result.register.sections, book)
+  claim result.drops_nothing() and starts_from(result.register.sections, earliest.value)
 
-  var rules = unamended(book, date)
-  in_force = in_order(all.filter(amendment => amendment.effective <= date))
-  for at, amendment in in_force {
-    invariant rules.amendments == in_force[..at] and rules.date == date
-    invariant rules.drops_nothing() and starts_from(rules.register.sections, book)
+  var rules = unamended(earliest, date)
+  in_effect = laws.in_order(later.filter(law => law.effective() <= date))
+  for at, law in in_effect {
+    invariant rules.laws == [Law.edition(earliest)] + in_effect[..at] and rules.date == date
+    invariant rules.drops_nothing() and starts_from(rules.register.sections, earliest.value)
 
-    rules.enact(amendment)
+    match law {
+      :edition(book) => rules.adopt(book)
+      :amendment(amendment) => rules.enact(amendment)
+    }
   }
 
   rules
 }
 
-fn in_order(unsorted: [Amendment]) -> List<Amendment> {
-  claim is_permutation(result, unsorted)
-  claim every at in 1..result.size { result[at - 1].effective <= result[at].effective }
-
-  unsorted.sorted_by(each => (each.effective, numbers.sort_key(each.name), each.name))
-}
-
-fn unamended(book: Rulebook, date: Date) -> Rules {
-  claim result.date == date and result.amendments.is_empty()
-  claim starts_from(result.register.sections, book)
+fn unamended(book: Frozen<Rulebook>, date: Date) -> Rules {
+  proved require book.effective <= date
+  claim result.date == date and result.laws == [Law.edition(book)]
+  claim starts_from(result.register.sections, book.value)
 
   Rules {
     title: book.title,
-    base_date: book.effective,
     date,
-    amendments: [],
-    register: succession.as_printed(book),
+    laws: [:edition(book)],
+    governing: book,
+    adopted_at: 0,
+    register: succession.as_printed(book.value),
     problems: [],
+    lapsed_problems: [],
   }
+}
+
+fn Rules.adopt(edit self, book: Frozen<Rulebook>) {
+  proved require book.effective <= @date
+  claim @laws == old @laws + [Law.edition(book)] and @date == old @date
+  claim changes.only_adds(old @register.sections, @register.sections, old @laws.size)
+  claim if (old self).drops_nothing() { @drops_nothing() }
+
+  former = succession.former_numbers(@governing.value, book.value) catch _ {
+    panic("an edition's lines are tried when it's loaded")
+  }
+
+  continued = former.map(number => @register.resolve(try number, @adopted_at))
+  succession.adopt(edit @register, book.value, continued, @laws.size)
+  (@governing, @adopted_at) = (book, @laws.size)
+  @laws.push(:edition(book))
+  @lapsed_problems.append(replace(edit @problems, []))
 }
 
 fn Rules.enact(edit self, amendment: Amendment) {
   proved require amendment.effective <= @date
-  claim @amendments == old @amendments + [amendment] and @date == old @date
+  claim @laws == old @laws + [Law.amendment(amendment)] and @date == old @date
 
   // No text changes without a version that names this amendment.
-  claim changes.only_adds(old @register.sections, @register.sections, @amendments.size)
+  claim changes.only_adds(old @register.sections, @register.sections, old @laws.size)
 
   // Every one of its changes is attempted.
   claim if (old self).drops_nothing() { @drops_nothing() }
 
-  @amendments.push(amendment)
+  @laws.push(:amendment(amendment))
   var unsettled = List<Number>()
   for position, change in amendment.changes {
-    invariant every step in 1..@amendments.size {
+    invariant every step in 0..@laws.size - 1 {
       every each: Size {
         @is_made(step, each) == (old self).is_made(step, each)
           and @is_reported(step, each) == (old self).is_reported(step, each)
@@ -151,11 +197,11 @@ fn Rules.enact(edit self, amendment: Amendment) {
     }
 
     invariant every each in 0..position {
-      @is_made(@amendments.size, each) != @is_reported(@amendments.size, each)
+      @is_made(@laws.size - 1, each) != @is_reported(@laws.size - 1, each)
     }
 
     invariant every each in position..amendment.changes.size {
-      not @is_made(@amendments.size, each) and not @is_reported(@amendments.size, each)
+      not @is_made(@laws.size - 1, each) and not @is_reported(@laws.size - 1, each)
     }
 
     @attempt(change, position, edit unsettled)
@@ -165,23 +211,23 @@ fn Rules.enact(edit self, amendment: Amendment) {
 // Once an insertion or a renumbering has failed, its numbers are `unsettled`. The rest of the
 // amendment was written as if it had worked, and could change the wrong section by using them.
 fn Rules.attempt(edit self, change: Change, position: Size, edit unsettled: List<Number>) {
-  proved require @amendments.size > 0
-    and @amendments[@amendments.size - 1].changes.get(position) == change
+  proved require @laws.last() is some(:amendment(amendment))
+    and amendment.changes.get(position) == change
   proved require every section in @register.sections {
     every version in section.versions {
-      version.step < @amendments.size or version.position < position
+      version.step < @laws.size - 1 or version.position < position
     }
   }
 
-  claim @amendments == old @amendments and @date == old @date
-  claim changes.only_adds(old @register.sections, @register.sections, @amendments.size)
+  claim @laws == old @laws and @date == old @date
+  claim changes.only_adds(old @register.sections, @register.sections, @laws.size - 1)
 
   // The change is either made, or else reported with the text left as it was.
   claim if @register.sections == old @register.sections {
     @problems.size == old @problems.size + 1
       and @problems[..old @problems.size] == old @problems
       and @problems[old @problems.size].change == change
-      and @problems[old @problems.size].step == @amendments.size
+      and @problems[old @problems.size].step == @laws.size - 1
       and @problems[old @problems.size].position == position
   } else {
     @problems == old @problems
@@ -189,7 +235,7 @@ fn Rules.attempt(edit self, change: Change, position: Size, edit unsettled: List
         old @register.sections,
         @register.sections,
         change.action,
-        @amendments.size,
+        @laws.size - 1,
         position,
       )
   }
@@ -208,7 +254,7 @@ fn Rules.attempt(edit self, change: Change, position: Size, edit unsettled: List
           after,
           effects.added_at(before, word_edit, span),
           span,
-          @amendments.size,
+          @laws.size - 1,
         )
     }
   }
@@ -240,7 +286,7 @@ fn Rules.attempt(edit self, change: Change, position: Size, edit unsettled: List
   // No other change's fate is touched.
   claim every any_step: Step {
     every each: Size {
-      is_this = any_step == @amendments.size and each == position
+      is_this = any_step == @laws.size - 1 and each == position
       @is_made(any_step, each)
           == ((old self).is_made(any_step, each) or is_this and @problems == old @problems)
         and @is_reported(any_step, each)
@@ -253,7 +299,7 @@ fn Rules.attempt(edit self, change: Change, position: Size, edit unsettled: List
     if is_unsettled(section.current().number, old unsettled) { @register.sections[id] == section }
   }
 
-  step = @amendments.size
+  step = @laws.size - 1
   {
     if doubtful_number(@register, change.action, unsettled) is some(number) {
       fail Obstacle.unsettled(number)
@@ -303,24 +349,33 @@ fn is_within_any(number: Str, parents: [Number]) -> Bool {
 
 // Returns the name and date of whatever did this step, as in "Ord. 19-4, effective 2019-07-01".
 pub fn Rules.source(self, step: Step) -> Text {
-  claim step == 0 or @is_named_in(result, step) by {
-    prove step == 0 or appears_at(result, @amendments[step - 1].name, 0)
-  }
+  claim @is_named_in(result, step) by { prove appears_at(result, @laws[step].name(), 0) }
 
-  "{@name(step)}, effective {if step == 0 { @base_date } else { @amendments[step - 1].effective }}"
+  "{@name(step)}, effective {@laws[step].effective()}"
 }
 
-pub fn Rules.name(self, step: Step) -> Str {
-  if step == 0 { @title } else { @amendments[step - 1].name }
-}
+pub fn Rules.name(self, step: Step) -> Str { @laws[step].name() }
 
-// Says that `text` names the amendment that did `step`.
+// Says that `text` names the amendment or the edition that did `step`.
 pub spec fn Rules.is_named_in(self, text: Str, step: Step) -> Bool {
-  @amendments.get(step - 1) is some(amendment) and text.contains(amendment.name)
+  @laws.get(step) is some(law) and text.contains(law.name())
 }
 
 pub fn Rules.names(self, steps: [Step], separator: Str) -> Text {
-  claim every step in steps { step == 0 or @is_named_in(result, step) }
+  claim every step in steps { @is_named_in(result, step) }
 
   steps.map(step => @name(step)).join(separator)
+}
+
+pub fn Rules.amendment(self, step: Step) -> read Amendment {
+  :amendment(amendment) = @laws[step] else panic("this step is an amendment's")
+  amendment
+}
+
+// Returns whether `step` is one of the governing edition's amendments.
+pub fn Rules.is_local(self, step: Step) -> Bool { step > @adopted_at }
+
+// Returns the steps of the governing edition's amendments, oldest first.
+pub fn Rules.local_steps(self) -> List<Step> {
+  List.filled_by(@laws.size - @adopted_at - 1, at => @adopted_at + 1 + at)
 }

@@ -1,4 +1,4 @@
-import ./fixtures { rules_on, ordinance }
+import ./fixtures { edition, ordinance, rules_of, rules_on }
 
 const base = "@section 1\nOne.\n@section 2\nTwo."
 
@@ -72,4 +72,26 @@ test "only a reference to this code can be quoted by its new number" {
     }
 
   expect rules.problems.size == if code == "Test" { 0 } else { 1 }
+}
+
+// Returns the rules with a 2021 edition of this `body`, which takes effect on 2022-07-01.
+fn with_next(date: Str, body: Str, source: Str = "") -> Rules {
+  rules_of(date, [edition("2018", "2018-01-01", base), edition("2021", "2022-07-01", body)], source)
+}
+
+test "an edition governs from its first day, and just the amendments before that lapse" {
+  source = ordinance(19, "@append 1\nOld.\n@repeal 8") + ordinance(22, "@append 1\nNew.\n@repeal 9")
+  before = with_next("2022-06-30", "@section 1\nUno.", source)
+  expect texts(before) == ["1 One.\n\nOld.", "2 Two."]
+  expect before.problems.map(each => each.obstacle) == [:no_section("8")]
+  after = with_next("2022-07-01", "@section 1\nUno.", source)
+  expect texts(after) == ["1 Uno.\n\nNew.", "2 "]
+  expect after.problems.map(each => each.obstacle) == [:no_section("9")]
+  expect after.local_steps().map(step => after.amendment(step).name) == ["Ord. 22"]
+}
+
+test "an edition continues a section that an amendment moved or repealed, and not one that it inserted" {
+  source = ordinance(19, "@repeal 1\n@renumber 2 to 3\n@insert 2\nLocal.\n@insert 4\nFour.")
+  expect texts(with_next("2023-01-01", "{base}\n@section 4\nFour.", source))
+    == ["1 One.", "2 Two.", "2 ", "4 ", "4 Four."]
 }

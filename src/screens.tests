@@ -3,6 +3,8 @@ import extra/term_ui as ui
 import extra/tui { Frame }
 import ./amendments
 import ./app { App }
+import ./fixtures { library_of }
+import ./laws { Law }
 import ./library { Library }
 import ./rulebook
 import ./view
@@ -17,11 +19,10 @@ const base: Str = embed "../samples/plumbing/base.txt"
 const amendment_files = embed "../samples/plumbing/amendments/"
 
 pub fn sample() -> Library {
+  found = amendment_files.flat_map(((name, bytes)) => amendments.parse(bytes.utf8_lossy(), name))
   Library {
-    rulebook: rulebook.parse(base),
-    amendments: amendment_files.flat_map(
-      ((name, bytes)) => amendments.parse(bytes.utf8_lossy(), name)
-    ),
+    earliest: Frozen.of(rulebook.parse(base)),
+    later: found.map(each => Law.amendment(each)),
   }
 }
 
@@ -40,9 +41,7 @@ pub fn desk_on(date: Str) -> Desk {
 
 // Returns a base of these `sections` with the amendments in `source`, opened on this permit date.
 pub fn desk_with(date: Str, sections: Str, source: Str, size: (Int, Int) = (120, 30)) -> Desk {
-  book = rulebook.parse("@code Test Code\n@effective 2018-01-01\n{sections}")
-  var desk =
-    Desk(Library { rulebook: book, amendments: amendments.parse(source, "local.txt") }, size)
+  var desk = Desk(library_of(["@code Test Code\n@effective 2018-01-01\n{sections}"], source), size)
   _ = desk.press("{date}\r")
   desk
 }

@@ -2,24 +2,27 @@
 import ./amendments { Change, Move }
 import ./changes { Obstacle }
 import ./directives { Mistake }
+import ./effects { is_adopted }
 import ./numbers { Number }
 import ./provenance { starts_from }
-import ./register { Register, Version, has_distinct_numbers }
+import ./register { Register, Section, SectionId, Version, has_distinct_numbers }
 import ./rulebook { Rulebook }
+import ./words { Step }
 
 // Returns an edition as it's printed, with no past and no amendments.
 pub fn as_printed(book: Rulebook) -> Register {
   claim result.sections.size == book.provisions.size and starts_from(result.sections, book)
   claim has_distinct_numbers(result.sections)
   claim every section in result.sections {
-    section.versions.size == 1 and section.versions[0].cause == :original
+    section.versions.size == 1 and section.versions[0].cause == :printed
   }
 
   var printed = Register.new()
-  for provision in book.provisions {
+  for at, provision in book.provisions {
     printed.add(Version {
       step: 0,
-      cause: :original,
+      position: at + 1,
+      cause: :printed,
       number: provision.number,
       heading: provision.heading,
       words: provision.words,
@@ -62,4 +65,37 @@ fn runs_into(register: Register, move: Move, moves: [Move], obstacle: Obstacle) 
   has_nearer_move =
     moves.any(other => other.from.size > move.from.size and numbers.is_within(source, other.from))
   register.find(source) is not none and not has_nearer_move
+}
+
+// Puts `book` in force, and repeals every section that it doesn't continue. `continued` has the
+// section that each of its own continues, if any. The repeals have position 0, so that a number
+// that it gives to another section was last had by that one.
+pub fn adopt(edit register: Register, book: Rulebook, continued: [SectionId?], step: Step) {
+  claim is_adopted(old register.sections, register.sections, book, continued, step)
+
+  kept = Set.of(continued.filter_map(id => id))
+  for id in 0..register.sections.size {
+    if kept.has(id) or register.sections[id].is_repealed() { continue }
+    last = register.sections[id].current()
+    register.revise(id, Version {
+      ..last,
+      step,
+      position: 0,
+      cause: :repealed,
+      words: Frozen.of([]),
+    })
+  }
+
+  for at, provision in book.provisions {
+    version = Version {
+      step,
+      position: at + 1,
+      cause: :printed,
+      number: provision.number,
+      heading: changes.signed(provision.heading, step),
+      words: Frozen.of(changes.signed(provision.words.value, step)),
+    }
+
+    if continued[at] is some(id) { register.revise(id, version) } else { register.add(version) }
+  }
 }

@@ -28,8 +28,10 @@ pub fn lay_out(rules: Rules, columns: Size) -> Page {
   }
 
   page.add_text("", "Amendments in force on {rules.date}", styles.heading, columns)
-  if rules.amendments.is_empty() { page.add_text("", "None.", Style {}, columns) }
-  for amendment in reverse rules.amendments {
+  steps = rules.local_steps()
+  if steps.is_empty() { page.add_text("", "None.", Style {}, columns) }
+  for step in reverse steps {
+    amendment = rules.amendment(step)
     title = if amendment.title.is_empty() { "" } else { ": {amendment.title}" }
     page.add_text(
       "◆ ",

@@ -40,10 +40,12 @@ fn title_bar(app: App) {
   ui.row(gap: 2, padding: (1, 0), style: Style { reverse: true }, () => {
     if app.browser is some(browser) {
       whole_label("Permit date {browser.catalog.rules.date}")
-      if app.library.rulebook.edition is some(edition) { whole_label("{edition} edition") }
+      if browser.catalog.rules.governing.edition is some(edition) {
+        whole_label("{edition} edition")
+      }
     }
 
-    ui.label(app.library.rulebook.title, width: :fill)
+    ui.label(app.library.earliest.title, width: :fill)
     if app.browser is some(browser) { tally(browser.catalog.rules) }
   })
 }
@@ -54,7 +56,7 @@ fn whole_label(text: Str) {
 
 fn tally(rules: Rules) {
   if rules.problems.is_empty() {
-    return ui.label("{rules.amendments.size.with_noun("amendment", "amendments")} (a)")
+    return ui.label("{rules.local_steps().size.with_noun("amendment", "amendments")} (a)")
   }
 
   ui.label(

@@ -1,6 +1,5 @@
-import ./library { Library }
+import ./fixtures { library_of }
 import ./screens { Desk, desk_on, down, end, escape, right, sample, up }
-import ./rulebook
 
 test "no rules are shown until there's a date that the rulebook covers" {
   var desk = Desk(sample())
@@ -19,8 +18,8 @@ test "the top line names the edition after the date, and cuts the title short fi
     ("@edition 2021", 59, "Permit date 2022-01-01 2021 edition … 0 amendments (a)"),
     ("@edition 2021", 40, "Permit date 2022-01-01 2021 edition …"),
   )
-  book = rulebook.parse("@code Plumbing Code\n{named}\n@effective 2022-01-01\n@section 1")
-  var desk = Desk(Library { rulebook: book, amendments: [] }, (columns, 12))
+  book = "@code Plumbing Code\n{named}\n@effective 2022-01-01\n@section 1"
+  var desk = Desk(library_of([book]), (columns, 12))
   expect desk.press("2022-01-01\r").lines()[0].words().list().join(" ") == line
 }
 
@@ -62,7 +61,7 @@ test "reading on shows every line, even of a section that's taller than the scre
     source.add("  w{line}.\n")
   }
 
-  var desk = Desk(Library { rulebook: rulebook.parse(source), amendments: [] }, (50, 12))
+  var desk = Desk(library_of([source]), (50, 12))
   var seen = desk.press("2018-01-01\r")
   key = each(down, " ")
   for _ in 0..70 { seen.add(desk.press(key)) }
@@ -90,8 +89,8 @@ test "a reference to a repealed section says so, but not before the repeal" {
 }
 
 test "a reference to no section says so, and leads nowhere" {
-  book = rulebook.parse("@code Code\n@effective 2018-01-01\n@section 1\n@section 2\nSee Section 9.")
-  var desk = Desk(Library { rulebook: book, amendments: [] })
+  book = "@code Code\n@effective 2018-01-01\n@section 1\n@section 2\nSee Section 9."
+  var desk = Desk(library_of([book]))
   expect desk.press("2018-01-01\r{right}\t").contains("No section had this number")
   expect desk.read("\r") == "2 See Section 9 [no such section]."
   expect desk.read("h").ends_with("See Section 9 [no such section].")

@@ -2,7 +2,8 @@
 // never found in "12 inches" or "1/2 inches", and each word remembers who wrote it.
 import unicode
 
-// A stage in the making of the text: 0 is the base rulebook, and n is the nth amendment applied.
+// A stage in the making of the text: 0 is the earliest edition, and n is the nth amendment or
+// edition after it.
 pub type Step = Size
 
 // The white space before a word. One line break starts a line, and two start a paragraph.
