@@ -1,5 +1,5 @@
-// Loads a rulebook and its amendments. Anything that can't be read stops the program, since rules
-// assembled without it would look right and be wrong.
+// Loads a code's editions and amendments. Anything that can't be read stops the program, since
+// rules assembled without it would look right and be wrong.
 import io
 import time { Date }
 import ./amendments { Amendment }
@@ -7,46 +7,47 @@ import ./directives { Mistake }
 import ./laws { Law }
 import ./rulebook { Rulebook }
 import ./rules { Rules }
+import ./succession
 
 // `later` has the other editions and all of the amendments.
 pub data Library { earliest: Frozen<Rulebook>, later: List<Law> }
 
 pub data LoadError { message: Text }
 
-// Each of `sources` is a file of amendments, or a folder of such files.
-pub fn load(base: Path, sources: [Path]) -> Library {
-  book = rulebook.parse(read(base)) catch Mistake(mistake) { fail located(base, mistake) }
-  var library = Library { earliest: Frozen.of(book), later: [] }
-  for source in sources {
-    files = amendment_files(source, base) catch e { fail LoadError { message: "{e.unquoted()}" } }
-    for file in files {
-      found = amendments.parse(read(file), file.display()) catch Mistake(mistake) {
-        fail located(file, mistake)
-      }
+type EditionFile { file: Path, book: Frozen<Rulebook> }
 
-      for amendment in take found { library.add(amendment) }
-    }
+// What has been read so far.
+type Shelf { editions: List<EditionFile> = [], amendments: List<Amendment> = [] }
+
+// `first` is a rulebook. Each of `sources` is another, a file of amendments, or a folder of both.
+pub fn load(first: Path, sources: [Path]) -> Library {
+  var shelf = Shelf {}
+  shelf.add_edition(first, read(first))
+  for source in sources {
+    files = files_in(source) catch e { fail unreadable(e) }
+    for file in files { shelf.add(file) }
   }
 
-  library
+  shelf.into_library()
 }
 
+fn unreadable(error: io.Error) -> LoadError { LoadError { message: "{error.unquoted()}" } }
+
 fn read(file: Path) -> Text {
-  io.read_text(file) catch e { fail LoadError { message: "{e.unquoted()}" } }
+  io.read_text(file) catch e { fail unreadable(e) }
 }
 
 fn located(file: Path, mistake: Mistake) -> LoadError {
   LoadError { message: "{file.display()}:{mistake.line}: {mistake.message}" }
 }
 
-// A folder may hold the rulebook too. That and hidden files are all that's passed over.
-fn amendment_files(source: Path, base: Path) -> List<Path> {
+// Hidden files are all that's passed over.
+fn files_in(source: Path) -> List<Path> {
   if io.stat(source)?.kind != :folder { return [source] }
   var files = List<Path>()
   for entry in io.walk(source, below => not is_hidden(below)) {
     if entry.stat.kind == :folder or is_hidden(entry.name) { continue }
-    file = source.inside(entry.name) else panic("a walk stays inside its folder")
-    if not io.is_same_file(file, base) { files.push(file) }
+    files.push(source.inside(entry.name) else panic("a walk stays inside its folder"))
   }
 
   files
@@ -54,19 +55,90 @@ fn amendment_files(source: Path, base: Path) -> List<Path> {
 
 fn is_hidden(path: Str) -> Bool { path.split('/').any(name => name.starts_with(".")) }
 
-fn Library.add(edit self, take amendment: Amendment) {
-  named = "{amendment.file}: {amendment.name}"
-  if @later.first_where(law => law.name() == amendment.name) is some(:amendment(other)) {
-    fail LoadError { message: "{named} has already been loaded from {other.file}" }
+fn Shelf.add(edit self, file: Path) {
+  for edition in @editions {
+    is_read = io.is_same_file(file, edition.file) catch e { fail unreadable(e) }
+    if is_read { return }
   }
 
-  if amendment.effective < @earliest.effective {
-    fail LoadError {
-      message: "{named} takes effect before the rulebook does, on {@earliest.effective}",
+  source = read(file)
+  if rulebook.is_rulebook(source) { return @add_edition(file, source) }
+  found = amendments.parse(source, file.display()) catch Mistake(mistake) {
+    fail located(file, mistake)
+  }
+
+  for amendment in take found { @add_amendment(amendment) }
+}
+
+fn Shelf.add_edition(edit self, file: Path, source: Str) {
+  book = rulebook.parse(source) catch Mistake(mistake) { fail located(file, mistake) }
+  @editions.push(EditionFile { file, book: Frozen.of(book) })
+}
+
+fn Shelf.add_amendment(edit self, take amendment: Amendment) {
+  if @amendments.first_where(other => other.name == amendment.name) is some(other) {
+    fail refusal(amendment.file, "{amendment.name} has already been loaded from {other.file}")
+  }
+
+  @amendments.push(amendment)
+}
+
+fn refusal(file: Str, reason: Str) -> LoadError { LoadError { message: "{file}: {reason}" } }
+
+// These checks wait until all is read, so that the order of the files doesn't matter.
+fn Shelf.into_library(take self) -> Library {
+  editions = @editions.sorted_by(each => (each.book.effective, each.file.display()))
+  for at, edition in editions {
+    if editions.size > 1 and edition.book.edition is none {
+      fail refusal(
+        edition.file.display(),
+        "each of several rulebooks needs a line such as @edition 2021 after @code",
+      )
     }
+
+    for earlier in editions[..at] { check_pair(earlier, edition) }
   }
 
-  @later.push(:amendment(amendment))
+  var later = List<Law>()
+  for at in 1..editions.size {
+    _ = succession.former_numbers(
+      editions[at - 1].book.value,
+      editions[at].book.value,
+    ) catch mistake {
+      fail located(editions[at].file, mistake)
+    }
+
+    later.push(:edition(editions[at].book))
+  }
+
+  earliest = editions[0].book
+  for amendment in take @amendments {
+    if amendment.effective < earliest.effective {
+      fail refusal(
+        amendment.file,
+        "{amendment.name} takes effect before the rulebook does, on {earliest.effective}",
+      )
+    }
+
+    later.push(:amendment(amendment))
+  }
+
+  Library { earliest, later }
+}
+
+fn check_pair(earlier: EditionFile, edition: EditionFile) {
+  (book, file, other_file) = (edition.book, edition.file.display(), earlier.file.display())
+  if book.title != earlier.book.title {
+    fail refusal(
+      file,
+      "its @code is “{book.title}”, but that of {other_file} is “{earlier.book.title}”",
+    )
+  }
+
+  if book.edition == earlier.book.edition { fail refusal(file, "{other_file} is {book.name} too") }
+  if book.effective == earlier.book.effective {
+    fail refusal(file, "{other_file} takes effect on {book.effective} too")
+  }
 }
 
 // Returns none if no edition was in force yet.

@@ -16,8 +16,8 @@ import ./view
 
 // Shows a rulebook as it stood on a permit's date, with local amendments worked into the text.
 data Options {
-  rulebook: cli.File,          // the base rulebook
-  amendments: List<cli.File>,  // files of amendments, or folders of them
+  rulebook: cli.File,          // any edition of the code
+  amendments: List<cli.File>,  // files of amendments, other editions, or folders of them
   check: Bool,                 // list the changes that can't be made, and exit
 }
 

@@ -2,7 +2,9 @@
 import sockets { FakeSignals }
 import system { FakeDisk, FakeEnv, FakeLog, FakeStdin, FakeStdout }
 import unix { FakeTerminal }
-import ./fixtures { ordinance }
+import ./fixtures {
+  edition, edition_2018, edition_2021, ordinance, ordinance_1, ordinances_3_and_4,
+}
 
 const base = "@code Test Code\n@effective 2018-01-01\n@section 1 Depth\nBury it 12 inches deep."
 
@@ -122,4 +124,84 @@ test "an invisible character before an @ doesn't turn its line into text" {
   save("city/base.txt", "{base}\n\u{feff}@section 2 Vents")
   save("city/b.txt", ordinance(20, "@append 2\nMore.\n\u{200b}@repeal 1"))
   expect run_check() == (0, "3 changes made, 0 not made.\n")
+}
+
+fn save_editions() {
+  save("code/2018.txt", edition_2018)
+  save("code/2021.txt", edition_2021)
+  save("code/1.txt", ordinance_1)
+  Env.arguments = each(["code/2018.txt", "code"], ["code/2021.txt", "code"])
+}
+
+test "editions load the same in any order, and one that's reached twice is read once" {
+  run_as_written()
+  save_editions()
+  loaded = match each(0..4) {
+    0 => library.load("code/2021.txt", ["code/1.txt", "code/2018.txt"])
+    1 => library.load("code/2018.txt", ["code"])
+    2 => library.load("code/2021.txt", ["code"])
+    else => library.load("code/2021.txt", ["code/2018.txt", "code", "./code/2021.txt"])
+  }
+
+  expect loaded == library.load("code/2018.txt", ["code/2021.txt", "code/1.txt"])
+  expect loaded.earliest.edition == "2018"
+  expect loaded.later.map(law => law.name()) == ["the 2021 edition", "Ord. 1"]
+}
+
+test "--check covers every edition's amendments" {
+  save_editions()
+  save("code/3.txt", ordinances_3_and_4)
+  (code, printed) = run_check()
+  expect code == 1
+    and printed.lines() == [
+      "code/3.txt:3: Ord. 3 can't repeal 305.6: there's no section 305.6.",
+      "code/3.txt:6: Ord. 4 can't amend 305.6: the words “36” aren't there.",
+      "4 changes made, 2 not made.",
+    ]
+}
+
+test "editions that don't fit together stop the program" {
+  save_editions()
+  (was, now, message) = each(
+    (
+      "@edition 2021\n",
+      "",
+      " each of several rulebooks needs a line such as @edition 2021 after @code",
+    ),
+    ("@edition 2021", "@edition 2018", " code/2018.txt is the 2018 edition too"),
+    ("2022-01-01", "2018-01-01", " code/2018.txt takes effect on 2018-01-01 too"),
+    ("Test Code", "Gas Code", " its @code is “Gas Code”, but that of code/2018.txt is “Test Code”"),
+    (
+      "@section 305.5",
+      "@repeal 504.2\n@section 305.5",
+      "6: the 2021 edition can't repeal 504.2 in the 2018 edition as printed: there's no section 504.2",
+    ),
+  )
+  save("code/2021.txt", edition_2021.replace(was, now))
+  run_as_written()
+  if each(false, true) { Env.arguments.push("--check") }
+  expect main() == 2 and Log.lines == ["permit-day: code/2021.txt:{message}"]
+}
+
+test "the earliest of several editions needs a name, and one that no later edition has" {
+  save_editions()
+  save("code/2015.txt", edition("2021", "2015-01-01", "@section 1"))
+  expect run_check() == (2, "permit-day: code/2021.txt: code/2015.txt is the 2021 edition too")
+  save("code/2015.txt", "@code Test Code\n@effective 2015-01-01\n@section 1")
+  expect main() == 2 and Log.lines[1].starts_with("permit-day: code/2015.txt: each of several")
+}
+
+test "an amendment from before the earliest edition that's loaded is refused" {
+  save_editions()
+  Env.arguments = ["code/2021.txt", "code/1.txt"]
+  expect run_check()
+    == (2, "permit-day: code/1.txt: Ord. 1 takes effect before the rulebook does, on 2022-01-01")
+}
+
+test "a failing disk never leaves an edition out unnoticed" {
+  save_editions()
+  simulate(() => {
+    loaded = library.load("code/2018.txt", ["code"]) catch _ { return }
+    expect loaded.later.map(law => law.name()) == ["the 2021 edition", "Ord. 1"]
+  })
 }

@@ -25,6 +25,12 @@ pub type Rulebook {
     words.is_base_text(provision.heading) and words.is_base_text(provision.words.value)
   }
 
+// Tells a rulebook from a file of amendments. If it's neither, reading it as amendments says why.
+pub fn is_rulebook(source: Str) -> Bool {
+  reader = Reader(source) catch _ { return false }
+  reader.is_at("code")
+}
+
 pub fn parse(source: Str) -> Rulebook {
   var reader = Reader(source), provisions = List<Provision>(), lines = Map<Number, Size>()
   title = reader.demand("code").value()
