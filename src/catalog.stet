@@ -62,7 +62,9 @@ pub fn Catalog.caption(self, id: SectionId) -> Text {
   "{version.number} {words.join(links.annotated(@rules, version.heading))}".trim_end()
 }
 
-pub fn Catalog.is_amended(self, id: SectionId) -> Bool { @section(id).current().step > 0 }
+pub fn Catalog.is_amended(self, id: SectionId) -> Bool {
+  @rules.is_local(@section(id).current().step)
+}
 
 pub fn Catalog.has_problem(self, id: SectionId) -> Bool {
   @rules.problems.any(problem => problem.sections.has(id))

@@ -53,6 +53,11 @@ pub fn Section.current(self) -> read Version {
 
 pub fn Section.is_repealed(self) -> Bool { @current().cause == :repealed }
 
+// Returns whether an amendment or an edition gave the section a new number in this version.
+pub fn Section.is_renumbered_at(self, at: Size) -> Bool {
+  at > 0 and @versions[at].number != @versions[at - 1].number
+}
+
 // Returns whether the section was in force with this number once `step` was complete.
 pub fn Section.had(self, number: Str, step: Step) -> Bool {
   claim result == any at, version in @versions {

@@ -1,4 +1,4 @@
-// Lays out a section for reading, with the name of every amendment that has changed it.
+// Lays out a section for reading, with the name of every amendment in force that has changed it.
 import extra/tui { Run, Style }
 import ./catalog { Catalog }
 import ./flow { Page, Piece }
@@ -36,7 +36,7 @@ pub fn lay_out(
   }
 
   passage = catalog.passage(id)
-  var pieces = passage.map(word => plain_piece(word))
+  var pieces = passage.map(word => plain_piece(rules, word))
   for definition in glossary.definitions_in(id, passage) {
     for at in definition.start..definition.term_end { pieces[at].runs[0].style.bold = true }
   }
@@ -54,21 +54,53 @@ pub fn lay_out(
   page
 }
 
-// Returns a line for each kind of change that the section has been through.
+// Says that the lines under a heading have to name whatever made the section's version `at`.
+spec fn needs_credit(rules: Rules, section: Section, at: Int) -> Bool {
+  section.versions.get(at) is some(version)
+    and (version.step > rules.adopted_at
+      or version.cause == :repealed and at == section.versions.size - 1)
+}
+
+// Returns the lines that go under a section's heading.
 fn credits(rules: Rules, section: Section) -> List<(Text, Style)> {
-  claim every version in section.versions {
-    version.step == 0 or any line in result { rules.is_named_in(line.0, version.step) }
+  claim every at, version in section.versions {
+    is_new_number = at > 0 and version.number != section.versions[at - 1].number
+    if needs_credit(rules, section, at) or version.step == rules.adopted_at and is_new_number {
+      any line in result { rules.is_named_in(line.0, version.step) }
+    }
+  }
+
+  var lines = change_credits(rules, section)
+  for at, version in section.versions {
+    if version.step == rules.adopted_at and section.is_renumbered_at(at) {
+      lines.insert(
+        0,
+        (credit_line(:renumbered, [attribution(rules, section, at)]), styles.edition_credit),
+      )
+    }
+  }
+
+  lines
+}
+
+// Returns a line for each kind of change that the amendments in force have made. A repeal has one
+// for as long as it stands, whatever made it.
+fn change_credits(rules: Rules, section: Section) -> List<(Text, Style)> {
+  claim every at, version in section.versions {
+    not needs_credit(rules, section, at)
+      or any line in result { rules.is_named_in(line.0, version.step) }
   }
 
   var by_cause = Map<Cause, List<Text>>()
   for at, version in section.versions {
-    invariant every done in section.versions[..at] {
-      done.step == 0
+    invariant every each, done in section.versions[..at] {
+      not needs_credit(rules, section, each)
         or by_cause.get(done.cause) is some(sources)
           and any source in sources { rules.is_named_in(source, done.step) }
     }
 
-    if version.step == 0 { continue }
+    is_standing_repeal = section.is_repealed() and at == section.versions.size - 1
+    if not rules.is_local(version.step) and not is_standing_repeal { continue }
     by_cause.get_or_insert(version.cause, []).push(attribution(rules, section, at))
   }
 
@@ -82,10 +114,10 @@ fn credits(rules: Rules, section: Section) -> List<(Text, Style)> {
 
 // As in " from 305.5 by Ord. 19-4, effective 2019-07-01".
 fn attribution(rules: Rules, section: Section, at: Size) -> Text {
-  claim section.versions[at].step == 0 or rules.is_named_in(result, section.versions[at].step)
+  claim rules.is_named_in(result, section.versions[at].step)
 
   version = section.versions[at]
-  former = if version.cause == :renumbered { " from {section.versions[at - 1].number}" } else { "" }
+  former = if section.is_renumbered_at(at) { " from {section.versions[at - 1].number}" } else { "" }
   "{former} by {rules.source(version.step)}"
 }
 
@@ -99,11 +131,11 @@ fn credit_line(cause: Cause, sources: [Text]) -> Text {
   cause.label + distinct.join(";")
 }
 
-fn plain_piece(word: Word) -> Piece {
+fn plain_piece(rules: Rules, word: Word) -> Piece {
   claim result.runs[0].text == word.text
-    and (result.runs[0].style == styles.local) == (word.written_at > 0)
+    and (result.runs[0].style == styles.local) == (word.written_at > rules.adopted_at)
 
-  style = if word.written_at > 0 { styles.local } else { Style {} }
+  style = if rules.is_local(word.written_at) { styles.local } else { Style {} }
   Piece { gap: word.gap, runs: [Run { text: word.text, style }] }
 }
 
@@ -167,12 +199,14 @@ fn credit_paragraphs(edit pieces: List<Piece>, passage: [Word], rules: Rules) {
 
 // Lists the amendments that wrote some words of this paragraph, if any did.
 fn authors(rules: Rules, paragraph: [Word]) -> Text? {
-  claim (result is none) == words.is_base_text(paragraph)
+  claim (result is none) == every word in paragraph { word.written_at <= rules.adopted_at }
   claim every word in paragraph {
-    word.written_at == 0 or result is some(listed) and rules.is_named_in(listed, word.written_at)
+    word.written_at <= rules.adopted_at
+      or result is some(listed) and rules.is_named_in(listed, word.written_at)
   }
 
-  var steps: List<Step> = paragraph.map(word => word.written_at).filter(step => step > 0)
+  var steps: List<Step> =
+    paragraph.map(word => word.written_at).filter(step => rules.is_local(step))
   steps.sort()
   steps.dedup()
   if steps.is_empty() { return none }
