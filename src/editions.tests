@@ -6,6 +6,7 @@ import ./fixtures {
   ordinances_3_and_4, rules_of, sections_2021,
 }
 import ./history_page
+import ./problems
 import ./register { SectionId }
 import ./screens { Desk, end, escape }
 import ./search { Query }
@@ -174,4 +175,36 @@ test "the earliest edition's @repeal and @renumber lines have no effect" {
   expect all_pages(book).flatten()
     == sections_2021.lines().map(line => Text(line.trim_prefix("@section ")))
   expect book.contents.all(id => history_page.blocks(book.rules, book.section(id)).size == 1)
+}
+
+test "a reference follows its section from an earlier edition" {
+  expect page(catalog_on("2022-01-01", ordinance_2), "312")[4]
+    == "See Section 305.6.1 [renumbered from 305.4.1 by the 2021 edition] and Section 305.5. [Ord. 2]"
+  var desk = desk_on("2022-01-01", ordinance_2)
+  expect desk.read("/312\r\t\t\t\r").starts_with("305.5 Plates")
+}
+
+test "a reference says that an edition repealed its section" {
+  source = ordinance(20, "@insert 600") + ordinance(22, "@replace 312\nSee Section 600.")
+  expect page(catalog_on("2023-01-01", source), "312")[2]
+    == "See Section 600 [repealed by the 2021 edition]."
+}
+
+test "a vacant number means the section that an edition gave it to, and not the one that it repealed" {
+  source = ordinance(22, "@renumber 504.1 to 505\n@replace 312\nSee Section 504.1.")
+  expect page(catalog_on("2023-01-01", source), "312")[2]
+    == "See Section 505 [renumbered from 504.1 by Ord. 22]."
+}
+
+test "a change to an earlier edition's number is told what the edition did with it" {
+  first = edition("2018", "2018-01-01", "@section 1\n@section 2\n@section 3")
+  second =
+    edition("2021", "2022-01-01", "@renumber 1 to 7\n@renumber 2 to 8\n@section 7\n@section 8")
+  source = ordinance(19, "@repeal 2") + ordinance(22, "@repeal 1\n@repeal 2\n@repeal 3")
+  rules = rules_of("2023-01-01", [first, second], source)
+  expect rules.problems.map(problem => problems.describe(rules, problem)) == [
+    "Ord. 22 can't repeal 1: 1 was renumbered 7 by the 2021 edition.",
+    "Ord. 22 can't repeal 2: 2 was renumbered 8 by the 2021 edition.",
+    "Ord. 22 can't repeal 3: 3 was repealed by the 2021 edition.",
+  ]
 }

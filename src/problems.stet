@@ -20,12 +20,15 @@ fn whereabouts(rules: Rules, problem: Problem, number: Str) -> Text? {
       each => (each.step, each.position) < (problem.step, problem.position)
     )
     at = versions.find_last_where(version => version.number == number) else continue
-    if versions[at].cause == :repealed {
-      return "{number} was repealed by {rules.name(versions[at].step)}"
-    }
 
+    // This comes first, since an edition may have brought a repealed section back with a new
+    // number.
     if versions.get(at + 1) is some(next) {
       return "{number} was renumbered {next.number} by {rules.name(next.step)}"
+    }
+
+    if versions[at].cause == :repealed {
+      return "{number} was repealed by {rules.name(versions[at].step)}"
     }
   }
 

@@ -86,7 +86,8 @@ pub spec fn are_renumberings(steps: [Step], section: Section, number: Str) -> Bo
   every step: Step {
     steps.has(step) == any at, version in section.versions {
       version.step == step
-        and version.cause == :renumbered
+        and at > 0
+        and version.number != section.versions[at - 1].number
         and every later in at..section.versions.size { section.versions[later].number != number }
     }
   }
@@ -269,9 +270,11 @@ fn renumberings_since(section: Section, number: Str) -> List<Step> {
 
   last_held = section.versions.find_last_where(version => version.number == number)
     else panic("a number resolves to a section that has had it")
-  var steps = section.versions[last_held + 1..]
-    .filter(version => version.cause == :renumbered)
-    .map(version => version.step)
+  var steps = List<Step>()
+  for at in last_held + 1..section.versions.size {
+    if section.is_renumbered_at(at) { steps.push(section.versions[at].step) }
+  }
+
   steps.dedup()
   steps
 }
