@@ -37,6 +37,10 @@ pub type Order =
 
 pub data Ordinance { day: Day, orders: List<Order> }
 
+// A later edition. Its `lines` are repeals and renumberings.
+pub data Reprint { day: Day, lines: List<Order>, sections: List<Printed> }
+pub data Printed { slot: Slot, noun: Noun, cites: Citation }
+
 pub data Draft { number: Text?, nouns: List<Noun> }
 
 pub data Page {
@@ -47,19 +51,24 @@ pub data Page {
   cited_at: Size = 0,
   is_repealed: Bool = false,
   changed_by: List<Text> = [],
-  drafts: List<Draft> = [],  // how it stood before each of those changes
-  reports: List<Text> = [],  // the ordinances whose failed orders it reports
+  drafts: List<Draft> = [],   // how it stood before each of those changes
+  reports: List<Text> = [],   // the ordinances whose failed orders it reports
+  printed_as: Text? = none,   // its number in the governing edition
+  credited: List<Text> = [],  // the names under its heading
+  is_amended: Bool = false,
 }
 
 // `holders` has the last page to have had each number, and `indexes` a copy of that from the base
-// and from after each ordinance.
+// and from after each ordinance or edition.
 pub data Binder {
   pages: List<Page>,
   holders: Map<Text, Size> = Map(),
   first_holders: Map<Text, Size> = Map(),
   indexes: List<Map<Text, Size>> = [],
   failures: List<(Text, Size)> = [],
-  names: List<Text> = [],  // of the ordinances, in the order that they were carried out
+  lapsed_failures: List<(Text, Size)> = [],
+  names: List<Text> = [],  // of the ordinances and later editions, in the order that they came
+  adopted_at: Size = 0,
 }
 
 pub fn Page.draft(self) -> Draft {
@@ -69,6 +78,8 @@ pub fn Page.draft(self) -> Draft {
 fn Page.note_change(edit self, name: Str) {
   @changed_by.push(name)
   @drafts.push(@draft())
+  @credited.push(name)
+  @is_amended = true
 }
 
 fn Binder.live(self, number: Str) -> Size? {
@@ -136,6 +147,8 @@ fn Binder.carried_out(self, order: Order, name: Str) -> List<Page>? {
       authors: [step],
       cited_at: step,
       changed_by: [name],
+      credited: [name],
+      is_amended: true,
       drafts: [Draft { number: none, nouns: [] }],
     })
   } else if order is :repeal(_) | :renumber(_, _) | :swap(_, _) {
@@ -193,21 +206,110 @@ fn Binder.warned_of(self, order: Order) -> Set<Size> {
   warned
 }
 
+// Returns the governing edition as it's printed, with a repealed page for each that it doesn't
+// have.
+fn Binder.as_printed(self) -> Binder {
+  Binder {
+    pages: @pages.map(page => Page {
+      ..page,
+      number: page.printed_as else "",
+      is_repealed: page.printed_as is none,
+    }),
+  }
+}
+
+fn Binder.adopt(edit self, reprint: Reprint) {
+  (name, step) = ("the {reprint.day} edition", @indexes.size)
+  var guide = @as_printed()
+  for line in reprint.lines {
+    guide.pages = guide.carried_out(line, name) else panic("it's loadable")
+  }
+
+  for edit page in @pages { page.printed_as = none }
+  for printed in reprint.sections {
+    (number, cites) = (printed.slot.number, printed.cites)
+    at = guide.live(number) else @pages.size
+    if at == @pages.size {
+      @pages.push(Page { number, nouns: [], authors: [], cites, is_repealed: true })
+    }
+
+    edit page = @pages[at]
+    page.note_change(name)
+    page.credited = if page.number == number { [] } else { [name] }
+    (page.number, page.printed_as, page.is_repealed) = (number, number, false)
+    (page.nouns, page.authors, page.cites, page.cited_at) = ([printed.noun], [step], cites, step)
+  }
+
+  for edit page in @pages {
+    if page.printed_as is none and not page.is_repealed {
+      page.note_change(name)
+      (page.is_repealed, page.nouns, page.authors) = (true, [], [])
+    }
+
+    if page.is_repealed { page.credited = copy page.changed_by.last_items(1) }
+    (page.reports, page.is_amended) = ([], false)
+  }
+
+  @lapsed_failures.append(replace(edit @failures, []))
+  @note_holders()
+  @indexes.push(@holders)
+  @names.push(name)
+  @adopted_at = step
+}
+
 const base_slots: List<Slot> = [:one, :one_one, :two, :ten]
 
-pub fn model(base_cites: Citation, ordinances: [Ordinance], permit_day: Day) -> Binder {
-  var binder = Binder {
-    pages: base_slots.map(slot => Page {
+fn binder_of(slots: [Slot], cites: Citation = Citation { slot: :one, is_bare: false }) -> Binder {
+  Binder {
+    pages: slots.map(slot => Page {
       number: slot.number,
       nouns: [:pipe],
       authors: [0],
-      cites: base_cites,
+      cites,
+      printed_as: slot.number,
     }),
   }
+}
 
+// Mends editions that would stop the program, by dropping a repeated day, a repeated number and any
+// line that can't be made. Renumberings in a row would be one change, so only the first is kept.
+pub fn loadable(drafts: [Reprint]) -> List<Reprint> {
+  var reprints = List<Reprint>(), guide = binder_of(base_slots)
+  for draft in drafts.sorted_by(each => each.day) {
+    if draft.sections.is_empty() or reprints.last()?.day == draft.day { continue }
+    var reprint = Reprint { day: draft.day, lines: [], sections: [] }
+    for line in draft.lines {
+      follows_move = reprint.lines.last() is some(:renumber(_, _) | :swap(_, _))
+      is_move = moves_of(line).any(((from, to)) => from != to)
+      if line is not :repeal(_) and (follows_move or not is_move) { continue }
+      guide.pages = guide.carried_out(line, "") else continue
+      reprint.lines.push(line)
+    }
+
+    for printed in draft.sections {
+      if reprint.sections.all(other => other.slot != printed.slot) {
+        reprint.sections.push(printed)
+      }
+    }
+
+    guide = binder_of(reprint.sections.map(printed => printed.slot))
+    reprints.push(reprint)
+  }
+
+  reprints
+}
+
+pub fn model(
+  base_cites: Citation,
+  ordinances: [Ordinance],
+  reprints: [Reprint],
+  permit_day: Day,
+) -> Binder {
+  var binder = binder_of(base_slots, base_cites)
   binder.note_holders()
   binder.indexes.push(binder.holders)
   for today in 1..=permit_day {
+    if reprints.first_where(each => each.day == today) is some(reprint) { binder.adopt(reprint) }
     for index, ordinance in ordinances {
       if ordinance.day != today { continue }
       var doubtful = List<Slot>()
@@ -259,7 +361,26 @@ fn action_for(order: Order) -> Action {
 
 fn date_of(number: Day) -> Date { day("2020-01-0{number}") }
 
-pub fn assembled(cites: Citation, ordinances: [Ordinance], permit_day: Day) -> Rules {
+fn edition_for(reprint: Reprint) -> Law {
+  var source = "@code Code\n@edition {reprint.day}\n@effective {date_of(reprint.day)}\n"
+  for line in reprint.lines {
+    if line is :repeal(slot) { source.add("@repeal {slot.number}\n") }
+    for (from, to) in moves_of(line) { source.add("@renumber {from} to {to}\n") }
+  }
+
+  for each in reprint.sections {
+    source.add("@section {each.slot.number}\n{prose(each.cites, each.noun)}\n")
+  }
+
+  :edition(Frozen.of(rulebook.parse(source)))
+}
+
+pub fn assembled(
+  cites: Citation,
+  ordinances: [Ordinance],
+  reprints: [Reprint],
+  permit_day: Day,
+) -> Rules {
   sections = base_slots.map(slot => "@section {slot.number}\n{prose(cites, :pipe)}\n").join("")
   book = rulebook.parse("@code Code\n@effective 2018-01-01\n{sections}")
   all = List.filled_by(ordinances.size, index => Amendment {
@@ -275,7 +396,7 @@ pub fn assembled(cites: Citation, ordinances: [Ordinance], permit_day: Day) -> R
 
   rules.assemble(
     Frozen.of(book),
-    all.reversed().map(each => Law.amendment(each)),
+    (reprints.map(each => edition_for(each)) + all.map(each => Law.amendment(each))).reversed(),
     date_of(permit_day),
   )
 }
@@ -291,11 +412,18 @@ fn meaning_in(real: Rules, passage: [Word]) -> Meaning {
   }
 }
 
-fn expect_agreement(cites: Citation, ordinances: [Ordinance], permit_day: Day) {
-  real = assembled(cites, ordinances, permit_day)
-  expected = model(cites, ordinances, permit_day)
+fn expect_agreement(
+  cites: Citation,
+  ordinances: [Ordinance],
+  reprints: [Reprint],
+  permit_day: Day,
+) {
+  real = assembled(cites, ordinances, reprints, permit_day)
+  expected = model(cites, ordinances, reprints, permit_day)
   expect real.problems.map(each => (Text(real.name(each.step)), each.change.line))
     == expected.failures
+  expect real.lapsed_problems.map(each => (Text(real.name(each.step)), each.change.line))
+    == expected.lapsed_failures
   expect real.register.sections.size == expected.pages.size
   for id, page in expected.pages {
     section = real.register.sections[id]
@@ -325,7 +453,32 @@ fn expect_agreement(cites: Citation, ordinances: [Ordinance], permit_day: Day) {
 }
 
 test "assembly agrees with the model" (ordinances: List<Ordinance>, permit_day: Day) {
-  expect_agreement(Citation { slot: :one_one, is_bare: each(false, true) }, ordinances, permit_day)
+  expect_agreement(
+    Citation { slot: :one_one, is_bare: each(false, true) },
+    ordinances,
+    [],
+    permit_day,
+  )
+}
+
+test "assembly of several editions agrees with the model" (
+  ordinances: List<Ordinance>,
+  drafts: List<Reprint>,
+  permit_day: Day,
+) {
+  cites = Citation { slot: :one_one, is_bare: each(false, true) }
+  expect_agreement(cites, ordinances, loadable(drafts), permit_day)
+}
+
+test "a later edition changes nothing for a date before it" (
+  cites: Citation,
+  ordinances: List<Ordinance>,
+  drafts: List<Reprint>,
+  permit_day: Day,
+) {
+  all = loadable(drafts)
+  expect assembled(cites, ordinances, all, permit_day)
+    == assembled(cites, ordinances, all.filter(each => each.day <= permit_day), permit_day)
 }
 
 test "a number that changes hands three times agrees with the model, however they're grouped" {
@@ -348,5 +501,5 @@ test "a number that changes hands three times agrees with the model, however the
     Ordinance { day: 1, orders: orders[..cut] },
     Ordinance { day: 2, orders: orders[cut..] },
   ]
-  expect_agreement(cites, ordinances, 2)
+  expect_agreement(cites, ordinances, [], 2)
 }

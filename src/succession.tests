@@ -45,3 +45,20 @@ test "a line that can't be made is a mistake, even among several that are made a
   expect traced(lines)
     == "{line}: the 2021 edition can't {change} in the 2018 edition as printed: {reason}"
 }
+
+test "any renumberings are made, or else refused at the line that the message quotes" (
+  pairs: [(u8, u8)],
+) {
+  pool = ["1", "1.1", "2", "3", "4.1", "4", "2.1", "5"]
+  var lines = List<Text>(), moved = Set<Text>()
+  for (first, second) in pairs.first_items(4) {
+    (from, to) = (pool[first % 6], pool[second % pool.size])
+    if from == to or moved.has(from) { continue }  // The parser refuses these.
+    moved.add(from)
+    lines.push("@renumber {from} to {to}")
+  }
+
+  (line, some(message)) = traced(lines.join("\n")).cut(':') else return
+  at = line.to_int() else panic("a mistake begins with its line")
+  expect message.contains("can't {lines[at - 4][1..]} in")
+}
