@@ -16,13 +16,15 @@ pub const end = "\x1b[F"
 pub const escape = "\x1b"
 
 const base: Str = embed "../samples/plumbing/base.txt"
+const next_edition: Str = embed "../samples/plumbing/2024.txt"
 const amendment_files = embed "../samples/plumbing/amendments/"
 
 pub fn sample() -> Library {
   found = amendment_files.flat_map(((name, bytes)) => amendments.parse(bytes.utf8_lossy(), name))
   Library {
     earliest: Frozen.of(rulebook.parse(base)),
-    later: found.map(each => Law.amendment(each)),
+    later: found.map(each => Law.amendment(each))
+      + [Law.edition(Frozen.of(rulebook.parse(next_edition)))],
   }
 }
 

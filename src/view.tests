@@ -96,6 +96,11 @@ test "a reference to no section says so, and leads nowhere" {
   expect desk.read("h").ends_with("See Section 9 [no such section].")
 }
 
+test "a history calls a rulebook with no @edition by its title" {
+  var desk = Desk(library_of(["@code Gas Code\n@effective 2018-01-01\n@section 1"]))
+  expect desk.read("2018-01-01\rh") == "◆ Base text of the Gas Code, effective 2018-01-01 1"
+}
+
 test "a defined term is explained below, and leads to its paragraph on a small screen" {
   var desk = Desk(sample(), (60, 12))
   _ = desk.press("2020-01-01\r{right.repeat(6)}")
@@ -130,7 +135,7 @@ test "h opens a section's history, with added and removed words in color" {
   text = desk.read("/305.4\rh")
   expect text.starts_with(
     "◆ Words changed by Ord. 2023-22, effective 2023-10-01: Water conservation"
-  ) and text.contains("◆ Base text of the Millbrook Plumbing Code, effective 2018-01-01")
+  ) and text.contains("◆ Base text of the 2018 edition, effective 2018-01-01")
   expect desk.styled(styles.removed) == ["36", "12", "removed"]
   expect desk.styled(styles.added) == ["42", "36", "finished", "added"]
   expect desk.read(escape).starts_with("305.4 Freezing")
@@ -189,18 +194,22 @@ const commands: List<Text> = [
   "/trap\r",
 ]
 
-// Each amendment's date and name, and some words that only it has.
+// Each amendment's or edition's date and name, and some words that only it has.
 const telltales: List<(Text, Text, Text)> = [
   ("2019-07-01", "2019-14", "inished grade"),
   ("2021-03-15", "Ord. 2021", "Seismic"),
   ("2023-10-01", "2023-22", "Maximum"),
+  ("2025-01-01", "2024 edition", "305.6"),
 ]
 
 type Action = command(u8) | set_date(u8) | resize(u8, u8)
 
 test "whatever she presses, nothing of a later amendment is shown" (actions: List<Action>) {
   set_time_limit(120s)
-  dates = ["2019-06-30", "2019-07-01", "2021-03-14", "2021-03-15", "2023-09-30", "2023-10-01"]
+  dates = [
+    "2019-06-30", "2019-07-01", "2021-03-14", "2021-03-15", "2023-09-30", "2023-10-01",
+    "2024-12-31", "2025-01-01",
+  ]
   var desk = desk_on("2023-10-01"), date = "2023-10-01"[..]
   for action in actions.first_items(30) {
     match action {

@@ -1,4 +1,4 @@
-// Runs the built program, PROGRAM, on a terminal of its own, with base.txt and local.txt.
+// Runs the built program, PROGRAM, on a terminal of its own, with some editions and local.txt.
 import exec
 import io
 import net
@@ -7,8 +7,9 @@ import tasks
 import extra/tui
 
 // Each step is some keys to type, and a text that the screen then has to show.
-pub fn play(base: Str, amendments: Str, steps: [(Str, Str)]) {
-  io.save("base.txt", base)
+pub fn play(editions: [Text], amendments: Str, steps: [(Str, Str)]) {
+  io.make_folders("code")
+  for at, edition in editions { io.save("code/{at}.txt", edition) }
   io.save("local.txt", amendments)
   program = settings.program("PROGRAM") else panic("PROGRAM isn't set")
   options = exec.Start {
@@ -19,7 +20,7 @@ pub fn play(base: Str, amendments: Str, steps: [(Str, Str)]) {
     input_permit: exec.any_input(),
   }
 
-  :started(child) = exec.start("{program} base.txt local.txt", options) else {
+  :started(child) = exec.start("{program} code/0.txt code local.txt", options) else {
     panic("it didn't start")
   }
 

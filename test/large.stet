@@ -1,14 +1,17 @@
 // Reads a code that's larger than any real one: 12,000 sections of about 70 words, 1,000
-// definitions in one section, and 1,000 amendments of five to nine changes each.
+// definitions in one section, and 1,000 amendments of five to nine changes each. It has three
+// editions, and the second renumbers every section.
 import ./driver
 
 const filler = "Each pipe shall be supported at intervals that keep it in line, and be protected "
   + "from freezing, corrosion and damage by a method that the official accepts. "
 
-fn base() -> Text {
-  var text = "@code Large Code\n@effective 2000-01-01\n@section 1 Definitions\n"
+// Its parts are numbered from `first_part`, and `lines` come before its first section.
+fn edition(year: Int, first_part: Int, lines: Str = "") -> Text {
+  var text = "@code Large Code\n@edition {year}\n@effective {year}-01-01\n{lines}"
+  text.add("@section 1 Definitions\n")
   for term in 0..1000 { text.add("\"Fitting f{term}\" means a part. {filler}\n\n") }
-  for part in 100..1100 {
+  for part in first_part..first_part + 1000 {
     for item in 1..=12 {
       text.add("@section {part}.{item} Supports\nUse fitting f{part - 100} 12 inches apart, ")
       text.add("as in Sections {part}.2 and {part}.3. {filler}{filler}\n")
@@ -17,6 +20,15 @@ fn base() -> Text {
         text.add("  Sink   1½   3/4\n  Tub    2    1 1/2\n\nSee {part}.9(A) or (B).\n")
       }
     }
+  }
+
+  text
+}
+
+fn renumberings() -> Text {
+  var text = ""
+  for part in 100..1100 {
+    for item in 1..=12 { text.add("@renumber {part}.{item} to {part + 1}.{item}\n") }
   }
 
   text
@@ -41,7 +53,8 @@ fn amendments() -> Text {
 }
 
 fn main() {
-  driver.play(base(), amendments(), [
+  editions = [edition(2000, 100), edition(2040, 101, renumberings()), edition(2050, 101)]
+  driver.play(editions, amendments(), [
     ("2030-01-01\r", "1,100 changes not made"),
     ("\x1b[B", "↑"),
     ("h", "Words changed by Ord. 1090, effective"),
@@ -57,5 +70,9 @@ fn main() {
     ("\x1b[Z\r", "▌ 990.9 Supports"),
     ("a", "Ord. 101 can't amend 101.4"),
     ("d2000-06-01\r", "0 amendments"),
+    ("d2040-01-01\r", "Renumbered from 990.9 by the 2040"),
+    ("d2050-01-01\r", "2050 edition"),
+    ("/999.20\r", "▌ 1000.2 Supports"),
+    ("h", "Base text of the 2050 edition"),
   ])
 }

@@ -11,3 +11,9 @@ report=$("$PROGRAM" plumbing/base.txt plumbing/amendments --check) || status=$?
 test "$status" = 1
 test "$report" = "plumbing/amendments/2023-22.txt:18: Ord. 2023-22 can't amend 708.1: the words “75 feet” aren't there.
 9 changes made, 1 not made."
+
+# The second edition is in the folder, and its own lines aren't counted.
+status=0
+both=$("$PROGRAM" plumbing/base.txt plumbing --check) || status=$?
+test "$status" = 1
+test "$both" = "$report"

@@ -1,5 +1,6 @@
 @note Millbrook and its rules are made up. Don't inspect anything by them.
 @code Millbrook Plumbing Code
+@edition 2018
 @effective 2018-01-01
 
 @section 101 Administration
