@@ -21,6 +21,7 @@ pub fn App.enter_date(edit self, typed: Str) {
   claim if Date.parse(typed.trim()) is some(day) and day >= @library.earliest.effective {
     @browser is some(browser)
       and browser.catalog.rules.date == day
+      and browser.catalog.rules.has_right_edition()
       and is_permutation(
         browser.catalog.rules.laws[1..],
         @library.later.filter(law => law.effective() <= day),

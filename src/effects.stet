@@ -251,19 +251,23 @@ pub spec fn is_adopted(
           and now.step == step
           and is_printing(book, now)
           and continued[now.position - 1] is none
+          and every earlier in before.size..id { after[earlier].current().position < now.position }
       } else if continued.has(id) {
         section.versions == before[id].versions + [now]
           and now.step == step
           and is_printing(book, now)
           and continued[now.position - 1] == id
-      } else if before[id].current().cause != :repealed {
-        section.versions == before[id].versions + [now]
-          and now.step == step
-          and is_dropped(before[id].current(), now)
       } else {
-        section == before[id]
+        is_left_out(before[id], section, step)
       }
     }
+}
+
+// Says that `after` is what the edition at `step` makes of a section that it doesn't continue.
+pub spec fn is_left_out(before: Section, after: Section, step: Step) -> Bool {
+  (was, now) = (before.current(), after.current())
+  if was.cause == :repealed { return after == before }
+  after.versions == before.versions + [now] and now.step == step and is_dropped(was, now)
 }
 
 // Says that the quoted words are at `span`, however they're split into words.

@@ -35,7 +35,7 @@ pub spec fn is_in_order(laws: [Law]) -> Bool {
 pub fn in_order(unsorted: [Law]) -> List<Law> {
   claim is_permutation(result, unsorted) and is_in_order(result)
 
-  unsorted.sorted_by(
-    law => (law.effective(), law is :amendment(_), numbers.sort_key(law.name()), Text(law.name()))
-  )
+  var sorted = unsorted.sorted_by(law => (numbers.sort_key(law.name()), Text(law.name())))
+  sorted.sort_by(law => (law.effective(), law is :amendment(_)))
+  sorted
 }

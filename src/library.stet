@@ -147,6 +147,7 @@ pub fn Library.as_of(self, date: Date) -> Rules? {
   claim if result is some(found) {
     found.date == date
       and found.drops_nothing()
+      and found.has_right_edition()
       and is_permutation(found.laws[1..], @later.filter(law => law.effective() <= date))
   }
 

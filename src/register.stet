@@ -157,6 +157,17 @@ pub fn Register.find(self, number: Str) -> SectionId? {
   ids[try ids.find_where(id => @sections[id].current().is_in_force_as(number))]
 }
 
+// Returns the section that was in force with this number once `step` was complete.
+pub fn Register.find_at(self, number: Str, step: Step) -> SectionId? {
+  claim match result {
+    some(id) => id < @sections.size and @sections[id].had(number, step)
+    none => every section in @sections { not section.had(number, step) }
+  }
+
+  ids = try @holders.get(number)
+  ids[try ids.find_where(id => @sections[id].had(number, step))]
+}
+
 // Returns the section that the author of `step` meant by this number.
 pub fn Register.resolve(self, number: Str, step: Step) -> SectionId? {
   claim (result is not none) == is_known(@sections, number)
@@ -167,8 +178,8 @@ pub fn Register.resolve(self, number: Str, step: Step) -> SectionId? {
     result is some(id) and @sections[id].had(number, step)
   }
 
+  if @find_at(number, step) is some(id) { return id }
   ids = try @holders.get(number)
-  if ids.find_where(id => @sections[id].had(number, step)) is some(at) { return ids[at] }
   at = try ids.find_min_by(id => @sections[id].distance(number, step))
   prove every id, section in @sections {
     every version in section.versions {

@@ -95,6 +95,16 @@ pub spec fn Rules.drops_nothing(self) -> Bool {
   }
 }
 
+// Says that the latest edition governs, with just the amendments from its first day on.
+pub spec fn Rules.has_right_edition(self) -> Bool {
+  every step, law in @laws {
+    match law {
+      :edition(book) => book.effective <= @governing.effective
+      :amendment(amendment) => (step > @adopted_at) == (amendment.effective >= @governing.effective)
+    }
+  }
+}
+
 // No word is credited to an amendment or an edition that didn't write it.
 pub proof fn every_word_has_its_author(rules: Rules) {
   claim every section in rules.register.sections {
@@ -106,25 +116,15 @@ pub proof fn every_word_has_its_author(rules: Rules) {
   }
 }
 
-// `later` has the other editions and all of the amendments, in any order.
+// `later` has the other editions and all of the amendments, in any order. Each edition's lines have
+// to work on the edition before it, as `library.load` makes sure.
 pub fn assemble(earliest: Frozen<Rulebook>, later: [Law], date: Date) -> Rules {
   require earliest.effective <= date, every law in later { earliest.effective <= law.effective() }
 
   // A law counts from its effective date, and not a day sooner or later.
   claim result.date == date and result.laws[0] == :edition(earliest)
   claim is_permutation(result.laws[1..], later.filter(law => law.effective() <= date))
-  claim laws.is_in_order(result.laws[1..])
-
-  // The latest of those editions governs, and just the amendments from its first day on are in
-  // force.
-  claim every step, law in result.laws {
-    match law {
-      :edition(book) => book.effective <= result.governing.effective
-      :amendment(amendment) =>
-        (step > result.adopted_at) == (amendment.effective >= result.governing.effective)
-    }
-  }
-
+  claim laws.is_in_order(result.laws[1..]) and result.has_right_edition()
   claim result.drops_nothing() and starts_from(result.register.sections, earliest.value)
 
   var rules = unamended(earliest, date)
@@ -164,12 +164,19 @@ fn Rules.adopt(edit self, book: Frozen<Rulebook>) {
   claim @laws == old @laws + [Law.edition(book)] and @date == old @date
   claim changes.only_adds(old @register.sections, @register.sections, old @laws.size)
   claim if (old self).drops_nothing() { @drops_nothing() }
+  claim any ids: List<SectionId?> {
+    effects.is_adopted(old @register.sections, @register.sections, book.value, ids, @adopted_at)
+  }
 
   former = succession.former_numbers(@governing.value, book.value) catch _ {
     panic("an edition's lines are tried when it's loaded")
   }
 
-  continued = former.map(number => @register.resolve(try number, @adopted_at))
+  continued = former.map(
+    number => some(
+      @register.find_at(try number, @adopted_at) else panic("that edition printed this number")
+    )
+  )
   succession.adopt(edit @register, book.value, continued, @laws.size)
   (@governing, @adopted_at) = (book, @laws.size)
   @laws.push(:edition(book))

@@ -2,7 +2,7 @@
 import ./amendments { Change, Move }
 import ./changes { Obstacle }
 import ./directives { Mistake }
-import ./effects { is_adopted }
+import ./effects { is_adopted, is_left_out, is_printing }
 import ./numbers { Number }
 import ./provenance { starts_from }
 import ./register { Register, Section, SectionId, Version, has_distinct_numbers }
@@ -35,8 +35,16 @@ pub fn as_printed(book: Rulebook) -> Register {
 // Returns the number that `previous` printed for each of `book`'s sections, or none for a new one.
 // It fails if one of `book`'s @repeal or @renumber lines can't be made.
 pub fn former_numbers(previous: Rulebook, book: Rulebook) -> List<Number?> {
+  claim if succeeds {
+    result.size == book.provisions.size and has_no_repeat(result) and every each in result {
+      each is none or any provision in previous.provisions { each == provision.number }
+    }
+  }
+
   var sections = as_printed(previous)
   for position, change in book.changes {
+    invariant has_distinct_numbers(sections.sections)
+
     changes.make(edit sections, change.action, 1, position, book.title) catch obstacle {
       culprit = line_at_fault(sections, change, obstacle)
       fail Mistake {
@@ -68,25 +76,45 @@ fn runs_into(register: Register, move: Move, moves: [Move], obstacle: Obstacle) 
 }
 
 // Puts `book` in force, and repeals every section that it doesn't continue. `continued` has the
-// section that each of its own continues, if any. The repeals have position 0, so that a number
-// that it gives to another section was last had by that one.
+// section that each of its own continues, if any.
 pub fn adopt(edit register: Register, book: Rulebook, continued: [SectionId?], step: Step) {
+  proved require continued.size == book.provisions.size and has_no_repeat(continued)
+  proved require every each in continued { each is not some(id) or id < register.sections.size }
   claim is_adopted(old register.sections, register.sections, book, continued, step)
 
-  kept = Set.of(continued.filter_map(id => id))
-  for id in 0..register.sections.size {
-    if kept.has(id) or register.sections[id].is_repealed() { continue }
-    last = register.sections[id].current()
-    register.revise(id, Version {
-      ..last,
-      step,
-      position: 0,
-      cause: :repealed,
-      words: Frozen.of([]),
-    })
-  }
-
+  repeal_others(edit register, continued, step)
+  spec cleared = register.sections
   for at, provision in book.provisions {
+    invariant cleared.size <= register.sections.size
+    invariant every done in 0..at {
+      any id, section in register.sections {
+        (id >= cleared.size or continued[done] == id)
+          and section.current().cause == :printed
+          and section.current().position == done + 1
+      }
+    }
+
+    invariant every id, section in register.sections {
+      now = section.current()
+      if id >= cleared.size {
+        section.versions.size == 1
+          and now.step == step
+          and is_printing(book, now)
+          and now.position <= at
+          and continued[now.position - 1] is none
+          and every earlier in cleared.size..id {
+            register.sections[earlier].current().position < now.position
+          }
+      } else if continued[..at].has(id) {
+        section.versions == cleared[id].versions + [now]
+          and now.step == step
+          and is_printing(book, now)
+          and continued[now.position - 1] == id
+      } else {
+        section == cleared[id]
+      }
+    }
+
     version = Version {
       step,
       position: at + 1,
@@ -97,5 +125,46 @@ pub fn adopt(edit register: Register, book: Rulebook, continued: [SectionId?], s
     }
 
     if continued[at] is some(id) { register.revise(id, version) } else { register.add(version) }
+  }
+}
+
+// The repeals have position 0, so that a number that the edition gives to another section was last
+// had by that one.
+fn repeal_others(edit register: Register, continued: [SectionId?], step: Step) {
+  claim register.sections.size == old register.sections.size
+  claim every id, was in old register.sections {
+    if continued.has(id) {
+      register.sections[id] == was
+    } else {
+      is_left_out(was, register.sections[id], step)
+    }
+  }
+
+  kept = Set.of(continued.filter_map(id => id))
+  for id in 0..register.sections.size {
+    invariant register.sections.size == old register.sections.size
+    invariant every each, was in old register.sections {
+      if each >= id or continued.has(each) {
+        register.sections[each] == was
+      } else {
+        is_left_out(was, register.sections[each], step)
+      }
+    }
+
+    if kept.has(id) or register.sections[id].is_repealed() { continue }
+    last = register.sections[id].current()
+    register.revise(id, Version {
+      ..last,
+      step,
+      position: 0,
+      cause: :repealed,
+      words: Frozen.of([]),
+    })
+  }
+}
+
+pub spec fn has_no_repeat<T: Exact>(items: [T?]) -> Bool {
+  every at, item in items {
+    item is none or every earlier in 0..at { items[earlier] != item }
   }
 }
