@@ -3,10 +3,10 @@
 Shows a city's plumbing or electrical rules as they stood on a permit's date, with local amendments worked into the text. It fills the terminal, and only reads the files that you name.
 
     stet build
-    tmp/main samples/plumbing/base.txt samples/plumbing/amendments
+    tmp/main samples/plumbing/base.txt samples/plumbing
     tmp/main samples/electrical/base.txt samples/electrical/amendments.txt
 
-Name the base rulebook, and then any files or folders of amendments. Type a permit date such as `2024-01-01`, and press Enter. In the plumbing sample, try `/305.4`, Enter and `h`. The samples are made up.
+Name a rulebook, and then any files or folders of amendments and other editions, in any order. Type a permit date such as `2024-01-01`, and press Enter. In the plumbing sample, try `/305.4`, Enter and `h`. Then press `d` and enter `2025-01-01`, to see the same section as 305.6 of the 2024 edition. The samples are made up.
 
 | Key | What it does |
 |-|-|
@@ -18,9 +18,9 @@ Name the base rulebook, and then any files or folders of amendments. Type a perm
 | `d` | Enter another permit date |
 | `?`, `q` | Show all the keys, and quit |
 
-To check new amendments without the screen, add `--check`. It lists every change that can't be made, whatever its date, and exits with 1 if there are any. The plumbing sample has one on purpose. A file that can't be read or understood stops the program, with exit code 2.
+To check new amendments without the screen, add `--check`. It lists every change that can't be made, whatever its date or edition, and exits with 1 if there are any. The plumbing sample has one on purpose. A file that can't be read or understood stops the program, with exit code 2.
 
-    tmp/main samples/plumbing/base.txt samples/plumbing/amendments --check
+    tmp/main samples/plumbing/base.txt samples/plumbing --check
 
 ## Writing the files
 They're plain UTF-8 text. A blank line ends a paragraph, an indented line keeps its own row and spacing, and a line that begins with `@note` is a comment. A rulebook looks like this:
@@ -69,6 +69,28 @@ A file of amendments holds one or more like this, whose `@title` is optional:
 | `@repeal 305.5` | Repeals a section with its subsections |
 
 A quotation matches whole words, so "1/2 inch" isn't found in "1 1/2 inch". But it can be quoted from "100 1/2 inch", whose whole part is over 99. Quote the 100 too.
+
+### Editions
+If there are several rulebooks, each needs an `@edition` line right after `@code`. They have the same title, and different names and dates. The plumbing sample's second, samples/plumbing/2024.txt, begins like this:
+
+    @code Millbrook Plumbing Code
+    @edition 2024
+    @effective 2025-01-01
+
+    @repeal 1002.2
+    @renumber 305.4 to 305.6
+
+    @section 101 Administration
+
+The latest edition in effect on the permit date governs, and the top line names it. An amendment belongs to the edition that governs on its effective date, and lapses when the next takes effect. So the sample's frost depth, which amendments had raised to 42 inches, is the new edition's 18 on 2025-01-01:
+
+    305.6 Freezing
+    ◆ Renumbered from 305.4 by the 2024 edition, effective 2025-01-01
+    A water service shall be buried not less than 18 inches below grade.
+
+An edition's `@repeal` and `@renumber` lines work as in an amendment, but on the previous edition as printed, without local amendments. One that can't be made stops the program, and in the earliest edition they have no effect. Each section continues the one that those lines leave with its number, or else is new. Any other section is repealed, even one that an amendment inserted. So you only need `@repeal` to free a number for a different section, as the sample does with 1002.2. Histories, references and searches by a former number reach across editions.
+
+Leave out no edition between two that you load. The program can't tell that one is missing, and would try the later one's lines on the wrong book.
 
 ### Adding a row or a paragraph
 Put `@add` alone on its line. An indented line below it starts its own row, with its spacing, and text after a blank line starts a paragraph, which may define a term:
@@ -125,15 +147,16 @@ These limits apply even with "Section". Writing each reference out in full avoid
 - **This code's number is taken for another's, and goes stale,** after a word in capitals, as in "PVC Section 605.21", and before "of" and a name that isn't in the `@code` title, as in "Section A101 of Appendix A".
 
 ## What's proved
-The proofs begin with the rulebook and amendments as they've been read, and end before text is wrapped and drawn. They cover the calls that finish, so they don't rule out a crash.
+The proofs begin with the editions and amendments as they've been read, and end before text is wrapped and drawn. They cover the calls that finish, so they don't rule out a crash.
 
-- **Dates.** Entering a date gives the rules of just the amendments in force on it, in date order.
+- **Dates.** Entering a date gives rules that are made from just the editions and amendments that had taken effect by then, in date order. The latest of those editions governs, with just the amendments from its first day on.
+- **Editions.** An edition puts each of its sections in force, word for word, and repeals every other. Every word in force was written by the governing edition or one of its amendments. Which earlier section each one continues is only tested.
 - **Changes.** Each change of those amendments is either made in full or listed as not made, and never both. One that's made does what the table above says, with its own words, in just the sections that it names and the subsections that go with them. An `@amend` strikes just the words that it quotes. One that isn't made leaves the text alone. Earlier versions are never altered.
 - **Refusals.** A change is refused only if its section isn't there, two sections would share a number, its quoted words aren't in exactly one place, or it depends on a number that its amendment failed to give out. Quoted words are changed in the place where they were found. Which spacing and marks count as the same in a quotation is only tested, and so is carrying the numbers in doubt from one change to the next.
-- **Warnings.** A change that isn't made is recorded against every section then in force that it would have changed, that has a number that it names, or that's nearest to hold an item that it names. A repeal or a renumbering is also recorded against every subsection under its numbers. Listing the numbers that a change names is only tested, and so is drawing the warnings, at those sections, at any that once had the numbers, and nowhere else.
+- **Warnings.** A change that isn't made is recorded against every section then in force that it would have changed, that has a number that it names, or that's nearest to hold an item that it names. A repeal or a renumbering is also recorded against every subsection under its numbers. The record lapses just when its amendment does. Listing the numbers that a change names is only tested, and so is drawing the warnings, at those sections, at any that once had the numbers, and nowhere else.
 - **Numbers.** No two sections in force share a number.
-- **Authors.** Every version is the rulebook's or the work of the change that it names. New words are credited to their amendment, and the others keep their author.
-- **Names.** The lines under a section's heading name every amendment that has changed it. The list of a paragraph's authors leaves none out, a history's entry names its amendment, and the remark for a reference names each one that has since moved or repealed its section. That no others are named, and where those lists and remarks are put, is only tested.
+- **Authors.** Every version is the work of the edition or the change that it names. New words are credited to their amendment, and the others keep their author.
+- **Names.** The lines under a section's heading name each of the governing edition's amendments that has changed it, that edition if it changed the number, and whatever repealed it. The list of a paragraph's authors leaves none of those amendments out, a history's entry names its amendment or edition, and the remark for a reference names each one that has since moved or repealed its section. That no others are named, and where those lists and remarks are put, is only tested.
 - **References.** Once a number has been found to be a citation, it leads to the section that had it when it was written, or else the last to have had it, or else the first to get it. An item such as 210.8(A) goes by the fullest part of its number that a section had. So does a label, once its number has been completed. The link has that section's present number, and says that it's repealed just when it is. A bare number is dropped just when no section had yet had it or held it as an item. Bringing references up to date changes no other word. Finding the citations and labels is only tested, and so is completing a label's number, and showing references in headings and previews.
 - **Units.** A number that's been found to have a unit is never a citation, unless it comes right after a word such as "Section" with a capital, or §. Recognizing units is only tested.
 - **Histories.** There's an entry for each version. Without its added words it reads as the version before, and without its removed words as its own. That it marks no more words than it has to is only tested, and it may mark more if one change alters over 500.
@@ -141,8 +164,9 @@ The proofs begin with the rulebook and amendments as they've been read, and end 
 - **Cells.** When the struck words are within one row, each later cell of that row stays in its column, or is further right with just two spaces before it. In an indented row, each added cell after the first is likewise in the column of the matching struck cell, or follows just two spaces if there's none or no room. That's for the text as it's written. Reading the `@add` line's spaces, and drawing the row, are only tested.
 
 ## What's only tested
-- What's drawn: names, colors, remarks, histories, and the reports of failed changes, with the sections that carry them. These are compared with a plain model on generated amendments, and so are the changes and references themselves.
+- What's drawn: names, colors, remarks, histories, and the reports of failed changes, with the sections that carry them. These are compared with a plain model on generated amendments and editions, and so are the changes and references themselves.
 - Which numbers are citations, with or without "Section", and that measurements, tables and other codes' numbers are left alone. These are tried on generated prose, and in the model. Labels are compared with the same references written in full.
+- That loading a later edition leaves every screen for an earlier date as it was.
 - The order of amendments that have the same date.
-- Reading the files, splitting text into words, recognizing terms, searching, wrapping and the keys.
-- Size. A 5 MB code of 12,000 sections with 1,000 amendments opens in about two seconds, and takes about 400 MB of memory. The history of its longest section, with 1,000 definitions and 100 amendments, takes that to about 1 GB.
+- Reading the files, refusing editions that don't fit together, splitting text into words, recognizing terms, searching, wrapping and the keys.
+- Size. A 5 MB code of 12,000 sections with 1,000 amendments opens in about two seconds, and takes about 400 MB of memory. The history of its longest section, with 1,000 definitions and 100 amendments, takes that to about 1 GB. Each further edition of that size adds about half a second and 175 MB.
