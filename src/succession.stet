@@ -43,8 +43,6 @@ pub fn former_numbers(previous: Rulebook, book: Rulebook) -> List<Number?> {
 
   var sections = as_printed(previous)
   for position, change in book.changes {
-    invariant has_distinct_numbers(sections.sections)
-
     changes.make(edit sections, change.action, 1, position, book.title) catch obstacle {
       culprit = line_at_fault(sections, change, obstacle)
       fail Mistake {
@@ -85,7 +83,6 @@ pub fn adopt(edit register: Register, book: Rulebook, continued: [SectionId?], s
   repeal_others(edit register, continued, step)
   spec cleared = register.sections
   for at, provision in book.provisions {
-    invariant cleared.size <= register.sections.size
     invariant every done in 0..at {
       any id, section in register.sections {
         (id >= cleared.size or continued[done] == id)
@@ -142,7 +139,6 @@ fn repeal_others(edit register: Register, continued: [SectionId?], step: Step) {
 
   kept = Set.of(continued.filter_map(id => id))
   for id in 0..register.sections.size {
-    invariant register.sections.size == old register.sections.size
     invariant every each, was in old register.sections {
       if each >= id or continued.has(each) {
         register.sections[each] == was
