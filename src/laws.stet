@@ -7,6 +7,9 @@ import ./rulebook { Rulebook }
 pub type Law = edition(Frozen<Rulebook>) | amendment(Amendment)
 
 pub fn Law.effective(self) -> Date {
+  claim if self is :edition(book) { result == book.effective }
+  claim if self is :amendment(amendment) { result == amendment.effective }
+
   match self {
     :edition(book) => book.effective
     :amendment(amendment) => amendment.effective
@@ -15,6 +18,9 @@ pub fn Law.effective(self) -> Date {
 
 // As in "the 2021 edition" or "Ord. 19-4".
 pub fn Law.name(self) -> Str {
+  claim if self is :edition(book) { result == book.name }
+  claim if self is :amendment(amendment) { result == amendment.name }
+
   match self {
     :edition(book) => book.name
     :amendment(amendment) => amendment.name

@@ -25,12 +25,18 @@ spec fn is_original(version: Version, provision: Provision) -> Bool {
 pub spec fn is_explained(section: Section, laws: [Law]) -> Bool {
   every at, version in section.versions {
     version.step < laws.size and match laws[version.step] {
-      :edition(book) =>
-        is_printing(book.value, version) or at > 0 and is_dropped(section.versions[at - 1], version)
+      :edition(book) => is_work_of_edition(book.value, section, at)
       :amendment(amendment) => version.position < amendment.changes.size
         and is_work_of(amendment.changes[version.position].action, section, at)
     }
   }
+}
+
+// An edition makes at most one version of a section.
+spec fn is_work_of_edition(book: Rulebook, section: Section, at: Int) -> Bool {
+  version = section.versions.get(at) else return false
+  was = section.versions.get(at - 1) else return is_printing(book, version)
+  was.step < version.step and (is_printing(book, version) or is_dropped(was, version))
 }
 
 spec fn is_work_of(action: Action, section: Section, at: Int) -> Bool {
