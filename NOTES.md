@@ -1,8 +1,7 @@
 # Notes
 
 ## Open questions
-- **Should a new edition's "210.8(A)" lead to its own 210.8, if 210.8(A) was a section before?** It doesn't. The rules for references reach across editions, so it leads to the old section and says that the edition repealed it, though its author probably meant an item of the new text. An edition has no way to say that one section went into another.
-- **Can an edition take up a section that an amendment inserted?** It can't, since its lines only work on the previous edition as printed. Even with the same number and words, the local section is repealed and the edition's is new, so their histories are apart.
+- **Should a readopted ordinance's numbers follow an edition's `@repeal` and `@renumber` lines?** They don't. Its changes, and the references in its text, go by the numbers of the readopting amendment's day, as if it had been retyped. A change to a number that's now vacant is reported. But if the edition gave the number to another section, that one is changed or cited, with no warning.
 
 ## Rules that must always hold
 1. I never see an amendment before its effective date, and from that day on I always do, until the next edition takes effect.
@@ -17,6 +16,8 @@
 10. Changing one cell of a table never moves a later cell to the left.
 11. Every word of the text in force comes from the governing edition or its amendments. Nothing of an earlier edition or a lapsed amendment is left in it.
 12. Loading a later edition changes nothing that I see for a date before it.
+13. Readopting an ordinance changes nothing that I see for a date before the readopting amendment.
+14. No ordinance's change is made twice under one edition.
 
 ## Other rules
 - A passage is a section. Words that an amendment wrote are yellow, and where a section's paragraphs have different authors, each amended one ends with the amendments that wrote its words. One that only struck words is named just under the heading and in the history, and a link's preview names none.
@@ -24,6 +25,10 @@
 - Among several editions, a missing or repeated name, a repeated date or a different title stops the program. Names and titles are compared exactly. A rulebook that's reached twice is read once, but a copy of it is another edition.
 - An edition's `@repeal` and `@renumber` lines work on the previous edition that's loaded, as printed. One that can't be made stops the program, and of several `@renumber` lines in a row the message gives the one at fault. In the earliest edition, named or not, they have no effect, but have to be well formed.
 - Each of an edition's sections continues the one that those lines leave with its number, or else is new. The edition repeals any other section in force, under the number that it last had. One that an amendment had already repealed still names that amendment.
+- An edition never continues a section that an amendment inserted. Even with the same number and words, the local section is repealed and the edition's is new, so their histories are apart.
+- `@readopt` makes all of the named amendment's changes again, at that point and in their order, even any that failed, and those that it readopted itself. They're the readopting amendment's changes in every way, so a number that one leaves in doubt holds up the rest of that amendment. One that fails is reported at that amendment's `@readopt` line. `--check` counts each, and the `a` list shows just "readopt Ord. 1".
+- A `@readopt` stops the program if no amendment has exactly that name, if that one hasn't lapsed by the readopting amendment's date, or if it would be readopted twice under one edition, directly or through another. The message gives the later `@readopt`, even if all of the earlier one's changes failed.
+- A readopted `@insert` continues the section that the same change inserted before, under any edition and whatever number it went on to have. Its line says just "Inserted by". If that change has never been made, or was retyped, the section is new.
 - A section to which the governing edition gave another number says so on a line of its own, which isn't yellow. A reference's remark names all that moved its section, even a lapsed amendment.
 - A history runs back through earlier editions and lapsed amendments, with an entry for each edition that prints or repeals the section. A section that's new in a later edition has all of its words marked as added.
 - A permit date before the earliest edition's effective date is refused. So is an amendment that takes effect before it, and a second one with the same name. An ordinance whose parts take effect on different dates is written as several amendments.
@@ -48,7 +53,8 @@
 - In a list, a number shorter than the first only counts after a plural such as "Sections", and up to the one after "and" or "or".
 - A number that was vacant when it was cited means the last section to have had it, or else the first to get it. Until there is one, the reference says "no such section". A bare number that no section had yet isn't a reference at all.
 - A citation such as 210.8(A) leads to a section with that whole number if there had been one when it was written, and otherwise to 210.8. If neither had been used yet, it leads to the fuller of those that have been by the permit date.
-- A repealed section stays in the contents, without its text. A later edition may continue it. Any other section with its number is a different one, and older references still say that theirs was repealed.
+- But if no section had been in force as 210.8(A) since its author's edition took effect, it leads to the nearest section then in force that holds it, if there was one. So does 210.8(A)(1), unless a section had had that whole number under that edition. A section that gets the number later, even by readoption, doesn't take the reference over.
+- A repealed section stays in the contents, without its text. A later edition or a readoption may continue it. Any other section with its number is a different one, and older references still say that theirs was repealed.
 - In "Sections 305.4 through 305.7", each end follows its own section. So it does in "305.4 through 305.7". "Chapter 3" isn't a reference, but the number in "Chapter 15.04" goes by the rule for bare numbers.
 - In "Section 305.4 or 12.5 ohms", the number with a unit isn't a reference, and nor is either end of "10.5–12.5 mm". A quotation mark counts as inches or feet unless it opens or closes a quotation.
 - The unit of "10.5 to 12.5 mm" counts only for 12.5. So 10.5 is a reference if a section had that number, as in "reduce the spacing of 210.52 to 1.8 m".
