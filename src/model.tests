@@ -65,6 +65,7 @@ pub data Binder {
   holders: Map<Text, Size> = Map(),
   first_holders: Map<Text, Size> = Map(),
   indexes: List<Map<Text, Size>> = [],
+  has_had_item: Bool = false,  // whether a page has been 11.1(A) under the governing edition
   failures: List<(Text, Size)> = [],
   lapsed_failures: List<(Text, Size)> = [],
   names: List<Text> = [],  // of the ordinances and later editions, in the order that they came
@@ -94,8 +95,16 @@ fn Binder.note_holders(edit self) {
   for at, page in @pages {
     if page.is_repealed { continue }
     @holders[page.number] = at
+    if page.number == Slot.item.number { @has_had_item = true }
     if not @first_holders.has(page.number) { @first_holders[page.number] = at }
   }
+}
+
+// An earlier edition's 11.1(A) gives way to an 11.1 that's in force.
+fn Binder.note_index(edit self) {
+  var index = @holders
+  if not @has_had_item and @live("11.1") is not none { _ = index.swap_remove(Slot.item.number) }
+  @indexes.push(index)
 }
 
 // Where a reference leads, the number that it shows, and whether it says "repealed".
@@ -251,8 +260,9 @@ fn Binder.adopt(edit self, reprint: Reprint) {
   }
 
   @lapsed_failures.append(replace(edit @failures, []))
+  @has_had_item = false
   @note_holders()
-  @indexes.push(@holders)
+  @note_index()
   @names.push(name)
   @adopted_at = step
 }
@@ -307,7 +317,7 @@ pub fn model(
 ) -> Binder {
   var binder = binder_of(base_slots, base_cites)
   binder.note_holders()
-  binder.indexes.push(binder.holders)
+  binder.note_index()
   for today in 1..=permit_day {
     if reprints.first_where(each => each.day == today) is some(reprint) { binder.adopt(reprint) }
     for index, ordinance in ordinances {
@@ -330,7 +340,7 @@ pub fn model(
         }
       }
 
-      binder.indexes.push(binder.holders)
+      binder.note_index()
       binder.names.push("Ord. {index}")
     }
   }
@@ -502,4 +512,19 @@ test "a number that changes hands three times agrees with the model, however the
     Ordinance { day: 2, orders: orders[cut..] },
   ]
   expect_agreement(cites, ordinances, [], 2)
+}
+
+test "an item that was a section agrees with the model, whatever the next edition does with it" {
+  cites = Citation { slot: :item, is_bare: false }
+  orders: List<Order> = [
+    :insert(:item, :trap, cites),
+    :insert(:one_one, :trap, cites),
+    :repeal(:item),
+    :repeal(:one_one),
+    :renumber(:one_one, :one_two),
+    :renumber(:item, :two_one),
+  ]
+  ordinances = [1, 3, 4].map(day => Ordinance { day, orders: [orders[each(0..orders.size)]] })
+  printed = Printed { slot: each(Slot.one_one, Slot.item, Slot.two), noun: :vent, cites }
+  expect_agreement(cites, ordinances, [Reprint { day: 2, lines: [], sections: [printed] }], 4)
 }

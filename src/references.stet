@@ -2,7 +2,7 @@
 import ./citations
 import ./labels { Labels }
 import ./numbers { Number }
-import ./register { Register, Section, SectionId, is_known, is_meant, was_known }
+import ./register { Register, Section, SectionId, is_known, is_meant, was_known, was_retired }
 import ./words { Step, Word }
 
 // It's the words from `at` up to `end`: one number, or else some labels. `cited` is its number in
@@ -47,7 +47,7 @@ pub spec fn was_citable(sections: [Section], citation: Word) -> Bool {
 
 // Says that `number` is the fullest reading that a section had got when the citation was written.
 // If there was none, it's the fullest that one has got since.
-pub spec fn is_best_reading(sections: [Section], citation: Word, number: Str) -> Bool {
+spec fn is_fullest_reading(sections: [Section], citation: Word, number: Str) -> Bool {
   is_reading(citation.text, number)
     and if was_citable(sections, citation) {
       was_known(sections, number, citation.written_at) and every other: Text {
@@ -62,6 +62,29 @@ pub spec fn is_best_reading(sections: [Section], citation: Word, number: Str) ->
         }
       }
     }
+}
+
+// Says that a section that had this number when the citation was written is or holds what it cites.
+spec fn was_holder(sections: [Section], citation: Word, number: Str) -> Bool {
+  is_reading(citation.text, number)
+    and any section in sections { section.had(number, citation.written_at) }
+}
+
+spec fn was_nearest_holder(sections: [Section], citation: Word, number: Str) -> Bool {
+  was_holder(sections, citation, number) and every other: Text {
+    if was_holder(sections, citation, other) { other.size <= number.size }
+  }
+}
+
+// Says that `number` is the citation's fullest reading, unless only sections from before its
+// author's edition had that. Then it's the nearest holder's, if there was one.
+pub spec fn is_best_reading(sections: [Section], citation: Word, number: Str) -> Bool {
+  is_held = any other: Text { was_holder(sections, citation, other) }
+  is_reading(citation.text, number) and any fullest: Text {
+    gives_way = is_held and was_retired(sections, fullest, citation.written_at)
+    is_fullest_reading(sections, citation, fullest)
+      and if gives_way { was_nearest_holder(sections, citation, number) } else { number == fullest }
+  }
 }
 
 // Says that `target` is the section that the citation's author meant, as it is today.
@@ -169,7 +192,8 @@ fn completed(register: Register, before: Word, short: Labels) -> Word? {
   stem = try short.stem_of(before.text)
   if step < before.written_at
       and number_at(register, Word { ..before, text: stem }, step) is some(former)
-      and register.was_used_by(former + short.first(), step) {
+      and register.was_used_by(former + short.first(), step)
+      and successor(register, former + short.first(), step) is none {
     return Word { text: former + short.text, written_at: step }
   }
 
@@ -220,15 +244,24 @@ fn was_in_use(register: Register, citation: Word) -> Bool {
   readings(citation.text).any(each => register.was_used_by(each, citation.written_at))
 }
 
+// An edition may print as a mere item what used to be a section with this number. Returns the
+// number of the section that held the item at `step`, if so.
+fn successor(register: Register, number: Str, step: Step) -> Number? {
+  if not number.has('(') or not register.was_retired_by(number, step) { return none }
+  try readings(number).first_where(each => register.find_at(each, step) is not none)
+}
+
 fn follow(register: Register, citation: Word) -> Target? {
   claim is_right(register.sections, citation, result)
 
   choices = readings(citation.text)
-  number = try (choices.first_where(each => register.was_used_by(each, citation.written_at))
+  fullest = try (choices.first_where(each => register.was_used_by(each, citation.written_at))
     else choices.first_where(each => register.resolve(each, citation.written_at) is not none))
-  prove is_reading(citation.text, number)
+  prove is_reading(citation.text, fullest)
   prove was_citable(register.sections, citation)
     == choices.any(each => was_known(register.sections, each, citation.written_at))
+  prove is_fullest_reading(register.sections, citation, fullest)
+  number = successor(register, fullest, citation.written_at) else fullest
   prove is_best_reading(register.sections, citation, number)
   target = try follow_number(register, number, citation.written_at)
   Target { ..target, number: target.number + citation.text[number.size..] }

@@ -29,8 +29,13 @@ pub data Version {
 // The versions are oldest first.
 pub data Section { versions: List<Version> } where versions.size > 0
 
-// `holders` lists the sections that have ever had each number.
-pub type Register { pub readonly sections: List<Section>, holders: Map<Number, List<SectionId>> }
+// `holders` lists the sections that have ever had each number, and `editions` the steps that have
+// printed any.
+pub type Register {
+  pub readonly sections: List<Section>,
+  holders: Map<Number, List<SectionId>>,
+  editions: List<Step>,
+}
   claim every _, ids in @holders {
     every id in ids { id < @sections.size }
   }
@@ -40,6 +45,7 @@ pub type Register { pub readonly sections: List<Section>, holders: Map<Number, L
   claim every id, section in @sections {
     every version in section.versions { @holders.get(version.number) is some(ids) and ids.has(id) }
   }
+  claim every step: Step { @editions.has(step) == is_edition(@sections, step) }
 
 pub fn Version.is_in_force_as(self, number: Str) -> Bool {
   @number == number and @cause != :repealed
@@ -85,6 +91,25 @@ pub spec fn was_known(sections: [Section], number: Str, step: Step) -> Bool {
   }
 }
 
+spec fn is_edition(sections: [Section], step: Step) -> Bool {
+  any section in sections {
+    any version in section.versions { version.step == step and version.cause == :printed }
+  }
+}
+
+// Says that an edition had come by `step`, and no section had been in force with this number since.
+pub spec fn was_retired(sections: [Section], number: Str, step: Step) -> Bool {
+  any edition: Step {
+    edition <= step and is_edition(sections, edition) and every section in sections {
+      every version in section.versions {
+        if version.number == number and edition <= version.step <= step {
+          version.cause == :repealed
+        }
+      }
+    }
+  }
+}
+
 // Says that section `id` is the one that the author of `step` meant by this number: the one that
 // had it then, or failing that the last to have had it, or failing that the first to get it.
 pub spec fn is_meant(sections: [Section], id: SectionId, number: Str, step: Step) -> Bool {
@@ -124,13 +149,14 @@ pub spec fn has_distinct_numbers(sections: [Section]) -> Bool {
 pub fn Register.new() -> Register {
   claim result.sections.is_empty()
 
-  Register { sections: [], holders: Map() }
+  Register { sections: [], holders: Map(), editions: [] }
 }
 
 pub fn Register.add(edit self, take first: Version) {
   claim @sections == old @sections + [Section { versions: [old first] }]
 
   @holders.get_or_insert(first.number, []).push(@sections.size)
+  if first.cause == :printed { @editions.push_unique(first.step) }
   @sections.push(Section { versions: [first] })
 }
 
@@ -143,6 +169,7 @@ pub fn Register.revise(edit self, id: SectionId, take next: Version) {
   }
 
   @holders.get_or_insert(next.number, []).push_unique(id)
+  if next.cause == :printed { @editions.push_unique(next.step) }
   @sections[id].versions.push(next)
 }
 
@@ -198,6 +225,19 @@ pub fn Register.was_used_by(self, number: Str, step: Step) -> Bool {
 
   @resolve(number, step) is some(id)
     and @sections[id].versions.any(version => version.number == number and version.step <= step)
+}
+
+// Returns whether the edition that `step` belongs to had yet to have a section with this number.
+pub fn Register.was_retired_by(self, number: Str, step: Step) -> Bool {
+  claim result == was_retired(@sections, number, step)
+
+  edition = @editions.filter(each => each <= step).max() else return false
+  ids = @holders.get(number) else return true
+  not ids.any(
+    id => @sections[id].versions.any(
+      version => edition <= version.step <= step and version.is_in_force_as(number)
+    )
+  )
 }
 
 // Says how far from `step` the section had this number. Any time before is nearer than any after.
