@@ -1,8 +1,7 @@
 // The rows and paragraphs of the text that an amendment adds inside a section.
 import extra/tui { Style }
-import ./amendments
 import ./catalog { Catalog }
-import ./fixtures { day, rules_on, lines_of, ordinance }
+import ./fixtures { amendments_in, day, rules_on, lines_of, ordinance }
 import ./flow { Page }
 import ./history_page
 import ./links
@@ -14,7 +13,7 @@ import ./styles
 // Returns the plumbing sample's base text with just these changes, by Ord. 19.
 fn plumbing_with(changes: Str) -> Catalog {
   var library = sample()
-  library.later = [:amendment(amendments.parse(ordinance(19, changes), "local.txt")[0])]
+  library.later = [:amendment(amendments_in(ordinance(19, changes))[0])]
   Catalog(library.as_of(day("2030-01-01")) else panic("the sample is in force"))
 }
 

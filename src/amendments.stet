@@ -4,9 +4,26 @@ import ./directives { Directive, Reader }
 import ./numbers { Number }
 import ./words { Word }
 
-pub data Amendment { name: Text, title: Text, effective: Date, file: Text, changes: List<Change> }
+// An amendment as it's written, before the ones that it readopts have been looked up.
+pub data Draft { name: Text, title: Text, effective: Date, file: Text, clauses: List<Clause> }
 
-pub data Change { line: Size, action: Action }
+pub type Clause = change(Change) | readopt(line: Size, name: Text)
+
+// `summary` says what its clauses ask for, and `changes` has all that they come to.
+pub data Amendment {
+  name: Text,
+  title: Text,
+  effective: Date,
+  file: Text,
+  summary: Text,
+  changes: List<Change>,
+}
+
+// A readopted change is a `copy_of` the original, and has the line of its @readopt.
+pub data Change { line: Size, action: Action, copy_of: Origin? = none }
+
+// The amendment that wrote a change out, and which of its changes that is.
+pub data Origin { name: Text, position: Size }
 
 pub type Action =
   // An empty heading keeps the old one.
@@ -28,25 +45,32 @@ pub type Moves = List<Move> where it.size > 0
 pub data Move { line: Size, from: Number, to: Number }
 
 // Reads a file of one or more amendments. `file` is its name, for reports.
-pub fn parse(source: Str, file: Str) -> List<Amendment> {
-  var reader = Reader(source), found = List<Amendment>()
+pub fn parse(source: Str, file: Str) -> List<Draft> {
+  var reader = Reader(source), found = List<Draft>()
   while found.is_empty() or not reader.is_done() {
     name = reader.demand("amendment").value()
     title = if reader.accept("title") is some(line) { line.value() } else { "" }
     effective = reader.demand("effective").date()
-    var changes = List<Change>()
-    while changes.is_empty() or not (reader.is_done() or reader.is_at("amendment")) {
-      changes.push(read_change(edit reader))
+    var clauses = List<Clause>()
+    while clauses.is_empty() or not (reader.is_done() or reader.is_at("amendment")) {
+      clauses.push(read_clause(edit reader))
     }
 
-    found.push(Amendment { name, title, effective, file, changes })
+    found.push(Draft { name, title, effective, file, clauses })
   }
 
   found
 }
 
-pub fn read_change(edit reader: Reader) -> Change {
-  first = reader.demand_one_of(["replace", "amend", "append", "insert", "renumber", "repeal"])
+fn read_clause(edit reader: Reader) -> Clause {
+  first =
+    reader.demand_one_of(["replace", "amend", "append", "insert", "renumber", "repeal", "readopt"])
+  if first.keyword == "readopt" { return :readopt(first.line, first.value()) }
+  :change(read_change(edit reader, first))
+}
+
+// Reads the change that begins with `first`.
+pub fn read_change(edit reader: Reader, first: Directive) -> Change {
   action: Action = match first.keyword {
     "replace" => {
       (number, heading) = first.number_and_heading()
@@ -119,6 +143,18 @@ fn read_move(line: Directive) -> Move {
 
   if from == to { fail line.mistake("the old and new numbers are the same") }
   Move { line: line.line, from: line.number(from), to: line.number(to) }
+}
+
+// A change has the same origin however often it's readopted.
+pub fn Amendment.origin(self, position: Size) -> Origin {
+  @changes[position].copy_of else Origin { name: @name, position }
+}
+
+pub fn Clause.summary(self) -> Text {
+  match self {
+    :change(change) => change.action.summary()
+    :readopt(_, name) => "readopt {name}"
+  }
 }
 
 // Says what a change asks for, as in "repeal 305.4".

@@ -1,4 +1,4 @@
-import ./amendments
+import ./fixtures { amendments_in }
 import ./rulebook { Provision }
 
 const base = """
@@ -19,7 +19,7 @@ fn after(changes: Str) -> List<Text> {
     book.add(Version { step: 0, cause: :printed, number, heading, words })
   }
 
-  amendment = amendments.parse("@amendment A\n@effective 2019-01-01\n{changes}", "a.txt")[0]
+  amendment = amendments_in("@amendment A\n@effective 2019-01-01\n{changes}")[0]
   for index, change in amendment.changes { make(edit book, change.action, index + 1, 0, "Code") }
   book.sections.map(section => {
     now = section.current()

@@ -1,19 +1,25 @@
 // Helpers for the tests of several modules.
 import time { Date }
-import ./amendments
+import ./amendments { Amendment }
 import ./flow { Page }
 import ./laws { Law }
 import ./library { Library }
+import ./readoption
 import ./rulebook
 import ./rules { Rules }
 
 pub fn day(text: Str) -> Date { Date.parse(text) else panic("a test's date is valid") }
 
+pub fn amendments_in(source: Str, editions: [Date] = []) -> List<Amendment> {
+  if source.is_empty() { return [] }
+  readoption.spell_out(amendments.parse(source, "local.txt"), editions)
+}
+
 // Returns the editions in `books`, of which the first is the earliest, with the amendments in
 // `source`.
 pub fn library_of(books: [Str], source: Str = "") -> Library {
   editions = books.map(book => Frozen.of(rulebook.parse(book)))
-  found = if source.is_empty() { [] } else { amendments.parse(source, "local.txt") }
+  found = amendments_in(source, editions.map(book => book.effective))
   later = editions[1..].map(book => Law.edition(book)) + found.map(each => Law.amendment(each))
   Library { earliest: editions[0], later }
 }
@@ -92,4 +98,9 @@ pub const ordinances_3_and_4 = "@amendment Ord. 3\n@effective 2021-12-31\n@repea
 
 pub fn lines_of(page: Page) -> List<Text> {
   page.rows.map(row => Text(row.map(run => run.text).join("").trim_end()))
+}
+
+// Returns the source of "Ord. N", whose changes begin at its line 3.
+pub fn dated_ordinance(number: Int, effective: Str, changes: Str) -> Text {
+  "@amendment Ord. {number}\n@effective {effective}\n{changes}\n"
 }

@@ -2,9 +2,10 @@
 // rules assembled without it would look right and be wrong.
 import io
 import time { Date }
-import ./amendments { Amendment }
+import ./amendments { Draft }
 import ./directives { Mistake }
 import ./laws { Law }
+import ./readoption
 import ./rulebook { Rulebook }
 import ./rules { Rules }
 import ./succession
@@ -17,7 +18,7 @@ pub data LoadError { message: Text }
 type EditionFile { file: Path, book: Frozen<Rulebook> }
 
 // What has been read so far.
-type Shelf { editions: List<EditionFile> = [], amendments: List<Amendment> = [] }
+type Shelf { editions: List<EditionFile> = [], amendments: List<Draft> = [] }
 
 // `first` is a rulebook. Each of `sources` is another, a file of amendments, or a folder of both.
 pub fn load(first: Path, sources: [Path]) -> Library {
@@ -75,7 +76,7 @@ fn Shelf.add_edition(edit self, file: Path, source: Str) {
   @editions.push(EditionFile { file, book: Frozen.of(book) })
 }
 
-fn Shelf.add_amendment(edit self, take amendment: Amendment) {
+fn Shelf.add_amendment(edit self, take amendment: Draft) {
   if @amendments.first_where(other => other.name == amendment.name) is some(other) {
     fail refusal(amendment.file, "{amendment.name} has already been loaded from {other.file}")
   }
@@ -112,17 +113,23 @@ fn Shelf.into_library(take self) -> Library {
   }
 
   earliest = editions[0].book
-  for amendment in take @amendments {
+  for amendment in @amendments {
     if amendment.effective < earliest.effective {
       fail refusal(
         amendment.file,
         "{amendment.name} takes effect before the rulebook does, on {earliest.effective}",
       )
     }
-
-    later.push(:amendment(amendment))
   }
 
+  spelled_out = readoption.spell_out(
+    take @amendments,
+    editions.map(each => each.book.effective),
+  ) catch e {
+    fail refusal("{e.file}:{e.line}", e.message)
+  }
+
+  for amendment in take spelled_out { later.push(:amendment(amendment)) }
   Library { earliest, later }
 }
 

@@ -3,8 +3,9 @@ import sockets { FakeSignals }
 import system { FakeDisk, FakeEnv, FakeLog, FakeStdin, FakeStdout }
 import unix { FakeTerminal }
 import ./fixtures {
-  edition, edition_2018, edition_2021, ordinance, ordinance_1, ordinances_3_and_4,
+  dated_ordinance, edition, edition_2018, edition_2021, ordinance, ordinance_1, ordinances_3_and_4,
 }
+import ./readopted { both_and_more, fifth, seventh, third }
 
 const base = "@code Test Code\n@effective 2018-01-01\n@section 1 Depth\nBury it 12 inches deep."
 
@@ -204,4 +205,84 @@ test "a failing disk never leaves an edition out unnoticed" {
     loaded = library.load("code/2018.txt", ["code"]) catch _ { return }
     expect loaded.later.map(law => law.name()) == ["the 2021 edition", "Ord. 1"]
   })
+}
+
+// Saves three editions, the lapsed Ord. 1 and Ord. 2, and `more`. They're named in either order.
+fn save_readoption(more: Str) {
+  for at, book in readopted.books { save("code/{at}.txt", book) }
+  save("old.txt", readopted.lapsed)
+  save("new.txt", more)
+  Env.arguments =
+    each(["code/0.txt", "code", "old.txt", "new.txt"], ["code/1.txt", "new.txt", "old.txt", "code"])
+}
+
+test "--check counts each readopted change" {
+  (more, count) = each(
+    (fifth(), 8),
+    (fifth() + seventh("@readopt Ord. 5"), 11),
+    (seventh("@readopt Ord. 1") + fifth(), 11),
+  )
+  save_readoption(more)
+  expect run_check() == (0, "{count} changes made, 0 not made.\n")
+}
+
+test "--check lists a readopted change that fails at its own amendment's @readopt" {
+  absent = "can't amend 708.1: the words “100” aren't there."
+  (more, listed, total) = each(
+    (fifth(both_and_more), "new.txt:4: Ord. 5 {absent}", "10 changes made, 1 not made."),
+    (
+      fifth("@readopt Ord. 2\n@readopt Ord. 1"),
+      "new.txt:3: Ord. 5 can't amend 504.3: 504.3 was repealed by the 2021 edition.\nnew.txt:3: Ord. 5 {absent}",
+      "8 changes made, 2 not made.",
+    ),
+    (
+      third + fifth("@readopt Ord. 1\n@readopt Ord. 3"),
+      "new.txt:3: Ord. 3 can't amend 708.1: the words “75” aren't there.",
+      "9 changes made, 1 not made.",
+    ),
+    (
+      fifth(both_and_more) + seventh("@readopt Ord. 5"),
+      "new.txt:4: Ord. 5 {absent}\nnew.txt:10: Ord. 7 {absent}",
+      "15 changes made, 2 not made.",
+    ),
+  )
+  save_readoption(more)
+  expect run_check() == (1, "{listed}\n{total}\n")
+}
+
+test "a @readopt stops the program unless its amendment is loaded, has lapsed and comes once" {
+  again = "Ord. 1 has already been readopted under this edition, by"
+  (more, message) = each(
+    (
+      fifth("@readopt Ord. 9"),
+      Text("3: Ord. 5 can't readopt Ord. 9: no amendment with that name is loaded"),
+    ),
+    (
+      fifth("@readopt ord. 1"),
+      "3: Ord. 5 can't readopt ord. 1: no amendment with that name is loaded",
+    ),
+    (fifth("@readopt Ord. 5"), "3: Ord. 5 can't readopt Ord. 5: it hasn't lapsed by 2022-03-01"),
+    (
+      fifth("@readopt Ord. 7") + seventh("@readopt Ord. 5"),
+      "3: Ord. 5 can't readopt Ord. 7: it hasn't lapsed by 2022-03-01",
+    ),
+    (dated_ordinance(6, "2023-01-01", "@readopt Ord. 1") + fifth(), "3: {again} Ord. 5"),
+    (fifth("@readopt Ord. 1\n@readopt Ord. 1"), "4: {again} Ord. 5"),
+    (fifth() + seventh("@readopt Ord. 5\n@readopt Ord. 1"), "7: {again} Ord. 7"),
+    (fifth() + seventh("@readopt Ord. 1\n@readopt Ord. 5"), "7: {again} Ord. 7"),
+  )
+  save_readoption(more)
+  expect_stop("new.txt:{message}")
+}
+
+test "an amendment can't readopt one of its own edition, though both lapse later" {
+  save_readoption(fifth())
+  save("old.txt", "{readopted.lapsed}@readopt Ord. 1")
+  expect_stop("old.txt:17: Ord. 2 can't readopt Ord. 1: it hasn't lapsed by 2020-01-01")
+}
+
+fn expect_stop(message: Str) {
+  run_as_written()
+  if each(false, true) { Env.arguments.push("--check") }
+  expect main() == 2 and Log.lines == ["permit-day: {message}"]
 }

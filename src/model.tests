@@ -1,9 +1,10 @@
 // Compares the real assembly with a plain model that edits one list in place, as a clerk would. The
 // model notes who has each number as it goes, and never looks at a section's history.
 import time { Date }
-import ./amendments { Action, Amendment, Change, Move, WordEdit }
+import ./amendments { Action, Change, Clause, Move, WordEdit }
 import ./fixtures { day }
 import ./laws { Law }
+import ./readoption
 import ./references
 import ./rulebook
 import ./rules { Rules }
@@ -393,17 +394,18 @@ pub fn assembled(
 ) -> Rules {
   sections = base_slots.map(slot => "@section {slot.number}\n{prose(cites, :pipe)}\n").join("")
   book = rulebook.parse("@code Code\n@effective 2018-01-01\n{sections}")
-  all = List.filled_by(ordinances.size, index => Amendment {
+  drafts = List.filled_by(ordinances.size, index => amendments.Draft {
     name: "Ord. {index}",
     title: "",
     effective: date_of(ordinances[index].day),
     file: "",
-    changes: List.filled_by(ordinances[index].orders.size, line => Change {
+    clauses: List.filled_by(ordinances[index].orders.size, line => Clause.change(Change {
       line,
       action: action_for(ordinances[index].orders[line]),
-    }),
+    })),
   })
 
+  all = readoption.spell_out(drafts, reprints.map(each => date_of(each.day)))
   rules.assemble(
     Frozen.of(book),
     (reprints.map(each => edition_for(each)) + all.map(each => Law.amendment(each))).reversed(),

@@ -38,8 +38,8 @@ pub fn parse(source: Str) -> Rulebook {
   name = if edition is some(given) { "the {given} edition" } else { "the {title}" }
   effective = reader.demand("effective").date()
   var changes = List<Change>()
-  while reader.is_at("repeal") or reader.is_at("renumber") {
-    changes.push(amendments.read_change(edit reader))
+  while (reader.accept("repeal") else reader.accept("renumber")) is some(first) {
+    changes.push(amendments.read_change(edit reader, first))
   }
 
   while provisions.is_empty() or not reader.is_done() {

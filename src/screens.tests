@@ -6,6 +6,7 @@ import ./app { App }
 import ./fixtures { library_of }
 import ./laws { Law }
 import ./library { Library }
+import ./readoption
 import ./rulebook
 import ./view
 
@@ -20,11 +21,12 @@ const next_edition: Str = embed "../samples/plumbing/2024.txt"
 const amendment_files = embed "../samples/plumbing/amendments/"
 
 pub fn sample() -> Library {
-  found = amendment_files.flat_map(((name, bytes)) => amendments.parse(bytes.utf8_lossy(), name))
+  (first, second) = (rulebook.parse(base), rulebook.parse(next_edition))
+  drafts = amendment_files.flat_map(((name, bytes)) => amendments.parse(bytes.utf8_lossy(), name))
+  found = readoption.spell_out(drafts, [first.effective, second.effective])
   Library {
-    earliest: Frozen.of(rulebook.parse(base)),
-    later: found.map(each => Law.amendment(each))
-      + [Law.edition(Frozen.of(rulebook.parse(next_edition)))],
+    earliest: Frozen.of(first),
+    later: found.map(each => Law.amendment(each)) + [Law.edition(Frozen.of(second))],
   }
 }
 

@@ -39,8 +39,7 @@ pub fn lay_out(rules: Rules, columns: Size) -> Page {
       styles.credit,
       columns,
     )
-    summaries = amendment.changes.map(change => change.action.summary())
-    page.add_text("  ", summaries.join("; "), Style {}, columns)
+    page.add_text("  ", amendment.summary, Style {}, columns)
   }
 
   page

@@ -1,0 +1,107 @@
+// What the inspector sees once an ordinance has been readopted.
+import ./catalog { Catalog }
+import ./fixtures { dated_ordinance, edition, library_of, lines_of, nth_ordinance, rules_of }
+import ./screens { Desk }
+import ./section_page
+import ./styles
+
+fn sections(pipe: Str, feet: Int) -> Text {
+  """
+    @section 305.4 Freezing
+    Bury {pipe} 12 inches deep.
+    @section 312 Tests
+    Test pipe with air.
+    @section 708.1 Cleanouts
+    Space them {feet} feet apart.
+    """
+}
+
+pub const books: List<Text> = [
+  edition("2018", "2018-01-01", sections("pipe", 100)),
+  edition("2021", "2022-01-01", sections("all pipe", 75)),
+  edition("2024", "2025-01-01", sections("all pipe", 75)),
+]
+
+pub const lapsed = nth_ordinance(
+  1,
+  "@amend 305.4\n@strike 12\n@add 36\n@repeal 312\n@insert 504.3 Straps\nStrap the heater once.",
+) + nth_ordinance(2, "@amend 504.3\n@strike once\n@add twice\n@amend 708.1\n@strike 100\n@add 50")
+
+// Its words are only in the next edition.
+pub const third = nth_ordinance(3, "@amend 708.1\n@strike 75\n@add 60")
+
+pub const both_and_more = "@readopt Ord. 1\n@readopt Ord. 2\n@amend 305.4\n@strike 36\n@add 42"
+
+pub fn fifth(changes: Str = "@readopt Ord. 1") -> Text { dated_ordinance(5, "2022-03-01", changes) }
+pub fn seventh(changes: Str) -> Text { dated_ordinance(7, "2025-01-01", changes) }
+
+// These have the editions, Ord. 1, Ord. 2 and the amendments in `more`.
+fn catalog_on(date: Str, more: Str) -> Catalog {
+  Catalog(rules_of(date, books.map(book => book[..]), lapsed + more))
+}
+
+fn desk_on(date: Str, more: Str) -> Desk {
+  var desk = Desk(library_of(books.map(book => book[..]), lapsed + more))
+  _ = desk.press("{date}\r")
+  desk
+}
+
+fn pages_on(date: Str, more: Str) -> List<List<Text>> {
+  book = catalog_on(date, more)
+  book.contents.map(id => lines_of(section_page.lay_out(book, id, 200)))
+}
+
+fn page(more: Str, number: Str) -> List<Text> {
+  pages_on("2022-03-01", more).first_where(lines => lines[0].starts_with(number))
+    else panic("there's such a section")
+}
+
+test "before the readopting amendment, every screen is as it is without it" {
+  date = each("2020-01-01", "2022-02-28")
+  var readopted = desk_on(date, fifth()), plain = desk_on(date, "")
+  for key in ("hh\t\rbj".repeat(4) + "aa??/504.3\r/heater").chars {
+    expect readopted.press("{key}") == plain.press("{key}")
+    expect readopted.frame().runs() == plain.frame().runs()
+  }
+}
+
+test "only the readopting amendment is counted, listed and named" {
+  var desk = desk_on("2022-03-01", fifth())
+  expect desk.press("").contains(" 1 amendment (a)")
+  expect desk.read("")
+    == "305.4 Freezing ◆ Words changed by Ord. 5, effective 2022-03-01 Bury all pipe 36 inches deep."
+  expect desk.styled(styles.local).any(text => text.trim() == "36")
+  expect desk.read("a")
+    == "Amendments in force on 2022-03-01 ◆ Ord. 5, effective 2022-03-01 readopt Ord. 1"
+}
+
+test "later changes build on readopted ones, and one that can't be made is reported" {
+  source = fifth(both_and_more)
+  expect page(source, "305.4").last() == "Bury all pipe 42 inches deep."
+  expect page(source, "504.3").last() == "Strap the heater twice."
+  expect page(source, "708.1")[1..]
+    == ["! Ord. 5 can't amend 708.1: the words “100” aren't there.", "Space them 75 feet apart."]
+}
+
+test "ordinances are readopted in the order written" {
+  source = fifth("@readopt Ord. 2\n@readopt Ord. 1")
+  expect page(source, "504.3").last() == "Strap the heater once."
+  var desk = desk_on("2022-03-01", source)
+  summary = desk.read("a")
+  expect summary.contains("Ord. 5 can't amend 504.3: 504.3 was repealed by the 2021 edition.")
+  expect summary.contains("Ord. 5 can't amend 708.1")
+  expect summary.ends_with("readopt Ord. 2; readopt Ord. 1")
+}
+
+test "a change that failed before is tried again" {
+  expect page(third + fifth("@readopt Ord. 1\n@readopt Ord. 3"), "708.1")[1..]
+    == ["◆ Words changed by Ord. 5, effective 2022-03-01", "Space them 60 feet apart."]
+}
+
+test "a readopted insertion that fails holds up the next ordinance's change to its number" {
+  expect page(fifth("@insert 504.3 Pans\nDrain it once.\n{both_and_more}"), "504.3")[2..] == [
+    "! Ord. 5 can't insert 504.3: there would be two sections 504.3.",
+    "! Ord. 5 can't amend 504.3: an earlier change of its own left the number 504.3 in doubt.",
+    "Drain it once.",
+  ]
+}
