@@ -68,8 +68,17 @@ pub spec fn only_adds(before: [Section], after: [Section], step: Step) -> Bool {
 }
 
 // `position` says which of its amendment's changes this is. `title` is the code's, which tells its
-// references from those to other codes.
-pub fn make(edit register: Register, action: Action, step: Step, position: Size, title: Str) {
+// references from those to other codes. An insertion makes a new section, or brings back the
+// `continued` one.
+pub fn make(
+  edit register: Register,
+  action: Action,
+  step: Step,
+  position: Size,
+  title: Str,
+  continued: SectionId? = none,
+) {
+  require continued is not some(id) or register.sections.get(id)?.is_repealed() == true
   proved require has_distinct_numbers(register.sections)
   claim has_distinct_numbers(register.sections)
 
@@ -79,7 +88,7 @@ pub fn make(edit register: Register, action: Action, step: Step, position: Size,
 
   // It's made in full, with just the words that it gives, in just the sections that it names.
   claim if succeeds {
-    is_carried_out(old register.sections, register.sections, action, step, position)
+    is_carried_out(old register.sections, register.sections, action, step, position, continued)
   }
 
   // It's refused if its target isn't there, and otherwise only for a clash or for its quotation.
@@ -111,14 +120,17 @@ pub fn make(edit register: Register, action: Action, step: Step, position: Size,
   revisions: List<Revision> = match action {
     :insert(number, heading, passage) => {
       if register.find(number) is not none { fail Obstacle.number_taken(number) }
-      return register.add(Version {
+      version = Version {
         step,
         position,
         cause: :inserted,
         number,
         heading: signed(heading, step),
         words: Frozen.of(signed(passage, step)),
-      })
+      }
+
+      if continued is some(id) { register.revise(id, version) } else { register.add(version) }
+      return
     }
     :replace(number, heading, passage) => {
       var revision = rewritten(register, find(register, number), :replaced, signed(passage, step))

@@ -183,21 +183,29 @@ pub spec fn is_moved(was: Str, now: Str, moves: [Move]) -> Bool {
   }
 }
 
-// Says that `after` is `before` with `action` carried out in full, and nothing else done.
+// Says that `after` is `before` with `action` carried out in full, and nothing else done. An
+// insertion goes on from the `continued` section, if there is one.
 pub spec fn is_carried_out(
   before: [Section],
   after: [Section],
   action: Action,
   step: Step,
   position: Size,
+  continued: Size?,
 ) -> Bool {
-  after.size == before.size + (if action is :insert(_, _, _) { 1 } else { 0 })
+  after.size == before.size + (if action is :insert(_, _, _) and continued is none { 1 } else { 0 })
     and every id, section in after {
       now = section.current()
       if id == before.size {
         section.versions.size == 1
           and now.step == step
           and now.position == position
+          and is_insertion(action, step, now)
+      } else if action is :insert(_, _, _) and continued == id {
+        section.versions == before[id].versions + [now]
+          and now.step == step
+          and now.position == position
+          and before[id].current().cause == :repealed
           and is_insertion(action, step, now)
       } else if affects(action, before[id].current()) {
         section.versions == before[id].versions + [now]

@@ -69,6 +69,7 @@ test "with no section to hold it then, it leads to the old one" {
 test "it follows the section that held it, and not a later one with its number" {
   (change, shown, caption) = each(
     ("@insert 210.8(C) Spas", "210.8(C)", "210.8 GFCI"),
+    ("@readopt Ord. 4", "210.8(C)", "210.8 GFCI"),
     ("@renumber 210.8 to 210.9", "210.9(C) [renumbered from 210.8(C) by Ord. 22]", "210.9 GFCI"),
     ("@repeal 210.8", "210.8(C) [repealed by Ord. 22]", "210.8 GFCI"),
   )
@@ -85,4 +86,9 @@ test "a label that was only an item in its edition goes by the number that's put
   change = "@insert 210.8(C) Spas\n@amend 422.5\n@strike 305.4(A)\n@add 210.8(A)"
   expect outcome(gfci, "See 305.4(A) and (C).", ordinance(22, change))
     == ("See 210.8(A) and (C).", "210.8(C) Spas")
+}
+
+test "once the section has been readopted, a new reference leads to it" {
+  source = ordinance(22, "@readopt Ord. 4\n@append 422.5\nSee 210.8(C).")
+  expect outcome(gfci, "", source) == ("See 210.8(C).", "210.8(C) Saunas")
 }

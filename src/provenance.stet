@@ -1,5 +1,5 @@
 // Says where every version and every word comes from. Only claims use this.
-import ./amendments { Action }
+import ./amendments { Action, Change }
 import ./effects { affects, is_dropped, is_insertion, is_outcome, is_printing }
 import ./laws { Law }
 import ./register { Section, Version }
@@ -44,7 +44,18 @@ spec fn is_work_of(action: Action, section: Section, at: Int) -> Bool {
   version = section.versions[at]
   if at == 0 { return is_insertion(action, version.step, version) }
   was = section.versions[at - 1]
+  if was.cause == :repealed { return is_insertion(action, version.step, version) }
   affects(action, was) and is_outcome(action, version.step, was, version)
+}
+
+// Says that `change` readopts the insertion that the section began with.
+pub spec fn inserts_again(change: Change, section: Section, laws: [Law]) -> Bool {
+  first = section.versions[0]
+  change.action is :insert(number, _, _)
+    and first.number == number
+    and laws.get(first.step) is some(:amendment(amendment))
+    and first.position < amendment.changes.size
+    and change.copy_of == amendment.origin(first.position)
 }
 
 // Says that a section has no text in force, or else that it and each of its words date from `step`

@@ -1,6 +1,8 @@
 // What the inspector sees once an ordinance has been readopted.
 import ./catalog { Catalog }
 import ./fixtures { dated_ordinance, edition, library_of, lines_of, nth_ordinance, rules_of }
+import ./history
+import ./history_page
 import ./screens { Desk }
 import ./section_page
 import ./styles
@@ -104,4 +106,83 @@ test "a readopted insertion that fails holds up the next ordinance's change to i
     "! Ord. 5 can't amend 504.3: an earlier change of its own left the number 504.3 in doubt.",
     "Drain it once.",
   ]
+}
+
+// Returns every section's page once Ord. 1 has been readopted by `source`.
+fn pages_naming(source: Str) -> List<List<Text>> {
+  [
+    ["305.4 Freezing", "◆ Words changed by {source}", "Bury all pipe 36 inches deep."],
+    ["312 Tests", "◆ Repealed by {source}"],
+    ["504.3 Straps", "◆ Inserted by {source}", "Strap the heater once."],
+    ["708.1 Cleanouts", "Space them 75 feet apart."],
+  ]
+}
+
+test "a section that's inserted again continues the old one, with its history" {
+  expect pages_on("2022-03-01", fifth()) == pages_naming("Ord. 5, effective 2022-03-01")
+  book = catalog_on("2022-03-01", fifth())
+  straps = book.section(book.contents[2])
+  expect history_page.blocks(book.rules, straps).map(block => block.title) == [
+    "Inserted by Ord. 5, effective 2022-03-01",
+    "Repealed by the 2021 edition, effective 2022-01-01",
+    "Words changed by Ord. 2, effective 2020-01-01",
+    "Inserted by Ord. 1, effective 2019-01-01",
+  ]
+  newest = history.entries(book.rules, straps)[0]
+  expect (newest.caption + newest.body).map(token => token.fate)
+    == List.filled(7, history.Fate.added)
+
+  var desk = desk_on("2022-03-01", fifth())
+  expect desk.read("/504.3\r").ends_with("Strap the heater once.")
+  expect desk.read("d2020-01-01\r").ends_with("Strap the heater twice.")
+}
+
+test "a readoption lapses too, and can itself be readopted" {
+  expect pages_on("2025-01-01", fifth())[0] == ["305.4 Freezing", "Bury all pipe 12 inches deep."]
+  expect pages_on("2025-01-01", fifth() + seventh("@readopt Ord. {each(5, 1)}"))
+    == pages_naming("Ord. 7, effective 2025-01-01")
+}
+
+test "an ordinance can be readopted after an edition without it" {
+  expect pages_on("2025-01-01", seventh("@readopt Ord. 1"))
+    == pages_naming("Ord. 7, effective 2025-01-01")
+}
+
+test "a section that had moved comes back with its first number, and references follow it" {
+  moved = nth_ordinance(3, "@renumber 504.3 to 504.4")
+  expect pages_on("2022-03-01", moved + fifth()) == pages_naming("Ord. 5, effective 2022-03-01")
+  cited = nth_ordinance(4, "@replace 708.1\nSee Section 504.4.")
+  expect page(moved + cited + fifth(), "708.1").last()
+    == "See Section 504.3 [renumbered from 504.4 by Ord. 5]."
+}
+
+// Returns the number of versions of each section that has been inserted, by 2025.
+fn history_sizes(more: Str) -> List<Int> {
+  catalog_on("2025-01-01", more).rules.register.sections[3..].map(section => section.versions.size)
+}
+
+test "each insertion continues its own section, though another had the number later" {
+  pans = nth_ordinance(3, "@repeal 504.3\n@insert 504.3 Pans")
+  expect history_sizes(pans) == [3, 2]
+  expect history_sizes(pans + seventh("@readopt Ord. 1")) == [4, 2]
+  expect history_sizes(pans + seventh("@readopt Ord. 3")) == [3, 3]
+  expect history_sizes(pans + seventh("@insert 504.3 Pans")) == [3, 2, 1]
+}
+
+test "an insertion that only worked when it was readopted continues that section" {
+  source = nth_ordinance(3, "@insert 504.3 Pans") + fifth("@readopt Ord. 3")
+  expect history_sizes(source + seventh("@readopt Ord. {each(3, 5)}")) == [3, 3]
+}
+
+test "readopted changes and their references go by the new edition's numbers" {
+  first = edition("2018", "2018-01-01", "@section 1 Pipes\n@section 2 Vents")
+  second = edition(
+    "2021",
+    "2022-01-01",
+    "@renumber 1 to 2\n@renumber 2 to 3\n@section 2 Pipes\n@section 3 Vents",
+  )
+  source = nth_ordinance(1, "@append 2\nSee Section 2.\n@repeal 1") + fifth()
+  book = Catalog(rules_of("2022-03-01", [first, second], source))
+  expect lines_of(section_page.lay_out(book, 0, 200))[3..]
+    == ["! Ord. 5 can't repeal 1: 1 was renumbered 2 by the 2021 edition.", "See Section 2."]
 }

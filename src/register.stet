@@ -173,6 +173,14 @@ pub fn Register.revise(edit self, id: SectionId, take next: Version) {
   @sections[id].versions.push(next)
 }
 
+// Returns the sections that have ever had this number.
+pub fn Register.holders_of(self, number: Str) -> [SectionId] {
+  claim every id in result { id < @sections.size }
+  claim every id, section in @sections { result.has(id) == section.ever_had(number) }
+
+  @holders.get(number) else return []
+}
+
 // Returns the section that's in force with this number.
 pub fn Register.find(self, number: Str) -> SectionId? {
   claim match result {

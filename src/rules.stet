@@ -6,7 +6,7 @@ import ./changes { Obstacle }
 import ./effects { affects, is_carried_out, lacks_target, must_report, would_clash }
 import ./laws { Law }
 import ./numbers { Number, is_under }
-import ./provenance { is_explained, is_written_since, starts_from }
+import ./provenance { inserts_again, is_explained, is_written_since, starts_from }
 import ./references
 import ./register { Register, Section, SectionId, Version, has_distinct_numbers }
 import ./rewording { Quotation, Span, all_spellings }
@@ -244,6 +244,7 @@ fn Rules.attempt(edit self, change: Change, position: Size, edit unsettled: List
         change.action,
         @laws.size - 1,
         position,
+        (old self).inserted_before(change),
       )
   }
 
@@ -307,12 +308,13 @@ fn Rules.attempt(edit self, change: Change, position: Size, edit unsettled: List
   }
 
   step = @laws.size - 1
+  continued = @inserted_before(change)
   {
     if doubtful_number(@register, change.action, unsettled) is some(number) {
       fail Obstacle.unsettled(number)
     }
 
-    changes.make(edit @register, change.action, step, position, @title)
+    changes.make(edit @register, change.action, step, position, @title, continued)
   } catch obstacle {
     if change.action is :insert(_, _, _) | :renumber(_) {
       unsettled.extend(change.action.numbers())
@@ -321,6 +323,25 @@ fn Rules.attempt(edit self, change: Change, position: Size, edit unsettled: List
     sections = warnings.sections_for(@register, change.action, step)
     @problems.push(Problem { step, position, change, obstacle, sections })
   }
+}
+
+// Returns the section that a readopted insertion has made before. That was under an earlier
+// edition, so it has been repealed.
+fn Rules.inserted_before(self, change: Change) -> SectionId? {
+  claim match result {
+    some(id) =>
+      id < @register.sections.size and inserts_again(change, @register.sections[id], @laws)
+    none => every section in @register.sections { not inserts_again(change, section, @laws) }
+  }
+
+  origin = try change.copy_of
+  :insert(number, _, _) = change.action else return none
+  try @register.holders_of(number).first_where(id => {
+    first = @register.sections[id].versions[0]
+    first.number == number
+      and @laws[first.step] is :amendment(amendment)
+      and amendment.origin(first.position) == origin
+  })
 }
 
 spec fn is_unsettled(number: Str, unsettled: [Number]) -> Bool {

@@ -117,7 +117,8 @@ fn attribution(rules: Rules, section: Section, at: Size) -> Text {
   claim rules.is_named_in(result, section.versions[at].step)
 
   version = section.versions[at]
-  former = if section.is_renumbered_at(at) { " from {section.versions[at - 1].number}" } else { "" }
+  is_moved = section.is_renumbered_at(at) and version.cause != :inserted
+  former = if is_moved { " from {section.versions[at - 1].number}" } else { "" }
   "{former} by {rules.source(version.step)}"
 }
 
