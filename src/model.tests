@@ -1,7 +1,7 @@
 // Compares the real assembly with a plain model that edits one list in place, as a clerk would. The
 // model notes who has each number as it goes, and never looks at a section's history.
 import time { Date }
-import ./amendments { Action, Change, Clause, Move, WordEdit }
+import ./amendments { Action, Amendment, Change, Clause, Move, WordEdit }
 import ./fixtures { day }
 import ./laws { Law }
 import ./readoption
@@ -35,8 +35,12 @@ pub type Order =
   | renumber(Slot, Slot)
   | swap(Slot, Slot)
   | repeal(Slot)
+  | readopt(ordinance: Size)
 
 pub data Ordinance { day: Day, orders: List<Order> }
+
+// Where an order is written out.
+pub data Source { ordinance: Size, line: Size }
 
 // A later edition. Its `lines` are repeals and renumberings.
 pub data Reprint { day: Day, lines: List<Order>, sections: List<Printed> }
@@ -57,6 +61,7 @@ pub data Page {
   printed_as: Text? = none,   // its number in the governing edition
   credited: List<Text> = [],  // the names under its heading
   is_amended: Bool = false,
+  inserted_by: Source? = none,
 }
 
 // `holders` has the last page to have had each number, and `indexes` a copy of that from the base
@@ -141,26 +146,32 @@ fn slots_of(order: Order) -> List<Slot> {
     :replace(slot, _, _) | :insert(slot, _, _) | :repeal(slot) => [slot]
     :append(slot, _) | :amend(slot, _, _) => [slot]
     :renumber(first, second) | :swap(first, second) => [first, second]
+    :readopt(_) => []
   }
 }
 
 // Returns the pages after an order, or none if it can't be carried out.
-fn Binder.carried_out(self, order: Order, name: Str) -> List<Page>? {
+fn Binder.carried_out(self, order: Order, name: Str, source: Source? = none) -> List<Page>? {
   var pages = @pages
   step = @indexes.size
   number = slots_of(order)[0].number
   if order is :insert(_, noun, cites) {
-    pages.push(Page {
-      number,
-      nouns: [noun],
-      cites,
-      authors: [step],
-      cited_at: step,
-      changed_by: [name],
-      credited: [name],
-      is_amended: true,
-      drafts: [Draft { number: none, nouns: [] }],
-    })
+    at = pages.find_where(page => page.inserted_by == source) else pages.size
+    if at == pages.size {
+      pages.push(Page {
+        number,
+        nouns: [],
+        authors: [],
+        cites,
+        is_repealed: true,
+        inserted_by: source,
+      })
+    }
+
+    edit page = pages[at]
+    page.note_change(name)
+    (page.number, page.is_repealed) = (number, false)
+    (page.nouns, page.authors, page.cites, page.cited_at) = ([noun], [step], cites, step)
   } else if order is :repeal(_) | :renumber(_, _) | :swap(_, _) {
     _ = try @live(number)
     for (from, _) in moves_of(order) { _ = try @live(from) }
@@ -310,12 +321,65 @@ pub fn loadable(drafts: [Reprint]) -> List<Reprint> {
   reprints
 }
 
+// Returns an ordinance and all that it readopts, directly or through another.
+fn lineage(ordinances: [Ordinance], index: Size) -> List<Size> {
+  var found: List<Size> = [index]
+  for order in ordinances[index].orders {
+    if order is :readopt(other) { found.append(lineage(ordinances, other)) }
+  }
+
+  found
+}
+
+// Mends readoptions that would stop the program. One is given a lapsed ordinance if it has none,
+// and is dropped if there's none or if it would readopt one twice. Any other stays as it is.
+fn readoptable(drafts: [Ordinance], reprints: [Reprint]) -> List<Ordinance> {
+  var mended = copy drafts, lapsed = List<Size>(), taken = List<Size>(), enacted = List<Size>()
+  for today in 1..=4 {
+    if reprints.any(each => each.day == today) { (lapsed, taken) = (enacted, []) }
+    for index, draft in drafts {
+      if draft.day != today { continue }
+      enacted.push(index)
+      mended[index].orders = []
+      for order in draft.orders {
+        :readopt(named) = order else {
+          mended[index].orders.push(order)
+          continue
+        }
+
+        if lapsed.is_empty() { continue }
+        chosen = if lapsed.has(named) { named } else { lapsed[named % lapsed.size] }
+        if lineage(mended, chosen).any(each => taken.has(each)) { continue }
+        taken.append(lineage(mended, chosen))
+        mended[index].orders.push(:readopt(chosen))
+      }
+    }
+  }
+
+  mended
+}
+
+// Returns the orders that an ordinance comes to, each with the line of its own that brings it in.
+fn orders_of(ordinances: [Ordinance], index: Size) -> List<(Size, Source)> {
+  var found = List<(Size, Source)>()
+  for line, order in ordinances[index].orders {
+    if order is :readopt(other) {
+      for (_, source) in orders_of(ordinances, other) { found.push((line, source)) }
+    } else {
+      found.push((line, Source { ordinance: index, line }))
+    }
+  }
+
+  found
+}
+
 pub fn model(
   base_cites: Citation,
-  ordinances: [Ordinance],
+  proposed: [Ordinance],
   reprints: [Reprint],
   permit_day: Day,
 ) -> Binder {
+  ordinances = readoptable(proposed, reprints)
   var binder = binder_of(base_slots, base_cites)
   binder.note_holders()
   binder.note_index()
@@ -324,11 +388,12 @@ pub fn model(
     for index, ordinance in ordinances {
       if ordinance.day != today { continue }
       var doubtful = List<Slot>()
-      for line, order in ordinance.orders {
+      for (line, source) in orders_of(ordinances, index) {
+        order = ordinances[source.ordinance].orders[source.line]
         is_doubtful =
           slots_of(order).any(slot => doubtful.any(other => is_under(slot.number, other.number)))
         if not is_doubtful
-            and binder.carried_out(order, "Ord. {index}") is some(pages)
+            and binder.carried_out(order, "Ord. {index}", source) is some(pages)
             and binder.spares(doubtful, pages) {
           binder.pages = pages
           binder.note_holders()
@@ -353,8 +418,8 @@ fn prose(cites: Citation, noun: Noun) -> Text {
   "{if cites.is_bare { "See" } else { "Section" }} {cites.slot.number} {noun.name}"
 }
 
-fn action_for(order: Order) -> Action {
-  match order {
+fn clause_for(order: Order, line: Size) -> Clause {
+  action: Action = match order {
     :replace(slot, noun, cites) => :replace(slot.number, [], words.split(prose(cites, noun)))
     :insert(slot, noun, cites) => :insert(slot.number, [], words.split(prose(cites, noun)))
     :append(slot, noun) => :append(slot.number, words.split(noun.name))
@@ -367,7 +432,10 @@ fn action_for(order: Order) -> Action {
     :renumber(_, _) | :swap(_, _) =>
       :renumber(moves_of(order).map(((from, to)) => Move { line: 0, from, to }))
     :repeal(slot) => :repeal(slot.number)
+    :readopt(index) => return :readopt(line, "Ord. {index}")
   }
+
+  :change(Change { line, action })
 }
 
 fn date_of(number: Day) -> Date { day("2020-01-0{number}") }
@@ -386,6 +454,21 @@ fn edition_for(reprint: Reprint) -> Law {
   :edition(Frozen.of(rulebook.parse(source)))
 }
 
+fn amendments_for(ordinances: [Ordinance], reprints: [Reprint]) -> List<Amendment> {
+  drafts = List.filled_by(ordinances.size, index => {
+    orders = ordinances[index].orders
+    amendments.Draft {
+      name: "Ord. {index}",
+      title: "",
+      effective: date_of(ordinances[index].day),
+      file: "",
+      clauses: List.filled_by(orders.size, line => clause_for(orders[line], line)),
+    }
+  })
+
+  readoption.spell_out(drafts.reversed(), reprints.map(each => date_of(each.day)))
+}
+
 pub fn assembled(
   cites: Citation,
   ordinances: [Ordinance],
@@ -394,18 +477,7 @@ pub fn assembled(
 ) -> Rules {
   sections = base_slots.map(slot => "@section {slot.number}\n{prose(cites, :pipe)}\n").join("")
   book = rulebook.parse("@code Code\n@effective 2018-01-01\n{sections}")
-  drafts = List.filled_by(ordinances.size, index => amendments.Draft {
-    name: "Ord. {index}",
-    title: "",
-    effective: date_of(ordinances[index].day),
-    file: "",
-    clauses: List.filled_by(ordinances[index].orders.size, line => Clause.change(Change {
-      line,
-      action: action_for(ordinances[index].orders[line]),
-    })),
-  })
-
-  all = readoption.spell_out(drafts, reprints.map(each => date_of(each.day)))
+  all = amendments_for(readoptable(ordinances, reprints), reprints)
   rules.assemble(
     Frozen.of(book),
     (reprints.map(each => edition_for(each)) + all.map(each => Law.amendment(each))).reversed(),
@@ -529,4 +601,59 @@ test "an item that was a section agrees with the model, whatever the next editio
   ordinances = [1, 3, 4].map(day => Ordinance { day, orders: [orders[each(0..orders.size)]] })
   printed = Printed { slot: each(Slot.one_one, Slot.item, Slot.two), noun: :vent, cites }
   expect_agreement(cites, ordinances, [Reprint { day: 2, lines: [], sections: [printed] }], 4)
+}
+
+test "a readoption is refused just when the model has to mend it" (
+  proposed: List<Ordinance>,
+  days: List<Day>,
+) {
+  reprints = days.map(day => Reprint { day, lines: [], sections: [] })
+
+  // A file can't hold an amendment with no changes.
+  filled = proposed.first_items(6)
+    .map(each => Ordinance { ..each, orders: each.orders + [Order.repeal(:two)] })
+  sound = readoptable(filled, reprints)
+  for index in 0..sound.size {
+    for named in 0..=sound.size {
+      var ordinances = copy sound
+      ordinances[index].orders.push(:readopt(named))
+      is_loaded = (amendments_for(ordinances, reprints).size == sound.size) catch _ { false }
+      expect is_loaded == (readoptable(ordinances, reprints) == ordinances)
+    }
+  }
+}
+
+test "a readoption changes nothing for a date before it" (
+  cites: Citation,
+  ordinances: List<Ordinance>,
+  drafts: List<Reprint>,
+  permit_day: Day,
+) {
+  without = ordinances.map(each => Ordinance {
+    ..each,
+    orders: each.orders.filter(order => each.day <= permit_day or order is not :readopt(_)),
+  })
+
+  expect assembled(cites, ordinances, loadable(drafts), permit_day)
+    == assembled(cites, without, loadable(drafts), permit_day)
+}
+
+test "sections that are inserted under three editions agree with the model" {
+  cites = Citation { slot: :item, is_bare: false }
+  orders: List<Order> = [
+    :insert(:item, :trap, cites),
+    :repeal(:item),
+    :renumber(:item, :two_one),
+    :amend(:item, :trap, :vent),
+  ]
+  chosen = List.filled_by(3, _ => orders[each(0..orders.size)])
+  both: List<Order> = [:readopt(0), :readopt(1)]
+  ordinances: List<Ordinance> = [
+    Ordinance { day: 1, orders: [orders[0], chosen[0]] },
+    Ordinance { day: 1, orders: chosen[1..] },
+    Ordinance { day: 2, orders: each(both, both.reversed(), [Order.readopt(1)]) },
+    Ordinance { day: 4, orders: each(both, [Order.readopt(2)]) },
+  ]
+  sections: List<Printed> = [Printed { slot: :one_one, noun: :pipe, cites }]
+  expect_agreement(cites, ordinances, [2, 3].map(day => Reprint { day, lines: [], sections }), 4)
 }
