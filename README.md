@@ -67,6 +67,7 @@ A file of amendments holds one or more like this, whose `@title` is optional:
 | `@insert 305.6 Heading` | Adds a section with the text below |
 | `@renumber 305.5 to 305.6` | Moves a section with its subsections. Several in a row happen at once, so numbers can shift or swap |
 | `@repeal 305.5` | Repeals a section with its subsections |
+| `@readopt Ord. 1` | Makes all of a lapsed amendment's changes again |
 
 A quotation matches whole words, so "1/2 inch" isn't found in "1 1/2 inch". But it can be quoted from "100 1/2 inch", whose whole part is over 99. Quote the 100 too.
 
@@ -91,6 +92,38 @@ The latest edition in effect on the permit date governs, and the top line names 
 An edition's `@repeal` and `@renumber` lines work as in an amendment, but on the previous edition as printed, without local amendments. One that can't be made stops the program, and in the earliest edition they have no effect. Each section continues the one that those lines leave with its number, or else is new. Any other section is repealed, even one that an amendment inserted. So you only need `@repeal` to free a number for a different section, as the sample does with 1002.2. Histories, references and searches by a former number reach across editions.
 
 Leave out no edition between two that you load. The program can't tell that one is missing, and would try the later one's lines on the wrong book.
+
+### Readopting a lapsed ordinance
+Write `@readopt` and its exact name, wherever a change may stand. samples/plumbing-readoption.txt has this:
+
+    @amendment Ord. 2025-02
+    @title Earthquake safety and frost depth
+    @effective 2025-03-01
+
+    @readopt Ord. 2021-03
+
+    @amend 305.6
+    @strike 18
+    @add 42
+
+That makes all of Ord. 2021-03's changes again, at that point and in their order, even any that failed before. They take effect and lapse with the readopting amendment, which is the one that passages, histories and reports name. A section that's inserted again continues the old one, with its history. Run this, and then enter `2025-03-01` and search for `straps`:
+
+    tmp/main samples/plumbing/base.txt samples/plumbing samples/plumbing-readoption.txt
+
+    504.1 Seismic straps
+    ◆ Inserted by Ord. 2025-02, effective 2025-03-01
+
+A change that can't be made is reported with the file and line of the `@readopt`, and `--check` counts each readopted change. The top line's count and the `a` list cover only the readopting amendment, and the list shows "readopt Ord. 2021-03".
+
+An amendment that readopts can itself be readopted under a later edition. The program stops with exit code 2, giving the file and line, if the named amendment isn't loaded, hasn't lapsed by then, or would be readopted twice under one edition, directly or through another. Loading it takes its own edition too.
+
+**Readopted changes go by the new edition's numbers,** as if you had retyped them, and so do the references in their text. So compare them with that edition's `@repeal` and `@renumber` lines. A change to a number that's now vacant is reported, but one to a number that another section has taken is tried on that section. In the sample, `@repeal 1002.2` now repeals the 2024 edition's "Trap seal protection".
+
+### An item that used to be a section
+Say that an ordinance inserts 210.8(C) as a section, and the next edition prints its own item (C) within 210.8. When that edition or one of its amendments cites 210.8(C), and only sections from before the edition have had that number, the reference leads to the nearest section then in force that holds it, which is 210.8. So does 210.8(C)(1). The lapsed ordinance's own references still lead to the old section. These are the rule's limits:
+- **It goes by numbers, and doesn't look for a (C) in the text.** So an author who did mean the old section gets 210.8 with no remark, even if the edition only renumbered that section. Cite its new number.
+- **If no section then in force holds the item,** it leads to the old section, and says what became of that. So does a number with no label, such as 210.8.3.
+- **A later section doesn't take the reference over.** If an amendment inserts or readopts 210.8(C), just the references written from that amendment on lead there, and go on doing so if it's repealed.
 
 ### Adding a row or a paragraph
 Put `@add` alone on its line. An indented line below it starts its own row, with its spacing, and text after a blank line starts a paragraph, which may define a term:

@@ -1,6 +1,7 @@
 // Reads a code that's larger than any real one: 12,000 sections of about 70 words, 1,000
 // definitions in one section, and 1,000 amendments of five to nine changes each. It has three
-// editions, and the second renumbers every section.
+// editions, and the second renumbers every section. In a second run, each amendment is readopted
+// under the second edition, and all of those by one amendment under the third.
 import ./driver
 
 const filler = "Each pipe shall be supported at intervals that keep it in line, and be protected "
@@ -52,6 +53,16 @@ fn amendments() -> Text {
   text
 }
 
+fn readoptions() -> Text {
+  var text = "", last = "@amendment Ord. 3000\n@effective 2051-01-01\n"
+  for part in 100..1100 {
+    text.add("@amendment Ord. {part + 1000}\n@effective 2041-01-01\n@readopt Ord. {part}\n")
+    last.add("@readopt Ord. {part + 1000}\n")
+  }
+
+  text + last
+}
+
 fn main() {
   editions = [edition(2000, 100), edition(2040, 101, renumberings()), edition(2050, 101)]
   driver.play(editions, amendments(), [
@@ -74,5 +85,13 @@ fn main() {
     ("d2050-01-01\r", "2050 edition"),
     ("/999.20\r", "▌ 1000.2 Supports"),
     ("h", "Base text of the 2050 edition"),
+  ])
+
+  driver.play(editions, amendments() + readoptions(), [
+    ("2041-01-01\r", "changes not made"),
+    ("/1000.20\r", "Renumbered from 1000.2 by Ord. 2000"),
+    ("d2051-01-01\r", "Renumbered from 1000.2 by Ord. 3000"),
+    ("/999.2\r", "Inserted by Ord. 3000"),
+    ("h\x1b[F", "Inserted by Ord. 999,"),
   ])
 }

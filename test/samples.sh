@@ -17,3 +17,9 @@ status=0
 both=$("$PROGRAM" plumbing/base.txt plumbing --check) || status=$?
 test "$status" = 1
 test "$both" = "$report"
+
+# It readopts four changes, and has one of its own.
+status=0
+readopted=$("$PROGRAM" plumbing/base.txt plumbing plumbing-readoption.txt --check) || status=$?
+test "$status" = 1
+test "$readopted" = "${report%9 changes*}14 changes made, 1 not made."
