@@ -156,6 +156,12 @@ test "a section that had moved comes back with its first number, and references 
     == "See Section 504.3 [renumbered from 504.4 by Ord. 5]."
 }
 
+test "it comes back even if the number that it lapsed with is in doubt" {
+  source =
+    nth_ordinance(3, "@renumber 504.3 to 504.4") + fifth("@renumber 9 to 504.4\n@readopt Ord. 1")
+  expect page(source, "504.3").last() == "Strap the heater once."
+}
+
 // Returns the number of versions of each section that has been inserted, by 2025.
 fn history_sizes(more: Str) -> List<Int> {
   catalog_on("2025-01-01", more).rules.register.sections[3..].map(section => section.versions.size)

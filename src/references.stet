@@ -247,6 +247,15 @@ fn was_in_use(register: Register, citation: Word) -> Bool {
 // An edition may print as a mere item what used to be a section with this number. Returns the
 // number of the section that held the item at `step`, if so.
 fn successor(register: Register, number: Str, step: Step) -> Number? {
+  spec item = Word { text: number, written_at: step }
+  claim match result {
+    some(holder) => was_retired(register.sections, number, step)
+      and was_nearest_holder(register.sections, item, holder)
+    none => not was_retired(register.sections, number, step) or every other: Text {
+      if was_holder(register.sections, item, other) { other == number }
+    }
+  }
+
   if not number.has('(') or not register.was_retired_by(number, step) { return none }
   try readings(number).first_where(each => register.find_at(each, step) is not none)
 }
@@ -261,6 +270,23 @@ fn follow(register: Register, citation: Word) -> Target? {
   prove was_citable(register.sections, citation)
     == choices.any(each => was_known(register.sections, each, citation.written_at))
   prove is_fullest_reading(register.sections, citation, fullest)
+  spec item = Word { text: fullest, written_at: citation.written_at }
+  prove every other: Text {
+    if was_holder(register.sections, citation, other) {
+      was_known(register.sections, other, citation.written_at)
+    }
+  }
+
+  prove every other: Text {
+    if other.size <= fullest.size {
+      is_reading(citation.text, other) == is_reading(fullest, other)
+    }
+  }
+
+  prove every other: Text {
+    was_holder(register.sections, citation, other) == was_holder(register.sections, item, other)
+  }
+
   number = successor(register, fullest, citation.written_at) else fullest
   prove is_best_reading(register.sections, citation, number)
   target = try follow_number(register, number, citation.written_at)

@@ -303,8 +303,11 @@ fn Rules.attempt(edit self, change: Change, position: Size, edit unsettled: List
   }
 
   // A section whose number is in doubt stays as it is, even if its parent is repealed or moved.
+  // But one that lapsed with such a number can be inserted again under its first.
   claim every id, section in old @register.sections {
-    if is_unsettled(section.current().number, old unsettled) { @register.sections[id] == section }
+    if is_unsettled(section.current().number, old unsettled) {
+      @register.sections[id] == section or inserts_again(change, section, @laws)
+    }
   }
 
   step = @laws.size - 1
