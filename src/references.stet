@@ -271,11 +271,6 @@ fn follow(register: Register, citation: Word) -> Target? {
     == choices.any(each => was_known(register.sections, each, citation.written_at))
   prove is_fullest_reading(register.sections, citation, fullest)
   spec item = Word { text: fullest, written_at: citation.written_at }
-  prove every other: Text {
-    if was_holder(register.sections, citation, other) {
-      was_known(register.sections, other, citation.written_at)
-    }
-  }
 
   prove every other: Text {
     if other.size <= fullest.size {
