@@ -171,6 +171,7 @@ fn Binder.carried_out(self, order: Order, name: Str, source: Source? = none) -> 
     edit page = pages[at]
     page.note_change(name)
     (page.number, page.is_repealed) = (number, false)
+    page.credited = [name]
     (page.nouns, page.authors, page.cites, page.cited_at) = ([noun], [step], cites, step)
   } else if order is :repeal(_) | :renumber(_, _) | :swap(_, _) {
     _ = try @live(number)
@@ -205,10 +206,12 @@ fn Binder.carried_out(self, order: Order, name: Str, source: Source? = none) -> 
   if Set.of(in_force).size == in_force.size { pages } else { none }
 }
 
-// Returns whether `pages` leave alone every page whose number is in doubt.
+// Returns whether `pages` leave alone every page in force whose number is in doubt.
 fn Binder.spares(self, doubtful: [Slot], pages: [Page]) -> Bool {
   every at, page in @pages {
-    page == pages[at] or not doubtful.any(slot => is_under(page.number, slot.number))
+    page.is_repealed
+      or page == pages[at]
+      or not doubtful.any(slot => is_under(page.number, slot.number))
   }
 }
 
