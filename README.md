@@ -115,7 +115,7 @@ That makes all of Ord. 2021-03's changes again, at that point and in their order
 
 A change that can't be made is reported with the file and line of the `@readopt`, and `--check` counts each readopted change. The top line's count and the `a` list cover only the readopting amendment, and the list shows "readopt Ord. 2021-03".
 
-An amendment that readopts can itself be readopted under a later edition. The program stops with exit code 2, giving the file and line, if the named amendment isn't loaded, hasn't lapsed by then, or would be readopted twice under one edition, directly or through another. Loading it takes its own edition too.
+An amendment that readopts can itself be readopted under a later edition. The program stops with exit code 2, giving the file and line, if the named amendment isn't loaded, hasn't lapsed by then, or would be readopted twice under one edition, directly or through another. So load the lapsed amendment's file, and its edition's.
 
 **Readopted changes go by the new edition's numbers,** as if you had retyped them, and so do the references in their text. So compare them with that edition's `@repeal` and `@renumber` lines. A change to a number that's now vacant is reported, but one to a number that another section has taken is tried on that section. In the sample, `@repeal 1002.2` now repeals the 2024 edition's "Trap seal protection".
 
