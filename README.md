@@ -180,20 +180,24 @@ These limits apply even with "Section". Writing each reference out in full avoid
 - **This code's number is taken for another's, and goes stale,** after a word in capitals, as in "PVC Section 605.21", and before "of" and a name that isn't in the `@code` title, as in "Section A101 of Appendix A".
 
 ## What's proved
-The proofs begin with the editions and amendments as they've been read, and end before text is wrapped and drawn. They cover the calls that finish, so they don't rule out a crash.
+The proofs begin with the editions and amendments as they've been read and split into words, and end before text is wrapped and drawn. They cover the calls that finish, so they don't rule out a crash.
 
 - **Dates.** Entering a date gives rules that are made from just the editions and amendments that had taken effect by then, in date order. The latest of those editions governs, with just the amendments from its first day on.
 - **Editions.** An edition puts each of its sections in force, word for word, and repeals every other. Every word in force was written by the governing edition or one of its amendments. Which earlier section each one continues is only tested.
-- **Readoption.** If the amendments are accepted, each comes to just its own changes, with all of the named amendment's in place of each `@readopt`, in order and with that line. The named one has lapsed by then, and no change is readopted twice under one edition. A readopted insertion continues a section that the same change inserted, if there is one, and no other insertion continues any. That the section had been repealed is checked on every call. That a `@readopt` is refused only for the three reasons above is only tested, and so is giving that check the editions' dates.
-- **Changes.** Each change of an amendment that has taken effect is either made in full or listed as not made, and never both. One that's made does what the table above says, with its own words, in just the sections that it names and the subsections that go with them. An `@amend` strikes just the words that it quotes. One that isn't made leaves the text alone. Earlier versions are never altered.
-- **Refusals.** A change is refused only if its section isn't there, two sections would share a number, its quoted words aren't in exactly one place, or it depends on a number that its amendment failed to give out. Quoted words are changed in the place where they were found. Which spacing and marks count as the same in a quotation is only tested, and so is carrying the numbers in doubt from one change to the next.
+- **Readoption.** A `@readopt` stands for all of the named amendment's changes, in their order, and that amendment has lapsed by then. No change is readopted twice under one edition. A readopted insertion continues the section that the same change inserted before, if there is one, and any other insertion makes a new section. That the continued section had been repealed is checked on every call. Three things are only tested: recognizing a change as the same one when it's readopted through another amendment, handing over the editions' dates, and that a `@readopt` is refused only for the reasons given above.
+- **Changes.** Each change of an amendment that has taken effect is either made in full or listed as not made, and never both. One that's made does what the table above says, in just the sections that then have the numbers that it names, and the subsections that go with them. An `@amend` strikes just the words that it quotes. One that isn't made leaves the text alone. Earlier versions are never altered.
+- **Refusals.** A change is refused only if its section isn't there, two sections would share a number, its quoted words aren't in exactly one place, or an earlier insertion or renumbering in its amendment failed and left a number in doubt. What counts as the same words in a quotation is only tested: its spacing, its marks, and that "1 1/2" is one word. So is carrying the numbers in doubt from one change to the next.
 - **Warnings.** A change that isn't made is recorded against every section then in force that it would have changed, that has a number that it names, or that's nearest to hold an item that it names. A repeal or a renumbering is also recorded against every subsection under its numbers. The record lapses just when its amendment does. Listing the numbers that a change names is only tested, and so is drawing the warnings, at those sections, at any that once had the numbers, and nowhere else.
 - **Numbers.** No two sections in force share a number.
 - **Authors.** Every version is the work of the edition or the change that it names. New words are credited to their amendment, and the others keep their author.
-- **Names.** The lines under a section's heading name each of the governing edition's amendments that has changed it, that edition if it changed the number, and whatever repealed it. The list of a paragraph's authors leaves none of those amendments out, a history's entry names its amendment or edition, and the remark for a reference names each one that has since moved or repealed its section. That no others are named, and where those lists and remarks are put, is only tested.
-- **References.** Once a number has been found to be a citation, it leads to the section that had it when it was written, or else the last to have had it, or else the first to get it. An item such as 210.8(A) goes by the fullest part of its number that a section had. If none had had that part under its author's edition, it goes by the nearest section then in force that holds it, if any. So does a label, once its number has been completed. The link has that section's present number, and says that it's repealed just when it is. A bare number is dropped just when no section had yet had it or held it as an item. Bringing references up to date changes no other word. Finding the citations and labels is only tested, and so is completing a label's number, and showing references in headings and previews.
+- **Names.** The lines under a section's heading name each of the governing edition's amendments that has changed it, that edition if it changed the number, and whatever repealed it. A paragraph's list of authors leaves out none of those amendments whose words are in it. A history's entry names its amendment or edition. A reference's remark names whatever repealed its section, and whatever has moved that section since it last had the cited number. That no others are named, and where those lists and remarks are put, is only tested.
+- **References.** Once a number has been found to be a citation, it leads to the section that had it when it was written, or else the last to have had it, or else the first to get it. The link has that section's present number, and says that it's repealed just when it is. Bringing references up to date changes no other word.
+  - "When it was written" means once all of its amendment's changes are made. For readopted text that's the readopting amendment, with everything else that it readopts. So it isn't proved that a readopted reference leads where it did before, and it may not.
+  - An item such as 210.8(A) goes by the fullest part of its number that a section had. If only sections from before its author's edition had that part, it goes by the nearest section then in force that holds it, if any. A label such as "(B)" does the same, once its number has been completed.
+  - A bare number is left as plain text if no section had yet had it or held it as an item.
+  - Finding the citations and labels is only tested. So is completing a label's number, and showing references in headings and previews.
 - **Units.** A number that's been found to have a unit is never a citation, unless it comes right after a word such as "Section" with a capital, or §. Recognizing units is only tested.
-- **Histories.** There's an entry for each version. Without its added words it reads as the version before, and without its removed words as its own. That it marks no more words than it has to is only tested, and it may mark more if one change alters over 500.
+- **Histories.** There's an entry for each version. Without its added words it reads as the version before, and without its removed words as its own. In every entry, references have their numbers as of the permit date. That it marks no more words than it has to is only tested, and it may mark more if one change alters over 500.
 - **Rows.** Putting added words in place keeps their rows and paragraphs, and the text around them keeps its own. If they begin with a break, and so did the struck words, the larger is kept. Where words are struck with nothing added, the next row keeps its break and its indent. Reading breaks from the file, drawing them, and the spaces beside changed words are only tested.
 - **Cells.** When the struck words are within one row, each later cell of that row stays in its column, or is further right with just two spaces before it. In an indented row, each added cell after the first is likewise in the column of the matching struck cell, or follows just two spaces if there's none or no room. That's for the text as it's written. Reading the `@add` line's spaces, and drawing the row, are only tested.
 
