@@ -61,3 +61,89 @@ I saw each of these. Most are limits that README.md or NOTES.md gives, and the f
 9. **A failed renumbering doesn't hold up a later amendment.** After `@renumber 312 to 313` fails, a later `@replace 313` replaces the old 313, which carries only the first report.
 10. **A report can tell of a renumbering that no ordinance asked for.** Ord. 1 inserts 504.3, Ord. 2 moves it to 504.4, and Ord. 3 amends 504.4. If Ord. 5 readopts just Ord. 1 and Ord. 3, the report says "504.4 was renumbered 504.3 by Ord. 5". It would help more to say that Ord. 2 has lapsed.
 11. **A link in a folder to a file outside it stops the program** with "access is denied", and advice about package.stet that an inspector can't use.
+
+## 2027-01-07, second review, at 1db2803
+The code hasn't changed since the review above, so its bugs stand, and I number on from them. I left readoption and loading alone, and ran the built program on a terminal and with `--check`. I tried:
+- References in lists, tables and electrical prose, items whose section moves, and quotations of wire sizes and ratios.
+- Defined terms, the order of the contents, about 30 ways to type a search, odd permit dates, a pasted search, and control characters in a file.
+- 120 generated codes with three editions, on five dates each, against a model of my own. Every section's number, text and references agreed, and so did `--check`'s counts. They had every kind of change but `@readopt`, and only plain references such as "Section 30.1".
+- Paging through a book at four screen sizes, which skipped no word, and resizing with the history, the `a` list, the search and the date open.
+
+Below, each rulebook takes effect on 2018-01-01 and Ord. 1 on 2019-01-01, and the permit date is 2024-01-01. `--check` passes unless I say that a change is refused.
+
+### Bug 3: a reference at the end of a row goes stale, depending on how the next row begins
+Ord. 1 has `@repeal 210.12`, and the rulebook has this:
+
+    @section 100 Rooms
+      B. Garages, under Sections 210.8 and 210.12
+      C. Attics
+
+      Kitchen        210.12
+      Second floor   210.12
+    @section 210.8 GFCI
+    @section 210.12 AFCI
+
+**The right answer** is "210.12 [repealed by Ord. 1]" all three times, by SPEC.md and NOTES.md's rule 3. README.md warns of a unit after a bare number, as in "230.66 meter sockets". But nothing follows these in their rows, and the first has "Sections".
+
+**The program** gives only the last one a remark and a link. If Ord. 1 instead moves 210.12 to 210.13 and inserts 210.12 Fees, the first two still say 210.12. In a list lettered A to N, it happens to the rows before C, F, J, K, L and N. It also happens before "Meter base", "Bar sink" and "Day care".
+
+### Bug 4: the later numbers of some lists go stale
+The sections are 100, 305, 305.4, 312 and 312.1, and Ord. 1 has `@repeal 312`. Section 100 has these paragraphs:
+- "See Sections 305, Protection, and 312, Tests."
+- "See Sections 305 (Pipes, fittings) and 312."
+- "Neither Section 305 nor 312 applies."
+- "See Sections 305; 312."
+- "SEE SECTIONS 305 AND 312."
+- "See Sections 305.4/312.1."
+
+**The right answer** is "[repealed by Ord. 1]" in each, by SPEC.md and rule 3. None is among README.md's "What can still be misread", and "Sections 305 (Protection) and 312" does get it.
+
+**The program** shows all six as written, with no remark.
+
+### Bug 5: a new section's reference to its own item is sent to another section
+The rulebook has the sections 210.8 GFCI and 210.8(A) Dwellings. Ord. 1 has this:
+
+    @renumber 210.8 to 210.9
+    @insert 210.8 Fees
+      (A) Pay $50.
+      (B) The fee in Section 210.8(A) doubles if late.
+
+**The right answer** is "Section 210.8(A)" as written, leading to Fees. That's what its author meant (rule 3), and once Ord. 1 is made, the old 210.8 has left with all of its subsections.
+
+**The program** shows "The fee in Section 210.9(A) [renumbered from 210.8(A) by Ord. 1]", and Enter opens **210.9(A) Dwellings**.
+
+NOTES.md's line on "a section with that whole number if there had been one" allows this. I count it anyway, since it rewrites a correct citation to an unrelated section. It isn't TICKET.md's case of 210.8(C), as there's only one edition.
+
+### Bug 6: a voltage after a citation is rewritten as a section number
+The sections are 100, 110 and 210.8, and Ord. 1 has `@renumber 110 to 111`. Section 100 says "Under Section 210.8, 110- through 250-volt receptacles need protection."
+
+**The right answer** is the sentence as written. Rule 7 says that a number with a unit is never rewritten.
+
+**The program** shows "111 [renumbered from 110 by Ord. 1]- through 250-volt receptacles". It does the same to "Under Section 210.8, 110 or 120 volts is allowed." Where no section has the number, it gives a false warning: "Section 210.8, 125V [no such section] receptacles", and "Section 210.8, 120 [no such section]- and 240-volt".
+
+### Bug 7: a wire size after a count can't be quoted, so a change can miss it with no report
+Section 1 says "Run 2 12/2 cables to the kitchen, and one 12/2 cable to the bath." Ord. 1 has `@amend 1`, `@strike 12/2` and `@add 10/2`.
+
+**The right answer** is to report that the words are there more than once, as it does for "Run two 12/2 cables". README.md says that they have to be there just once. "2 12/2" isn't a mixed number, as NOTES.md itself says of searches.
+
+**The program** changes the bath's cable alone, and reports nothing. In "Run 3 1/0 AWG conductors.", `@strike 1/0 AWG` should be made, but is refused because the words "aren't there". So is `@strike 3`.
+
+### Bug 8: changing a ratio or a time puts a space in it
+Section 1 says "Slope it 1:12." Ord. 1 has `@amend 1`, `@strike 12` and `@add 20`.
+
+**The right answer** is "Slope it 1:20.", since nobody wrote a space. **The program** shows "Slope it 1: 20." Likewise "8:00" becomes "8: 30".
+
+### For the owner to decide
+I saw each of these. The first six can mislead with no warning.
+
+12. **A reference doesn't follow an item that's only text.** If an amendment strikes "(B) Garages." from 210.8 and reletters "(C) Sheds." as (B), an older "Section 210.8(B)" has no remark, and now means sheds. Nor has it one if an amendment makes the item a section, and a later one repeals that.
+13. **A chapter's own definition can lose to the general one.** With "Approved" defined in 202 and 602, the term in 605.1 leads to 202's. NOTES.md's "begins most like" could be read as choosing 602. A definition that an amendment appends also loses to the section's older one, as NOTES.md says.
+14. **`@replace 210.8 (B)`, with a space, replaces all of 210.8.** Item (A) is gone, the heading becomes "(B)", and `--check` passes.
+15. **The second line of a wrapped `@note` becomes part of the rule above it.**
+16. **Searches miss.** "Section 305.4." with its period, "305.4 Freezing", "Sections 305.4" and "210.8 (A)" don't find those sections. "240" misses "120/240-volt", "1000" misses "1,000", and "0.5" misses ".5". "18 inches" misses "12-18 inches", though it finds "12–18 inches".
+17. **A history can say "(unchanged text)" of a real change.** It does when a table's X moves to another column. It also does when an amendment restates "Section 312" as "Section 313" after renumbering it.
+18. **Repealing 312 and inserting a new 312 in one ordinance** leaves older references saying "[repealed by Ord. 1]". That's NOTES.md's rule, so "repealed and reenacted" has to be typed as `@replace`, which README.md doesn't say.
+19. **Some terms are linked wrongly or not at all.** The rows "Hot water" and "Service sink" are linked as "water service". "water-service pipe", "authorities having jurisdiction" and "ﬁxture" with a PDF's ligature aren't linked.
+20. **Labels sort by the alphabet.** 700(ix) comes between 700(iv) and 700(v), and 701(aa) before 701(b).
+21. **A history repeats a whole table for each changed cell.** With 200 fees, each changed by ten ordinances, it has 2,000 copies, and each key takes nearly a second.
+22. **A raised fraction can be quoted out of its mixed number.** `@strike ¹/₂ inch` is found in "3 ¹/₂ inch".
