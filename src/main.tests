@@ -6,6 +6,7 @@ import ./fixtures {
   dated_ordinance, edition, edition_2018, edition_2021, ordinance, ordinance_1, ordinances_3_and_4,
 }
 import ./readopted { both_and_more, fifth, seventh, third }
+import ./shifted { shift_and_replace, three_changes }
 
 const base = "@code Test Code\n@effective 2018-01-01\n@section 1 Depth\nBury it 12 inches deep."
 
@@ -285,4 +286,37 @@ fn expect_stop(message: Str) {
   run_as_written()
   if each(false, true) { Env.arguments.push("--check") }
   expect main() == 2 and Log.lines == ["permit-day: {message}"]
+}
+
+// Saves the editions whose numbers shift, with the amendments in `lapsed` and `readopting`.
+fn save_shifted(lapsed: Str, readopting: Str) {
+  for at, book in shifted.books { save("code/{at}.txt", book) }
+  save("old.txt", lapsed)
+  save("new.txt", readopting)
+  Env.arguments = ["code/0.txt", "code", "old.txt", "new.txt"]
+}
+
+test "--check lists a readopted change whose number has gone to another section" {
+  (lapsed, readopting, lines, total) = each(
+    (three_changes(), fifth(), "3 3", "4 changes made, 2 not made."),
+    (three_changes("@repeal 305.5"), fifth(), "3 3", "4 changes made, 2 not made."),
+    (
+      three_changes(),
+      fifth() + seventh("@readopt Ord. 5"),
+      "3 3 6 6",
+      "5 changes made, 4 not made.",
+    ),
+    (shift_and_replace, fifth("@readopt Ord. 2"), "3", "2 changes made, 1 not made."),
+    (
+      shift_and_replace,
+      fifth("@readopt Ord. 1\n@readopt Ord. 2"),
+      "",
+      "4 changes made, 0 not made.",
+    ),
+  )
+  save_shifted(lapsed, readopting)
+  (code, printed) = run_check()
+  expect code == if lines.is_empty() { 0 } else { 1 }
+  expect printed.lines().map(line => Text(line.cut_text(": ").0))
+    == lines.words().map(line => "new.txt:{line}") + [Text(total)]
 }

@@ -1,0 +1,139 @@
+// Readopting an ordinance once the numbers that it used have gone to other sections.
+import ./catalog { Catalog }
+import ./fixtures { dated_ordinance, edition, lines_of, nth_ordinance, rules_of }
+import ./problems
+import ./readopted { fifth, seventh }
+import ./section_page
+
+const unmoved = """
+  @section 312 Tests
+  Test pipe with air.
+  @section 313 Fees
+  Pay $50.
+  @section 504.1 Valves
+  Fit a relief valve.
+  """
+
+const first_sections = """
+  @section 305.4 Freezing
+  Bury pipe 12 inches deep.
+  @section 305.5 Sleeves
+  Sleeve pipe in concrete.
+  {unmoved}
+  """
+
+const later_sections = """
+  @section 305.4 Corrosion
+  Wrap pipe for 12 inches past a footing.
+  @section 305.5 Plates
+  Shield pipe at studs.
+  @section 305.6 Freezing
+  Bury pipe 12 inches deep.
+  {unmoved}
+  """
+
+pub const books: List<Text> = [
+  edition("2018", "2018-01-01", first_sections),
+  edition("2021", "2022-01-01", "@repeal 305.5\n@renumber 305.4 to 305.6\n{later_sections}"),
+  edition("2024", "2025-01-01", later_sections),
+]
+
+// Returns an Ord. 1 whose second change is `to_sleeves`.
+pub fn three_changes(to_sleeves: Str = "@replace 305.5\nUse steel sleeves.") -> Text {
+  nth_ordinance(
+    1,
+    "@amend 305.4\n@strike 12\n@add 36\n{to_sleeves}\n@append 312\nCall a day ahead.",
+  )
+}
+
+pub const shift_and_replace = nth_ordinance(1, "@renumber 312 to 313\n@renumber 313 to 314")
+  + nth_ordinance(2, "@replace 313\nTest it twice.")
+
+fn catalog_on(date: Str, source: Str) -> Catalog {
+  Catalog(rules_of(date, books.map(book => book[..]), source))
+}
+
+// Returns the lines below this caption, without those that name an amendment or an edition.
+fn page(book: Catalog, caption: Str) -> List<Text> {
+  id = book.contents.first_where(each => book.caption(each) == caption)
+    else panic("there's no {caption}")
+  lines_of(section_page.lay_out(book, id, 400))[1..].filter(line => not line.starts_with("◆"))
+}
+
+fn reports(book: Catalog) -> List<Text> {
+  book.rules.problems.map(problem => problems.describe(book.rules, problem))
+}
+
+fn went_elsewhere(number: Str, fate: Str) -> Text {
+  "its section {number} was {fate}, and {number} went to another section"
+}
+
+test "a readopted change isn't made on the section that has taken its number" {
+  (date, name) = each(("2022-03-01", "Ord. 5"), ("2025-01-01", "Ord. 7"))
+  (verb, text) = each(("replace", "\nUse steel sleeves."), ("repeal", ""))
+  book = catalog_on(
+    date,
+    three_changes("@{verb} 305.5{text}") + fifth() + seventh("@readopt Ord. {each(5, 1)}"),
+  )
+  moved = "! {name} can't amend 305.4: its section 305.4 was renumbered 305.6 by the 2021 edition, "
+    + "and 305.4 went to another section."
+  expect page(book, "305.4 Corrosion") == [moved, "Wrap pipe for 12 inches past a footing."]
+  expect page(book, "305.6 Freezing") == [moved, "Bury pipe 12 inches deep."]
+
+  repealer = if verb == "repeal" { "Ord. 1" } else { "the 2021 edition" }
+  gone = "! {name} can't {verb} 305.5: {went_elsewhere("305.5", "repealed by {repealer}")}."
+  expect page(book, "305.5 Plates") == [gone, "Shield pipe at studs."]
+  expect page(book, "305.5 Sleeves") == [gone]
+  expect page(book, "312 Tests") == ["Test pipe with air.", "", "Call a day ahead. [{name}]"]
+}
+
+test "nor is it if a lapsed ordinance had moved the numbers, unless that's readopted first" {
+  alone = catalog_on("2022-03-01", shift_and_replace + fifth("@readopt Ord. 2"))
+  report =
+    "! Ord. 5 can't replace 313: {went_elsewhere("313", "renumbered 312 by the 2021 edition")}."
+  expect page(alone, "313 Fees") == [report, "Pay $50."]
+  expect page(alone, "312 Tests") == [report, "Test pipe with air."]
+
+  both = catalog_on("2022-03-01", shift_and_replace + fifth("@readopt Ord. 1\n@readopt Ord. 2"))
+  expect page(both, "313 Tests") == ["Test it twice."] and reports(both).is_empty()
+}
+
+test "a change is for the section that it found, even if it couldn't be made there" {
+  change = each("@amend 305.4\n@strike footing\n@add wall", "@renumber 305.4 to 305.5")
+  book = catalog_on("2022-03-01", nth_ordinance(1, change) + fifth())
+  [report] = reports(book) else panic("it's reported once")
+  expect report.ends_with("{went_elsewhere("305.4", "renumbered 305.6 by the 2021 edition")}.")
+  expect page(book, "305.4 Corrosion") == ["! {report}", "Wrap pipe for 12 inches past a footing."]
+  expect page(book, "305.6 Freezing")[0] == "! {report}"
+}
+
+test "a renumbering says what became of each section that it was to move, and none moves" {
+  moves = "@renumber 305.4 to 306\n@renumber 312 to 307\n@renumber 305.5 to 308"
+  source = nth_ordinance(1, moves) + fifth("@renumber 305.6 to 305.7\n@readopt Ord. 1")
+  book = catalog_on("2022-03-01", source)
+  freezing = "renumbered 306 by Ord. 1, then renumbered 305.6 by the 2021 edition, "
+    + "then renumbered 305.7 by Ord. 5"
+  sleeves = "renumbered 308 by Ord. 1, then repealed by the 2021 edition"
+  report = "! Ord. 5 can't renumber 305.4 to 306, 312 to 307, 305.5 to 308: "
+    + "{went_elsewhere("305.4", freezing)}; {went_elsewhere("305.5", sleeves)}."
+  for caption in ["305.4 Corrosion", "305.5 Plates", "305.7 Freezing", "308 Sleeves", "312 Tests"] {
+    expect page(book, caption)[0] == report
+  }
+}
+
+test "a change that has never found a section goes by the number, and is then for that section" {
+  source = nth_ordinance(1, "@replace 305.6\nBury it deep.")
+    + fifth()
+    + seventh("@renumber 305.6 to 305.7\n@insert 305.6 Pans\n@readopt Ord. {each(1, 5)}")
+  expect page(catalog_on("2022-03-01", source), "305.6 Freezing") == ["Bury it deep."]
+  report = "! Ord. 7 can't replace 305.6: {went_elsewhere("305.6", "renumbered 305.7 by Ord. 7")}."
+  book = catalog_on("2025-01-01", source)
+  expect page(book, "305.6 Pans") == [report] and page(book, "305.7 Freezing")[0] == report
+}
+
+test "a number that was in doubt found no section" {
+  source = nth_ordinance(1, "@insert 313 Pans\n@append 313\nDrain them.")
+    + dated_ordinance(4, "2022-02-01", "@repeal 313")
+    + fifth()
+  expect page(catalog_on("2022-03-01", source), "313 Pans") == ["Drain them."]
+}
