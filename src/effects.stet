@@ -19,6 +19,15 @@ pub spec fn affects(action: Action, was: Version) -> Bool {
   }
 }
 
+// Says that `action` names this number as that of a section to change, repeal or move.
+pub spec fn names(action: Action, number: Str) -> Bool {
+  match action {
+    :replace(named, _, _) | :amend(named, _) | :append(named, _) | :repeal(named) => named == number
+    :insert(_, _, _) => false
+    :renumber(moves) => any move in moves { move.from == number }
+  }
+}
+
 // Says that `now` is what `action`, as part of `step`, makes of `was`.
 pub spec fn is_outcome(action: Action, step: Step, was: Version, now: Version) -> Bool {
   (before, after) = (was.words.value, now.words.value)

@@ -76,6 +76,7 @@ pub data Binder {
   lapsed_failures: List<(Text, Size)> = [],
   names: List<Text> = [],  // of the ordinances and later editions, in the order that they came
   adopted_at: Size = 0,
+  first_found: Map<(Source, Slot), Size> = Map(),  // the page that each order is for
 }
 
 pub fn Page.draft(self) -> Draft {
@@ -148,6 +149,27 @@ fn slots_of(order: Order) -> List<Slot> {
     :renumber(first, second) | :swap(first, second) => [first, second]
     :readopt(_) => []
   }
+}
+
+// Notes the pages that an order finds. Returns any that it's for whose number another page has.
+fn Binder.displaced(edit self, order: Order, source: Source, doubtful: [Slot]) -> List<Size> {
+  sought: List<Slot> = match order {
+    :insert(_, _, _) => []
+    :renumber(from, _) => [from]
+    else => slots_of(order)
+  }
+
+  var own_pages = List<Size>()
+  for slot in sought {
+    at = @live(slot.number) else continue
+    if @first_found.get((source, slot)) is some(own) {
+      if own != at { own_pages.push(own) }
+    } else if not doubtful.any(other => is_under(slot.number, other.number)) {
+      @first_found[(source, slot)] = at
+    }
+  }
+
+  own_pages
 }
 
 // Returns the pages after an order, or none if it can't be carried out.
@@ -395,14 +417,19 @@ pub fn model(
         order = ordinances[source.ordinance].orders[source.line]
         is_doubtful =
           slots_of(order).any(slot => doubtful.any(other => is_under(slot.number, other.number)))
+        displaced = binder.displaced(order, source, doubtful)
         if not is_doubtful
+            and displaced.is_empty()
             and binder.carried_out(order, "Ord. {index}", source) is some(pages)
             and binder.spares(doubtful, pages) {
           binder.pages = pages
           binder.note_holders()
         } else {
           binder.failures.push(("Ord. {index}", line))
-          for at in binder.warned_of(order) { binder.pages[at].reports.push("Ord. {index}") }
+          for at in binder.warned_of(order).union(Set.of(displaced)) {
+            binder.pages[at].reports.push("Ord. {index}")
+          }
+
           if order is :insert(_, _, _) | :renumber(_, _) | :swap(_, _) {
             doubtful.extend(slots_of(order))
           }
@@ -514,6 +541,10 @@ fn expect_agreement(
   expect real.register.sections.size == expected.pages.size
   for id, page in expected.pages {
     section = real.register.sections[id]
+    expect real.problems
+        .filter(each => each.sections.has(id))
+        .map(each => Text(real.name(each.step)))
+      == page.reports
     expect section.current().number == page.number and section.is_repealed() == page.is_repealed
     expect section.versions[if id < base_slots.size { 1 } else { 0 }..].map(
       version => Text(real.name(version.step))
@@ -659,4 +690,40 @@ test "sections that are inserted under three editions agree with the model" {
   ]
   sections: List<Printed> = [Printed { slot: :one_one, noun: :pipe, cites }]
   expect_agreement(cites, ordinances, [2, 3].map(day => Reprint { day, lines: [], sections }), 4)
+}
+
+// Returns one of the lists of lines by which an edition can give the numbers to other sections.
+fn shifting_lines(choice: Size) -> List<Order> {
+  all: List<List<Order>> = [
+    [],
+    [:swap(:one, :two)],
+    [:swap(:one_one, :ten)],
+    [:repeal(:one)],
+    [:repeal(:two), :renumber(:ten, :two)],
+  ]
+  all[choice % all.size]
+}
+
+// Few ordinances that are drawn freely get readopted, so here all of them may be, twice.
+test "ordinances that are readopted after the numbers have shifted agree with the model" (
+  orders: (List<Order>, List<Order>, List<Order>),
+  shifts: (u8, u8),
+) {
+  cites = Citation { slot: :one_one, is_bare: false }
+  both: List<Order> = [:readopt(0), :readopt(1)]
+  ordinances: List<Ordinance> = [
+    Ordinance { day: 1, orders: copy orders.0.first_items(4) },
+    Ordinance { day: 1, orders: copy orders.1.first_items(4) },
+    Ordinance {
+      day: 2,
+      orders: (copy orders.2.first_items(2)) + each(both, both.reversed(), [Order.readopt(1)]),
+    },
+    Ordinance { day: 4, orders: each(both, [Order.readopt(2)]) },
+  ]
+  sections = base_slots.map(slot => Printed { slot, noun: :pipe, cites })
+  reprints: List<Reprint> = [
+    Reprint { day: 2, lines: shifting_lines(shifts.0), sections },
+    Reprint { day: 4, lines: shifting_lines(shifts.1), sections },
+  ]
+  expect_agreement(cites, ordinances, reprints, each(2, 4))
 }

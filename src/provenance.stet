@@ -1,6 +1,6 @@
 // Says where every version and every word comes from. Only claims use this.
-import ./amendments { Action, Change }
-import ./effects { affects, is_dropped, is_insertion, is_outcome, is_printing }
+import ./amendments { Action, Change, Origin }
+import ./effects { affects, is_dropped, is_insertion, is_outcome, is_printing, names }
 import ./laws { Law }
 import ./register { Section, Version }
 import ./rulebook { Provision, Rulebook }
@@ -56,6 +56,19 @@ pub spec fn inserts_again(change: Change, section: Section, laws: [Law]) -> Bool
     and laws.get(first.step) is some(:amendment(amendment))
     and first.position < amendment.changes.size
     and change.copy_of == amendment.origin(first.position)
+}
+
+// If version `at` is the work of a change that named this section, returns that change as it was
+// first written, and the number that it named. A subsection that's only taken along isn't named.
+pub spec fn named_by(section: Section, at: Int, laws: [Law]) -> (Origin, Text)? {
+  (was, version) = (try section.versions.get(at - 1), try section.versions.get(at))
+  some(:amendment(amendment)) = laws.get(version.step) else return none
+  change = try amendment.changes.get(version.position)
+  if names(change.action, was.number) {
+    (amendment.origin(version.position), was.number)
+  } else {
+    none
+  }
 }
 
 // Says that a section has no text in force, or else that it and each of its words date from `step`

@@ -6,7 +6,7 @@ import ./changes { Obstacle }
 import ./effects { affects, is_carried_out, lacks_target, must_report, would_clash }
 import ./laws { Law }
 import ./numbers { Number, is_under }
-import ./provenance { inserts_again, is_explained, is_written_since, starts_from }
+import ./provenance { inserts_again, is_explained, is_written_since, named_by, starts_from }
 import ./references
 import ./register { Register, Section, SectionId, Version, has_distinct_numbers }
 import ./rewording { Quotation, Span, all_spellings }
@@ -113,6 +113,18 @@ pub proof fn every_word_has_its_author(rules: Rules) {
     }
   } by {
     provenance.authors_are_true(section, rules.laws, section.versions.size - 1)
+  }
+}
+
+// However often a change is readopted, a number that it names never has it made on two sections.
+pub proof fn no_change_strays(rules: Rules, id: SectionId, other_id: SectionId) {
+  require id < rules.register.sections.size, other_id < rules.register.sections.size
+  spec (section, other) = (rules.register.sections[id], rules.register.sections[other_id])
+  claim every at in 0..section.versions.size {
+    every other_at in 0..other.versions.size {
+      named = named_by(section, at, rules.laws)
+      if named is not none and named == named_by(other, other_at, rules.laws) { id == other_id }
+    }
   }
 }
 
