@@ -1,7 +1,7 @@
 # Notes
 
 ## Open questions
-- **Should a readopted ordinance's numbers follow an edition's `@repeal` and `@renumber` lines?** They don't. Its changes, and the references in its text, go by the numbers of the readopting amendment's day, as if it had been retyped. A change to a number that's now vacant is reported. But if the edition gave the number to another section, that one is changed or cited, with no warning.
+- **Should the references in a readopted ordinance follow an edition's `@repeal` and `@renumber` lines?** They don't yet. They go by the numbers of the readopting amendment's day.
 
 ## Rules that must always hold
 1. I never see an amendment before its effective date, and from that day on I always do, until the next edition takes effect.
@@ -18,6 +18,7 @@
 12. Loading a later edition changes nothing that I see for a date before it.
 13. Readopting an ordinance changes nothing that I see for a date before the readopting amendment.
 14. No ordinance's change is made twice under one edition.
+15. A readopted change is never made on a section other than the one that it was for.
 
 ## Other rules
 - A passage is a section. Words that an amendment wrote are yellow, and where a section's paragraphs have different authors, each amended one ends with the amendments that wrote its words. One that only struck words is named just under the heading and in the history, and a link's preview names none.
@@ -27,6 +28,8 @@
 - Each of an edition's sections continues the one that those lines leave with its number, or else is new. The edition repeals any other section in force, under the number that it last had. One that an amendment had already repealed still names that amendment.
 - An edition never continues a section that an amendment inserted. Even with the same number and words, the local section is repealed and the edition's is new, so their histories are apart.
 - `@readopt` makes all of the named amendment's changes again, at that point and in their order, even any that failed, and those that it readopted itself. They're the readopting amendment's changes in every way, so a number that one leaves in doubt holds up the rest of that amendment. One that fails is reported at that amendment's `@readopt` line. `--check` counts each, and the `a` list shows just "readopt Ord. 1".
+- A number that's in doubt finds no section, so a change that was held up by one isn't yet for any. A renumbering finds a section under each of its other old numbers, even if it fails.
+- A readopted change whose number another section has is reported with every move that its own section has made since it last had that number, and its repeal. If its number is in doubt too, the report says that first. If the number is vacant, it's reported like any other change.
 - A `@readopt` stops the program if no amendment has exactly that name, if that one hasn't lapsed by the readopting amendment's date, or if it would be readopted twice under one edition, directly or through another. The message gives the later `@readopt`, even if all of the earlier one's changes failed.
 - A readopted `@insert` continues the section that the same change inserted before, under any edition and whatever number it went on to have. Its line says just "Inserted by". If that change has never been made, or was retyped, the section is new.
 - A section to which the governing edition gave another number says so on a line of its own, which isn't yellow. A reference's remark names all that moved its section, even a lapsed amendment.

@@ -117,7 +117,14 @@ A change that can't be made is reported with the file and line of the `@readopt`
 
 An amendment that readopts can itself be readopted under a later edition. The program stops with exit code 2, giving the file and line, if the named amendment isn't loaded, hasn't lapsed by then, or would be readopted twice under one edition, directly or through another. So load the lapsed amendment's file, and its edition's.
 
-**Readopted changes go by the new edition's numbers,** as if you had retyped them, and so do the references in their text. So compare them with that edition's `@repeal` and `@renumber` lines. A change to a number that's now vacant is reported, but one to a number that another section has taken is tried on that section. In the sample, `@repeal 1002.2` now repeals the 2024 edition's "Trap seal protection".
+**A change is for the first section that it ever found under its number,** even if its quoted words weren't there. If another section has that number when it's readopted, it isn't made. It's reported as usual, and at its own section too. In the sample, the 2024 edition's "Trap seal protection" stays in force, and both it and the repealed "Drum traps" say:
+
+    ! Ord. 2025-02 can't repeal 1002.2: its section 1002.2 was repealed by Ord. 2021-03, and 1002.2 went to another section.
+
+That covers replacing, amending, appending, repealing, and each section that a renumbering names to move. These are the rule's limits:
+- **A change doesn't follow its section to a new number.** Write it afresh, or first readopt the ordinance that moved the numbers.
+- **Some things go by the number alone:** an insertion, a renumbering's new numbers, and a change that has never found a section. A repeal or a renumbering takes along whatever subsections its section then has.
+- **A section that's retyped is another section.** So is an edition's, even if it has a lapsed local section's number and words.
 
 ### An item that used to be a section
 Say that an ordinance inserts 210.8(C) as a section, and the next edition prints its own item (C) within 210.8. When that edition or one of its amendments cites 210.8(C), and only sections from before the edition have had that number, the reference leads to the nearest section then in force that holds it, which is 210.8. So does 210.8(C)(1). The lapsed ordinance's own references still lead to the old section. These are the rule's limits:
@@ -184,9 +191,9 @@ The proofs begin with the editions and amendments as they've been read and split
 
 - **Dates.** Entering a date gives rules that are made from just the editions and amendments that had taken effect by then, in date order. The latest of those editions governs, with just the amendments from its first day on.
 - **Editions.** An edition puts each of its sections in force, word for word, and repeals every other. Every word in force was written by the governing edition or one of its amendments. Which earlier section each one continues is only tested.
-- **Readoption.** A `@readopt` stands for all of the named amendment's changes, in their order, and that amendment has lapsed by then. No change is readopted twice under one edition. A readopted insertion continues the section that the same change inserted before, if there is one, and any other insertion makes a new section. That the continued section had been repealed is checked on every call. Three things are only tested: recognizing a change as the same one when it's readopted through another amendment, handing over the editions' dates, and that a `@readopt` is refused only for the reasons given above.
+- **Readoption.** A `@readopt` stands for all of the named amendment's changes, in their order, and that amendment has lapsed by then. No change is readopted twice under one edition. A readopted insertion continues the section that the same change inserted before, if there is one, and any other insertion makes a new section. That the continued section had been repealed is checked on every call. However often a change is readopted, each number that it names only ever has it made on the first section that it found there. If another has the number, the change is recorded as not made, against its own section too. Three things are only tested: recognizing a change as the same one when it's readopted through another amendment, handing over the editions' dates, and that a `@readopt` is refused only for the reasons given above.
 - **Changes.** Each change of an amendment that has taken effect is either made in full or listed as not made, and never both. One that's made does what the table above says, in just the sections that then have the numbers that it names, and the subsections that go with them. An `@amend` strikes just the words that it quotes. One that isn't made leaves the text alone. Earlier versions are never altered.
-- **Refusals.** A change is refused only if its section isn't there, two sections would share a number, its quoted words aren't in exactly one place, or an earlier insertion or renumbering in its amendment failed and left a number in doubt. What counts as the same words in a quotation is only tested: its spacing, its marks, and that "1 1/2" is one word. So is carrying the numbers in doubt from one change to the next.
+- **Refusals.** A change is refused only if its section isn't there, it's readopted and another section has its number, two sections would share a number, its quoted words aren't in exactly one place, or an earlier insertion or renumbering in its amendment failed and left a number in doubt. What counts as the same words in a quotation is only tested: its spacing, its marks, and that "1 1/2" is one word. So is carrying the numbers in doubt from one change to the next.
 - **Warnings.** A change that isn't made is recorded against every section then in force that it would have changed, that has a number that it names, or that's nearest to hold an item that it names. A repeal or a renumbering is also recorded against every subsection under its numbers. The record lapses just when its amendment does. Listing the numbers that a change names is only tested, and so is drawing the warnings, at those sections, at any that once had the numbers, and nowhere else.
 - **Numbers.** No two sections in force share a number.
 - **Authors.** Every version is the work of the edition or the change that it names. New words are credited to their amendment, and the others keep their author.

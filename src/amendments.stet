@@ -178,6 +178,15 @@ pub fn Action.numbers(self) -> List<Number> {
   }
 }
 
+// Returns the numbers under which a change has to find sections.
+pub fn Action.sought_numbers(self) -> List<Number> {
+  match self {
+    :replace(number, _, _) | :amend(number, _) | :append(number, _) | :repeal(number) => [number]
+    :insert(_, _, _) => []
+    :renumber(moves) => moves.map(move => move.from)
+  }
+}
+
 // Returns whether a change would repeal or move a section with this number, as it does the
 // subsections of those that it names.
 pub fn Action.takes_along(self, number: Str) -> Bool {

@@ -1,24 +1,49 @@
 // Puts a change that couldn't be made into words.
+import ./register { SectionId, Version }
 import ./rules { Rules, Problem }
+import ./targets { Displaced }
 
 // As in: Ord. 19-4 can't amend 305.4: the words "12 inches" aren't there.
 pub fn describe(rules: Rules, problem: Problem) -> Text {
-  fate = if problem.obstacle is :no_section(number) {
-    whereabouts(rules, problem, number)
-  } else {
-    none
+  displaced = problem.displaced.map(own => displacement(rules, problem, own)).join("; ")
+  reason = match problem.obstacle {
+    :no_section(number) => whereabouts(rules, problem, number) else problem.obstacle.reason()
+    :displaced => displaced
+    :unsettled(_) if not displaced.is_empty() => "{problem.obstacle.reason()}. Also, {displaced}"
+    else => problem.obstacle.reason()
   }
 
-  reason = fate else problem.obstacle.reason()
   "{rules.name(problem.step)} can't {problem.change.action.summary()}: {reason.replace("\n", " ")}."
+}
+
+// Says all that had become of a section since it last had the number that a change names it by.
+fn displacement(rules: Rules, problem: Problem, own: Displaced) -> Text {
+  versions = versions_before(rules, problem, own.section)
+  last_held = versions.find_last_where(version => version.number == own.number)
+    else panic("the change found it under this number")
+  var events = List<Text>()
+  for at in last_held..versions.size {
+    version = versions[at]
+    if at > last_held and version.number != versions[at - 1].number {
+      events.push("renumbered {version.number} by {rules.name(version.step)}")
+    } else if at + 1 == versions.size and version.cause == :repealed {
+      events.push("repealed by {rules.name(version.step)}")
+    }
+  }
+
+  "its section {own.number} was {events.join(", then ")}, and {own.number} went to another section"
+}
+
+fn versions_before(rules: Rules, problem: Problem, id: SectionId) -> List<Version> {
+  rules.register.sections[id].versions.filter(
+    each => (each.step, each.position) < (problem.step, problem.position)
+  )
 }
 
 // Says what had become of the section with this number, if there ever was one.
 fn whereabouts(rules: Rules, problem: Problem, number: Str) -> Text? {
   for id in problem.sections {
-    versions = rules.register.sections[id].versions.filter(
-      each => (each.step, each.position) < (problem.step, problem.position)
-    )
+    versions = versions_before(rules, problem, id)
     at = versions.find_last_where(version => version.number == number) else continue
 
     // This comes first, since an edition may have brought a repealed section back with a new

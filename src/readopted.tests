@@ -103,7 +103,8 @@ test "a change that failed before is tried again" {
 test "a readopted insertion that fails holds up the next ordinance's change to its number" {
   expect page(fifth("@insert 504.3 Pans\nDrain it once.\n{both_and_more}"), "504.3")[2..] == [
     "! Ord. 5 can't insert 504.3: there would be two sections 504.3.",
-    "! Ord. 5 can't amend 504.3: an earlier change of its own left the number 504.3 in doubt.",
+    "! Ord. 5 can't amend 504.3: an earlier change of its own left the number 504.3 in doubt. Also, "
+      + "its section 504.3 was repealed by the 2021 edition, and 504.3 went to another section.",
     "Drain it once.",
   ]
 }
@@ -180,7 +181,7 @@ test "an insertion that only worked when it was readopted continues that section
   expect history_sizes(source + seventh("@readopt Ord. {each(3, 5)}")) == [3, 3]
 }
 
-test "readopted changes and their references go by the new edition's numbers" {
+test "a readopted change isn't made, whether its number is vacant or another section's" {
   first = edition("2018", "2018-01-01", "@section 1 Pipes\n@section 2 Vents")
   second = edition(
     "2021",
@@ -189,6 +190,9 @@ test "readopted changes and their references go by the new edition's numbers" {
   )
   source = nth_ordinance(1, "@append 2\nSee Section 2.\n@repeal 1") + fifth()
   book = Catalog(rules_of("2022-03-01", [first, second], source))
-  expect lines_of(section_page.lay_out(book, 0, 200))[3..]
-    == ["! Ord. 5 can't repeal 1: 1 was renumbered 2 by the 2021 edition.", "See Section 2."]
+  expect lines_of(section_page.lay_out(book, 0, 200))[2..] == [
+    "! Ord. 5 can't append to 2: its section 2 was renumbered 3 by the 2021 edition, "
+      + "and 2 went to another section.",
+    "! Ord. 5 can't repeal 1: 1 was renumbered 2 by the 2021 edition.",
+  ]
 }

@@ -1,9 +1,9 @@
 // The rules as they stood on one date. Everything on the screen is drawn from these, and they
 // hold nothing of a later amendment or edition.
 import time { Date }
-import ./amendments { Action, Amendment, Change }
+import ./amendments { Action, Amendment, Change, Origin }
 import ./changes { Obstacle }
-import ./effects { affects, is_carried_out, lacks_target, must_report, would_clash }
+import ./effects { affects, is_carried_out, lacks_target, must_report, names, would_clash }
 import ./laws { Law }
 import ./numbers { Number, is_under }
 import ./provenance { inserts_again, is_explained, is_written_since, named_by, starts_from }
@@ -12,16 +12,19 @@ import ./register { Register, Section, SectionId, Version, has_distinct_numbers 
 import ./rewording { Quotation, Span, all_spellings }
 import ./rulebook { Rulebook }
 import ./succession
+import ./targets { Displaced, Targets, is_displaced }
 import ./warnings
 import ./words { Step }
 
-// A change that couldn't be made. `sections` are those that report it.
+// A change that couldn't be made. `sections` are those that report it, and `displaced` those that
+// it's for whose numbers others had.
 pub data Problem {
   step: Step,
   position: Size,
   change: Change,
   obstacle: Obstacle,
   sections: List<SectionId>,
+  displaced: List<Displaced>,
 }
 
 // Step n is the work of `laws[n]`. The `governing` edition is step `adopted_at`. `problems` are
@@ -35,6 +38,7 @@ pub type Rules {
   pub readonly register: Register,
   pub readonly problems: List<Problem>,
   pub readonly lapsed_problems: List<Problem>,
+  targets: Targets,
 }
   claim every law in @laws { law.effective() <= @date }
   claim has_distinct_numbers(@register.sections)
@@ -60,6 +64,13 @@ pub type Rules {
   // Every version is what the edition or the change that it names made of the version before. So an
   // @amend has struck just the words that it quotes.
   claim every section in @register.sections { is_explained(section, @laws) }
+
+  // A change has only been made on the sections that it's for.
+  claim every id, section in @register.sections {
+    every at in 0..section.versions.size {
+      named_by(section, at, @laws) is not some(key) or @targets.get(key) == id
+    }
+  }
 
   // The changes were made in the order of the laws, and then in the order written.
   claim every section in @register.sections {
@@ -119,6 +130,7 @@ pub proof fn every_word_has_its_author(rules: Rules) {
 // However often a change is readopted, a number that it names never has it made on two sections.
 pub proof fn no_change_strays(rules: Rules, id: SectionId, other_id: SectionId) {
   require id < rules.register.sections.size, other_id < rules.register.sections.size
+
   spec (section, other) = (rules.register.sections[id], rules.register.sections[other_id])
   claim every at in 0..section.versions.size {
     every other_at in 0..other.versions.size {
@@ -168,6 +180,7 @@ fn unamended(book: Frozen<Rulebook>, date: Date) -> Rules {
     register: succession.as_printed(book.value),
     problems: [],
     lapsed_problems: [],
+    targets: Map(),
   }
 }
 
@@ -223,15 +236,22 @@ fn Rules.enact(edit self, amendment: Amendment) {
       not @is_made(@laws.size - 1, each) and not @is_reported(@laws.size - 1, each)
     }
 
-    @attempt(change, position, edit unsettled)
+    @attempt(change, position, amendment.origin(position), edit unsettled)
   }
 }
 
 // Once an insertion or a renumbering has failed, its numbers are `unsettled`. The rest of the
 // amendment was written as if it had worked, and could change the wrong section by using them.
-fn Rules.attempt(edit self, change: Change, position: Size, edit unsettled: List<Number>) {
+fn Rules.attempt(
+  edit self,
+  change: Change,
+  position: Size,
+  origin: Origin,
+  edit unsettled: List<Number>,
+) {
   proved require @laws.last() is some(:amendment(amendment))
     and amendment.changes.get(position) == change
+    and amendment.origin(position) == origin
   proved require every section in @register.sections {
     every version in section.versions {
       version.step < @laws.size - 1 or version.position < position
@@ -288,9 +308,31 @@ fn Rules.attempt(edit self, change: Change, position: Size, edit unsettled: List
     }
   }
 
+  // It's for the first section that it finds under each number, unless that number is in doubt.
+  claim every key: (Origin, Number) {
+    is_first = key.0 == origin
+      and names(change.action, key.1)
+      and not is_unsettled(key.1, old unsettled)
+      and not (old @targets).has(key)
+    @targets.get(key)
+      == if is_first { (old @register).find(key.1) } else { (old @targets).get(key) }
+  }
+
+  // If another section has taken the number, it's reported, and at its own section too.
+  claim every own: Displaced {
+    if is_displaced(old @targets, old @register, origin, change.action, own) {
+      @problems.get(old @problems.size) is some(problem)
+        and problem.displaced.has(own)
+        and problem.sections.has(own.section)
+    }
+  }
+
   // It's only left unmade for one of these reasons.
   claim if @register.sections == old @register.sections {
     is_in_doubt(old @register.sections, change.action, old unsettled)
+      or (any own: Displaced {
+        is_displaced(old @targets, old @register, origin, change.action, own)
+      })
       or lacks_target(old @register.sections, change.action)
       or would_clash(old @register.sections, change.action)
       or change.action is :amend(_, _) and changes.make failed _
@@ -324,9 +366,19 @@ fn Rules.attempt(edit self, change: Change, position: Size, edit unsettled: List
 
   step = @laws.size - 1
   continued = @inserted_before(change)
+  displaced = targets.displaced(@targets, @register, origin, change.action)
+  targets.note(edit @targets, @register, origin, settled_numbers(change.action, unsettled))
   {
     if doubtful_number(@register, change.action, unsettled) is some(number) {
       fail Obstacle.unsettled(number)
+    }
+
+    if not displaced.is_empty() { fail Obstacle.displaced }
+    prove every id, section in @register.sections {
+      now = section.current()
+      if now.cause != :repealed and names(change.action, now.number) {
+        @targets.get((origin, now.number)) == id
+      }
     }
 
     changes.make(edit @register, change.action, step, position, @title, continued)
@@ -335,8 +387,9 @@ fn Rules.attempt(edit self, change: Change, position: Size, edit unsettled: List
       unsettled.extend(change.action.numbers())
     }
 
-    sections = warnings.sections_for(@register, change.action, step)
-    @problems.push(Problem { step, position, change, obstacle, sections })
+    sections =
+      warnings.sections_for(@register, change.action, step) + displaced.map(own => own.section)
+    @problems.push(Problem { step, position, change, obstacle, sections, displaced })
   }
 }
 
@@ -384,6 +437,16 @@ fn doubtful_number(register: Register, action: Action, unsettled: [Number]) -> N
   })
 
   taken.current().number
+}
+
+// Returns the numbers under which a change can find a section. One that's in doubt may be
+// another's.
+fn settled_numbers(action: Action, unsettled: [Number]) -> List<Number> {
+  claim every number: Text {
+    result.has(number) == (names(action, number) and not is_unsettled(number, unsettled))
+  }
+
+  action.sought_numbers().filter(number => not is_within_any(number, unsettled))
 }
 
 fn is_within_any(number: Str, parents: [Number]) -> Bool {

@@ -1,7 +1,8 @@
 // Reads a code that's larger than any real one: 12,000 sections of about 70 words, 1,000
 // definitions in one section, and 1,000 amendments of five to nine changes each. It has three
 // editions, and the second renumbers every section. In a second run, each amendment is readopted
-// under the second edition, and all of those by one amendment under the third.
+// under the second edition, where other sections have its numbers. The third then moves them back,
+// and one amendment readopts all of those.
 import ./driver
 
 const filler = "Each pipe shall be supported at intervals that keep it in line, and be protected "
@@ -26,10 +27,12 @@ fn edition(year: Int, first_part: Int, lines: Str = "") -> Text {
   text
 }
 
-fn renumberings() -> Text {
+fn renumberings(first_part: Int, shift: Int) -> Text {
   var text = ""
-  for part in 100..1100 {
-    for item in 1..=12 { text.add("@renumber {part}.{item} to {part + 1}.{item}\n") }
+  for part in first_part..first_part + 1000 {
+    for item in 1..=12 {
+      text.add("@renumber {part}.{item} to {part + shift}.{item}\n")
+    }
   }
 
   text
@@ -64,8 +67,8 @@ fn readoptions() -> Text {
 }
 
 fn main() {
-  editions = [edition(2000, 100), edition(2040, 101, renumberings()), edition(2050, 101)]
-  driver.play(editions, amendments(), [
+  (first, second) = (edition(2000, 100), edition(2040, 101, renumberings(100, 1)))
+  driver.play([first, second, edition(2050, 101)], amendments(), [
     ("2030-01-01\r", "1,100 changes not made"),
     ("\x1b[B", "↑"),
     ("h", "Words changed by Ord. 1090, effective"),
@@ -87,10 +90,12 @@ fn main() {
     ("h", "Base text of the 2050 edition"),
   ])
 
-  driver.play(editions, amendments() + readoptions(), [
+  moved_back = edition(2050, 100, renumberings(101, -1))
+  driver.play([first, second, moved_back], amendments() + readoptions(), [
     ("2041-01-01\r", "changes not made"),
-    ("/1000.20\r", "Renumbered from 1000.2 by Ord. 2000"),
-    ("d2051-01-01\r", "Renumbered from 1000.2 by Ord. 3000"),
+    ("/1000.1\r", "Ord. 1999 can't amend 999.1: its"),
+    ("d2051-01-01\r", "Words changed by Ord. 3000"),
+    ("/1000.20\r", "Renumbered from 1000.2 by Ord. 3000"),
     ("/999.2\r", "Inserted by Ord. 3000"),
     ("h\x1b[F", "Inserted by Ord. 999,"),
   ])

@@ -18,8 +18,9 @@ both=$("$PROGRAM" plumbing/base.txt plumbing --check) || status=$?
 test "$status" = 1
 test "$both" = "$report"
 
-# It readopts four changes, and has one of its own.
+# It readopts four changes, and has one of its own. The edition gave 1002.2 to another section.
 status=0
 readopted=$("$PROGRAM" plumbing/base.txt plumbing plumbing-readoption.txt --check) || status=$?
 test "$status" = 1
-test "$readopted" = "${report%9 changes*}14 changes made, 1 not made."
+test "$readopted" = "${report%9 changes*}plumbing-readoption.txt:6: Ord. 2025-02 can't repeal 1002.2: its section 1002.2 was repealed by Ord. 2021-03, and 1002.2 went to another section.
+13 changes made, 2 not made."
