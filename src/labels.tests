@@ -1,8 +1,9 @@
 // References that are shortened to their labels, as in "Sections 210.8(A) and (B)".
 import ./catalog { Catalog }
-import ./fixtures { rules_on, lines_of, nth_ordinance }
+import ./fixtures { edition, lines_of, nth_ordinance, rules_of, rules_on }
 import ./history_page
 import ./links
+import ./readopted { fifth, seventh }
 import ./references { Target }
 import ./screens { desk_with }
 import ./search { Query }
@@ -211,4 +212,54 @@ test "a label can be quoted as it was written or as it's shown, but a shown numb
 test "a search finds a label by the number that it shows" {
   book = book_of("See 210.8(A) or (C).", parts, [shift])
   expect book.search(Query("see 210.8(B)")) == [0]
+}
+
+// Section 100 has one text in the 2018 edition, and another in the 2021 and 2024 ones. The 2021
+// edition begins with these `lines`.
+fn editions_of(text: Str, later_text: Str, sections: Str, lines: Str = "") -> List<Text> {
+  [
+    edition("2018", "2018-01-01", "@section 100\n{text}\n{sections}"),
+    edition("2021", "2022-01-01", "{lines}\n@section 100\n{later_text}\n{sections}"),
+    edition("2024", "2025-01-01", "@section 100\n{later_text}\n{sections}"),
+  ]
+}
+
+// Ord. 5 readopts Ord. 1, which makes this `change`, and Ord. 7 readopts Ord. 5.
+fn readopted_on(date: Str, books: [Text], change: Str) -> Catalog {
+  source = nth_ordinance(1, change) + fifth() + seventh("@readopt Ord. 5")
+  Catalog(rules_of(date, books.map(book => book[..]), source))
+}
+
+const swap = "@renumber 210.8 to 210.9\n@renumber 210.9 to 210.8"
+const pair = "@section 210.8\n@section 210.9"
+
+test "a readopted label keeps its section, whatever number the edition puts before it" {
+  moved = "210.9(B) [renumbered from 210.8(B) by the 2021 edition]"
+  (lines, number, label) = each(
+    ("", "210.8(A)", Text("(B)")),
+    ("", "210.9(A)", Text("210.8(B)")),
+    (swap, "210.8(A)", moved),
+    (swap, "210.9(A)", moved),
+  )
+  books = editions_of("See 210.8(A) too.", "See {number} too.", pair, lines)
+  book =
+    readopted_on(each("2022-03-01", "2025-01-01"), books, "@amend 100\n@strike too\n@add or (B)")
+  expect shown(book) == "See {number} or {label}." and destinations(book)[1]?.section == 1
+}
+
+test "a label that's first added by a readoption goes by the number that's then before it" {
+  books = editions_of("See 210.8(A).", "See 210.8(A) too.", pair, swap)
+  change = "@amend 100\n@strike too\n@add or (B)(1) and (2)"
+  book = readopted_on(each("2022-03-01", "2025-01-01"), books, change)
+  expect shown(book) == "See 210.8(A) or (B)(1) and (2)."
+  expect destinations(book).map(target => (target?.section, target?.number))
+    == [(2, "210.8(A)"), (2, "210.8(B)(1)"), (2, "210.8(B)(2)")]
+}
+
+test "an edition's label goes by a readopted number that's put before it" {
+  text = "See 210.8(A) and (B)."
+  change = "@insert 210.9(B)\n@amend 100\n@strike 210.8(A)\n@add 210.9(A)"
+  book = readopted_on(each("2019-01-01", "2022-03-01"), editions_of(text, text, pair), change)
+  expect shown(book) == "See 210.9(A) and (B)."
+  expect destinations(book).map(target => target?.section) == [2, 3]
 }

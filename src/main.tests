@@ -6,7 +6,7 @@ import ./fixtures {
   dated_ordinance, edition, edition_2018, edition_2021, ordinance, ordinance_1, ordinances_3_and_4,
 }
 import ./readopted { both_and_more, fifth, seventh, third }
-import ./shifted { shift_and_replace, three_changes }
+import ./shifted { all_three, cite_move_and_quote, shift_and_replace, three_changes }
 
 const base = "@code Test Code\n@effective 2018-01-01\n@section 1 Depth\nBury it 12 inches deep."
 
@@ -319,4 +319,9 @@ test "--check lists a readopted change whose number has gone to another section"
   expect code == if lines.is_empty() { 0 } else { 1 }
   expect printed.lines().map(line => Text(line.cut_text(": ").0))
     == lines.words().map(line => "new.txt:{line}") + [Text(total)]
+}
+
+test "--check passes a readopted change that quotes a readopted reference by its new number" {
+  save_shifted(cite_move_and_quote, fifth(all_three))
+  expect run_check() == (0, "8 changes made, 0 not made.\n")
 }

@@ -1,9 +1,11 @@
 // Readopting an ordinance once the numbers that it used have gone to other sections.
 import ./catalog { Catalog }
 import ./fixtures { dated_ordinance, edition, lines_of, nth_ordinance, rules_of }
+import ./links
 import ./problems
 import ./readopted { fifth, seventh }
 import ./section_page
+import ./words
 
 const unmoved = """
   @section 312 Tests
@@ -136,4 +138,65 @@ test "a number that was in doubt found no section" {
     + dated_ordinance(4, "2022-02-01", "@repeal 313")
     + fifth()
   expect page(catalog_on("2022-03-01", source), "313 Pans") == ["Drain them."]
+}
+
+// Returns how a section reads, and the caption of the section that each of its references opens.
+fn cited_in(book: Catalog, number: Str) -> (Text, List<Text>) {
+  id = book.rules.register.find(number) else panic("it's in force")
+  opened = links.in_section(book, id).map(link => {
+    :reference(reference) = link.destination else panic("no term is defined")
+    book.caption(reference.target?.section else panic("it leads somewhere"))
+  })
+
+  (words.join(links.annotated(book.rules, book.passage(id))), opened)
+}
+
+test "a readopted reference keeps its section, and the amendment's own goes by today's numbers" {
+  cited = "@insert 504.3 Straps\n@append 504.1\nSee Section 305.4, Section 305.5 and Section 504.3."
+  source = nth_ordinance(1, cited)
+    + fifth("@readopt Ord. 1\n@append 312\nSee Section 305.4.")
+    + seventh("@readopt Ord. 5")
+  book = catalog_on(each("2022-03-01", "2025-01-01"), source)
+  text = "Fit a relief valve.\n\nSee Section 305.6 [renumbered from 305.4 by the 2021 edition], "
+    + "Section 305.5 [repealed by the 2021 edition] and Section 504.3."
+  expect cited_in(book, "504.1") == (text, ["305.6 Freezing", "305.5 Sleeves", "504.3 Straps"])
+  expect cited_in(book, "312") == ("Test pipe with air.\n\nSee Section 305.4.", ["305.4 Corrosion"])
+}
+
+pub const cite_move_and_quote = nth_ordinance(1, "@append 504.1\nTest it under Section 312.")
+  + nth_ordinance(2, "@renumber 312 to 314\n@insert 312 Inspection")
+  + nth_ordinance(3, "@amend 504.1\n@after Section 314\n@add before backfill")
+
+pub const all_three = "@readopt Ord. 1\n@readopt Ord. 2\n@readopt Ord. 3"
+
+test "a readopted reference follows a move that's readopted with it, and can be quoted" {
+  (readopted, shown, caption) = each(
+    (all_three, "314 [renumbered from 312 by Ord. 5] before backfill", "314 Tests"),
+    ("@readopt Ord. 1", "312", "312 Tests"),
+  )
+  book = catalog_on("2022-03-01", cite_move_and_quote + fifth(readopted))
+  expect cited_in(book, "504.1")
+    == ("Fit a relief valve.\n\nTest it under Section {shown}.", [Text(caption)])
+}
+
+test "a reference keeps its section in every kind of readopted text" {
+  (change, number) = each(
+    ("@replace 313\nSee 305.4.", "313"),
+    ("@amend 313\n@strike Pay $50\n@add See 305.4", "313"),
+    ("@insert 314 Fees\nSee 305.4.", "314"),
+  )
+  book = catalog_on("2022-03-01", nth_ordinance(1, change) + fifth())
+  expect cited_in(book, number)
+    == ("See 305.6 [renumbered from 305.4 by the 2021 edition].", ["305.6 Freezing"])
+}
+
+test "so does one in a heading" {
+  (verb, number) = each(("replace", "313"), ("insert", "314"))
+  book = catalog_on("2022-03-01", nth_ordinance(1, "@{verb} {number} Under 305.5") + fifth())
+  expect page(book, "{number} Under 305.5 [repealed by the 2021 edition]").is_empty()
+}
+
+test "a bare number that no section had yet doesn't become a reference" {
+  book = catalog_on("2022-03-01", nth_ordinance(1, "@replace 313\nUse grade 305.6.") + fifth())
+  expect cited_in(book, "313") == ("Use grade 305.6.", [])
 }
