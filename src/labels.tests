@@ -1,6 +1,6 @@
 // References that are shortened to their labels, as in "Sections 210.8(A) and (B)".
 import ./catalog { Catalog }
-import ./fixtures { edition, lines_of, nth_ordinance, rules_of, rules_on }
+import ./fixtures { dated_ordinance, edition, lines_of, nth_ordinance, rules_of, rules_on }
 import ./history_page
 import ./links
 import ./readopted { fifth, seventh }
@@ -262,4 +262,31 @@ test "an edition's label goes by a readopted number that's put before it" {
   book = readopted_on(each("2019-01-01", "2022-03-01"), editions_of(text, text, pair), change)
   expect shown(book) == "See 210.9(A) and (B)."
   expect destinations(book).map(target => target?.section) == [2, 3]
+}
+
+// Returns the changes as amendments of one day, which are numbered from `first`.
+fn enacted(changes: [Text], first: Int, date: Str) -> Text {
+  List.filled_by(changes.size, at => dated_ordinance(first + at, date, changes[at])).join("")
+}
+
+test "readopting an ordinance never changes where its references and labels lead" (
+  before: [u8],
+  between: [u8],
+  after: [u8],
+) {
+  (added, count) = each(("or (B)", 1), ("or (B)(1) and (2), (C)", 3), ("or 210.8(C) and (B)", 2))
+  (number, lines) = (each("210.8(A)", "210.9(A)"), each("", swap))
+  sections = each(pair, "{parts}\n@section 210.9")
+  books = editions_of("See 210.8(A) too.", "See {number} too.", sections, lines)
+  source = enacted(shuffled(before), 10, "2019-01-01")
+    + dated_ordinance(1, "2020-01-01", "@amend 100\n@strike too\n@add {added}")
+    + enacted(shuffled(between), 20, "2022-02-01")
+    + fifth("@readopt Ord. 1\n{shuffled(after).first() else ""}")
+    + seventh("@readopt Ord. 5")
+  led_to = ["2020-01-01", "2022-03-01", "2025-01-01"].map(date => {
+    book = Catalog(rules_of(date, books.map(each => each[..]), source))
+    destinations(book)[1..].map(target => target?.section)
+  })
+
+  expect led_to[0].size == count and led_to[1] == led_to[0] and led_to[2] == led_to[0]
 }

@@ -54,6 +54,7 @@ pub data Page {
   authors: List<Size>,  // the step that wrote each noun
   cites: Citation,
   cited_at: Size = 0,
+  meant_at: Size = 0,  // the step of the citation's own ordinance, even once that's readopted
   is_repealed: Bool = false,
   changed_by: List<Text> = [],
   drafts: List<Draft> = [],   // how it stood before each of those changes
@@ -176,6 +177,12 @@ fn Binder.displaced(edit self, order: Order, source: Source, doubtful: [Slot]) -
 fn Binder.carried_out(self, order: Order, name: Str, source: Source? = none) -> List<Page>? {
   var pages = @pages
   step = @indexes.size
+  own_step = if source is some(own) and @names.find("Ord. {own.ordinance}") is some(at) {
+    at + 1
+  } else {
+    step
+  }
+
   number = slots_of(order)[0].number
   if order is :insert(_, noun, cites) {
     at = pages.find_where(page => page.inserted_by == source) else pages.size
@@ -195,6 +202,7 @@ fn Binder.carried_out(self, order: Order, name: Str, source: Source? = none) -> 
     (page.number, page.is_repealed) = (number, false)
     page.credited = [name]
     (page.nouns, page.authors, page.cites, page.cited_at) = ([noun], [step], cites, step)
+    page.meant_at = own_step
   } else if order is :repeal(_) | :renumber(_, _) | :swap(_, _) {
     _ = try @live(number)
     for (from, _) in moves_of(order) { _ = try @live(from) }
@@ -214,6 +222,7 @@ fn Binder.carried_out(self, order: Order, name: Str, source: Source? = none) -> 
     page.note_change(name)
     if order is :replace(_, noun, cites) {
       (page.nouns, page.authors, page.cites, page.cited_at) = ([noun], [step], cites, step)
+      page.meant_at = own_step
     } else if order is :append(_, noun) {
       page.nouns.push(noun)
       page.authors.push(step)
@@ -284,6 +293,7 @@ fn Binder.adopt(edit self, reprint: Reprint) {
     page.credited = if page.number == number { [] } else { [name] }
     (page.number, page.printed_as, page.is_repealed) = (number, number, false)
     (page.nouns, page.authors, page.cites, page.cited_at) = ([printed.noun], [step], cites, step)
+    page.meant_at = step
   }
 
   for edit page in @pages {
@@ -554,7 +564,7 @@ fn expect_agreement(
     passage = section.current().words.value
     expect passage[2..].map(word => word.text) == page.nouns.map(noun => Text(noun.name))
     expect passage[2..].map(word => word.written_at) == page.authors
-    expect meaning_in(real, passage) == expected.meaning(page.cites, page.cited_at)
+    expect meaning_in(real, passage) == expected.meaning(page.cites, page.meant_at)
   }
 
   // Few pages cite a vacant number, so try every citation that each author could have written.

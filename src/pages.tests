@@ -50,7 +50,7 @@ fn expect_citation(row: Str, binder: Binder, page: Page) {
     ""
   }
 
-  match binder.meaning(page.cites, page.cited_at) {
+  match binder.meaning(page.cites, page.meant_at) {
     :not_a_reference => expect shown.starts_with("{written} ") and remark == ""
     :no_such_section => expect shown.starts_with("{written} ") and remark == "no such section"
     :page(id, number, is_repealed) => {
