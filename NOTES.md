@@ -1,7 +1,7 @@
 # Notes
 
 ## Open questions
-- **Should the references in a readopted ordinance follow an edition's `@repeal` and `@renumber` lines?** They don't yet. They go by the numbers of the readopting amendment's day.
+None.
 
 ## Rules that must always hold
 1. I never see an amendment before its effective date, and from that day on I always do, until the next edition takes effect.
@@ -19,6 +19,7 @@
 13. Readopting an ordinance changes nothing that I see for a date before the readopting amendment.
 14. No ordinance's change is made twice under one edition.
 15. A readopted change is never made on a section other than the one that it was for.
+16. Readopting an ordinance never changes which section one of its references leads to.
 
 ## Other rules
 - A passage is a section. Words that an amendment wrote are yellow, and where a section's paragraphs have different authors, each amended one ends with the amendments that wrote its words. One that only struck words is named just under the heading and in the history, and a link's preview names none.
@@ -27,7 +28,7 @@
 - An edition's `@repeal` and `@renumber` lines work on the previous edition that's loaded, as printed. One that can't be made stops the program, and of several `@renumber` lines in a row the message gives the one at fault. In the earliest edition, named or not, they have no effect, but have to be well formed.
 - Each of an edition's sections continues the one that those lines leave with its number, or else is new. The edition repeals any other section in force, under the number that it last had. One that an amendment had already repealed still names that amendment.
 - An edition never continues a section that an amendment inserted. Even with the same number and words, the local section is repealed and the edition's is new, so their histories are apart.
-- `@readopt` makes all of the named amendment's changes again, at that point and in their order, even any that failed, and those that it readopted itself. They're the readopting amendment's changes in every way, so a number that one leaves in doubt holds up the rest of that amendment. One that fails is reported at that amendment's `@readopt` line. `--check` counts each, and the `a` list shows just "readopt Ord. 1".
+- `@readopt` makes all of the named amendment's changes again, at that point and in their order, even any that failed, and those that it readopted itself. They count as the readopting amendment's changes, so a number that one leaves in doubt holds up the rest of that amendment. One that fails is reported at that amendment's `@readopt` line. `--check` counts each, and the `a` list shows just "readopt Ord. 1".
 - A number that's in doubt finds no section, so a change that was held up by one isn't yet for any. A renumbering finds a section under each of its other old numbers, even if it fails.
 - A readopted change whose number another section has is reported with every move that its own section has made since it last had that number, and its repeal. If its number is in doubt too, the report says that first. If the number is vacant, it's reported like any other change.
 - A `@readopt` stops the program if no amendment has exactly that name, if that one hasn't lapsed by the readopting amendment's date, or if it would be readopted twice under one edition, directly or through another. The message gives the later `@readopt`, even if all of the earlier one's changes failed.
@@ -40,7 +41,7 @@
 - An amendment is law even if one of its changes can't be made. The others are made, and that one is reported.
 - In a history, new words stay on the row of those that they replace. A reference counts as changed if it leads to another section, even with the same number.
 - A history and the list of failed changes stop at the permit date, since a later amendment mustn't appear.
-- An amendment's changes are made in the order written, each by the numbers that the earlier ones left. References in its new text go by the numbers once all of it is made.
+- An amendment's changes are made in the order written, each by the numbers that the earlier ones left. References in its new text go by the numbers once all of it is made, and still do when it's readopted, even if that change failed at first.
 - A number goes by the numbering of whoever wrote it, even if an amendment later turns "Table 604.3" into "Section 604.3" by changing one word.
 - A failed change is reported at each section that has a number that it names, or else last had it. An item that isn't a section in force is reported at the nearest section that holds it, even if that has moved. A failed repeal or renumbering is also reported at every subsection then in force under its numbers, old or new. A report stays with its section through later renumberings.
 - After an insertion or a renumbering fails, that amendment's later changes to those numbers are reported and not made. So is a repeal or a move that would take along a subsection with one of them, such as one that failed to move out. References to those numbers lead to the sections that still have them, which carry the report.

@@ -126,6 +126,10 @@ That covers replacing, amending, appending, repealing, and each section that a r
 - **Some things go by the number alone:** an insertion, a renumbering's new numbers, and a change that has never found a section. A repeal or a renumbering takes along whatever subsections its section then has.
 - **A section that's retyped is another section.** So is an edition's, even if it has a lapsed local section's number and words.
 
+**References in readopted words mean the sections that they meant when their own ordinance took effect,** and follow those with the usual remarks. So a readopted "Section 305.4" may read "Section 305.6 [renumbered from 305.4 by the 2021 edition]". The readopting amendment's own words go by the numbers of its day. These are the rule's limits:
+- **It keeps to the old section,** even if that's repealed and the new edition prints the same words under the same number.
+- **A label that was added after someone else's reference keeps its section too.** If the new edition has another number before it, the label is shown in full, as in "210.9(A) or 210.8(B)". But if that `@amend` had never been made, the label goes by the number that it's now put after, and with no reference before it, it's plain text.
+
 ### An item that used to be a section
 Say that an ordinance inserts 210.8(C) as a section, and the next edition prints its own item (C) within 210.8. When that edition or one of its amendments cites 210.8(C), and only sections from before the edition have had that number, the reference leads to the nearest section then in force that holds it, which is 210.8. So does 210.8(C)(1). The lapsed ordinance's own references still lead to the old section. These are the rule's limits:
 - **It goes by numbers, and doesn't look for a (C) in the text.** So an author who did mean the old section gets 210.8 with no remark, even if the edition only renumbered that section. Cite its new number.
@@ -199,7 +203,7 @@ The proofs begin with the editions and amendments as they've been read and split
 - **Authors.** Every version is the work of the edition or the change that it names. New words are credited to their amendment, and the others keep their author.
 - **Names.** The lines under a section's heading name each of the governing edition's amendments that has changed it, that edition if it changed the number, and whatever repealed it. A paragraph's list of authors leaves out none of those amendments whose words are in it. A history's entry names its amendment or edition. A reference's remark names whatever repealed its section, and whatever has moved that section since it last had the cited number. That no others are named, and where those lists and remarks are put, is only tested.
 - **References.** Once a number has been found to be a citation, it leads to the section that had it when it was written, or else the last to have had it, or else the first to get it. The link has that section's present number, and says that it's repealed just when it is. Bringing references up to date changes no other word.
-  - "When it was written" means once all of its amendment's changes are made. For readopted text that's the readopting amendment, with everything else that it readopts. So it isn't proved that a readopted reference leads where it did before, and it may not.
+  - "When it was written" means once all of its amendment's changes are made. For readopted words that's the ordinance that first wrote them, and each is marked with it as it's put in. That a readopted label is completed as it first was is only tested.
   - An item such as 210.8(A) goes by the fullest part of its number that a section had. If only sections from before its author's edition had that part, it goes by the nearest section then in force that holds it, if any. A label such as "(B)" does the same, once its number has been completed.
   - A bare number is left as plain text if no section had yet had it or held it as an item.
   - Finding the citations and labels is only tested. So is completing a label's number, and showing references in headings and previews.

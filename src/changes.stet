@@ -10,7 +10,7 @@ import ./numbers { Number, is_under }
 import ./references
 import ./register { Cause, Register, Section, SectionId, Version, has_distinct_numbers }
 import ./rewording { Quotation, Span, all_spellings }
-import ./words { Step, Word }
+import ./words { Source, Step, Word }
 
 // Why a change can't be made.
 pub type Obstacle =
@@ -71,7 +71,7 @@ pub spec fn only_adds(before: [Section], after: [Section], step: Step) -> Bool {
 
 // `position` says which of its amendment's changes this is. `title` is the code's, which tells its
 // references from those to other codes. An insertion makes a new section, or brings back the
-// `continued` one.
+// `continued` one. A readopted change's words get its `source`.
 pub fn make(
   edit register: Register,
   action: Action,
@@ -79,6 +79,7 @@ pub fn make(
   position: Size,
   title: Str,
   continued: SectionId? = none,
+  source: Frozen<Source>? = none,
 ) {
   require continued is not some(id) or register.sections.get(id)?.is_repealed() == true
   proved require has_distinct_numbers(register.sections)
@@ -92,6 +93,8 @@ pub fn make(
   claim if succeeds {
     is_carried_out(old register.sections, register.sections, action, step, position, continued)
   }
+
+  claim effects.brings_only(old register.sections, register.sections, source)
 
   // It's refused if its target isn't there, and otherwise only for a clash or for its quotation.
   claim if lacks_target(old register.sections, action) { fails }
@@ -127,26 +130,27 @@ pub fn make(
         position,
         cause: :inserted,
         number,
-        heading: signed(heading, step),
-        words: Frozen.of(signed(passage, step)),
+        heading: signed(heading, step, source),
+        words: Frozen.of(signed(passage, step, source)),
       }
 
       if continued is some(id) { register.revise(id, version) } else { register.add(version) }
       return
     }
     :replace(number, heading, passage) => {
-      var revision = rewritten(register, find(register, number), :replaced, signed(passage, step))
-      if not heading.is_empty() { revision.version.heading = signed(heading, step) }
+      var revision =
+        rewritten(register, find(register, number), :replaced, signed(passage, step, source))
+      if not heading.is_empty() { revision.version.heading = signed(heading, step, source) }
       [revision]
     }
     :amend(number, word_edit) => {
       id = find(register, number)
-      [rewritten(register, id, :reworded, reworded(register, id, word_edit, step, title))]
+      [rewritten(register, id, :reworded, reworded(register, id, word_edit, step, title, source))]
     }
     :append(number, passage) => {
       id = find(register, number)
       existing = register.sections[id].current().words.value
-      [rewritten(register, id, :extended, existing + signed(passage, step))]
+      [rewritten(register, id, :extended, existing + signed(passage, step, source))]
     }
     :renumber(moves) => renumbered(register, moves)
     :repeal(number) => family(register, number).map(id => rewritten(register, id, :repealed, []))
@@ -223,10 +227,10 @@ fn family(register: Register, number: Str) -> List<SectionId> {
   members
 }
 
-pub fn signed(passage: [Word], step: Step) -> List<Word> {
-  claim is_signed(result, passage, step)
+pub fn signed(passage: [Word], step: Step, source: Frozen<Source>? = none) -> List<Word> {
+  claim is_signed(result, passage, step) and every word in result { word.source == source }
 
-  passage.map(word => Word { ..word, written_at: step })
+  passage.map(word => Word { ..word, written_at: step, source })
 }
 
 fn rewritten(
@@ -245,6 +249,7 @@ fn reworded(
   word_edit: WordEdit,
   step: Step,
   title: Str,
+  source: Frozen<Source>?,
 ) -> List<Word> {
   spec before = register.sections[id].current().words.value
   spec quote = Quotation(word_edit)
@@ -258,6 +263,8 @@ fn reworded(
   } else {
     every span: Span { not is_only_place(quote, wordings, span) }
   }
+
+  claim if succeeds { effects.are_kept_or_from(before, result, source) }
 
   written = register.sections[id].current().words.value
   searched = all_spellings(references.wordings(register, written, title))
@@ -275,7 +282,10 @@ fn reworded(
     word_edit.added
   }
 
-  rewording.splice(written, span.start, span.end, signed(added, step))
+  spliced = rewording.splice(written, span.start, span.end, signed(added, step, source))
+  prove added == added_at(written, word_edit, span)
+  prove is_reworded(written, spliced, added, span, step)
+  spliced
 }
 
 fn quotation(word_edit: WordEdit) -> Text {

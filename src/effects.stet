@@ -7,7 +7,7 @@ import ./references { is_reading }
 import ./register { Register, Section, Version }
 import ./rewording { Quotation, Span, all_spellings }
 import ./rulebook { Rulebook }
-import ./words { Step, Word }
+import ./words { Source, Step, Word }
 
 // Says that `action` changes the section whose latest version is `was`.
 pub spec fn affects(action: Action, was: Version) -> Bool {
@@ -72,6 +72,25 @@ pub spec fn is_insertion(action: Action, step: Step, first: Version) -> Bool {
 pub spec fn is_signed(signed: [Word], passage: [Word], step: Step) -> Bool {
   signed.size == passage.size and every at, word in signed {
     word.text == passage[at].text and word.gap == passage[at].gap and word.written_at == step
+  }
+}
+
+// Says that each word that's new to a section's heading or text has this `source`.
+pub spec fn brings_only(before: [Section], after: [Section], source: Frozen<Source>?) -> Bool {
+  every id, section in after {
+    now = section.current()
+    if before.get(id) is some(was) {
+      are_kept_or_from(was.current().heading, now.heading, source)
+        and are_kept_or_from(was.current().words.value, now.words.value, source)
+    } else {
+      are_kept_or_from([], now.heading, source) and are_kept_or_from([], now.words.value, source)
+    }
+  }
+}
+
+pub spec fn are_kept_or_from(before: [Word], after: [Word], source: Frozen<Source>?) -> Bool {
+  every word in after {
+    word.source == source or any kept in before { word.is_same(kept) }
   }
 }
 

@@ -1,8 +1,9 @@
 // Recognizes a reference that's shortened to its labels, as the second is in "210.8(A) and (B)".
-import ./words { Step, Word }
+import ./words { Word }
 
-// Labels such as (A)(3), which are the words from `at` up to `end`.
-pub data Labels { at: Size, end: Size, text: Text, written_at: Step }
+// Labels such as (A)(3), which are the words from `at` up to `end`. They count as the work of
+// whoever wrote the `newest` of their names.
+pub data Labels { at: Size, end: Size, text: Text, newest: Word }
 
 type Kind = capitals | small_letters | digits
 
@@ -16,17 +17,17 @@ pub fn after(passage: [Word], from: Size) -> Labels? {
   if size == 0 or at >= passage.size or passage[at].gap.line_breaks > 0 { return none }
   if passage[from..at].any(word => word.gap.line_breaks > 1) { return none }
 
-  var end = at, text = "", written_at: Step = 0
+  var end = at, text = "", newest = Word { text: "" }
   while passage[end..] is [open, name, close, ..] {
     if open.text != "(" or close.text != ")" or not is_name(name.text) { break }
     if name.gap != words.no_gap or close.gap != words.no_gap { break }
     if end > at and open.gap != words.no_gap { break }
     text.add("({name.text})")
-    written_at = max(written_at, name.written_at)
+    if name.is_newer_than(newest) { newest = name }
     end += 3
   }
 
-  if end == at { none } else { Labels { at, end, text, written_at } }
+  if end == at { none } else { Labels { at, end, text, newest } }
 }
 
 // Counts the words of "and", ", or" or the like.

@@ -6,8 +6,10 @@ import ./register { Register, Section, SectionId, is_known, is_meant, was_known,
 import ./words { Step, Word }
 
 // It's the words from `at` up to `end`: one number, or else some labels. `cited` is its number in
-// full, and `target` is none if no section has ever had that.
-pub data Reference { at: Size, end: Size, cited: Word, target: Target? } where at < end
+// full, as it was first written, and `target` is none if no section has ever had that. Readopted
+// labels are `astray` if the number before them would now make them read as another section's.
+pub data Reference { at: Size, end: Size, cited: Word, target: Target?, is_astray: Bool = false }
+  where at < end
 
 pub data Target {
   section: SectionId,
@@ -19,16 +21,19 @@ pub data Target {
 pub fn Reference.is_shortened(self) -> Bool { @end > @at + 1 }
 
 // Returns the number that's shown in place of its words, or none if they stay as written. Labels do
-// until their section is renumbered or repealed.
+// until their section is renumbered or repealed, unless they're astray.
 pub fn Reference.shown_number(self) -> Number? {
   claim result is none or result == @target?.number
   claim (result is not none)
     == (@target is some(found)
-      and (@end == @at + 1 or found.renumbered_at.size > 0 or found.repealed_at is not none))
+      and (@end == @at + 1
+        or @is_astray
+        or found.renumbered_at.size > 0
+        or found.repealed_at is not none))
 
   target = try @target
   is_untouched = target.renumbered_at.is_empty() and target.repealed_at is none
-  if @is_shortened() and is_untouched { none } else { target.number }
+  if @is_shortened() and is_untouched and not @is_astray { none } else { target.number }
 }
 
 // Says that `cited` is this section number, or an item of it such as 210.8(A) of 210.8.
@@ -139,7 +144,7 @@ pub fn find(register: Register, passage: [Word], title: Str) -> List<Reference> 
 fn find_full(register: Register, passage: [Word], title: Str) -> List<Reference> {
   claim every reference in result {
     reference.at + 1 == reference.end <= passage.size
-      and reference.cited == passage[reference.at]
+      and reference.cited == passage[reference.at].original()
       and is_right(register.sections, reference.cited, reference.target)
   }
 
@@ -147,14 +152,15 @@ fn find_full(register: Register, passage: [Word], title: Str) -> List<Reference>
   claim every at in 0..passage.size {
     (any reference in result { reference.at == at })
       == any citation in citations.find(passage, title) {
-        citation.at == at and (not citation.is_bare or was_citable(register.sections, passage[at]))
+        citation.at == at
+          and (not citation.is_bare or was_citable(register.sections, passage[at].original()))
       }
   }
 
   citations.find(passage, title)
-    .filter(each => not each.is_bare or was_in_use(register, passage[each.at]))
+    .filter(each => not each.is_bare or was_in_use(register, passage[each.at].original()))
     .map(each => {
-      cited = passage[each.at]
+      cited = passage[each.at].original()
       Reference { at: each.at, end: each.at + 1, cited, target: follow(register, cited) }
     })
 }
@@ -168,36 +174,59 @@ fn shortened_after(register: Register, passage: [Word], first: Reference) -> Lis
       and is_right(register.sections, reference.cited, reference.target)
   }
 
-  var found = List<Reference>(), end = first.end, cited = copy first.cited
-  while labels.after(passage, end) is some(next) {
+  var found = List<Reference>(), last = copy first
+  var cited = copy passage[first.at], last_word = copy cited
+  while labels.after(passage, last.end) is some(next) {
+    // Readopted labels go by the reference that they were first put after.
+    lead = if next.newest.is_newer_than(last_word) { next.newest.source?.lead } else { none }
+    if lead is some((text, written_at)) { cited = Word { text, written_at } }
     cited = completed(register, cited, next) else break
-    end = next.end
-    found.push(Reference { at: next.at, end, cited, target: follow(register, cited) })
+    target = follow(register, cited.original())
+    is_astray = lead is not none and not reads_as(next, last, target)
+    last = Reference { at: next.at, end: next.end, cited: cited.original(), target, is_astray }
+    last_word = next.newest
+    found.push(last)
   }
 
   found
 }
 
-// Returns the number that `short` stands for after the reference to `before`, with the step whose
-// numbering it's in. The two may have different authors, and a renumbering between them.
+// Returns whether a reader who completed `short` from the reference `before` would get `target`.
+fn reads_as(short: Labels, before: Reference, target: Target?) -> Bool {
+  short.stem_of(before.target?.number else before.cited.text) is some(stem)
+    and target?.number == stem + short.text
+}
+
+// Returns the number that `short` stands for after the reference to `before`, as a word by
+// whoever's numbering it's in. The two may have different authors, and a renumbering between them.
 fn completed(register: Register, before: Word, short: Labels) -> Word? {
-  step = short.written_at
-  if step > before.written_at {
-    seen = number_at(register, before, step) else before.text
+  (step, earlier) = (short.newest.numbered_at(), before.original())
+  if short.newest.is_newer_than(before) and step > earlier.written_at {
+    seen = number_at(register, earlier, step) else before.text
     stem = try (short.stem_of(seen) else short.stem_of(before.text))
-    return Word { text: stem + short.text, written_at: step }
+    return Word { ..short.newest, text: stem + short.text }
   }
 
   // Labels that already named a section keep it, though the number before them is rewritten.
   stem = try short.stem_of(before.text)
-  if step < before.written_at
-      and number_at(register, Word { ..before, text: stem }, step) is some(former)
+  if step != earlier.written_at
+      and number_at(register, Word { ..earlier, text: stem }, step) is some(former)
       and register.was_used_by(former + short.first(), step)
       and successor(register, former + short.first(), step) is none {
-    return Word { text: former + short.text, written_at: step }
+    return Word { ..short.newest, text: former + short.text }
   }
 
-  Word { text: stem + short.text, written_at: before.written_at }
+  Word { ..before, text: stem + short.text }
+}
+
+// `after` is `before` once an amendment has changed some words. If the first reference that they're
+// part of is shortened, returns the one that it's completed from.
+pub fn lead_of_change(register: Register, before: [Word], after: [Word], title: Str) -> Word? {
+  var start = 0
+  while start < min(before.size, after.size) and before[start] == after[start] { start += 1 }
+  found = find(register, after, title)
+  at = try found.find_where(each => each.end > start)
+  if found[at].is_shortened() { found[at - 1].cited } else { none }
 }
 
 // Returns how a citation read once `step` was complete, or none if its section wasn't there yet.

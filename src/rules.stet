@@ -14,7 +14,7 @@ import ./rulebook { Rulebook }
 import ./succession
 import ./targets { Displaced, Targets, is_displaced }
 import ./warnings
-import ./words { Step }
+import ./words { Source, Step }
 
 // A change that couldn't be made. `sections` are those that report it, and `displaced` those that
 // it's for whose numbers others had.
@@ -280,6 +280,13 @@ fn Rules.attempt(
       )
   }
 
+  // The words that it brings go by the numbers of the ordinance that first wrote them.
+  claim effects.brings_only(
+    old @register.sections,
+    @register.sections,
+    (old self).source_of(change),
+  )
+
   // It strikes only the words that it quotes, by the numbers of that moment.
   claim if @problems == old @problems
       and change.action is :amend(number, word_edit)
@@ -365,7 +372,7 @@ fn Rules.attempt(
   }
 
   step = @laws.size - 1
-  continued = @inserted_before(change)
+  (continued, source) = (@inserted_before(change), @source_of(change))
   displaced = targets.displaced(@targets, @register, origin, change.action)
   targets.note(edit @targets, @register, origin, settled_numbers(change.action, unsettled))
   {
@@ -381,7 +388,7 @@ fn Rules.attempt(
       }
     }
 
-    changes.make(edit @register, change.action, step, position, @title, continued)
+    changes.make(edit @register, change.action, step, position, @title, continued, source)
   } catch obstacle {
     if change.action is :insert(_, _, _) | :renumber(_) {
       unsettled.extend(change.action.numbers())
@@ -406,10 +413,36 @@ fn Rules.inserted_before(self, change: Change) -> SectionId? {
   :insert(number, _, _) = change.action else return none
   try @register.holders_of(number).first_where(id => {
     first = @register.sections[id].versions[0]
-    first.number == number
-      and @laws[first.step] is :amendment(amendment)
-      and amendment.origin(first.position) == origin
+    first.number == number and @is_from(first, origin)
   })
+}
+
+// Returns where a readopted change's words come from.
+fn Rules.source_of(self, change: Change) -> Frozen<Source>? {
+  claim (result is none) == (change.copy_of is none)
+  claim if result is some(source) {
+    @laws.get(source.step) is some(:amendment(own)) and change.copy_of?.name == own.name
+  }
+
+  origin = try change.copy_of
+  step = @laws.find_where(law => law is :amendment(own) and own.name == origin.name)
+    else panic("only an earlier amendment can be readopted")
+  Frozen.of(Source { step, lead: @first_lead(change.action, origin) })
+}
+
+// If an @amend put a label after a reference when it was first made, returns that reference.
+fn Rules.first_lead(self, action: Action, origin: Origin) -> (Text, Step)? {
+  :amend(number, _) = action else return none
+  versions = @register.sections[try @targets.get((origin, number))].versions
+  at = try versions.find_where(version => @is_from(version, origin))
+  (before, after) = (versions[at - 1].words.value, versions[at].words.value)
+  lead = try references.lead_of_change(@register, before, after, @title)
+  (lead.text, lead.written_at)
+}
+
+// Returns whether a version was made by this change, or by a readoption of it.
+fn Rules.is_from(self, version: Version, origin: Origin) -> Bool {
+  @laws[version.step] is :amendment(amendment) and amendment.origin(version.position) == origin
 }
 
 spec fn is_unsettled(number: Str, unsettled: [Number]) -> Bool {

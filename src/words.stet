@@ -13,12 +13,34 @@ pub const no_gap = Gap {}
 pub const space = Gap { spaces: 1 }
 pub const new_paragraph = Gap { line_breaks: 2 }
 
-// A word, a number or one mark of punctuation.
-pub data Word { text: Text, gap: Gap = no_gap, written_at: Step = 0 }
+// A word, a number or one mark of punctuation. A readopted one is credited to the amendment that
+// readopted it, and has a `source`.
+pub data Word {
+  text: Text,
+  gap: Gap = no_gap,
+  written_at: Step = 0,
+  source: Frozen<Source>? = none,
+}
+
+// `step` is the ordinance that first wrote some words. If their first label came after a reference
+// that they don't have, `lead` is that one's number, with the step whose numbering it's in.
+pub data Source { step: Step, lead: (Text, Step)? }
+
+// Returns the step whose section numbers the word goes by.
+pub fn Word.numbered_at(self) -> Step { @source?.step else @written_at }
+
+// Returns the word as its own ordinance wrote it.
+pub fn Word.original(self) -> Word { Word { text: @text, gap: @gap, written_at: @numbered_at() } }
+
+// Returns whether the word came into the text after `other`. Of those that one amendment brought,
+// its own are taken to be the latest.
+pub fn Word.is_newer_than(self, other: Word) -> Bool {
+  (@written_at, @numbered_at()) > (other.written_at, other.numbered_at())
+}
 
 // Says that two words differ at most in the white space before them.
 pub spec fn Word.is_same(self, other: Word) -> Bool {
-  @text == other.text and @written_at == other.written_at
+  @text == other.text and @written_at == other.written_at and @source == other.source
 }
 
 pub spec fn is_base_text(passage: [Word]) -> Bool {
