@@ -99,3 +99,41 @@ test "a bare number that had been vacated means the last section to have had it"
   expect last_line(catalog_of("@section 5\n@section 77.7", source), 0)
     == "See 77.7 [repealed by Ord. 19]."
 }
+
+const rooms = """
+  @section 100 Rooms
+    B. Garages, under Sections 210.8 and 210.12
+    C. Attics, under 210.12
+    m. Sheds
+
+    Kitchen        210.12
+    Second floor   210.12
+    Meter base     210.12
+
+    Keep it 210.12
+    mm away.
+
+  Test it at 210.12
+  MPa or more.
+  @section 210.8 GFCI
+  @section 210.12 AFCI
+  """
+
+test "a reference at the end of a row is followed, unless its unit runs on to the next" {
+  book = catalog_of(rooms, ordinance(19, "@repeal 210.12"))
+  expect lines_of(section_page.lay_out(book, 0, 200))[1..] == [
+    "  B. Garages, under Sections 210.8 and 210.12 [repealed by Ord. 19]",
+    "  C. Attics, under 210.12 [repealed by Ord. 19]",
+    "  m. Sheds",
+    "",
+    "  Kitchen        210.12 [repealed by Ord. 19]",
+    "  Second floor   210.12 [repealed by Ord. 19]",
+    "  Meter base     210.12 [repealed by Ord. 19]",
+    "",
+    "  Keep it 210.12",
+    "  mm away.",
+    "",
+    "Test it at 210.12 MPa or more.",
+  ]
+  expect destinations(book, 0) == [Text("210.8 GFCI")] + List.filled(5, Text("210.12 AFCI"))
+}
