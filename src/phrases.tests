@@ -241,3 +241,42 @@ test "no jumble of a citation's words makes it panic, or loses a word" (choices:
   book = Catalog(rules_on("2030-01-01", "@section 9\n{jumble}\n@section 304.7\n@section 7"))
   expect book.reading(0) == words.split(jumble)
 }
+
+// Returns whether the last number of `row` follows its section, when `next` comes after it.
+fn is_followed(row: Str, next: Str) -> Bool {
+  base = "@section 9\n  {row}{next}\n@section 304\n@section 304.7\n@section 7"
+  moves = "@renumber 304 to 404\n@renumber 7 to 8"
+  book = Catalog(rules_on("2030-01-01", base, ordinance(19, moves)))
+  at = words.split(row).size - 1
+  book.reading(0)[at].text != book.passage(0)[at].text
+}
+
+const row_endings: List<Text> = [
+  "Kitchen   304.7",
+  "Under section 304",
+  "Under Sections 12.5 and 304.7",
+  "Under Sections 1002, 7",
+]
+
+test "a row's last reference is followed, whatever item or sentence the next row begins with" {
+  (row, indent) = (row_endings[each(0..row_endings.size)], each("\n  ", "\n", "\n  - "))
+  for letter in "abcdefghijklmnopqrstuvwxyz".chars {
+    capital = "{letter}".upper_ascii()
+    for opening in ["{letter}.", "{letter})", "{capital}.", "{capital})", capital] {
+      expect is_followed(row, "{indent}{opening} Sheds")
+    }
+  }
+
+  for unit in units {
+    name = unit.trim().trim_prefix("-")
+    if name[0].is_letter() {
+      expect is_followed(row, "{indent}{name[..1].upper_ascii()}{name[1..]} sheds")
+    }
+  }
+}
+
+test "any other unit that begins a row or a line still belongs to the number before it" {
+  unit = each("\n  mm away", "\n  m away", "\n  ft. away", "\n  g.p.m. or so", "\n  m.", "\n  Ω")
+  expect not is_followed(row_endings[each(0..row_endings.size)], unit)
+  expect not is_followed("Here:\nTest it at 304.7", "\n{each("MPa", "A", "m.")} or more")
+}
