@@ -184,6 +184,12 @@ The "(B)" of "Sections 210.8(A) and (B)" is a reference too. So are any labels t
 - **Roman numerals are just letters,** so the "(b)" of "210.8(a)(i) and (b)" is taken for 210.8(a)(b).
 - **A label has no number of its own to keep.** If an amendment puts another section's number before it, it becomes that section's, by the numbers of the label's own day where it can. Restate the label too.
 
+### A number at the end of a row
+A word that begins a row is never the unit of the number before it if it starts with a capital, or is a label such as "m." or "m)". So the 210.12 that ends a row is a reference, though the next begins "C. Attics", "Second floor" or "- Meter base". These are the rule's limits:
+- **Any other word that can be a unit is taken for one,** as in a row that begins "meter base" or "mm. Sheds", and the reference goes stale. A label is one letter, with more after it in its row.
+- **A real unit isn't one if it begins a row that way,** as "MPa" or "m. Then" would. Keep it on its number's row.
+- **Lines that aren't indented just run on,** so the first word of one is read as if it had no break before it.
+
 ### What can still be misread
 These limits apply even with "Section". Writing each reference out in full avoids them.
 - **A hyphen makes a range only if both ends begin alike,** as in "305.4-305.7". "Sections 305-307" is read as one number, and says "no such section". Write "through".

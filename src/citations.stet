@@ -165,6 +165,7 @@ fn is_count(passage: [Word], at: Size) -> Bool {
     and passage.get(at + 1) is some(next)
     and next.is_wordlike()
     and not is_connective(next)
+    and not units.stands_apart(passage, at + 1)
 }
 
 // A citation can run on to the next line, but not into a paragraph or an item such as "2. Vents".
