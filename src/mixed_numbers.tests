@@ -27,3 +27,63 @@ test "a count and a wire size are two words" {
     "@strike 3\n@add 4",
   ]) == ("Run 4 2/0 AWG conductors.", [])
 }
+
+type Small = Int where 0 <= it <= 120
+
+// Returns the ways to arrive at "Use {whole}{joint}{fraction} here", as a text and changes to it.
+fn makings(whole: Int, joint: Str, fraction: Str) -> List<(Text, List<Text>)> {
+  var found: List<(Text, List<Text>)> = [
+    ("Use {whole}{joint}{fraction} here", []),
+    ("Use it here", ["@strike it\n@add {whole}{joint}{fraction}"]),
+  ]
+  if joint == " " {
+    found.push(("Use {whole} here", ["@after Use {whole}\n@add {fraction}"]))
+    found.push(("Use {fraction} here", ["@after Use\n@add {whole}"]))
+    found.push(("Use {whole} or {fraction} here", ["@strike or"]))
+  } else {
+    found.push(("Use {whole}{joint}some here", ["@strike some\n@add {fraction}"]))
+  }
+
+  found
+}
+
+// Checks that a part can be quoted just when the parts aren't `is_one_word`, and the whole always.
+fn expect_quotable(whole: Int, joint: Str, fraction: Str, is_one_word: Bool) {
+  for (text, edits) in makings(whole, joint, fraction) {
+    expect amended(text, edits) == ("Use {whole}{joint}{fraction} here", [])
+    expect amended(text, edits + ["@strike {whole}{joint}{fraction}\n@add it"])
+      == ("Use it here", [])
+    for part in ["@strike Use {whole}", "@strike {fraction} here", "@after Use {whole}\n@add or"] {
+      expect amended(text, edits + [part]).1.size == if is_one_word { 1 } else { 0 }
+    }
+  }
+}
+
+test "two numbers are quoted as one just when they're a mixed number, whoever wrote them" (
+  whole: Small,
+  top: Small,
+  bottom: Small,
+) {
+  (joint, low, high) = (each(" ", "-", "–"), top % 100, bottom % 100)
+
+  // A hyphen also joins a larger whole number to a fraction, as it does the ends of a range.
+  is_joined = whole <= 99 or joint == "-"
+  expect_quotable(whole, joint, "{low}/{high}", is_joined and low < high)
+  expect_quotable(whole, joint, "{low}/{low}", false)
+  expect_quotable(whole, joint, "½", whole <= 99)
+}
+
+test "a mixed number is two words if a row has it apart, whoever wrote them" {
+  (text, change) = each(
+    ("  Sink 1  inch", "@strike inch\n@add 1/2 inch"),
+    ("  Sink 1", "@after Sink 1\n@add\n  1/2 inch"),
+  )
+  expect amended(text, [Text(change), "@strike 1/2\n@add 3/4"]).1.is_empty()
+}
+
+test "a mixed number's whole part isn't cited, whoever wrote its fraction" {
+  source = nth_ordinance(1, "@amend 1\n@after or 2\n@add 1/2\n@renumber 2 to 3")
+  book =
+    Catalog(rules_on("2030-01-01", "@section 1\nSee Section 1 or 2 inches.\n@section 2", source))
+  expect words.join(book.reading(0)) == "See Section 1 or 2 1/2 inches."
+}
