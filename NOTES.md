@@ -20,6 +20,7 @@ None.
 14. No ordinance's change is made twice under one edition.
 15. A readopted change is never made on a section other than the one that it was for.
 16. Readopting an ordinance never changes which section one of its references leads to.
+17. A mixed number is quoted the same way, whoever wrote its parts.
 
 ## Other rules
 - A passage is a section. Words that an amendment wrote are yellow, and where a section's paragraphs have different authors, each amended one ends with the amendments that wrote its words. One that only struck words is named just under the heading and in the history, and a link's preview names none.
@@ -49,7 +50,7 @@ None.
 - Quoted words match whole words, with the same case and punctuation. Spacing, invisible characters and the style of quotation marks and dashes don't matter. A reference can be quoted by its written or its present number, and a label as it's written or as it's shown. Headings aren't searched for them.
 - When an `@amend` changes or adds words within one indented row, two or more spaces on its `@add` line part cells. Each added cell after the first takes the column of the matching struck cell, counting from the left. Without one, or without room, it follows two spaces. Anywhere else those spaces count as one.
 - An added 's, with either apostrophe, joins the word before it, unless it's written on a row of its own.
-- In a quotation, a mixed number such as 1 1/2 or 1–1/2 is one word. It's two if its whole part is over 99, or if an indented line has it on two rows or with more than one space.
+- In a quotation, a mixed number such as 1 1/2 or 1–1/2 is one word, and each part keeps its own author and color. It's two if its fraction's top isn't less than its bottom, if its whole part is over 99 and no hyphen joins them, or if an indented line has it on two rows or with more than one space.
 - A non-breaking hyphen and a fraction's slash are read and shown as a keyboard's.
 - A reference in a heading or in a link's preview has its present number and its remark, but Tab doesn't stop at it.
 - A label that an amendment adds to a reference is completed from the number that the reference then had. One that named a section keeps it when an amendment restates the number before it. "and/or" joins labels too, and one that leads nowhere says "no such section".

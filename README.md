@@ -69,7 +69,9 @@ A file of amendments holds one or more like this, whose `@title` is optional:
 | `@repeal 305.5` | Repeals a section with its subsections |
 | `@readopt Ord. 1` | Makes all of a lapsed amendment's changes again |
 
-A quotation matches whole words, so "1/2 inch" isn't found in "1 1/2 inch". But it can be quoted from "100 1/2 inch", whose whole part is over 99. Quote the 100 too.
+A quotation matches whole words, so "1/2 inch" isn't found in "1 1/2 inch", whoever wrote the 1 and the 1/2. A mixed number is one word only if its fraction's top is less than its bottom, so "2 12/2", "2-12/2" and "3 1/0" each have two numbers to quote. These are the rule's limits:
+- **A count before a proper fraction is taken for a mixed number,** as in "2 3/4 inch pipes". Quote both.
+- **A fraction can be quoted alone** from "100 1/2 inch", whose whole part is over 99, and from "3 ¹/₂ inch". Quote the whole number too.
 
 ### Editions
 If there are several rulebooks, each needs an `@edition` line right after `@code`. They have the same title, and different names and dates. The plumbing sample's second, samples/plumbing/2024.txt, begins like this:

@@ -365,7 +365,8 @@ pub proof fn quoted_under_some(
   }
 }
 
-// An empty word is part of the next, which is a number that's shown in place of some labels.
+// An empty word is part of the next, which is a mixed number, or a number that's shown in place of
+// some labels.
 pub spec fn is_boundary(passage: [Text], at: Int) -> Bool {
   at == 0 or 0 < at <= passage.size and passage[at - 1].size > 0
 }

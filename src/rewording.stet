@@ -96,11 +96,45 @@ pub fn all_spellings(wordings: [List<Word>]) -> List<List<Text>> {
 }
 
 // Returns the words in the form that `locate` compares. End to end, they're the same however they
-// were spaced, and so however they were split: "2 3/4" may be one word or a table's two cells.
+// were spaced, and so however they were split: "2 3/4" may be one word or a table's two cells. A
+// mixed number that's in several words is all in its last, so no quotation can begin or end in it.
 pub fn spellings(passage: [Word]) -> List<Text> {
-  claim result.size == passage.size and every at, word in passage { result[at] == plain(word.text) }
+  claim result.size == passage.size
+  claim result.join("") == passage.map(word => plain(word.text)).join("")
+  claim every at, word in passage {
+    if is_unfinished(passage, at) {
+      result[at] == ""
+    } else {
+      result[at] == plain(word.text) or at > 0 and is_unfinished(passage, at - 1)
+    }
+  }
 
-  passage.map(word => plain(word.text))
+  var spelled = List<Text>(), held = ""
+  for at, word in passage {
+    invariant spelled.size == at
+    invariant spelled.join("") + held == passage[..at].map(each => plain(each.text)).join("")
+    invariant held == "" or at > 0 and is_unfinished(passage, at - 1)
+    invariant every done, each in passage[..at] {
+      if is_unfinished(passage, done) {
+        spelled[done] == ""
+      } else {
+        spelled[done] == plain(each.text) or done > 0 and is_unfinished(passage, done - 1)
+      }
+    }
+
+    held.add(plain(word.text))
+    spelled.push(if is_unfinished(passage, at) { "" } else { replace(edit held, "") })
+  }
+
+  spelled
+}
+
+// Returns whether the word at `at` is part of a mixed number that the next word goes on with.
+fn is_unfinished(passage: [Word], at: Size) -> Bool {
+  require at < passage.size
+
+  words.mixed_number_size(passage[at..]) is not none
+    or at > 0 and words.mixed_number_size(passage[at - 1..]) == 3
 }
 
 // Makes a printer's marks plain ones, and puts one space after the word and around its dashes.

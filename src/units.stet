@@ -27,7 +27,8 @@ const symbols: List<Text> = ["A", "V", "W", "C", "F", "K", "L", "N", "J", "g", "
 // "12–18 feet", or comes after a dollar sign.
 pub fn is_measurement(passage: [Word], at: Size) -> Bool {
   if passage[..at].last()?.text == "$" { return true }
-  end = if begins_range(passage[at..]) { at + 3 } else { at + 1 }
+  last = if begins_range(passage[at..]) { at + 2 } else { at }
+  end = last + (words.mixed_number_size(passage[last..]) else 1)
   is_hyphenated = passage.get(end)?.text == "-"
   unit_at = if is_hyphenated { end + 1 } else { end }
   unit = passage.get(unit_at) else return false
@@ -50,7 +51,8 @@ pub fn stands_apart(passage: [Word], at: Size) -> Bool {
   lead = if passage[..at].last() is some(mark) and mark.text == "-" { mark.gap } else { word.gap }
   line_breaks = max(lead.line_breaks, word.gap.line_breaks)
   line_breaks > 1
-    or line_breaks == 1 and (word.text[0] is 'A'..='Z' or begins_with_label(passage[at..]))
+    or line_breaks == 1
+      and (word.text.get(0) is some('A'..='Z') or begins_with_label(passage[at..]))
 }
 
 // Tells "m. Sheds" from "ft. away", "g.p.m." and a sentence that ends in "m."

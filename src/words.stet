@@ -129,8 +129,40 @@ fn split_line(edit words: List<Word>, chars: [Char], line_breaks: Size, keeps_sp
 fn is_whole(text: Str) -> Bool { text.size <= 2 and text.parse_digits(10) is not none }
 
 fn is_fraction(text: Str) -> Bool {
-  text.cut('/') is (top, some(bottom)) and is_whole(top) and is_whole(bottom)
-    or text.decode_char(0) is some((first, _)) and is_fraction_char(first)
+  text.cut('/') is (_, some(bottom)) and is_whole(bottom) and is_proper(text) == true
+    or begins_with_fraction_char(text)
+}
+
+// Tells 1/2 from a wire size such as 12/2 or 1/0. Returns none if `text` begins with neither.
+fn is_proper(text: Str) -> Bool? {
+  (top, some(rest)) = text.cut('/') else return none
+  if not is_whole(top) { return none }
+  (try top.parse_digits(10)) < (try rest[..rest.skip(0, digits)].parse_digits(10))
+}
+
+const digits = ascii_set_where(byte => byte is '0'..='9')
+
+// Amendments can bring the parts of a mixed number together, and each keeps its author. If
+// `passage` begins with such parts, which would be one word if they were retyped, returns how many
+// there are.
+pub fn mixed_number_size(passage: [Word]) -> Size? {
+  claim if result is some(size) { 2 <= size <= min(passage.size, 3) }
+
+  [whole, next, ..] = passage else return none
+  if next.gap == space and is_whole(whole.text) and is_fraction(next.text) { return 2 }
+  last = try passage.get(2)
+  if next.gap != no_gap or last.gap != no_gap or not begins_with_fraction(last.text) { return none }
+  is_joined = is_whole(whole.text) and next.text.decode_char(0) is some((mark, _)) and is_dash(mark)
+    or whole.text.parse_digits(10) is not none and next.text == "-" and last.text.has('/')
+  if is_joined { 3 } else { none }
+}
+
+fn begins_with_fraction(text: Str) -> Bool {
+  is_proper(text) == true or begins_with_fraction_char(text)
+}
+
+fn begins_with_fraction_char(text: Str) -> Bool {
+  text.decode_char(0) is some((first, _)) and is_fraction_char(first)
 }
 
 pub fn is_fraction_char(char: Char) -> Bool { char is '¼'..='¾' | '⅐'..='⅞' }
@@ -146,6 +178,7 @@ fn word_end(chars: [Char], start: Size) -> Size {
     size = match chars[end..] {
       [next, ..] if is_word_char(next) => 1
       ['-', ..] if is_range(chars[start..end], chars[end + 1..]) => 0
+      ['-', ..] if is_count_of_wires(chars[start..end], chars[end + 1..]) => 0
       ['.' | '/' | '-', '0'..='9', ..] if has_digit => 1
       [dash, ..] if is_dash(dash) and is_mixed_number(chars[start..end], chars[end + 1..]) => 1
       [',', '0'..='9', '0'..='9', '0'..='9', ..] if ends_thousands(chars, end) => 1
@@ -167,12 +200,16 @@ pub fn is_dash(char: Char) -> Bool { char is '-' | '\u{2012}' | '–' | '—' | 
 
 // Tells the dash of 1–1/2 from that of 10–12, given what's on each side of it.
 fn is_mixed_number(before: [Char], after: [Char]) -> Bool {
-  is_whole(text_of(before)) and match after {
-    ['0'..='9', '/', '0'..='9', ..] | ['0'..='9', '0'..='9', '/', '0'..='9', ..] => true
-    [first, ..] => is_fraction_char(first)
-    [] => false
-  }
+  is_whole(text_of(before)) and begins_with_fraction(start_of(after))
 }
+
+// Tells the hyphen of 2-12/2 from that of 2-1/2.
+fn is_count_of_wires(before: [Char], after: [Char]) -> Bool {
+  before.all(char => char.is_digit()) and is_proper(start_of(after)) == false
+}
+
+// That's enough to tell whether two digits are less than what follows their slash.
+fn start_of(chars: [Char]) -> Text { text_of(chars.first_items(6)) }
 
 // Tells the hyphen of 305.4-305.7 from that of 15-2.1, since both ends begin with "305.".
 fn is_range(before: [Char], after: [Char]) -> Bool {

@@ -54,7 +54,8 @@ test "a number is one word, however it's printed and whatever stands around it" 
   whole: Small,
   top: Small,
 ) {
-  fraction = each("{top}/16", "{top}\u{2044}16", "{top}\u{2215}16", Text("½"))
+  (over, under) = (top % 99, max(top % 99 + 1, 16))
+  fraction = each("{over}/{under}", "{over}\u{2044}{under}", "{over}\u{2215}{under}", Text("½"))
   joint = each(" ", "\u{a0}", "-", "\u{2010}", "\u{2011}", "\u{2012}", "–", "—", "\u{2212}")
   for number in [fraction, "{whole}{joint}{fraction}", ".{top}", "{whole}.{top}"] {
     for (opening, closing) in [("", ""), ("(", ")"), ("“", "”"), ("\"", "\""), ("±", "%")] {
