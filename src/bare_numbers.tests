@@ -137,3 +137,29 @@ test "a reference at the end of a row is followed, unless its unit runs on to th
   ]
   expect destinations(book, 0) == [Text("210.8 GFCI")] + List.filled(5, Text("210.12 AFCI"))
 }
+
+fn with_110_moved(text: Str) -> Catalog {
+  catalog_of(
+    "@section 100\n{text}\n@section 110 General\n@section 110A Annex\n@section 210.8 GFCI",
+    ordinance(19, "@renumber 110 to 111\n@repeal 110A"),
+  )
+}
+
+test "a voltage after a citation reads as written" {
+  text = "Under Section 210.8, " + each(
+    "110- through 250-volt receptacles need protection.",
+    "110 or 120 volts is allowed.",
+    "120- and 240-volt circuits are allowed.",
+    "125V receptacles need protection.",
+  )
+  book = with_110_moved(text)
+  expect last_line(book, 0) == text and destinations(book, 0) == ["210.8 GFCI"]
+}
+
+test "a section whose number looks like a voltage or a current is still cited" {
+  (moved, gone) = ("111 [renumbered from 110 by Ord. 19]", "110A [repealed by Ord. 19]")
+  expect last_line(with_110_moved("See Sections 210.8, 110 and 110A."), 0)
+    == "See Sections 210.8, {moved} and {gone}."
+  expect last_line(with_110_moved("See Sections 110, 110A and 210.8."), 0)
+    == "See Sections {moved}, {gone} and 210.8."
+}
