@@ -280,3 +280,55 @@ test "any other unit that begins a row or a line still belongs to the number bef
   expect not is_followed(row_endings[each(0..row_endings.size)], unit)
   expect not is_followed("Here:\nTest it at 304.7", "\n{each("MPa", "A", "m.")} or more")
 }
+
+// Returns how `text` is shown once 304 and 304A have moved, and how many links it has.
+fn shown_after_moves(text: Str) -> (Text, Size) {
+  base = "@section 9\n{text}\n@section 304\n@section 304A\n@section 210.8\n@section 305"
+  source = ordinance(19, "@renumber 304 to 404\n@renumber 304A to 404A")
+    + ordinance(20, "@insert 20A\n@renumber 20A to 21A")
+  book = Catalog(rules_on("2030-01-01", base, source))
+  (words.join(links.annotated(book.rules, book.passage(0))), links.in_section(book, 0).size)
+}
+
+const joints: List<Text> = [" to ", " through ", " and ", " or ", " and/or "]
+
+const attached: List<Text> = [
+  "125V", "20A", "240VAC", "300mm", "300mm2", "100in", "200amps", "120-240V", "120V-240V",
+]
+
+test "no quantity that follows a citation's comma is taken for a section" (
+  unit: u8,
+  joint: u8,
+  rating: u8,
+) {
+  (lead, count) = each(("Section 210.8", 1), ("Sections 305, 210.8", 2), ("§§ 305 and 210.8", 2))
+  first = each("304", "304-", "777", "777-", "125V")
+  last = each(
+    "480{pick(units, unit)}",
+    "1,000{pick(units, unit)}",
+    "1 1/2{pick(units, unit)}",
+    pick(attached, rating),
+    "13.8kV",
+  )
+  for quantity in [first + pick(joints, joint) + last, pick(attached, rating)] {
+    text = "Under {lead}, {quantity} is allowed."
+    expect shown_after_moves(text) == (words.join(words.split(text)), count)
+  }
+}
+
+test "any other number in a list is still cited" {
+  moved = "404 [renumbered from 304 by Ord. 19]"
+  (text, count) = each(
+    ("Apply Sections 210.8, 305 and 304 to 120-volt circuits.", 3),
+    ("Apply Sections 210.8, 305, and 304 to 120-volt circuits.", 3),
+    ("Apply Sections 305, 304 and 210.8 to 120-volt circuits.", 3),
+    ("Apply Section 304 to 120-volt circuits.", 1),
+    ("See Sections 210.8, 304, and 120-volt rules.", 2),
+    ("See Sections 210.8, 125V and 304.", 2),
+    ("  1. See Sections 210.8, 304 or\n  2. A rule.", 2),
+    ("See Sections 210.8, 304 and\n\n120 volts.", 2),
+  )
+  expect shown_after_moves(text) == (words.join(words.split(text)).replace("304", moved), count)
+  expect shown_after_moves("See Sections 210.8, 777 and 304A.").0
+    == "See Sections 210.8, 777 [no such section] and 404A [renumbered from 304A by Ord. 19]."
+}
