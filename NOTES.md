@@ -1,7 +1,7 @@
 # Notes
 
 ## Open questions
-None.
+- **Is a number with a dot and a unit attached, as in "Section 210.8, 13.8kV", a reference?** It's still taken for one, and says "no such section". The rule for 125V is read as covering only numbers with no dot, so that a mistyped "210.9A" keeps its warning.
 
 ## Rules that must always hold
 1. I never see an amendment before its effective date, and from that day on I always do, until the next edition takes effect.
@@ -62,6 +62,8 @@ None.
 - A repealed section stays in the contents, without its text. A later edition or a readoption may continue it. Any other section with its number is a different one, and older references still say that theirs was repealed.
 - In "Sections 305.4 through 305.7", each end follows its own section. So it does in "305.4 through 305.7". "Chapter 3" isn't a reference, but the number in "Chapter 15.04" goes by the rule for bare numbers.
 - In "Section 305.4 or 12.5 ohms", the number with a unit isn't a reference, and nor is either end of "10.5–12.5 mm". A quotation mark counts as inches or feet unless it opens or closes a quotation.
+- After a comma in a list, "and/or" joins a number to one with a unit as "and" does, and 125V counts as a number with a unit unless a section had had it. The list goes on past one such as 125V.
+- A list's last short number isn't taken for a count of the next row's first word, if that word couldn't be its unit.
 - The unit of "10.5 to 12.5 mm" counts only for 12.5. So 10.5 is a reference if a section had that number, as in "reduce the spacing of 210.52 to 1.8 m".
 - "NFPA 70, Section 250.52" is taken for this code's section, and "PVC Section 605.21" for another code's.
 - A citation of another code, such as "Section 1612 of the Building Code" or "IBC Section 1612", is left as written, with the rest of its list. A name that comes first or is in lower case needs a subject that's listed in src/other_codes.stet, as "the fire code" has. A code counts as this one if its name is made of words from the `@code` title, in any case, or is the initials of that title's last words.

@@ -192,6 +192,11 @@ A word that begins a row is never the unit of the number before it if it starts 
 - **A real unit isn't one if it begins a row that way,** as "MPa" or "m. Then" would. Keep it on its number's row.
 - **Lines that aren't indented just run on,** so the first word of one is read as if it had no break before it.
 
+### A quantity after a citation
+After a comma in a citation's list, a number with no dot isn't a reference if "to", "through", "and" or "or" joins it to a number with a unit, with or without a hyphen left hanging. Nor is one with a unit attached, unless a section had had that number when it was written. So "Section 210.8, 110- through 250-volt" and "Section 210.8, 125V" read as written, and "Sections 210.8, 110 and 110A" has three references if 110A is a section. These are the rule's limits:
+- **It still takes some quantities for references:** one with a dot, as in "Section 210.8, 13.8kV", one with no comma before it, as in "Section 210.8 and 125V", and the first of "Section 210.8, 110, 120 or 240 volts". A number with no unit of its own has to come right after the comma, and be joined directly to the one with the unit.
+- **It misses some references, which then go stale.** Examples are the 305 of "Apply Sections 210.8, 305 to 120-volt circuits", and both 110 and 110A in the list above if no section has been 110A yet. Write "Section" before such a number.
+
 ### What can still be misread
 These limits apply even with "Section". Writing each reference out in full avoids them.
 - **A hyphen makes a range only if both ends begin alike,** as in "305.4-305.7". "Sections 305-307" is read as one number, and says "no such section". Write "through".
@@ -215,7 +220,7 @@ The proofs begin with the editions and amendments as they've been read and split
   - An item such as 210.8(A) goes by the fullest part of its number that a section had. If only sections from before its author's edition had that part, it goes by the nearest section then in force that holds it, if any. A label such as "(B)" does the same, once its number has been completed.
   - A bare number is left as plain text if no section had yet had it or held it as an item.
   - Finding the citations and labels is only tested. So is completing a label's number, and showing references in headings and previews.
-- **Units.** A number that's been found to have a unit is never a citation, unless it comes right after a word such as "Section" with a capital, or §. Recognizing units is only tested.
+- **Units.** A number that's been found to have a unit is never a citation, unless it comes right after a word such as "Section" with a capital, or §. One such as 125V is dropped from a list unless a section had had that number. Recognizing units, and the quantities after a comma, is only tested.
 - **Histories.** There's an entry for each version. Without its added words it reads as the version before, and without its removed words as its own. In every entry, references have their numbers as of the permit date. That it marks no more words than it has to is only tested, and it may mark more if one change alters over 500.
 - **Rows.** Putting added words in place keeps their rows and paragraphs, and the text around them keeps its own. If they begin with a break, and so did the struck words, the larger is kept. Where words are struck with nothing added, the next row keeps its break and its indent. Reading breaks from the file, drawing them, and the spaces beside changed words are only tested.
 - **Cells.** When the struck words are within one row, each later cell of that row stays in its column, or is further right with just two spaces before it. In an indented row, each added cell after the first is likewise in the column of the matching struck cell, or follows just two spaces if there's none or no room. That's for the text as it's written. Reading the `@add` line's spaces, and drawing the row, are only tested.

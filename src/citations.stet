@@ -6,8 +6,9 @@ import ./units { is_measurement }
 import ./words { Word }
 
 // `at` is the number's position. A bare one has no keyword such as "Section", so it only counts if
-// a section has had that number.
-pub data Citation { at: Size, is_bare: Bool }
+// a section has had that number. Any other only counts if a section has had each number at
+// `lookalikes`, which could be a quantity such as 125V.
+pub data Citation { at: Size, is_bare: Bool, lookalikes: List<Size> = [] }
 
 // Says that a citation is a section number. It has no unit, unless it comes right after a keyword
 // that isn't in lower case, as in "Section 230.66 meter sockets".
@@ -51,14 +52,51 @@ pub fn find(passage: [Word], title: Str) -> List<Citation> {
       settled = end
     } else {
       for each in cited {
-        if not is_bare or has_bare_form(passage[each].text) {
-          found.push(Citation { at: each, is_bare })
-        }
+        if is_bare and not has_bare_form(passage[each].text) { continue }
+        lookalikes = lookalikes_for(passage, start, each) else continue
+        found.push(Citation { at: each, is_bare, lookalikes })
       }
     }
   }
 
   found
+}
+
+// After a comma, the list that begins at `start` may have given way to the sentence, as in "Section
+// 210.8, 110 or 120 volts". Returns none if the number at `at` is such a quantity, or else the
+// positions of the numbers that would make it one if they weren't sections'.
+fn lookalikes_for(passage: [Word], start: Size, at: Size) -> List<Size>? {
+  var found = List<Size>()
+  if passage[at].text.has('.') or not passage[start..at].any(word => word.text == ",") {
+    return found
+  }
+
+  if units.has_attached_unit(passage[at].text) { found.push(at) }
+  if passage[at - 1].text == "," and joined_number(passage, at) is some(other) {
+    if is_measurement(passage, other) { return none }
+    if units.has_attached_unit(passage[other].text) { found.push(other) }
+  }
+
+  found
+}
+
+// Returns the position of the second number of "110 or 120" or "110- through 250", given the first.
+fn joined_number(passage: [Word], at: Size) -> Size? {
+  is_hanging = passage.get(at + 1) is some(mark) and mark.text == "-" and mark.gap == words.no_gap
+  joint = if is_hanging { at + 2 } else { at + 1 }
+  other = joint + match passage[joint..].first_items(3).map(word => word.text) {
+    ["and", "/", "or"] => 3
+    ["to" | "through" | "and" | "or", ..] => 1
+    else => return none
+  }
+
+  (first, _) = try (try passage.get(other)).text.trim_prefix(".").decode_char(0)
+  is_figure = first.is_digit() or words.is_fraction_char(first)
+  if is_figure and not begins_anew(passage, joint) and not begins_anew(passage, other) {
+    other
+  } else {
+    none
+  }
 }
 
 fn is_dotted(text: Str) -> Bool { text.has('.') and numbers.is_number(text) }

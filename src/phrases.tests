@@ -308,12 +308,16 @@ test "no quantity that follows a citation's comma is taken for a section" (
     "1,000{pick(units, unit)}",
     "1 1/2{pick(units, unit)}",
     pick(attached, rating),
-    "13.8kV",
   )
   for quantity in [first + pick(joints, joint) + last, pick(attached, rating)] {
     text = "Under {lead}, {quantity} is allowed."
     expect shown_after_moves(text) == (words.join(words.split(text)), count)
   }
+}
+
+test "a rating with a dot spares the number before it, but is itself still read as a section's" {
+  expect shown_after_moves("Under Sections 305, 210.8, 304 to 13.8kV is allowed.").0
+    == "Under Sections 305, 210.8, 304 to 13.8kV [no such section] is allowed."
 }
 
 test "any other number in a list is still cited" {

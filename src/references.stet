@@ -148,17 +148,24 @@ fn find_full(register: Register, passage: [Word], title: Str) -> List<Reference>
       and is_right(register.sections, reference.cited, reference.target)
   }
 
-  // A citation is only dropped if it's bare and no section had got its number yet.
+  // A citation is only dropped if it's bare and no section had got its number yet, or if none had
+  // got one of its lookalikes.
   claim every at in 0..passage.size {
     (any reference in result { reference.at == at })
       == any citation in citations.find(passage, title) {
         citation.at == at
           and (not citation.is_bare or was_citable(register.sections, passage[at].original()))
+          and every other in citation.lookalikes {
+            passage.get(other) is some(word) and was_citable(register.sections, word.original())
+          }
       }
   }
 
   citations.find(passage, title)
-    .filter(each => not each.is_bare or was_in_use(register, passage[each.at].original()))
+    .filter(each => {
+      (not each.is_bare or was_in_use(register, passage[each.at].original()))
+        and each.lookalikes.all(other => was_in_use(register, passage[other].original()))
+    })
     .map(each => {
       cited = passage[each.at].original()
       Reference { at: each.at, end: each.at + 1, cited, target: follow(register, cited) }

@@ -37,12 +37,23 @@ pub fn is_measurement(passage: [Word], at: Size) -> Bool {
     "\"" | "”" => is_prime(passage, unit_at, ["\"", "“", "”"])
     "'" | "’" => is_prime(passage, unit_at, ["'", "‘", "’"])
     "in" => is_hyphenated or unit.text == "in-lb" or ends_clause(passage[unit_at + 1..])
-    name => {
-      lower = name.lower_ascii()
-      symbols.has(name) or names.has(lower) or names.has(lower.trim_suffix("s"))
-    }
+    name => is_unit(name)
   }
 }
+
+fn is_unit(name: Str) -> Bool {
+  lower = name.lower_ascii()
+  symbols.has(name) or names.has(lower) or names.has(lower.trim_suffix("s"))
+}
+
+// As in 125V, 13.8kV and 120-240V. A section's number may look the same, as 110A does.
+pub fn has_attached_unit(text: Str) -> Bool {
+  last = text.cut_last('-').1 else text
+  unit = last[last.skip(0, figures)..]
+  text.get(0) is some('0'..='9') and unit.size < last.size and (is_unit(unit) or unit == "in")
+}
+
+const figures = ascii_set("0123456789.,/")
 
 // Returns whether the word at `at` can't be the unit of a number before it. It begins a paragraph,
 // or begins a row as a sentence or an item does. A dash before it may be the item's mark.
