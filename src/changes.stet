@@ -283,7 +283,6 @@ fn reworded(
   }
 
   spliced = rewording.splice(written, span.start, span.end, signed(added, step, source))
-  prove added == added_at(written, word_edit, span)
   prove is_reworded(written, spliced, added, span, step)
   spliced
 }

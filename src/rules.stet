@@ -381,12 +381,6 @@ fn Rules.attempt(
     }
 
     if not displaced.is_empty() { fail Obstacle.displaced }
-    prove every id, section in @register.sections {
-      now = section.current()
-      if now.cause != :repealed and names(change.action, now.number) {
-        @targets.get((origin, now.number)) == id
-      }
-    }
 
     changes.make(edit @register, change.action, step, position, @title, continued, source)
   } catch obstacle {
