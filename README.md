@@ -231,4 +231,4 @@ The proofs begin with the editions and amendments as they've been read and split
 - That loading a later edition or readoption leaves every screen for an earlier date as it was.
 - The order of amendments that have the same date.
 - Reading the files, refusing editions that don't fit together, splitting text into words, recognizing terms, searching, wrapping and the keys.
-- Size. A 5 MB code of 12,000 sections with 1,000 amendments opens in about two seconds, and takes about 400 MB of memory. The history of its longest section, with 1,000 definitions and 100 amendments, takes that to about 1 GB. Each further edition of that size adds about half a second and 175 MB, and readopting all of the amendments under it adds about a second.
+- Size. A 5 MB code of 12,000 sections with 1,000 amendments opens in about two seconds, and takes about 450 MB of memory. The history of its longest section, with 1,000 definitions and 100 amendments, takes that to about 1 GB. Each further edition of that size adds about half a second and 190 MB, and readopting all of the amendments under it adds about a second.

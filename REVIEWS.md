@@ -1,4 +1,5 @@
 # Reviews
+Bugs 1, 2, 3, 6 and 7 have since been fixed, and so has the first of the limits. Bugs 4, 5 and 8 are open.
 
 ## 2027-01-07, at 18e3298
 I read the code, and ran the built program on a terminal and with `--check`. I tried:
