@@ -1,8 +1,5 @@
 # Notes
 
-## Open questions
-- **Is a number with a dot and a unit attached, as in "Section 210.8, 13.8kV", a reference?** It's still taken for one, and says "no such section". The rule for 125V is read as covering only numbers with no dot, so that a mistyped "210.9A" keeps its warning.
-
 ## Rules that must always hold
 1. I never see an amendment before its effective date, and from that day on I always do, until the next edition takes effect.
 2. Every passage that one of the governing edition's amendments changed names that amendment, and a repealed section says what repealed it.
