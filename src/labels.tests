@@ -290,3 +290,14 @@ test "readopting an ordinance never changes where its references and labels lead
 
   expect led_to[0].size == count and led_to[1] == led_to[0] and led_to[2] == led_to[0]
 }
+
+test "\"thru\" and \"to\" join numbers, but only \"through\" joins labels" {
+  (text, expected) = each(
+    ("See Sections 305 thru 312.", "See Sections 305 thru 312 [repealed by Ord. 1]."),
+    ("See Sections 305 to 312.", "See Sections 305 to 312 [repealed by Ord. 1]."),
+    ("See 210.8(A) through (B).", "See 210.8(A) through 210.8(B) [repealed by Ord. 1]."),
+    ("See 210.8(A) to (B).", "See 210.8(A) to (B)."),
+  )
+  sections = "@section 210.8\n@section 210.8(A)\n@section 210.8(B)\n@section 305\n@section 312"
+  expect shown(book_of(text, sections, ["@repeal 312\n@repeal 210.8(B)"])) == expected
+}

@@ -2,10 +2,13 @@
 import sockets { FakeSignals }
 import system { FakeDisk, FakeEnv, FakeLog, FakeStdin, FakeStdout }
 import unix { FakeTerminal }
+import ./catalog { Catalog }
 import ./fixtures {
-  dated_ordinance, edition, edition_2018, edition_2021, ordinance, ordinance_1, ordinances_3_and_4,
+  dated_ordinance, edition, edition_2018, edition_2021, lines_of, nth_ordinance, ordinance,
+  ordinance_1, ordinances_3_and_4,
 }
 import ./readopted { both_and_more, fifth, seventh, third }
+import ./section_page
 import ./shifted { all_three, cite_move_and_quote, shift_and_replace, three_changes }
 
 const base = "@code Test Code\n@effective 2018-01-01\n@section 1 Depth\nBury it 12 inches deep."
@@ -324,4 +327,30 @@ test "--check lists a readopted change whose number has gone to another section"
 test "--check passes a readopted change that quotes a readopted reference by its new number" {
   save_shifted(cite_move_and_quote, fifth(all_three))
   expect run_check() == (0, "8 changes made, 0 not made.\n")
+}
+
+test "a renumbering that's for another section fails, and leaves its numbers in doubt" {
+  sections = "@section 311 Tests\n@section 312 Fees\n@section 400 Vents"
+  save("code/0.txt", edition("2018", "2018-01-01", "@section 312 Tests"))
+  save("code/1.txt", edition("2021", "2022-01-01", "@renumber 312 to 311\n{sections}"))
+  save("code/old.txt", nth_ordinance(1, "@renumber 312 to 313"))
+  save("code/new.txt", fifth("@readopt Ord. 1\n@insert 313 Pans\n@append 400\nSize them."))
+  Env.arguments = ["code/0.txt", "code"]
+  moved = "Ord. 5 can't renumber 312 to 313: its section 312 was renumbered 313 by Ord. 1, "
+    + "then renumbered 311 by the 2021 edition, and 312 went to another section."
+  held = "Ord. 5 can't insert 313: an earlier change of its own left the number 313 in doubt."
+  expect run_check()
+    == (1, "code/new.txt:3: {moved}\ncode/new.txt:4: {held}\n2 changes made, 2 not made.\n")
+
+  book = Catalog(library.load("code/0.txt", ["code"]).latest())
+  expect book.contents.map(id => lines_of(section_page.lay_out(book, id, 200))) == [
+    [
+      "311 Tests",
+      "◆ Renumbered from 313 by the 2021 edition, effective 2022-01-01",
+      "! {moved}",
+      "! {held}",
+    ],
+    ["312 Fees", "! {moved}"],
+    ["400 Vents", "◆ Text added by Ord. 5, effective 2022-03-01", "Size them."],
+  ]
 }

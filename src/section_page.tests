@@ -84,3 +84,15 @@ test "an added 's joins the word before it, and the section names its amendment"
     "Get the owner{mark}s consent in writing.",
   ]
 }
+
+test "a list runs on to a number that begins a row, unless that numbers an item" {
+  rows = "  See Sections 305 and\n  12. Vents\n  See Sections 305 and\n  12 for vents"
+  sections = "@section 100 Vents\n{rows}\n@section 12\n@section 305"
+  expect shown(sections, nth_ordinance(1, "@repeal 12")) == [
+    "100 Vents",
+    "  See Sections 305 and",
+    "  12. Vents",
+    "  See Sections 305 and",
+    "  12 [repealed by Ord. 1] for vents",
+  ]
+}

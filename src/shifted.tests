@@ -200,3 +200,15 @@ test "a bare number that no section had yet doesn't become a reference" {
   book = catalog_on("2022-03-01", nth_ordinance(1, "@replace 313\nUse grade 305.6.") + fifth())
   expect cited_in(book, "313") == ("Use grade 305.6.", [])
 }
+
+test "a readopted number that looks like a quantity goes by its own ordinance's sections" {
+  (sections, sentence) = ("@section 100\n@section 101\n@section 210.8", "See Sections 210.8, 110A.")
+  first = edition("2018", "2018-01-01", sections)
+  second = edition("2021", "2022-01-01", "{sections}\n@section 110A")
+  source = nth_ordinance(1, "@append 100\n{sentence}")
+    + fifth("@readopt Ord. 1\n@append 101\n{sentence}\n@repeal 110A")
+  book = Catalog(rules_of("2022-03-01", [first, second], source))
+  expect cited_in(book, "100") == (sentence, ["210.8"])
+  expect cited_in(book, "101")
+    == ("See Sections 210.8, 110A [repealed by Ord. 5].", ["210.8", "110A"])
+}

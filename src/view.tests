@@ -1,5 +1,5 @@
 import ./fixtures { library_of }
-import ./screens { Desk, desk_on, down, end, escape, right, sample, up }
+import ./screens { Desk, desk_on, desk_with, down, end, escape, right, sample, up }
 
 test "no rules are shown until there's a date that the rulebook covers" {
   var desk = Desk(sample())
@@ -116,6 +116,22 @@ test "a search shows its results as it's typed, and n goes through them" {
   expect desk.read("\r").starts_with("305.4.1 Sewer depth")
   expect desk.read("n").starts_with("305.4 Freezing") and desk.press("").contains("Result 1 of 2")
   expect desk.read("bb") == "101 Administration"
+}
+
+const three_pipes = "@section 1\nA pipe.\n@section 2\nA pipe.\n@section 3\nA pipe."
+
+test "a key that has nothing to work on says so" {
+  var desk = desk_with("2022-03-01", three_pipes, "")
+  expect desk.press("n").contains("Press / to search.")
+  expect desk.press("\t").contains("This section has no references or defined terms.")
+  expect desk.press("\r").contains("Press Tab to choose a reference or a defined term first.")
+}
+
+test "N goes from the first result to the last, and Backspace comes back" {
+  var desk = desk_with("2022-03-01", three_pipes, "")
+  expect desk.read("/pipe\r") == "1 A pipe."
+  expect desk.read("N") == "3 A pipe." and desk.press("").contains("Result 3 of 3 for “pipe”.")
+  expect desk.read("\x7f") == "1 A pipe."
 }
 
 test "letters in a search aren't commands, and Esc leaves her where she was" {
