@@ -113,7 +113,7 @@ fn passage_tokens(rules: Rules, passage: [Word]) -> List<Token> {
       each.target is none or every at in each.at..each.end { tokens[at].target is not none }
     }
 
-    tokens[reference.end - 1].remark = links.remark(rules, reference.cited.text, reference.target)
+    tokens[reference.end - 1].remark = links.remark(rules, reference.cited.number, reference.target)
     target = reference.target else continue
     for at in reference.at..reference.end { tokens[at].target = target.section }
   }

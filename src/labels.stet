@@ -17,7 +17,7 @@ pub fn after(passage: [Word], from: Size) -> Labels? {
   if size == 0 or at >= passage.size or passage[at].gap.line_breaks > 0 { return none }
   if passage[from..at].any(word => word.gap.line_breaks > 1) { return none }
 
-  var end = at, text = "", newest = Word { text: "" }
+  var end = at, text = "", newest = copy (try passage.get(at + 1))
   while passage[end..] is [open, name, close, ..] {
     if open.text != "(" or close.text != ")" or not is_name(name.text) { break }
     if name.gap != words.no_gap or close.gap != words.no_gap { break }

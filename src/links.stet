@@ -68,7 +68,7 @@ pub fn annotated(rules: Rules, passage: [Word]) -> List<Word> {
   found = references.find(rules.register, passage, rules.title)
   var shown = references.updated(passage, found)
   for reference in found {
-    text = remark(rules, reference.cited.text, reference.target) else continue
+    text = remark(rules, reference.cited.number, reference.target) else continue
     shown[reference.end - 1].text.add(" [{text}]")
   }
 

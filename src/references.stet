@@ -3,12 +3,12 @@ import ./citations
 import ./labels { Labels }
 import ./numbers { Number }
 import ./register { Register, Section, SectionId, is_known, is_meant, was_known, was_retired }
-import ./words { Step, Word }
+import ./words { Cited, Step, Word }
 
 // It's the words from `at` up to `end`: one number, or else some labels. `cited` is its number in
 // full, as it was first written, and `target` is none if no section has ever had that. Readopted
 // labels are `astray` if the number before them would now make them read as another section's.
-pub data Reference { at: Size, end: Size, cited: Word, target: Target?, is_astray: Bool = false }
+pub data Reference { at: Size, end: Size, cited: Cited, target: Target?, is_astray: Bool = false }
   where at < end
 
 pub data Target {
@@ -44,25 +44,25 @@ pub spec fn is_reading(cited: Str, number: Str) -> Bool {
 }
 
 // Says that a section had the cited number, or one that holds it, when it was written or earlier.
-pub spec fn was_citable(sections: [Section], citation: Word) -> Bool {
+pub spec fn was_citable(sections: [Section], cited: Cited) -> Bool {
   any number: Text {
-    is_reading(citation.text, number) and was_known(sections, number, citation.written_at)
+    is_reading(cited.number, number) and was_known(sections, number, cited.numbered_at)
   }
 }
 
 // Says that `number` is the fullest reading that a section had got when the citation was written.
 // If there was none, it's the fullest that one has got since.
-spec fn is_fullest_reading(sections: [Section], citation: Word, number: Str) -> Bool {
-  is_reading(citation.text, number)
-    and if was_citable(sections, citation) {
-      was_known(sections, number, citation.written_at) and every other: Text {
-        if is_reading(citation.text, other) and other.size > number.size {
-          not was_known(sections, other, citation.written_at)
+spec fn is_fullest_reading(sections: [Section], cited: Cited, number: Str) -> Bool {
+  is_reading(cited.number, number)
+    and if was_citable(sections, cited) {
+      was_known(sections, number, cited.numbered_at) and every other: Text {
+        if is_reading(cited.number, other) and other.size > number.size {
+          not was_known(sections, other, cited.numbered_at)
         }
       }
     } else {
       every other: Text {
-        if is_reading(citation.text, other) and other.size > number.size {
+        if is_reading(cited.number, other) and other.size > number.size {
           not is_known(sections, other)
         }
       }
@@ -70,42 +70,42 @@ spec fn is_fullest_reading(sections: [Section], citation: Word, number: Str) -> 
 }
 
 // Says that a section that had this number when the citation was written is or holds what it cites.
-spec fn was_holder(sections: [Section], citation: Word, number: Str) -> Bool {
-  is_reading(citation.text, number)
-    and any section in sections { section.had(number, citation.written_at) }
+spec fn was_holder(sections: [Section], cited: Cited, number: Str) -> Bool {
+  is_reading(cited.number, number)
+    and any section in sections { section.had(number, cited.numbered_at) }
 }
 
-spec fn was_nearest_holder(sections: [Section], citation: Word, number: Str) -> Bool {
-  was_holder(sections, citation, number) and every other: Text {
-    if was_holder(sections, citation, other) { other.size <= number.size }
+spec fn was_nearest_holder(sections: [Section], cited: Cited, number: Str) -> Bool {
+  was_holder(sections, cited, number) and every other: Text {
+    if was_holder(sections, cited, other) { other.size <= number.size }
   }
 }
 
 // Says that `number` is the citation's fullest reading, unless only sections from before its
 // author's edition had that. Then it's the nearest holder's, if there was one.
-pub spec fn is_best_reading(sections: [Section], citation: Word, number: Str) -> Bool {
-  is_held = any other: Text { was_holder(sections, citation, other) }
-  is_reading(citation.text, number) and any fullest: Text {
-    gives_way = is_held and was_retired(sections, fullest, citation.written_at)
-    is_fullest_reading(sections, citation, fullest)
-      and if gives_way { was_nearest_holder(sections, citation, number) } else { number == fullest }
+pub spec fn is_best_reading(sections: [Section], cited: Cited, number: Str) -> Bool {
+  is_held = any other: Text { was_holder(sections, cited, other) }
+  is_reading(cited.number, number) and any fullest: Text {
+    gives_way = is_held and was_retired(sections, fullest, cited.numbered_at)
+    is_fullest_reading(sections, cited, fullest)
+      and if gives_way { was_nearest_holder(sections, cited, number) } else { number == fullest }
   }
 }
 
 // Says that `target` is the section that the citation's author meant, as it is today.
-pub spec fn is_right(sections: [Section], citation: Word, target: Target?) -> Bool {
+pub spec fn is_right(sections: [Section], cited: Cited, target: Target?) -> Bool {
   found = target else return every number: Text {
-    if is_reading(citation.text, number) { not is_known(sections, number) }
+    if is_reading(cited.number, number) { not is_known(sections, number) }
   }
 
   if found.section >= sections.size { return false }
   today = sections[found.section].current()
   found.repealed_at == (if today.cause == :repealed { some(today.step) } else { none })
     and any number: Text {
-      is_best_reading(sections, citation, number)
-        and is_meant(sections, found.section, number, citation.written_at)
+      is_best_reading(sections, cited, number)
+        and is_meant(sections, found.section, number, cited.numbered_at)
         and are_renumberings(found.renumbered_at, sections[found.section], number)
-        and found.number.bytes == today.number.bytes + citation.text.bytes[number.size..]
+        and found.number.bytes == today.number.bytes + cited.number.bytes[number.size..]
     }
 }
 
@@ -144,7 +144,7 @@ pub fn find(register: Register, passage: [Word], title: Str) -> List<Reference> 
 fn find_full(register: Register, passage: [Word], title: Str) -> List<Reference> {
   claim every reference in result {
     reference.at + 1 == reference.end <= passage.size
-      and reference.cited == passage[reference.at].original()
+      and reference.cited == passage[reference.at].cited()
       and is_right(register.sections, reference.cited, reference.target)
   }
 
@@ -154,20 +154,20 @@ fn find_full(register: Register, passage: [Word], title: Str) -> List<Reference>
     (any reference in result { reference.at == at })
       == any citation in citations.find(passage, title) {
         citation.at == at
-          and (not citation.is_bare or was_citable(register.sections, passage[at].original()))
+          and (not citation.is_bare or was_citable(register.sections, passage[at].cited()))
           and every other in citation.lookalikes {
-            passage.get(other) is some(word) and was_citable(register.sections, word.original())
+            passage.get(other) is some(word) and was_citable(register.sections, word.cited())
           }
       }
   }
 
   citations.find(passage, title)
     .filter(each => {
-      (not each.is_bare or was_in_use(register, passage[each.at].original()))
-        and each.lookalikes.all(other => was_in_use(register, passage[other].original()))
+      (not each.is_bare or was_in_use(register, passage[each.at].cited()))
+        and each.lookalikes.all(other => was_in_use(register, passage[other].cited()))
     })
     .map(each => {
-      cited = passage[each.at].original()
+      cited = passage[each.at].cited()
       Reference { at: each.at, end: each.at + 1, cited, target: follow(register, cited) }
     })
 }
@@ -181,54 +181,89 @@ fn shortened_after(register: Register, passage: [Word], first: Reference) -> Lis
       and is_right(register.sections, reference.cited, reference.target)
   }
 
-  var found = List<Reference>(), last = copy first
-  var cited = copy passage[first.at], last_word = copy cited
-  while labels.after(passage, last.end) is some(next) {
-    // Readopted labels go by the reference that they were first put after.
-    lead = if next.newest.is_newer_than(last_word) { next.newest.source?.lead } else { none }
-    if lead is some((text, written_at)) { cited = Word { text, written_at } }
-    cited = completed(register, cited, next) else break
-    target = follow(register, cited.original())
-    is_astray = lead is not none and not reads_as(next, last, target)
-    last = Reference { at: next.at, end: next.end, cited: cited.original(), target, is_astray }
-    last_word = next.newest
+  var found = List<Reference>(), last = copy first, last_word = copy passage[first.at]
+  var before = Antecedent { cited: first.cited, written_at: last_word.written_at }
+  while labels.after(passage, last.end) is some(short) {
+    lead = readopted_lead(short, last_word)
+    if lead is some(cited) { before = Antecedent { cited, written_at: cited.numbered_at } }
+    before = completed(register, before, short) else break
+    target = follow(register, before.cited)
+    is_astray = lead is not none and not reads_as(short, last, target)
+    last = Reference { at: short.at, end: short.end, cited: before.cited, target, is_astray }
+    last_word = short.newest
     found.push(last)
   }
 
   found
 }
 
+// What some labels are completed from. `written_at` is the author of the word whose numbering it's
+// in.
+data Antecedent { cited: Cited, written_at: Step }
+
+// Labels that a readoption put after the word `previous` go by the reference that they were first
+// put after. Returns what that cited, if these are such labels.
+fn readopted_lead(short: Labels, previous: Word) -> Cited? {
+  if short.newest.is_newer_than(previous) { short.newest.source?.lead } else { none }
+}
+
 // Returns whether a reader who completed `short` from the reference `before` would get `target`.
 fn reads_as(short: Labels, before: Reference, target: Target?) -> Bool {
-  short.stem_of(before.target?.number else before.cited.text) is some(stem)
+  short.stem_of(before.target?.number else before.cited.number) is some(stem)
     and target?.number == stem + short.text
 }
 
-// Returns the number that `short` stands for after the reference to `before`, as a word by
-// whoever's numbering it's in. The two may have different authors, and a renumbering between them.
-fn completed(register: Register, before: Word, short: Labels) -> Word? {
-  (step, earlier) = (short.newest.numbered_at(), before.original())
-  if short.newest.is_newer_than(before) and step > earlier.written_at {
-    seen = number_at(register, earlier, step) else before.text
-    stem = try (short.stem_of(seen) else short.stem_of(before.text))
-    return Word { ..short.newest, text: stem + short.text }
+// Returns the number that `short` stands for, which any next labels are completed from in turn. It
+// and `before` may have different authors, and a renumbering between them.
+fn completed(register: Register, before: Antecedent, short: Labels) -> Antecedent? {
+  if is_later_addition(short, before) {
+    return by_own_author(short, try stem_when_added(register, before.cited, short))
   }
 
-  // Labels that already named a section keep it, though the number before them is rewritten.
-  stem = try short.stem_of(before.text)
-  if step != earlier.written_at
-      and number_at(register, Word { ..earlier, text: stem }, step) is some(former)
-      and register.was_used_by(former + short.first(), step)
-      and successor(register, former + short.first(), step) is none {
-    return Word { ..short.newest, text: former + short.text }
+  stem = Cited { ..before.cited, number: try short.stem_of(before.cited.number) }
+  if stem_already_named(register, stem, short) is some(former) {
+    return by_own_author(short, former)
   }
 
-  Word { ..before, text: stem + short.text }
+  // Any others take on the number before them, and its numbering.
+  Antecedent { ..before, cited: Cited { ..stem, number: stem.number + short.text } }
+}
+
+// Completes labels with a `stem` that's in their own numbering.
+fn by_own_author(short: Labels, stem: Str) -> Antecedent {
+  Antecedent {
+    cited: Cited { number: stem + short.text, numbered_at: short.newest.numbered_at() },
+    written_at: short.newest.written_at,
+  }
+}
+
+// Returns whether `short` was put after a reference that goes by earlier numbers. It takes both
+// tests, since a readoption can put an old number before an edition's label.
+fn is_later_addition(short: Labels, before: Antecedent) -> Bool {
+  short.newest.written_at >= before.written_at
+    and short.newest.numbered_at() > before.cited.numbered_at
+}
+
+// Labels that were added to a reference go by the number that it had when they were written.
+fn stem_when_added(register: Register, before: Cited, short: Labels) -> Text? {
+  seen = number_at(register, before, short.newest.numbered_at()) else before.number
+  short.stem_of(seen) else short.stem_of(before.number)
+}
+
+// Labels that already named a section keep it, though the number before them is rewritten. Returns
+// what `stem` was in their own day, if they did.
+fn stem_already_named(register: Register, stem: Cited, short: Labels) -> Text? {
+  step = short.newest.numbered_at()
+  if step == stem.numbered_at { return none }
+  former = try number_at(register, stem, step)
+  named = former + short.first()
+  is_section = register.was_used_by(named, step) and successor(register, named, step) is none
+  if is_section { former } else { none }
 }
 
 // `after` is `before` once an amendment has changed some words. If the first reference that they're
 // part of is shortened, returns the one that it's completed from.
-pub fn lead_of_change(register: Register, before: [Word], after: [Word], title: Str) -> Word? {
+pub fn lead_of_change(register: Register, before: [Word], after: [Word], title: Str) -> Cited? {
   var start = 0
   while start < min(before.size, after.size) and before[start] == after[start] { start += 1 }
   found = find(register, after, title)
@@ -237,10 +272,10 @@ pub fn lead_of_change(register: Register, before: [Word], after: [Word], title: 
 }
 
 // Returns how a citation read once `step` was complete, or none if its section wasn't there yet.
-fn number_at(register: Register, citation: Word, step: Step) -> Number? {
-  by_then = Word { ..citation, written_at: max(citation.written_at, step) }
-  if not was_in_use(register, by_then) { return citation.text }
-  target = try follow(register, citation)
+fn number_at(register: Register, cited: Cited, step: Step) -> Number? {
+  by_then = Cited { ..cited, numbered_at: max(cited.numbered_at, step) }
+  if not was_in_use(register, by_then) { return cited.number }
+  target = try follow(register, cited)
   section = register.sections[target.section]
   then = try section.versions.last_where(version => version.step <= step)
   then.number + target.number[section.current().number.size..]
@@ -274,16 +309,16 @@ pub fn readings(cited: Str) -> List<Str> {
 }
 
 // Returns whether a section had the cited number when it was written, or earlier.
-fn was_in_use(register: Register, citation: Word) -> Bool {
-  claim result == was_citable(register.sections, citation)
+fn was_in_use(register: Register, cited: Cited) -> Bool {
+  claim result == was_citable(register.sections, cited)
 
-  readings(citation.text).any(each => register.was_used_by(each, citation.written_at))
+  readings(cited.number).any(each => register.was_used_by(each, cited.numbered_at))
 }
 
 // An edition may print as a mere item what used to be a section with this number. Returns the
 // number of the section that held the item at `step`, if so.
 fn successor(register: Register, number: Str, step: Step) -> Number? {
-  spec item = Word { text: number, written_at: step }
+  spec item = Cited { number, numbered_at: step }
   claim match result {
     some(holder) => was_retired(register.sections, number, step)
       and was_nearest_holder(register.sections, item, holder)
@@ -296,45 +331,45 @@ fn successor(register: Register, number: Str, step: Step) -> Number? {
   try readings(number).first_where(each => register.find_at(each, step) is not none)
 }
 
-fn follow(register: Register, citation: Word) -> Target? {
-  claim is_right(register.sections, citation, result)
+fn follow(register: Register, cited: Cited) -> Target? {
+  claim is_right(register.sections, cited, result)
 
-  choices = readings(citation.text)
-  fullest = try (choices.first_where(each => register.was_used_by(each, citation.written_at))
-    else choices.first_where(each => register.resolve(each, citation.written_at) is not none))
-  prove is_reading(citation.text, fullest)
-  prove was_citable(register.sections, citation)
-    == choices.any(each => was_known(register.sections, each, citation.written_at))
-  prove is_fullest_reading(register.sections, citation, fullest)
-  spec item = Word { text: fullest, written_at: citation.written_at }
+  choices = readings(cited.number)
+  fullest = try (choices.first_where(each => register.was_used_by(each, cited.numbered_at))
+    else choices.first_where(each => register.resolve(each, cited.numbered_at) is not none))
+  prove is_reading(cited.number, fullest)
+  prove was_citable(register.sections, cited)
+    == choices.any(each => was_known(register.sections, each, cited.numbered_at))
+  prove is_fullest_reading(register.sections, cited, fullest)
+  spec item = Cited { ..cited, number: fullest }
 
   prove every other: Text {
     if other.size <= fullest.size {
-      is_reading(citation.text, other) == is_reading(fullest, other)
+      is_reading(cited.number, other) == is_reading(fullest, other)
     }
   }
 
   prove every other: Text {
-    was_holder(register.sections, citation, other) == was_holder(register.sections, item, other)
+    was_holder(register.sections, cited, other) == was_holder(register.sections, item, other)
   }
 
-  number = successor(register, fullest, citation.written_at) else fullest
-  prove is_best_reading(register.sections, citation, number)
-  target = try follow_number(register, number, citation.written_at)
-  Target { ..target, number: target.number + citation.text[number.size..] }
+  number = successor(register, fullest, cited.numbered_at) else fullest
+  prove is_best_reading(register.sections, cited, number)
+  target = try follow_number(register, number, cited.numbered_at)
+  Target { ..target, number: target.number + cited.number[number.size..] }
 }
 
-fn follow_number(register: Register, number: Str, written_at: Step) -> Target? {
+fn follow_number(register: Register, number: Str, numbered_at: Step) -> Target? {
   // It leads to a section that had the number when it was written, and shows its number today.
-  claim if register.sections.any(section => section.had(number, written_at)) {
+  claim if register.sections.any(section => section.had(number, numbered_at)) {
     result is some(target)
-      and register.sections[target.section].had(number, written_at)
+      and register.sections[target.section].had(number, numbered_at)
       and target.number == register.sections[target.section].current().number
   }
 
   claim (result is not none) == is_known(register.sections, number)
   claim if result is some(target) {
-    is_meant(register.sections, target.section, number, written_at)
+    is_meant(register.sections, target.section, number, numbered_at)
       and are_renumberings(target.renumbered_at, register.sections[target.section], number)
       and target.number == register.sections[target.section].current().number
   }
@@ -345,7 +380,7 @@ fn follow_number(register: Register, number: Str, written_at: Step) -> Target? {
     target.repealed_at == if today.cause == :repealed { some(today.step) } else { none }
   }
 
-  id = try register.resolve(number, written_at)
+  id = try register.resolve(number, numbered_at)
   section = register.sections[id]
   Target {
     section: id,

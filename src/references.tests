@@ -16,8 +16,8 @@ fn busy_register() -> Register {
   book
 }
 
-fn target_of(text: Str, written_at: Step) -> Target? {
-  follow(busy_register(), Word { text, written_at })
+fn target_of(number: Str, numbered_at: Step) -> Target? {
+  follow(busy_register(), Cited { number, numbered_at })
 }
 
 test "a reference follows its section through each renumbering" {
@@ -39,8 +39,8 @@ test "a reference to an item leads to the section that holds it" {
 test "a reference to an item isn't captured by a later section with its number" {
   var book = busy_register()
   book.add(version(5, :inserted, "5(A)"))
-  expect follow(book, Word { text: "5(A)", written_at: 0 })?.number == "7(A)"
-  expect follow(book, Word { text: "5(A)", written_at: 5 })?.section == 2
+  expect follow(book, Cited { number: "5(A)", numbered_at: 0 })?.number == "7(A)"
+  expect follow(book, Cited { number: "5(A)", numbered_at: 5 })?.section == 2
 }
 
 test "only cited numbers are brought up to date" {

@@ -14,7 +14,7 @@ import ./rulebook { Rulebook }
 import ./succession
 import ./targets { Displaced, Targets, is_displaced }
 import ./warnings
-import ./words { Source, Step }
+import ./words { Cited, Source, Step }
 
 // A change that couldn't be made. `sections` are those that report it, and `displaced` those that
 // it's for whose numbers others had.
@@ -425,13 +425,12 @@ fn Rules.source_of(self, change: Change) -> Frozen<Source>? {
 }
 
 // If an @amend put a label after a reference when it was first made, returns that reference.
-fn Rules.first_lead(self, action: Action, origin: Origin) -> (Text, Step)? {
+fn Rules.first_lead(self, action: Action, origin: Origin) -> Cited? {
   :amend(number, _) = action else return none
   versions = @register.sections[try @targets.get((origin, number))].versions
   at = try versions.find_where(version => @is_from(version, origin))
   (before, after) = (versions[at - 1].words.value, versions[at].words.value)
-  lead = try references.lead_of_change(@register, before, after, @title)
-  (lead.text, lead.written_at)
+  references.lead_of_change(@register, before, after, @title)
 }
 
 // Returns whether a version was made by this change, or by a readoption of it.

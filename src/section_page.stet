@@ -159,7 +159,7 @@ fn draw_reference(edit pieces: [Piece], reference: Reference, rules: Rules) {
     }
   }
 
-  claim if links.remark(rules, reference.cited.text, reference.target) is some(remark) {
+  claim if links.remark(rules, reference.cited.number, reference.target) is some(remark) {
     runs = pieces[pieces.size - 1].runs
     runs[runs.size - 1].text == " [" + remark + "]"
   }
@@ -179,7 +179,7 @@ fn draw_reference(edit pieces: [Piece], reference: Reference, rules: Rules) {
 
   edit last = pieces[pieces.size - 1]
   if number is some(text) { last.runs[0].text = text }
-  if links.remark(rules, reference.cited.text, reference.target) is some(remark) {
+  if links.remark(rules, reference.cited.number, reference.target) is some(remark) {
     last.runs.push(Run {
       text: " [{remark}]",
       style: if is_live { styles.credit } else { styles.warning },

@@ -13,8 +13,8 @@ pub const no_gap = Gap {}
 pub const space = Gap { spaces: 1 }
 pub const new_paragraph = Gap { line_breaks: 2 }
 
-// A word, a number or one mark of punctuation. A readopted one is credited to the amendment that
-// readopted it, and has a `source`.
+// A word, a number or one mark of punctuation. `written_at` is always its author, the step that put
+// it in the text and is named for it. Only a readopted word has a `source`.
 pub data Word {
   text: Text,
   gap: Gap = no_gap,
@@ -23,14 +23,18 @@ pub data Word {
 }
 
 // `step` is the ordinance that first wrote some words. If their first label came after a reference
-// that they don't have, `lead` is that one's number, with the step whose numbering it's in.
-pub data Source { step: Step, lead: (Text, Step)? }
+// that they don't have, `lead` is what that one cited.
+pub data Source { step: Step, lead: Cited? }
 
-// Returns the step whose section numbers the word goes by.
+// A section's number in full, as the numbers stood once the step `numbered_at` was complete.
+pub data Cited { number: Text, numbered_at: Step }
+
+// Returns the step whose section numbers the word goes by. That's its author, or for a readopted
+// word the ordinance that first wrote it.
 pub fn Word.numbered_at(self) -> Step { @source?.step else @written_at }
 
-// Returns the word as its own ordinance wrote it.
-pub fn Word.original(self) -> Word { Word { text: @text, gap: @gap, written_at: @numbered_at() } }
+// Returns what the word cites, if it's taken for a section's number.
+pub fn Word.cited(self) -> Cited { Cited { number: @text, numbered_at: @numbered_at() } }
 
 // Returns whether the word came into the text after `other`. Of those that one amendment brought,
 // its own are taken to be the latest.
