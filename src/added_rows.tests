@@ -1,7 +1,7 @@
 // The rows and paragraphs of the text that an amendment adds inside a section.
 import extra/tui { Style }
 import ./catalog { Catalog }
-import ./fixtures { amendments_in, day, rules_on, lines_of, ordinance }
+import ./fixtures { amendments_in, day, lines_of, ordinance, rules_on }
 import ./flow { Page }
 import ./history_page
 import ./links
@@ -10,10 +10,10 @@ import ./screens { sample }
 import ./section_page
 import ./styles
 
-// Returns the plumbing sample's base text with just these changes, by Ord. 19.
+// Returns the plumbing sample's base text with just these changes, by Ord. 1.
 fn plumbing_with(changes: Str) -> Catalog {
   var library = sample()
-  library.later = [:amendment(amendments_in(ordinance(19, changes))[0])]
+  library.later = [:amendment(amendments_in(ordinance(1, changes))[0])]
   Catalog(library.as_of(day("2030-01-01")) else panic("the sample is in force"))
 }
 
@@ -68,7 +68,7 @@ test "text after a blank line starts a paragraph, which can define a term" {
   expect rows_of(book, "202")[6..11] == [
     "\"Cleanout\" means an opening in a drain through which a stoppage can be cleared.",
     "",
-    "{frost_line} [Ord. 19]",
+    "{frost_line} [Ord. 1]",
     "",
     "\"Flood level rim\" means the edge of a fixture from which water overflows.",
   ]
@@ -91,7 +91,7 @@ test "where the struck and the added words both have a break, the larger is kept
   expect rows_of(paragraph, "604.1")[1..3] == ["", "A basin          2.2 gallons per minute"]
   row = plumbing_with("@amend 202\n@strike \"Approved\"\n@add\n    \"Listed\"")
   expect rows_of(row, "202")[1..3]
-    == ["", "    \"Listed\" means acceptable to the code official. [Ord. 19]"]
+    == ["", "    \"Listed\" means acceptable to the code official. [Ord. 1]"]
 }
 
 test "text on the @add line, or unindented right below it, runs on" {
@@ -140,14 +140,14 @@ test "added text has the rows that it was typed with, and the rest keeps its own
     + (if struck.is_empty() { "" } else { "@strike{source_of(struck)}\n" })
     + "@add{below}{source_of(added)[below.size..]}"
   base = "@section 1\n{source_of(before + struck + after)}"
-  book = Catalog(rules_on("2030-01-01", base, ordinance(19, change)))
+  book = Catalog(rules_on("2030-01-01", base, ordinance(1, change)))
 
   if struck.first() is some(replaced) {
     added[0].line_breaks = max(added[0].line_breaks, replaced.line_breaks)
     if first_lead == :space { added[0].indent = replaced.indent }
   }
 
-  shown = lines_of(section_page.lay_out(book, 0, 10_000))[2..].join("\n").replace(" [Ord. 19]", "")
+  shown = lines_of(section_page.lay_out(book, 0, 10_000))[2..].join("\n").replace(" [Ord. 1]", "")
   expect shown == source_of(before + added + after)
 }
 

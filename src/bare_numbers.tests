@@ -1,6 +1,6 @@
 // References that cite a section by its number alone, as electrical codes do.
 import ./catalog { Catalog }
-import ./fixtures { library_of, rules_on, lines_of, ordinance }
+import ./fixtures { library_of, lines_of, ordinance, rules_on }
 import ./history
 import ./links
 import ./screens { Desk }
@@ -55,26 +55,26 @@ test "until then it reads as written, and can be followed" {
 const appliances = "@section 210.8\nSee 422.5(A).\n@section 422.5 Appliances"
 
 fn local_rule() -> Text {
-  ordinance(19, "@renumber 422.5 to 422.6\n@insert 422.5 Local rule\nIn addition to 422.6.")
+  ordinance(1, "@renumber 422.5 to 422.6\n@insert 422.5 Local rule\nIn addition to 422.6.")
 }
 
 test "a bare number means the section that had it when it was written" {
   book = catalog_of(appliances, local_rule())
-  expect last_line(book, 0) == "See 422.6(A) [renumbered from 422.5(A) by Ord. 19]."
+  expect last_line(book, 0) == "See 422.6(A) [renumbered from 422.5(A) by Ord. 1]."
   expect last_line(book, 2) == "In addition to 422.6."
   expect destinations(book, each(0, 2)) == ["422.6 Appliances"]
 }
 
 test "a bare number can be quoted as it was written or as it reads" {
   change = "@amend 210.8\n@strike {each("422.5(A)", "422.6(A)")}\n@add above"
-  expect last_line(catalog_of(appliances, local_rule() + ordinance(20, change)), 0) == "See above."
+  expect last_line(catalog_of(appliances, local_rule() + ordinance(2, change)), 0) == "See above."
 }
 
 test "a search and a history have a bare number as it reads" {
   book = catalog_of(appliances, local_rule())
   expect book.search(Query("see 422.6")) == [0] and book.search(Query("see 422.5")).is_empty()
   token = history.entries(book.rules, book.section(0))[0].body[1]
-  expect token.text == "422.6(A)" and token.remark == "renumbered from 422.5(A) by Ord. 19"
+  expect token.text == "422.6(A)" and token.remark == "renumbered from 422.5(A) by Ord. 1"
 }
 
 test "measurements, tables and other codes' numbers stay as written" {
@@ -83,21 +83,21 @@ test "measurements, tables and other codes' numbers stay as written" {
   base = "@section 5\n{prose}\n@section 1.25\n@section 90.1\n@section 304.7\n@section 304.8"
   moves = "@renumber 1.25 to 1.26\n@renumber 90.1 to 90.2\n"
     + "@renumber 304.7 to 305.7\n@renumber 304.8 to 305.8"
-  book = catalog_of(base, ordinance(19, moves), each("2019-06-30", "2019-07-01"))
+  book = catalog_of(base, ordinance(1, moves), each("2018-12-31", "2019-01-01"))
   expect last_line(book, 0) == prose and destinations(book, 0).is_empty()
 }
 
 test "a bare number that only later became a section's isn't a reference" {
-  source = ordinance(19, "@insert 77.7\n@append 5\nSee 77.7.") + ordinance(20, "@repeal 77.7")
+  source = ordinance(1, "@insert 77.7\n@append 5\nSee 77.7.") + ordinance(2, "@repeal 77.7")
   book = catalog_of("@section 5\nUse grade 77.7.", source)
   expect lines_of(section_page.lay_out(book, 0, 200))[2..]
-    == ["Use grade 77.7.", "", "See 77.7 [repealed by Ord. 20]. [Ord. 19]"]
+    == ["Use grade 77.7.", "", "See 77.7 [repealed by Ord. 2]. [Ord. 1]"]
 }
 
 test "a bare number that had been vacated means the last section to have had it" {
-  source = ordinance(19, "@repeal 77.7") + ordinance(20, "@replace 5\nSee 77.7.")
+  source = ordinance(1, "@repeal 77.7") + ordinance(2, "@replace 5\nSee 77.7.")
   expect last_line(catalog_of("@section 5\n@section 77.7", source), 0)
-    == "See 77.7 [repealed by Ord. 19]."
+    == "See 77.7 [repealed by Ord. 1]."
 }
 
 const rooms = """
@@ -120,15 +120,15 @@ const rooms = """
   """
 
 test "a reference at the end of a row is followed, unless its unit runs on to the next" {
-  book = catalog_of(rooms, ordinance(19, "@repeal 210.12"))
+  book = catalog_of(rooms, ordinance(1, "@repeal 210.12"))
   expect lines_of(section_page.lay_out(book, 0, 200))[1..] == [
-    "  B. Garages, under Sections 210.8 and 210.12 [repealed by Ord. 19]",
-    "  C. Attics, under 210.12 [repealed by Ord. 19]",
+    "  B. Garages, under Sections 210.8 and 210.12 [repealed by Ord. 1]",
+    "  C. Attics, under 210.12 [repealed by Ord. 1]",
     "  m. Sheds",
     "",
-    "  Kitchen        210.12 [repealed by Ord. 19]",
-    "  Second floor   210.12 [repealed by Ord. 19]",
-    "  Meter base     210.12 [repealed by Ord. 19]",
+    "  Kitchen        210.12 [repealed by Ord. 1]",
+    "  Second floor   210.12 [repealed by Ord. 1]",
+    "  Meter base     210.12 [repealed by Ord. 1]",
     "",
     "  Keep it 210.12",
     "  mm away.",
@@ -141,7 +141,7 @@ test "a reference at the end of a row is followed, unless its unit runs on to th
 fn with_110_moved(text: Str) -> Catalog {
   catalog_of(
     "@section 100\n{text}\n@section 110 General\n@section 110A Annex\n@section 210.8 GFCI",
-    ordinance(19, "@renumber 110 to 111\n@repeal 110A"),
+    ordinance(1, "@renumber 110 to 111\n@repeal 110A"),
   )
 }
 
@@ -157,7 +157,7 @@ test "a voltage after a citation reads as written" {
 }
 
 test "a section whose number looks like a voltage or a current is still cited" {
-  (moved, gone) = ("111 [renumbered from 110 by Ord. 19]", "110A [repealed by Ord. 19]")
+  (moved, gone) = ("111 [renumbered from 110 by Ord. 1]", "110A [repealed by Ord. 1]")
   expect last_line(with_110_moved("See Sections 210.8, 110 and 110A."), 0)
     == "See Sections 210.8, {moved} and {gone}."
   expect last_line(with_110_moved("See Sections 110, 110A and 210.8."), 0)

@@ -13,8 +13,11 @@ import ./search { Query }
 import ./section_page
 import ./styles
 
-const ordinance_2 = "@amendment Ord. 2\n@effective 2022-01-01\n@amend 305.6\n@strike 18\n@add 42\n"
-  + "@append 312\nSee Section 305.4.1 and Section 305.5.\n"
+const ordinance_2 = ordinance(
+  2,
+  "@amend 305.6\n@strike 18\n@add 42\n@append 312\nSee Section 305.4.1 and Section 305.5.",
+  on: "2022-01-01",
+)
 
 const edition_2024 = edition("2024", "2025-01-01", sections_2021)
 const by_2021 = "by the 2021 edition, effective 2022-01-01"
@@ -150,8 +153,8 @@ test "a third edition drops the second's lines, but a repeal still says what mad
 }
 
 test "a section that a lapsed amendment repealed names that, if no edition has printed it since" {
-  expect all_pages(catalog_on("2022-01-01", ordinance(20, "@repeal 305.5")))[1]
-    == ["305.5 Sleeves", "◆ Repealed by Ord. 20, effective 2020-07-01"]
+  expect all_pages(catalog_on("2022-01-01", ordinance(2, "@repeal 305.5")))[1]
+    == ["305.5 Sleeves", "◆ Repealed by Ord. 2, effective 2020-01-01"]
 }
 
 test "a failed change is reported only while its edition governs" {
@@ -185,26 +188,26 @@ test "a reference follows its section from an earlier edition" {
 }
 
 test "a reference says that an edition repealed its section" {
-  source = ordinance(20, "@insert 600") + ordinance(22, "@replace 312\nSee Section 600.")
+  source = ordinance(2, "@insert 600") + ordinance(5, "@replace 312\nSee Section 600.")
   expect page(catalog_on("2023-01-01", source), "312")[2]
     == "See Section 600 [repealed by the 2021 edition]."
 }
 
 test "a vacant number means the section that an edition gave it to, and not the one that it repealed" {
-  source = ordinance(22, "@renumber 504.1 to 505\n@replace 312\nSee Section 504.1.")
+  source = ordinance(5, "@renumber 504.1 to 505\n@replace 312\nSee Section 504.1.")
   expect page(catalog_on("2023-01-01", source), "312")[2]
-    == "See Section 505 [renumbered from 504.1 by Ord. 22]."
+    == "See Section 505 [renumbered from 504.1 by Ord. 5]."
 }
 
 test "a change to an earlier edition's number is told what the edition did with it" {
   first = edition("2018", "2018-01-01", "@section 1\n@section 2\n@section 3")
   second =
     edition("2021", "2022-01-01", "@renumber 1 to 7\n@renumber 2 to 8\n@section 7\n@section 8")
-  source = ordinance(19, "@repeal 2") + ordinance(22, "@repeal 1\n@repeal 2\n@repeal 3")
+  source = ordinance(1, "@repeal 2") + ordinance(5, "@repeal 1\n@repeal 2\n@repeal 3")
   rules = rules_of("2023-01-01", [first, second], source)
   expect rules.problems.map(problem => problems.describe(rules, problem)) == [
-    "Ord. 22 can't repeal 1: 1 was renumbered 7 by the 2021 edition.",
-    "Ord. 22 can't repeal 2: 2 was renumbered 8 by the 2021 edition.",
-    "Ord. 22 can't repeal 3: 3 was repealed by the 2021 edition.",
+    "Ord. 5 can't repeal 1: 1 was renumbered 7 by the 2021 edition.",
+    "Ord. 5 can't repeal 2: 2 was renumbered 8 by the 2021 edition.",
+    "Ord. 5 can't repeal 3: 3 was repealed by the 2021 edition.",
   ]
 }

@@ -38,14 +38,10 @@ pub fn edition(name: Str, effective: Str, body: Str) -> Text {
   "@code Test Code\n@edition {name}\n@effective {effective}\n{body}\n"
 }
 
-// Returns the source of an amendment named "Ord. N", effective on July 1 of the year 2000 + N.
-pub fn ordinance(year: Int, changes: Str) -> Text {
-  "@amendment Ord. {year}\n@effective {2000 + year}-07-01\n{changes}\n"
-}
-
-// Returns the source of "Ord. 1", effective on 2019-01-01, or of one that's some years later.
-pub fn nth_ordinance(number: Int, changes: Str) -> Text {
-  "@amendment Ord. {number}\n@effective {2018 + number}-01-01\n{changes}\n"
+// Returns the source of "Ord. N", whose changes begin at its line 3. Unless it's given a day to
+// take effect `on`, that's N years after 2018-01-01.
+pub fn ordinance(number: Int, changes: Str, on: Str? = none) -> Text {
+  "@amendment Ord. {number}\n@effective {on else "{2018 + number}-01-01"}\n{changes}\n"
 }
 
 // Two editions, and an amendment of the first, that use the same numbers for different sections.
@@ -66,7 +62,7 @@ pub const edition_2018 = edition(
     """,
 )
 
-pub const ordinance_1 = nth_ordinance(1, """
+pub const ordinance_1 = ordinance(1, """
   @amend 305.4
   @strike 12
   @add 36
@@ -93,14 +89,9 @@ pub const edition_2021 =
   edition("2021", "2022-01-01", "@repeal 305.5\n@renumber 305.4 to 305.6\n{sections_2021}")
 
 // Each would work in the other's edition.
-pub const ordinances_3_and_4 = "@amendment Ord. 3\n@effective 2021-12-31\n@repeal 305.6\n"
-  + "@amendment Ord. 4\n@effective 2023-01-01\n@amend 305.6\n@strike 36\n@add 48\n"
+pub const ordinances_3_and_4 = ordinance(3, "@repeal 305.6", on: "2021-12-31")
+  + ordinance(4, "@amend 305.6\n@strike 36\n@add 48", on: "2023-01-01")
 
 pub fn lines_of(page: Page) -> List<Text> {
   page.rows.map(row => Text(row.map(run => run.text).join("").trim_end()))
-}
-
-// Returns the source of "Ord. N", whose changes begin at its line 3.
-pub fn dated_ordinance(number: Int, effective: Str, changes: Str) -> Text {
-  "@amendment Ord. {number}\n@effective {effective}\n{changes}\n"
 }

@@ -1,4 +1,4 @@
-import ./fixtures { rules_on, ordinance }
+import ./fixtures { ordinance, rules_on }
 
 const definitions = """
   @section 2
@@ -36,11 +36,11 @@ test "a definition links to others, but not to itself" {
 }
 
 test "a term is defined only while its definition is in force" {
-  source = ordinance(19, "@insert 3\n\"Vent\" means air.") + ordinance(20, "@repeal 2")
+  source = ordinance(1, "@insert 3\n\"Vent\" means air.") + ordinance(2, "@repeal 2")
   passage = "@section 1\nVent each trap."
-  expect terms(passage, source, "2019-06-30") == ["trap 2"]
-  expect terms(passage, source, "2019-07-01") == ["Vent 3", "trap 2"]
-  expect terms(passage, source, "2020-07-01") == ["Vent 3"]
+  expect terms(passage, source, "2018-12-31") == ["trap 2"]
+  expect terms(passage, source, "2019-01-01") == ["Vent 3", "trap 2"]
+  expect terms(passage, source, "2020-01-01") == ["Vent 3"]
 }
 
 test "the nearest of two definitions applies" {

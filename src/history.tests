@@ -1,4 +1,4 @@
-import ./fixtures { rules_on, ordinance }
+import ./fixtures { ordinance, rules_on }
 
 fn marked_up(tokens: [Token]) -> Text {
   words.join(tokens.map(token => Word {
@@ -24,9 +24,9 @@ fn history_of(
 
 test "each version shows what changed, up to the permit date" {
   base = "@section 1 Depth\nBury 1-1/2 feet"
-  source = ordinance(19, "@amend 1\n@strike 1-1/2\n@add 2-1/2")
-    + ordinance(20, "@renumber 1 to 2")
-    + ordinance(21, "@repeal 2")
+  source = ordinance(1, "@amend 1\n@strike 1-1/2\n@add 2-1/2")
+    + ordinance(2, "@renumber 1 to 2")
+    + ordinance(3, "@repeal 2")
   expected: List<Text> = [
     "3 | -2 -Depth | -Bury -2-1/2 -feet",
     "2 | -1 +2 Depth | Bury 2-1/2 feet",
@@ -34,26 +34,26 @@ test "each version shows what changed, up to the permit date" {
     "0 | 1 Depth | Bury 1-1/2 feet",
   ]
   expect history_of(base, source) == expected
-  expect history_of(base, source, date: "2020-06-30") == expected[2..]
+  expect history_of(base, source, date: "2019-12-31") == expected[2..]
 }
 
 test "an inserted section is all added" {
-  expect history_of("@section 1", ordinance(19, "@insert 2 Pans\nUse one"), 1)
+  expect history_of("@section 1", ordinance(1, "@insert 2 Pans\nUse one"), 1)
     == ["1 | +2 +Pans | +Use +one"]
 }
 
 test "a change at the start of a paragraph doesn't split it" {
   base = "@section 1\nOne\n\nTwo more"
-  expect history_of(base, ordinance(19, "@amend 1\n@strike Two\n@add Six"))[0]
+  expect history_of(base, ordinance(1, "@amend 1\n@strike Two\n@add Six"))[0]
     == "1 | 1 | One\n\n-Two +Six more"
-  expect history_of(base, ordinance(19, "@amend 1\n@strike Two"))[0] == "1 | 1 | One\n\n-Two more"
+  expect history_of(base, ordinance(1, "@amend 1\n@strike Two"))[0] == "1 | 1 | One\n\n-Two more"
 }
 
 test "a reference has changed only if it leads somewhere else" {
   base = "@section 1\nSee Section 2\n@section 2"
-  expect history_of(base, ordinance(19, "@renumber 2 to 3\n@replace 1\nSee Section 3"))[0]
+  expect history_of(base, ordinance(1, "@renumber 2 to 3\n@replace 1\nSee Section 3"))[0]
     == "1 | 1 | See Section 3"
-  expect history_of(base, ordinance(19, "@repeal 2\n@insert 2\n@replace 1\nSee Section 2"))[0]
+  expect history_of(base, ordinance(1, "@repeal 2\n@insert 2\n@replace 1\nSee Section 2"))[0]
     == "1 | 1 | See Section -2 +2"
 }
 
@@ -142,7 +142,7 @@ test "every row and paragraph of the new version is one in the comparison" (
 
 test "a history rewrites this code's numbers, by any name, and no others" {
   text = "Section 12.5 of the Test Code, Section 12.5 of the Fire Code, Table 12.5; 12.5 mm"
-  source = ordinance(19, "@renumber 12.5 to 13.5\n@append 1\nMore")
+  source = ordinance(1, "@renumber 12.5 to 13.5\n@append 1\nMore")
   expect history_of("@section 1\n{text}\n@section 12.5", source)[0]
     == "1 | 1 | Section 13.5{text["Section 12.5".size..]}\n\n+More"
 }

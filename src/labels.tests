@@ -1,9 +1,9 @@
 // References that are shortened to their labels, as in "Sections 210.8(A) and (B)".
 import ./catalog { Catalog }
-import ./fixtures { dated_ordinance, edition, lines_of, nth_ordinance, rules_of, rules_on }
+import ./fixtures { edition, lines_of, ordinance, rules_of, rules_on }
 import ./history_page
 import ./links
-import ./readopted { fifth, seventh }
+import ./readopted { fifth }
 import ./references { Target }
 import ./screens { desk_with }
 import ./search { Query }
@@ -15,7 +15,7 @@ const shift = "@repeal 210.8(B)\n@renumber 210.8(C) to 210.8(B)"
 
 // Section 100 has the `text`, and Ord. 1, Ord. 2 and so on make the `changes`.
 fn book_of(text: Str, sections: Str, changes: [Text]) -> Catalog {
-  source = List.filled_by(changes.size, at => nth_ordinance(at + 1, changes[at])).join("")
+  source = List.filled_by(changes.size, at => ordinance(at + 1, changes[at])).join("")
   Catalog(rules_on("2100-01-01", "@section 100\n{text}\n{sections}", source))
 }
 
@@ -27,7 +27,7 @@ fn shown(book: Catalog) -> Text {
 test "a label is a link, and says what has become of its section" {
   text = "See Sections 210.8(A), (B), and (C)."
   var desk =
-    desk_with("2018-12-31", "@section 100\n{text}\n{parts}", nth_ordinance(1, shift), (200, 30))
+    desk_with("2018-12-31", "@section 100\n{text}\n{parts}", ordinance(1, shift), (200, 30))
   expect desk.read("") == "100 {text}"
   expect desk.read("\t\t\t\r") == "210.8(C)"
   expect desk.read("b\t\r") == "210.8(A)"
@@ -226,7 +226,7 @@ fn editions_of(text: Str, later_text: Str, sections: Str, lines: Str = "") -> Li
 
 // Ord. 5 readopts Ord. 1, which makes this `change`, and Ord. 7 readopts Ord. 5.
 fn readopted_on(date: Str, books: [Text], change: Str) -> Catalog {
-  source = nth_ordinance(1, change) + fifth() + seventh("@readopt Ord. 5")
+  source = ordinance(1, change) + fifth() + ordinance(7, "@readopt Ord. 5")
   Catalog(rules_of(date, books.map(book => book[..]), source))
 }
 
@@ -266,7 +266,7 @@ test "an edition's label goes by a readopted number that's put before it" {
 
 // Returns the changes as amendments of one day, which are numbered from `first`.
 fn enacted(changes: [Text], first: Int, date: Str) -> Text {
-  List.filled_by(changes.size, at => dated_ordinance(first + at, date, changes[at])).join("")
+  List.filled_by(changes.size, at => ordinance(first + at, changes[at], on: date)).join("")
 }
 
 test "readopting an ordinance never changes where its references and labels lead" (
@@ -279,10 +279,10 @@ test "readopting an ordinance never changes where its references and labels lead
   sections = each(pair, "{parts}\n@section 210.9")
   books = editions_of("See 210.8(A) too.", "See {number} too.", sections, lines)
   source = enacted(shuffled(before), 10, "2019-01-01")
-    + dated_ordinance(1, "2020-01-01", "@amend 100\n@strike too\n@add {added}")
+    + ordinance(1, "@amend 100\n@strike too\n@add {added}", on: "2020-01-01")
     + enacted(shuffled(between), 20, "2022-02-01")
     + fifth("@readopt Ord. 1\n{shuffled(after).first() else ""}")
-    + seventh("@readopt Ord. 5")
+    + ordinance(7, "@readopt Ord. 5")
   led_to = ["2020-01-01", "2022-03-01", "2025-01-01"].map(date => {
     book = Catalog(rules_of(date, books.map(each => each[..]), source))
     destinations(book)[1..].map(target => target?.section)

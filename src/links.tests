@@ -1,4 +1,4 @@
-import ./fixtures { rules_on, lines_of, ordinance }
+import ./fixtures { lines_of, ordinance, rules_on }
 import ./history_page
 import ./search { Query }
 import ./section_page
@@ -22,7 +22,7 @@ fn citation_in(line: Str) -> Str { line.cut_text("under ").1 else panic("it has 
 test "a reference reads as it does in the text, wherever else it's shown" (choices: [u8]) {
   var source = ""
   for at, choice in choices.first_items(20) {
-    source.add(ordinance(19 + at, changes[choice % changes.size]))
+    source.add(ordinance(at + 1, changes[choice % changes.size]))
   }
 
   base = "@section 1\nSection 2 covers work.\n@section {cites_in_heading}\n@section 7"

@@ -4,10 +4,9 @@ import system { FakeDisk, FakeEnv, FakeLog, FakeStdin, FakeStdout }
 import unix { FakeTerminal }
 import ./catalog { Catalog }
 import ./fixtures {
-  dated_ordinance, edition, edition_2018, edition_2021, lines_of, nth_ordinance, ordinance,
-  ordinance_1, ordinances_3_and_4,
+  edition, edition_2018, edition_2021, lines_of, ordinance, ordinance_1, ordinances_3_and_4,
 }
-import ./readopted { both_and_more, fifth, seventh, third }
+import ./readopted { both_and_more, fifth, third }
 import ./section_page
 import ./shifted { all_three, cite_move_and_quote, shift_and_replace, three_changes }
 
@@ -16,7 +15,7 @@ const base = "@code Test Code\n@effective 2018-01-01\n@section 1 Depth\nBury it 
 fn disk_with_rules() -> FakeDisk {
   var disk = FakeDisk.new()
   disk.files["city/base.txt"] = copy base.bytes
-  disk.files["city/2019/a.txt"] = copy ordinance(19, "@amend 1\n@strike 12\n@add 18").bytes
+  disk.files["city/2019/a.txt"] = copy ordinance(1, "@amend 1\n@strike 12\n@add 18").bytes
   disk
 }
 
@@ -43,7 +42,7 @@ test "q quits, and the terminal is put back" {
   Stdin.after(1s, "2020-01-01\r")
   Stdin.after(2s, "q")
   expect main() == 0 and Terminal.mode is :normal
-  expect Stdout.out.contains("Ord. 19")
+  expect Stdout.out.contains("Ord. 1")
 }
 
 test "Ctrl-C isn't a success" {
@@ -81,12 +80,12 @@ test "--check lists each change that can't be made, whatever its date" {
 
 test "--check lists a change once, however many sections report it" {
   save("city/base.txt", "{base}\n@section 1.1\n@section 2\n@section 2.1")
-  save("city/b.txt", ordinance(20, "@repeal 1(B)\n@renumber 1 to 2"))
+  save("city/b.txt", ordinance(2, "@repeal 1(B)\n@renumber 1 to 2"))
   (code, printed) = run_check()
   expect code == 1
     and printed.lines() == [
-      "city/b.txt:3: Ord. 20 can't repeal 1(B): there's no section 1(B).",
-      "city/b.txt:4: Ord. 20 can't renumber 1 to 2: there would be two sections 2.",
+      "city/b.txt:3: Ord. 2 can't repeal 1(B): there's no section 1(B).",
+      "city/b.txt:4: Ord. 2 can't renumber 1 to 2: there would be two sections 2.",
       "1 change made, 2 not made.",
     ]
 }
@@ -94,12 +93,9 @@ test "--check lists a change once, however many sections report it" {
 test "a file that can't be understood stops the program" {
   (source, message) = each(
     (Text("A memo"), "city/b.txt:1: this text comes before the first @ line"),
+    (ordinance(1, "@repeal 1"), "city/b.txt: Ord. 1 has already been loaded from city/2019/a.txt"),
     (
-      ordinance(19, "@repeal 1"),
-      "city/b.txt: Ord. 19 has already been loaded from city/2019/a.txt",
-    ),
-    (
-      ordinance(17, "@repeal 1"),
+      ordinance(17, "@repeal 1", on: "2017-07-01"),
       "city/b.txt: Ord. 17 takes effect before the rulebook does, on 2018-01-01",
     ),
   )
@@ -118,7 +114,7 @@ test "a file that's missing stops the program" {
 }
 
 test "a failing disk never leaves an amendment out unnoticed" {
-  save("city/b.txt", ordinance(20, "@append 1\nMore."))
+  save("city/b.txt", ordinance(2, "@append 1\nMore."))
   simulate(() => {
     loaded = library.load("city/base.txt", ["city"]) catch _ { return }
     expect loaded.later.size == 2
@@ -127,7 +123,7 @@ test "a failing disk never leaves an amendment out unnoticed" {
 
 test "an invisible character before an @ doesn't turn its line into text" {
   save("city/base.txt", "{base}\n\u{feff}@section 2 Vents")
-  save("city/b.txt", ordinance(20, "@append 2\nMore.\n\u{200b}@repeal 1"))
+  save("city/b.txt", ordinance(2, "@append 2\nMore.\n\u{200b}@repeal 1"))
   expect run_check() == (0, "3 changes made, 0 not made.\n")
 }
 
@@ -223,8 +219,8 @@ fn save_readoption(more: Str) {
 test "--check counts each readopted change" {
   (more, count) = each(
     (fifth(), 8),
-    (fifth() + seventh("@readopt Ord. 5"), 11),
-    (seventh("@readopt Ord. 1") + fifth(), 11),
+    (fifth() + ordinance(7, "@readopt Ord. 5"), 11),
+    (ordinance(7, "@readopt Ord. 1") + fifth(), 11),
   )
   save_readoption(more)
   expect run_check() == (0, "{count} changes made, 0 not made.\n")
@@ -245,7 +241,7 @@ test "--check lists a readopted change that fails at its own amendment's @readop
       "9 changes made, 1 not made.",
     ),
     (
-      fifth(both_and_more) + seventh("@readopt Ord. 5"),
+      fifth(both_and_more) + ordinance(7, "@readopt Ord. 5"),
       "new.txt:4: Ord. 5 {absent}\nnew.txt:10: Ord. 7 {absent}",
       "15 changes made, 2 not made.",
     ),
@@ -267,13 +263,13 @@ test "a @readopt stops the program unless its amendment is loaded, has lapsed an
     ),
     (fifth("@readopt Ord. 5"), "3: Ord. 5 can't readopt Ord. 5: it hasn't lapsed by 2022-03-01"),
     (
-      fifth("@readopt Ord. 7") + seventh("@readopt Ord. 5"),
+      fifth("@readopt Ord. 7") + ordinance(7, "@readopt Ord. 5"),
       "3: Ord. 5 can't readopt Ord. 7: it hasn't lapsed by 2022-03-01",
     ),
-    (dated_ordinance(6, "2023-01-01", "@readopt Ord. 1") + fifth(), "3: {again} Ord. 5"),
+    (ordinance(6, "@readopt Ord. 1", on: "2023-01-01") + fifth(), "3: {again} Ord. 5"),
     (fifth("@readopt Ord. 1\n@readopt Ord. 1"), "4: {again} Ord. 5"),
-    (fifth() + seventh("@readopt Ord. 5\n@readopt Ord. 1"), "7: {again} Ord. 7"),
-    (fifth() + seventh("@readopt Ord. 1\n@readopt Ord. 5"), "7: {again} Ord. 7"),
+    (fifth() + ordinance(7, "@readopt Ord. 5\n@readopt Ord. 1"), "7: {again} Ord. 7"),
+    (fifth() + ordinance(7, "@readopt Ord. 1\n@readopt Ord. 5"), "7: {again} Ord. 7"),
   )
   save_readoption(more)
   expect_stop("new.txt:{message}")
@@ -305,7 +301,7 @@ test "--check lists a readopted change whose number has gone to another section"
     (three_changes("@repeal 305.5"), fifth(), "3 3", "4 changes made, 2 not made."),
     (
       three_changes(),
-      fifth() + seventh("@readopt Ord. 5"),
+      fifth() + ordinance(7, "@readopt Ord. 5"),
       "3 3 6 6",
       "5 changes made, 4 not made.",
     ),
@@ -333,7 +329,7 @@ test "a renumbering that's for another section fails, and leaves its numbers in 
   sections = "@section 311 Tests\n@section 312 Fees\n@section 400 Vents"
   save("code/0.txt", edition("2018", "2018-01-01", "@section 312 Tests"))
   save("code/1.txt", edition("2021", "2022-01-01", "@renumber 312 to 311\n{sections}"))
-  save("code/old.txt", nth_ordinance(1, "@renumber 312 to 313"))
+  save("code/old.txt", ordinance(1, "@renumber 312 to 313"))
   save("code/new.txt", fifth("@readopt Ord. 1\n@insert 313 Pans\n@append 400\nSize them."))
   Env.arguments = ["code/0.txt", "code"]
   moved = "Ord. 5 can't renumber 312 to 313: its section 312 was renumbered 313 by Ord. 1, "

@@ -1,7 +1,7 @@
 // Builds prose from phrases whose numbers are known to be references or not. Every section that
 // they could mean gets renumbered, so the reading shows which were taken for references.
 import ./catalog { Catalog }
-import ./fixtures { rules_on, ordinance }
+import ./fixtures { ordinance, rules_on }
 import ./links
 import ./words
 
@@ -178,7 +178,7 @@ fn expect_only_references_to_move(phrases: [(u8, Phrase)]) {
     + "@section 304\n@section 304.7\n@section 12.5\n@section P2603.5\n@section 1.25"
   moves = "@renumber 304 to 404\n@renumber 12.5 to 13.5\n"
     + "@renumber P2603.5 to P2703.5\n@renumber 1.25 to 1.26"
-  book = Catalog(rules_on("2030-01-01", base, ordinance(19, moves)))
+  book = Catalog(rules_on("2030-01-01", base, ordinance(1, moves)))
   expect words.join(book.reading(0)) == words.join(words.split(prose(phrases, true)))
   expect links.in_section(book, 0).size == phrases.sum(((_, phrase)) => phrase.reference_count())
 }
@@ -228,7 +228,7 @@ test "every number in a list of sections follows its section" (
     + "@section 1002\n@section 304\n@section 7\n@section 1.25\n@section 1.3"
   moves = "@renumber 1002 to 1003\n@renumber 304 to 404\n@renumber 7 to 8\n"
     + "@renumber 1.25 to 1.26\n@renumber 1.3 to 1.4"
-  expect words.join(Catalog(rules_on("2030-01-01", base, ordinance(19, moves))).reading(0))
+  expect words.join(Catalog(rules_on("2030-01-01", base, ordinance(1, moves))).reading(0))
     == "{keyword} {current.join(", ")}{closing}{last.current} apply."
 }
 
@@ -246,7 +246,7 @@ test "no jumble of a citation's words makes it panic, or loses a word" (choices:
 fn is_followed(row: Str, next: Str) -> Bool {
   base = "@section 9\n  {row}{next}\n@section 304\n@section 304.7\n@section 7"
   moves = "@renumber 304 to 404\n@renumber 7 to 8"
-  book = Catalog(rules_on("2030-01-01", base, ordinance(19, moves)))
+  book = Catalog(rules_on("2030-01-01", base, ordinance(1, moves)))
   at = words.split(row).size - 1
   book.reading(0)[at].text != book.passage(0)[at].text
 }
@@ -284,8 +284,8 @@ test "any other unit that begins a row or a line still belongs to the number bef
 // Returns how `text` is shown once 304 and 304A have moved, and how many links it has.
 fn shown_after_moves(text: Str) -> (Text, Size) {
   base = "@section 9\n{text}\n@section 304\n@section 304A\n@section 210.8\n@section 305"
-  source = ordinance(19, "@renumber 304 to 404\n@renumber 304A to 404A")
-    + ordinance(20, "@insert 20A\n@renumber 20A to 21A")
+  source = ordinance(1, "@renumber 304 to 404\n@renumber 304A to 404A")
+    + ordinance(2, "@insert 20A\n@renumber 20A to 21A")
   book = Catalog(rules_on("2030-01-01", base, source))
   (words.join(links.annotated(book.rules, book.passage(0))), links.in_section(book, 0).size)
 }
@@ -321,7 +321,7 @@ test "a rating with a dot spares the number before it, but is itself still read 
 }
 
 test "any other number in a list is still cited" {
-  moved = "404 [renumbered from 304 by Ord. 19]"
+  moved = "404 [renumbered from 304 by Ord. 1]"
   (text, count) = each(
     ("Apply Sections 210.8, 305 and 304 to 120-volt circuits.", 3),
     ("Apply Sections 210.8, 305, and 304 to 120-volt circuits.", 3),
@@ -334,5 +334,5 @@ test "any other number in a list is still cited" {
   )
   expect shown_after_moves(text) == (words.join(words.split(text)).replace("304", moved), count)
   expect shown_after_moves("See Sections 210.8, 777 and 304A.").0
-    == "See Sections 210.8, 777 [no such section] and 404A [renumbered from 304A by Ord. 19]."
+    == "See Sections 210.8, 777 [no such section] and 404A [renumbered from 304A by Ord. 1]."
 }

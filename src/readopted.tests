@@ -1,6 +1,6 @@
 // What the inspector sees once an ordinance has been readopted.
 import ./catalog { Catalog }
-import ./fixtures { dated_ordinance, edition, library_of, lines_of, nth_ordinance, rules_of }
+import ./fixtures { edition, library_of, lines_of, ordinance, rules_of }
 import ./history
 import ./history_page
 import ./screens { Desk }
@@ -24,18 +24,17 @@ pub const books: List<Text> = [
   edition("2024", "2025-01-01", sections("all pipe", 75)),
 ]
 
-pub const lapsed = nth_ordinance(
+pub const lapsed = ordinance(
   1,
   "@amend 305.4\n@strike 12\n@add 36\n@repeal 312\n@insert 504.3 Straps\nStrap the heater once.",
-) + nth_ordinance(2, "@amend 504.3\n@strike once\n@add twice\n@amend 708.1\n@strike 100\n@add 50")
+) + ordinance(2, "@amend 504.3\n@strike once\n@add twice\n@amend 708.1\n@strike 100\n@add 50")
 
 // Its words are only in the next edition.
-pub const third = nth_ordinance(3, "@amend 708.1\n@strike 75\n@add 60")
+pub const third = ordinance(3, "@amend 708.1\n@strike 75\n@add 60")
 
 pub const both_and_more = "@readopt Ord. 1\n@readopt Ord. 2\n@amend 305.4\n@strike 36\n@add 42"
 
-pub fn fifth(changes: Str = "@readopt Ord. 1") -> Text { dated_ordinance(5, "2022-03-01", changes) }
-pub fn seventh(changes: Str) -> Text { dated_ordinance(7, "2025-01-01", changes) }
+pub fn fifth(changes: Str = "@readopt Ord. 1") -> Text { ordinance(5, changes, on: "2022-03-01") }
 
 // These have the editions, Ord. 1, Ord. 2 and the amendments in `more`.
 fn catalog_on(date: Str, more: Str) -> Catalog {
@@ -140,26 +139,25 @@ test "a section that's inserted again continues the old one, with its history" {
 
 test "a readoption lapses too, and can itself be readopted" {
   expect pages_on("2025-01-01", fifth())[0] == ["305.4 Freezing", "Bury all pipe 12 inches deep."]
-  expect pages_on("2025-01-01", fifth() + seventh("@readopt Ord. {each(5, 1)}"))
+  expect pages_on("2025-01-01", fifth() + ordinance(7, "@readopt Ord. {each(5, 1)}"))
     == pages_naming("Ord. 7, effective 2025-01-01")
 }
 
 test "an ordinance can be readopted after an edition without it" {
-  expect pages_on("2025-01-01", seventh("@readopt Ord. 1"))
+  expect pages_on("2025-01-01", ordinance(7, "@readopt Ord. 1"))
     == pages_naming("Ord. 7, effective 2025-01-01")
 }
 
 test "a section that had moved comes back with its first number, and references follow it" {
-  moved = nth_ordinance(3, "@renumber 504.3 to 504.4")
+  moved = ordinance(3, "@renumber 504.3 to 504.4")
   expect pages_on("2022-03-01", moved + fifth()) == pages_naming("Ord. 5, effective 2022-03-01")
-  cited = nth_ordinance(4, "@replace 708.1\nSee Section 504.4.")
+  cited = ordinance(4, "@replace 708.1\nSee Section 504.4.")
   expect page(moved + cited + fifth(), "708.1").last()
     == "See Section 504.3 [renumbered from 504.4 by Ord. 5]."
 }
 
 test "it comes back even if the number that it lapsed with is in doubt" {
-  source =
-    nth_ordinance(3, "@renumber 504.3 to 504.4") + fifth("@renumber 9 to 504.4\n@readopt Ord. 1")
+  source = ordinance(3, "@renumber 504.3 to 504.4") + fifth("@renumber 9 to 504.4\n@readopt Ord. 1")
   expect page(source, "504.3").last() == "Strap the heater once."
 }
 
@@ -169,16 +167,16 @@ fn history_sizes(more: Str) -> List<Int> {
 }
 
 test "each insertion continues its own section, though another had the number later" {
-  pans = nth_ordinance(3, "@repeal 504.3\n@insert 504.3 Pans")
+  pans = ordinance(3, "@repeal 504.3\n@insert 504.3 Pans")
   expect history_sizes(pans) == [3, 2]
-  expect history_sizes(pans + seventh("@readopt Ord. 1")) == [4, 2]
-  expect history_sizes(pans + seventh("@readopt Ord. 3")) == [3, 3]
-  expect history_sizes(pans + seventh("@insert 504.3 Pans")) == [3, 2, 1]
+  expect history_sizes(pans + ordinance(7, "@readopt Ord. 1")) == [4, 2]
+  expect history_sizes(pans + ordinance(7, "@readopt Ord. 3")) == [3, 3]
+  expect history_sizes(pans + ordinance(7, "@insert 504.3 Pans")) == [3, 2, 1]
 }
 
 test "an insertion that only worked when it was readopted continues that section" {
-  source = nth_ordinance(3, "@insert 504.3 Pans") + fifth("@readopt Ord. 3")
-  expect history_sizes(source + seventh("@readopt Ord. {each(3, 5)}")) == [3, 3]
+  source = ordinance(3, "@insert 504.3 Pans") + fifth("@readopt Ord. 3")
+  expect history_sizes(source + ordinance(7, "@readopt Ord. {each(3, 5)}")) == [3, 3]
 }
 
 test "a readopted change isn't made, whether its number is vacant or another section's" {
@@ -188,7 +186,7 @@ test "a readopted change isn't made, whether its number is vacant or another sec
     "2022-01-01",
     "@renumber 1 to 2\n@renumber 2 to 3\n@section 2 Pipes\n@section 3 Vents",
   )
-  source = nth_ordinance(1, "@append 2\nSee Section 2.\n@repeal 1") + fifth()
+  source = ordinance(1, "@append 2\nSee Section 2.\n@repeal 1") + fifth()
   book = Catalog(rules_of("2022-03-01", [first, second], source))
   expect lines_of(section_page.lay_out(book, 0, 200))[2..] == [
     "! Ord. 5 can't append to 2: its section 2 was renumbered 3 by the 2021 edition, "

@@ -1,5 +1,5 @@
 import ./catalog { Catalog }
-import ./fixtures { rules_on, lines_of, ordinance }
+import ./fixtures { lines_of, ordinance, rules_on }
 import ./section_page
 
 const base = """
@@ -25,10 +25,10 @@ test "a number finds its section, and then subsections and citations" {
 }
 
 test "an old number finds the section that had it, after the one that has it now" {
-  source = ordinance(19, "@renumber 5.2 to 4\n@insert 5.2 Vents")
+  source = ordinance(1, "@renumber 5.2 to 4\n@insert 5.2 Vents")
   expect found("5.2", source) == ["5.2 Vents", "4 Traps"]
   expect found("4", source) == ["4 Traps", "5.1 Depth"]
-  expect found("5.2", ordinance(19, "@repeal 5.2\n@insert 5.2 Vents"))[..2]
+  expect found("5.2", ordinance(1, "@repeal 5.2\n@insert 5.2 Vents"))[..2]
     == ["5.2 Vents", "5.2 Traps"]
 }
 
@@ -40,8 +40,8 @@ test "every word has to be there, and headings and phrases come first" {
 }
 
 test "only the words in force are searched" {
-  source = ordinance(19, "@amend 6(A)\n@strike Use\n@add Avoid")
-  expect found("avoid", source, "2019-06-30").is_empty() and found("use", source).is_empty()
+  source = ordinance(1, "@amend 6(A)\n@strike Use\n@add Avoid")
+  expect found("avoid", source, "2018-12-31").is_empty() and found("use", source).is_empty()
   expect found("avoid", source) == ["6(A) Straps"]
 }
 
@@ -52,12 +52,12 @@ test "the matching words are picked out" {
 test "anything can be typed" (typed: Text) { expect found(typed).size <= 4 }
 
 test "a decimal is searched for, even with no digit before its point" {
-  source = ordinance(19, "@append 5\nLeave a gap (.5 inches).")
+  source = ordinance(1, "@append 5\nLeave a gap (.5 inches).")
   expect found(each(".5", ".5 inches"), source) == ["5 Drains"]
 }
 
 test "an item's old number finds the section that holds it" {
-  expect found("5.2(A)", ordinance(19, "@renumber 5.2 to 4\n@insert 5.2 Vents"))
+  expect found("5.2(A)", ordinance(1, "@renumber 5.2 to 4\n@insert 5.2 Vents"))
     == ["5.2 Vents", "4 Traps"]
 }
 
@@ -75,7 +75,7 @@ const shuffles: List<Text> = [
 test "any number that a section has had still finds it, with or without an item" (choices: [u8]) {
   var source = ""
   for at, choice in choices.first_items(10) {
-    source.add(ordinance(19 + at, shuffles[choice % shuffles.size]))
+    source.add(ordinance(at + 1, shuffles[choice % shuffles.size]))
   }
 
   book = Catalog(rules_on("2030-01-01", base, source))
@@ -123,7 +123,7 @@ test "a size is found however it's printed, and is shown as it was" {
 
 test "every word for a section finds what Section does" (choices: [u8]) {
   endings = [" 5", " 5.2", " 6(A)(2)", " 4", "  5.1", " § 5.2", " 5.2 deep", " 9."]
-  source = ordinance(19, "@renumber 5.2 to 4")
+  source = ordinance(1, "@renumber 5.2 to 4")
   for word in ["Sec.", "Subsection", "Article", "Art."] {
     var typed = ""
     for at, char in word.char_list() {

@@ -1,9 +1,9 @@
 // Readopting an ordinance once the numbers that it used have gone to other sections.
 import ./catalog { Catalog }
-import ./fixtures { dated_ordinance, edition, lines_of, nth_ordinance, rules_of }
+import ./fixtures { edition, lines_of, ordinance, rules_of }
 import ./links
 import ./problems
-import ./readopted { fifth, seventh }
+import ./readopted { fifth }
 import ./section_page
 import ./words
 
@@ -42,14 +42,11 @@ pub const books: List<Text> = [
 
 // Returns an Ord. 1 whose second change is `to_sleeves`.
 pub fn three_changes(to_sleeves: Str = "@replace 305.5\nUse steel sleeves.") -> Text {
-  nth_ordinance(
-    1,
-    "@amend 305.4\n@strike 12\n@add 36\n{to_sleeves}\n@append 312\nCall a day ahead.",
-  )
+  ordinance(1, "@amend 305.4\n@strike 12\n@add 36\n{to_sleeves}\n@append 312\nCall a day ahead.")
 }
 
-pub const shift_and_replace = nth_ordinance(1, "@renumber 312 to 313\n@renumber 313 to 314")
-  + nth_ordinance(2, "@replace 313\nTest it twice.")
+pub const shift_and_replace = ordinance(1, "@renumber 312 to 313\n@renumber 313 to 314")
+  + ordinance(2, "@replace 313\nTest it twice.")
 
 fn catalog_on(date: Str, source: Str) -> Catalog {
   Catalog(rules_of(date, books.map(book => book[..]), source))
@@ -75,7 +72,7 @@ test "a readopted change isn't made on the section that has taken its number" {
   (verb, text) = each(("replace", "\nUse steel sleeves."), ("repeal", ""))
   book = catalog_on(
     date,
-    three_changes("@{verb} 305.5{text}") + fifth() + seventh("@readopt Ord. {each(5, 1)}"),
+    three_changes("@{verb} 305.5{text}") + fifth() + ordinance(7, "@readopt Ord. {each(5, 1)}"),
   )
   moved = "! {name} can't amend 305.4: its section 305.4 was renumbered 305.6 by the 2021 edition, "
     + "and 305.4 went to another section."
@@ -102,7 +99,7 @@ test "nor is it if a lapsed ordinance had moved the numbers, unless that's reado
 
 test "a change is for the section that it found, even if it couldn't be made there" {
   change = each("@amend 305.4\n@strike footing\n@add wall", "@renumber 305.4 to 305.5")
-  book = catalog_on("2022-03-01", nth_ordinance(1, change) + fifth())
+  book = catalog_on("2022-03-01", ordinance(1, change) + fifth())
   [report] = reports(book) else panic("it's reported once")
   expect report.ends_with("{went_elsewhere("305.4", "renumbered 305.6 by the 2021 edition")}.")
   expect page(book, "305.4 Corrosion") == ["! {report}", "Wrap pipe for 12 inches past a footing."]
@@ -111,7 +108,7 @@ test "a change is for the section that it found, even if it couldn't be made the
 
 test "a renumbering says what became of each section that it was to move, and none moves" {
   moves = "@renumber 305.4 to 306\n@renumber 312 to 307\n@renumber 305.5 to 308"
-  source = nth_ordinance(1, moves) + fifth("@renumber 305.6 to 305.7\n@readopt Ord. 1")
+  source = ordinance(1, moves) + fifth("@renumber 305.6 to 305.7\n@readopt Ord. 1")
   book = catalog_on("2022-03-01", source)
   freezing = "renumbered 306 by Ord. 1, then renumbered 305.6 by the 2021 edition, "
     + "then renumbered 305.7 by Ord. 5"
@@ -124,9 +121,9 @@ test "a renumbering says what became of each section that it was to move, and no
 }
 
 test "a change that has never found a section goes by the number, and is then for that section" {
-  source = nth_ordinance(1, "@replace 305.6\nBury it deep.")
+  source = ordinance(1, "@replace 305.6\nBury it deep.")
     + fifth()
-    + seventh("@renumber 305.6 to 305.7\n@insert 305.6 Pans\n@readopt Ord. {each(1, 5)}")
+    + ordinance(7, "@renumber 305.6 to 305.7\n@insert 305.6 Pans\n@readopt Ord. {each(1, 5)}")
   expect page(catalog_on("2022-03-01", source), "305.6 Freezing") == ["Bury it deep."]
   report = "! Ord. 7 can't replace 305.6: {went_elsewhere("305.6", "renumbered 305.7 by Ord. 7")}."
   book = catalog_on("2025-01-01", source)
@@ -134,8 +131,8 @@ test "a change that has never found a section goes by the number, and is then fo
 }
 
 test "a number that was in doubt found no section" {
-  source = nth_ordinance(1, "@insert 313 Pans\n@append 313\nDrain them.")
-    + dated_ordinance(4, "2022-02-01", "@repeal 313")
+  source = ordinance(1, "@insert 313 Pans\n@append 313\nDrain them.")
+    + ordinance(4, "@repeal 313", on: "2022-02-01")
     + fifth()
   expect page(catalog_on("2022-03-01", source), "313 Pans") == ["Drain them."]
 }
@@ -153,9 +150,9 @@ fn cited_in(book: Catalog, number: Str) -> (Text, List<Text>) {
 
 test "a readopted reference keeps its section, and the amendment's own goes by today's numbers" {
   cited = "@insert 504.3 Straps\n@append 504.1\nSee Section 305.4, Section 305.5 and Section 504.3."
-  source = nth_ordinance(1, cited)
+  source = ordinance(1, cited)
     + fifth("@readopt Ord. 1\n@append 312\nSee Section 305.4.")
-    + seventh("@readopt Ord. 5")
+    + ordinance(7, "@readopt Ord. 5")
   book = catalog_on(each("2022-03-01", "2025-01-01"), source)
   text = "Fit a relief valve.\n\nSee Section 305.6 [renumbered from 305.4 by the 2021 edition], "
     + "Section 305.5 [repealed by the 2021 edition] and Section 504.3."
@@ -163,9 +160,9 @@ test "a readopted reference keeps its section, and the amendment's own goes by t
   expect cited_in(book, "312") == ("Test pipe with air.\n\nSee Section 305.4.", ["305.4 Corrosion"])
 }
 
-pub const cite_move_and_quote = nth_ordinance(1, "@append 504.1\nTest it under Section 312.")
-  + nth_ordinance(2, "@renumber 312 to 314\n@insert 312 Inspection")
-  + nth_ordinance(3, "@amend 504.1\n@after Section 314\n@add before backfill")
+pub const cite_move_and_quote = ordinance(1, "@append 504.1\nTest it under Section 312.")
+  + ordinance(2, "@renumber 312 to 314\n@insert 312 Inspection")
+  + ordinance(3, "@amend 504.1\n@after Section 314\n@add before backfill")
 
 pub const all_three = "@readopt Ord. 1\n@readopt Ord. 2\n@readopt Ord. 3"
 
@@ -185,19 +182,19 @@ test "a reference keeps its section in every kind of readopted text" {
     ("@amend 313\n@strike Pay $50\n@add See 305.4", "313"),
     ("@insert 314 Fees\nSee 305.4.", "314"),
   )
-  book = catalog_on("2022-03-01", nth_ordinance(1, change) + fifth())
+  book = catalog_on("2022-03-01", ordinance(1, change) + fifth())
   expect cited_in(book, number)
     == ("See 305.6 [renumbered from 305.4 by the 2021 edition].", ["305.6 Freezing"])
 }
 
 test "so does one in a heading" {
   (verb, number) = each(("replace", "313"), ("insert", "314"))
-  book = catalog_on("2022-03-01", nth_ordinance(1, "@{verb} {number} Under 305.5") + fifth())
+  book = catalog_on("2022-03-01", ordinance(1, "@{verb} {number} Under 305.5") + fifth())
   expect page(book, "{number} Under 305.5 [repealed by the 2021 edition]").is_empty()
 }
 
 test "a bare number that no section had yet doesn't become a reference" {
-  book = catalog_on("2022-03-01", nth_ordinance(1, "@replace 313\nUse grade 305.6.") + fifth())
+  book = catalog_on("2022-03-01", ordinance(1, "@replace 313\nUse grade 305.6.") + fifth())
   expect cited_in(book, "313") == ("Use grade 305.6.", [])
 }
 
@@ -205,7 +202,7 @@ test "a readopted number that looks like a quantity goes by its own ordinance's 
   (sections, sentence) = ("@section 100\n@section 101\n@section 210.8", "See Sections 210.8, 110A.")
   first = edition("2018", "2018-01-01", sections)
   second = edition("2021", "2022-01-01", "{sections}\n@section 110A")
-  source = nth_ordinance(1, "@append 100\n{sentence}")
+  source = ordinance(1, "@append 100\n{sentence}")
     + fifth("@readopt Ord. 1\n@append 101\n{sentence}\n@repeal 110A")
   book = Catalog(rules_of("2022-03-01", [first, second], source))
   expect cited_in(book, "100") == (sentence, ["210.8"])

@@ -1,5 +1,5 @@
 import ./catalog { Catalog }
-import ./fixtures { rules_on, lines_of, nth_ordinance }
+import ./fixtures { lines_of, ordinance, rules_on }
 import ./screens { desk_with, right }
 import ./section_page
 
@@ -15,7 +15,7 @@ fn warnings(date: Str, sections: Str, source: Str) -> List<Text> {
 const with_items = "@section 210\n@section 210.8\n  (A) Bathrooms.\n  (B) Garages.\n@section 210.9"
 
 test "a failed change to an item is reported at the section that holds it" {
-  source = nth_ordinance(1, "@repeal 210.8(B)")
+  source = ordinance(1, "@repeal 210.8(B)")
   report = "! Ord. 1 can't repeal 210.8(B): there's no section 210.8(B)."
   expect warnings("2019-01-01", with_items, source) == ["210.8 {report}"]
   expect warnings("2018-12-31", with_items, source).is_empty()
@@ -31,8 +31,8 @@ test "a failed change to an item is reported at the section that holds it" {
 
 test "a failed repeal or renumbering is reported at the subsections that were in force" {
   sections = ["305", "305.1", "306", "306.1", "308.1", "3051"].map(each => "@section {each}\n")
-  source = nth_ordinance(1, "@renumber 305 to 306\n@repeal 308")
-    + nth_ordinance(2, "@renumber 306.1 to 307.1\n@insert 305.2 New\nText.")
+  source = ordinance(1, "@renumber 305 to 306\n@repeal 308")
+    + ordinance(2, "@renumber 306.1 to 307.1\n@insert 305.2 New\nText.")
   (date, moved) = each(("2019-01-01", "306.1"), ("2020-01-01", "307.1"))
   first = "! Ord. 1 can't renumber 305 to 306: there would be two sections 306."
   expect warnings(date, sections.join(""), source) == [
@@ -46,7 +46,7 @@ test "a failed repeal or renumbering is reported at the subsections that were in
 
 // Returns the sections that report something, once Ord. 1 and then Ord. 2 have been tried.
 fn warned(first: Str, second: Str) -> List<Text> {
-  source = nth_ordinance(1, first) + nth_ordinance(2, second)
+  source = ordinance(1, first) + ordinance(2, second)
   warnings("2020-01-01", with_items, source).map(line => Text(line.cut(' ').0))
 }
 
