@@ -1,16 +1,14 @@
 // What the inspector sees when several editions are loaded.
 import extra/tui { Style }
 import ./catalog { Catalog }
-import ./fixtures {
-  edition, edition_2018, edition_2021, library_of, lines_of, ordinance, ordinance_1,
-  ordinances_3_and_4, rules_of, sections_2021,
-}
+import ./fixtures { edition, library_of, lines_of, ordinance, rules_of }
 import ./history_page
 import ./problems
 import ./register { SectionId }
 import ./screens { Desk, end, escape }
 import ./search { Query }
 import ./section_page
+import ./stories { edition_2018, edition_2021, ordinance_1, ordinances_3_and_4, sections_2021 }
 import ./styles
 
 const ordinance_2 = ordinance(

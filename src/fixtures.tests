@@ -44,54 +44,6 @@ pub fn ordinance(number: Int, changes: Str, on: Str? = none) -> Text {
   "@amendment Ord. {number}\n@effective {on else "{2018 + number}-01-01"}\n{changes}\n"
 }
 
-// Two editions, and an amendment of the first, that use the same numbers for different sections.
-pub const edition_2018 = edition(
-  "2018",
-  "2018-01-01",
-  """
-    @section 305.4 Freezing
-    Bury pipe 12 inches deep.
-    @section 305.4.1 Sewers
-    Bury sewers too.
-    @section 305.5 Sleeves
-    Sleeve pipe in concrete.
-    @section 312 Tests
-    Test pipe laid under Section 305.4.
-    @section 504.1 Valves
-    Fit a relief valve.
-    """,
-)
-
-pub const ordinance_1 = ordinance(1, """
-  @amend 305.4
-  @strike 12
-  @add 36
-  @repeal 312
-  @renumber 504.1 to 504.2
-  @insert 504.1 Straps
-  Strap the heater.
-  """)
-
-pub const sections_2021 = """
-  @section 305.5 Plates
-  Shield pipe at studs.
-  @section 305.6 Freezing
-  Bury pipe 18 inches deep.
-  @section 305.6.1 Sewers
-  Bury sewers too.
-  @section 312 Tests
-  Test pipe laid under Section 305.6.
-  @section 504.1 Valves
-  Fit a relief valve.
-  """
-
-pub const edition_2021 =
-  edition("2021", "2022-01-01", "@repeal 305.5\n@renumber 305.4 to 305.6\n{sections_2021}")
-
-// Each would work in the other's edition.
-pub const ordinances_3_and_4 = ordinance(3, "@repeal 305.6", on: "2021-12-31")
-  + ordinance(4, "@amend 305.6\n@strike 36\n@add 48", on: "2023-01-01")
-
 pub fn lines_of(page: Page) -> List<Text> {
   page.rows.map(row => Text(row.map(run => run.text).join("").trim_end()))
 }

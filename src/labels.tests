@@ -3,11 +3,11 @@ import ./catalog { Catalog }
 import ./fixtures { edition, lines_of, ordinance, rules_of, rules_on }
 import ./history_page
 import ./links
-import ./readopted { fifth }
 import ./references { Target }
 import ./screens { desk_with }
 import ./search { Query }
 import ./section_page
+import ./stories { fifth }
 import ./words
 
 const parts = "@section 210.8\n@section 210.8(A)\n@section 210.8(B)\n@section 210.8(C)"

@@ -3,12 +3,12 @@ import sockets { FakeSignals }
 import system { FakeDisk, FakeEnv, FakeLog, FakeStdin, FakeStdout }
 import unix { FakeTerminal }
 import ./catalog { Catalog }
-import ./fixtures {
-  edition, edition_2018, edition_2021, lines_of, ordinance, ordinance_1, ordinances_3_and_4,
-}
-import ./readopted { both_and_more, fifth, third }
+import ./fixtures { edition, lines_of, ordinance }
 import ./section_page
-import ./shifted { all_three, cite_move_and_quote, shift_and_replace, three_changes }
+import ./stories {
+  all_three, both_and_more, cite_move_and_quote, edition_2018, edition_2021, fifth, ordinance_1,
+  ordinances_3_and_4, shift_and_replace, third, three_changes,
+}
 
 const base = "@code Test Code\n@effective 2018-01-01\n@section 1 Depth\nBury it 12 inches deep."
 
@@ -209,8 +209,8 @@ test "a failing disk never leaves an edition out unnoticed" {
 
 // Saves three editions, the lapsed Ord. 1 and Ord. 2, and `more`. They're named in either order.
 fn save_readoption(more: Str) {
-  for at, book in readopted.books { save("code/{at}.txt", book) }
-  save("old.txt", readopted.lapsed)
+  for at, book in stories.steady_editions { save("code/{at}.txt", book) }
+  save("old.txt", stories.lapsed)
   save("new.txt", more)
   Env.arguments =
     each(["code/0.txt", "code", "old.txt", "new.txt"], ["code/1.txt", "new.txt", "old.txt", "code"])
@@ -277,7 +277,7 @@ test "a @readopt stops the program unless its amendment is loaded, has lapsed an
 
 test "an amendment can't readopt one of its own edition, though both lapse later" {
   save_readoption(fifth())
-  save("old.txt", "{readopted.lapsed}@readopt Ord. 1")
+  save("old.txt", "{stories.lapsed}@readopt Ord. 1")
   expect_stop("old.txt:17: Ord. 2 can't readopt Ord. 1: it hasn't lapsed by 2020-01-01")
 }
 
@@ -289,7 +289,7 @@ fn expect_stop(message: Str) {
 
 // Saves the editions whose numbers shift, with the amendments in `lapsed` and `readopting`.
 fn save_shifted(lapsed: Str, readopting: Str) {
-  for at, book in shifted.books { save("code/{at}.txt", book) }
+  for at, book in stories.shifting_editions { save("code/{at}.txt", book) }
   save("old.txt", lapsed)
   save("new.txt", readopting)
   Env.arguments = ["code/0.txt", "code", "old.txt", "new.txt"]

@@ -2,8 +2,8 @@
 import ./catalog { Catalog }
 import ./changes { Obstacle }
 import ./fixtures { edition, ordinance, rules_of, rules_on }
-import ./readopted { fifth }
 import ./search { Query }
+import ./stories { fifth }
 import ./words
 
 // Returns how section 1 reads once each of these ordinances has amended it, and what was reported.

@@ -5,44 +5,16 @@ import ./history
 import ./history_page
 import ./screens { Desk }
 import ./section_page
+import ./stories { both_and_more, fifth, lapsed, steady_editions, third }
 import ./styles
-
-fn sections(pipe: Str, feet: Int) -> Text {
-  """
-    @section 305.4 Freezing
-    Bury {pipe} 12 inches deep.
-    @section 312 Tests
-    Test pipe with air.
-    @section 708.1 Cleanouts
-    Space them {feet} feet apart.
-    """
-}
-
-pub const books: List<Text> = [
-  edition("2018", "2018-01-01", sections("pipe", 100)),
-  edition("2021", "2022-01-01", sections("all pipe", 75)),
-  edition("2024", "2025-01-01", sections("all pipe", 75)),
-]
-
-pub const lapsed = ordinance(
-  1,
-  "@amend 305.4\n@strike 12\n@add 36\n@repeal 312\n@insert 504.3 Straps\nStrap the heater once.",
-) + ordinance(2, "@amend 504.3\n@strike once\n@add twice\n@amend 708.1\n@strike 100\n@add 50")
-
-// Its words are only in the next edition.
-pub const third = ordinance(3, "@amend 708.1\n@strike 75\n@add 60")
-
-pub const both_and_more = "@readopt Ord. 1\n@readopt Ord. 2\n@amend 305.4\n@strike 36\n@add 42"
-
-pub fn fifth(changes: Str = "@readopt Ord. 1") -> Text { ordinance(5, changes, on: "2022-03-01") }
 
 // These have the editions, Ord. 1, Ord. 2 and the amendments in `more`.
 fn catalog_on(date: Str, more: Str) -> Catalog {
-  Catalog(rules_of(date, books.map(book => book[..]), lapsed + more))
+  Catalog(rules_of(date, steady_editions.map(book => book[..]), lapsed + more))
 }
 
 fn desk_on(date: Str, more: Str) -> Desk {
-  var desk = Desk(library_of(books.map(book => book[..]), lapsed + more))
+  var desk = Desk(library_of(steady_editions.map(book => book[..]), lapsed + more))
   _ = desk.press("{date}\r")
   desk
 }

@@ -3,53 +3,14 @@ import ./catalog { Catalog }
 import ./fixtures { edition, lines_of, ordinance, rules_of }
 import ./links
 import ./problems
-import ./readopted { fifth }
 import ./section_page
+import ./stories {
+  all_three, cite_move_and_quote, fifth, shift_and_replace, shifting_editions, three_changes,
+}
 import ./words
 
-const unmoved = """
-  @section 312 Tests
-  Test pipe with air.
-  @section 313 Fees
-  Pay $50.
-  @section 504.1 Valves
-  Fit a relief valve.
-  """
-
-const first_sections = """
-  @section 305.4 Freezing
-  Bury pipe 12 inches deep.
-  @section 305.5 Sleeves
-  Sleeve pipe in concrete.
-  {unmoved}
-  """
-
-const later_sections = """
-  @section 305.4 Corrosion
-  Wrap pipe for 12 inches past a footing.
-  @section 305.5 Plates
-  Shield pipe at studs.
-  @section 305.6 Freezing
-  Bury pipe 12 inches deep.
-  {unmoved}
-  """
-
-pub const books: List<Text> = [
-  edition("2018", "2018-01-01", first_sections),
-  edition("2021", "2022-01-01", "@repeal 305.5\n@renumber 305.4 to 305.6\n{later_sections}"),
-  edition("2024", "2025-01-01", later_sections),
-]
-
-// Returns an Ord. 1 whose second change is `to_sleeves`.
-pub fn three_changes(to_sleeves: Str = "@replace 305.5\nUse steel sleeves.") -> Text {
-  ordinance(1, "@amend 305.4\n@strike 12\n@add 36\n{to_sleeves}\n@append 312\nCall a day ahead.")
-}
-
-pub const shift_and_replace = ordinance(1, "@renumber 312 to 313\n@renumber 313 to 314")
-  + ordinance(2, "@replace 313\nTest it twice.")
-
 fn catalog_on(date: Str, source: Str) -> Catalog {
-  Catalog(rules_of(date, books.map(book => book[..]), source))
+  Catalog(rules_of(date, shifting_editions.map(book => book[..]), source))
 }
 
 // Returns the lines below this caption, without those that name an amendment or an edition.
@@ -159,12 +120,6 @@ test "a readopted reference keeps its section, and the amendment's own goes by t
   expect cited_in(book, "504.1") == (text, ["305.6 Freezing", "305.5 Sleeves", "504.3 Straps"])
   expect cited_in(book, "312") == ("Test pipe with air.\n\nSee Section 305.4.", ["305.4 Corrosion"])
 }
-
-pub const cite_move_and_quote = ordinance(1, "@append 504.1\nTest it under Section 312.")
-  + ordinance(2, "@renumber 312 to 314\n@insert 312 Inspection")
-  + ordinance(3, "@amend 504.1\n@after Section 314\n@add before backfill")
-
-pub const all_three = "@readopt Ord. 1\n@readopt Ord. 2\n@readopt Ord. 3"
 
 test "a readopted reference follows a move that's readopted with it, and can be quoted" {
   (readopted, shown, caption) = each(
