@@ -1,7 +1,7 @@
 // The rows and paragraphs of the text that an amendment adds inside a section.
 import extra/tui { Style }
 import ./catalog { Catalog }
-import ./fixtures { amendments_in, day, lines_of, ordinance, rules_on }
+import ./fixtures { amendments_in, catalog_on, code_of, lines_of, ordinance }
 import ./flow { Page }
 import ./history_page
 import ./links
@@ -14,7 +14,7 @@ import ./styles
 fn plumbing_with(changes: Str) -> Catalog {
   var library = sample()
   library.later = [:amendment(amendments_in(ordinance(1, changes))[0])]
-  Catalog(library.as_of(day("2030-01-01")) else panic("the sample is in force"))
+  catalog_on("2030-01-01", library)
 }
 
 fn id_of(book: Catalog, number: Str) -> SectionId {
@@ -140,7 +140,7 @@ test "added text has the rows that it was typed with, and the rest keeps its own
     + (if struck.is_empty() { "" } else { "@strike{source_of(struck)}\n" })
     + "@add{below}{source_of(added)[below.size..]}"
   base = "@section 1\n{source_of(before + struck + after)}"
-  book = Catalog(rules_on("2030-01-01", base, ordinance(1, change)))
+  book = catalog_on("2030-01-01", code_of(base, ordinance(1, change)))
 
   if struck.first() is some(replaced) {
     added[0].line_breaks = max(added[0].line_breaks, replaced.line_breaks)

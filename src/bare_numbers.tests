@@ -1,9 +1,9 @@
 // References that cite a section by its number alone, as electrical codes do.
 import ./catalog { Catalog }
-import ./fixtures { library_of, lines_of, ordinance, rules_on }
+import ./fixtures { catalog_on, code_of, library_of, lines_of, ordinance }
 import ./history
 import ./links
-import ./screens { Desk }
+import ./screens { Desk, desk_on }
 import ./search { Query }
 import ./section_page
 
@@ -12,15 +12,14 @@ const electrical_amendments: Str = embed "../samples/electrical/amendments.txt"
 
 // Returns the electrical sample with no "Section" before its numbers, opened on this permit date.
 fn electrical_on(date: Str) -> Desk {
-  var desk = Desk(
-    library_of([electrical.replace("Section ", "")], electrical_amendments.replace("Section ", ""))
+  desk_on(
+    date,
+    library_of([electrical.replace("Section ", "")], electrical_amendments.replace("Section ", "")),
   )
-  _ = desk.press("{date}\r")
-  desk
 }
 
 fn catalog_of(sections: Str, source: Str, date: Str = "2030-01-01") -> Catalog {
-  Catalog(rules_on(date, sections, source))
+  catalog_on(date, code_of(sections, source))
 }
 
 fn last_line(book: Catalog, id: Size) -> Text {

@@ -1,12 +1,13 @@
 // The columns of a table that an amendment changes.
 import extra/tui
 import ./catalog { Catalog }
-import ./fixtures { lines_of, ordinance, rules_on }
+import ./fixtures { code_of, lines_of, ordinance, rules_on }
 import ./section_page
 
 // Returns the rows of section 604.1 as they're drawn, once Ord. 1 has made these changes.
 fn drawn(rows: [Text], changes: Str, columns: Size = 1000) -> List<Text> {
-  rules = rules_on("2019-01-01", "@section 604.1\n{rows.join("\n")}", ordinance(1, changes))
+  rules =
+    rules_on("2019-01-01", code_of("@section 604.1\n{rows.join("\n")}", ordinance(1, changes)))
   expect rules.problems.is_empty()
   page = section_page.lay_out(Catalog(rules), 0, columns)
   copy lines_of(page)[page.word_rows[0]..]
@@ -71,7 +72,7 @@ test "a whole number and a fraction are two cells in a row, and one number in pr
   expect drawn(flows, "@amend 604.1\n@strike 1.5 2.2\n@add 1  1/2")[1]
     == "  Sink           1      1/2"
   changes = "@amend 1\n@strike 2\n@add 1  1/2\n@amend 1\n@strike 1/2 inch"
-  prose = rules_on("2019-01-01", "@section 1\nUse 2 inch pipe.", ordinance(1, changes))
+  prose = rules_on("2019-01-01", code_of("@section 1\nUse 2 inch pipe.", ordinance(1, changes)))
   expect prose.problems.map(each => each.obstacle) == [:words_absent("1/2 inch")]
 }
 

@@ -1,6 +1,7 @@
 // Helpers for the tests of several modules.
 import time { Date }
 import ./amendments { Amendment }
+import ./catalog { Catalog }
 import ./flow { Page }
 import ./laws { Law }
 import ./library { Library }
@@ -17,21 +18,24 @@ pub fn amendments_in(source: Str, editions: [Date] = []) -> List<Amendment> {
 
 // Returns the editions in `books`, of which the first is the earliest, with the amendments in
 // `source`.
-pub fn library_of(books: [Str], source: Str = "") -> Library {
+pub fn library_of(books: [Text], source: Str = "") -> Library {
   editions = books.map(book => Frozen.of(rulebook.parse(book)))
   found = amendments_in(source, editions.map(book => book.effective))
   later = editions[1..].map(book => Law.edition(book)) + found.map(each => Law.amendment(each))
   Library { earliest: editions[0], later }
 }
 
-pub fn rules_of(date: Str, books: [Str], source: Str = "") -> Rules {
-  library_of(books, source).as_of(day(date)) else panic("a test's date has an edition")
+// Returns one rulebook of these `sections`, effective on 2018-01-01, with the amendments in
+// `source`.
+pub fn code_of(sections: Str, source: Str = "") -> Library {
+  library_of(["@code Test Code\n@effective 2018-01-01\n{sections}"], source)
 }
 
-// Assembles a base of these `sections`, effective in 2018, with the amendments in `source`.
-pub fn rules_on(date: Str, sections: Str, source: Str = "") -> Rules {
-  rules_of(date, ["@code Test Code\n@effective 2018-01-01\n{sections}"], source)
+pub fn rules_on(date: Str, library: Library) -> Rules {
+  library.as_of(day(date)) else panic("a test's date has an edition")
 }
+
+pub fn catalog_on(date: Str, library: Library) -> Catalog { Catalog(rules_on(date, library)) }
 
 // Returns the source of an edition, whose `body` begins at line 4.
 pub fn edition(name: Str, effective: Str, body: Str) -> Text {

@@ -1,4 +1,4 @@
-import ./fixtures { ordinance, rules_on }
+import ./fixtures { code_of, ordinance, rules_on }
 
 const definitions = """
   @section 2
@@ -13,7 +13,7 @@ const definitions = """
 
 // Returns each term in the first section, with the number of the section that defines it.
 fn terms(first: Str, source: Str = "", date: Str = "2030-01-01") -> List<Text> {
-  book = rules_on(date, "{first}\n{definitions}", source).register
+  book = rules_on(date, code_of("{first}\n{definitions}", source)).register
   passage = book.sections[0].current().words.value
   Glossary(book).uses(book, 0).map(found => {
     number = book.sections[found.definition.section].current().number

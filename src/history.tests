@@ -1,4 +1,4 @@
-import ./fixtures { ordinance, rules_on }
+import ./fixtures { code_of, ordinance, rules_on }
 
 fn marked_up(tokens: [Token]) -> Text {
   words.join(tokens.map(token => Word {
@@ -17,7 +17,7 @@ fn history_of(
   id: SectionId = 0,
   date: Str = "2030-01-01",
 ) -> List<Text> {
-  assembled = rules_on(date, sections, source)
+  assembled = rules_on(date, code_of(sections, source))
   entries(assembled, assembled.register.sections[id])
     .map(entry => "{entry.step} | {marked_up(entry.caption)} | {marked_up(entry.body)}")
 }

@@ -1,10 +1,10 @@
 // References that are shortened to their labels, as in "Sections 210.8(A) and (B)".
 import ./catalog { Catalog }
-import ./fixtures { edition, lines_of, ordinance, rules_of, rules_on }
+import ./fixtures { catalog_on, code_of, edition, library_of, lines_of, ordinance }
 import ./history_page
 import ./links
 import ./references { Target }
-import ./screens { desk_with }
+import ./screens { desk_on }
 import ./search { Query }
 import ./section_page
 import ./stories { fifth }
@@ -16,7 +16,7 @@ const shift = "@repeal 210.8(B)\n@renumber 210.8(C) to 210.8(B)"
 // Section 100 has the `text`, and Ord. 1, Ord. 2 and so on make the `changes`.
 fn book_of(text: Str, sections: Str, changes: [Text]) -> Catalog {
   source = List.filled_by(changes.size, at => ordinance(at + 1, changes[at])).join("")
-  Catalog(rules_on("2100-01-01", "@section 100\n{text}\n{sections}", source))
+  catalog_on("2100-01-01", code_of("@section 100\n{text}\n{sections}", source))
 }
 
 fn shown(book: Catalog) -> Text {
@@ -27,7 +27,7 @@ fn shown(book: Catalog) -> Text {
 test "a label is a link, and says what has become of its section" {
   text = "See Sections 210.8(A), (B), and (C)."
   var desk =
-    desk_with("2018-12-31", "@section 100\n{text}\n{parts}", ordinance(1, shift), (200, 30))
+    desk_on("2018-12-31", code_of("@section 100\n{text}\n{parts}", ordinance(1, shift)), (200, 30))
   expect desk.read("") == "100 {text}"
   expect desk.read("\t\t\t\r") == "210.8(C)"
   expect desk.read("b\t\r") == "210.8(A)"
@@ -227,7 +227,7 @@ fn editions_of(text: Str, later_text: Str, sections: Str, lines: Str = "") -> Li
 // Ord. 5 readopts Ord. 1, which makes this `change`, and Ord. 7 readopts Ord. 5.
 fn readopted_on(date: Str, books: [Text], change: Str) -> Catalog {
   source = ordinance(1, change) + fifth() + ordinance(7, "@readopt Ord. 5")
-  Catalog(rules_of(date, books.map(book => book[..]), source))
+  catalog_on(date, library_of(books, source))
 }
 
 const swap = "@renumber 210.8 to 210.9\n@renumber 210.9 to 210.8"
@@ -284,7 +284,7 @@ test "readopting an ordinance never changes where its references and labels lead
     + fifth("@readopt Ord. 1\n{shuffled(after).first() else ""}")
     + ordinance(7, "@readopt Ord. 5")
   led_to = ["2020-01-01", "2022-03-01", "2025-01-01"].map(date => {
-    book = Catalog(rules_of(date, books.map(each => each[..]), source))
+    book = catalog_on(date, library_of(books, source))
     destinations(book)[1..].map(target => target?.section)
   })
 

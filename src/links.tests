@@ -1,4 +1,4 @@
-import ./fixtures { lines_of, ordinance, rules_on }
+import ./fixtures { catalog_on, code_of, lines_of, ordinance }
 import ./history_page
 import ./search { Query }
 import ./section_page
@@ -26,7 +26,7 @@ test "a reference reads as it does in the text, wherever else it's shown" (choic
   }
 
   base = "@section 1\nSection 2 covers work.\n@section {cites_in_heading}\n@section 7"
-  book = Catalog(rules_on("2050-01-01", base, source))
+  book = catalog_on("2050-01-01", code_of(base, source))
   page = lines_of(section_page.lay_out(book, 1, 10_000))
   in_text = citation_in(page[page.size - 1])
   (caption, text) = ("2 Work under {in_text}", "\"Work\" means work under {in_text}")

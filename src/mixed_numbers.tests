@@ -1,7 +1,6 @@
 // Quoting a mixed number, and what only looks like one.
-import ./catalog { Catalog }
 import ./changes { Obstacle }
-import ./fixtures { edition, ordinance, rules_of, rules_on }
+import ./fixtures { catalog_on, code_of, edition, library_of, ordinance }
 import ./search { Query }
 import ./stories { fifth }
 import ./words
@@ -9,7 +8,7 @@ import ./words
 // Returns how section 1 reads once each of these ordinances has amended it, and what was reported.
 fn amended(text: Str, edits: [Text]) -> (Text, List<Obstacle>) {
   source = List.filled_by(edits.size, at => ordinance(at + 1, "@amend 1\n{edits[at]}")).join("")
-  book = Catalog(rules_on("2030-01-01", "@section 1\n{text}", source))
+  book = catalog_on("2030-01-01", code_of("@section 1\n{text}", source))
   (words.join(book.reading(0)), book.rules.problems.map(problem => problem.obstacle))
 }
 
@@ -86,7 +85,7 @@ test "a mixed number is two words if a row has it apart, whoever wrote them" {
 test "a mixed number's whole part isn't cited, whoever wrote its fraction" {
   source = ordinance(1, "@amend 1\n@after or 2\n@add 1/2\n@renumber 2 to 3")
   book =
-    Catalog(rules_on("2030-01-01", "@section 1\nSee Section 1 or 2 inches.\n@section 2", source))
+    catalog_on("2030-01-01", code_of("@section 1\nSee Section 1 or 2 inches.\n@section 2", source))
   expect words.join(book.reading(0)) == "See Section 1 or 2 1/2 inches."
 }
 
@@ -95,7 +94,7 @@ test "a readopted fraction is part of its mixed number, for a quotation and for 
   (first, second) = (edition("2018", "2018-01-01", text), edition("2021", "2022-01-01", text))
   source = ordinance(1, "@amend 1\n@after a 1\n@add 1/2")
     + fifth("@readopt Ord. 1\n@amend 1\n@strike 1/2 inch\n@add 3/4 inch")
-  book = Catalog(rules_of("2022-03-01", [first, second], source))
+  book = catalog_on("2022-03-01", library_of([first, second], source))
   expect words.join(book.reading(0)) == "Use a 1 1/2 inch drain."
   expect book.rules.problems.map(problem => problem.obstacle) == [:words_absent("1/2 inch")]
   expect book.search(Query("1½")) == [0] and book.search(Query("1/2")).is_empty()
@@ -103,7 +102,7 @@ test "a readopted fraction is part of its mixed number, for a quotation and for 
 
 test "a fraction after a number over 99 can be quoted alone, but a search doesn't find it alone" {
   source = ordinance(1, "@amend 7\n@strike 1/2\n@add 3/4")
-  book = Catalog(rules_on("2022-03-01", "@section 7\nAllow 100 1/2 inches.", source))
+  book = catalog_on("2022-03-01", code_of("@section 7\nAllow 100 1/2 inches.", source))
   expect words.join(book.reading(0)) == "Allow 100 3/4 inches." and book.rules.problems.is_empty()
   expect book.search(Query("100¾")) == [0] and book.search(Query("3/4")).is_empty()
 }

@@ -1,7 +1,6 @@
 // Builds prose from phrases whose numbers are known to be references or not. Every section that
 // they could mean gets renumbered, so the reading shows which were taken for references.
-import ./catalog { Catalog }
-import ./fixtures { ordinance, rules_on }
+import ./fixtures { catalog_on, code_of, ordinance }
 import ./links
 import ./words
 
@@ -178,7 +177,7 @@ fn expect_only_references_to_move(phrases: [(u8, Phrase)]) {
     + "@section 304\n@section 304.7\n@section 12.5\n@section P2603.5\n@section 1.25"
   moves = "@renumber 304 to 404\n@renumber 12.5 to 13.5\n"
     + "@renumber P2603.5 to P2703.5\n@renumber 1.25 to 1.26"
-  book = Catalog(rules_on("2030-01-01", base, ordinance(1, moves)))
+  book = catalog_on("2030-01-01", code_of(base, ordinance(1, moves)))
   expect words.join(book.reading(0)) == words.join(words.split(prose(phrases, true)))
   expect links.in_section(book, 0).size == phrases.sum(((_, phrase)) => phrase.reference_count())
 }
@@ -228,7 +227,7 @@ test "every number in a list of sections follows its section" (
     + "@section 1002\n@section 304\n@section 7\n@section 1.25\n@section 1.3"
   moves = "@renumber 1002 to 1003\n@renumber 304 to 404\n@renumber 7 to 8\n"
     + "@renumber 1.25 to 1.26\n@renumber 1.3 to 1.4"
-  expect words.join(Catalog(rules_on("2030-01-01", base, ordinance(1, moves))).reading(0))
+  expect words.join(catalog_on("2030-01-01", code_of(base, ordinance(1, moves))).reading(0))
     == "{keyword} {current.join(", ")}{closing}{last.current} apply."
 }
 
@@ -238,7 +237,7 @@ test "no jumble of a citation's words makes it panic, or loses a word" (choices:
       + " Chapter Item “ mm \n \n\n"
   ).split(' ').list()
   jumble = choices.map(choice => vocabulary[choice % vocabulary.size]).join(" ")
-  book = Catalog(rules_on("2030-01-01", "@section 9\n{jumble}\n@section 304.7\n@section 7"))
+  book = catalog_on("2030-01-01", code_of("@section 9\n{jumble}\n@section 304.7\n@section 7"))
   expect book.reading(0) == words.split(jumble)
 }
 
@@ -246,7 +245,7 @@ test "no jumble of a citation's words makes it panic, or loses a word" (choices:
 fn is_followed(row: Str, next: Str) -> Bool {
   base = "@section 9\n  {row}{next}\n@section 304\n@section 304.7\n@section 7"
   moves = "@renumber 304 to 404\n@renumber 7 to 8"
-  book = Catalog(rules_on("2030-01-01", base, ordinance(1, moves)))
+  book = catalog_on("2030-01-01", code_of(base, ordinance(1, moves)))
   at = words.split(row).size - 1
   book.reading(0)[at].text != book.passage(0)[at].text
 }
@@ -286,7 +285,7 @@ fn shown_after_moves(text: Str) -> (Text, Size) {
   base = "@section 9\n{text}\n@section 304\n@section 304A\n@section 210.8\n@section 305"
   source = ordinance(1, "@renumber 304 to 404\n@renumber 304A to 404A")
     + ordinance(2, "@insert 20A\n@renumber 20A to 21A")
-  book = Catalog(rules_on("2030-01-01", base, source))
+  book = catalog_on("2030-01-01", code_of(base, source))
   (words.join(links.annotated(book.rules, book.passage(0))), links.in_section(book, 0).size)
 }
 

@@ -1,9 +1,9 @@
-import ./fixtures { ordinance, rules_on }
+import ./fixtures { code_of, ordinance, rules_on }
 
 fn reports(changes: Str) -> List<Text> {
   base = "@section 1\nA pipe or a pipe.\n@section 2\n@section 3"
   source = ordinance(1, "@repeal 2\n@renumber 3 to 4") + ordinance(2, changes)
-  assembled = rules_on("2021-01-01", base, source)
+  assembled = rules_on("2021-01-01", code_of(base, source))
   assembled.problems.map(problem => describe(assembled, problem))
 }
 

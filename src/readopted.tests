@@ -1,26 +1,18 @@
 // What the inspector sees once an ordinance has been readopted.
-import ./catalog { Catalog }
-import ./fixtures { edition, library_of, lines_of, ordinance, rules_of }
+import ./fixtures { catalog_on, edition, library_of, lines_of, ordinance }
 import ./history
 import ./history_page
-import ./screens { Desk }
+import ./library { Library }
+import ./screens { desk_on }
 import ./section_page
 import ./stories { both_and_more, fifth, lapsed, steady_editions, third }
 import ./styles
 
-// These have the editions, Ord. 1, Ord. 2 and the amendments in `more`.
-fn catalog_on(date: Str, more: Str) -> Catalog {
-  Catalog(rules_of(date, steady_editions.map(book => book[..]), lapsed + more))
-}
-
-fn desk_on(date: Str, more: Str) -> Desk {
-  var desk = Desk(library_of(steady_editions.map(book => book[..]), lapsed + more))
-  _ = desk.press("{date}\r")
-  desk
-}
+// Returns the editions, Ord. 1, Ord. 2 and the amendments in `more`.
+fn lapsed_and(more: Str) -> Library { library_of(steady_editions, lapsed + more) }
 
 fn pages_on(date: Str, more: Str) -> List<List<Text>> {
-  book = catalog_on(date, more)
+  book = catalog_on(date, lapsed_and(more))
   book.contents.map(id => lines_of(section_page.lay_out(book, id, 200)))
 }
 
@@ -31,7 +23,7 @@ fn page(more: Str, number: Str) -> List<Text> {
 
 test "before the readopting amendment, every screen is as it is without it" {
   date = each("2020-01-01", "2022-02-28")
-  var readopted = desk_on(date, fifth()), plain = desk_on(date, "")
+  var readopted = desk_on(date, lapsed_and(fifth())), plain = desk_on(date, lapsed_and(""))
   for key in ("hh\t\rbj".repeat(4) + "aa??/504.3\r/heater").chars {
     expect readopted.press("{key}") == plain.press("{key}")
     expect readopted.frame().runs() == plain.frame().runs()
@@ -39,7 +31,7 @@ test "before the readopting amendment, every screen is as it is without it" {
 }
 
 test "only the readopting amendment is counted, listed and named" {
-  var desk = desk_on("2022-03-01", fifth())
+  var desk = desk_on("2022-03-01", lapsed_and(fifth()))
   expect desk.press("").contains(" 1 amendment (a)")
   expect desk.read("")
     == "305.4 Freezing ◆ Words changed by Ord. 5, effective 2022-03-01 Bury all pipe 36 inches deep."
@@ -59,7 +51,7 @@ test "later changes build on readopted ones, and one that can't be made is repor
 test "ordinances are readopted in the order written" {
   source = fifth("@readopt Ord. 2\n@readopt Ord. 1")
   expect page(source, "504.3").last() == "Strap the heater once."
-  var desk = desk_on("2022-03-01", source)
+  var desk = desk_on("2022-03-01", lapsed_and(source))
   summary = desk.read("a")
   expect summary.contains("Ord. 5 can't amend 504.3: 504.3 was repealed by the 2021 edition.")
   expect summary.contains("Ord. 5 can't amend 708.1")
@@ -92,7 +84,7 @@ fn pages_naming(source: Str) -> List<List<Text>> {
 
 test "a section that's inserted again continues the old one, with its history" {
   expect pages_on("2022-03-01", fifth()) == pages_naming("Ord. 5, effective 2022-03-01")
-  book = catalog_on("2022-03-01", fifth())
+  book = catalog_on("2022-03-01", lapsed_and(fifth()))
   straps = book.section(book.contents[2])
   expect history_page.blocks(book.rules, straps).map(block => block.title) == [
     "Inserted by Ord. 5, effective 2022-03-01",
@@ -104,7 +96,7 @@ test "a section that's inserted again continues the old one, with its history" {
   expect (newest.caption + newest.body).map(token => token.fate)
     == List.filled(7, history.Fate.added)
 
-  var desk = desk_on("2022-03-01", fifth())
+  var desk = desk_on("2022-03-01", lapsed_and(fifth()))
   expect desk.read("/504.3\r").ends_with("Strap the heater once.")
   expect desk.read("d2020-01-01\r").ends_with("Strap the heater twice.")
 }
@@ -135,7 +127,8 @@ test "it comes back even if the number that it lapsed with is in doubt" {
 
 // Returns the number of versions of each section that has been inserted, by 2025.
 fn history_sizes(more: Str) -> List<Int> {
-  catalog_on("2025-01-01", more).rules.register.sections[3..].map(section => section.versions.size)
+  catalog_on("2025-01-01", lapsed_and(more)).rules.register.sections[3..]
+    .map(section => section.versions.size)
 }
 
 test "each insertion continues its own section, though another had the number later" {
@@ -159,7 +152,7 @@ test "a readopted change isn't made, whether its number is vacant or another sec
     "@renumber 1 to 2\n@renumber 2 to 3\n@section 2 Pipes\n@section 3 Vents",
   )
   source = ordinance(1, "@append 2\nSee Section 2.\n@repeal 1") + fifth()
-  book = Catalog(rules_of("2022-03-01", [first, second], source))
+  book = catalog_on("2022-03-01", library_of([first, second], source))
   expect lines_of(section_page.lay_out(book, 0, 200))[2..] == [
     "! Ord. 5 can't append to 2: its section 2 was renumbered 3 by the 2021 edition, "
       + "and 2 went to another section.",

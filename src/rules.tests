@@ -1,4 +1,4 @@
-import ./fixtures { edition, ordinance, rules_of, rules_on }
+import ./fixtures { code_of, edition, library_of, ordinance, rules_on }
 
 const base = "@section 1\nOne.\n@section 2\nTwo."
 
@@ -10,9 +10,10 @@ fn texts(rules: Rules) -> List<Text> {
 
 test "an amendment counts from its effective date" {
   source = ordinance(1, "@replace 1\nNew.")
-  expect texts(rules_on("2018-12-31", base, source)) == ["1 One.", "2 Two."]
-  expect texts(rules_on(each("2019-01-01", "9999-12-31"), base, source)) == ["1 New.", "2 Two."]
-  expect rules_on("2019-01-01", base, source).source(1) == "Ord. 1, effective 2019-01-01"
+  expect texts(rules_on("2018-12-31", code_of(base, source))) == ["1 One.", "2 Two."]
+  expect texts(rules_on(each("2019-01-01", "9999-12-31"), code_of(base, source)))
+    == ["1 New.", "2 Two."]
+  expect rules_on("2019-01-01", code_of(base, source)).source(1) == "Ord. 1, effective 2019-01-01"
 }
 
 test "amendments go by date, and then by name, whatever order they're loaded in" {
@@ -20,22 +21,22 @@ test "amendments go by date, and then by name, whatever order they're loaded in"
   ninth = ordinance(9, "@append 1\nB", on: "2020-01-01")
   tenth = ordinance(10, "@append 1\nC", on: "2020-01-01")
   source = each(early + ninth + tenth, tenth + ninth + early, ninth + tenth + early)
-  expect texts(rules_on("2020-01-01", base, source))[0] == "1 One.\n\nA\n\nB\n\nC"
+  expect texts(rules_on("2020-01-01", code_of(base, source)))[0] == "1 One.\n\nA\n\nB\n\nC"
 }
 
 test "a change that fails is reported, and the amendment's others are made" {
   source = ordinance(1, "@amend 1\n@strike Won\n@replace 2\nNew.")
-  rules = rules_on("2020-01-01", base, source)
+  rules = rules_on("2020-01-01", code_of(base, source))
   expect texts(rules) == ["1 One.", "2 New."]
   expect rules.problems.map(each => (each.step, each.change.line, each.obstacle, each.sections))
     == [(1, 3, :words_absent("Won"), [0])]
-  expect rules_on("2018-12-31", base, source).problems.is_empty()
+  expect rules_on("2018-12-31", code_of(base, source)).problems.is_empty()
 }
 
 test "a change that counted on a failed renumbering doesn't land on the wrong section" {
   source = ordinance(1, "@renumber 1 to 2\n@replace 2\nMeant for one.")
     + ordinance(2, "@append 2\nMeant for two.")
-  rules = rules_on("2021-01-01", base, source)
+  rules = rules_on("2021-01-01", code_of(base, source))
   expect texts(rules) == ["1 One.", "2 Two.\n\nMeant for two."]
   expect rules.problems.map(each => each.obstacle) == [:number_taken("2"), :unsettled("2")]
 }
@@ -43,27 +44,31 @@ test "a change that counted on a failed renumbering doesn't land on the wrong se
 test "a subsection that failed to move out doesn't go with its parent" {
   source =
     ordinance(1, "@renumber 1.1 to 2\n@append 1\nMore.\n{each("@repeal 1", "@renumber 1 to 3")}")
-  rules = rules_on("2021-01-01", "{base}\n@section 1.1\nKeep.", source)
+  rules = rules_on("2021-01-01", code_of("{base}\n@section 1.1\nKeep.", source))
   expect texts(rules) == ["1 One.\n\nMore.", "2 Two.", "1.1 Keep."]
   expect rules.problems.map(each => each.obstacle) == [:number_taken("2"), :unsettled("1.1")]
 }
 
 test "a failed move of a subsection that isn't there doesn't hold up its parent" {
-  rules = rules_on("2021-01-01", base, ordinance(1, "@renumber 1.1 to 3\n@repeal 1"))
+  rules = rules_on("2021-01-01", code_of(base, ordinance(1, "@renumber 1.1 to 3\n@repeal 1")))
   expect texts(rules) == ["1 ", "2 Two."]
   expect rules.problems.map(each => each.obstacle) == [:no_section("1.1")]
 }
 
 test "a change to a number that has moved is reported at the section that had it" {
   source = ordinance(1, "@renumber 2 to 3") + ordinance(2, "@repeal 2")
-  expect rules_on("2021-01-01", base, source).problems.map(each => (each.obstacle, each.sections))
+  expect rules_on("2021-01-01", code_of(base, source)).problems
+      .map(each => (each.obstacle, each.sections))
     == [(:no_section("2"), [1])]
 }
 
 test "only a reference to this code can be quoted by its new number" {
   code = each("Test", "Fire")
   source = ordinance(1, "@renumber 2 to 3\n@amend 1\n@strike Section 3 of\n@add all of")
-  rules = rules_on("2021-01-01", "@section 1\nSee Section 2 of the {code} Code\n@section 2", source)
+  rules = rules_on(
+    "2021-01-01",
+    code_of("@section 1\nSee Section 2 of the {code} Code\n@section 2", source),
+  )
   expect texts(rules)[0]
     == if code == "Test" {
       "1 See all of the Test Code"
@@ -76,7 +81,10 @@ test "only a reference to this code can be quoted by its new number" {
 
 // Returns the rules with a 2021 edition of this `body`, which takes effect on 2022-07-01.
 fn with_next(date: Str, body: Str, source: Str = "") -> Rules {
-  rules_of(date, [edition("2018", "2018-01-01", base), edition("2021", "2022-07-01", body)], source)
+  rules_on(
+    date,
+    library_of([edition("2018", "2018-01-01", base), edition("2021", "2022-07-01", body)], source),
+  )
 }
 
 test "an edition governs from its first day, and just the amendments before that lapse" {

@@ -3,7 +3,6 @@ import extra/term_ui as ui
 import extra/tui { Frame }
 import ./amendments
 import ./app { App }
-import ./fixtures { library_of }
 import ./laws { Law }
 import ./library { Library }
 import ./readoption
@@ -36,16 +35,9 @@ pub fn Desk.new(take library: Library, size: (Int, Int) = (120, 30)) -> Desk {
   Desk { app: App(library), session: ui.Session.new(size) }
 }
 
-// Returns the sample, opened on this permit date.
-pub fn desk_on(date: Str) -> Desk {
-  var desk = Desk(sample())
-  _ = desk.press("{date}\r")
-  desk
-}
-
-// Returns a base of these `sections` with the amendments in `source`, opened on this permit date.
-pub fn desk_with(date: Str, sections: Str, source: Str, size: (Int, Int) = (120, 30)) -> Desk {
-  var desk = Desk(library_of(["@code Test Code\n@effective 2018-01-01\n{sections}"], source), size)
+// Returns the program once this permit date has been entered.
+pub fn desk_on(date: Str, take library: Library = sample(), size: (Int, Int) = (120, 30)) -> Desk {
+  var desk = Desk(library, size)
   _ = desk.press("{date}\r")
   desk
 }

@@ -1,5 +1,4 @@
-import ./catalog { Catalog }
-import ./fixtures { lines_of, ordinance, rules_on }
+import ./fixtures { catalog_on, code_of, lines_of, ordinance }
 import ./section_page
 
 const base = """
@@ -14,7 +13,7 @@ const base = """
   """
 
 fn found(typed: Str, source: Str = "", date: Str = "2030-01-01") -> List<Text> {
-  book = Catalog(rules_on(date, base, source))
+  book = catalog_on(date, code_of(base, source))
   book.search(Query(typed)).map(id => book.caption(id))
 }
 
@@ -78,7 +77,7 @@ test "any number that a section has had still finds it, with or without an item"
     source.add(ordinance(at + 1, shuffles[choice % shuffles.size]))
   }
 
-  book = Catalog(rules_on("2030-01-01", base, source))
+  book = catalog_on("2030-01-01", code_of(base, source))
   for id, section in book.rules.register.sections {
     for version in section.versions {
       for item in ["", "(C)", "(C)(2)"] {
@@ -102,7 +101,7 @@ const pipes = """
   """
 
 fn found_in(sections: Str, typed: Str) -> List<Text> {
-  book = Catalog(rules_on("2019-01-01", sections))
+  book = catalog_on("2019-01-01", code_of(sections))
   book.search(Query(typed)).map(id => book.caption(id))
 }
 
@@ -115,7 +114,7 @@ test "a number can come after any word for a section, which is otherwise just a 
 test "a size is found however it's printed, and is shown as it was" {
   expect found_in(pipes, each("1 1/2", "1-1/2", "1½")) == ["305.4", "305.5", "305.6"]
   expect found_in(pipes, each("1/2", "½")) == ["305.7", "305.8"]
-  book = Catalog(rules_on("2019-01-01", pipes))
+  book = catalog_on("2019-01-01", code_of(pipes))
   for id in book.contents {
     expect lines_of(section_page.lay_out(book, id, 80))[1] == pipes.lines()[2 * id + 1]
   }

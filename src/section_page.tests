@@ -1,7 +1,7 @@
-import ./fixtures { lines_of, ordinance, rules_on }
+import ./fixtures { catalog_on, code_of, lines_of, ordinance }
 
 fn shown(sections: Str, source: Str, id: SectionId = 0) -> List<Text> {
-  lines_of(lay_out(Catalog(rules_on("2030-01-01", sections, source)), id, 200))
+  lines_of(lay_out(catalog_on("2030-01-01", code_of(sections, source)), id, 200))
 }
 
 const base = "@section 1 Depth\nBury it 12 inches deep."
@@ -63,7 +63,7 @@ test "a reference in a heading or a preview follows its section too" {
   sections = "@section 1 Exceptions to Section 2\nSee Section 4.\n@section 2\n@section 3\n"
     + "@section 4\nTest it by Section 3."
   source = ordinance(1, "@renumber 2 to 5\n@insert 2\n@repeal 3")
-  book = Catalog(rules_on("2030-01-01", sections, source))
+  book = catalog_on("2030-01-01", code_of(sections, source))
   expect links.preview(book, links.in_section(book, 0)[0])
     == "4: Test it by Section 3 [repealed by Ord. 1]."
   expect shown(sections, source)[0] == "1 Exceptions to Section 5 [renumbered from 2 by Ord. 1]"

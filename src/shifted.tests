@@ -1,6 +1,7 @@
 // Readopting an ordinance once the numbers that it used have gone to other sections.
 import ./catalog { Catalog }
-import ./fixtures { edition, lines_of, ordinance, rules_of }
+import ./fixtures { catalog_on, edition, library_of, lines_of, ordinance }
+import ./library { Library }
 import ./links
 import ./problems
 import ./section_page
@@ -9,9 +10,7 @@ import ./stories {
 }
 import ./words
 
-fn catalog_on(date: Str, source: Str) -> Catalog {
-  Catalog(rules_of(date, shifting_editions.map(book => book[..]), source))
-}
+fn shifting(source: Str) -> Library { library_of(shifting_editions, source) }
 
 // Returns the lines below this caption, without those that name an amendment or an edition.
 fn page(book: Catalog, caption: Str) -> List<Text> {
@@ -33,7 +32,9 @@ test "a readopted change isn't made on the section that has taken its number" {
   (verb, text) = each(("replace", "\nUse steel sleeves."), ("repeal", ""))
   book = catalog_on(
     date,
-    three_changes("@{verb} 305.5{text}") + fifth() + ordinance(7, "@readopt Ord. {each(5, 1)}"),
+    shifting(
+      three_changes("@{verb} 305.5{text}") + fifth() + ordinance(7, "@readopt Ord. {each(5, 1)}")
+    ),
   )
   moved = "! {name} can't amend 305.4: its section 305.4 was renumbered 305.6 by the 2021 edition, "
     + "and 305.4 went to another section."
@@ -48,19 +49,22 @@ test "a readopted change isn't made on the section that has taken its number" {
 }
 
 test "nor is it if a lapsed ordinance had moved the numbers, unless that's readopted first" {
-  alone = catalog_on("2022-03-01", shift_and_replace + fifth("@readopt Ord. 2"))
+  alone = catalog_on("2022-03-01", shifting(shift_and_replace + fifth("@readopt Ord. 2")))
   report =
     "! Ord. 5 can't replace 313: {went_elsewhere("313", "renumbered 312 by the 2021 edition")}."
   expect page(alone, "313 Fees") == [report, "Pay $50."]
   expect page(alone, "312 Tests") == [report, "Test pipe with air."]
 
-  both = catalog_on("2022-03-01", shift_and_replace + fifth("@readopt Ord. 1\n@readopt Ord. 2"))
+  both = catalog_on(
+    "2022-03-01",
+    shifting(shift_and_replace + fifth("@readopt Ord. 1\n@readopt Ord. 2")),
+  )
   expect page(both, "313 Tests") == ["Test it twice."] and reports(both).is_empty()
 }
 
 test "a change is for the section that it found, even if it couldn't be made there" {
   change = each("@amend 305.4\n@strike footing\n@add wall", "@renumber 305.4 to 305.5")
-  book = catalog_on("2022-03-01", ordinance(1, change) + fifth())
+  book = catalog_on("2022-03-01", shifting(ordinance(1, change) + fifth()))
   [report] = reports(book) else panic("it's reported once")
   expect report.ends_with("{went_elsewhere("305.4", "renumbered 305.6 by the 2021 edition")}.")
   expect page(book, "305.4 Corrosion") == ["! {report}", "Wrap pipe for 12 inches past a footing."]
@@ -70,7 +74,7 @@ test "a change is for the section that it found, even if it couldn't be made the
 test "a renumbering says what became of each section that it was to move, and none moves" {
   moves = "@renumber 305.4 to 306\n@renumber 312 to 307\n@renumber 305.5 to 308"
   source = ordinance(1, moves) + fifth("@renumber 305.6 to 305.7\n@readopt Ord. 1")
-  book = catalog_on("2022-03-01", source)
+  book = catalog_on("2022-03-01", shifting(source))
   freezing = "renumbered 306 by Ord. 1, then renumbered 305.6 by the 2021 edition, "
     + "then renumbered 305.7 by Ord. 5"
   sleeves = "renumbered 308 by Ord. 1, then repealed by the 2021 edition"
@@ -85,9 +89,9 @@ test "a change that has never found a section goes by the number, and is then fo
   source = ordinance(1, "@replace 305.6\nBury it deep.")
     + fifth()
     + ordinance(7, "@renumber 305.6 to 305.7\n@insert 305.6 Pans\n@readopt Ord. {each(1, 5)}")
-  expect page(catalog_on("2022-03-01", source), "305.6 Freezing") == ["Bury it deep."]
+  expect page(catalog_on("2022-03-01", shifting(source)), "305.6 Freezing") == ["Bury it deep."]
   report = "! Ord. 7 can't replace 305.6: {went_elsewhere("305.6", "renumbered 305.7 by Ord. 7")}."
-  book = catalog_on("2025-01-01", source)
+  book = catalog_on("2025-01-01", shifting(source))
   expect page(book, "305.6 Pans") == [report] and page(book, "305.7 Freezing")[0] == report
 }
 
@@ -95,7 +99,7 @@ test "a number that was in doubt found no section" {
   source = ordinance(1, "@insert 313 Pans\n@append 313\nDrain them.")
     + ordinance(4, "@repeal 313", on: "2022-02-01")
     + fifth()
-  expect page(catalog_on("2022-03-01", source), "313 Pans") == ["Drain them."]
+  expect page(catalog_on("2022-03-01", shifting(source)), "313 Pans") == ["Drain them."]
 }
 
 // Returns how a section reads, and the caption of the section that each of its references opens.
@@ -114,7 +118,7 @@ test "a readopted reference keeps its section, and the amendment's own goes by t
   source = ordinance(1, cited)
     + fifth("@readopt Ord. 1\n@append 312\nSee Section 305.4.")
     + ordinance(7, "@readopt Ord. 5")
-  book = catalog_on(each("2022-03-01", "2025-01-01"), source)
+  book = catalog_on(each("2022-03-01", "2025-01-01"), shifting(source))
   text = "Fit a relief valve.\n\nSee Section 305.6 [renumbered from 305.4 by the 2021 edition], "
     + "Section 305.5 [repealed by the 2021 edition] and Section 504.3."
   expect cited_in(book, "504.1") == (text, ["305.6 Freezing", "305.5 Sleeves", "504.3 Straps"])
@@ -126,7 +130,7 @@ test "a readopted reference follows a move that's readopted with it, and can be 
     (all_three, "314 [renumbered from 312 by Ord. 5] before backfill", "314 Tests"),
     ("@readopt Ord. 1", "312", "312 Tests"),
   )
-  book = catalog_on("2022-03-01", cite_move_and_quote + fifth(readopted))
+  book = catalog_on("2022-03-01", shifting(cite_move_and_quote + fifth(readopted)))
   expect cited_in(book, "504.1")
     == ("Fit a relief valve.\n\nTest it under Section {shown}.", [Text(caption)])
 }
@@ -137,19 +141,20 @@ test "a reference keeps its section in every kind of readopted text" {
     ("@amend 313\n@strike Pay $50\n@add See 305.4", "313"),
     ("@insert 314 Fees\nSee 305.4.", "314"),
   )
-  book = catalog_on("2022-03-01", ordinance(1, change) + fifth())
+  book = catalog_on("2022-03-01", shifting(ordinance(1, change) + fifth()))
   expect cited_in(book, number)
     == ("See 305.6 [renumbered from 305.4 by the 2021 edition].", ["305.6 Freezing"])
 }
 
 test "so does one in a heading" {
   (verb, number) = each(("replace", "313"), ("insert", "314"))
-  book = catalog_on("2022-03-01", ordinance(1, "@{verb} {number} Under 305.5") + fifth())
+  book = catalog_on("2022-03-01", shifting(ordinance(1, "@{verb} {number} Under 305.5") + fifth()))
   expect page(book, "{number} Under 305.5 [repealed by the 2021 edition]").is_empty()
 }
 
 test "a bare number that no section had yet doesn't become a reference" {
-  book = catalog_on("2022-03-01", ordinance(1, "@replace 313\nUse grade 305.6.") + fifth())
+  book =
+    catalog_on("2022-03-01", shifting(ordinance(1, "@replace 313\nUse grade 305.6.") + fifth()))
   expect cited_in(book, "313") == ("Use grade 305.6.", [])
 }
 
@@ -159,7 +164,7 @@ test "a readopted number that looks like a quantity goes by its own ordinance's 
   second = edition("2021", "2022-01-01", "{sections}\n@section 110A")
   source = ordinance(1, "@append 100\n{sentence}")
     + fifth("@readopt Ord. 1\n@append 101\n{sentence}\n@repeal 110A")
-  book = Catalog(rules_of("2022-03-01", [first, second], source))
+  book = catalog_on("2022-03-01", library_of([first, second], source))
   expect cited_in(book, "100") == (sentence, ["210.8"])
   expect cited_in(book, "101")
     == ("See Sections 210.8, 110A [repealed by Ord. 5].", ["210.8", "110A"])

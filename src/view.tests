@@ -1,5 +1,5 @@
-import ./fixtures { library_of }
-import ./screens { Desk, desk_on, desk_with, down, end, escape, right, sample, up }
+import ./fixtures { code_of, library_of }
+import ./screens { Desk, desk_on, down, end, escape, right, sample, up }
 
 test "no rules are shown until there's a date that the rulebook covers" {
   var desk = Desk(sample())
@@ -121,14 +121,14 @@ test "a search shows its results as it's typed, and n goes through them" {
 const three_pipes = "@section 1\nA pipe.\n@section 2\nA pipe.\n@section 3\nA pipe."
 
 test "a key that has nothing to work on says so" {
-  var desk = desk_with("2022-03-01", three_pipes, "")
+  var desk = desk_on("2022-03-01", code_of(three_pipes))
   expect desk.press("n").contains("Press / to search.")
   expect desk.press("\t").contains("This section has no references or defined terms.")
   expect desk.press("\r").contains("Press Tab to choose a reference or a defined term first.")
 }
 
 test "N goes from the first result to the last, and Backspace comes back" {
-  var desk = desk_with("2022-03-01", three_pipes, "")
+  var desk = desk_on("2022-03-01", code_of(three_pipes))
   expect desk.read("/pipe\r") == "1 A pipe."
   expect desk.read("N") == "3 A pipe." and desk.press("").contains("Result 3 of 3 for “pipe”.")
   expect desk.read("\x7f") == "1 A pipe."

@@ -1,11 +1,10 @@
-import ./catalog { Catalog }
-import ./fixtures { lines_of, ordinance, rules_on }
-import ./screens { desk_with, right }
+import ./fixtures { catalog_on, code_of, lines_of, ordinance }
+import ./screens { desk_on, right }
 import ./section_page
 
 // Returns each warning that's drawn, after the number of its section.
 fn warnings(date: Str, sections: Str, source: Str) -> List<Text> {
-  book = Catalog(rules_on(date, sections, source))
+  book = catalog_on(date, code_of(sections, source))
   book.contents.flat_map(id => {
     lines = lines_of(section_page.lay_out(book, id, 200))
     lines.filter(line => line.starts_with("!")).map(line => "{book.caption(id)} {line}")
@@ -20,7 +19,7 @@ test "a failed change to an item is reported at the section that holds it" {
   expect warnings("2019-01-01", with_items, source) == ["210.8 {report}"]
   expect warnings("2018-12-31", with_items, source).is_empty()
 
-  var desk = desk_with("2019-01-01", with_items, source)
+  var desk = desk_on("2019-01-01", code_of(with_items, source))
   expect desk.read(right) == "210.8 {report} (A) Bathrooms. (B) Garages."
   screen = desk.press("")
   expect screen.lines()[0].contains("1 change not made")
