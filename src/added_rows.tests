@@ -1,13 +1,12 @@
 // The rows and paragraphs of the text that an amendment adds inside a section.
 import extra/tui { Style }
 import ./catalog { Catalog }
-import ./fixtures { amendments_in, catalog_on, code_of, lines_of, ordinance }
+import ./fixtures { amendments_in, catalog_on, code_of, ordinance }
 import ./flow { Page }
 import ./history_page
 import ./links
-import ./register { SectionId }
+import ./readers { id_of, lines_of, page, page_at }
 import ./screens { sample }
-import ./section_page
 import ./styles
 
 // Returns the plumbing sample's base text with just these changes, by Ord. 1.
@@ -17,14 +16,8 @@ fn plumbing_with(changes: Str) -> Catalog {
   catalog_on("2030-01-01", library)
 }
 
-fn id_of(book: Catalog, number: Str) -> SectionId {
-  book.rules.register.find(number) else panic("the sample has this section")
-}
-
 // Returns the rows of an amended section, below its caption and its credit.
-fn rows_of(book: Catalog, number: Str) -> List<Text> {
-  copy lines_of(section_page.lay_out(book, id_of(book, number), 200))[2..]
-}
+fn rows_of(book: Catalog, number: Str) -> List<Text> { copy page(book, number)[2..] }
 
 fn latest_change(book: Catalog, number: Str) -> Page {
   blocks = history_page.blocks(book.rules, book.section(id_of(book, number)))
@@ -32,8 +25,8 @@ fn latest_change(book: Catalog, number: Str) -> Page {
 }
 
 // Returns each row's text in this style, if it has any.
-fn styled(page: Page, style: Style) -> List<Text> {
-  page.rows
+fn styled(change: Page, style: Style) -> List<Text> {
+  change.rows
     .map(row => row.filter(run => run.style == style).map(run => run.text).join(""))
     .filter(text => not text.is_empty())
 }
@@ -147,7 +140,7 @@ test "added text has the rows that it was typed with, and the rest keeps its own
     if first_lead == :space { added[0].indent = replaced.indent }
   }
 
-  shown = lines_of(section_page.lay_out(book, 0, 10_000))[2..].join("\n").replace(" [Ord. 1]", "")
+  shown = page_at(book, 0)[2..].join("\n").replace(" [Ord. 1]", "")
   expect shown == source_of(before + added + after)
 }
 

@@ -1,11 +1,10 @@
 // References that cite a section by its number alone, as electrical codes do.
 import ./catalog { Catalog }
-import ./fixtures { catalog_on, code_of, library_of, lines_of, ordinance }
+import ./fixtures { catalog_on, code_of, library_of, ordinance }
 import ./history
-import ./links
+import ./readers { opened_from, page_at }
 import ./screens { Desk, desk_on }
 import ./search { Query }
-import ./section_page
 
 const electrical: Str = embed "../samples/electrical/base.txt"
 const electrical_amendments: Str = embed "../samples/electrical/amendments.txt"
@@ -23,16 +22,7 @@ fn catalog_of(sections: Str, source: Str, date: Str = "2030-01-01") -> Catalog {
 }
 
 fn last_line(book: Catalog, id: Size) -> Text {
-  lines_of(section_page.lay_out(book, id, 200)).last() else panic("a section has a caption")
-}
-
-fn destinations(book: Catalog, id: Size) -> List<Text> {
-  links.in_section(book, id)
-    .map(link => if link.destination is :reference(each) and each.target is some(target) {
-      book.caption(target.section)
-    } else {
-      "?"
-    })
+  page_at(book, id).last() else panic("a section has a caption")
 }
 
 test "a bare number says that its section was repealed or renumbered, and can be followed" {
@@ -61,7 +51,7 @@ test "a bare number means the section that had it when it was written" {
   book = catalog_of(appliances, local_rule())
   expect last_line(book, 0) == "See 422.6(A) [renumbered from 422.5(A) by Ord. 1]."
   expect last_line(book, 2) == "In addition to 422.6."
-  expect destinations(book, each(0, 2)) == ["422.6 Appliances"]
+  expect opened_from(book, each(0, 2)) == ["422.6 Appliances"]
 }
 
 test "a bare number can be quoted as it was written or as it reads" {
@@ -83,14 +73,13 @@ test "measurements, tables and other codes' numbers stay as written" {
   moves = "@renumber 1.25 to 1.26\n@renumber 90.1 to 90.2\n"
     + "@renumber 304.7 to 305.7\n@renumber 304.8 to 305.8"
   book = catalog_of(base, ordinance(1, moves), each("2018-12-31", "2019-01-01"))
-  expect last_line(book, 0) == prose and destinations(book, 0).is_empty()
+  expect last_line(book, 0) == prose and opened_from(book, 0).is_empty()
 }
 
 test "a bare number that only later became a section's isn't a reference" {
   source = ordinance(1, "@insert 77.7\n@append 5\nSee 77.7.") + ordinance(2, "@repeal 77.7")
   book = catalog_of("@section 5\nUse grade 77.7.", source)
-  expect lines_of(section_page.lay_out(book, 0, 200))[2..]
-    == ["Use grade 77.7.", "", "See 77.7 [repealed by Ord. 2]. [Ord. 1]"]
+  expect page_at(book, 0)[2..] == ["Use grade 77.7.", "", "See 77.7 [repealed by Ord. 2]. [Ord. 1]"]
 }
 
 test "a bare number that had been vacated means the last section to have had it" {
@@ -120,7 +109,7 @@ const rooms = """
 
 test "a reference at the end of a row is followed, unless its unit runs on to the next" {
   book = catalog_of(rooms, ordinance(1, "@repeal 210.12"))
-  expect lines_of(section_page.lay_out(book, 0, 200))[1..] == [
+  expect page_at(book, 0)[1..] == [
     "  B. Garages, under Sections 210.8 and 210.12 [repealed by Ord. 1]",
     "  C. Attics, under 210.12 [repealed by Ord. 1]",
     "  m. Sheds",
@@ -134,7 +123,7 @@ test "a reference at the end of a row is followed, unless its unit runs on to th
     "",
     "Test it at 210.12 MPa or more.",
   ]
-  expect destinations(book, 0) == [Text("210.8 GFCI")] + List.filled(5, Text("210.12 AFCI"))
+  expect opened_from(book, 0) == [Text("210.8 GFCI")] + List.filled(5, Text("210.12 AFCI"))
 }
 
 fn with_110_moved(text: Str) -> Catalog {
@@ -152,7 +141,7 @@ test "a voltage after a citation reads as written" {
     "125V receptacles need protection.",
   )
   book = with_110_moved(text)
-  expect last_line(book, 0) == text and destinations(book, 0) == ["210.8 GFCI"]
+  expect last_line(book, 0) == text and opened_from(book, 0) == ["210.8 GFCI"]
 }
 
 test "a section whose number looks like a voltage or a current is still cited" {

@@ -1,7 +1,8 @@
 // The columns of a table that an amendment changes.
 import extra/tui
 import ./catalog { Catalog }
-import ./fixtures { code_of, lines_of, ordinance, rules_on }
+import ./fixtures { code_of, ordinance, rules_on }
+import ./readers { lines_of }
 import ./section_page
 
 // Returns the rows of section 604.1 as they're drawn, once Ord. 1 has made these changes.

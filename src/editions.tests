@@ -1,14 +1,13 @@
 // What the inspector sees when several editions are loaded.
 import extra/tui { Style }
 import ./catalog { Catalog }
-import ./fixtures { catalog_on, edition, library_of, lines_of, ordinance, rules_on }
+import ./fixtures { catalog_on, edition, library_of, ordinance, rules_on }
 import ./history_page
 import ./library { Library }
 import ./problems
-import ./register { SectionId }
+import ./readers { all_pages, id_of, page }
 import ./screens { Desk, desk_on, end, escape }
 import ./search { Query }
-import ./section_page
 import ./stories { edition_2018, edition_2021, ordinance_1, ordinances_3_and_4, sections_2021 }
 import ./styles
 
@@ -24,18 +23,6 @@ const by_2021 = "by the 2021 edition, effective 2022-01-01"
 // Returns both editions, Ord. 1 and the amendments in `more`.
 fn both_editions(more: Str = "") -> Library {
   library_of([edition_2018, edition_2021], ordinance_1 + more)
-}
-
-fn id_of(book: Catalog, number: Str) -> SectionId {
-  book.rules.register.find(number) else panic("this section is in force")
-}
-
-fn page(book: Catalog, number: Str) -> List<Text> {
-  lines_of(section_page.lay_out(book, id_of(book, number), 200))
-}
-
-fn all_pages(book: Catalog) -> List<List<Text>> {
-  book.contents.map(id => lines_of(section_page.lay_out(book, id, 200)))
 }
 
 fn top_line(screen: Str) -> Text { screen.lines()[0].words().list().join(" ") }

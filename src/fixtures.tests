@@ -1,8 +1,7 @@
-// Helpers for the tests of several modules.
+// Builds codes and ordinances from their source, for the tests of several modules.
 import time { Date }
 import ./amendments { Amendment }
 import ./catalog { Catalog }
-import ./flow { Page }
 import ./laws { Law }
 import ./library { Library }
 import ./readoption
@@ -46,8 +45,4 @@ pub fn edition(name: Str, effective: Str, body: Str) -> Text {
 // take effect `on`, that's N years after 2018-01-01.
 pub fn ordinance(number: Int, changes: Str, on: Str? = none) -> Text {
   "@amendment Ord. {number}\n@effective {on else "{2018 + number}-01-01"}\n{changes}\n"
-}
-
-pub fn lines_of(page: Page) -> List<Text> {
-  page.rows.map(row => Text(row.map(run => run.text).join("").trim_end()))
 }

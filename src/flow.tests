@@ -1,4 +1,4 @@
-import ./fixtures { lines_of }
+import ./readers { lines_of }
 
 fn page_of(prose: Str, columns: Size) -> Page {
   var page = Page {}

@@ -2,9 +2,8 @@
 import ./catalog { Catalog }
 import ./fixtures { edition, library_of, ordinance }
 import ./library { Library }
-import ./links
+import ./readers { cited_in }
 import ./screens { Desk }
-import ./words
 
 const saunas =
   ordinance(4, "@insert 210.8(C) Saunas\n@append 305.4\nSee 210.8(C).", on: "2021-06-01")
@@ -26,14 +25,8 @@ fn library_with(sections: Str, text: Str, more: Str = "") -> Library {
   )
 }
 
-// Returns how 422.5 reads in the end, and the section that its last reference opens.
-fn outcome(sections: Str, text: Str, more: Str = "") -> (Text, Text) {
-  book = Catalog(library_with(sections, text, more).latest())
-  id = book.rules.register.find("422.5") else panic("it's in force")
-  some(:reference(reference)) =
-    links.in_section(book, id).last()?.destination else panic("it has a reference")
-  target = reference.target else panic("it leads somewhere")
-  (words.join(links.annotated(book.rules, book.passage(id))), book.caption(target.section))
+fn latest(sections: Str, text: Str, more: Str = "") -> Catalog {
+  Catalog(library_with(sections, text, more).latest())
 }
 
 test "an edition's item leads to its own section, and so does its amendment's" {
@@ -49,21 +42,24 @@ test "an edition's item leads to its own section, and so does its amendment's" {
 }
 
 test "so does a label, and an item within that item" {
-  text = each("See Section 210.8(C).", "See 210.8(A) and (C).", "See 210.8(C)(1).")
-  expect outcome(gfci, text) == (text, "210.8 GFCI")
+  (text, count) =
+    each(("See Section 210.8(C).", 1), ("See 210.8(A) and (C).", 2), ("See 210.8(C)(1).", 1))
+  expect cited_in(latest(gfci, text), "422.5") == (text, List.filled(count, Text("210.8 GFCI")))
 }
 
 test "it leads to the nearest section that was in force" {
   (text, inserted) = ("See 210.8(D)(1).", ordinance(2, "@insert 210.8(D)(1)"))
   sections = "{gfci}\n@section 210.8(D) Pools"
-  expect outcome(sections, text, inserted) == (text, "210.8(D) Pools")
-  expect outcome(sections, "", inserted + ordinance(5, "@repeal 210.8(D)\n@append 422.5\n{text}"))
-    == (text, "210.8 GFCI")
+  expect cited_in(latest(sections, text, inserted), "422.5") == (text, ["210.8(D) Pools"])
+  expect cited_in(
+    latest(sections, "", inserted + ordinance(5, "@repeal 210.8(D)\n@append 422.5\n{text}")),
+    "422.5",
+  ) == (text, ["210.8 GFCI"])
 }
 
 test "with no section to hold it then, it leads to the old one" {
-  expect outcome("", "See 210.8(C).", each("", ordinance(5, "@insert 210.8")))
-    == ("See 210.8(C) [repealed by the 2021 edition].", "210.8(C) Saunas")
+  expect cited_in(latest("", "See 210.8(C).", each("", ordinance(5, "@insert 210.8"))), "422.5")
+    == ("See 210.8(C) [repealed by the 2021 edition].", ["210.8(C) Saunas"])
 }
 
 test "it follows the section that held it, and not a later one with its number" {
@@ -73,22 +69,23 @@ test "it follows the section that held it, and not a later one with its number" 
     ("@renumber 210.8 to 210.9", "210.9(C) [renumbered from 210.8(C) by Ord. 5]", "210.9 GFCI"),
     ("@repeal 210.8", "210.8(C) [repealed by Ord. 5]", "210.8 GFCI"),
   )
-  expect outcome(gfci, "See 210.8(C).", ordinance(5, change)) == ("See {shown}.", caption)
+  expect cited_in(latest(gfci, "See 210.8(C).", ordinance(5, change)), "422.5")
+    == ("See {shown}.", [Text(caption)])
 }
 
 test "a section that has had the whole number under this edition is still the one that's meant" {
   source = ordinance(5, "@repeal 210.8(C)") + ordinance(6, "@append 422.5\nSee 210.8(C).")
-  expect outcome("{gfci}\n@section 210.8(C) Spas", "", source)
-    == ("See 210.8(C) [repealed by Ord. 5].", "210.8(C) Spas")
+  expect cited_in(latest("{gfci}\n@section 210.8(C) Spas", "", source), "422.5")
+    == ("See 210.8(C) [repealed by Ord. 5].", ["210.8(C) Spas"])
 }
 
 test "a label that was only an item in its edition goes by the number that's put before it" {
   change = "@insert 210.8(C) Spas\n@amend 422.5\n@strike 305.4(A)\n@add 210.8(A)"
-  expect outcome(gfci, "See 305.4(A) and (C).", ordinance(5, change))
-    == ("See 210.8(A) and (C).", "210.8(C) Spas")
+  expect cited_in(latest(gfci, "See 305.4(A) and (C).", ordinance(5, change)), "422.5")
+    == ("See 210.8(A) and (C).", ["210.8 GFCI", "210.8(C) Spas"])
 }
 
 test "once the section has been readopted, a new reference leads to it" {
   source = ordinance(5, "@readopt Ord. 4\n@append 422.5\nSee 210.8(C).")
-  expect outcome(gfci, "", source) == ("See 210.8(C).", "210.8(C) Saunas")
+  expect cited_in(latest(gfci, "", source), "422.5") == ("See 210.8(C).", ["210.8(C) Saunas"])
 }

@@ -1,9 +1,9 @@
 // References that are shortened to their labels, as in "Sections 210.8(A) and (B)".
 import ./catalog { Catalog }
-import ./fixtures { catalog_on, code_of, edition, library_of, lines_of, ordinance }
+import ./fixtures { catalog_on, code_of, edition, library_of, ordinance }
 import ./history_page
 import ./links
-import ./references { Target }
+import ./readers { destinations, lines_of }
 import ./screens { desk_on }
 import ./search { Query }
 import ./section_page
@@ -79,13 +79,6 @@ fn shuffled(choices: [u8]) -> List<Text> {
   choices.first_items(6).map(choice => shuffles[choice % shuffles.size])
 }
 
-fn destinations(book: Catalog) -> List<Target?> {
-  links.in_section(book, 0).map(link => {
-    :reference(reference) = link.destination else panic("no term is defined")
-    reference.target
-  })
-}
-
 type Third = Int where 0 <= it <= 2
 
 // An item such as (B)(1)(a). Up to `omitted` labels are left out, if the last item shares them.
@@ -122,7 +115,7 @@ test "a label leads where its full number would, and reads like it once that has
   }
 
   book = book_of(short, sections, changes)
-  expect destinations(book) == destinations(book_of(full, sections, changes))
+  expect destinations(book, 0) == destinations(book_of(full, sections, changes), 0)
   expect shown(book) == expected
   expect words.join(links.annotated(book.rules, book.passage(0))) == expected
   history = history_page.lay_out(history_page.blocks(book.rules, book.section(0)), 100_000)
@@ -131,7 +124,7 @@ test "a label leads where its full number would, and reads like it once that has
 
 // Returns the number that the first reference shows.
 fn first_number(book: Catalog) -> Text {
-  destinations(book)[0]?.number else panic("it cites a section")
+  destinations(book, 0)[0]?.number else panic("it cites a section")
 }
 
 test "a label that's added later goes by the number that its author saw" (
@@ -145,7 +138,7 @@ test "a label that's added later goes by the number that its author saw" (
     book_of(text, sections, shuffled(before) + [change] + shuffled(after))
   })
 
-  expect destinations(books[0]) == destinations(books[1])
+  expect destinations(books[0], 0) == destinations(books[1], 0)
 }
 
 test "a label keeps its section when the number before it is brought up to date" (
@@ -159,7 +152,7 @@ test "a label keeps its section when the number before it is brought up to date"
     shuffled(before).filter(change => not change.contains("215.1") and change != "@repeal 210.9")
   change = "@amend 100\n@after See\n@strike 210.8(A)\n@add {first_number(book_of(text, sections, earlier))}"
   led_to = [Text("@append 100\nMore."), change].flat_map(middle => {
-    destinations(book_of(text, sections, earlier + [middle] + shuffled(after)))
+    destinations(book_of(text, sections, earlier + [middle] + shuffled(after)), 0)
   })
 
   [_, some(untouched), _, some(amended)] = led_to else panic("each has two references")
@@ -179,7 +172,7 @@ test "a label that was only an item follows its section, though another takes th
   change = "@renumber 210.8 to 210.9\n@renumber 210.9 to 210.8\n@amend 100\n@strike 210.8(A)\n@add 210.9(A)"
   book = book_of("See 210.8(A) and (B).", "@section 210.8\n@section 210.9", [change])
   expect shown(book) == "See 210.9(A) and (B)."
-  expect destinations(book).map(target => target?.section) == [1, 1]
+  expect destinations(book, 0).map(target => target?.section) == [1, 1]
 }
 
 test "a label that leads nowhere says so" {
@@ -244,7 +237,7 @@ test "a readopted label keeps its section, whatever number the edition puts befo
   books = editions_of("See 210.8(A) too.", "See {number} too.", pair, lines)
   book =
     readopted_on(each("2022-03-01", "2025-01-01"), books, "@amend 100\n@strike too\n@add or (B)")
-  expect shown(book) == "See {number} or {label}." and destinations(book)[1]?.section == 1
+  expect shown(book) == "See {number} or {label}." and destinations(book, 0)[1]?.section == 1
 }
 
 test "a label that's first added by a readoption goes by the number that's then before it" {
@@ -252,7 +245,7 @@ test "a label that's first added by a readoption goes by the number that's then 
   change = "@amend 100\n@strike too\n@add or (B)(1) and (2)"
   book = readopted_on(each("2022-03-01", "2025-01-01"), books, change)
   expect shown(book) == "See 210.8(A) or (B)(1) and (2)."
-  expect destinations(book).map(target => (target?.section, target?.number))
+  expect destinations(book, 0).map(target => (target?.section, target?.number))
     == [(2, "210.8(A)"), (2, "210.8(B)(1)"), (2, "210.8(B)(2)")]
 }
 
@@ -261,7 +254,7 @@ test "an edition's label goes by a readopted number that's put before it" {
   change = "@insert 210.9(B)\n@amend 100\n@strike 210.8(A)\n@add 210.9(A)"
   book = readopted_on(each("2019-01-01", "2022-03-01"), editions_of(text, text, pair), change)
   expect shown(book) == "See 210.9(A) and (B)."
-  expect destinations(book).map(target => target?.section) == [2, 3]
+  expect destinations(book, 0).map(target => target?.section) == [2, 3]
 }
 
 // Returns the changes as amendments of one day, which are numbered from `first`.
@@ -285,7 +278,7 @@ test "readopting an ordinance never changes where its references and labels lead
     + ordinance(7, "@readopt Ord. 5")
   led_to = ["2020-01-01", "2022-03-01", "2025-01-01"].map(date => {
     book = catalog_on(date, library_of(books, source))
-    destinations(book)[1..].map(target => target?.section)
+    destinations(book, 0)[1..].map(target => target?.section)
   })
 
   expect led_to[0].size == count and led_to[1] == led_to[0] and led_to[2] == led_to[0]

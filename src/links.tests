@@ -1,7 +1,7 @@
-import ./fixtures { catalog_on, code_of, lines_of, ordinance }
+import ./fixtures { catalog_on, code_of, ordinance }
 import ./history_page
+import ./readers { lines_of, page_at }
 import ./search { Query }
-import ./section_page
 
 const citation = "under Section 7"
 const cites_in_heading = "2 Work {citation}\n\"Work\" means work {citation}"
@@ -27,7 +27,7 @@ test "a reference reads as it does in the text, wherever else it's shown" (choic
 
   base = "@section 1\nSection 2 covers work.\n@section {cites_in_heading}\n@section 7"
   book = catalog_on("2050-01-01", code_of(base, source))
-  page = lines_of(section_page.lay_out(book, 1, 10_000))
+  page = page_at(book, 1)
   in_text = citation_in(page[page.size - 1])
   (caption, text) = ("2 Work under {in_text}", "\"Work\" means work under {in_text}")
   expect page[0] == caption and book.caption(1) == caption

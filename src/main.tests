@@ -3,8 +3,8 @@ import sockets { FakeSignals }
 import system { FakeDisk, FakeEnv, FakeLog, FakeStdin, FakeStdout }
 import unix { FakeTerminal }
 import ./catalog { Catalog }
-import ./fixtures { edition, lines_of, ordinance }
-import ./section_page
+import ./fixtures { edition, ordinance }
+import ./readers { all_pages }
 import ./stories {
   all_three, both_and_more, cite_move_and_quote, edition_2018, edition_2021, fifth, ordinance_1,
   ordinances_3_and_4, shift_and_replace, third, three_changes,
@@ -339,7 +339,7 @@ test "a renumbering that's for another section fails, and leaves its numbers in 
     == (1, "code/new.txt:3: {moved}\ncode/new.txt:4: {held}\n2 changes made, 2 not made.\n")
 
   book = Catalog(library.load("code/0.txt", ["code"]).latest())
-  expect book.contents.map(id => lines_of(section_page.lay_out(book, id, 200))) == [
+  expect all_pages(book) == [
     [
       "311 Tests",
       "◆ Renumbered from 313 by the 2021 edition, effective 2022-01-01",

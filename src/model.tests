@@ -2,7 +2,7 @@
 // model notes who has each number as it goes, and never looks at a section's history.
 import time { Date }
 import ./amendments { Action, Amendment, Change, Clause, Move, WordEdit }
-import ./fixtures { day, edition }
+import ./fixtures { day }
 import ./laws { Law }
 import ./readoption
 import ./references

@@ -1,9 +1,9 @@
 // Compares what's drawn for each section, its history and the summary with the plain model.
 import extra/tui { Run, Style }
 import ./catalog { Catalog }
-import ./fixtures { lines_of }
 import ./history_page
 import ./model { Binder, Citation, Day, Noun, Ordinance, Page, Reprint, assembled, loadable }
+import ./readers { lines_of, page }
 import ./section_page
 import ./styles
 import ./summary_page

@@ -1,4 +1,5 @@
-import ./fixtures { catalog_on, code_of, lines_of, ordinance }
+import ./fixtures { catalog_on, code_of, ordinance }
+import ./readers { lines_of }
 import ./section_page
 
 const base = """

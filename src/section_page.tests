@@ -1,4 +1,5 @@
-import ./fixtures { catalog_on, code_of, lines_of, ordinance }
+import ./fixtures { catalog_on, code_of, ordinance }
+import ./readers { lines_of }
 
 fn shown(sections: Str, source: Str, id: SectionId = 0) -> List<Text> {
   lines_of(lay_out(catalog_on("2030-01-01", code_of(sections, source)), id, 200))

@@ -1,22 +1,18 @@
 // Readopting an ordinance once the numbers that it used have gone to other sections.
 import ./catalog { Catalog }
-import ./fixtures { catalog_on, edition, library_of, lines_of, ordinance }
+import ./fixtures { catalog_on, edition, library_of, ordinance }
 import ./library { Library }
-import ./links
 import ./problems
-import ./section_page
+import ./readers { cited_in, page }
 import ./stories {
   all_three, cite_move_and_quote, fifth, shift_and_replace, shifting_editions, three_changes,
 }
-import ./words
 
 fn shifting(source: Str) -> Library { library_of(shifting_editions, source) }
 
 // Returns the lines below this caption, without those that name an amendment or an edition.
-fn page(book: Catalog, caption: Str) -> List<Text> {
-  id = book.contents.first_where(each => book.caption(each) == caption)
-    else panic("there's no {caption}")
-  lines_of(section_page.lay_out(book, id, 400))[1..].filter(line => not line.starts_with("◆"))
+fn body(book: Catalog, caption: Str) -> List<Text> {
+  page(book, caption)[1..].filter(line => not line.starts_with("◆"))
 }
 
 fn reports(book: Catalog) -> List<Text> {
@@ -38,28 +34,28 @@ test "a readopted change isn't made on the section that has taken its number" {
   )
   moved = "! {name} can't amend 305.4: its section 305.4 was renumbered 305.6 by the 2021 edition, "
     + "and 305.4 went to another section."
-  expect page(book, "305.4 Corrosion") == [moved, "Wrap pipe for 12 inches past a footing."]
-  expect page(book, "305.6 Freezing") == [moved, "Bury pipe 12 inches deep."]
+  expect body(book, "305.4 Corrosion") == [moved, "Wrap pipe for 12 inches past a footing."]
+  expect body(book, "305.6 Freezing") == [moved, "Bury pipe 12 inches deep."]
 
   repealer = if verb == "repeal" { "Ord. 1" } else { "the 2021 edition" }
   gone = "! {name} can't {verb} 305.5: {went_elsewhere("305.5", "repealed by {repealer}")}."
-  expect page(book, "305.5 Plates") == [gone, "Shield pipe at studs."]
-  expect page(book, "305.5 Sleeves") == [gone]
-  expect page(book, "312 Tests") == ["Test pipe with air.", "", "Call a day ahead. [{name}]"]
+  expect body(book, "305.5 Plates") == [gone, "Shield pipe at studs."]
+  expect body(book, "305.5 Sleeves") == [gone]
+  expect body(book, "312 Tests") == ["Test pipe with air.", "", "Call a day ahead. [{name}]"]
 }
 
 test "nor is it if a lapsed ordinance had moved the numbers, unless that's readopted first" {
   alone = catalog_on("2022-03-01", shifting(shift_and_replace + fifth("@readopt Ord. 2")))
   report =
     "! Ord. 5 can't replace 313: {went_elsewhere("313", "renumbered 312 by the 2021 edition")}."
-  expect page(alone, "313 Fees") == [report, "Pay $50."]
-  expect page(alone, "312 Tests") == [report, "Test pipe with air."]
+  expect body(alone, "313 Fees") == [report, "Pay $50."]
+  expect body(alone, "312 Tests") == [report, "Test pipe with air."]
 
   both = catalog_on(
     "2022-03-01",
     shifting(shift_and_replace + fifth("@readopt Ord. 1\n@readopt Ord. 2")),
   )
-  expect page(both, "313 Tests") == ["Test it twice."] and reports(both).is_empty()
+  expect body(both, "313 Tests") == ["Test it twice."] and reports(both).is_empty()
 }
 
 test "a change is for the section that it found, even if it couldn't be made there" {
@@ -67,8 +63,8 @@ test "a change is for the section that it found, even if it couldn't be made the
   book = catalog_on("2022-03-01", shifting(ordinance(1, change) + fifth()))
   [report] = reports(book) else panic("it's reported once")
   expect report.ends_with("{went_elsewhere("305.4", "renumbered 305.6 by the 2021 edition")}.")
-  expect page(book, "305.4 Corrosion") == ["! {report}", "Wrap pipe for 12 inches past a footing."]
-  expect page(book, "305.6 Freezing")[0] == "! {report}"
+  expect body(book, "305.4 Corrosion") == ["! {report}", "Wrap pipe for 12 inches past a footing."]
+  expect body(book, "305.6 Freezing")[0] == "! {report}"
 }
 
 test "a renumbering says what became of each section that it was to move, and none moves" {
@@ -81,7 +77,7 @@ test "a renumbering says what became of each section that it was to move, and no
   report = "! Ord. 5 can't renumber 305.4 to 306, 312 to 307, 305.5 to 308: "
     + "{went_elsewhere("305.4", freezing)}; {went_elsewhere("305.5", sleeves)}."
   for caption in ["305.4 Corrosion", "305.5 Plates", "305.7 Freezing", "308 Sleeves", "312 Tests"] {
-    expect page(book, caption)[0] == report
+    expect body(book, caption)[0] == report
   }
 }
 
@@ -89,28 +85,17 @@ test "a change that has never found a section goes by the number, and is then fo
   source = ordinance(1, "@replace 305.6\nBury it deep.")
     + fifth()
     + ordinance(7, "@renumber 305.6 to 305.7\n@insert 305.6 Pans\n@readopt Ord. {each(1, 5)}")
-  expect page(catalog_on("2022-03-01", shifting(source)), "305.6 Freezing") == ["Bury it deep."]
+  expect body(catalog_on("2022-03-01", shifting(source)), "305.6 Freezing") == ["Bury it deep."]
   report = "! Ord. 7 can't replace 305.6: {went_elsewhere("305.6", "renumbered 305.7 by Ord. 7")}."
   book = catalog_on("2025-01-01", shifting(source))
-  expect page(book, "305.6 Pans") == [report] and page(book, "305.7 Freezing")[0] == report
+  expect body(book, "305.6 Pans") == [report] and body(book, "305.7 Freezing")[0] == report
 }
 
 test "a number that was in doubt found no section" {
   source = ordinance(1, "@insert 313 Pans\n@append 313\nDrain them.")
     + ordinance(4, "@repeal 313", on: "2022-02-01")
     + fifth()
-  expect page(catalog_on("2022-03-01", shifting(source)), "313 Pans") == ["Drain them."]
-}
-
-// Returns how a section reads, and the caption of the section that each of its references opens.
-fn cited_in(book: Catalog, number: Str) -> (Text, List<Text>) {
-  id = book.rules.register.find(number) else panic("it's in force")
-  opened = links.in_section(book, id).map(link => {
-    :reference(reference) = link.destination else panic("no term is defined")
-    book.caption(reference.target?.section else panic("it leads somewhere"))
-  })
-
-  (words.join(links.annotated(book.rules, book.passage(id))), opened)
+  expect body(catalog_on("2022-03-01", shifting(source)), "313 Pans") == ["Drain them."]
 }
 
 test "a readopted reference keeps its section, and the amendment's own goes by today's numbers" {
@@ -149,7 +134,7 @@ test "a reference keeps its section in every kind of readopted text" {
 test "so does one in a heading" {
   (verb, number) = each(("replace", "313"), ("insert", "314"))
   book = catalog_on("2022-03-01", shifting(ordinance(1, "@{verb} {number} Under 305.5") + fifth()))
-  expect page(book, "{number} Under 305.5 [repealed by the 2021 edition]").is_empty()
+  expect body(book, "{number} Under 305.5 [repealed by the 2021 edition]").is_empty()
 }
 
 test "a bare number that no section had yet doesn't become a reference" {

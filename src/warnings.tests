@@ -1,12 +1,12 @@
-import ./fixtures { catalog_on, code_of, lines_of, ordinance }
+import ./fixtures { catalog_on, code_of, ordinance }
+import ./readers { page_at }
 import ./screens { desk_on, right }
-import ./section_page
 
 // Returns each warning that's drawn, after the number of its section.
 fn warnings(date: Str, sections: Str, source: Str) -> List<Text> {
   book = catalog_on(date, code_of(sections, source))
   book.contents.flat_map(id => {
-    lines = lines_of(section_page.lay_out(book, id, 200))
+    lines = page_at(book, id)
     lines.filter(line => line.starts_with("!")).map(line => "{book.caption(id)} {line}")
   })
 }
