@@ -1,14 +1,6 @@
-// Compares the real assembly with a plain model that edits one list in place, as a clerk would. The
-// model notes who has each number as it goes, and never looks at a section's history.
-import time { Date }
-import ./amendments { Action, Amendment, Change, Clause, Move, WordEdit }
-import ./fixtures { day }
-import ./laws { Law }
-import ./readoption
-import ./references
-import ./rulebook
-import ./rules { Rules }
-import ./words { Word }
+// A plain model of assembling the rules, which edits one list in place, as a clerk would. It notes
+// who has each number as it goes, and never looks at a section's history. It uses none of the
+// program's code, so that one slip can't change both.
 
 // With so few numbers, words and days, changes often collide.
 pub table Slot | number: Str | can_be_bare: Bool {
@@ -135,7 +127,7 @@ fn Binder.look_up(self, slot: Slot, index: Map<Text, Size>) -> Meaning? {
   :page(at, "{@pages[at].number}(A)", @pages[at].is_repealed)
 }
 
-fn moves_of(order: Order) -> List<(Str, Str)> {
+pub fn moves_of(order: Order) -> List<(Str, Str)> {
   match order {
     :renumber(from, to) => [(from.number, to.number)]
     :swap(first, second) => [(first.number, second.number), (second.number, first.number)]
@@ -174,7 +166,7 @@ fn Binder.displaced(edit self, order: Order, source: Source, doubtful: [Slot]) -
 }
 
 // Returns the pages after an order, or none if it can't be carried out.
-fn Binder.carried_out(self, order: Order, name: Str, source: Source? = none) -> List<Page>? {
+pub fn Binder.carried_out(self, order: Order, name: Str, source: Source? = none) -> List<Page>? {
   var pages = @pages
   step = @indexes.size
   own_step = if source is some(own) and @names.find("Ord. {own.ordinance}") is some(at) {
@@ -314,9 +306,12 @@ fn Binder.adopt(edit self, reprint: Reprint) {
   @adopted_at = step
 }
 
-const base_slots: List<Slot> = [:one, :one_one, :two, :ten]
+pub const base_slots: List<Slot> = [:one, :one_one, :two, :ten]
 
-fn binder_of(slots: [Slot], cites: Citation = Citation { slot: :one, is_bare: false }) -> Binder {
+pub fn binder_of(
+  slots: [Slot],
+  cites: Citation = Citation { slot: :one, is_bare: false },
+) -> Binder {
   Binder {
     pages: slots.map(slot => Page {
       number: slot.number,
@@ -326,34 +321,6 @@ fn binder_of(slots: [Slot], cites: Citation = Citation { slot: :one, is_bare: fa
       printed_as: slot.number,
     }),
   }
-}
-
-// Mends editions that would stop the program, by dropping a repeated day, a repeated number and any
-// line that can't be made. Renumberings in a row would be one change, so only the first is kept.
-pub fn loadable(drafts: [Reprint]) -> List<Reprint> {
-  var reprints = List<Reprint>(), guide = binder_of(base_slots)
-  for draft in drafts.sorted_by(each => each.day) {
-    if draft.sections.is_empty() or reprints.last()?.day == draft.day { continue }
-    var reprint = Reprint { day: draft.day, lines: [], sections: [] }
-    for line in draft.lines {
-      follows_move = reprint.lines.last() is some(:renumber(_, _) | :swap(_, _))
-      is_move = moves_of(line).any(((from, to)) => from != to)
-      if line is not :repeal(_) and (follows_move or not is_move) { continue }
-      guide.pages = guide.carried_out(line, "") else continue
-      reprint.lines.push(line)
-    }
-
-    for printed in draft.sections {
-      if reprint.sections.all(other => other.slot != printed.slot) {
-        reprint.sections.push(printed)
-      }
-    }
-
-    guide = binder_of(reprint.sections.map(printed => printed.slot))
-    reprints.push(reprint)
-  }
-
-  reprints
 }
 
 // Returns an ordinance and all that it readopts, directly or through another.
@@ -368,7 +335,7 @@ fn lineage(ordinances: [Ordinance], index: Size) -> List<Size> {
 
 // Mends readoptions that would stop the program. One is given a lapsed ordinance if it has none,
 // and is dropped if there's none or if it would readopt one twice. Any other stays as it is.
-fn readoptable(drafts: [Ordinance], reprints: [Reprint]) -> List<Ordinance> {
+pub fn readoptable(drafts: [Ordinance], reprints: [Reprint]) -> List<Ordinance> {
   var mended = copy drafts, lapsed = List<Size>(), taken = List<Size>(), enacted = List<Size>()
   for today in 1..=4 {
     if reprints.any(each => each.day == today) { (lapsed, taken) = (enacted, []) }
@@ -452,288 +419,4 @@ pub fn model(
   }
 
   binder
-}
-
-fn prose(cites: Citation, noun: Noun) -> Text {
-  "{if cites.is_bare { "See" } else { "Section" }} {cites.slot.number} {noun.name}"
-}
-
-fn clause_for(order: Order, line: Size) -> Clause {
-  action: Action = match order {
-    :replace(slot, noun, cites) => :replace(slot.number, [], words.split(prose(cites, noun)))
-    :insert(slot, noun, cites) => :insert(slot.number, [], words.split(prose(cites, noun)))
-    :append(slot, noun) => :append(slot.number, words.split(noun.name))
-    :amend(slot, struck, added) => :amend(slot.number, WordEdit {
-      after: [],
-      struck: words.split(struck.name),
-      added: words.split_sequel(added.name),
-      cells: words.split_sequel(added.name),
-    })
-    :renumber(_, _) | :swap(_, _) =>
-      :renumber(moves_of(order).map(((from, to)) => Move { line: 0, from, to }))
-    :repeal(slot) => :repeal(slot.number)
-    :readopt(index) => return :readopt(line, "Ord. {index}")
-  }
-
-  :change(Change { line, action })
-}
-
-fn date_of(number: Day) -> Date { day("2020-01-0{number}") }
-
-fn edition_for(reprint: Reprint) -> Law {
-  var source = "@code Code\n@edition {reprint.day}\n@effective {date_of(reprint.day)}\n"
-  for line in reprint.lines {
-    if line is :repeal(slot) { source.add("@repeal {slot.number}\n") }
-    for (from, to) in moves_of(line) { source.add("@renumber {from} to {to}\n") }
-  }
-
-  for each in reprint.sections {
-    source.add("@section {each.slot.number}\n{prose(each.cites, each.noun)}\n")
-  }
-
-  :edition(Frozen.of(rulebook.parse(source)))
-}
-
-fn amendments_for(ordinances: [Ordinance], reprints: [Reprint]) -> List<Amendment> {
-  drafts = List.filled_by(ordinances.size, index => {
-    orders = ordinances[index].orders
-    amendments.Draft {
-      name: "Ord. {index}",
-      title: "",
-      effective: date_of(ordinances[index].day),
-      file: "",
-      clauses: List.filled_by(orders.size, line => clause_for(orders[line], line)),
-    }
-  })
-
-  readoption.spell_out(drafts.reversed(), reprints.map(each => date_of(each.day)))
-}
-
-pub fn assembled(
-  cites: Citation,
-  ordinances: [Ordinance],
-  reprints: [Reprint],
-  permit_day: Day,
-) -> Rules {
-  sections = base_slots.map(slot => "@section {slot.number}\n{prose(cites, :pipe)}\n").join("")
-  book = rulebook.parse("@code Code\n@effective 2018-01-01\n{sections}")
-  all = amendments_for(readoptable(ordinances, reprints), reprints)
-  rules.assemble(
-    Frozen.of(book),
-    (reprints.map(each => edition_for(each)) + all.map(each => Law.amendment(each))).reversed(),
-    date_of(permit_day),
-  )
-}
-
-fn meaning_in(real: Rules, passage: [Word]) -> Meaning {
-  match references.find(real.register, passage, "Code") {
-    [] => :not_a_reference
-    [only] => match only.target {
-      some(target) => :page(target.section, target.number, target.repealed_at is not none)
-      none => :no_such_section
-    }
-    else => panic("a page cites one number")
-  }
-}
-
-fn expect_agreement(
-  cites: Citation,
-  ordinances: [Ordinance],
-  reprints: [Reprint],
-  permit_day: Day,
-) {
-  real = assembled(cites, ordinances, reprints, permit_day)
-  expected = model(cites, ordinances, reprints, permit_day)
-  expect real.problems.map(each => (Text(real.name(each.step)), each.change.line))
-    == expected.failures
-  expect real.lapsed_problems.map(each => (Text(real.name(each.step)), each.change.line))
-    == expected.lapsed_failures
-  expect real.register.sections.size == expected.pages.size
-  for id, page in expected.pages {
-    section = real.register.sections[id]
-    expect real.problems
-        .filter(each => each.sections.has(id))
-        .map(each => Text(real.name(each.step)))
-      == page.reports
-    expect section.current().number == page.number and section.is_repealed() == page.is_repealed
-    expect section.versions[if id < base_slots.size { 1 } else { 0 }..].map(
-      version => Text(real.name(version.step))
-    ) == page.changed_by
-    if page.is_repealed { continue }
-
-    passage = section.current().words.value
-    expect passage[2..].map(word => word.text) == page.nouns.map(noun => Text(noun.name))
-    expect passage[2..].map(word => word.written_at) == page.authors
-    expect meaning_in(real, passage) == expected.meaning(page.cites, page.meant_at)
-  }
-
-  // Few pages cite a vacant number, so try every citation that each author could have written.
-  for slot in Slot.all {
-    for is_bare in [false, true] {
-      probe = Citation { slot, is_bare }
-      written = words.split(prose(probe, :pipe))
-      for step in 0..expected.indexes.size {
-        expect meaning_in(real, written.map(word => Word { ..word, written_at: step }))
-          == expected.meaning(probe, step)
-      }
-    }
-  }
-}
-
-test "assembly agrees with the model" (ordinances: List<Ordinance>, permit_day: Day) {
-  expect_agreement(
-    Citation { slot: :one_one, is_bare: each(false, true) },
-    ordinances,
-    [],
-    permit_day,
-  )
-}
-
-test "assembly of several editions agrees with the model" (
-  ordinances: List<Ordinance>,
-  drafts: List<Reprint>,
-  permit_day: Day,
-) {
-  cites = Citation { slot: :one_one, is_bare: each(false, true) }
-  expect_agreement(cites, ordinances, loadable(drafts), permit_day)
-}
-
-test "a later edition changes nothing for a date before it" (
-  cites: Citation,
-  ordinances: List<Ordinance>,
-  drafts: List<Reprint>,
-  permit_day: Day,
-) {
-  all = loadable(drafts)
-  expect assembled(cites, ordinances, all, permit_day)
-    == assembled(cites, ordinances, all.filter(each => each.day <= permit_day), permit_day)
-}
-
-test "a number that changes hands three times agrees with the model, however they're grouped" {
-  cites = Citation { slot: :one_one, is_bare: false }
-  handovers: List<Order> = [
-    :repeal(:one_one),
-    :insert(:one_one, :trap, cites),
-    :renumber(:one_one, :one_two),
-    :renumber(:one_two, :one_one),
-    :swap(:one_one, :ten),
-    :append(:one_one, :vent),
-  ]
-  orders: List<Order> = [
-    handovers[each(0..handovers.size)],
-    handovers[each(0..handovers.size)],
-    handovers[each(0..handovers.size)],
-  ]
-  cut = each(0..3)
-  ordinances: List<Ordinance> = [
-    Ordinance { day: 1, orders: orders[..cut] },
-    Ordinance { day: 2, orders: orders[cut..] },
-  ]
-  expect_agreement(cites, ordinances, [], 2)
-}
-
-test "an item that was a section agrees with the model, whatever the next edition does with it" {
-  cites = Citation { slot: :item, is_bare: false }
-  orders: List<Order> = [
-    :insert(:item, :trap, cites),
-    :insert(:one_one, :trap, cites),
-    :repeal(:item),
-    :repeal(:one_one),
-    :renumber(:one_one, :one_two),
-    :renumber(:item, :two_one),
-  ]
-  ordinances = [1, 3, 4].map(day => Ordinance { day, orders: [orders[each(0..orders.size)]] })
-  printed = Printed { slot: each(Slot.one_one, Slot.item, Slot.two), noun: :vent, cites }
-  expect_agreement(cites, ordinances, [Reprint { day: 2, lines: [], sections: [printed] }], 4)
-}
-
-test "a readoption is refused just when the model has to mend it" (
-  proposed: List<Ordinance>,
-  days: List<Day>,
-) {
-  reprints = days.map(day => Reprint { day, lines: [], sections: [] })
-
-  // A file can't hold an amendment with no changes.
-  filled = proposed.first_items(6)
-    .map(each => Ordinance { ..each, orders: each.orders + [Order.repeal(:two)] })
-  sound = readoptable(filled, reprints)
-  for index in 0..sound.size {
-    for named in 0..=sound.size {
-      var ordinances = copy sound
-      ordinances[index].orders.push(:readopt(named))
-      is_loaded = (amendments_for(ordinances, reprints).size == sound.size) catch _ { false }
-      expect is_loaded == (readoptable(ordinances, reprints) == ordinances)
-    }
-  }
-}
-
-test "a readoption changes nothing for a date before it" (
-  cites: Citation,
-  ordinances: List<Ordinance>,
-  drafts: List<Reprint>,
-  permit_day: Day,
-) {
-  without = ordinances.map(each => Ordinance {
-    ..each,
-    orders: each.orders.filter(order => each.day <= permit_day or order is not :readopt(_)),
-  })
-
-  expect assembled(cites, ordinances, loadable(drafts), permit_day)
-    == assembled(cites, without, loadable(drafts), permit_day)
-}
-
-test "sections that are inserted under three editions agree with the model" {
-  cites = Citation { slot: :item, is_bare: false }
-  orders: List<Order> = [
-    :insert(:item, :trap, cites),
-    :repeal(:item),
-    :renumber(:item, :two_one),
-    :amend(:item, :trap, :vent),
-  ]
-  chosen = List.filled_by(3, _ => orders[each(0..orders.size)])
-  both: List<Order> = [:readopt(0), :readopt(1)]
-  ordinances: List<Ordinance> = [
-    Ordinance { day: 1, orders: [orders[0], chosen[0]] },
-    Ordinance { day: 1, orders: chosen[1..] },
-    Ordinance { day: 2, orders: each(both, both.reversed(), [Order.readopt(1)]) },
-    Ordinance { day: 4, orders: each(both, [Order.readopt(2)]) },
-  ]
-  sections: List<Printed> = [Printed { slot: :one_one, noun: :pipe, cites }]
-  expect_agreement(cites, ordinances, [2, 3].map(day => Reprint { day, lines: [], sections }), 4)
-}
-
-// Returns one of the lists of lines by which an edition can give the numbers to other sections.
-fn shifting_lines(choice: Size) -> List<Order> {
-  all: List<List<Order>> = [
-    [],
-    [:swap(:one, :two)],
-    [:swap(:one_one, :ten)],
-    [:repeal(:one)],
-    [:repeal(:two), :renumber(:ten, :two)],
-  ]
-  all[choice % all.size]
-}
-
-// Few ordinances that are drawn freely get readopted, so here all of them may be, twice.
-test "ordinances that are readopted after the numbers have shifted agree with the model" (
-  orders: (List<Order>, List<Order>, List<Order>),
-  shifts: (u8, u8),
-) {
-  cites = Citation { slot: :one_one, is_bare: false }
-  both: List<Order> = [:readopt(0), :readopt(1)]
-  ordinances: List<Ordinance> = [
-    Ordinance { day: 1, orders: copy orders.0.first_items(4) },
-    Ordinance { day: 1, orders: copy orders.1.first_items(4) },
-    Ordinance {
-      day: 2,
-      orders: (copy orders.2.first_items(2)) + each(both, both.reversed(), [Order.readopt(1)]),
-    },
-    Ordinance { day: 4, orders: each(both, [Order.readopt(2)]) },
-  ]
-  sections = base_slots.map(slot => Printed { slot, noun: :pipe, cites })
-  reprints: List<Reprint> = [
-    Reprint { day: 2, lines: shifting_lines(shifts.0), sections },
-    Reprint { day: 4, lines: shifting_lines(shifts.1), sections },
-  ]
-  expect_agreement(cites, ordinances, reprints, each(2, 4))
 }

@@ -2,7 +2,8 @@
 import extra/tui { Run, Style }
 import ./catalog { Catalog }
 import ./history_page
-import ./model { Binder, Citation, Day, Noun, Ordinance, Page, Reprint, assembled, loadable }
+import ./model { Binder, Citation, Day, Noun, Ordinance, Page, Reprint }
+import ./model_inputs { assembled, loadable }
 import ./readers { lines_of, page }
 import ./section_page
 import ./styles
