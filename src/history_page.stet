@@ -21,9 +21,12 @@ pub fn blocks(rules: Rules, section: Section) -> List<Block> {
 fn title(rules: Rules, entry: Entry) -> Text {
   claim rules.is_named_in(result, entry.step)
 
-  if entry.cause == :printed { return "{entry.cause.label} of {rules.source(entry.step)}" }
+  if entry.cause == :printed {
+    return "{entry.cause.label} of {rules.name_and_date(entry.step)}"
+  }
+
   subject = if rules.laws[entry.step] is :amendment(amendment) { amendment.title } else { "" }
-  "{entry.cause.label} by {rules.source(entry.step)}"
+  "{entry.cause.label} by {rules.name_and_date(entry.step)}"
     + if subject.is_empty() { "" } else { ": {subject}" }
 }
 

@@ -83,7 +83,7 @@ pub fn preview(catalog: Catalog, link: Link) -> Text {
       target =
         reference.target else return "No section had this number on or before the permit date."
       if target.repealed_at is some(step) {
-        return "{catalog.caption(target.section)} was repealed by {rules.source(step)}."
+        return "{catalog.caption(target.section)} was repealed by {rules.name_and_date(step)}."
       }
 
       text = one_line(annotated(rules, catalog.passage(target.section)))

@@ -46,7 +46,7 @@ fn run_on_screen(edit app: App) -> ui.Ending {
 fn check(rules: Rules) -> u8 {
   unmade = rules.lapsed_problems + rules.problems
   for problem in unmade {
-    line = "{problems.origin(rules, problem)}: {problems.describe(rules, problem)}"
+    line = "{problems.file_and_line(rules, problem)}: {problems.describe(rules, problem)}"
     Console.print(printf.replace_control_chars(line))
   }
 

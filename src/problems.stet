@@ -60,7 +60,7 @@ fn whereabouts(rules: Rules, problem: Problem, number: Str) -> Text? {
   none
 }
 
-// Returns the file and line where the change is written.
-pub fn origin(rules: Rules, problem: Problem) -> Text {
+// Returns where the change is written, as in "2019.txt:12".
+pub fn file_and_line(rules: Rules, problem: Problem) -> Text {
   "{rules.amendment(problem.step).file}:{problem.change.line}"
 }

@@ -480,7 +480,7 @@ fn is_within_any(number: Str, parents: [Number]) -> Bool {
 }
 
 // Returns the name and date of whatever did this step, as in "Ord. 19-4, effective 2019-07-01".
-pub fn Rules.source(self, step: Step) -> Text {
+pub fn Rules.name_and_date(self, step: Step) -> Text {
   claim @is_named_in(result, step) by { prove appears_at(result, @laws[step].name(), 0) }
 
   "{@name(step)}, effective {@laws[step].effective()}"

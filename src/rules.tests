@@ -13,7 +13,8 @@ test "an amendment counts from its effective date" {
   expect texts(rules_on("2018-12-31", code_of(base, source))) == ["1 One.", "2 Two."]
   expect texts(rules_on(each("2019-01-01", "9999-12-31"), code_of(base, source)))
     == ["1 New.", "2 Two."]
-  expect rules_on("2019-01-01", code_of(base, source)).source(1) == "Ord. 1, effective 2019-01-01"
+  expect rules_on("2019-01-01", code_of(base, source)).name_and_date(1)
+    == "Ord. 1, effective 2019-01-01"
 }
 
 test "amendments go by date, and then by name, whatever order they're loaded in" {

@@ -119,7 +119,7 @@ fn attribution(rules: Rules, section: Section, at: Size) -> Text {
   version = section.versions[at]
   is_moved = section.is_renumbered_at(at) and version.cause != :inserted
   former = if is_moved { " from {section.versions[at - 1].number}" } else { "" }
-  "{former} by {rules.source(version.step)}"
+  "{former} by {rules.name_and_date(version.step)}"
 }
 
 fn credit_line(cause: Cause, sources: [Text]) -> Text {

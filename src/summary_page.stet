@@ -21,7 +21,7 @@ pub fn lay_out(rules: Rules, columns: Size) -> Page {
     )
     for problem in rules.problems {
       page.add_text("! ", problems.describe(rules, problem), styles.warning, columns)
-      page.add_text("  ", problems.origin(rules, problem), styles.muted, columns)
+      page.add_text("  ", problems.file_and_line(rules, problem), styles.muted, columns)
     }
 
     page.add_blank()
