@@ -18,8 +18,8 @@ pub type Obstacle =
   | number_taken(Number)
   | words_absent(quote: Text)
   | words_ambiguous(quote: Text)
-  | unsettled(Number)  // An earlier change that would have given out this number failed.
-  | displaced          // It's readopted, and another section has the number of one that it's for.
+  | in_doubt(Number)  // An earlier change that would have given out this number failed.
+  | displaced         // It's readopted, and another section has the number of one that it's for.
 
 pub fn Obstacle.reason(self) -> Text {
   match self {
@@ -27,7 +27,7 @@ pub fn Obstacle.reason(self) -> Text {
     :number_taken(number) => "there would be two sections {number}"
     :words_absent(quote) => "the words “{quote}” aren't there"
     :words_ambiguous(quote) => "the words “{quote}” are there more than once"
-    :unsettled(number) => "an earlier change of its own left the number {number} in doubt"
+    :in_doubt(number) => "an earlier change of its own left the number {number} in doubt"
     :displaced => "it's for another section"
   }
 }

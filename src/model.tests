@@ -145,7 +145,7 @@ fn slots_of(order: Order) -> List<Slot> {
 }
 
 // Notes the pages that an order finds. Returns any that it's for whose number another page has.
-fn Binder.displaced(edit self, order: Order, source: Source, doubtful: [Slot]) -> List<Size> {
+fn Binder.displaced(edit self, order: Order, source: Source, in_doubt: [Slot]) -> List<Size> {
   sought: List<Slot> = match order {
     :insert(_, _, _) => []
     :renumber(from, _) => [from]
@@ -157,7 +157,7 @@ fn Binder.displaced(edit self, order: Order, source: Source, doubtful: [Slot]) -
     at = @live(slot.number) else continue
     if @first_found.get((source, slot)) is some(own) {
       if own != at { own_pages.push(own) }
-    } else if not doubtful.any(other => is_under(slot.number, other.number)) {
+    } else if not in_doubt.any(other => is_under(slot.number, other.number)) {
       @first_found[(source, slot)] = at
     }
   }
@@ -230,11 +230,11 @@ pub fn Binder.carried_out(self, order: Order, name: Str, source: Source? = none)
 }
 
 // Returns whether `pages` leave alone every page in force whose number is in doubt.
-fn Binder.spares(self, doubtful: [Slot], pages: [Page]) -> Bool {
+fn Binder.spares(self, in_doubt: [Slot], pages: [Page]) -> Bool {
   every at, page in @pages {
     page.is_repealed
       or page == pages[at]
-      or not doubtful.any(slot => is_under(page.number, slot.number))
+      or not in_doubt.any(slot => is_under(page.number, slot.number))
   }
 }
 
@@ -389,16 +389,16 @@ pub fn model(
     if reprints.first_where(each => each.day == today) is some(reprint) { binder.adopt(reprint) }
     for index, ordinance in ordinances {
       if ordinance.day != today { continue }
-      var doubtful = List<Slot>()
+      var in_doubt = List<Slot>()
       for (line, source) in orders_of(ordinances, index) {
         order = ordinances[source.ordinance].orders[source.line]
-        is_doubtful =
-          slots_of(order).any(slot => doubtful.any(other => is_under(slot.number, other.number)))
-        displaced = binder.displaced(order, source, doubtful)
-        if not is_doubtful
+        is_held_up =
+          slots_of(order).any(slot => in_doubt.any(other => is_under(slot.number, other.number)))
+        displaced = binder.displaced(order, source, in_doubt)
+        if not is_held_up
             and displaced.is_empty()
             and binder.carried_out(order, "Ord. {index}", source) is some(pages)
-            and binder.spares(doubtful, pages) {
+            and binder.spares(in_doubt, pages) {
           binder.pages = pages
           binder.note_holders()
         } else {
@@ -408,7 +408,7 @@ pub fn model(
           }
 
           if order is :insert(_, _, _) | :renumber(_, _) | :swap(_, _) {
-            doubtful.extend(slots_of(order))
+            in_doubt.extend(slots_of(order))
           }
         }
       }

@@ -25,6 +25,10 @@ pub fn is_within(number: Str, parent: Str) -> Bool {
   number.strip_prefix(parent) is some(rest) and rest.bytes is ([] | ['.' | '-' | '(', ..])
 }
 
+pub fn is_within_any(number: Str, parents: [Number]) -> Bool {
+  parents.any(parent => is_within(number, parent))
+}
+
 // Returns a key that sorts 305.9 before 305.10, and Ord. 9 before Ord. 10. Runs of digits are
 // compared by their length and then as text, so that none is too long.
 pub fn sort_key(text: Str) -> List<(Bool, Size, Text)> {

@@ -9,7 +9,7 @@ pub fn describe(rules: Rules, problem: Problem) -> Text {
   reason = match problem.obstacle {
     :no_section(number) => whereabouts(rules, problem, number) else problem.obstacle.reason()
     :displaced => displaced
-    :unsettled(_) if not displaced.is_empty() => "{problem.obstacle.reason()}. Also, {displaced}"
+    :in_doubt(_) if not displaced.is_empty() => "{problem.obstacle.reason()}. Also, {displaced}"
     else => problem.obstacle.reason()
   }
 

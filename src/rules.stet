@@ -3,9 +3,10 @@
 import time { Date }
 import ./amendments { Action, Amendment, Change, Origin }
 import ./changes { Obstacle }
-import ./effects { affects, is_carried_out, lacks_target, must_report, names, would_clash }
+import ./doubts { Doubts, is_held_up, is_in_doubt }
+import ./effects { is_carried_out, lacks_target, must_report, names, would_clash }
 import ./laws { Law }
-import ./numbers { Number, is_under }
+import ./numbers { Number }
 import ./provenance { inserts_again, is_explained, is_written_since, named_by, starts_from }
 import ./references
 import ./register { Register, Section, SectionId, Version, has_distinct_numbers }
@@ -219,7 +220,7 @@ fn Rules.enact(edit self, amendment: Amendment) {
   claim if (old self).drops_nothing() { @drops_nothing() }
 
   @laws.push(:amendment(amendment))
-  var unsettled = List<Number>()
+  var in_doubt: Doubts = []
   for position, change in amendment.changes {
     invariant every step in 0..@laws.size - 1 {
       every each: Size {
@@ -236,19 +237,11 @@ fn Rules.enact(edit self, amendment: Amendment) {
       not @is_made(@laws.size - 1, each) and not @is_reported(@laws.size - 1, each)
     }
 
-    @attempt(change, position, amendment.origin(position), edit unsettled)
+    @attempt(change, position, amendment.origin(position), edit in_doubt)
   }
 }
 
-// Once an insertion or a renumbering has failed, its numbers are `unsettled`. The rest of the
-// amendment was written as if it had worked, and could change the wrong section by using them.
-fn Rules.attempt(
-  edit self,
-  change: Change,
-  position: Size,
-  origin: Origin,
-  edit unsettled: List<Number>,
-) {
+fn Rules.attempt(edit self, change: Change, position: Size, origin: Origin, edit in_doubt: Doubts) {
   proved require @laws.last() is some(:amendment(amendment))
     and amendment.changes.get(position) == change
     and amendment.origin(position) == origin
@@ -319,7 +312,7 @@ fn Rules.attempt(
   claim every key: (Origin, Number) {
     is_first = key.0 == origin
       and names(change.action, key.1)
-      and not is_unsettled(key.1, old unsettled)
+      and not is_in_doubt(key.1, old in_doubt)
       and not (old @targets).has(key)
     @targets.get(key)
       == if is_first { (old @register).find(key.1) } else { (old @targets).get(key) }
@@ -336,7 +329,7 @@ fn Rules.attempt(
 
   // It's only left unmade for one of these reasons.
   claim if @register.sections == old @register.sections {
-    is_in_doubt(old @register.sections, change.action, old unsettled)
+    is_held_up(old @register.sections, change.action, old in_doubt)
       or (any own: Displaced {
         is_displaced(old @targets, old @register, origin, change.action, own)
       })
@@ -345,11 +338,11 @@ fn Rules.attempt(
       or change.action is :amend(_, _) and changes.make failed _
   }
 
-  claim unsettled
+  claim in_doubt
     == if @problems != old @problems and change.action is :insert(_, _, _) | :renumber(_) {
-      old unsettled + change.action.numbers()
+      old in_doubt + change.action.numbers()
     } else {
-      old unsettled
+      old in_doubt
     }
 
   // No other change's fate is touched.
@@ -366,7 +359,7 @@ fn Rules.attempt(
   // A section whose number is in doubt stays as it is, even if its parent is repealed or moved.
   // But one that lapsed with such a number can be inserted again under its first.
   claim every id, section in old @register.sections {
-    if is_unsettled(section.current().number, old unsettled) {
+    if is_in_doubt(section.current().number, old in_doubt) {
       @register.sections[id] == section or inserts_again(change, section, @laws)
     }
   }
@@ -374,20 +367,17 @@ fn Rules.attempt(
   step = @laws.size - 1
   (continued, source) = (@inserted_before(change), @source_of(change))
   displaced = targets.displaced(@targets, @register, origin, change.action)
-  targets.note(edit @targets, @register, origin, settled_numbers(change.action, unsettled))
+  targets.note(edit @targets, @register, origin, doubts.sure_numbers(change.action, in_doubt))
   {
-    if doubtful_number(@register, change.action, unsettled) is some(number) {
-      fail Obstacle.unsettled(number)
+    if doubts.holding_up(@register, change.action, in_doubt) is some(number) {
+      fail Obstacle.in_doubt(number)
     }
 
     if not displaced.is_empty() { fail Obstacle.displaced }
 
     changes.make(edit @register, change.action, step, position, @title, continued, source)
   } catch obstacle {
-    if change.action is :insert(_, _, _) | :renumber(_) {
-      unsettled.extend(change.action.numbers())
-    }
-
+    doubts.note_failure(edit in_doubt, change.action)
     sections =
       warnings.sections_for(@register, change.action, step) + displaced.map(own => own.section)
     @problems.push(Problem { step, position, change, obstacle, sections, displaced })
@@ -436,47 +426,6 @@ fn Rules.first_lead(self, action: Action, origin: Origin) -> Cited? {
 // Returns whether a version was made by this change, or by a readoption of it.
 fn Rules.is_from(self, version: Version, origin: Origin) -> Bool {
   @laws[version.step] is :amendment(amendment) and amendment.origin(version.position) == origin
-}
-
-spec fn is_unsettled(number: Str, unsettled: [Number]) -> Bool {
-  any parent in unsettled { is_under(number, parent) }
-}
-
-// Says that `action` names an unsettled number, or would change a section that has one.
-spec fn is_in_doubt(sections: [Section], action: Action, unsettled: [Number]) -> Bool {
-  any number in action.numbers() { is_unsettled(number, unsettled) } or any section in sections {
-    affects(action, section.current()) and is_unsettled(section.current().number, unsettled)
-  }
-}
-
-fn doubtful_number(register: Register, action: Action, unsettled: [Number]) -> Number? {
-  claim (result is not none) == is_in_doubt(register.sections, action, unsettled)
-
-  if unsettled.is_empty() { return none }
-  if action.numbers().first_where(number => is_within_any(number, unsettled)) is some(number) {
-    return number
-  }
-
-  taken = try register.sections.first_where(section => {
-    number = section.current().number
-    not section.is_repealed() and action.takes_along(number) and is_within_any(number, unsettled)
-  })
-
-  taken.current().number
-}
-
-// Returns the numbers under which a change can find a section. One that's in doubt may be
-// another's.
-fn settled_numbers(action: Action, unsettled: [Number]) -> List<Number> {
-  claim every number: Text {
-    result.has(number) == (names(action, number) and not is_unsettled(number, unsettled))
-  }
-
-  action.sought_numbers().filter(number => not is_within_any(number, unsettled))
-}
-
-fn is_within_any(number: Str, parents: [Number]) -> Bool {
-  parents.any(parent => numbers.is_within(number, parent))
 }
 
 // Returns the name and date of whatever did this step, as in "Ord. 19-4, effective 2019-07-01".

@@ -39,7 +39,7 @@ test "a change that counted on a failed renumbering doesn't land on the wrong se
     + ordinance(2, "@append 2\nMeant for two.")
   rules = rules_on("2021-01-01", code_of(base, source))
   expect texts(rules) == ["1 One.", "2 Two.\n\nMeant for two."]
-  expect rules.problems.map(each => each.obstacle) == [:number_taken("2"), :unsettled("2")]
+  expect rules.problems.map(each => each.obstacle) == [:number_taken("2"), :in_doubt("2")]
 }
 
 test "a subsection that failed to move out doesn't go with its parent" {
@@ -47,7 +47,7 @@ test "a subsection that failed to move out doesn't go with its parent" {
     ordinance(1, "@renumber 1.1 to 2\n@append 1\nMore.\n{each("@repeal 1", "@renumber 1 to 3")}")
   rules = rules_on("2021-01-01", code_of("{base}\n@section 1.1\nKeep.", source))
   expect texts(rules) == ["1 One.\n\nMore.", "2 Two.", "1.1 Keep."]
-  expect rules.problems.map(each => each.obstacle) == [:number_taken("2"), :unsettled("1.1")]
+  expect rules.problems.map(each => each.obstacle) == [:number_taken("2"), :in_doubt("1.1")]
 }
 
 test "a failed move of a subsection that isn't there doesn't hold up its parent" {
