@@ -10,6 +10,7 @@ import ./numbers { Number, is_under }
 import ./references
 import ./register { Cause, Register, Section, SectionId, Version, has_distinct_numbers }
 import ./rewording { Quotation, Span, all_spellings }
+import ./targets { Past }
 import ./words { Source, Step, Word }
 
 // Why a change can't be made.
@@ -31,6 +32,9 @@ pub fn Obstacle.reason(self) -> Text {
     :displaced => "it's for another section"
   }
 }
+
+// A change is the one at this `position` in the amendment or edition that is `step`.
+pub data Turn { step: Step, position: Size = 0 }
 
 data Revision { section: SectionId, version: Version }
 
@@ -69,32 +73,29 @@ pub spec fn only_adds(before: [Section], after: [Section], step: Step) -> Bool {
   }
 }
 
-// `position` says which of its amendment's changes this is. `title` is the code's, which tells its
-// references from those to other codes. An insertion makes a new section, or brings back the
-// `continued` one. A readopted change's words get its `source`.
-pub fn make(
-  edit register: Register,
-  action: Action,
-  step: Step,
-  position: Size,
-  title: Str,
-  continued: SectionId? = none,
-  source: Frozen<Source>? = none,
-) {
-  require continued is not some(id) or register.sections.get(id)?.is_repealed() == true
+// `title` is the code's, which tells its references from those to other codes.
+pub fn make(edit register: Register, action: Action, turn: Turn, title: Str, past: Past = Past {}) {
+  require past.continued is not some(id) or register.sections.get(id)?.is_repealed() == true
   proved require has_distinct_numbers(register.sections)
   claim has_distinct_numbers(register.sections)
 
   // Whatever changes is recorded as this step's work, and a change that fails leaves no trace.
-  claim only_adds(old register.sections, register.sections, step)
+  claim only_adds(old register.sections, register.sections, turn.step)
   claim fails == (register.sections == old register.sections)
 
   // It's made in full, with just the words that it gives, in just the sections that it names.
   claim if succeeds {
-    is_carried_out(old register.sections, register.sections, action, step, position, continued)
+    is_carried_out(
+      old register.sections,
+      register.sections,
+      action,
+      turn.step,
+      turn.position,
+      past.continued,
+    )
   }
 
-  claim effects.brings_only(old register.sections, register.sections, source)
+  claim effects.brings_only(old register.sections, register.sections, past.source)
 
   // It's refused if its target isn't there, and otherwise only for a clash or for its quotation.
   claim if lacks_target(old register.sections, action) { fails }
@@ -116,12 +117,13 @@ pub fn make(
           register.sections[id].current().words.value,
           added_at(written, word_edit, span),
           span,
-          step,
+          turn.step,
         )
       }
     }
   }
 
+  (step, position, source) = (turn.step, turn.position, past.source)
   revisions: List<Revision> = match action {
     :insert(number, heading, passage) => {
       if register.find(number) is not none { fail Obstacle.number_taken(number) }
@@ -134,7 +136,7 @@ pub fn make(
         words: Frozen.of(signed(passage, step, source)),
       }
 
-      if continued is some(id) { register.revise(id, version) } else { register.add(version) }
+      if past.continued is some(id) { register.revise(id, version) } else { register.add(version) }
       return
     }
     :replace(number, heading, passage) => {

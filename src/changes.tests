@@ -20,7 +20,10 @@ fn after(changes: Str) -> List<Text> {
   }
 
   amendment = amendments_in("@amendment A\n@effective 2019-01-01\n{changes}")[0]
-  for index, change in amendment.changes { make(edit book, change.action, index + 1, 0, "Code") }
+  for index, change in amendment.changes {
+    make(edit book, change.action, Turn { step: index + 1 }, "Code")
+  }
+
   book.sections.map(section => {
     now = section.current()
     "{now.number}|{words.join(now.heading)}|{now.cause.name} {now.step}|{words.join(now.words.value)}"

@@ -2,20 +2,20 @@
 // hold nothing of a later amendment or edition.
 import time { Date }
 import ./amendments { Action, Amendment, Change, Origin }
-import ./changes { Obstacle }
+import ./changes { Obstacle, Turn }
 import ./doubts { Doubts, is_held_up, is_in_doubt }
 import ./effects { is_carried_out, lacks_target, must_report, names, would_clash }
 import ./laws { Law }
 import ./numbers { Number }
 import ./provenance { inserts_again, is_explained, is_written_since, named_by, starts_from }
 import ./references
-import ./register { Register, Section, SectionId, Version, has_distinct_numbers }
+import ./register { Register, Section, SectionId, has_distinct_numbers }
 import ./rewording { Quotation, Span, all_spellings }
 import ./rulebook { Rulebook }
 import ./succession
 import ./targets { Displaced, Targets, is_displaced }
 import ./warnings
-import ./words { Cited, Source, Step }
+import ./words { Step }
 
 // A change that couldn't be made. `sections` are those that report it, and `displaced` those that
 // it's for whose numbers others had.
@@ -251,6 +251,7 @@ fn Rules.attempt(edit self, change: Change, position: Size, origin: Origin, edit
     }
   }
 
+  spec its_past = targets.past_of(old @targets, old @register, old @laws, change, old @title)
   claim @laws == old @laws and @date == old @date
   claim changes.only_adds(old @register.sections, @register.sections, @laws.size - 1)
 
@@ -269,16 +270,12 @@ fn Rules.attempt(edit self, change: Change, position: Size, origin: Origin, edit
         change.action,
         @laws.size - 1,
         position,
-        (old self).inserted_before(change),
+        its_past.continued,
       )
   }
 
   // The words that it brings go by the numbers of the ordinance that first wrote them.
-  claim effects.brings_only(
-    old @register.sections,
-    @register.sections,
-    (old self).source_of(change),
-  )
+  claim effects.brings_only(old @register.sections, @register.sections, its_past.source)
 
   // It strikes only the words that it quotes, by the numbers of that moment.
   claim if @problems == old @problems
@@ -365,7 +362,7 @@ fn Rules.attempt(edit self, change: Change, position: Size, origin: Origin, edit
   }
 
   step = @laws.size - 1
-  (continued, source) = (@inserted_before(change), @source_of(change))
+  past = targets.past_of(@targets, @register, @laws, change, @title)
   displaced = targets.displaced(@targets, @register, origin, change.action)
   targets.note(edit @targets, @register, origin, doubts.sure_numbers(change.action, in_doubt))
   {
@@ -375,57 +372,13 @@ fn Rules.attempt(edit self, change: Change, position: Size, origin: Origin, edit
 
     if not displaced.is_empty() { fail Obstacle.displaced }
 
-    changes.make(edit @register, change.action, step, position, @title, continued, source)
+    changes.make(edit @register, change.action, Turn { step, position }, @title, past)
   } catch obstacle {
     doubts.note_failure(edit in_doubt, change.action)
     sections =
       warnings.sections_for(@register, change.action, step) + displaced.map(own => own.section)
     @problems.push(Problem { step, position, change, obstacle, sections, displaced })
   }
-}
-
-// Returns the section that a readopted insertion has made before. That was under an earlier
-// edition, so it has been repealed.
-fn Rules.inserted_before(self, change: Change) -> SectionId? {
-  claim match result {
-    some(id) =>
-      id < @register.sections.size and inserts_again(change, @register.sections[id], @laws)
-    none => every section in @register.sections { not inserts_again(change, section, @laws) }
-  }
-
-  origin = try change.copy_of
-  :insert(number, _, _) = change.action else return none
-  try @register.holders_of(number).first_where(id => {
-    first = @register.sections[id].versions[0]
-    first.number == number and @is_from(first, origin)
-  })
-}
-
-// Returns where a readopted change's words come from.
-fn Rules.source_of(self, change: Change) -> Frozen<Source>? {
-  claim (result is none) == (change.copy_of is none)
-  claim if result is some(source) {
-    @laws.get(source.step) is some(:amendment(own)) and change.copy_of?.name == own.name
-  }
-
-  origin = try change.copy_of
-  step = @laws.find_where(law => law is :amendment(own) and own.name == origin.name)
-    else panic("only an earlier amendment can be readopted")
-  Frozen.of(Source { step, lead: @first_lead(change.action, origin) })
-}
-
-// If an @amend put a label after a reference when it was first made, returns that reference.
-fn Rules.first_lead(self, action: Action, origin: Origin) -> Cited? {
-  :amend(number, _) = action else return none
-  versions = @register.sections[try @targets.get((origin, number))].versions
-  at = try versions.find_where(version => @is_from(version, origin))
-  (before, after) = (versions[at - 1].words.value, versions[at].words.value)
-  references.lead_of_change(@register, before, after, @title)
-}
-
-// Returns whether a version was made by this change, or by a readoption of it.
-fn Rules.is_from(self, version: Version, origin: Origin) -> Bool {
-  @laws[version.step] is :amendment(amendment) and amendment.origin(version.position) == origin
 }
 
 // Returns the name and date of whatever did this step, as in "Ord. 19-4, effective 2019-07-01".

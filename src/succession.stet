@@ -1,6 +1,6 @@
 // How one edition takes over from another.
 import ./amendments { Change, Move }
-import ./changes { Obstacle }
+import ./changes { Obstacle, Turn }
 import ./directives { Mistake }
 import ./effects { is_adopted, is_left_out, is_printing }
 import ./numbers { Number }
@@ -43,7 +43,12 @@ pub fn former_numbers(previous: Rulebook, book: Rulebook) -> List<Number?> {
 
   var sections = as_printed(previous)
   for position, change in book.changes {
-    changes.make(edit sections, change.action, 1, position, book.title) catch obstacle {
+    changes.make(
+      edit sections,
+      change.action,
+      Turn { step: 1, position },
+      book.title,
+    ) catch obstacle {
       culprit = line_at_fault(sections, change, obstacle)
       fail Mistake {
         line: culprit.line,

@@ -1,14 +1,23 @@
-// Remembers which sections each change is for, so that readopting it can't change others.
-import ./amendments { Action, Origin }
+// What a readopted change keeps from its earlier adoptions: the sections that it's for, so that it
+// can't change others, the section that it inserted, and the numbering of its words.
+import ./amendments { Action, Change, Origin }
 import ./effects { names }
+import ./laws { Law }
 import ./numbers { Number }
-import ./register { Register, SectionId }
+import ./provenance { inserts_again }
+import ./references
+import ./register { Register, SectionId, Version }
+import ./words { Cited, Source }
 
 // The first section that each change found under each number that it names.
 pub type Targets = Map<(Origin, Number), SectionId>
 
 // A change is for this `section`, but another has its `number`.
 pub data Displaced { number: Number, section: SectionId }
+
+// A readopted insertion brings back the `continued` section, and any readopted words get the
+// `source`. A change that isn't readopted has neither.
+pub data Past { continued: SectionId? = none, source: Frozen<Source>? = none }
 
 // Notes the sections that a change finds under the `sought` numbers, unless it has found one there
 // before.
@@ -62,4 +71,66 @@ pub fn displaced(
     section = try targets.get((origin, number))
     if (try register.find(number)) == section { none } else { Displaced { number, section } }
   })
+}
+
+// `laws` are those that have taken effect so far, and `title` is the code's.
+pub fn past_of(
+  targets: Targets,
+  register: Register,
+  laws: [Law],
+  change: Change,
+  title: Str,
+) -> Past {
+  claim match result.continued {
+    some(id) => id < register.sections.size and inserts_again(change, register.sections[id], laws)
+    none => every section in register.sections { not inserts_again(change, section, laws) }
+  }
+
+  claim (result.source is none) == (change.copy_of is none)
+  claim if result.source is some(source) {
+    laws.get(source.step) is some(:amendment(own)) and change.copy_of?.name == own.name
+  }
+
+  origin = change.copy_of else return Past {}
+  step = laws.find_where(law => law is :amendment(own) and own.name == origin.name)
+    else panic("only an earlier amendment can be readopted")
+  lead = if change.action is :amend(number, _) and targets.get((origin, number)) is some(id) {
+    first_lead(register, laws, origin, id, title)
+  } else {
+    none
+  }
+
+  Past {
+    continued: inserted_before(register, laws, origin, change.action),
+    source: Frozen.of(Source { step, lead }),
+  }
+}
+
+// Returns the section that an insertion has made before. That was under an earlier edition, so it
+// has been repealed.
+fn inserted_before(register: Register, laws: [Law], origin: Origin, action: Action) -> SectionId? {
+  :insert(number, _, _) = action else return none
+  try register.holders_of(number).first_where(id => {
+    first = register.sections[id].versions[0]
+    first.number == number and is_from(first, origin, laws)
+  })
+}
+
+// If an @amend put a label after a reference when it was first made, on section `id`, returns what
+// that reference cited.
+fn first_lead(
+  register: Register,
+  laws: [Law],
+  origin: Origin,
+  id: SectionId,
+  title: Str,
+) -> Cited? {
+  versions = register.sections[id].versions
+  at = try versions.find_where(version => is_from(version, origin, laws))
+  references.lead_of_change(register, versions[at - 1].words.value, versions[at].words.value, title)
+}
+
+// Returns whether a version was made by this change, or by a readoption of it.
+fn is_from(version: Version, origin: Origin, laws: [Law]) -> Bool {
+  laws[version.step] is :amendment(amendment) and amendment.origin(version.position) == origin
 }
