@@ -20,7 +20,6 @@ pub type Obstacle =
   | words_absent(quote: Text)
   | words_ambiguous(quote: Text)
   | in_doubt(Number)  // An earlier change that would have given out this number failed.
-  | displaced         // It's readopted, and another section has the number of one that it's for.
 
 pub fn Obstacle.reason(self) -> Text {
   match self {
@@ -29,7 +28,6 @@ pub fn Obstacle.reason(self) -> Text {
     :words_absent(quote) => "the words “{quote}” aren't there"
     :words_ambiguous(quote) => "the words “{quote}” are there more than once"
     :in_doubt(number) => "an earlier change of its own left the number {number} in doubt"
-    :displaced => "it's for another section"
   }
 }
 

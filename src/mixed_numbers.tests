@@ -6,7 +6,7 @@ import ./stories { fifth }
 import ./words
 
 // Returns how section 1 reads once each of these ordinances has amended it, and what was reported.
-fn amended(text: Str, edits: [Text]) -> (Text, List<Obstacle>) {
+fn amended(text: Str, edits: [Text]) -> (Text, List<Obstacle?>) {
   source = List.filled_by(edits.size, at => ordinance(at + 1, "@amend 1\n{edits[at]}")).join("")
   book = catalog_on("2030-01-01", code_of("@section 1\n{text}", source))
   (words.join(book.reading(0)), book.rules.problems.map(problem => problem.obstacle))

@@ -1,19 +1,24 @@
 // Puts a change that couldn't be made into words.
+import ./changes { Obstacle }
 import ./register { SectionId, Version }
 import ./rules { Rules, Problem }
 import ./targets { Displaced }
 
 // As in: Ord. 19-4 can't amend 305.4: the words "12 inches" aren't there.
 pub fn describe(rules: Rules, problem: Problem) -> Text {
-  displaced = problem.displaced.map(own => displacement(rules, problem, own)).join("; ")
-  reason = match problem.obstacle {
-    :no_section(number) => whereabouts(rules, problem, number) else problem.obstacle.reason()
-    :displaced => displaced
-    :in_doubt(_) if not displaced.is_empty() => "{problem.obstacle.reason()}. Also, {displaced}"
-    else => problem.obstacle.reason()
+  var reasons = List<Text>()
+  if problem.obstacle is some(obstacle) { reasons.push(explanation(rules, problem, obstacle)) }
+  if not problem.displaced.is_empty() {
+    reasons.push(problem.displaced.map(own => displacement(rules, problem, own)).join("; "))
   }
 
+  reason = reasons.join(". Also, ")
   "{rules.name(problem.step)} can't {problem.change.action.summary()}: {reason.replace("\n", " ")}."
+}
+
+fn explanation(rules: Rules, problem: Problem, obstacle: Obstacle) -> Text {
+  :no_section(number) = obstacle else return obstacle.reason()
+  whereabouts(rules, problem, number) else obstacle.reason()
 }
 
 // Says all that had become of a section since it last had the number that a change names it by.

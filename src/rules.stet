@@ -17,16 +17,16 @@ import ./targets { Displaced, Targets, is_displaced }
 import ./warnings
 import ./words { Step }
 
-// A change that couldn't be made. `sections` are those that report it, and `displaced` those that
-// it's for whose numbers others had.
+// A change that couldn't be made, which `sections` report. It met an `obstacle`, or it's readopted
+// and other sections have taken the numbers of the `displaced` ones that it's for, or both.
 pub data Problem {
   step: Step,
   position: Size,
   change: Change,
-  obstacle: Obstacle,
-  sections: List<SectionId>,
+  obstacle: Obstacle?,
   displaced: List<Displaced>,
-}
+  sections: List<SectionId>,
+} where obstacle is not none or displaced.size > 0
 
 // Step n is the work of `laws[n]`. The `governing` edition is step `adopted_at`. `problems` are
 // those of its amendments, and `lapsed_problems` those of earlier editions'.
@@ -361,24 +361,22 @@ fn Rules.attempt(edit self, change: Change, position: Size, origin: Origin, edit
     }
   }
 
-  step = @laws.size - 1
+  (step, action) = (@laws.size - 1, change.action)
   past = targets.past_of(@targets, @register, @laws, change, @title)
-  displaced = targets.displaced(@targets, @register, origin, change.action)
-  targets.note(edit @targets, @register, origin, doubts.sure_numbers(change.action, in_doubt))
-  {
-    if doubts.holding_up(@register, change.action, in_doubt) is some(number) {
-      fail Obstacle.in_doubt(number)
+  displaced = targets.displaced(@targets, @register, origin, action)
+  targets.note(edit @targets, @register, origin, doubts.sure_numbers(action, in_doubt))
+  var obstacle = doubts.holding_up(@register, action, in_doubt).map(each => Obstacle.in_doubt(each))
+  if obstacle is none and displaced.is_empty() {
+    changes.make(edit @register, action, Turn { step, position }, @title, past) catch met {
+      obstacle = met
     }
 
-    if not displaced.is_empty() { fail Obstacle.displaced }
-
-    changes.make(edit @register, change.action, Turn { step, position }, @title, past)
-  } catch obstacle {
-    doubts.note_failure(edit in_doubt, change.action)
-    sections =
-      warnings.sections_for(@register, change.action, step) + displaced.map(own => own.section)
-    @problems.push(Problem { step, position, change, obstacle, sections, displaced })
+    if obstacle is none { return }
   }
+
+  doubts.note_failure(edit in_doubt, action)
+  sections = warnings.sections_for(@register, action, step) + displaced.map(own => own.section)
+  @problems.push(Problem { step, position, change, obstacle, displaced, sections })
 }
 
 // Returns the name and date of whatever did this step, as in "Ord. 19-4, effective 2019-07-01".
