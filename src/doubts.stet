@@ -1,8 +1,10 @@
 // Once an insertion or a renumbering has failed, its numbers are in doubt. The rest of the
 // amendment was written as if it had worked, and could change the wrong section by using them.
-import ./amendments { Action }
+import ./amendments { Action, Change }
 import ./effects { affects, names }
+import ./laws { Law }
 import ./numbers { Number, is_under, is_within_any }
+import ./provenance { inserts_again }
 import ./register { Register, Section }
 
 // The numbers that an amendment has left in doubt so far. Their subsections' are in doubt too.
@@ -16,6 +18,31 @@ pub spec fn is_in_doubt(number: Str, in_doubt: [Number]) -> Bool {
 pub spec fn is_held_up(sections: [Section], action: Action, in_doubt: [Number]) -> Bool {
   any number in action.numbers() { is_in_doubt(number, in_doubt) } or any section in sections {
     affects(action, section.current()) and is_in_doubt(section.current().number, in_doubt)
+  }
+}
+
+// Says that a change has left its numbers in doubt just if it's a failed insertion or renumbering.
+pub spec fn are_noted(before: [Number], after: [Number], action: Action, has_failed: Bool) -> Bool {
+  if has_failed and action is :insert(_, _, _) | :renumber(_) {
+    after == before + action.numbers()
+  } else {
+    after == before
+  }
+}
+
+// Says that a section whose number is in doubt stays as it is, even if its parent is repealed or
+// moved. But one that lapsed with such a number can be inserted again under its first.
+pub spec fn are_spared(
+  before: [Section],
+  after: [Section],
+  in_doubt: [Number],
+  change: Change,
+  laws: [Law],
+) -> Bool {
+  every id, section in before {
+    if is_in_doubt(section.current().number, in_doubt) {
+      after.get(id) == section or inserts_again(change, section, laws)
+    }
   }
 }
 

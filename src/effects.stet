@@ -378,6 +378,25 @@ pub spec fn is_only_place(quote: Quotation, wordings: [List<Text>], span: Span) 
   }
 }
 
+// Says that an @amend has struck only the words that it quotes, by the numbers of the rules
+// `before` it.
+pub spec fn strikes_only_quoted(
+  before: Register,
+  after: [Section],
+  action: Action,
+  step: Step,
+  title: Str,
+) -> Bool {
+  :amend(number, word_edit) = action else return true
+  id = before.find(number) else return true
+  (was, now) = (before.sections[id].current().words.value, after[id].current().words.value)
+  wordings = all_spellings(references.wordings(before, was, title))
+  any span: Span {
+    is_only_place(Quotation(word_edit), wordings, span)
+      and is_reworded(was, now, added_at(was, word_edit, span), span, step)
+  }
+}
+
 pub spec fn is_in_force(sections: [Section], number: Str) -> Bool {
   any section in sections {
     section.current().cause != :repealed and section.current().number == number
@@ -421,6 +440,13 @@ pub spec fn must_report(sections: [Section], action: Action, was: Version) -> Bo
       is_holder(sections, was.number, number)
         or action is :repeal(_) | :renumber(_) and is_under(was.number, number)
     }
+}
+
+// Says that `ids` has every section that has to report `action` if that fails.
+pub spec fn has_all_reporters(ids: [Size], sections: [Section], action: Action) -> Bool {
+  every id, section in sections {
+    if must_report(sections, action, section.current()) { ids.has(id) }
+  }
 }
 
 // Says that `holder` is `number` or has it as an item, and that no section in force is nearer to

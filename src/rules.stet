@@ -3,14 +3,11 @@
 import time { Date }
 import ./amendments { Action, Amendment, Change, Origin }
 import ./changes { Obstacle, Turn }
-import ./doubts { Doubts, is_held_up, is_in_doubt }
-import ./effects { is_carried_out, lacks_target, must_report, names, would_clash }
+import ./doubts { Doubts, is_held_up }
+import ./effects { is_carried_out, lacks_target, would_clash }
 import ./laws { Law }
-import ./numbers { Number }
-import ./provenance { inserts_again, is_explained, is_written_since, named_by, starts_from }
-import ./references
+import ./provenance { is_explained, is_written_since, named_by, starts_from }
 import ./register { Register, Section, SectionId, has_distinct_numbers }
-import ./rewording { Quotation, Span, all_spellings }
 import ./rulebook { Rulebook }
 import ./succession
 import ./targets { Displaced, Targets, is_displaced }
@@ -241,125 +238,103 @@ fn Rules.enact(edit self, amendment: Amendment) {
   }
 }
 
-fn Rules.attempt(edit self, change: Change, position: Size, origin: Origin, edit in_doubt: Doubts) {
-  proved require @laws.last() is some(:amendment(amendment))
+// Says that this is the latest amendment's change at `position`, and that none from there on has
+// been made.
+spec fn Rules.is_next(self, change: Change, position: Size, origin: Origin) -> Bool {
+  @laws.last() is some(:amendment(amendment))
     and amendment.changes.get(position) == change
     and amendment.origin(position) == origin
-  proved require every section in @register.sections {
-    every version in section.versions {
-      version.step < @laws.size - 1 or version.position < position
+    and every section in @register.sections {
+      every version in section.versions {
+        version.step < @laws.size - 1 or version.position < position
+      }
+    }
+}
+
+// Says that these rules have the problems that they had `before`, and then one about this change.
+spec fn Rules.has_one_more_report(
+  self,
+  before: Rules,
+  change: Change,
+  step: Int,
+  position: Int,
+) -> Bool {
+  at = before.problems.size
+  @problems.size == at + 1
+    and @problems[..at] == before.problems
+    and @problems[at].change == change
+    and @problems[at].step == step
+    and @problems[at].position == position
+}
+
+// Says that this change has been made or reported since `before`, and no other's fate is touched.
+spec fn Rules.settles_only(self, before: Rules, step: Int, position: Int) -> Bool {
+  every any_step: Step {
+    every each: Size {
+      is_this = any_step == step and each == position
+      @is_made(any_step, each)
+          == (before.is_made(any_step, each) or is_this and @problems == before.problems)
+        and @is_reported(any_step, each)
+          == (before.is_reported(any_step, each) or is_this and @problems != before.problems)
     }
   }
+}
 
-  spec its_past = targets.past_of(old @targets, old @register, old @laws, change, old @title)
-  claim @laws == old @laws and @date == old @date
-  claim changes.only_adds(old @register.sections, @register.sections, @laws.size - 1)
+// Makes or reports the change at `position` in the latest amendment.
+fn Rules.attempt(edit self, change: Change, position: Size, origin: Origin, edit in_doubt: Doubts) {
+  proved require @is_next(change, position, origin)
+  spec was = old self
+  spec before = was.register.sections
+  spec its_step = was.laws.size - 1
+  spec its_past = targets.past_of(was.targets, was.register, was.laws, change, was.title)
+  claim @laws == was.laws and @date == was.date
+  claim changes.only_adds(before, @register.sections, its_step)
+  claim @settles_only(was, its_step, position)
 
   // The change is either made, or else reported with the text left as it was.
-  claim if @register.sections == old @register.sections {
-    @problems.size == old @problems.size + 1
-      and @problems[..old @problems.size] == old @problems
-      and @problems[old @problems.size].change == change
-      and @problems[old @problems.size].step == @laws.size - 1
-      and @problems[old @problems.size].position == position
+  claim if @register.sections == before {
+    @has_one_more_report(was, change, its_step, position)
   } else {
-    @problems == old @problems
+    @problems == was.problems
       and is_carried_out(
-        old @register.sections,
-        @register.sections,
-        change.action,
-        @laws.size - 1,
-        position,
-        its_past.continued,
+        before, @register.sections, change.action, its_step, position, its_past.continued,
       )
   }
 
   // The words that it brings go by the numbers of the ordinance that first wrote them.
-  claim effects.brings_only(old @register.sections, @register.sections, its_past.source)
+  claim effects.brings_only(before, @register.sections, its_past.source)
+  claim if @problems == was.problems {
+    effects.strikes_only_quoted(was.register, @register.sections, change.action, its_step, @title)
+  }
 
-  // It strikes only the words that it quotes, by the numbers of that moment.
-  claim if @problems == old @problems
-      and change.action is :amend(number, word_edit)
-      and (old @register).find(number) is some(id) {
-    before = (old @register.sections)[id].current().words.value
-    after = @register.sections[id].current().words.value
-    wordings = all_spellings(references.wordings(old @register, before, @title))
-    any span: Span {
-      effects.is_only_place(Quotation(word_edit), wordings, span)
-        and effects.is_reworded(
-          before,
-          after,
-          effects.added_at(before, word_edit, span),
-          span,
-          @laws.size - 1,
-        )
-    }
+  // It's only left unmade for one of these reasons.
+  claim if @register.sections == before {
+    is_held_up(before, change.action, old in_doubt)
+      or (any own: Displaced {
+        is_displaced(was.targets, was.register, origin, change.action, own)
+      })
+      or lacks_target(before, change.action)
+      or would_clash(before, change.action)
+      or change.action is :amend(_, _) and changes.make failed _
   }
 
   // The report is at every section where she'd read the text that it was meant for.
-  claim if @problems.get(old @problems.size) is some(problem) {
-    every id, section in @register.sections {
-      if must_report(@register.sections, change.action, section.current()) {
-        problem.sections.has(id)
-      }
-    }
-  }
-
-  // It's for the first section that it finds under each number, unless that number is in doubt.
-  claim every key: (Origin, Number) {
-    is_first = key.0 == origin
-      and names(change.action, key.1)
-      and not is_in_doubt(key.1, old in_doubt)
-      and not (old @targets).has(key)
-    @targets.get(key)
-      == if is_first { (old @register).find(key.1) } else { (old @targets).get(key) }
+  claim if @problems.get(was.problems.size) is some(problem) {
+    effects.has_all_reporters(problem.sections, @register.sections, change.action)
   }
 
   // If another section has taken the number, it's reported, and at its own section too.
   claim every own: Displaced {
-    if is_displaced(old @targets, old @register, origin, change.action, own) {
-      @problems.get(old @problems.size) is some(problem)
+    if is_displaced(was.targets, was.register, origin, change.action, own) {
+      @problems.get(was.problems.size) is some(problem)
         and problem.displaced.has(own)
         and problem.sections.has(own.section)
     }
   }
 
-  // It's only left unmade for one of these reasons.
-  claim if @register.sections == old @register.sections {
-    is_held_up(old @register.sections, change.action, old in_doubt)
-      or (any own: Displaced {
-        is_displaced(old @targets, old @register, origin, change.action, own)
-      })
-      or lacks_target(old @register.sections, change.action)
-      or would_clash(old @register.sections, change.action)
-      or change.action is :amend(_, _) and changes.make failed _
-  }
-
-  claim in_doubt
-    == if @problems != old @problems and change.action is :insert(_, _, _) | :renumber(_) {
-      old in_doubt + change.action.numbers()
-    } else {
-      old in_doubt
-    }
-
-  // No other change's fate is touched.
-  claim every any_step: Step {
-    every each: Size {
-      is_this = any_step == @laws.size - 1 and each == position
-      @is_made(any_step, each)
-          == ((old self).is_made(any_step, each) or is_this and @problems == old @problems)
-        and @is_reported(any_step, each)
-          == ((old self).is_reported(any_step, each) or is_this and @problems != old @problems)
-    }
-  }
-
-  // A section whose number is in doubt stays as it is, even if its parent is repealed or moved.
-  // But one that lapsed with such a number can be inserted again under its first.
-  claim every id, section in old @register.sections {
-    if is_in_doubt(section.current().number, old in_doubt) {
-      @register.sections[id] == section or inserts_again(change, section, @laws)
-    }
-  }
+  claim targets.are_noted(was.targets, @targets, was.register, origin, change.action, old in_doubt)
+  claim doubts.are_noted(old in_doubt, in_doubt, change.action, @problems != was.problems)
+  claim doubts.are_spared(before, @register.sections, old in_doubt, change, @laws)
 
   (step, action) = (@laws.size - 1, change.action)
   past = targets.past_of(@targets, @register, @laws, change, @title)

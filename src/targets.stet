@@ -1,6 +1,7 @@
 // What a readopted change keeps from its earlier adoptions: the sections that it's for, so that it
 // can't change others, the section that it inserted, and the numbering of its words.
 import ./amendments { Action, Change, Origin }
+import ./doubts { is_in_doubt }
 import ./effects { names }
 import ./laws { Law }
 import ./numbers { Number }
@@ -18,6 +19,25 @@ pub data Displaced { number: Number, section: SectionId }
 // A readopted insertion brings back the `continued` section, and any readopted words get the
 // `source`. A change that isn't readopted has neither.
 pub data Past { continued: SectionId? = none, source: Frozen<Source>? = none }
+
+// Says that a change is for the first section that it finds under each number, unless that number
+// is in doubt, and that no other target has changed.
+pub spec fn are_noted(
+  before: Targets,
+  after: Targets,
+  register: Register,
+  origin: Origin,
+  action: Action,
+  in_doubt: [Number],
+) -> Bool {
+  every key: (Origin, Number) {
+    is_first = key.0 == origin
+      and names(action, key.1)
+      and not is_in_doubt(key.1, in_doubt)
+      and not before.has(key)
+    after.get(key) == if is_first { register.find(key.1) } else { before.get(key) }
+  }
+}
 
 // Notes the sections that a change finds under the `sought` numbers, unless it has found one there
 // before.

@@ -9,9 +9,7 @@ import ./words { Step }
 // `register` is as it stood when the change was tried.
 pub fn sections_for(register: Register, action: Action, step: Step) -> List<SectionId> {
   proved require has_distinct_numbers(register.sections)
-  claim every id, section in register.sections {
-    if must_report(register.sections, action, section.current()) { result.has(id) }
-  }
+  claim effects.has_all_reporters(result, register.sections, action)
 
   named = action.numbers()
   prove if action is :renumber(moves) {
