@@ -1,5 +1,6 @@
 // Recognizes the section numbers that a passage cites, as in "Sections 305.4 and 305.6" or just
 // "210.8(B)". The text needs no markup.
+import ./fractions
 import ./numbers
 import ./other_codes
 import ./units { is_measurement }
@@ -91,7 +92,7 @@ fn joined_number(passage: [Word], at: Size) -> Size? {
   }
 
   (first, _) = try (try passage.get(other)).text.trim_prefix(".").decode_char(0)
-  is_figure = first.is_digit() or words.is_fraction_char(first)
+  is_figure = first.is_digit() or fractions.is_sign(first)
   if is_figure and not begins_anew(passage, joint) and not begins_anew(passage, other) {
     other
   } else {

@@ -5,6 +5,7 @@ import ./effects {
   cell_columns, is_added_cell, is_boundary, is_later_cell, is_one_row, is_only_place, is_quoted_at,
   keeps_column, takes_column,
 }
+import ./fractions
 import ./words { Gap, Word }
 
 pub type Miss = absent | ambiguous
@@ -133,8 +134,8 @@ pub fn spellings(passage: [Word]) -> List<Text> {
 fn is_unfinished(passage: [Word], at: Size) -> Bool {
   require at < passage.size
 
-  words.mixed_number_size(passage[at..]) is not none
-    or at > 0 and words.mixed_number_size(passage[at - 1..]) == 3
+  fractions.mixed_number_size(passage[at..]) is not none
+    or at > 0 and fractions.mixed_number_size(passage[at - 1..]) == 3
 }
 
 // Makes a printer's marks plain ones, and puts one space after the word and around its dashes.

@@ -1,6 +1,7 @@
 // Splits a passage into the words that a search compares. A fraction or a mixed number is one of
 // them, and is spelled as in 1-1/2 however it was printed.
 import unicode
+import ./fractions
 import ./words { Word }
 
 // It was printed as the words from `start` up to `end`.
@@ -10,7 +11,7 @@ pub fn split(passage: [Word]) -> List<Term> {
   var found = List<Term>(), done = 0
   for start, word in passage {
     if start < done { continue }
-    if raised_fraction_size(passage[start..]) is some(size) {
+    if fractions.raised_size(passage[start..]) is some(size) {
       done = start + size
       text = spelled_out(words.join(passage[start..done]))
       add(edit found, Term { start, end: done, text }, passage)
@@ -28,9 +29,9 @@ pub fn split(passage: [Word]) -> List<Term> {
 
 // A fraction joins the whole number that's right before it.
 fn add(edit found: List<Term>, take term: Term, passage: [Word]) {
-  if is_fraction(term.text)
+  if fractions.is_searchable(term.text)
       and edit found.last() is some(last)
-      and ends_in_whole_number(last.text)
+      and fractions.ends_in_whole_number(last.text)
       and are_joined(passage[last.end - 1..=term.start]) {
     last.text.add("-{term.text}")
     last.end = term.end
@@ -56,7 +57,7 @@ fn fraction_parts(word: Str) -> List<Text>? {
   if word.is_ascii() and not word.has('/') { return none }
   var spaced = ""
   for char in word.chars {
-    if words.is_fraction_char(char) {
+    if fractions.is_sign(char) {
       spaced.add(" " + spelled_out("{char}"))
     } else {
       spaced.push_char(if words.is_dash(char) { ' ' } else { char })
@@ -64,35 +65,7 @@ fn fraction_parts(word: Str) -> List<Text>? {
   }
 
   parts = spaced.words().map(part => Text(part))
-  if parts.any(part => is_fraction(part)) { parts } else { none }
+  if parts.any(part => fractions.is_searchable(part)) { parts } else { none }
 }
 
 fn spelled_out(fraction: Str) -> Text { words.normalized(unicode.nfkc(fraction)) }
-
-// Counts the marks of a fraction such as ¹¹/₁₆, if the passage begins with one.
-fn raised_fraction_size(passage: [Word]) -> Size? {
-  slash = try passage.first_items(3).find_where(word => not "⁰¹²³⁴⁵⁶⁷⁸⁹".contains(word.text))
-  if slash == 0 or passage[slash].text != "/" { return none }
-  rest = passage[slash + 1..]
-  size = rest.find_where(word => not "₀₁₂₃₄₅₆₇₈₉".contains(word.text)) else rest.size
-  if size > 0 { slash + 1 + size } else { none }
-}
-
-// Tells 1/2 and 1/2in from a 12/2 cable, 120/240 volts and the date 1/2/2020.
-fn is_fraction(text: Str) -> Bool {
-  (top, some(rest)) = text.cut('/') else return false
-  size = rest.skip(0, digits)
-  top.size <= 2
-    and top.parse_digits(10) is some(numerator)
-    and rest[..size].parse_digits(10) is some(denominator)
-    and numerator < denominator
-    and rest.get(size) != '/'
-}
-
-// As in 1, 1,000, 10-12 and 2x4, but not 305.4, 3/8 or P2603.
-fn ends_in_whole_number(text: Str) -> Bool {
-  last = text.bytes.find_last_where(byte => not byte.is_digit()) else return true
-  last + 1 < text.size and text[last] is ',' | '-' | 'x' | 'X'
-}
-
-const digits = ascii_set_where(byte => byte is '0'..='9')

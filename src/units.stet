@@ -1,4 +1,5 @@
 // Tells whether a number has a unit of measure, and so can't be a section's.
+import ./fractions
 import ./words { Word }
 
 // These match in any case, and with a final s.
@@ -28,7 +29,7 @@ const symbols: List<Text> = ["A", "V", "W", "C", "F", "K", "L", "N", "J", "g", "
 pub fn is_measurement(passage: [Word], at: Size) -> Bool {
   if passage[..at].last()?.text == "$" { return true }
   last = if begins_range(passage[at..]) { at + 2 } else { at }
-  end = last + (words.mixed_number_size(passage[last..]) else 1)
+  end = last + (fractions.mixed_number_size(passage[last..]) else 1)
   is_hyphenated = passage.get(end)?.text == "-"
   unit_at = if is_hyphenated { end + 1 } else { end }
   unit = passage.get(unit_at) else return false

@@ -1,6 +1,7 @@
 // A passage is a list of words. Amendments match and replace whole words, so that "2 inches" is
 // never found in "12 inches" or "1/2 inches", and each word remembers who wrote it.
 import unicode
+import ./fractions
 
 // A stage in the making of the text: 0 is the earliest edition, and n is the nth amendment or
 // edition after it.
@@ -119,7 +120,9 @@ fn split_line(edit words: List<Word>, chars: [Char], line_breaks: Size, keeps_sp
 
     end = word_end(chars, at)
     text = text_of(chars[at..end])
-    if gap == space and is_fraction(text) and words.last() is some(last) and is_whole(last.text) {
+    if gap == space
+        and words.last() is some(last)
+        and fractions.is_mixed_number(last.text, :space, text) {
       words[words.size - 1].text.add(" {text}")
     } else {
       words.push(Word { text, gap })
@@ -128,48 +131,6 @@ fn split_line(edit words: List<Word>, chars: [Char], line_breaks: Size, keeps_sp
     (at, gap) = (end, no_gap)
   }
 }
-
-// A mixed number such as 1 1/2 is one word, or "1/2 inch" would be found in it.
-fn is_whole(text: Str) -> Bool { text.size <= 2 and text.parse_digits(10) is not none }
-
-fn is_fraction(text: Str) -> Bool {
-  text.cut('/') is (_, some(bottom)) and is_whole(bottom) and is_proper(text) == true
-    or begins_with_fraction_char(text)
-}
-
-// Tells 1/2 from a wire size such as 12/2 or 1/0. Returns none if `text` begins with neither.
-fn is_proper(text: Str) -> Bool? {
-  (top, some(rest)) = text.cut('/') else return none
-  if not is_whole(top) { return none }
-  (try top.parse_digits(10)) < (try rest[..rest.skip(0, digits)].parse_digits(10))
-}
-
-const digits = ascii_set_where(byte => byte is '0'..='9')
-
-// Amendments can bring the parts of a mixed number together, and each keeps its author. If
-// `passage` begins with such parts, which would be one word if they were retyped, returns how many
-// there are.
-pub fn mixed_number_size(passage: [Word]) -> Size? {
-  claim if result is some(size) { 2 <= size <= min(passage.size, 3) }
-
-  [whole, next, ..] = passage else return none
-  if next.gap == space and is_whole(whole.text) and is_fraction(next.text) { return 2 }
-  last = try passage.get(2)
-  if next.gap != no_gap or last.gap != no_gap or not begins_with_fraction(last.text) { return none }
-  is_joined = is_whole(whole.text) and next.text.decode_char(0) is some((mark, _)) and is_dash(mark)
-    or whole.text.parse_digits(10) is not none and next.text == "-" and last.text.has('/')
-  if is_joined { 3 } else { none }
-}
-
-fn begins_with_fraction(text: Str) -> Bool {
-  is_proper(text) == true or begins_with_fraction_char(text)
-}
-
-fn begins_with_fraction_char(text: Str) -> Bool {
-  text.decode_char(0) is some((first, _)) and is_fraction_char(first)
-}
-
-pub fn is_fraction_char(char: Char) -> Bool { char is '¼'..='¾' | '⅐'..='⅞' }
 
 // Returns where the word that begins at `start` ends. These are each one word: P-trap, 1-1/2,
 // 1,000, .5, 305.4.1 and 210.8(A)(1).
@@ -184,7 +145,8 @@ fn word_end(chars: [Char], start: Size) -> Size {
       ['-', ..] if is_range(chars[start..end], chars[end + 1..]) => 0
       ['-', ..] if is_count_of_wires(chars[start..end], chars[end + 1..]) => 0
       ['.' | '/' | '-', '0'..='9', ..] if has_digit => 1
-      [dash, ..] if is_dash(dash) and is_mixed_number(chars[start..end], chars[end + 1..]) => 1
+      [dash, ..]
+        if has_digit and is_dash(dash) and joins_fraction(chars[start..end], chars[end + 1..]) => 1
       [',', '0'..='9', '0'..='9', '0'..='9', ..] if ends_thousands(chars, end) => 1
       ['-', next, ..] if not has_digit and unicode.is_letter(next) => 1
       ['(', ..] if has_digit => label_size(chars[end..])
@@ -203,13 +165,13 @@ fn ends_phrase(char: Char) -> Bool { is_word_char(char) or char is '.' | ')' | '
 pub fn is_dash(char: Char) -> Bool { char is '-' | '\u{2012}' | '–' | '—' | '\u{2212}' }
 
 // Tells the dash of 1–1/2 from that of 10–12, given what's on each side of it.
-fn is_mixed_number(before: [Char], after: [Char]) -> Bool {
-  is_whole(text_of(before)) and begins_with_fraction(start_of(after))
+fn joins_fraction(before: [Char], after: [Char]) -> Bool {
+  fractions.is_mixed_number(text_of(before), :dash, start_of(after))
 }
 
 // Tells the hyphen of 2-12/2 from that of 2-1/2.
 fn is_count_of_wires(before: [Char], after: [Char]) -> Bool {
-  before.all(char => char.is_digit()) and is_proper(start_of(after)) == false
+  before.all(char => char.is_digit()) and fractions.begins_with_wire_size(start_of(after))
 }
 
 // That's enough to tell whether two digits are less than what follows their slash.
@@ -244,7 +206,7 @@ pub fn Word.is_wordlike(self) -> Bool {
 }
 
 fn is_word_char(char: Char) -> Bool {
-  char.is_digit() or unicode.is_letter(char) or is_fraction_char(char)
+  char.is_digit() or unicode.is_letter(char) or fractions.is_sign(char)
 }
 
 // Returns the words as plain text.
