@@ -1,5 +1,6 @@
 // Recognizes the section numbers that a passage cites, as in "Sections 305.4 and 305.6" or just
 // "210.8(B)". The text needs no markup.
+import ./connectives { is_connective }
 import ./fractions
 import ./numbers
 import ./other_codes
@@ -85,12 +86,9 @@ fn lookalikes_for(passage: [Word], start: Size, at: Size) -> List<Size>? {
 fn joined_number(passage: [Word], at: Size) -> Size? {
   is_hanging = passage.get(at + 1) is some(mark) and mark.text == "-" and mark.gap == words.no_gap
   joint = if is_hanging { at + 2 } else { at + 1 }
-  other = joint + match passage[joint..].first_items(3).map(word => word.text) {
-    ["and", "/", "or"] => 3
-    ["to" | "through" | "and" | "or", ..] => 1
-    else => return none
-  }
-
+  (connective, size) = try connectives.leading(passage[joint..])
+  if not connective.joins_quantities { return none }
+  other = joint + size
   (first, _) = try (try passage.get(other)).text.trim_prefix(".").decode_char(0)
   is_figure = first.is_digit() or fractions.is_sign(first)
   if is_figure and not begins_anew(passage, joint) and not begins_anew(passage, other) {
@@ -154,14 +152,6 @@ pub fn is_keyword(text: Str) -> Bool {
     )
 }
 
-fn is_connective(word: Word) -> Bool {
-  is_conjunction(word)
-    or word.text is "," | "/" | "through" | "thru" | "to" | "–"
-    or word.text == "-" and word.gap == words.no_gap
-}
-
-fn is_conjunction(word: Word) -> Bool { word.text is "and" | "or" | "&" }
-
 // Returns the positions of the numbers in the list that begins at `start`. After a plural such as
 // "Sections", even short numbers belong to it, up to the one after "and" or "or".
 fn numbers_from(passage: [Word], start: Size, is_plural: Bool) -> List<Size> {
@@ -180,16 +170,17 @@ fn numbers_from(passage: [Word], start: Size, is_plural: Bool) -> List<Size> {
     }
 
     if not is_connective(passage[at]) {
-      (joint, text) = (passage[at - 1], passage[at].text)
-      if not is_connective(joint) or not numbers.is_number(text) { break }
+      joint = connectives.of(passage[at - 1]) else break
+      text = passage[at].text
+      if not numbers.is_number(text) { break }
       if is_measurement(passage, at) { break }
 
       // The end of a range is like its start, and any other number is like the list's first.
-      peer = if joint.text == "," or is_conjunction(joint) { start } else { found[found.size - 1] }
+      peer = if joint.makes_range { found[found.size - 1] } else { start }
       belongs = is_alike(text, passage[peer].text) or is_open and not is_count(passage, at)
       if not belongs { break }
       found.push(at)
-      is_open = is_open and not is_conjunction(joint)
+      is_open = is_open and not joint.closes_list
     }
 
     at += 1

@@ -1,4 +1,5 @@
 // Recognizes a reference that's shortened to its labels, as the second is in "210.8(A) and (B)".
+import ./connectives
 import ./words { Word }
 
 // Labels such as (A)(3), which are the words from `at` up to `end`. They count as the work of
@@ -30,14 +31,11 @@ pub fn after(passage: [Word], from: Size) -> Labels? {
   if end == at { none } else { Labels { at, end, text, newest } }
 }
 
-// Counts the words of "and", ", or" or the like.
+// Counts the words of "and", ", or" or the like. A comma can stand alone, or come before a word.
 fn joint_size(rest: [Word]) -> Size {
   comma = if rest.first()?.text == "," { 1 } else { 0 }
-  comma + match rest[comma..] {
-    [one, slash, other, ..] if one.text == "and" and slash.text == "/" and other.text == "or" => 3
-    [word, ..] if word.text is "and" | "or" | "through" => 1
-    else => 0
-  }
+  (connective, size) = connectives.leading(rest[comma..]) else return comma
+  if connective.joins_labels and connective != :comma { comma + size } else { comma }
 }
 
 // Tells (B), (12), (aa) and (iii) from (GFCI) and (reserved).
