@@ -1,5 +1,6 @@
 // Recognizes the section numbers that a passage cites, as in "Sections 305.4 and 305.6" or just
 // "210.8(B)". The text needs no markup.
+import ./breaks { ends_citation }
 import ./connectives { is_connective }
 import ./fractions
 import ./numbers
@@ -91,7 +92,7 @@ fn joined_number(passage: [Word], at: Size) -> Size? {
   other = joint + size
   (first, _) = try (try passage.get(other)).text.trim_prefix(".").decode_char(0)
   is_figure = first.is_digit() or fractions.is_sign(first)
-  if is_figure and not begins_anew(passage, joint) and not begins_anew(passage, other) {
+  if is_figure and not ends_citation(passage, joint) and not ends_citation(passage, other) {
     other
   } else {
     none
@@ -114,14 +115,14 @@ fn table_list_start(passage: [Word], at: Size) -> Size? {
 
 // Returns whether there's a number at `at` that belongs to the word before it.
 fn begins_list(passage: [Word], at: Size) -> Bool {
-  at < passage.size and numbers.is_number(passage[at].text) and not begins_anew(passage, at)
+  at < passage.size and numbers.is_number(passage[at].text) and not ends_citation(passage, at)
 }
 
 // Returns where a list of something else's numbers ends. Since none of them may be rewritten, it
 // takes in more than `numbers_from` does, as in "310.15(A), (B), 5 (copper) and 310.16".
 fn list_end(passage: [Word], start: Size) -> Size {
   var at = start + 1, end = start + 1
-  while at < passage.size and not begins_anew(passage, at) {
+  while at < passage.size and not ends_citation(passage, at) {
     text = passage[at].text
     if is_connective(passage[at]) {
       at += 1
@@ -163,7 +164,7 @@ fn numbers_from(passage: [Word], start: Size, is_plural: Bool) -> List<Size> {
   }
 
   var found: List<Size> = [start], at = start + 1, is_open = is_plural
-  while at < passage.size and not begins_anew(passage, at) {
+  while at < passage.size and not ends_citation(passage, at) {
     if label_size(passage[at..]) is some(size) {
       at += size
       continue
@@ -195,14 +196,7 @@ fn is_count(passage: [Word], at: Size) -> Bool {
     and passage.get(at + 1) is some(next)
     and next.is_wordlike()
     and not is_connective(next)
-    and not units.stands_apart(passage, at + 1)
-}
-
-// A citation can run on to the next line, but not into a paragraph or an item such as "2. Vents".
-pub fn begins_anew(passage: [Word], at: Size) -> Bool {
-  word = passage[at]
-  is_label = word.text.size <= 2 and passage.get(at + 1)?.text is some("." | ")")
-  word.gap.line_breaks > 1 or word.gap.line_breaks == 1 and is_label
+    and not breaks.cuts_off_unit(passage, at + 1)
 }
 
 // Tells the 306 of "Section 305.4 or 306" from the 2 of "Section 305.4, 2 traps are needed".

@@ -1,4 +1,5 @@
 // Recognizes a reference that's shortened to its labels, as the second is in "210.8(A) and (B)".
+import ./breaks
 import ./connectives
 import ./words { Word }
 
@@ -15,8 +16,8 @@ pub fn after(passage: [Word], from: Size) -> Labels? {
 
   size = joint_size(passage[from..])
   at = from + size
-  if size == 0 or at >= passage.size or passage[at].gap.line_breaks > 0 { return none }
-  if passage[from..at].any(word => word.gap.line_breaks > 1) { return none }
+  first = try passage.get(at)
+  if size == 0 or breaks.cuts_off_labels(passage[from..at], first) { return none }
 
   var end = at, text = "", newest = copy (try passage.get(at + 1))
   while passage[end..] is [open, name, close, ..] {

@@ -1,5 +1,6 @@
 // Tells whether the words around a citation name another code than the one with this `title`.
-import ./citations { begins_anew, is_keyword }
+import ./breaks
+import ./citations { is_keyword }
 import ./numbers
 import ./words { Word }
 
@@ -79,7 +80,7 @@ fn is_division(text: Str) -> Bool { is_keyword(text) or text is "Chapter" | "Par
 fn proper_name(phrase: [Word]) -> List<Text> {
   var name = List<Text>()
   for at, word in phrase {
-    if begins_anew(phrase, at) or word.gap.line_breaks > 0 and is_complete(name) { break }
+    if breaks.ends_citation(phrase, at) or word.gap.line_breaks > 0 and is_complete(name) { break }
     if word.text[0] is 'A'..='Z' | '0'..='9' {
       name.push(word.text)
     } else if not is_inside_name(name, word.text) {

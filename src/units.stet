@@ -1,4 +1,5 @@
 // Tells whether a number has a unit of measure, and so can't be a section's.
+import ./breaks
 import ./fractions
 import ./words { Word }
 
@@ -33,7 +34,7 @@ pub fn is_measurement(passage: [Word], at: Size) -> Bool {
   is_hyphenated = passage.get(end)?.text == "-"
   unit_at = if is_hyphenated { end + 1 } else { end }
   unit = passage.get(unit_at) else return false
-  if stands_apart(passage, unit_at) { return false }
+  if breaks.cuts_off_unit(passage, unit_at) { return false }
   match unit.text.cut('-').0 {
     "\"" | "”" => is_prime(passage, unit_at, ["\"", "“", "”"])
     "'" | "’" => is_prime(passage, unit_at, ["'", "‘", "’"])
@@ -55,27 +56,6 @@ pub fn has_attached_unit(text: Str) -> Bool {
 }
 
 const figures = ascii_set("0123456789.,/")
-
-// Returns whether the word at `at` can't be the unit of a number before it. It begins a paragraph,
-// or begins a row as a sentence or an item does. A dash before it may be the item's mark.
-pub fn stands_apart(passage: [Word], at: Size) -> Bool {
-  word = passage[at]
-  lead = if passage[..at].last() is some(mark) and mark.text == "-" { mark.gap } else { word.gap }
-  line_breaks = max(lead.line_breaks, word.gap.line_breaks)
-  line_breaks > 1
-    or line_breaks == 1
-      and (word.text.get(0) is some('A'..='Z') or begins_with_label(passage[at..]))
-}
-
-// Tells "m. Sheds" from "ft. away", "g.p.m." and a sentence that ends in "m."
-fn begins_with_label(row: [Word]) -> Bool {
-  [letter, mark, next, ..] = row else return false
-  letter.text.size == 1
-    and letter.text[0].is_letter()
-    and mark.text is "." | ")"
-    and next.gap.line_breaks == 0
-    and next.gap.spaces > 0
-}
 
 fn begins_range(passage: [Word]) -> Bool {
   [_, dash, last, ..] = passage else return false
