@@ -31,33 +31,17 @@ pub fn find(passage: [Word], title: Str) -> List<Citation> {
   claim every citation in result { is_plausible(passage, citation) }
 
   var found = List<Citation>(), settled = 0
-  for at, word in passage {
+  for at in 0..passage.size {
     if at < settled { continue }
-    if table_list_start(passage, at) is some(start) {
-      if begins_list(passage, start) { settled = list_end(passage, start) }
-      continue
-    }
-
-    is_bare = is_dotted(word.text)
-    if not is_bare and not is_keyword(word.text) { continue }
-    start = if is_bare { at } else { at + 1 }
-    if not is_bare and not begins_list(passage, start) { continue }
-
-    // As in "304.8 mm" and "a pipe section 10 feet long".
-    if (is_bare or word.text[0] is 'a'..='z') and is_measurement(passage, start) { continue }
-    lead = if passage[..at].last()?.text == "§" { at - 1 } else { at }  // the first sign of §§
-    is_plural = not is_bare and (lead < at or word.text.lower_ascii().ends_with("s"))
-    cited = numbers_from(passage, start, is_plural)
-    settled = cited[cited.size - 1] + 1
-    end = max(settled, list_end(passage, start))
-    if other_codes.is_named_before(passage[..lead], passage[lead], title)
-        or other_codes.is_named_after(passage[end..], end == settled, title) {
+    if table_list_end(passage, at) is some(end) {
       settled = end
-    } else {
-      for each in cited {
-        if is_bare and not has_bare_form(passage[each].text) { continue }
-        lookalikes = lookalikes_for(passage, start, each) else continue
-        found.push(Citation { at: each, is_bare, lookalikes })
+    } else if opening_at(passage, at) is some(opening) {
+      listed = numbers_from(passage, opening.start, opening.is_plural)
+      settled = listed[listed.size - 1] + 1
+      if other_code_end(passage, opening, settled, title) is some(end) {
+        settled = end
+      } else {
+        found.extend(listed.filter_map(each => citation_at(passage, opening, each)))
       }
     }
   }
@@ -65,22 +49,49 @@ pub fn find(passage: [Word], title: Str) -> List<Citation> {
   found
 }
 
+// How a list of sections begins. Its first word is at `lead`, and its first number at `start`.
+data Opening { lead: Size, start: Size, is_bare: Bool, is_plural: Bool }
+
+// Returns the opening at `at`, which is a keyword and a number, or else a bare number.
+fn opening_at(passage: [Word], at: Size) -> Opening? {
+  text = passage[at].text
+  is_bare = is_dotted(text)
+  start = if is_bare { at } else { at + 1 }
+  if not is_bare and not (is_keyword(text) and begins_list(passage, start)) { return none }
+
+  // As in "304.8 mm" and "a pipe section 10 feet long".
+  if (is_bare or text[0] is 'a'..='z') and is_measurement(passage, start) { return none }
+  lead = if passage[..at].last()?.text == "§" { at - 1 } else { at }  // the first sign of §§
+  is_plural = not is_bare and (lead < at or text.lower_ascii().ends_with("s"))
+  Opening { lead, start, is_bare, is_plural }
+}
+
+// If a list is another code's, returns where it ends. As this code's, it would end at `own_end`.
+fn other_code_end(passage: [Word], opening: Opening, own_end: Size, title: Str) -> Size? {
+  end = max(own_end, list_end(passage, opening.start))
+  is_named = other_codes.is_named_before(passage[..opening.lead], passage[opening.lead], title)
+    or other_codes.is_named_after(passage[end..], end == own_end, title)
+  if is_named { end } else { none }
+}
+
+// Returns the citation for one number of a list, unless it's too short to be bare or is a quantity.
+fn citation_at(passage: [Word], opening: Opening, at: Size) -> Citation? {
+  if opening.is_bare and not has_bare_form(passage[at].text) { return none }
+  parts = quantity_parts(passage, opening.start, at)
+  if parts.any(part => is_measurement(passage, part)) { return none }
+  lookalikes = parts.filter(part => units.has_attached_unit(passage[part].text))
+  Citation { at, is_bare: opening.is_bare, lookalikes }
+}
+
 // After a comma, the list that begins at `start` may have given way to the sentence, as in "Section
-// 210.8, 110 or 120 volts". Returns none if the number at `at` is such a quantity, or else the
-// positions of the numbers that would make it one if they weren't sections'.
-fn lookalikes_for(passage: [Word], start: Size, at: Size) -> List<Size>? {
-  var found = List<Size>()
-  if passage[at].text.has('.') or not passage[start..at].any(word => word.text == ",") {
-    return found
-  }
-
-  if units.has_attached_unit(passage[at].text) { found.push(at) }
+// 210.8, 110 or 120 volts". Returns the numbers whose unit would make the one at `at` a quantity.
+fn quantity_parts(passage: [Word], start: Size, at: Size) -> List<Size> {
+  if passage[at].text.has('.') or not passage[start..at].any(word => word.text == ",") { return [] }
   if passage[at - 1].text == "," and joined_number(passage, at) is some(other) {
-    if is_measurement(passage, other) { return none }
-    if units.has_attached_unit(passage[other].text) { found.push(other) }
+    [at, other]
+  } else {
+    [at]
   }
-
-  found
 }
 
 // Returns the position of the second number of "110 or 120" or "110- through 250", given the first.
@@ -106,7 +117,12 @@ fn has_bare_form(text: Str) -> Bool {
   text.cut('.') is (whole, some(_)) and whole.bytes.count(byte => byte.is_digit()) >= 2
 }
 
-// If the word at `at` introduces tables or figures, returns where their numbers begin.
+// If the word at `at` begins a list of tables or figures, returns where that ends.
+fn table_list_end(passage: [Word], at: Size) -> Size? {
+  start = try table_list_start(passage, at)
+  if begins_list(passage, start) { list_end(passage, start) } else { none }
+}
+
 fn table_list_start(passage: [Word], at: Size) -> Size? {
   name = passage[at].text.trim_suffix("s").trim_suffix("S")
   if name.equals_no_case_ascii("table") or name.equals_no_case_ascii("figure") { return at + 1 }
