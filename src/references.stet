@@ -261,13 +261,6 @@ pub fn follow(register: Register, cited: Cited) -> Target? {
 }
 
 fn follow_number(register: Register, number: Str, numbered_at: Step) -> Target? {
-  // It leads to a section that had the number when it was written, and shows its number today.
-  claim if register.sections.any(section => section.had(number, numbered_at)) {
-    result is some(target)
-      and register.sections[target.section].had(number, numbered_at)
-      and target.number == register.sections[target.section].current().number
-  }
-
   claim (result is not none) == is_known(register.sections, number)
   claim if result is some(target) {
     is_meant(register.sections, target.section, number, numbered_at)

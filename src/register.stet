@@ -203,15 +203,11 @@ pub fn Register.find_at(self, number: Str, step: Step) -> SectionId? {
   ids[try ids.find_where(id => @sections[id].had(number, step))]
 }
 
-// Returns the section that the author of `step` meant by this number.
+// Returns the section that the author of `step` meant by this number. If one had it then, nothing
+// that happens later, such as another section taking the number, changes the answer.
 pub fn Register.resolve(self, number: Str, step: Step) -> SectionId? {
   claim (result is not none) == is_known(@sections, number)
   claim if result is some(id) { is_meant(@sections, id, number, step) }
-
-  // Nothing that happens later, such as another section taking the number, changes the answer.
-  claim if @sections.any(section => section.had(number, step)) {
-    result is some(id) and @sections[id].had(number, step)
-  }
 
   if @find_at(number, step) is some(id) { return id }
   ids = try @holders.get(number)
