@@ -217,14 +217,7 @@ fn family(register: Register, number: Str) -> List<SectionId> {
   }
 
   _ = find(register, number)
-  var members = List<SectionId>()
-  for id, section in register.sections {
-    if not section.is_repealed() and numbers.is_within(section.current().number, number) {
-      members.push(id)
-    }
-  }
-
-  members
+  register.in_force_under([number])
 }
 
 pub fn signed(passage: [Word], step: Step, source: Frozen<Source>? = none) -> List<Word> {

@@ -1,6 +1,6 @@
 // Every section that there has been, with every version of it. A section is known by its id, which
 // stays the same when its number changes. Versions are only ever added.
-import ./numbers { Number }
+import ./numbers { Number, is_under }
 import ./words { Step, Word }
 
 pub type SectionId = Size
@@ -190,6 +190,29 @@ pub fn Register.find(self, number: Str) -> SectionId? {
 
   ids = try @holders.get(number)
   ids[try ids.find_where(id => @sections[id].current().is_in_force_as(number))]
+}
+
+// Returns the sections in force under these numbers, in order, even where no section has the number
+// itself. A renumbering asks once for each move, and that's a fifth slower unless this is inline.
+pub inline fn Register.in_force_under(self, parents: [Number]) -> List<SectionId> {
+  claim every at, id in result {
+    id < @sections.size and every earlier in 0..at { result[earlier] < id }
+  }
+
+  claim every id, section in @sections {
+    now = section.current()
+    result.has(id)
+      == (now.cause != :repealed and any each in parents { is_under(now.number, each) })
+  }
+
+  var members = List<SectionId>()
+  for id, section in @sections {
+    if numbers.is_within_any(section.current().number, parents) and not section.is_repealed() {
+      members.push(id)
+    }
+  }
+
+  members
 }
 
 // Returns the section that was in force with this number once `step` was complete.

@@ -1,7 +1,6 @@
 // Chooses the sections that report a change that couldn't be made.
 import ./amendments { Action }
 import ./effects { is_holder, must_report }
-import ./numbers { Number, is_under }
 import ./references
 import ./register { Register, SectionId, has_distinct_numbers }
 import ./words { Step }
@@ -28,7 +27,7 @@ pub fn sections_for(register: Register, action: Action, step: Step) -> List<Sect
   }
 
   found.extend(holders)
-  if action is :repeal(_) | :renumber(_) { found.extend(families(register, named)) }
+  if action is :repeal(_) | :renumber(_) { found.extend(register.in_force_under(named)) }
   prove every id, section in register.sections {
     if must_report(register.sections, action, section.current()) { found.has(id) }
   }
@@ -52,23 +51,4 @@ fn holder(register: Register, number: Str) -> SectionId? {
 fn last_holder(register: Register, number: Str, step: Step) -> SectionId? {
   nearest = try references.readings(number).first_where(each => register.was_used_by(each, step))
   register.resolve(nearest, step)
-}
-
-// Returns the sections in force under these numbers, even where no section has the number itself.
-fn families(register: Register, parents: [Number]) -> List<SectionId> {
-  claim every id, section in register.sections {
-    now = section.current()
-    result.has(id)
-      == (now.cause != :repealed and any each in parents { is_under(now.number, each) })
-  }
-
-  var members = List<SectionId>()
-  for id, section in register.sections {
-    number = section.current().number
-    if not section.is_repealed() and parents.any(parent => numbers.is_within(number, parent)) {
-      members.push(id)
-    }
-  }
-
-  members
 }
