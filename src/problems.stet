@@ -21,48 +21,44 @@ fn explanation(rules: Rules, problem: Problem, obstacle: Obstacle) -> Text {
   whereabouts(rules, problem, number) else obstacle.reason()
 }
 
-// Says all that had become of a section since it last had the number that a change names it by.
-fn displacement(rules: Rules, problem: Problem, own: Displaced) -> Text {
-  versions = versions_before(rules, problem, own.section)
-  last_held = versions.find_last_where(version => version.number == own.number)
-    else panic("the change found it under this number")
-  var events = List<Text>()
-  for at in last_held..versions.size {
-    version = versions[at]
-    if at > last_held and version.number != versions[at - 1].number {
-      events.push("renumbered {version.number} by {rules.name(version.step)}")
-    } else if at + 1 == versions.size and version.cause == :repealed {
-      events.push("repealed by {rules.name(version.step)}")
-    }
-  }
-
-  "its section {own.number} was {events.join(", then ")}, and {own.number} went to another section"
-}
-
-fn versions_before(rules: Rules, problem: Problem, id: SectionId) -> List<Version> {
-  rules.register.sections[id].versions.filter(
-    each => (each.step, each.position) < (problem.step, problem.position)
-  )
-}
-
-// Says what had become of the section with this number, if there ever was one.
+// Says the first thing that had become of the section with this number, if there ever was one.
 fn whereabouts(rules: Rules, problem: Problem, number: Str) -> Text? {
   for id in problem.sections {
-    versions = versions_before(rules, problem, id)
-    at = versions.find_last_where(version => version.number == number) else continue
-
-    // This comes first, since an edition may have brought a repealed section back with a new
-    // number.
-    if versions.get(at + 1) is some(next) {
-      return "{number} was renumbered {next.number} by {rules.name(next.step)}"
-    }
-
-    if versions[at].cause == :repealed {
-      return "{number} was repealed by {rules.name(versions[at].step)}"
-    }
+    versions = since_last_held(rules, problem, id, number) else continue
+    if events(rules, versions).first() is some(event) { return "{number} was {event}" }
   }
 
   none
+}
+
+// Says all that had become of a section since it last had the number that a change names it by.
+fn displacement(rules: Rules, problem: Problem, own: Displaced) -> Text {
+  versions = since_last_held(rules, problem, own.section, own.number)
+    else panic("the change found it under this number")
+  fate = events(rules, versions).join(", then ")
+  "its section {own.number} was {fate}, and {own.number} went to another section"
+}
+
+// Returns a section's versions before `problem`, from the last that had this number, if any did.
+fn since_last_held(rules: Rules, problem: Problem, id: SectionId, number: Str) -> [Version]? {
+  all = rules.register.sections[id].versions
+  end = all.count(each => (each.step, each.position) < (problem.step, problem.position))
+  all[(try all[..end].find_last_where(each => each.number == number))..end]
+}
+
+// Lists the moves in these versions. A repeal only counts at the end, since an edition may have
+// brought the section back.
+fn events(rules: Rules, versions: [Version]) -> List<Text> {
+  var found = List<Text>()
+  for at, version in versions {
+    if at > 0 and version.number != versions[at - 1].number {
+      found.push("renumbered {version.number} by {rules.name(version.step)}")
+    } else if at + 1 == versions.size and version.cause == :repealed {
+      found.push("repealed by {rules.name(version.step)}")
+    }
+  }
+
+  found
 }
 
 // Returns where the change is written, as in "2019.txt:12".
