@@ -204,6 +204,11 @@ A number after Section, Subsection, Article or § is a reference, and so are the
 These are the known ways in which the program can surprise you, with a way around each where there is one.
 
 ### Changes
+- **`@replace` with no text below it empties the section,** and `--check` passes. To change only a heading, retype the text below it.
+- **`@replace 210.8 (B)`, with a space, replaces all of 210.8,** and makes "(B)" its heading. Write `210.8(B)` if that's a section, or else use `@amend`.
+- **Repealing a section and inserting its number again makes another section,** even in one ordinance, so older references say "repealed". Type "repealed and reenacted" as `@replace`.
+- **A `@note` is one line.** If it wraps, its second line becomes part of the text above it. Begin each line with `@note`.
+- **Changing part of a ratio or a time puts a space in it,** so striking the 12 of "1:12" for 20 gives "1: 20". Strike and add all of it.
 - **A count before a proper fraction is taken for a mixed number,** as in "2 3/4 inch pipes". Quote both.
 - **A fraction can be quoted alone** from "100 1/2 inch", whose whole part is over 99 and has no hyphen after it, and from the raised "3 ¹/₂ inch". Quote the whole number too.
 - **Only the changed row of a table is lined up.** A cell that's pushed right isn't followed by its heading, and doesn't come back. A reference's remark pushes the rest of its row along, histories aren't lined up, and a row that's wider than the screen wraps.
@@ -217,11 +222,14 @@ These are the known ways in which the program can surprise you, with a way aroun
 - **Some things go by the number alone.** They're an insertion, a renumbering's new numbers, and a change that has never found a section. A repeal or a renumbering takes along whatever subsections its section then has.
 - **A section that's retyped is another section.** So is an edition's, even if it has a lapsed local section's number and words.
 - **A readopted reference keeps to the old section,** even if that's repealed and the new edition prints the same words under the same number.
+- **A reference to an ordinance's own insertion can stay with another section.** If the insertion failed because its number was taken, the reference means the section that had the number, even when a readoption makes the insertion. Have the readopting amendment strike the number and add it again.
 - **A readopted label that was added after someone else's reference keeps its section too.** If the new edition has another number before it, the label is shown in full, as in "210.9(A) or 210.8(B)". But if that `@amend` had never been made, the label goes by the number that it's now put after, and with no reference before it, it's plain text.
 
 ### References that are missed
 No rule can tell every number from a citation. One that's missed stays as written, and goes stale if its section moves. Unless a line says otherwise, writing it in full with its own "Section" avoids that.
 - **Some bare numbers are missed.** Examples are "8.2", "210", a number that a section only got later, and the last number of "Table 310.16 and 210.8". Any word that can be a unit is taken for one, as in "230.66 meter sockets".
+- **The later numbers of some lists are missed.** Examples are the 312 of "Sections 305, Protection, and 312, Tests", "Sections 305 (Pipes, fittings) and 312", "Neither Section 305 nor 312", "Sections 305; 312" and "SECTIONS 305 AND 312", and both numbers of "Sections 305.4/312.1".
+- **A label with a space before it isn't part of the reference,** so "Section 210.8 (B)" only follows 210.8. Adding "(B)" after "210.8" leaves such a space. Strike "210.8" and add "210.8(B)".
 - **Any word of three or more capitals is taken for another code's initials,** as in "SEE 210.8" and "PVC Section 605.21". Write "SECTION" after such a word.
 - **A name after "of" is taken for another code's** if it isn't in the `@code` title, as in "Section A101 of Appendix A". Leave the name out.
 - **A row's first word is taken for the unit of the number above** if it can be one, as in "meter base" or "mm. Sheds". A row's label is only one letter, with more after it in its row. Lines that aren't indented just run on, so the first word of one is read as if it had no break before it.
@@ -240,10 +248,19 @@ If such a number's section is renumbered, the remark beside it shows what was wr
 - **A hyphen makes a range only if both ends begin alike,** as in "305.4-305.7". "Sections 305-307" is read as one number, and says "no such section". Write "through".
 - **Roman numerals are just letters,** so the "(b)" of "210.8(a)(i) and (b)" is taken for 210.8(a)(b). Write the number in full.
 - **A label has no number of its own to keep.** If an amendment puts another section's number before it, it becomes that section's, by the numbers of the label's own day where it can. Restate the label too.
+- **A reference doesn't follow an item that's only text.** If an amendment strikes item (B) of 210.8 and reletters (C) as (B), an older "Section 210.8(B)" has no remark, and now means the other item. Nor has it one if an amendment makes the item a section, and a later one repeals that. Make such items sections in the rulebook.
+- **A new section's reference to its own item can lead to the old section's.** If an ordinance moves 210.8 and its subsection 210.8(A) away and inserts a new 210.8, its own "Section 210.8(A)" follows the one that moved. Insert the new 210.8(A) as a section too, or write "item (A) of Section 210.8".
 - **An item that used to be a section goes by numbers, and not by a (C) in the text.** So an author who did mean the old 210.8(C) gets 210.8 with no remark, even if the edition only renumbered that section. Cite its new number. If no section then in force holds the item, it leads to the old section, and says what became of that. So does a number with no label, such as 210.8.3.
 - **A later section doesn't take over a reference to an item.** If an amendment inserts or readopts 210.8(C), just the references written from that amendment on lead there, and go on doing so if it's repealed.
 
 ### Reading and searching
+- **A search for a number has to give just the number.** "Section 305.4." with its period, "305.4 Freezing", "Sections 305.4" and "210.8 (A)" don't find those sections. Type "305.4" or "210.8(A)".
+- **A search doesn't find a number inside another, or printed in another way.** "240" misses "120/240-volt", "1000" misses "1,000", "0.5" misses ".5", and "18 inches" misses "12-18 inches". Type it as it's printed, from its start.
+- **A search can open a long-repealed section first.** "210.8(C)" opens a lapsed section with that number before the 210.8 that now prints item (C). Press `n` for the next result.
+- **A chapter's own definition can lose to the general one.** With "Approved" defined in 202 and 602, the term leads to 602's from 602.1, but to 202's from 605.1. A search for the term finds both. A definition that an amendment appends also loses to the section's older one, so amend that one instead.
+- **Some terms are linked wrongly, or not at all.** The rows "Hot water" and "Service sink" are linked as "water service", unless a blank line parts them. "water-service pipe", "authorities having jurisdiction" and "ﬁxture" with a PDF's ligature aren't linked. Search for their definitions, and retype the ligature.
+- **Labels sort by the alphabet.** In the contents, 700(ix) comes between 700(iv) and 700(v), and 701(aa) before 701(b).
+- **A history can say "(unchanged text)" of a real change.** It does when a table's X moves to another column, and when an amendment restates "Section 312" as "Section 313" after renumbering it. Enter the dates before and after the change to compare them.
 - **A history may mark more words than it has to** if one change alters over 500.
 
 ### Size
