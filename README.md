@@ -28,9 +28,12 @@ Press `h` to see how 12 inches became 36 and then 42. Press `d` and enter `2025-
 | `d` | Enter another permit date |
 | `?`, `q` | Show all the keys, and quit |
 
-To check new amendments without the screen, add `--check`. It lists every change that can't be made, whatever its date or edition, and exits with 1 if there are any. The sample has one on purpose:
+To check new amendments without the screen, add `--check`. It lists every change that can't be made, whatever its date or edition, and exits with 1 if there are any.
 
-    $ tmp/main samples/plumbing/base.txt samples/plumbing --check
+    tmp/main samples/plumbing/base.txt samples/plumbing --check
+
+The sample has one on purpose:
+
     samples/plumbing/amendments/2023-22.txt:18: Ord. 2023-22 can't amend 708.1: the words “75 feet” aren't there.
     9 changes made, 1 not made.
 
@@ -48,7 +51,7 @@ The proofs begin once the files have been read and split into words, and end bef
 - **Every change names its author.** Each version is the work of the edition or change that it names. New words are credited to their amendment, and the others keep their author. The lines under a heading name each of the governing edition's amendments that changed the section, that edition if it changed the number, and whatever repealed it. A paragraph's list of authors leaves out none of those amendments whose words are in it, and each entry of a history names its own.
 - **A reference leads to the section that its author meant,** once its number has been found and written in full. That's the section that had the number when all of its amendment's changes were made, or else the last to have had it, or else the first to get it. An item such as 210.8(A) goes by the fullest part of its number that a section had. If only sections from before its author's edition had that part, it goes by the nearest section then in force that holds it, if any.
 - **A reference says what became of its section.** It has the section's present number, and says that it's repealed just when it is. Its remark names whatever repealed the section, and whatever has moved it since it last had the cited number. No other word changes.
-- **A number that's been found to have a unit isn't a reference,** unless it comes right after § or a word such as "Section" with a capital. A number with no such word before it, or one that's been found to look like 125V, is plain text unless a section had had it or held it as an item.
+- **A number that's been found to have a unit isn't a reference,** unless it comes right after § or a word such as "Section" with a capital. One that's been found to be bare, with no such word before it or its list, is plain text unless a section had had it or held it as an item. So is one that's been found to look like a quantity, as 125V does.
 - **A readoption repeats the lapsed amendment, on the same sections.** It stands for all of the named amendment's changes, in their order, and that amendment has lapsed by then. No change is readopted twice under one edition. Each number that a change names only ever has it made on the first section that it found there. If another has the number, it's recorded as not made, at its own section too. Readopted words are marked with the ordinance that first wrote them, and their references go by its numbers. A readopted insertion continues the section that the same change inserted before, if there is one, and any other insertion makes a new section. That the continued section had been repealed is checked on every call.
 - **A history misquotes neither version.** There's an entry for each version. Without its added words it reads as the version before, and without its removed words as its own. Its references have their numbers as of the permit date.
 - **Added words keep their rows and paragraphs,** and the text around them keeps its own. Where both they and the struck words begin with a break, the larger is kept. Where nothing is added, the next row keeps its break and its indent.
@@ -165,9 +168,11 @@ Write `@readopt` and its exact name, wherever a change may stand. samples/plumbi
     @strike 18
     @add 42
 
-That makes all of Ord. 2021-03's changes again, at that point and in their order, even any that failed before. They take effect and lapse with the readopting amendment, which is the one that passages, histories and reports name. A section that's inserted again continues the old one, with its history. Run this, and then enter `2025-03-01` and search for `straps`:
+That makes all of Ord. 2021-03's changes again, at that point and in their order, even any that failed before. They take effect and lapse with the readopting amendment, which is the one that passages, histories and reports name. A section that's inserted again continues the old one, with its history. To see one, load the sample with that file:
 
-    $ tmp/main samples/plumbing/base.txt samples/plumbing samples/plumbing-readoption.txt
+    tmp/main samples/plumbing/base.txt samples/plumbing samples/plumbing-readoption.txt
+
+Then enter `2025-03-01`, and search for `straps`:
 
     504.1 Seismic straps
     ◆ Inserted by Ord. 2025-02, effective 2025-03-01
