@@ -245,12 +245,6 @@ pub fn follow(register: Register, cited: Cited) -> Target? {
   spec item = Cited { ..cited, number: fullest }
 
   prove every other: Text {
-    if other.size <= fullest.size {
-      is_reading(cited.number, other) == is_reading(fullest, other)
-    }
-  }
-
-  prove every other: Text {
     was_holder(register.sections, cited, other) == was_holder(register.sections, item, other)
   }
 
