@@ -45,9 +45,10 @@ pub fn begins_with_wire_size(text: Str) -> Bool {
 // What stands between the parts of a mixed number.
 pub type Joint = space | dash
 
-// Returns whether `whole`, the `joint` and `rest` are one word to quote. If they weren't, "1/2
-// inch" would be found in "1 1/2 inch". After a space, the fraction has to be all of the next word.
-pub fn is_mixed_number(whole: Str, joint: Joint, rest: Str) -> Bool {
+// Returns whether `whole`, the `joint` and `rest` are one word to quote, so that a quotation of
+// "1/2 inch" isn't found in "1 1/2 inch". After a space, the fraction has to be all of the next
+// word. It's inline because it's asked of every word.
+pub inline fn is_mixed_number(whole: Str, joint: Joint, rest: Str) -> Bool {
   is_small(whole) and match joint {
     :space => begins_with_sign(rest)
       or leading_ratio(rest) is some(ratio)
